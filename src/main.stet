@@ -10,11 +10,14 @@ import server/http
 import server/members
 import server/saved_state
 import ./routes/accounts
+import ./access
+import ./routes/staff
 import ./routes/stations
 import ./state { database }
 
 fn add_routes(edit router: http.Router<Text>) {
   accounts.add_routes(edit router)
+  staff.add_routes(edit router)
   stations.add_routes(edit router)
   router.health("/healthz", () => true)
 }
@@ -27,12 +30,16 @@ fn main() {
   system.private_file_modes()  // so that this machine's other users can't read what it saves
   host = settings.host("HOST") else "127.0.0.1"
   port = settings.port("PORT") else 8080
-  http_config = http.Config { max_body: 131_072, staff_role: 1, logged_params: ["id"] }
+  http_config = http.Config {
+    max_body: 131_072,
+    staff_role: access.admin_role,
+    logged_params: ["id"],
+  }
 
   // Check the settings first, since opening the data may upgrade it, and that can't be undone.
   http_config.validate(host)
   with saved_state.Store = database.open() {
-    members.add_admin_from_env("ADMIN_NAME", "ADMIN_PASSWORD", database)
+    members.add_admin_from_env("ADMIN_NAME", "ADMIN_PASSWORD", database, access.admin_role)
     cores.each(config.core_count(port), _ => {
       http.serve(
         host,

@@ -32,3 +32,22 @@ test "a station's layout is checked, and a new one has to keep its platforms" {
     expect refusal.status() == 400 and refusal.text_at("error") == "platform_is_cut_off"
   })
 }
+
+test "the admin appoints and dismisses a dispatcher" {
+  with_server(() => {
+    (admin, dai) = (log_in("admin"), sign_up("dai"))
+    layout = json.encode(sample_station())
+    expect dai.put("/staff/dai", `{"job":"dispatcher"}`).status() == 403
+    expect admin.put("/staff/nobody", `{"job":"dispatcher"}`).status() == 404
+    expect admin.put("/staff/dai", `{"job":"attendant","station":"ueno"}`).status() == 400
+    expect admin.put("/staff/dai", `{"job":"dispatcher"}`).status() == 200
+
+    expect dai.put("/stations/ueno", layout).status() == 200
+    expect dai.get("/staff").json_at("items") == `[{"name":"dai","job":"dispatcher"}]`
+
+    expect admin.delete("/staff/dai").status() == 204
+    expect dai.put("/stations/ueno", layout).status() == 403
+    expect dai.get("/stations/ueno").body == layout
+    expect dai.get("/stations").json_at("items") == `[{"id":"ueno","name":"Sample"}]`
+  })
+}

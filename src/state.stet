@@ -1,9 +1,18 @@
 // The stored data, and the rules that it follows.
 import server/saved_state { Tx }
 import server/store
-import ./station { Station }
+import ./access
+import ./station { Id, Station }
 
-pub type State { pub stations: store.Table<Text, Station> = store.Table() }
+// An attendant meets passengers at one station.
+pub type Job = attendant(Id) | dispatcher
+pub data Employee { name: Text, job: Job }
+
+pub type State {
+  pub employees: store.Table<Text, Employee> = store.Table(),  // by member id
+  pub stations: store.Table<Text, Station> = store.Table(),
+}
+
 pub State is store.Tables
 
 pub const database = saved_state.Database<State>.new()
@@ -13,7 +22,17 @@ pub State is saved_state.Stored {
 
   // This runs after every change. If a rule is broken, nothing is saved.
   fn rules(before: State, after: State, edit tx: Tx) {
-    State { stations } = after  // A new table won't compile until it's listed here.
+    State { employees, stations } = after  // A new table won't compile until it's listed here.
+
+    same_staff = employees.all_changes(before.employees, (_, _, _) => false)
+    tx.guard_rule(
+      "only the admin changes who's employed",
+      same_staff or tx.role >= access.admin_role,
+    )
+
+    same_railway = stations.all_changes(before.stations, (_, _, _) => false)
+    by_dispatcher = access.is_dispatcher(before, tx.user_id, tx.role)
+    tx.guard_rule("only a dispatcher changes the railway", same_railway or by_dispatcher)
 
     platforms_stay = stations.all_changes(before.stations, (_, earlier, later) => {
       was = earlier else return true

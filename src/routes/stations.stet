@@ -1,17 +1,35 @@
 // The routes for stations' layouts.
 import error
-import server/http { Request, Response, Staff }
+import json { Json }
+import server/http { Request, Response, SignedIn }
 import server/verbs { Verbs }
+import /src/access
 import /src/state { database }
 import /src/station { Id, Station }
+import ./paging { Page, Wanted }
 
 pub fn add_routes(edit router: http.Router<Text>) {
+  router.read("GET /stations", list)
+  router.read("GET /stations/:id", show)
+
   // allow(mass-assignment): the sender gives the whole layout.
   router.write("PUT /stations/:id", save)
 }
 
-fn save(caller: Staff<Text>, request: Request, id: Id, layout: Station) -> Response {
+data Summary is Json { id: Text, name: Text }
+
+fn list(_: SignedIn<Text>, request: Request, wanted: Wanted) -> Page<Summary> {
+  database.read(request, state => {
+    rows = state.stations.all()
+    Page(rows.page(wanted.cursor, wanted.limit, (id, layout) => Summary { id, name: layout.name }))
+  })
+}
+
+fn show(_: SignedIn<Text>, id: Id) -> Station { error.found(database.state().stations.get(id)) }
+
+fn save(caller: SignedIn<Text>, request: Request, id: Id, layout: Station) -> Response {
   database.write(request, caller, (state, _) => {
+    access.permit_dispatching(state, caller)
     if layout.fault() is some(fault) { fail error.bad_request(code: "{fault}") }
     state.stations.put(id, layout)
     http.json_of(200, layout)

@@ -1,0 +1,18 @@
+// Who may do what. Handlers don't test the caller themselves.
+import error
+import server/http { SignedIn }
+import ./state { State }
+
+// The role of the account that's made from the settings. It appoints employees, and can do all
+// that a dispatcher can.
+pub const admin_role = 1
+
+pub fn is_dispatcher(state: State, user_id: Str, role: Int) -> Bool {
+  role >= admin_role or state.employees.get(user_id)?.job == :dispatcher
+}
+
+pub fn permit_dispatching(state: State, caller: SignedIn<Text>) {
+  if not is_dispatcher(state, caller.id, caller.role) {
+    fail error.forbidden("only a dispatcher may do this", code: "not_allowed")
+  }
+}

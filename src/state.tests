@@ -1,0 +1,31 @@
+// These tests break each rule in `State.rules` on purpose. The routes never do, so nothing else
+// would notice if a rule were weakened.
+import ./samples { sample_station }
+
+// Returns the rule that the edit breaks, or "" if it's allowed.
+fn broken_by(before: State, user_id: Str, make_edit: fn(edit State)) -> Text {
+  role = if user_id == "admin" { access.admin_role } else { 0 }
+  var after = copy before, tx = saved_state.fake_tx(user_id, Moment.epoch(), role)
+  make_edit(edit after)
+  saved_state.run_rules(before, after, edit tx)
+  tx.broken_rule?.text() else ""
+}
+
+fn with_dispatcher() -> State {
+  var state = State {}
+  state.employees.put("dai", Employee { name: "dai", job: :dispatcher })
+  state
+}
+
+test "only the admin changes who's employed" {
+  expect broken_by(with_dispatcher(), "admin", state => state.employees.remove("dai")) == ""
+  expect broken_by(with_dispatcher(), "dai", state => state.employees.remove("dai"))
+    == "only the admin changes who's employed"
+}
+
+test "only a dispatcher changes the railway" {
+  layout = sample_station()
+  expect broken_by(with_dispatcher(), "dai", state => state.stations.put("ueno", layout)) == ""
+  expect broken_by(with_dispatcher(), "ann", state => state.stations.put("ueno", layout))
+    == "only a dispatcher changes the railway"
+}
