@@ -1,5 +1,14 @@
 // The small railway that the tests share.
+import time
+import ./period { Period }
 import ./station { Id, Minutes, Passage, Station }
+
+// A time such as "10:05", on the day that scenes run. They begin at 09:00.
+pub fn at(clock: Str) -> Moment {
+  time.parse("2027-03-01T{clock}:00Z") else panic("that's a time")
+}
+
+pub fn during(starts: Str, ends: Str) -> Period { Period { starts: at(starts), ends: at(ends) } }
 
 pub fn by_elevator(from: Id, to: Id, elevator: Id, minutes: Minutes) -> Passage {
   Passage { from, to, staff_minutes: 1, step_free_minutes: minutes, elevator }

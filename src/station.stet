@@ -1,6 +1,6 @@
 // A station's layout, and how long its staff take to walk around it.
-import graph
 import json { Json }
+import ./paths { Link, Paths }
 
 const id_characters = ascii_set_where(c => c is 'a'..='z' | 'A'..='Z' | '0'..='9' | '-' | '_')
 
@@ -47,25 +47,15 @@ pub fn Station.fault(self) -> LayoutFault? {
 // Returns how long an employee takes from `start` to the gate and to each platform that they can
 // reach.
 pub fn Station.staff_walks_from(self, start: Id) -> Map<Id, Duration> {
-  var numbers = Map<Id, Int>()
-  origin = number_place(edit numbers, start)
-  var edges = List<(Int, Int)>()
-  for passage in @passages {
-    edges.push((number_place(edit numbers, passage.from), number_place(edit numbers, passage.to)))
-  }
+  links = @passages.map(passage => {
+    Link { from: passage.from, to: passage.to, minutes: u32(passage.staff_minutes) }
+  })
 
-  network = graph.Network.undirected(numbers.size, edges) else panic("every place has a number")
-  paths = network.shortest_paths([origin], @passages.map(passage => u32(passage.staff_minutes)))
+  ways = Paths(start, links)
   var walks = Map<Id, Duration>()
-  for place, number in numbers {
-    is_wanted = place == gate or @platforms.has(place)
-    if is_wanted and paths.cost(number) is some(minutes) { walks[place] = 1m * minutes }
+  for place in @platforms + [gate] {
+    if ways.time_to(place) is some(time) { walks[place] = time }
   }
 
   walks
-}
-
-fn number_place(edit numbers: Map<Id, Int>, place: Id) -> Int {
-  next = numbers.size
-  numbers.get_or_insert(place, next)
 }
