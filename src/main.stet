@@ -11,12 +11,14 @@ import server/members
 import server/saved_state
 import ./routes/accounts
 import ./access
+import ./routes/closures
 import ./routes/staff
 import ./routes/stations
 import ./state { database }
 
 fn add_routes(edit router: http.Router<Text>) {
   accounts.add_routes(edit router)
+  closures.add_routes(edit router)
   staff.add_routes(edit router)
   stations.add_routes(edit router)
   router.health("/healthz", () => true)

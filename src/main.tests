@@ -51,3 +51,21 @@ test "the admin appoints and dismisses a dispatcher" {
     expect dai.get("/stations").json_at("items") == `[{"id":"ueno","name":"Sample"}]`
   })
 }
+
+test "a dispatcher closes an elevator, and opens it again" {
+  with_server(() => {
+    (admin, ann) = (log_in("admin"), sign_up("ann"))
+    expect admin.put("/stations/ueno", json.encode(sample_station())).status() == 200
+    path = "/stations/ueno/closures"
+    expect ann.post(path, `{"elevator":"east"}`).status() == 403
+    expect admin.post(path, `{"elevator":"north"}`).text_at("error") == "unknown_elevator"
+    backward = `{"elevator":"east","ends":"2027-03-01T08:00:00Z"}`
+    expect admin.post(path, backward).text_at("error") == "bad_period"
+
+    id = admin.post(path, `{"elevator":"east","starts":"2027-03-01T19:00:00+09:00"}`).text_at("id")
+    expect ann.get(path).text_at("items.0.starts") == "2027-03-01T10:00:00.000Z"
+    expect ann.delete("{path}/{id}").status() == 403
+    expect admin.delete("{path}/{id}").status() == 204
+    expect ann.get(path).int_at("items.size") == 0
+  })
+}

@@ -3,6 +3,7 @@ import server/saved_state { Tx }
 import server/store
 import ./access
 import ./station { Id, Station }
+import ./step_free { Closure }
 
 // An attendant meets passengers at one station.
 pub type Job = attendant(Id) | dispatcher
@@ -11,9 +12,14 @@ pub data Employee { name: Text, job: Job }
 pub type State {
   pub employees: store.Table<Text, Employee> = store.Table(),  // by member id
   pub stations: store.Table<Text, Station> = store.Table(),
+  pub closures: store.Table<(Text, Text), Closure> = store.Table(),  // by station and id
 }
 
 pub State is store.Tables
+
+pub fn State.closures_at(self, station: Str) -> List<Closure> {
+  @closures.all().under(station).values()
+}
 
 pub const database = saved_state.Database<State>.new()
 
@@ -22,7 +28,8 @@ pub State is saved_state.Stored {
 
   // This runs after every change. If a rule is broken, nothing is saved.
   fn rules(before: State, after: State, edit tx: Tx) {
-    State { employees, stations } = after  // A new table won't compile until it's listed here.
+    // A new table won't compile until it's listed here.
+    State { employees, stations, closures } = after
 
     same_staff = employees.all_changes(before.employees, (_, _, _) => false)
     tx.guard_rule(
@@ -31,6 +38,7 @@ pub State is saved_state.Stored {
     )
 
     same_railway = stations.all_changes(before.stations, (_, _, _) => false)
+      and closures.all_changes(before.closures, (_, _, _) => false)
     by_dispatcher = access.is_dispatcher(before, tx.user_id, tx.role)
     tx.guard_rule("only a dispatcher changes the railway", same_railway or by_dispatcher)
 

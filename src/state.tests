@@ -28,4 +28,7 @@ test "only a dispatcher changes the railway" {
   expect broken_by(with_dispatcher(), "dai", state => state.stations.put("ueno", layout)) == ""
   expect broken_by(with_dispatcher(), "ann", state => state.stations.put("ueno", layout))
     == "only a dispatcher changes the railway"
+  closure = Closure { elevator: "east", starts: Moment.epoch(), ends: none }
+  expect broken_by(with_dispatcher(), "ann", state => state.closures.put(("ueno", "1"), closure))
+    == "only a dispatcher changes the railway"
 }
