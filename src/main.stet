@@ -14,6 +14,7 @@ import ./access
 import ./routes/closures
 import ./routes/staff
 import ./routes/stations
+import ./routes/trains
 import ./state { database }
 
 fn add_routes(edit router: http.Router<Text>) {
@@ -21,6 +22,7 @@ fn add_routes(edit router: http.Router<Text>) {
   closures.add_routes(edit router)
   staff.add_routes(edit router)
   stations.add_routes(edit router)
+  trains.add_routes(edit router)
   router.health("/healthz", () => true)
 }
 

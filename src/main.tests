@@ -1,7 +1,7 @@
 // These tests run the real server on a simulated network, disk and clock.
 import json
 import server/scenarios { TestClient, anonymous, as_user }
-import ./samples { sample_station }
+import ./samples { sample_station, train_json }
 
 with scenarios
 
@@ -67,5 +67,37 @@ test "a dispatcher closes an elevator, and opens it again" {
     expect ann.delete("{path}/{id}").status() == 403
     expect admin.delete("{path}/{id}").status() == 204
     expect ann.get(path).int_at("items.size") == 0
+  })
+}
+
+test "a passenger finds the trains between two stations, in order of departure" {
+  with_server(() => {
+    (admin, ann) = (log_in("admin"), sign_up("ann"))
+    for id in ["a", "b"] {
+      _ = admin.put("/stations/{id}", json.encode(sample_station()))
+    }
+
+    for (id, from, to, departs, arrives) in [
+      ("late", "a", "b", "11:00", "11:20"),
+      ("early", "a", "b", "10:00", "10:20"),
+      ("gone", "a", "b", "08:00", "08:20"),
+      ("back", "b", "a", "10:00", "10:20"),
+    ] {
+      expect admin.put("/trains/{id}", train_json([(from, "1", departs), (to, "2", arrives)]))
+          .status()
+        == 200
+    }
+
+    first = ann.get("/trains?from=a&to=b&limit=1")
+    expect first.text_at("items.0.train") == "early"
+    rest = ann.get("/trains?from=a&to=b&cursor={first.text_at("next")}")
+    expect rest.int_at("items.size") == 1 and rest.text_at("items.0.train") == "late"
+
+    bad = train_json([("a", "1", "10:00"), ("b", "9", "10:20")])
+    expect admin.put("/trains/late", bad).text_at("error") == "unknown_platform"
+    expect ann.put("/trains/late", bad).status() == 403
+      and ann.delete("/trains/late").status() == 403
+    expect ann.get("/trains/late").text_at("stops.1.platform") == "2"
+    expect admin.delete("/trains/late").status() == 204 and ann.get("/trains/late").status() == 404
   })
 }

@@ -4,15 +4,25 @@ import server/store
 import ./access
 import ./station { Id, Station }
 import ./step_free { Closure }
+import ./train { Train }
 
 // An attendant meets passengers at one station.
 pub type Job = attendant(Id) | dispatcher
 pub data Employee { name: Text, job: Job }
 
+pub data TrainIndexes { departure: store.Index<(Text, Moment)> }  // by station and expected time
+
+pub TrainIndexes is store.Indexes<Text, Train> {
+  fn add_keys(edit self, _id: Text, run: Train) {
+    for stop in run.stops { @departure.add((stop.station, stop.expected.departs)) }
+  }
+}
+
 pub type State {
   pub employees: store.Table<Text, Employee> = store.Table(),  // by member id
   pub stations: store.Table<Text, Station> = store.Table(),
   pub closures: store.Table<(Text, Text), Closure> = store.Table(),  // by station and id
+  pub trains: store.Table<Text, Train, store.InMemory, TrainIndexes> = store.Table(),
 }
 
 pub State is store.Tables
@@ -29,7 +39,7 @@ pub State is saved_state.Stored {
   // This runs after every change. If a rule is broken, nothing is saved.
   fn rules(before: State, after: State, edit tx: Tx) {
     // A new table won't compile until it's listed here.
-    State { employees, stations, closures } = after
+    State { employees, stations, closures, trains } = after
 
     same_staff = employees.all_changes(before.employees, (_, _, _) => false)
     tx.guard_rule(
@@ -39,6 +49,7 @@ pub State is saved_state.Stored {
 
     same_railway = stations.all_changes(before.stations, (_, _, _) => false)
       and closures.all_changes(before.closures, (_, _, _) => false)
+      and trains.all_changes(before.trains, (_, _, _) => false)
     by_dispatcher = access.is_dispatcher(before, tx.user_id, tx.role)
     tx.guard_rule("only a dispatcher changes the railway", same_railway or by_dispatcher)
 

@@ -1,0 +1,43 @@
+// One run of a train, on one date.
+import json { Json }
+import ./station { Id, Name }
+
+pub type Ordinal = Int where 1 <= it <= 99
+
+// Room for one wheelchair, and the door that leads to it.
+pub data Space is Json { car: Ordinal, door: Ordinal }
+
+pub data Times is Json { arrives: Moment, departs: Moment }
+
+// `expected` is the timetable's times with the latest delay added.
+pub data Stop is Json { station: Id, platform: Id, scheduled: Times, expected: Times }
+
+pub data Train { name: Name, spaces: List<Space>, stops: List<Stop> }
+
+pub type TrainFault = repeated_station | times_out_of_order
+
+pub fn Train.fault(self) -> TrainFault? {
+  if Set.of(@stops.map(stop => stop.station)).size != @stops.size { return :repeated_station }
+  if not @runs_forward() { return :times_out_of_order }
+  none
+}
+
+pub fn Train.runs_forward(self) -> Bool {
+  for i, stop in @stops {
+    if stop.expected.departs < stop.expected.arrives { return false }
+    if i > 0 and stop.expected.arrives <= @stops[i - 1].expected.departs { return false }
+  }
+
+  true
+}
+
+pub fn Train.position_of(self, station: Str) -> Size? {
+  @stops.find_where(stop => stop.station == station)
+}
+
+pub fn Train.stop_at(self, station: Str) -> Stop? { @stops[try @position_of(station)] }
+
+// Returns whether it calls at `from`, and later at `to`.
+pub fn Train.serves(self, from: Str, to: Str) -> Bool {
+  @position_of(from) is some(first) and @position_of(to) is some(last) and first < last
+}

@@ -1,0 +1,13 @@
+import ./samples { sample_train }
+
+test "a train serves its stations in one direction" {
+  run = sample_train([("a", "1", "10:00"), ("b", "1", "10:10"), ("c", "1", "10:20")])
+  expect run.serves("a", "c") and run.serves("b", "c")
+  expect not run.serves("c", "a") and not run.serves("b", "b") and not run.serves("a", "d")
+}
+
+test "a train calls at each station once, and takes time between them" {
+  expect sample_train([("a", "1", "10:00"), ("b", "1", "10:01")]).fault() is none
+  expect sample_train([("a", "1", "10:00"), ("a", "2", "10:10")]).fault() == :repeated_station
+  expect sample_train([("a", "1", "10:00"), ("b", "1", "10:00")]).fault() == :times_out_of_order
+}
