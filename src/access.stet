@@ -16,3 +16,8 @@ pub fn permit_dispatching(state: State, caller: SignedIn<Text>) {
     fail error.forbidden("only a dispatcher may do this", code: "not_allowed")
   }
 }
+
+// A station's own attendants may see its work, and so may any dispatcher.
+pub fn permit_working_at(state: State, caller: SignedIn<Text>, station: Str) {
+  if not state.is_attendant_at(caller.id, station) { permit_dispatching(state, caller) }
+}

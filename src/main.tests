@@ -1,7 +1,7 @@
 // These tests run the real server on a simulated network, disk and clock.
 import json
 import server/scenarios { TestClient, anonymous, as_user }
-import ./samples { sample_station, train_json }
+import ./samples { at, sample_station, train_json }
 
 with scenarios
 
@@ -16,6 +16,17 @@ fn sign_up(name: Str) -> TestClient {
 fn log_in(name: Str) -> TestClient {
   as_user(name)
     .with_login(anonymous().post("/login", "name={name}&password={name}+password", :form))
+}
+
+fn hire(admin: TestClient, name: Str, station: Str) -> TestClient {
+  attendant = sign_up(name)
+  job = json.object().put("job", "attendant").put("station", station).finish()
+  expect admin.put("/staff/{name}", job).status() == 200
+  attendant
+}
+
+fn shift_json(attendant: Str, starts: Str, ends: Str) -> Text {
+  json.object().put("attendant", attendant).put("starts", at(starts)).put("ends", at(ends)).finish()
 }
 
 test "a station's layout is checked, and a new one has to keep its platforms" {
@@ -99,5 +110,30 @@ test "a passenger finds the trains between two stations, in order of departure" 
       and ann.delete("/trains/late").status() == 403
     expect ann.get("/trains/late").text_at("stops.1.platform") == "2"
     expect admin.delete("/trains/late").status() == 204 and ann.get("/trains/late").status() == 404
+  })
+}
+
+test "an attendant has shifts at their own station, until they're moved" {
+  with_server(() => {
+    admin = log_in("admin")
+    for id in ["a", "b"] {
+      _ = admin.put("/stations/{id}", json.encode(sample_station()))
+    }
+
+    aki = hire(admin, "aki", "a")
+    morning = shift_json("aki", "09:00", "12:00")
+    expect aki.post("/stations/a/shifts", morning).status() == 403
+    expect admin.post("/stations/b/shifts", morning).text_at("error") == "unknown_attendant"
+    expect admin.post("/stations/a/shifts", shift_json("aki", "12:00", "12:00")).status() == 400
+
+    id = admin.post("/stations/a/shifts", morning).text_at("id")
+    expect admin.post("/stations/a/shifts", shift_json("aki", "13:00", "17:00")).status() == 201
+    expect aki.get("/stations/a/shifts").int_at("items.size") == 2
+    expect aki.get("/stations/b/shifts").status() == 403
+    expect admin.delete("/stations/a/shifts/{id}").status() == 204
+    expect aki.get("/stations/a/shifts").text_at("items.0.starts") == "{at("13:00")}"
+
+    expect admin.put("/staff/aki", `{"job":"attendant","station":"b"}`).status() == 200
+    expect admin.get("/stations/a/shifts").int_at("items.size") == 0
   })
 }

@@ -16,3 +16,7 @@ pub fn Period.overlaps(self, other: Period) -> Bool {
 pub fn Period.contains(self, other: Period) -> Bool {
   @starts <= other.starts and other.ends <= @ends
 }
+
+pub fn Period.widened(self, by: Duration) -> Period {
+  Period { starts: @starts - by, ends: @ends + by }
+}

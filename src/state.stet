@@ -2,6 +2,7 @@
 import server/saved_state { Tx }
 import server/store
 import ./access
+import ./roster { Shift }
 import ./station { Id, Station }
 import ./step_free { Closure }
 import ./train { Train }
@@ -18,14 +19,36 @@ pub TrainIndexes is store.Indexes<Text, Train> {
   }
 }
 
+pub data ShiftIndexes {
+  end: store.Index<(Text, Moment)>,  // by station and time
+  attendant: store.Index<Text>,
+}
+
+pub ShiftIndexes is store.Indexes<(Text, Text), Shift> {
+  fn add_keys(edit self, key: (Text, Text), shift: Shift) {
+    @end.add((key.0, shift.period.ends))
+    @attendant.add(shift.attendant)
+  }
+}
+
 pub type State {
   pub employees: store.Table<Text, Employee> = store.Table(),  // by member id
   pub stations: store.Table<Text, Station> = store.Table(),
   pub closures: store.Table<(Text, Text), Closure> = store.Table(),  // by station and id
   pub trains: store.Table<Text, Train, store.InMemory, TrainIndexes> = store.Table(),
+
+  // By station and id.
+  pub shifts: store.Table<(Text, Text), Shift, store.InMemory, ShiftIndexes> = store.Table(),
 }
 
 pub State is store.Tables
+
+// Returns none for someone who's no longer employed.
+pub fn State.name_of(self, employee: Str) -> Text? { @employees.get(employee)?.name }
+
+pub fn State.is_attendant_at(self, user_id: Str, station: Str) -> Bool {
+  @employees.get(user_id) is some(employee) and employee.job is :attendant(home) and home == station
+}
 
 pub fn State.closures_at(self, station: Str) -> List<Closure> {
   @closures.all().under(station).values()
@@ -39,7 +62,7 @@ pub State is saved_state.Stored {
   // This runs after every change. If a rule is broken, nothing is saved.
   fn rules(before: State, after: State, edit tx: Tx) {
     // A new table won't compile until it's listed here.
-    State { employees, stations, closures, trains } = after
+    State { employees, stations, closures, trains, shifts } = after
 
     same_staff = employees.all_changes(before.employees, (_, _, _) => false)
     tx.guard_rule(
@@ -50,6 +73,7 @@ pub State is saved_state.Stored {
     same_railway = stations.all_changes(before.stations, (_, _, _) => false)
       and closures.all_changes(before.closures, (_, _, _) => false)
       and trains.all_changes(before.trains, (_, _, _) => false)
+      and shifts.all_changes(before.shifts, (_, _, _) => false)
     by_dispatcher = access.is_dispatcher(before, tx.user_id, tx.role)
     tx.guard_rule("only a dispatcher changes the railway", same_railway or by_dispatcher)
 
