@@ -20,3 +20,10 @@ pub fn Period.contains(self, other: Period) -> Bool {
 pub fn Period.widened(self, by: Duration) -> Period {
   Period { starts: @starts - by, ends: @ends + by }
 }
+
+pub fn Period.not_before(self, time: Moment) -> Period {
+  Period { starts: max(@starts, time), ends: @ends }
+}
+
+// This is negative if a delay has put the start after the end.
+pub fn Period.length(self) -> Duration { @ends - @starts }

@@ -1,0 +1,88 @@
+// A passenger's own way through a station: from the gate, between two trains, or out to the gate.
+import ./period { Period }
+import ./station { Id, Passage }
+import ./step_free { Closure, Step, is_step_free, leads, stays_open }
+
+// Where a passenger has to get to, and the time that they have for it.
+pub data Errand { from: Id, to: Id, period: Period }
+
+pub type Obstacle = no_step_free_route | too_little_time
+pub type Way = open(List<Step>) | blocked(Obstacle)
+
+// The period is the errand's, without any part that was over when the route was chosen. `passed`
+// has the places to which earlier routes may have taken the passenger.
+pub data Walk { from: Id, to: Id, period: Period, way: Way, passed: List<Id> }
+
+// Keeps the route of the `previous` walk while that still works, and otherwise finds the quickest.
+pub fn plan(
+  errand: Errand,
+  previous: Walk?,
+  passages: [Passage],
+  closures: [Closure],
+  now: Moment,
+) -> Walk {
+  claim result.from == errand.from and result.to == errand.to
+  claim result.period.ends == errand.period.ends
+  claim result.period.starts == errand.period.starts
+    or (result.period.starts > errand.period.starts
+      and (result.period.starts == now or result.period.starts == previous?.period.starts))
+
+  // **Step-free, and in time.**
+  claim if result.way is :open(route) {
+    leads(route, errand.from, errand.to)
+      and (every step in route { is_step_free(step, passages) })
+      and 1m * route.sum(step => Int(step.minutes)) <= errand.period.ends - result.period.starts
+  }
+
+  // **No closed elevator.**
+  claim if result.way is :open(route) {
+    every step in route { stays_open(step, closures, result.period) }
+  }
+
+  Errand { from, to, .. } = errand
+  passed = places_passed(errand, previous, now)
+  if previous is some(earlier) and earlier.way is :open(route) {
+    period = errand.period.not_before(earlier.period.starts)
+    open = step_free.open_steps(passages, closures, period)
+    if step_free.is_route(route, open, from, to) and time_for(route) <= period.length() {
+      return Walk { from, to, period, way: :open(route), passed }
+    }
+  }
+
+  period = errand.period.not_before(now)
+  open = step_free.open_steps(passages, closures, period)
+  Walk { from, to, period, way: find_way(open, from, to, passed, period.length()), passed }
+}
+
+// Nobody tells us where a passenger is, so once they've set out they may be anywhere on any route
+// that they were given.
+fn places_passed(errand: Errand, previous: Walk?, now: Moment) -> List<Id> {
+  earlier = previous else return []
+  is_still_on_train = errand.from != station.gate and now <= errand.period.starts
+  if is_still_on_train { return [] }
+
+  var places = copy earlier.passed
+  if now > earlier.period.starts and earlier.way is :open(route) {
+    places.push_unique(earlier.from)
+    for step in route { places.push_unique(step.to) }
+  }
+
+  places
+}
+
+// The way is open only if there's also time to reach `to` from each place in `passed`.
+fn find_way(open: [Step], from: Id, to: Id, passed: [Id], time: Duration) -> Way {
+  route = step_free.find_route(open, from, to) else return :blocked(:no_step_free_route)
+  if time_for(route) > time { return :blocked(:too_little_time) }
+  if not passed.is_empty() {
+    ways = step_free.paths_from(to, open)
+    for place in passed {
+      needed = ways.time_to(place) else return :blocked(:no_step_free_route)
+      if needed > time { return :blocked(:too_little_time) }
+    }
+  }
+
+  :open(route)
+}
+
+fn time_for(route: [Step]) -> Duration { 1m * route.sum(step => Int(step.minutes)) }
