@@ -44,9 +44,10 @@ pub fn plan(
   if previous is some(earlier) and earlier.way is :open(route) {
     period = errand.period.not_before(earlier.period.starts)
     open = step_free.open_steps(passages, closures, period)
-    if step_free.is_route(route, open, from, to) and time_for(route) <= period.length() {
-      return Walk { from, to, period, way: :open(route), passed }
-    }
+    still_works = step_free.is_route(route, open, from, to)
+      and time_for(route) <= period.length()
+      and obstacle_from(passed, open, to, period.length()) is none
+    if still_works { return Walk { from, to, period, way: :open(route), passed } }
   }
 
   period = errand.period.not_before(now)
@@ -70,19 +71,23 @@ fn places_passed(errand: Errand, previous: Walk?, now: Moment) -> List<Id> {
   places
 }
 
-// The way is open only if there's also time to reach `to` from each place in `passed`.
 fn find_way(open: [Step], from: Id, to: Id, passed: [Id], time: Duration) -> Way {
   route = step_free.find_route(open, from, to) else return :blocked(:no_step_free_route)
   if time_for(route) > time { return :blocked(:too_little_time) }
-  if not passed.is_empty() {
-    ways = step_free.paths_from(to, open)
-    for place in passed {
-      needed = ways.time_to(place) else return :blocked(:no_step_free_route)
-      if needed > time { return :blocked(:too_little_time) }
-    }
+  if obstacle_from(passed, open, to, time) is some(obstacle) { return :blocked(obstacle) }
+  :open(route)
+}
+
+// Returns what would keep a passenger at one of these places from reaching `to` in time.
+fn obstacle_from(places: [Id], open: [Step], to: Id, time: Duration) -> Obstacle? {
+  if places.is_empty() { return none }
+  ways = step_free.paths_from(to, open)
+  for place in places {
+    needed = ways.time_to(place) else return :no_step_free_route
+    if needed > time { return :too_little_time }
   }
 
-  :open(route)
+  none
 }
 
 fn time_for(route: [Step]) -> Duration { 1m * route.sum(step => Int(step.minutes)) }

@@ -57,3 +57,13 @@ test "a late platform change allows for a passenger who's already on the old pla
   expect plan(moved, first, passages, [closed("east")], at("10:01")).way
     == :blocked(:no_step_free_route)
 }
+
+test "a route isn't kept if it no longer works from the old platform" {
+  passages = sample_station().passages
+  first = plan(errand("gate", "1", "10:00", "10:20"), none, passages, [], at("09:00"))
+  moved = errand("gate", "3", "10:00", "10:20")
+  second = plan(moved, first, passages, [], at("10:10"))
+  expect elevators(second) == ["west"]
+  expect plan(moved, second, passages, [closed("east")], at("10:11")).way
+    == :blocked(:no_step_free_route)
+}
