@@ -1,0 +1,85 @@
+// One end of a ride, where an attendant meets the passenger with a ramp.
+//
+// A journey is a list of meetings, in which each boarding is followed by its alighting.
+import ./period { Period }
+import ./station { Id }
+import ./train { Space }
+import ./walk { Walk }
+
+// The attendant is at the door this long before the train's time, and so is a passenger who's
+// getting on. They're both free again this long after it.
+const time_to_get_ready = 3m
+const time_to_finish = 2m
+
+pub type Kind = boarding | alighting
+
+pub data Meeting {
+  kind: Kind,
+  train: Id,
+  space: Space,
+  station: Id,
+  platform: Id,
+  at: Moment,        // when the train is expected to leave, or for an alighting to arrive
+  walk: Walk?,       // to a boarding, or from an alighting to the gate
+  attendant: Text?,  // a member's id
+}
+
+pub fn Meeting.period(self) -> Period {
+  Period { starts: @at - time_to_get_ready, ends: @at + time_to_finish }
+}
+
+// Returns the train times of the meetings that take up some of `period`, both ends included.
+pub fn times_within(period: Period) -> Period {
+  Period { starts: period.starts - time_to_finish, ends: period.ends + time_to_get_ready }
+}
+
+pub type Problem = no_attendant | no_step_free_route | too_little_time | no_space
+
+pub fn Meeting.problems(self) -> List<Problem> {
+  claim result.is_empty() == @is_covered()
+
+  var found = List<Problem>()
+  match @walk?.way {
+    some(:blocked(:no_step_free_route)) => found.push(:no_step_free_route)
+    some(:blocked(:too_little_time)) => found.push(:too_little_time)
+    some(:open(_)) | none => {}
+  }
+
+  if @attendant is none { found.push(:no_attendant) }
+  found
+}
+
+pub fn Meeting.is_blocked(self) -> Bool { @walk?.way is some(:blocked(_)) }
+
+pub fn Meeting.is_covered(self) -> Bool { @attendant is not none and not @is_blocked() }
+
+// A boarding is on hold when it's covered but its alighting isn't. Its attendant still meets the
+// passenger, and doesn't put them on the train.
+pub type Status = confirmed | on_hold | uncovered
+
+pub fn status(meetings: [Meeting], index: Size) -> Status {
+  require index < meetings.size
+
+  // **No boarding without help getting off.**
+  claim if result == :confirmed and meetings[index].kind == :boarding {
+    meetings.get(index + 1) is some(next) and has_help(next)
+  }
+
+  // **Nothing is hidden.**
+  claim (result == :uncovered) == not has_help(meetings[index])
+
+  // **No needless hold.**
+  claim if result == :on_hold {
+    meetings[index].kind == :boarding
+      and not (meetings.get(index + 1) is some(next) and has_help(next))
+  }
+
+  if not meetings[index].is_covered() { return :uncovered }
+  if meetings[index].kind is :alighting { return :confirmed }
+  if meetings.get(index + 1)?.is_covered() == true { :confirmed } else { :on_hold }
+}
+
+// Someone will be there, and any walk that the passenger has there has a route.
+pub spec fn has_help(meeting: Meeting) -> Bool {
+  meeting.attendant is not none and (meeting.walk is not some(walk) or walk.way is :open(_))
+}
