@@ -3,7 +3,7 @@
 // A journey is a list of meetings, in which each boarding is followed by its alighting.
 import ./period { Period }
 import ./station { Id }
-import ./train { Space }
+import ./train { Space, Train }
 import ./walk { Walk }
 
 // The attendant is at the door this long before the train's time, and so is a passenger who's
@@ -31,6 +31,12 @@ pub fn Meeting.period(self) -> Period {
 // Returns the train times of the meetings that take up some of `period`, both ends included.
 pub fn times_within(period: Period) -> Period {
   Period { starts: period.starts - time_to_finish, ends: period.ends + time_to_get_ready }
+}
+
+// Returns where and when the train is now expected.
+pub fn place_and_time(kind: Kind, run: Train, station: Str) -> (Id, Moment) {
+  stop = run.stop_at(station) else panic("a ride's train calls at its ends")
+  (stop.platform, if kind is :boarding { stop.expected.departs } else { stop.expected.arrives })
 }
 
 pub type Problem = no_attendant | no_step_free_route | too_little_time | no_space

@@ -1,7 +1,10 @@
 // The small railway that the tests share.
 import json
 import time
+import ./booking { Ride }
 import ./period { Period }
+import ./roster { Shift }
+import ./state { State }
 import ./station { Id, Minutes, Passage, Station }
 import ./train { Space, Stop, Times, Train }
 
@@ -56,4 +59,38 @@ pub fn train_json(stops: [(Id, Id, Str)]) -> Text {
   `{"name":"Local","spaces":[{"car":2,"door":1},{"car":7,"door":4}],"stops":[`
     + items.join(",")
     + "]}"
+}
+
+pub const sample_stations: List<Id> = ["a", "b", "c", "d"]
+
+// Red trains run a, b, c, and blue trains run b, d. Changing from red to blue takes 12 minutes: 2
+// to get off, 7 to cross and 3 to get ready.
+pub fn sample_trains() -> List<(Id, List<(Id, Id, Str)>)> {
+  [
+    ("red-1", [("a", "1", "10:00"), ("b", "1", "10:20"), ("c", "1", "10:40")]),
+    ("red-2", [("a", "1", "10:30"), ("b", "1", "10:50"), ("c", "1", "11:10")]),
+    ("blue-1", [("b", "3", "10:35"), ("d", "1", "10:55")]),
+    ("blue-2", [("b", "3", "11:05"), ("d", "1", "11:25")]),
+  ]
+}
+
+// Each station has one attendant, such as a1, who's on shift from 09:00 to 13:00.
+pub fn sample_railway() -> State {
+  var state = State {}
+  for id in sample_stations {
+    state.stations.put(id, sample_station())
+    state.shifts.put((id, "{id}1"), Shift { attendant: "{id}1", period: during("09:00", "13:00") })
+  }
+
+  for (id, stops) in sample_trains() { state.trains.put(id, sample_train(stops)) }
+
+  state
+}
+
+pub fn ride(train: Id, from: Id, to: Id) -> Ride { Ride { train, from, to } }
+
+pub fn book(edit state: State, journey: Str, rides: [Ride]) {
+  :whole(meetings) =
+    booking.offer(state, journey, rides, at("09:00")) else panic("it can't be booked")
+  for index, each in meetings { state.meetings.put((journey, index), each) }
 }

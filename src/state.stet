@@ -2,6 +2,8 @@
 import server/saved_state { Tx }
 import server/store
 import ./access
+import ./meeting { Meeting }
+import ./period { Period }
 import ./roster { Shift }
 import ./station { Id, Station }
 import ./step_free { Closure }
@@ -31,6 +33,18 @@ pub ShiftIndexes is store.Indexes<(Text, Text), Shift> {
   }
 }
 
+// A journey's id, and the meeting's position in that journey.
+pub type MeetingKey = (Text, Int)
+
+pub data MeetingIndexes { station: store.Index<(Text, Moment)>, train: store.Index<Text> }
+
+pub MeetingIndexes is store.Indexes<MeetingKey, Meeting> {
+  fn add_keys(edit self, _key: MeetingKey, each: Meeting) {
+    @station.add((each.station, each.at))
+    @train.add(each.train)
+  }
+}
+
 pub type State {
   pub employees: store.Table<Text, Employee> = store.Table(),  // by member id
   pub stations: store.Table<Text, Station> = store.Table(),
@@ -39,6 +53,7 @@ pub type State {
 
   // By station and id.
   pub shifts: store.Table<(Text, Text), Shift, store.InMemory, ShiftIndexes> = store.Table(),
+  pub meetings: store.Table<MeetingKey, Meeting, store.InMemory, MeetingIndexes> = store.Table(),
 }
 
 pub State is store.Tables
@@ -54,6 +69,28 @@ pub fn State.closures_at(self, station: Str) -> List<Closure> {
   @closures.all().under(station).values()
 }
 
+pub fn State.layout(self, id: Str) -> Station {
+  @stations.get(id) else panic("a station is never removed")
+}
+
+pub fn State.train(self, id: Str) -> Train {
+  @trains.get(id) else panic("a train that's ridden is kept")
+}
+
+pub fn State.meeting(self, key: MeetingKey) -> Meeting {
+  @meetings.get(key) else panic("the meeting was just found")
+}
+
+// Returns a station's meetings that overlap or touch the period, in order of time.
+pub fn State.meetings_during(self, station: Str, period: Period) -> List<(MeetingKey, Meeting)> {
+  times = meeting.times_within(period)
+  @meetings
+    .all_by(it => it.station)
+    .from((station, times.starts))
+    .through((station, times.ends))
+    .to_list()
+}
+
 pub const database = saved_state.Database<State>.new()
 
 pub State is saved_state.Stored {
@@ -62,7 +99,7 @@ pub State is saved_state.Stored {
   // This runs after every change. If a rule is broken, nothing is saved.
   fn rules(before: State, after: State, edit tx: Tx) {
     // A new table won't compile until it's listed here.
-    State { employees, stations, closures, trains, shifts } = after
+    State { employees, stations, closures, trains, shifts, meetings: _ } = after
 
     same_staff = employees.all_changes(before.employees, (_, _, _) => false)
     tx.guard_rule(

@@ -13,6 +13,13 @@ pub type Way = open(List<Step>) | blocked(Obstacle)
 // has the places to which earlier routes may have taken the passenger.
 pub data Walk { from: Id, to: Id, period: Period, way: Way, passed: List<Id> }
 
+// A walk that's over isn't planned again, unless its errand turns out to have been different.
+pub fn Walk.is_history(self, errand: Errand, now: Moment) -> Bool {
+  @period.ends <= now
+    and (@from, @to) == (errand.from, errand.to)
+    and @period == errand.period.not_before(@period.starts)
+}
+
 // Keeps the route of the `previous` walk while that still works, and otherwise finds the quickest.
 pub fn plan(
   errand: Errand,

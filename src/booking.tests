@@ -1,0 +1,76 @@
+import ./roster { Shift }
+import ./samples { at, book, during, ride, sample_railway }
+import ./step_free { Closure }
+
+fn gaps(state: State, rides: [Ride], clock: Str = "09:00") -> List<Text> {
+  match offer(state, "new", rides, at(clock)) {
+    :whole(_) => []
+    :gaps(found) => found.map(gap => "{gap.kind} at {gap.station}: {gap.problem}")
+  }
+}
+
+fn with_transfer() -> List<Ride> { [ride("red-1", "a", "b"), ride("blue-1", "b", "d")] }
+
+test "rides have to be on the timetable, and to join up" {
+  state = sample_railway()
+  expect fault_in(state, with_transfer()) is none
+  expect fault_in(state, [ride("green", "a", "b")]) == :unknown_train
+  expect fault_in(state, [ride("red-1", "b", "a")]) == :train_does_not_serve
+  expect fault_in(state, [ride("red-1", "a", "c"), ride("blue-1", "b", "d")]) == :rides_do_not_join
+}
+
+test "a journey has an attendant at the right door at each end of each ride" {
+  :whole(meetings) =
+    offer(sample_railway(), "new", with_transfer(), at("09:00")) else panic("it's free")
+  expect meetings.map(
+    it => (it.kind.name, it.station[..], it.platform[..], it.at, it.attendant else "")
+  )
+    == [
+      ("boarding", "a", "1", at("10:00"), "a1"),
+      ("alighting", "b", "1", at("10:20"), "b1"),
+      ("boarding", "b", "3", at("10:35"), "b1"),
+      ("alighting", "d", "1", at("10:55"), "d1"),
+    ]
+  expect meetings.all(it => it.space == Space { car: 2, door: 1 })
+  expect meetings.map(it => it.walk?.to[..] else "") == ["1", "", "3", "gate"]
+}
+
+test "nothing is offered without help getting off" {
+  var state = sample_railway()
+  state.shifts.remove(("d", "d1"))
+  expect gaps(state, with_transfer()) == ["alighting at d: no_attendant"]
+}
+
+test "a closed elevator stops the transfers and the exits that need it" {
+  var state = sample_railway()
+  state.closures.put(("b", "1"), Closure { elevator: "west", starts: at("10:00"), ends: none })
+  expect gaps(state, with_transfer()) == ["boarding at b: no_step_free_route"]
+  expect gaps(state, [ride("red-1", "a", "b")]) == []
+
+  state.closures.put(("b", "1"), Closure { elevator: "east", starts: at("10:00"), ends: none })
+  expect gaps(state, [ride("red-1", "a", "b")]) == ["alighting at b: no_step_free_route"]
+  expect gaps(state, [ride("red-1", "a", "b"), ride("red-2", "b", "c")]) == []
+}
+
+test "an attendant isn't booked twice, and a space isn't either" {
+  var state = sample_railway()
+  book(edit state, "first", [ride("red-1", "a", "c")])
+  expect gaps(state, [ride("red-1", "a", "b")]) == ["boarding at a: no_attendant"]
+
+  state.shifts.put(("a", "a2"), Shift { attendant: "a2", period: during("09:00", "12:00") })
+  book(edit state, "second", [ride("red-1", "a", "b")])
+  expect state.meeting(("second", 0)).space == Space { car: 7, door: 4 }
+  expect gaps(state, [ride("red-1", "a", "b")]) == ["boarding at a: no_space"]
+
+  // The second passenger's space is free again from b, but the staff at b and c are busy.
+  expect gaps(state, [ride("red-1", "b", "c")])
+    == ["boarding at b: no_attendant", "alighting at c: no_attendant"]
+}
+
+test "a train that's about to leave can't be booked" {
+  state = sample_railway()
+  expect gaps(state, with_transfer(), "09:53") == []
+  expect gaps(state, with_transfer(), "09:54") == ["boarding at a: too_little_time"]
+  expect gaps(state, with_transfer(), "09:56")
+    == ["boarding at a: too_little_time", "boarding at a: no_attendant"]
+}

@@ -1,0 +1,101 @@
+// Fits one journey's meetings to the stored railway. Booking and replanning both use this.
+import ./meeting { Meeting }
+import ./period { Period }
+import ./roster { Duty, Roster, longest_shift }
+import ./state { State }
+import ./station { Station, gate }
+import ./walk { Errand }
+
+// Gives each meeting the walk that it needs, from the meetings' times and platforms.
+pub fn plan_walks(state: State, edit meetings: List<Meeting>, now: Moment) {
+  // This goes backward, since an alighting's walk depends on whether the next transfer works.
+  for index in reverse 0..meetings.size {
+    layout = state.layout(meetings[index].station)
+    errand = errand_of(meetings, index, layout, now) else {
+      meetings[index].walk = none
+      continue
+    }
+
+    previous = meetings[index].walk
+    if previous is some(earlier) and earlier.is_history(errand, now) { continue }
+    closures = state.closures_at(meetings[index].station)
+    meetings[index].walk = walk.plan(errand, previous, layout.passages, closures, now)
+  }
+}
+
+fn errand_of(meetings: [Meeting], index: Size, layout: Station, now: Moment) -> Errand? {
+  here = meetings[index]
+  Period { starts, ends } = here.period()
+  gate_time = 1m * layout.gate_minutes
+  if here.kind is :alighting {
+    // A passenger whose transfer has failed mustn't be left on a platform with no way out.
+    has_transfer = meetings.get(index + 1)?.is_blocked() == false
+    has_left = here.walk is none and ends <= now
+    if has_transfer or has_left { return none }
+    return Errand {
+      from: here.platform,
+      to: gate,
+      period: Period { starts: ends, ends: ends + gate_time },
+    }
+  }
+
+  if index == 0 {
+    return Errand {
+      from: gate,
+      to: here.platform,
+      period: Period { starts: starts - gate_time, ends: starts },
+    }
+  }
+
+  arrival = meetings[index - 1]
+  Errand {
+    from: arrival.platform,
+    to: here.platform,
+    period: Period { starts: arrival.period().ends, ends: starts },
+  }
+}
+
+// The staff of a meeting's station, as that meeting sees them. `notice` is the longest that one of
+// them could take to get to its platform.
+pub data Staffing { roster: Roster, period: Period, notice: Duration }
+
+// The journey's own meetings are taken from `meetings`, which may not be saved yet.
+pub fn staffing(state: State, journey: Str, meetings: [Meeting], index: Size) -> Staffing {
+  here = meetings[index]
+  period = here.period()
+  walks = state.layout(here.station).staff_walks_from(here.platform)
+  notice = walks.values().max() else panic("a station has a gate")
+
+  var duties = List<Duty>()
+  for ((owner, _), other) in state.meetings_during(here.station, period.widened(notice)) {
+    if owner != journey { add_duty(edit duties, other, walks) }
+  }
+
+  for position, other in meetings {
+    if position != index and other.station == here.station { add_duty(edit duties, other, walks) }
+  }
+
+  shifts = state.shifts
+    .all_by(it => it.end)
+    .from((here.station, period.ends))
+    .through((here.station, period.starts + longest_shift))
+    .values()
+    .filter(shift => shift.period.contains(period))
+  Staffing { roster: Roster { shifts, duties }, period, notice }
+}
+
+fn add_duty(edit duties: List<Duty>, other: Meeting, walks: Map<station.Id, Duration>) {
+  attendant = other.attendant else return
+  walk = walks.get(other.platform) else panic("staff can reach every platform")
+  duties.push(Duty { attendant, period: other.period(), walk })
+}
+
+// We don't know where an attendant is standing, so one who's told of a meeting now needs the time
+// to get to it from anywhere in the station.
+pub fn Staffing.has_notice(self, now: Moment) -> Bool { now + @notice <= @period.starts }
+
+pub fn Staffing.is_free(self, attendant: Str) -> Bool { @roster.is_free(attendant, @period) }
+
+pub fn Staffing.first_free(self, now: Moment) -> Text? {
+  if @has_notice(now) { @roster.first_free(@period) } else { none }
+}
