@@ -1,7 +1,7 @@
 // Who may do what. Handlers don't test the caller themselves.
 import error
 import server/http { SignedIn }
-import ./state { State }
+import ./state { Journey, State }
 
 // The role of the account that's made from the settings. It appoints employees, and can do all
 // that a dispatcher can.
@@ -20,4 +20,18 @@ pub fn permit_dispatching(state: State, caller: SignedIn<Text>) {
 // A station's own attendants may see its work, and so may any dispatcher.
 pub fn permit_working_at(state: State, caller: SignedIn<Text>, station: Str) {
   if not state.is_attendant_at(caller.id, station) { permit_dispatching(state, caller) }
+}
+
+// A journey is for its passenger and the dispatchers. Anyone else gets 404, as if it didn't exist.
+pub fn journey(state: State, caller: SignedIn<Text>, id: Str) -> Journey {
+  claim if succeeds {
+    result.passenger == caller.id or is_dispatcher(state, caller.id, caller.role)
+  }
+
+  found = error.found(state.journeys.get(id))
+  if found.passenger != caller.id and not is_dispatcher(state, caller.id, caller.role) {
+    fail error.not_found()
+  }
+
+  found
 }

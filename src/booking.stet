@@ -8,6 +8,13 @@ import ./train { Space, Train }
 
 pub data Ride is Json { train: Id, from: Id, to: Id }
 
+pub fn rides_of(meetings: [Meeting]) -> List<Ride> {
+  List.filled_by(meetings.size / 2, index => {
+    (boarding, alighting) = (meetings[2 * index], meetings[2 * index + 1])
+    Ride { train: boarding.train, from: boarding.station, to: alighting.station }
+  })
+}
+
 pub type RideFault = unknown_train | train_does_not_serve | rides_do_not_join
 
 pub fn fault_in(state: State, rides: [Ride]) -> RideFault? {

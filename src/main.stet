@@ -12,6 +12,7 @@ import server/saved_state
 import ./routes/accounts
 import ./access
 import ./routes/closures
+import ./routes/journeys
 import ./routes/shifts
 import ./routes/staff
 import ./routes/stations
@@ -21,6 +22,7 @@ import ./state { database }
 fn add_routes(edit router: http.Router<Text>) {
   accounts.add_routes(edit router)
   closures.add_routes(edit router)
+  journeys.add_routes(edit router)
   shifts.add_routes(edit router)
   staff.add_routes(edit router)
   stations.add_routes(edit router)

@@ -1,7 +1,9 @@
 // These tests run the real server on a simulated network, disk and clock.
 import json
-import server/scenarios { TestClient, anonymous, as_user }
-import ./samples { at, sample_station, train_json }
+import tasks
+import server/scenarios { Reply, TestClient, anonymous, as_user }
+import ./booking { Ride }
+import ./samples { at, ride, sample_station, sample_stations, sample_trains, train_json }
 
 with scenarios
 
@@ -27,6 +29,29 @@ fn hire(admin: TestClient, name: Str, station: Str) -> TestClient {
 
 fn shift_json(attendant: Str, starts: Str, ends: Str) -> Text {
   json.object().put("attendant", attendant).put("starts", at(starts)).put("ends", at(ends)).finish()
+}
+
+// Enters the sample railway, and returns the admin.
+fn set_up_railway() -> TestClient {
+  admin = log_in("admin")
+  for id in sample_stations {
+    expect admin.put("/stations/{id}", json.encode(sample_station())).status() == 200
+    _ = hire(admin, "staff-{id}", id)
+    expect admin.post("/stations/{id}/shifts", shift_json("staff-{id}", "09:00", "13:00")).status()
+      == 201
+  }
+
+  for (id, stops) in sample_trains() {
+    expect admin.put("/trains/{id}", train_json(stops)).status() == 200
+  }
+
+  admin
+}
+
+fn with_transfer() -> List<Ride> { [ride("red-1", "a", "b"), ride("blue-1", "b", "d")] }
+
+fn book(passenger: TestClient, rides: List<Ride>, name: Str = "Ann") -> Reply {
+  passenger.post("/journeys", json.object().put("name", name).put("rides", rides).finish())
 }
 
 test "a station's layout is checked, and a new one has to keep its platforms" {
@@ -135,5 +160,39 @@ test "an attendant has shifts at their own station, until they're moved" {
 
     expect admin.put("/staff/aki", `{"job":"attendant","station":"b"}`).status() == 200
     expect admin.get("/stations/a/shifts").int_at("items.size") == 0
+  })
+}
+
+test "a passenger books a journey with a transfer, and no other passenger sees it" {
+  with_server(() => {
+    admin = set_up_railway()
+    (ann, bo) = (sign_up("ann"), sign_up("bo"))
+    expect book(ann, [ride("red-1", "b", "a")]).text_at("error") == "train_does_not_serve"
+    expect book(ann, []).status() == 400
+
+    booked = book(ann, with_transfer())
+    expect booked.status() == 201 and booked.text_at("status") == "confirmed"
+    expect booked.text_at("meetings.2.attendant") == "staff-b"
+      and booked.text_at("meetings.2.platform") == "3"
+      and booked.int_at("meetings.2.car") == 2
+      and booked.int_at("meetings.2.door") == 1
+      and booked.text_at("meetings.2.walk.route.1.elevator") == "west"
+
+    path = "/journeys/{booked.text_at("id")}"
+    expect ann.get(path).body == booked.body and admin.get(path).body == booked.body
+    expect ann.get("/journeys").int_at("items.size") == 1
+    expect bo.get(path).status() == 404 and bo.get("/journeys").int_at("items.size") == 0
+    expect admin.delete("/trains/red-1").text_at("error") == "train_is_booked"
+  })
+}
+
+test "of passengers who want the same attendant at once, one is booked and the rest hold nothing" {
+  with_server(() => {
+    _ = set_up_railway()
+    passengers = ["ann", "bo", "cy"].map(name => sign_up(name))
+    wishes = [ride("red-1", "a", "b"), ride("red-1", "b", "c"), ride("red-1", "a", "b")]
+    replies = simulate(only: [], () => tasks.map_index(3, i => book(passengers[i], [wishes[i]])))
+    expect replies.map(reply => reply.status()).sorted() == [201, 409, 409]
+    expect passengers.sum(passenger => passenger.get("/journeys").int_at("items.size")) == 1
   })
 }

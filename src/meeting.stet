@@ -33,6 +33,10 @@ pub fn times_within(period: Period) -> Period {
   Period { starts: period.starts - time_to_finish, ends: period.ends + time_to_get_ready }
 }
 
+pub fn end_of(meetings: [Meeting]) -> Moment {
+  meetings.map(each => each.period().ends).max() else panic("a journey has a ride")
+}
+
 // Returns where and when the train is now expected.
 pub fn place_and_time(kind: Kind, run: Train, station: Str) -> (Id, Moment) {
   stop = run.stop_at(station) else panic("a ride's train calls at its ends")

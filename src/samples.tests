@@ -2,9 +2,10 @@
 import json
 import time
 import ./booking { Ride }
+import ./meeting
 import ./period { Period }
 import ./roster { Shift }
-import ./state { State }
+import ./state { Journey, State }
 import ./station { Id, Minutes, Passage, Station }
 import ./train { Space, Stop, Times, Train }
 
@@ -92,5 +93,12 @@ pub fn ride(train: Id, from: Id, to: Id) -> Ride { Ride { train, from, to } }
 pub fn book(edit state: State, journey: Str, rides: [Ride]) {
   :whole(meetings) =
     booking.offer(state, journey, rides, at("09:00")) else panic("it can't be booked")
-  for index, each in meetings { state.meetings.put((journey, index), each) }
+  state.journeys.put(journey, Journey {
+    passenger: "ann",
+    name: "Ann",
+    note: "",
+    ends: meeting.end_of(meetings),
+  })
+
+  state.save_meetings(journey, meetings)
 }

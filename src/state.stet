@@ -5,7 +5,7 @@ import ./access
 import ./meeting { Meeting }
 import ./period { Period }
 import ./roster { Shift }
-import ./station { Id, Station }
+import ./station { Id, Name, Station }
 import ./step_free { Closure }
 import ./train { Train }
 
@@ -33,6 +33,19 @@ pub ShiftIndexes is store.Indexes<(Text, Text), Shift> {
   }
 }
 
+pub type Note = Text where it.size <= 1_000
+
+// The name and the note are for the attendants. `ends` is when its last meeting is over.
+pub data Journey { passenger: Text, name: Name, note: Note, ends: Moment }
+
+pub data JourneyIndexes { passenger: store.Index<(Text, Moment)> }
+
+pub JourneyIndexes is store.Indexes<Text, Journey> {
+  fn add_keys(edit self, _id: Text, journey: Journey) {
+    @passenger.add((journey.passenger, journey.ends))
+  }
+}
+
 // A journey's id, and the meeting's position in that journey.
 pub type MeetingKey = (Text, Int)
 
@@ -53,6 +66,7 @@ pub type State {
 
   // By station and id.
   pub shifts: store.Table<(Text, Text), Shift, store.InMemory, ShiftIndexes> = store.Table(),
+  pub journeys: store.Table<Text, Journey, store.InMemory, JourneyIndexes> = store.Table(),
   pub meetings: store.Table<MeetingKey, Meeting, store.InMemory, MeetingIndexes> = store.Table(),
 }
 
@@ -81,6 +95,28 @@ pub fn State.meeting(self, key: MeetingKey) -> Meeting {
   @meetings.get(key) else panic("the meeting was just found")
 }
 
+pub fn State.meetings_of(self, journey: Str) -> List<Meeting> {
+  @meetings.all().under(journey).values()
+}
+
+// Replaces a saved journey's meetings, and writes only the rows that differ.
+pub fn State.save_meetings(edit self, journey: Str, meetings: [Meeting]) {
+  for key in @meetings.all().under(journey).from((journey, meetings.size)).keys() {
+    @meetings.remove(key)
+  }
+
+  for index, each in meetings {
+    if @meetings.read((journey, index), saved => saved == each) != true {
+      @meetings.put((journey, index), each)
+    }
+  }
+
+  ends = meeting.end_of(meetings)
+  if not @journeys.update(journey, row => { row.ends = ends }) {
+    panic("the journey is saved first")
+  }
+}
+
 // Returns a station's meetings that overlap or touch the period, in order of time.
 pub fn State.meetings_during(self, station: Str, period: Period) -> List<(MeetingKey, Meeting)> {
   times = meeting.times_within(period)
@@ -99,7 +135,7 @@ pub State is saved_state.Stored {
   // This runs after every change. If a rule is broken, nothing is saved.
   fn rules(before: State, after: State, edit tx: Tx) {
     // A new table won't compile until it's listed here.
-    State { employees, stations, closures, trains, shifts, meetings: _ } = after
+    State { employees, stations, closures, trains, shifts, journeys, meetings } = after
 
     same_staff = employees.all_changes(before.employees, (_, _, _) => false)
     tx.guard_rule(
@@ -113,6 +149,19 @@ pub State is saved_state.Stored {
       and shifts.all_changes(before.shifts, (_, _, _) => false)
     by_dispatcher = access.is_dispatcher(before, tx.user_id, tx.role)
     tx.guard_rule("only a dispatcher changes the railway", same_railway or by_dispatcher)
+
+    own_journeys = journeys.all_changes(before.journeys, (_, earlier, later) => {
+      [earlier, later].all(row => row is none or row?.passenger == tx.user_id)
+    })
+
+    tx.guard_rule("a passenger changes only their own journeys", own_journeys or by_dispatcher)
+
+    ridden_trains_stay = trains.all_changes(before.trains, (id, earlier, later) => {
+      meetings.count_by(it => it.train, id) == 0
+        or (earlier is some(was) and later is some(now) and now.has_timetable_of(was))
+    })
+
+    tx.guard_rule("a train that's booked keeps its timetable", ridden_trains_stay)
 
     platforms_stay = stations.all_changes(before.stations, (_, earlier, later) => {
       was = earlier else return true

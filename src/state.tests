@@ -1,6 +1,6 @@
 // These tests break each rule in `State.rules` on purpose. The routes never do, so nothing else
 // would notice if a rule were weakened.
-import ./samples { sample_station }
+import ./samples { book, ride, sample_railway, sample_station }
 
 // Returns the rule that the edit breaks, or "" if it's allowed.
 fn broken_by(before: State, user_id: Str, make_edit: fn(edit State)) -> Text {
@@ -31,4 +31,25 @@ test "only a dispatcher changes the railway" {
   closure = Closure { elevator: "east", starts: Moment.epoch(), ends: none }
   expect broken_by(with_dispatcher(), "ann", state => state.closures.put(("ueno", "1"), closure))
     == "only a dispatcher changes the railway"
+}
+
+fn with_journey() -> State {
+  var state = sample_railway()
+  book(edit state, "first", [ride("red-1", "a", "b"), ride("blue-1", "b", "d")])
+  state
+}
+
+test "a passenger changes only their own journeys" {
+  expect broken_by(sample_railway(), "ann", state => book(edit state, "first", [
+    ride("red-1", "a", "b"),
+  ])) == ""
+  expect broken_by(with_journey(), "bo", state => {
+    _ = state.journeys.update("first", row => { row.passenger = "bo" })
+  }) == "a passenger changes only their own journeys"
+}
+
+test "a train that's booked keeps its timetable" {
+  expect broken_by(with_journey(), "admin", state => state.trains.remove("red-2")) == ""
+  expect broken_by(with_journey(), "admin", state => state.trains.remove("red-1"))
+    == "a train that's booked keeps its timetable"
 }

@@ -41,3 +41,10 @@ pub fn Train.stop_at(self, station: Str) -> Stop? { @stops[try @position_of(stat
 pub fn Train.serves(self, from: Str, to: Str) -> Bool {
   @position_of(from) is some(first) and @position_of(to) is some(last) and first < last
 }
+
+// Returns whether the two differ only by delays and platform changes.
+pub fn Train.has_timetable_of(self, other: Train) -> Bool {
+  @spaces == other.spaces
+    and @stops.map(stop => (stop.station, stop.scheduled))
+      == other.stops.map(stop => (stop.station, stop.scheduled))
+}

@@ -72,6 +72,7 @@ fn read_stop(state: State, new: NewStop) -> Stop {
 fn save(caller: SignedIn<Text>, request: Request, id: Id, new: NewTrain) -> Response {
   database.write(request, caller, (state, _) => {
     access.permit_dispatching(state, caller)
+    refuse_if_booked(state, id)
     run = Train {
       name: new.name,
       spaces: new.spaces.map(space => Space { car: space.car, door: space.door }),
@@ -88,7 +89,14 @@ fn remove(caller: SignedIn<Text>, request: Request, id: Id) -> Response {
   database.write(request, caller, (state, _) => {
     access.permit_dispatching(state, caller)
     if not state.trains.has(id) { fail error.not_found() }
+    refuse_if_booked(state, id)
     state.trains.remove(id)
     http.empty(204)
   })
+}
+
+fn refuse_if_booked(state: State, id: Str) {
+  if state.meetings.count_by(it => it.train, id) > 0 {
+    fail error.conflict("passengers are booked on this train", code: "train_is_booked")
+  }
 }

@@ -1,0 +1,73 @@
+// The routes by which passengers book journeys and follow them.
+import error
+import json { Json }
+import server/http { Created, Reply, Request, Response, SignedIn }
+import server/verbs { Verbs }
+import /src/access
+import /src/booking { Gap, Ride }
+import /src/meeting
+import /src/state { database, Journey, Note }
+import /src/station { Id, Name }
+import ./paging { Page, Wanted }
+import ./views { JourneyView, journey_view }
+
+pub fn add_routes(edit router: http.Router<Text>) {
+  router.read("GET /journeys", list)
+  router.read("GET /journeys/:id", show)
+  router.write("POST /journeys", book)
+}
+
+// Anyone may sign up, so this keeps one account from taking all of a station's staff.
+const max_unfinished_journeys = 50
+
+// Lists the caller's journeys, with the last to end first.
+fn list(caller: SignedIn<Text>, request: Request, wanted: Wanted) -> Page<JourneyView> {
+  database.read(request, state => {
+    rows = state.journeys.all_by(it => it.passenger).under(caller.id).reversed()
+    Page(rows.page(wanted.cursor, wanted.limit, (id, journey) => journey_view(state, id, journey)))
+  })
+}
+
+fn show(caller: SignedIn<Text>, request: Request, id: Id) -> JourneyView {
+  database.read(request, state => journey_view(state, id, access.journey(state, caller, id)))
+}
+
+type Rides = List<Ride> where 1 <= it.size <= 8
+data NewJourney is Json { name: Name, note: Note = "", rides: Rides }
+data Refusal is Json { error: Text, message: Text, gaps: List<Gap> }
+
+fn book(caller: SignedIn<Text>, request: Request, new: NewJourney) -> Response {
+  database.write(request, caller, (state, tx) => {
+    if booking.fault_in(state, new.rides) is some(fault) { fail error.bad_request(code: "{fault}") }
+    unfinished =
+      state.journeys.all_by(it => it.passenger).under(tx.user_id).after((tx.user_id, tx.now))
+    if unfinished.count() >= max_unfinished_journeys {
+      fail error.conflict(
+        "you have {max_unfinished_journeys} journeys booked already",
+        code: "too_many_journeys",
+      )
+    }
+
+    id = tx.new_id()
+    match booking.offer(state, id, new.rides, tx.now) {
+      :whole(meetings) => {
+        journey = Journey {
+          passenger: tx.user_id,
+          name: new.name,
+          note: new.note,
+          ends: meeting.end_of(meetings),
+        }
+
+        state.journeys.insert(id, journey)
+        state.save_meetings(id, meetings)
+        Created(journey_view(state, id, journey)).respond()
+      }
+      :gaps(gaps) => refusal(gaps)
+    }
+  })
+}
+
+fn refusal(gaps: List<Gap>) -> Response {
+  message = "help can't be arranged for the whole journey"
+  http.json(409, json.encode(Refusal { error: "cannot_book", message, gaps }))
+}

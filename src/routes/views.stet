@@ -1,0 +1,80 @@
+// How journeys and meetings are shown.
+import json { Json }
+import /src/booking { Ride }
+import /src/meeting { Kind, Meeting, Problem, Status }
+import /src/state { Journey, State }
+import /src/step_free { Step }
+import /src/walk { Walk }
+
+// `route` is left out if there's none that works.
+data WalkView is Json { from: Text, to: Text, starts: Moment, ends: Moment, route: List<Step>? }
+
+pub data MeetingView is Json {
+  number: Int,
+  kind: Kind,
+  status: Status,
+  problems: List<Problem>,
+  station: Text,
+  platform: Text,
+  at: Moment,
+  train: Text,
+  train_name: Text,
+  car: Int,
+  door: Int,
+  attendant: Text?,
+  walk: WalkView?,
+}
+
+fn walk_view(planned: Walk) -> WalkView {
+  route = if planned.way is :open(steps) { some(steps) } else { none }
+  Walk { from, to, period, .. } = planned
+  WalkView { from, to, starts: period.starts, ends: period.ends, route }
+}
+
+fn meeting_view(state: State, meetings: [Meeting], number: Size) -> MeetingView {
+  require number < meetings.size
+  claim if result.status == :confirmed and result.kind == :boarding {
+    meetings.get(number + 1) is some(next) and meeting.has_help(next)
+  }
+
+  shown = meetings[number]
+  MeetingView {
+    number,
+    kind: shown.kind,
+    status: meeting.status(meetings, number),
+    problems: shown.problems(),
+    station: shown.station,
+    platform: shown.platform,
+    at: shown.at,
+    train: shown.train,
+    train_name: state.trains.read(shown.train, run => run.name)
+      else panic("a train that's ridden is kept"),
+    car: shown.space.car,
+    door: shown.space.door,
+    attendant: if shown.attendant is some(id) { state.name_of(id) } else { none },
+    walk: shown.walk.map(planned => walk_view(planned)),
+  }
+}
+
+pub type JourneyStatus = confirmed | disrupted
+
+pub data JourneyView is Json {
+  id: Text,
+  status: JourneyStatus,
+  name: Text,
+  note: Text,
+  rides: List<Ride>,
+  meetings: List<MeetingView>,
+}
+
+pub fn journey_view(state: State, id: Str, journey: Journey) -> JourneyView {
+  meetings = state.meetings_of(id)
+  JourneyView {
+    id,
+    status: if meetings.all(each => each.is_covered()) { :confirmed } else { :disrupted },
+    name: journey.name,
+    note: journey.note,
+    rides: booking.rides_of(meetings),
+    meetings: List.filled_by(meetings.size, number => meeting_view(state, meetings, number)),
+  }
+}
