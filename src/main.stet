@@ -13,6 +13,7 @@ import ./routes/accounts
 import ./access
 import ./routes/closures
 import ./routes/journeys
+import ./routes/lists
 import ./routes/shifts
 import ./routes/staff
 import ./routes/stations
@@ -23,6 +24,7 @@ fn add_routes(edit router: http.Router<Text>) {
   accounts.add_routes(edit router)
   closures.add_routes(edit router)
   journeys.add_routes(edit router)
+  lists.add_routes(edit router)
   shifts.add_routes(edit router)
   staff.add_routes(edit router)
   stations.add_routes(edit router)

@@ -54,6 +54,20 @@ fn book(passenger: TestClient, rides: List<Ride>, name: Str = "Ann") -> Reply {
   passenger.post("/journeys", json.object().put("name", name).put("rides", rides).finish())
 }
 
+// Returns a line for each meeting in a list, as in "10:35 blue-1 platform 3 staff-b confirmed".
+fn lines(list: Reply, field: Str = "items") -> List<Text> {
+  doc = json.parse(list.body)
+  var found = List<Text>()
+  for item in doc.at(field).items() {
+    (clock, train) = (item.at("at").text()[11..16], item.at("train").text())
+    (platform, status) = (item.at("platform").text(), item.at("status").text())
+    attendant = item.at("attendant").opt_text() else "nobody"
+    found.push("{clock} {train} platform {platform} {attendant} {status}")
+  }
+
+  found
+}
+
 test "a station's layout is checked, and a new one has to keep its platforms" {
   with_server(() => {
     admin = log_in("admin")
@@ -194,5 +208,29 @@ test "of passengers who want the same attendant at once, one is booked and the r
     replies = simulate(only: [], () => tasks.map_index(3, i => book(passengers[i], [wishes[i]])))
     expect replies.map(reply => reply.status()).sorted() == [201, 409, 409]
     expect passengers.sum(passenger => passenger.get("/journeys").int_at("items.size")) == 1
+  })
+}
+
+test "a station's list has its trains, cars and doors in order, for its own staff" {
+  with_server(() => {
+    admin = set_up_railway()
+    (ann, staff) = (sign_up("ann"), log_in("staff-b"))
+    expect book(ann, [ride("red-2", "b", "c")], "Ann's mother").status() == 201
+    expect book(ann, with_transfer()).status() == 201
+
+    list = staff.get("/stations/b/meetings")
+    expect lines(list) == [
+      "10:20 red-1 platform 1 staff-b confirmed",
+      "10:35 blue-1 platform 3 staff-b confirmed",
+      "10:50 red-2 platform 1 staff-b confirmed",
+    ]
+    expect list.int_at("items.2.car") == 2 and list.int_at("items.2.door") == 1
+    expect list.text_at("items.2.name") == "Ann's mother"
+      and list.text_at("items.2.kind") == "boarding"
+    expect lines(staff.get("/stations/b/meetings?from=2027-03-01T10:36:00Z")).size == 1
+
+    expect staff.get("/stations/a/meetings").status() == 403
+    expect ann.get("/stations/b/meetings").status() == 403
+    expect staff.get("/uncovered").status() == 403 and lines(admin.get("/uncovered")) == []
   })
 }

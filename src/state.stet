@@ -49,12 +49,17 @@ pub JourneyIndexes is store.Indexes<Text, Journey> {
 // A journey's id, and the meeting's position in that journey.
 pub type MeetingKey = (Text, Int)
 
-pub data MeetingIndexes { station: store.Index<(Text, Moment)>, train: store.Index<Text> }
+pub data MeetingIndexes {
+  station: store.Index<(Text, Moment)>,
+  train: store.Index<Text>,
+  uncovered: store.Index<Moment>,
+}
 
 pub MeetingIndexes is store.Indexes<MeetingKey, Meeting> {
   fn add_keys(edit self, _key: MeetingKey, each: Meeting) {
     @station.add((each.station, each.at))
     @train.add(each.train)
+    if not each.is_covered() { @uncovered.add(each.at) }
   }
 }
 

@@ -1,8 +1,9 @@
 // How journeys and meetings are shown.
+import format
 import json { Json }
 import /src/booking { Ride }
 import /src/meeting { Kind, Meeting, Problem, Status }
-import /src/state { Journey, State }
+import /src/state { Journey, MeetingKey, State }
 import /src/step_free { Step }
 import /src/walk { Walk }
 
@@ -76,5 +77,25 @@ pub fn journey_view(state: State, id: Str, journey: Journey) -> JourneyView {
     note: journey.note,
     rides: booking.rides_of(meetings),
     meetings: List.filled_by(meetings.size, number => meeting_view(state, meetings, number)),
+  }
+}
+
+// A meeting as the staff see it, with whom they're to meet.
+pub data WorkItem is Json {
+  journey: Text,
+  name: Text,
+  note: Text,
+  meeting: format.Flat<MeetingView>,
+}
+
+pub fn work_item(state: State, key: MeetingKey) -> WorkItem {
+  (id, number) = key
+  journey = state.journeys.get(id) else panic("a meeting has a journey")
+  shown = meeting_view(state, state.meetings_of(id), number)
+  WorkItem {
+    journey: id,
+    name: journey.name,
+    note: journey.note,
+    meeting: format.Flat { value: shown },
   }
 }
