@@ -12,6 +12,7 @@ import server/saved_state
 import ./routes/accounts
 import ./access
 import ./routes/closures
+import ./routes/dispatch
 import ./routes/journeys
 import ./routes/lists
 import ./routes/shifts
@@ -23,6 +24,7 @@ import ./state { database }
 fn add_routes(edit router: http.Router<Text>) {
   accounts.add_routes(edit router)
   closures.add_routes(edit router)
+  dispatch.add_routes(edit router)
   journeys.add_routes(edit router)
   lists.add_routes(edit router)
   shifts.add_routes(edit router)

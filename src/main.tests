@@ -234,3 +234,29 @@ test "a station's list has its trains, cars and doors in order, for its own staf
     expect staff.get("/uncovered").status() == 403 and lines(admin.get("/uncovered")) == []
   })
 }
+
+test "a delay reaches the passenger, the station and the dispatcher" {
+  with_server(() => {
+    admin = set_up_railway()
+    ann = sign_up("ann")
+    journey = "/journeys/{book(ann, with_transfer()).text_at("id")}"
+    expect ann.put("/trains/red-1/stops/b/delay", `{"minutes":5}`).status() == 403
+    expect admin.put("/trains/red-1/stops/d/delay", `{"minutes":5}`).status() == 404
+    expect admin.put("/trains/red-1/stops/b/delay", `{"minutes":-1}`).status() == 400
+
+    expected: List<Text> = [
+      "10:25 red-1 platform 1 staff-b confirmed",
+      "10:35 blue-1 platform 3 staff-b uncovered",
+    ]
+    expect lines(admin.put("/trains/red-1/stops/b/delay", `{"minutes":5}`), "changed") == expected
+    expect lines(admin.get("/stations/b/meetings")) == expected
+    expect lines(admin.get("/uncovered")) == [expected[1]]
+    expect ann.get(journey).text_at("status") == "disrupted"
+
+    early = admin.put("/trains/red-1/stops/b/delay", `{"minutes":0,"from":"departure"}`)
+    expect early.text_at("error") == "times_out_of_order"
+    expect admin.put("/trains/red-1/stops/b/delay", `{"minutes":0}`).status() == 200
+    expect lines(admin.get("/uncovered")) == []
+      and ann.get(journey).text_at("status") == "confirmed"
+  })
+}

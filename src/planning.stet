@@ -2,7 +2,7 @@
 import ./meeting { Meeting }
 import ./period { Period }
 import ./roster { Duty, Roster, longest_shift }
-import ./state { State }
+import ./state { MeetingKey, State }
 import ./station { Station, gate }
 import ./walk { Errand }
 
@@ -64,7 +64,7 @@ pub fn staffing(state: State, journey: Str, meetings: [Meeting], index: Size) ->
   here = meetings[index]
   period = here.period()
   walks = state.layout(here.station).staff_walks_from(here.platform)
-  notice = walks.values().max() else panic("a station has a gate")
+  notice = longest(walks)
 
   var duties = List<Duty>()
   for ((owner, _), other) in state.meetings_during(here.station, period.widened(notice)) {
@@ -82,6 +82,14 @@ pub fn staffing(state: State, journey: Str, meetings: [Meeting], index: Size) ->
     .values()
     .filter(shift => shift.period.contains(period))
   Staffing { roster: Roster { shifts, duties }, period, notice }
+}
+
+pub fn staffing_of(state: State, key: MeetingKey) -> Staffing {
+  staffing(state, key.0, state.meetings_of(key.0), key.1)
+}
+
+pub fn longest(walks: Map<station.Id, Duration>) -> Duration {
+  walks.values().max() else panic("a station has a gate")
 }
 
 fn add_duty(edit duties: List<Duty>, other: Meeting, walks: Map<station.Id, Duration>) {

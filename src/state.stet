@@ -104,6 +104,10 @@ pub fn State.meetings_of(self, journey: Str) -> List<Meeting> {
   @meetings.all().under(journey).values()
 }
 
+pub fn State.meetings_on(self, train: Str) -> List<MeetingKey> {
+  @meetings.all_with_key(it => it.train, train).keys()
+}
+
 // Replaces a saved journey's meetings, and writes only the rows that differ.
 pub fn State.save_meetings(edit self, journey: Str, meetings: [Meeting]) {
   for key in @meetings.all().under(journey).from((journey, meetings.size)).keys() {

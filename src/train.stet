@@ -48,3 +48,24 @@ pub fn Train.has_timetable_of(self, other: Train) -> Bool {
     and @stops.map(stop => (stop.station, stop.scheduled))
       == other.stops.map(stop => (stop.station, stop.scheduled))
 }
+
+pub type DelayMinutes = Int where 0 <= it <= 1_440
+
+// A train that came in on time and is held at a platform is late from its departure.
+pub type DelayStart = arrival | departure
+
+// Returns the train as `minutes` behind its timetable from the stop at `first` on. That replaces
+// any earlier delay at those stops.
+pub fn Train.delayed(self, first: Size, start: DelayStart, minutes: DelayMinutes) -> Train {
+  var stops = copy @stops
+  for index in first..stops.size {
+    scheduled = stops[index].scheduled
+    if index > first or start is :arrival {
+      stops[index].expected.arrives = scheduled.arrives + 1m * minutes
+    }
+
+    stops[index].expected.departs = scheduled.departs + 1m * minutes
+  }
+
+  Train { ..self, stops }
+}

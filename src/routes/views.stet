@@ -92,10 +92,5 @@ pub fn work_item(state: State, key: MeetingKey) -> WorkItem {
   (id, number) = key
   journey = state.journeys.get(id) else panic("a meeting has a journey")
   shown = meeting_view(state, state.meetings_of(id), number)
-  WorkItem {
-    journey: id,
-    name: journey.name,
-    note: journey.note,
-    meeting: format.Flat { value: shown },
-  }
+  WorkItem { journey: id, name: journey.name, note: journey.note, meeting: format.Flat(shown) }
 }

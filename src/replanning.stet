@@ -1,0 +1,85 @@
+// Keeps saved meetings true after the railway changes. Each meeting that's affected ends up with
+// an attendant who can make it, or with none, which puts it on the dispatchers' list.
+import ./meeting { Meeting }
+import ./planning
+import ./state { MeetingKey, State }
+
+// A meeting that has just lost its attendant, as it was before.
+data Release { key: MeetingKey, was: Meeting, attendant: Text }
+
+// Call this after a change, with every meeting that the change may bear on.
+pub fn replan(edit state: State, keys: [MeetingKey], now: Moment) {
+  // Every meeting moves before any is staffed, so that none is refused for a clash with where
+  // another used to be.
+  var releases = List<Release>()
+  for journey in Set.of(keys.map(key => key.0)) {
+    follow_trains(edit state, journey, edit releases, now)
+  }
+
+  releases.sort_by(release => urgency(state.meeting(release.key)))
+  for release in releases { keep_attendant(edit state, release, now) }
+
+  var waiting = Set.of(keys)
+  for release in releases { waiting.extend(kept_waiting_by(state, release.was)) }
+
+  staff(edit state, waiting.keys(), now)
+}
+
+// Moves a journey's meetings to where its trains are now expected, and plans their walks again.
+fn follow_trains(edit state: State, journey: Str, edit releases: List<Release>, now: Moment) {
+  var meetings = state.meetings_of(journey)
+  for index in 0..meetings.size {
+    was = copy meetings[index]
+    (platform, at) = state.trains.read(
+      was.train,
+      run => meeting.place_and_time(was.kind, run, was.station),
+    ) else panic("a train that's ridden is kept")
+    if platform == was.platform and at == was.at { continue }
+    meetings[index] = Meeting { ..was, platform, at, attendant: none }
+    if was.attendant is some(attendant) {
+      releases.push(Release { key: (journey, index), was, attendant })
+    }
+  }
+
+  planning.plan_walks(state, edit meetings, now)
+  state.save_meetings(journey, meetings)
+}
+
+// An attendant needs no notice to wait longer on the same platform.
+fn keep_attendant(edit state: State, release: Release, now: Moment) {
+  moved = state.meeting(release.key)
+  staffing = planning.staffing_of(state, release.key)
+  only_waits = moved.platform == release.was.platform and moved.at >= release.was.at
+  if (only_waits or staffing.has_notice(now)) and staffing.is_free(release.attendant) {
+    set_attendant(edit state, release.key, release.attendant)
+  }
+}
+
+// Returns the meetings that have no attendant, and that this one's attendant may have been too busy
+// for.
+fn kept_waiting_by(state: State, freed: Meeting) -> List<MeetingKey> {
+  reach = planning.longest(state.layout(freed.station).staff_walks_from(freed.platform))
+  state.meetings_during(freed.station, freed.period().widened(reach))
+    .filter_map(((key, each)) => if each.attendant is none { some(key) } else { none })
+}
+
+// Finds an attendant for each of these meetings that has none, where that's possible.
+fn staff(edit state: State, keys: [MeetingKey], now: Moment) {
+  var waiting = state.meetings.get_all(keys)
+  waiting.retain(((_, each)) => each.attendant is none and each.at > now)
+  waiting.sort_by(((_, each)) => urgency(each))
+  for (key, _) in waiting {
+    if planning.staffing_of(state, key).first_free(now) is some(attendant) {
+      set_attendant(edit state, key, attendant)
+    }
+  }
+}
+
+// Alightings come first, since their passengers may be aboard already.
+fn urgency(each: Meeting) -> (Bool, Moment) { (each.kind is :boarding, each.at) }
+
+fn set_attendant(edit state: State, key: MeetingKey, attendant: Text?) {
+  if not state.meetings.update(key, each => { each.attendant = attendant }) {
+    panic("the meeting was just found")
+  }
+}

@@ -1,0 +1,59 @@
+// The routes by which dispatchers enter what's happening to the trains.
+import error
+import json { Json }
+import server/http { Request, Response, SignedIn }
+import server/verbs { Verbs }
+import /src/access
+import /src/replanning
+import /src/state { database, MeetingKey, State }
+import /src/station { Id }
+import /src/train { DelayMinutes, DelayStart, Train }
+import ./views { WorkItem, work_item }
+
+pub fn add_routes(edit router: http.Router<Text>) {
+  router.write("PUT /trains/:id/stops/:station/delay", enter_delay)
+}
+
+data Delay is Json { minutes: DelayMinutes, from: DelayStart = :arrival }
+
+fn enter_delay(
+  caller: SignedIn<Text>,
+  request: Request,
+  id: Id,
+  station: Id,
+  delay: Delay,
+) -> Response {
+  database.write(request, caller, (state, tx) => {
+    access.permit_dispatching(state, caller)
+    run = error.found(state.trains.get(id))
+    late = run.delayed(error.found(run.position_of(station)), delay.from, delay.minutes)
+    if not late.runs_forward() {
+      fail error.conflict(
+        "the train would be here before its earlier times, so lower the delay from an earlier point",
+        code: "times_out_of_order",
+      )
+    }
+
+    update_train(edit state, id, late, tx.now)
+  })
+}
+
+fn update_train(edit state: State, id: Str, take run: Train, now: Moment) -> Response {
+  before = copy state
+  state.trains.put(id, run)
+  replanning.replan(edit state, state.meetings_on(id), now)
+  report(before, state)
+}
+
+data Report is Json { changed: List<WorkItem> }
+
+// Replies with each meeting that the change has altered.
+fn report(before: State, after: State) -> Response {
+  var keys = List<MeetingKey>()
+  _ = after.meetings.all_changes(before.meetings, (key, _, _) => {
+    keys.push(key)
+    true
+  })
+
+  http.json_of(200, Report { changed: keys.sorted().map(key => work_item(after, key)) })
+}
