@@ -1,7 +1,7 @@
 // These tests run the real server on a simulated network, disk and clock.
 import json
 import tasks
-import server/scenarios { Reply, TestClient, anonymous, as_user }
+import server/scenarios { Reply, TestClient, anonymous, as_user, wait }
 import ./booking { Ride }
 import ./samples { at, ride, sample_station, sample_stations, sample_trains, train_json }
 
@@ -258,5 +258,27 @@ test "a delay reaches the passenger, the station and the dispatcher" {
     expect admin.put("/trains/red-1/stops/b/delay", `{"minutes":0}`).status() == 200
     expect lines(admin.get("/uncovered")) == []
       and ann.get(journey).text_at("status") == "confirmed"
+  })
+}
+
+test "a platform change moves the meeting, and the passenger's route with it" {
+  with_server(() => {
+    admin = set_up_railway()
+    ann = sign_up("ann")
+    journey = "/journeys/{book(ann, with_transfer()).text_at("id")}"
+    path = "/trains/blue-1/stops/b/platform"
+    expect ann.put(path, `{"platform":"2"}`).status() == 403
+    expect admin.put(path, `{"platform":"concourse"}`).text_at("error") == "unknown_platform"
+    expect lines(admin.put(path, `{"platform":"2"}`), "changed")
+      == ["10:35 blue-1 platform 2 staff-b confirmed"]
+    expect ann.get(journey).json_at("meetings.2.walk.route")
+      == `[{"from":"1","to":"2","minutes":1}]`
+
+    // At 10:30 it's too late for either of them to cross the station.
+    wait(90m)
+    late = admin.put(path, `{"platform":"3"}`)
+    expect lines(late, "changed").has("10:35 blue-1 platform 3 nobody uncovered")
+    expect admin.get("/uncovered").json_at("items.0.problems")
+      == `["too_little_time","no_attendant"]`
   })
 }

@@ -12,6 +12,7 @@ import ./views { WorkItem, work_item }
 
 pub fn add_routes(edit router: http.Router<Text>) {
   router.write("PUT /trains/:id/stops/:station/delay", enter_delay)
+  router.write("PUT /trains/:id/stops/:station/platform", change_platform)
 }
 
 data Delay is Json { minutes: DelayMinutes, from: DelayStart = :arrival }
@@ -35,6 +36,28 @@ fn enter_delay(
     }
 
     update_train(edit state, id, late, tx.now)
+  })
+}
+
+data NewPlatform is Json { platform: Id }
+
+fn change_platform(
+  caller: SignedIn<Text>,
+  request: Request,
+  id: Id,
+  station: Id,
+  new: NewPlatform,
+) -> Response {
+  database.write(request, caller, (state, tx) => {
+    access.permit_dispatching(state, caller)
+    var run = error.found(state.trains.get(id))
+    position = error.found(run.position_of(station))
+    if not state.layout(station).platforms.has(new.platform) {
+      fail error.bad_request("the station has no such platform", code: "unknown_platform")
+    }
+
+    run.stops[position].platform = new.platform
+    update_train(edit state, id, run, tx.now)
   })
 }
 
