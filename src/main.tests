@@ -282,3 +282,26 @@ test "a platform change moves the meeting, and the passenger's route with it" {
       == `["too_little_time","no_attendant"]`
   })
 }
+
+test "closures, shifts, layouts and dismissals all reach the dispatcher's list" {
+  with_server(() => {
+    admin = set_up_railway()
+    expect book(sign_up("ann"), with_transfer()).status() == 201
+    closure = admin.post("/stations/b/closures", `{"elevator":"west"}`).text_at("id")
+    expect lines(admin.get("/uncovered")) == ["10:35 blue-1 platform 3 staff-b uncovered"]
+    expect admin.delete("/stations/b/closures/{closure}").status() == 204
+
+    shift = admin.get("/stations/d/shifts").text_at("items.0.id")
+    expect admin.delete("/stations/d/shifts/{shift}").status() == 204
+    expect lines(admin.get("/uncovered")) == ["10:55 blue-1 platform 1 nobody uncovered"]
+    expect admin.post("/stations/d/shifts", shift_json("staff-d", "10:00", "11:00")).status() == 201
+    expect lines(admin.get("/uncovered")) == []
+
+    var layout = sample_station()
+    layout.passages[0].step_free_minutes = none
+    expect admin.put("/stations/d", json.encode(layout)).status() == 200
+    expect admin.delete("/staff/staff-a").status() == 204
+    expect lines(admin.get("/uncovered"))
+      == ["10:00 red-1 platform 1 nobody uncovered", "10:55 blue-1 platform 1 staff-d uncovered"]
+  })
+}

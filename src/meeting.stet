@@ -28,6 +28,11 @@ pub fn Meeting.period(self) -> Period {
   Period { starts: @at - time_to_get_ready, ends: @at + time_to_finish }
 }
 
+// It's over once the attendant is done, and the passenger's time for their walk has run out.
+pub fn Meeting.is_over(self, now: Moment) -> Bool {
+  @period().ends <= now and (@walk is not some(walk) or walk.period.ends <= now)
+}
+
 // Returns the train times of the meetings that take up some of `period`, both ends included.
 pub fn times_within(period: Period) -> Period {
   Period { starts: period.starts - time_to_finish, ends: period.ends + time_to_get_ready }

@@ -16,6 +16,11 @@ pub fn replan(edit state: State, keys: [MeetingKey], now: Moment) {
     follow_trains(edit state, journey, edit releases, now)
   }
 
+  // The less urgent of two that clash is looked at first, so it's the one that gives way.
+  for key in most_urgent_first(state, keys).reversed() {
+    release_if_unable(edit state, key, edit releases, now)
+  }
+
   releases.sort_by(release => urgency(state.meeting(release.key)))
   for release in releases { keep_attendant(edit state, release, now) }
 
@@ -45,6 +50,19 @@ fn follow_trains(edit state: State, journey: Str, edit releases: List<Release>, 
   state.save_meetings(journey, meetings)
 }
 
+fn release_if_unable(
+  edit state: State,
+  key: MeetingKey,
+  edit releases: List<Release>,
+  now: Moment,
+) {
+  was = state.meeting(key)
+  attendant = was.attendant else return
+  if was.period().ends <= now or planning.staffing_of(state, key).is_free(attendant) { return }
+  set_attendant(edit state, key, none)
+  releases.push(Release { key, was, attendant })
+}
+
 // An attendant needs no notice to wait longer on the same platform.
 fn keep_attendant(edit state: State, release: Release, now: Moment) {
   moved = state.meeting(release.key)
@@ -65,14 +83,16 @@ fn kept_waiting_by(state: State, freed: Meeting) -> List<MeetingKey> {
 
 // Finds an attendant for each of these meetings that has none, where that's possible.
 fn staff(edit state: State, keys: [MeetingKey], now: Moment) {
-  var waiting = state.meetings.get_all(keys)
-  waiting.retain(((_, each)) => each.attendant is none and each.at > now)
-  waiting.sort_by(((_, each)) => urgency(each))
-  for (key, _) in waiting {
+  for key in most_urgent_first(state, keys) {
+    if state.meeting(key).attendant is not none { continue }
     if planning.staffing_of(state, key).first_free(now) is some(attendant) {
       set_attendant(edit state, key, attendant)
     }
   }
+}
+
+fn most_urgent_first(state: State, keys: [MeetingKey]) -> List<MeetingKey> {
+  keys.map(key => (urgency(state.meeting(key)), key)).sorted().map(((_, key)) => key)
 }
 
 // Alightings come first, since their passengers may be aboard already.

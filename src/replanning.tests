@@ -1,27 +1,17 @@
+import ./changes
 import ./roster { Shift }
-import ./samples { at, book, during, ride, sample_railway }
+import ./samples { at, book, during, lines, ride, sample_railway }
 import ./step_free { Closure }
 import ./train { DelayMinutes }
 
 fn delay(edit state: State, id: Str, station: Str, minutes: DelayMinutes, clock: Str = "09:30") {
   run = state.train(id)
-  state.trains.put(
-    id,
-    run.delayed(run.position_of(station) else panic("it calls there"), :arrival, minutes),
-  )
-  replan(edit state, state.meetings_on(id), at(clock))
+  first = run.position_of(station) else panic("it calls there")
+  changes.update_train(edit state, id, run.delayed(first, :arrival, minutes), at(clock))
 }
 
 fn add_shift(edit state: State, station: Str, attendant: Str) {
   state.shifts.put((station, attendant), Shift { attendant, period: during("09:00", "13:00") })
-}
-
-fn lines(state: State, journey: Str) -> List<Text> {
-  meetings = state.meetings_of(journey)
-  List.filled_by(meetings.size, index => {
-    each = meetings[index]
-    "{"{each.at}"[11..16]} {each.attendant else "nobody"} {meeting.status(meetings, index)}"
-  })
 }
 
 // The attendant at b meets one passenger at 10:20, and another at 10:35.

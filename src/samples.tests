@@ -102,3 +102,12 @@ pub fn book(edit state: State, journey: Str, rides: [Ride]) {
 
   state.save_meetings(journey, meetings)
 }
+
+// Returns a line for each of a journey's meetings, as in "10:20 b1 confirmed".
+pub fn lines(state: State, journey: Str) -> List<Text> {
+  meetings = state.meetings_of(journey)
+  List.filled_by(meetings.size, index => {
+    each = meetings[index]
+    "{"{each.at}"[11..16]} {each.attendant else "nobody"} {meeting.status(meetings, index)}"
+  })
+}

@@ -136,6 +136,15 @@ pub fn State.meetings_during(self, station: Str, period: Period) -> List<(Meetin
     .to_list()
 }
 
+// Returns a station's meetings that aren't over, in order of time.
+pub fn State.live_meetings_at(self, id: Str, now: Moment) -> List<(MeetingKey, Meeting)> {
+  longest_way_out = Period { starts: now - 1m * station.max_minutes, ends: now }
+  earliest = meeting.times_within(longest_way_out).starts
+  var found = @meetings.all_by(it => it.station).under(id).from((id, earliest)).to_list()
+  found.retain(((_, each)) => not each.is_over(now))
+  found
+}
+
 pub const database = saved_state.Database<State>.new()
 
 pub State is saved_state.Stored {
@@ -174,13 +183,9 @@ pub State is saved_state.Stored {
 
     platforms_stay = stations.all_changes(before.stations, (_, earlier, later) => {
       was = earlier else return true
-      later is some(now) and was.platforms.all(platform => now.platforms.has(platform))
+      later is some(now) and now.has_platforms_of(was)
     })
 
-    tx.guard_rule(
-      "a station keeps its platforms",
-      platforms_stay,
-      message: "A station's new layout has to keep its platforms.",
-    )
+    tx.guard_rule("a station keeps its platforms", platforms_stay)
   }
 }

@@ -53,3 +53,9 @@ test "a train that's booked keeps its timetable" {
   expect broken_by(with_journey(), "admin", state => state.trains.remove("red-1"))
     == "a train that's booked keeps its timetable"
 }
+
+test "a station keeps its platforms" {
+  smaller = Station { ..sample_station(), platforms: ["1", "2"] }
+  expect broken_by(sample_railway(), "admin", state => state.stations.put("a", smaller))
+    == "a station keeps its platforms"
+}

@@ -10,7 +10,8 @@ pub type Id = Text
     "must be 1 to 40 letters, digits, - or _"
 
 pub type Name = Text where 1 <= it.size <= 200
-pub type Minutes = Int where 1 <= it <= 120
+pub const max_minutes = 120
+pub type Minutes = Int where 1 <= it <= max_minutes
 
 // The place where passengers enter and leave every station.
 pub const gate: Id = "gate"
@@ -42,6 +43,10 @@ pub fn Station.fault(self) -> LayoutFault? {
   if @platforms.has(gate) { return :platform_is_gate }
   if @staff_walks_from(gate).size != @platforms.size + 1 { return :platform_is_cut_off }
   none
+}
+
+pub fn Station.has_platforms_of(self, other: Station) -> Bool {
+  other.platforms.all(platform => @platforms.has(platform))
 }
 
 // Returns how long an employee takes from `start` to the gate and to each platform that they can

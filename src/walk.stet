@@ -13,11 +13,19 @@ pub type Way = open(List<Step>) | blocked(Obstacle)
 // has the places to which earlier routes may have taken the passenger.
 pub data Walk { from: Id, to: Id, period: Period, way: Way, passed: List<Id> }
 
-// A walk that's over isn't planned again, unless its errand turns out to have been different.
+// A walk that's over isn't planned again, unless its trains turn out to have been different.
 pub fn Walk.is_history(self, errand: Errand, now: Moment) -> Bool {
   @period.ends <= now
     and (@from, @to) == (errand.from, errand.to)
-    and @period == errand.period.not_before(@period.starts)
+    and (@from == station.gate or errand.period.starts <= @period.starts)
+    and (@to == station.gate or errand.period.ends == @period.ends)
+}
+
+// Returns false if this closure can make no difference to the walk.
+pub fn Walk.may_need(self, closure: Closure, now: Moment) -> Bool {
+  :open(route) = @way else return false
+  has_set_out = now > @period.starts or not @passed.is_empty()
+  closure.touches(@period) and (has_set_out or route.any(step => step.elevator == closure.elevator))
 }
 
 // Keeps the route of the `previous` walk while that still works, and otherwise finds the quickest.

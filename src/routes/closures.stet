@@ -4,6 +4,7 @@ import json { Json }
 import server/http { Created, Reply, Request, Response, SignedIn }
 import server/verbs { Verbs }
 import /src/access
+import /src/changes
 import /src/period { Time }
 import /src/state { database }
 import /src/station { Id }
@@ -45,16 +46,16 @@ fn close(caller: SignedIn<Text>, request: Request, id: Id, new: NewClosure) -> R
     }
 
     key = tx.new_id()
-    state.closures.insert((id, key), closure)
+    changes.add_closure(edit state, id, key, closure, tx.now)
     Created(view(key, closure)).respond()
   })
 }
 
 fn lift(caller: SignedIn<Text>, request: Request, id: Id, closure: Id) -> Response {
-  database.write(request, caller, (state, _) => {
+  database.write(request, caller, (state, tx) => {
     access.permit_dispatching(state, caller)
     if not state.closures.has((id, closure)) { fail error.not_found() }
-    state.closures.remove((id, closure))
+    changes.lift_closure(edit state, id, closure, tx.now)
     http.empty(204)
   })
 }

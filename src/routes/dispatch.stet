@@ -4,7 +4,7 @@ import json { Json }
 import server/http { Request, Response, SignedIn }
 import server/verbs { Verbs }
 import /src/access
-import /src/replanning
+import /src/changes
 import /src/state { database, MeetingKey, State }
 import /src/station { Id }
 import /src/train { DelayMinutes, DelayStart, Train }
@@ -63,8 +63,7 @@ fn change_platform(
 
 fn update_train(edit state: State, id: Str, take run: Train, now: Moment) -> Response {
   before = copy state
-  state.trains.put(id, run)
-  replanning.replan(edit state, state.meetings_on(id), now)
+  changes.update_train(edit state, id, run, now)
   report(before, state)
 }
 

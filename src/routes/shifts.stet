@@ -4,6 +4,7 @@ import json { Json }
 import server/http { Created, Reply, Request, Response, SignedIn }
 import server/verbs { Verbs }
 import /src/access
+import /src/changes
 import /src/period { Period, Time }
 import /src/roster { Shift, longest_shift }
 import /src/state { database, State }
@@ -53,16 +54,16 @@ fn add(caller: SignedIn<Text>, request: Request, id: Id, new: NewShift) -> Respo
 
     key = tx.new_id()
     shift = Shift { attendant, period: Period { starts: new.starts, ends: new.ends } }
-    state.shifts.insert((id, key), shift)
+    changes.add_shift(edit state, id, key, shift, tx.now)
     Created(view(state, key, shift)).respond()
   })
 }
 
 fn remove(caller: SignedIn<Text>, request: Request, id: Id, shift: Id) -> Response {
-  database.write(request, caller, (state, _) => {
+  database.write(request, caller, (state, tx) => {
     access.permit_dispatching(state, caller)
     if not state.shifts.has((id, shift)) { fail error.not_found() }
-    state.shifts.remove((id, shift))
+    changes.remove_shifts(edit state, [(id, shift)], tx.now)
     http.empty(204)
   })
 }

@@ -4,6 +4,7 @@ import json { Json }
 import server/http { Request, Response, SignedIn, Staff }
 import server/verbs { Verbs }
 import /src/access
+import /src/changes
 import /src/state { database, Employee, Job, State }
 import /src/station { Id }
 import ./paging { Page, Wanted }
@@ -45,7 +46,7 @@ fn appoint(caller: Staff<Text>, request: Request, name: Str, wanted: Appointment
     }
 
     employee = Employee { name: member.name, job }
-    if state.employees.get(member.id)?.job != job { end_shifts(edit state, member.id) }
+    if state.employees.get(member.id)?.job != job { end_shifts(edit state, member.id, tx.now) }
     state.employees.put(member.id, employee)
     tx.withhold_stored_responses(member.id)
     http.json_of(200, view(employee))
@@ -56,13 +57,17 @@ fn dismiss(caller: Staff<Text>, request: Request, name: Str) -> Response {
   database.write(request, caller, (state, tx) => {
     member = error.found(tx.members.by_name(name))
     if not state.employees.has(member.id) { fail error.not_found() }
-    end_shifts(edit state, member.id)
+    end_shifts(edit state, member.id, tx.now)
     state.employees.remove(member.id)
     tx.withhold_stored_responses(member.id)
     http.empty(204)
   })
 }
 
-fn end_shifts(edit state: State, attendant: Str) {
-  _ = state.shifts.remove_range_by(it => it.attendant, :exactly(attendant))
+fn end_shifts(edit state: State, attendant: Str, now: Moment) {
+  changes.remove_shifts(
+    edit state,
+    state.shifts.all_with_key(it => it.attendant, attendant).keys(),
+    now,
+  )
 }

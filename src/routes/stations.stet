@@ -4,6 +4,7 @@ import json { Json }
 import server/http { Request, Response, SignedIn }
 import server/verbs { Verbs }
 import /src/access
+import /src/changes
 import /src/state { database }
 import /src/station { Id, Station }
 import ./paging { Page, Wanted }
@@ -28,10 +29,17 @@ fn list(_: SignedIn<Text>, request: Request, wanted: Wanted) -> Page<Summary> {
 fn show(_: SignedIn<Text>, id: Id) -> Station { error.found(database.state().stations.get(id)) }
 
 fn save(caller: SignedIn<Text>, request: Request, id: Id, layout: Station) -> Response {
-  database.write(request, caller, (state, _) => {
+  database.write(request, caller, (state, tx) => {
     access.permit_dispatching(state, caller)
     if layout.fault() is some(fault) { fail error.bad_request(code: "{fault}") }
-    state.stations.put(id, layout)
+    if state.stations.get(id) is some(earlier) and not layout.has_platforms_of(earlier) {
+      fail error.conflict(
+        "a new layout has to keep the station's platforms",
+        code: "platform_removed",
+      )
+    }
+
+    changes.save_layout(edit state, id, layout, tx.now)
     http.json_of(200, layout)
   })
 }

@@ -1,0 +1,66 @@
+// The changes to the railway that can bear on meetings. Each replans those in the same step.
+import ./meeting { Meeting }
+import ./replanning { replan }
+import ./roster { Shift }
+import ./state { MeetingKey, State }
+import ./station { Station }
+import ./step_free { Closure }
+import ./train { Train }
+
+pub fn update_train(edit state: State, id: Str, take run: Train, now: Moment) {
+  state.trains.put(id, run)
+  replan(edit state, state.meetings_on(id), now)
+}
+
+pub fn save_layout(edit state: State, station: Str, take layout: Station, now: Moment) {
+  state.stations.put(station, layout)
+  replan(edit state, live_meetings(state, station, now, _ => true), now)
+}
+
+pub fn add_closure(edit state: State, station: Str, id: Str, closure: Closure, now: Moment) {
+  state.closures.insert((station, id), closure)
+  exposed = live_meetings(
+    state,
+    station,
+    now,
+    each => each.walk is some(walk) and walk.may_need(closure, now),
+  )
+  replan(edit state, exposed, now)
+}
+
+pub fn lift_closure(edit state: State, station: Str, id: Str, now: Moment) {
+  state.closures.remove((station, id))
+  replan(edit state, live_meetings(state, station, now, each => each.is_blocked()), now)
+}
+
+pub fn add_shift(edit state: State, station: Str, id: Str, shift: Shift, now: Moment) {
+  state.shifts.insert((station, id), shift)
+  replan(edit state, meetings_in(state, station, shift, none), now)
+}
+
+// The shifts all go first, so that no meeting is given to one that's about to.
+pub fn remove_shifts(edit state: State, keys: [(Text, Text)], now: Moment) {
+  var affected = List<MeetingKey>()
+  for (key, shift) in state.shifts.get_all(keys) {
+    state.shifts.remove(key)
+    affected.append(meetings_in(state, key.0, shift, shift.attendant))
+  }
+
+  replan(edit state, affected, now)
+}
+
+fn live_meetings(
+  state: State,
+  station: Str,
+  now: Moment,
+  is_wanted: fn(Meeting) -> Bool,
+) -> List<MeetingKey> {
+  state.live_meetings_at(station, now)
+    .filter_map(((key, each)) => if is_wanted(each) { some(key) } else { none })
+}
+
+// Returns the meetings during a shift that have this attendant, or that have none.
+fn meetings_in(state: State, station: Str, shift: Shift, attendant: Text?) -> List<MeetingKey> {
+  state.meetings_during(station, shift.period)
+    .filter_map(((key, each)) => if each.attendant == attendant { some(key) } else { none })
+}
