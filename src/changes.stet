@@ -1,4 +1,4 @@
-// The changes to the railway that can bear on meetings. Each replans those in the same step.
+// The changes that can bear on meetings. Each replans those in the same step.
 import ./meeting { Meeting }
 import ./replanning { replan }
 import ./roster { Shift }
@@ -47,6 +47,12 @@ pub fn remove_shifts(edit state: State, keys: [(Text, Text)], now: Moment) {
   }
 
   replan(edit state, affected, now)
+}
+
+pub fn cancel_journey(edit state: State, id: Str, now: Moment) {
+  dropped = state.meetings_of(id)
+  state.remove_journey(id)
+  replanning.use_freed_time(edit state, dropped, now)
 }
 
 fn live_meetings(

@@ -65,3 +65,13 @@ test "what's over stays as it was" {
   update_train(edit state, "red-1", state.train("red-1"), at("10:05"))
   expect state.meetings_of("both") == before
 }
+
+test "a canceled journey's attendant goes to a meeting that had none" {
+  var state = sample_railway()
+  book(edit state, "red", [ride("red-1", "a", "b")])
+  book(edit state, "blue", [ride("blue-1", "b", "d")])
+  update_train(edit state, "red-1", state.train("red-1").delayed(1, :arrival, 9), at("09:30"))
+  expect lines(state, "red")[1] == "10:29 nobody uncovered"
+  cancel_journey(edit state, "blue", at("09:31"))
+  expect lines(state, "red")[1] == "10:29 b1 confirmed" and state.meetings.size() == 2
+}

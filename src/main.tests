@@ -305,3 +305,22 @@ test "closures, shifts, layouts and dismissals all reach the dispatcher's list" 
       == ["10:00 red-1 platform 1 nobody uncovered", "10:55 blue-1 platform 1 staff-d uncovered"]
   })
 }
+
+test "a journey can be canceled, but not while its passenger may be aboard" {
+  with_server(() => {
+    admin = set_up_railway()
+    ann = sign_up("ann")
+    first = "/journeys/{book(ann, with_transfer()).text_at("id")}"
+    expect sign_up("bo").delete(first).status() == 404
+    expect ann.delete(first).status() == 204 and ann.get(first).status() == 404
+    expect lines(admin.get("/stations/b/meetings")) == []
+
+    second = "/journeys/{book(ann, with_transfer()).text_at("id")}"
+    wait(58m)
+    expect ann.delete(second).text_at("error") == "already_begun"
+    expect admin.delete(second).text_at("error") == "already_begun"
+    expect ann.delete("{second}?missed_ride=0").status() == 403
+    expect admin.delete("{second}?missed_ride=1").status() == 409
+    expect admin.delete("{second}?missed_ride=0").status() == 204
+  })
+}

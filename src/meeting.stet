@@ -42,6 +42,12 @@ pub fn end_of(meetings: [Meeting]) -> Moment {
   meetings.map(each => each.period().ends).max() else panic("a journey has a ride")
 }
 
+// Returns how many of a journey's meetings the passenger may have come to. A train that leaves
+// before theirs gets in isn't among them.
+pub fn reached(meetings: [Meeting], now: Moment) -> Size {
+  meetings.find_where(each => each.period().starts > now) else meetings.size
+}
+
 // Returns where and when the train is now expected.
 pub fn place_and_time(kind: Kind, run: Train, station: Str) -> (Id, Moment) {
   stop = run.stop_at(station) else panic("a ride's train calls at its ends")

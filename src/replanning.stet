@@ -30,6 +30,11 @@ pub fn replan(edit state: State, keys: [MeetingKey], now: Moment) {
   staff(edit state, waiting.keys(), now)
 }
 
+// Offers the attendants of meetings that have been dropped to those that have none.
+pub fn use_freed_time(edit state: State, dropped: [Meeting], now: Moment) {
+  staff(edit state, Set.of(dropped.flat_map(each => kept_waiting_by(state, each))).keys(), now)
+}
+
 // Moves a journey's meetings to where its trains are now expected, and plans their walks again.
 fn follow_trains(edit state: State, journey: Str, edit releases: List<Release>, now: Moment) {
   var meetings = state.meetings_of(journey)

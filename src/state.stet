@@ -126,6 +126,11 @@ pub fn State.save_meetings(edit self, journey: Str, meetings: [Meeting]) {
   }
 }
 
+pub fn State.remove_journey(edit self, id: Str) {
+  @journeys.remove(id)
+  _ = @meetings.remove_range(:under(id))
+}
+
 // Returns a station's meetings that overlap or touch the period, in order of time.
 pub fn State.meetings_during(self, station: Str, period: Period) -> List<(MeetingKey, Meeting)> {
   times = meeting.times_within(period)

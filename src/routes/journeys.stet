@@ -5,8 +5,9 @@ import server/http { Created, Reply, Request, Response, SignedIn }
 import server/verbs { Verbs }
 import /src/access
 import /src/booking { Gap, Ride }
+import /src/changes
 import /src/meeting
-import /src/state { database, Journey, Note }
+import /src/state { database, Journey, Note, State }
 import /src/station { Id, Name }
 import ./paging { Page, Wanted }
 import ./views { JourneyView, journey_view }
@@ -15,6 +16,7 @@ pub fn add_routes(edit router: http.Router<Text>) {
   router.read("GET /journeys", list)
   router.read("GET /journeys/:id", show)
   router.write("POST /journeys", book)
+  router.write("DELETE /journeys/:id", cancel)
 }
 
 // Anyone may sign up, so this keeps one account from taking all of a station's staff.
@@ -32,7 +34,8 @@ fn show(caller: SignedIn<Text>, request: Request, id: Id) -> JourneyView {
   database.read(request, state => journey_view(state, id, access.journey(state, caller, id)))
 }
 
-type Rides = List<Ride> where 1 <= it.size <= 8
+const max_rides = 8
+type Rides = List<Ride> where 1 <= it.size <= max_rides
 data NewJourney is Json { name: Name, note: Note = "", rides: Rides }
 data Refusal is Json { error: Text, message: Text, gaps: List<Gap> }
 
@@ -64,6 +67,31 @@ fn book(caller: SignedIn<Text>, request: Request, new: NewJourney) -> Response {
       }
       :gaps(gaps) => refusal(gaps)
     }
+  })
+}
+
+// Once a boarding's time has come, the passenger is taken to be aboard, unless a dispatcher says
+// that they missed that ride.
+type RideNumber = Int where 0 <= it < max_rides
+data Progress is http.Query { missed_ride: RideNumber? = none }
+
+fn reached(state: State, caller: SignedIn<Text>, id: Str, progress: Progress, now: Moment) -> Size {
+  by_the_clock = meeting.reached(state.meetings_of(id), now)
+  missed = progress.missed_ride else return by_the_clock
+  access.permit_dispatching(state, caller)
+  min(by_the_clock, 2 * missed)
+}
+
+fn already_begun() -> error.Error {
+  error.conflict("a meeting whose time has come can't be dropped", code: "already_begun")
+}
+
+fn cancel(caller: SignedIn<Text>, request: Request, id: Id, progress: Progress) -> Response {
+  database.write(request, caller, (state, tx) => {
+    _ = access.journey(state, caller, id)
+    if reached(state, caller, id, progress, tx.now) > 0 { fail already_begun() }
+    changes.cancel_journey(edit state, id, tx.now)
+    http.empty(204)
   })
 }
 
