@@ -33,65 +33,131 @@ pub data Gap is Json { ride: Int, kind: Kind, station: Id, problem: Problem }
 
 pub type Offer = whole(List<Meeting>) | gaps(List<Gap>)
 
-// Plans the journey with this id, and saves nothing. The rides must have no fault.
-pub fn offer(state: State, journey: Str, rides: [Ride], now: Moment) -> Offer {
-  // **The whole chain, or nothing.**
-  claim if result is :whole(meetings) {
-    every each in meetings { has_help(each) }
+// The rides that are wanted for a journey. If it's booked already, these replace its rides, and
+// `reached` is how many of its meetings the passenger may have come to.
+pub data Wish { journey: Text, rides: List<Ride>, reached: Size = 0 }
+
+// Those meetings have to stay. So a passenger who's aboard can change where they get off, but not
+// their train.
+pub fn Wish.keeps_reached(self, booked: [Meeting]) -> Bool {
+  require @reached <= booked.size
+
+  for index, each in booked[..@reached] {
+    ride = @rides.get(index / 2) else return false
+    if (ride.train, ride.station_for(each.kind)) != (each.train, each.station) { return false }
   }
 
+  true
+}
+
+fn Ride.station_for(self, kind: Kind) -> Id {
+  if kind is :boarding { @from } else { @to }
+}
+
+// Plans a wish that has no fault, and saves nothing.
+pub fn offer(state: State, wish: Wish, now: Moment) -> Offer {
+  // **The whole chain, or nothing.** Only a ride that has begun can be left as it is.
+  claim if result is :whole(meetings) {
+    meetings.size == 2 * wish.rides.size and every index in 0..meetings.size {
+      index / 2 * 2 < wish.reached or has_help(meetings[index])
+    }
+  }
+
+  booked = state.meetings_of(wish.journey)
   var meetings = List<Meeting>()
-  for index, ride in rides {
+  for index, ride in wish.rides {
+    invariant meetings.size == 2 * index
+
     run = state.train(ride.train)
-    space = free_space(state, ride, run) else return :gaps([
+    space = choose_space(state, wish, index, run, booked.get(2 * index)) else return :gaps([
       Gap { ride: index, kind: :boarding, station: ride.from, problem: :no_space },
     ])
-    meetings.push(new_meeting(:boarding, ride, run, space))
-    meetings.push(new_meeting(:alighting, ride, run, space))
+    meetings.push(meeting_for(:boarding, ride, run, space, booked.get(2 * index)))
+    meetings.push(meeting_for(:alighting, ride, run, space, booked.get(2 * index + 1)))
   }
 
   planning.plan_walks(state, edit meetings, now)
   for index in 0..meetings.size {
-    meetings[index].attendant = planning.staffing(state, journey, meetings, index).first_free(now)
+    if meetings[index].attendant is not none { continue }
+    meetings[index].attendant =
+      planning.staffing(state, wish.journey, meetings, index).first_free(now)
   }
 
-  if meetings.all(each => each.is_covered()) { :whole(meetings) } else { :gaps(gaps_in(meetings)) }
+  gaps = gaps_in(meetings, booked, wish.reached)
+  if gaps.is_empty() { :whole(meetings) } else { :gaps(gaps) }
 }
 
-fn new_meeting(kind: Kind, ride: Ride, run: Train, space: Space) -> Meeting {
-  station = if kind is :boarding { ride.from } else { ride.to }
+// A meeting that's booked already keeps its attendant and its route.
+fn meeting_for(kind: Kind, ride: Ride, run: Train, space: Space, booked: Meeting?) -> Meeting {
+  station = ride.station_for(kind)
+  if booked is some(same) and (same.train, same.station) == (ride.train, station) {
+    return Meeting { ..same, space }
+  }
+
   (platform, at) = meeting.place_and_time(kind, run, station)
   Meeting { kind, train: ride.train, space, station, platform, at, walk: none, attendant: none }
 }
 
-fn gaps_in(meetings: [Meeting]) -> List<Gap> {
+fn gaps_in(meetings: [Meeting], booked: [Meeting], reached: Size) -> List<Gap> {
+  claim if result.is_empty() {
+    every index in 0..meetings.size { index / 2 * 2 < reached or has_help(meetings[index]) }
+  }
+
   var gaps = List<Gap>()
   for index, each in meetings {
-    for problem in each.problems() {
-      gaps.push(Gap { ride: index / 2, kind: each.kind, station: each.station, problem })
+    invariant if gaps.is_empty() {
+      every earlier in 0..index { earlier / 2 * 2 < reached or has_help(meetings[earlier]) }
     }
+
+    // What has gone wrong on a ride that has begun mustn't stop a change to the rest.
+    has_begun = index / 2 * 2 < reached
+    was_uncovered =
+      booked.get(index) is some(was) and was.station == each.station and not was.is_covered()
+    if index < reached or (has_begun and was_uncovered) { continue }
+    gaps.append(each.problems()
+      .map(problem => Gap { ride: index / 2, kind: each.kind, station: each.station, problem }))
   }
 
   gaps
 }
 
-// A train lists a door once for each wheelchair that fits there.
-fn free_space(state: State, ride: Ride, run: Train) -> Space? {
+// A passenger keeps the space that they have on this train if they can. Once aboard, they have to.
+fn choose_space(state: State, wish: Wish, index: Size, run: Train, boarding: Meeting?) -> Space? {
+  ride = wish.rides[index]
+  taken = spaces_taken(state, ride.train, run, except: wish.journey)
   (first, last) = (position(run, ride.from), position(run, ride.to))
-  var taken = List<Space>()
-  for ((owner, index), boarding) in state.meetings
-      .all_with_key(it => it.train, ride.train)
-      .to_list() {
-    if boarding.kind is :alighting { continue }
-    alighting = state.meeting((owner, index + 1))
-    if position(run, boarding.station) < last and first < position(run, alighting.station) {
-      taken.push(boarding.space)
-    }
+  if boarding is some(own) and own.train == ride.train {
+    if has_room(run, taken, own.space, first, last) { return own.space }
+    if 2 * index < wish.reached { return none }
   }
 
-  run.spaces.first_where(
-    space => taken.count(it => it == space) < run.spaces.count(it => it == space)
-  )
+  run.spaces.first_where(space => has_room(run, taken, space, first, last))
+}
+
+// A space that's taken between two of a train's stops, which are given by position.
+data Occupancy { space: Space, first: Size, last: Size }
+
+fn spaces_taken(state: State, train: Str, run: Train, except: Str) -> List<Occupancy> {
+  state.meetings_on(train).filter_map(((owner, index)) => {
+    if owner == except or index % 2 == 1 { return none }
+    (boarding, alighting) = (state.meeting((owner, index)), state.meeting((owner, index + 1)))
+    Occupancy {
+      space: boarding.space,
+      first: position(run, boarding.station),
+      last: position(run, alighting.station),
+    }
+  })
+}
+
+// A train lists a door once for each wheelchair that fits there.
+fn has_room(run: Train, taken: [Occupancy], space: Space, first: Size, last: Size) -> Bool {
+  room = run.spaces.count(each => each == space)
+  others = taken.filter(each => each.space == space)
+  for stop in first..last {
+    if others.count(each => each.first <= stop < each.last) >= room { return false }
+  }
+
+  true
 }
 
 fn position(run: Train, station: Str) -> Size {

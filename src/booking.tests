@@ -3,7 +3,7 @@ import ./samples { at, book, during, ride, sample_railway }
 import ./step_free { Closure }
 
 fn gaps(state: State, rides: [Ride], clock: Str = "09:00") -> List<Text> {
-  match offer(state, "new", rides, at(clock)) {
+  match offer(state, Wish { journey: "new", rides }, at(clock)) {
     :whole(_) => []
     :gaps(found) => found.map(gap => "{gap.kind} at {gap.station}: {gap.problem}")
   }
@@ -20,8 +20,11 @@ test "rides have to be on the timetable, and to join up" {
 }
 
 test "a journey has an attendant at the right door at each end of each ride" {
-  :whole(meetings) =
-    offer(sample_railway(), "new", with_transfer(), at("09:00")) else panic("it's free")
+  :whole(meetings) = offer(
+    sample_railway(),
+    Wish { journey: "new", rides: with_transfer() },
+    at("09:00"),
+  ) else panic("it's free")
   expect meetings.map(
     it => (it.kind.name, it.station[..], it.platform[..], it.at, it.attendant else "")
   )

@@ -49,6 +49,13 @@ pub fn remove_shifts(edit state: State, keys: [(Text, Text)], now: Moment) {
   replan(edit state, affected, now)
 }
 
+// Saves the meetings that `booking.offer` gave for a journey that's booked already.
+pub fn rebook_journey(edit state: State, id: Str, meetings: [Meeting], now: Moment) {
+  replaced = state.meetings_of(id)
+  state.save_meetings(id, meetings)
+  replanning.use_freed_time(edit state, replaced, now)
+}
+
 pub fn cancel_journey(edit state: State, id: Str, now: Moment) {
   dropped = state.meetings_of(id)
   state.remove_journey(id)

@@ -54,6 +54,10 @@ fn book(passenger: TestClient, rides: List<Ride>, name: Str = "Ann") -> Reply {
   passenger.post("/journeys", json.object().put("name", name).put("rides", rides).finish())
 }
 
+fn rebook(client: TestClient, journey: Str, rides: List<Ride>, query: Str = "") -> Reply {
+  client.put("{journey}/rides{query}", json.object().put("rides", rides).finish())
+}
+
 // Returns a line for each meeting in a list, as in "10:35 blue-1 platform 3 staff-b confirmed".
 fn lines(list: Reply, field: Str = "items") -> List<Text> {
   doc = json.parse(list.body)
@@ -322,5 +326,61 @@ test "a journey can be canceled, but not while its passenger may be aboard" {
     expect ann.delete("{second}?missed_ride=0").status() == 403
     expect admin.delete("{second}?missed_ride=1").status() == 409
     expect admin.delete("{second}?missed_ride=0").status() == 204
+  })
+}
+
+test "a passenger who'll miss a connection changes to a later train while aboard" {
+  with_server(() => {
+    admin = set_up_railway()
+    ann = sign_up("ann")
+    journey = "/journeys/{book(ann, with_transfer()).text_at("id")}"
+    wait(70m)
+    expect admin.put("/trains/red-1/stops/b/delay", `{"minutes":25}`).status() == 200
+
+    // The connection has left, and they're still on the first train.
+    wait(26m)
+    later = [ride("red-1", "a", "b"), ride("blue-2", "b", "d")]
+    expect rebook(sign_up("bo"), journey, later).status() == 404
+    expect rebook(ann, journey, [ride("red-2", "a", "b")]).text_at("error") == "already_begun"
+    expect rebook(ann, journey, with_transfer()).text_at("gaps.0.problem") == "too_little_time"
+    expect lines(rebook(ann, journey, later), "meetings") == [
+      "10:00 red-1 platform 1 staff-a confirmed",
+      "10:45 red-1 platform 1 staff-b confirmed",
+      "11:05 blue-2 platform 3 staff-b confirmed",
+      "11:25 blue-2 platform 1 staff-d confirmed",
+    ]
+    expect lines(admin.get("/uncovered")) == []
+  })
+}
+
+test "a passenger who's aboard can get off elsewhere, but only where there's help" {
+  with_server(() => {
+    admin = set_up_railway()
+    ann = sign_up("ann")
+    journey = "/journeys/{book(ann, with_transfer()).text_at("id")}"
+    wait(65m)
+    before = ann.get(journey).body
+    for id in ["b", "c"] {
+      _ = admin.post(
+        "/stations/{id}/closures",
+        `{"elevator":"east","starts":"2027-03-01T10:36:00Z"}`,
+      )
+    }
+
+    // Leaving at b would need the elevator for longer than the transfer does.
+    for to in ["b", "c"] {
+      refusal = rebook(ann, journey, [ride("red-1", "a", to)])
+      expect refusal.text_at("gaps.0.problem") == "no_step_free_route"
+        and ann.get(journey).body == before
+    }
+
+    closure = admin.get("/stations/c/closures").text_at("items.0.id")
+    expect admin.delete("/stations/c/closures/{closure}").status() == 204
+    expect rebook(ann, journey, [ride("red-1", "a", "c")]).text_at("meetings.1.attendant")
+      == "staff-c"
+    expect lines(admin.get("/stations/b/meetings")) == []
+
+    // A dispatcher who knows that they never got on can move them to the next train.
+    expect rebook(admin, journey, [ride("red-2", "a", "c")], "?missed_ride=0").status() == 200
   })
 }

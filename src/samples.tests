@@ -1,7 +1,7 @@
 // The small railway that the tests share.
 import json
 import time
-import ./booking { Ride }
+import ./booking { Ride, Wish }
 import ./meeting
 import ./period { Period }
 import ./roster { Shift }
@@ -92,7 +92,7 @@ pub fn ride(train: Id, from: Id, to: Id) -> Ride { Ride { train, from, to } }
 
 pub fn book(edit state: State, journey: Str, rides: [Ride]) {
   :whole(meetings) =
-    booking.offer(state, journey, rides, at("09:00")) else panic("it can't be booked")
+    booking.offer(state, Wish { journey, rides }, at("09:00")) else panic("it can't be booked")
   state.journeys.put(journey, Journey {
     passenger: "ann",
     name: "Ann",

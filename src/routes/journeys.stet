@@ -4,7 +4,7 @@ import json { Json }
 import server/http { Created, Reply, Request, Response, SignedIn }
 import server/verbs { Verbs }
 import /src/access
-import /src/booking { Gap, Ride }
+import /src/booking { Gap, Ride, Wish }
 import /src/changes
 import /src/meeting
 import /src/state { database, Journey, Note, State }
@@ -16,6 +16,7 @@ pub fn add_routes(edit router: http.Router<Text>) {
   router.read("GET /journeys", list)
   router.read("GET /journeys/:id", show)
   router.write("POST /journeys", book)
+  router.write("PUT /journeys/:id/rides", rebook)
   router.write("DELETE /journeys/:id", cancel)
 }
 
@@ -42,17 +43,9 @@ data Refusal is Json { error: Text, message: Text, gaps: List<Gap> }
 fn book(caller: SignedIn<Text>, request: Request, new: NewJourney) -> Response {
   database.write(request, caller, (state, tx) => {
     if booking.fault_in(state, new.rides) is some(fault) { fail error.bad_request(code: "{fault}") }
-    unfinished =
-      state.journeys.all_by(it => it.passenger).under(tx.user_id).after((tx.user_id, tx.now))
-    if unfinished.count() >= max_unfinished_journeys {
-      fail error.conflict(
-        "you have {max_unfinished_journeys} journeys booked already",
-        code: "too_many_journeys",
-      )
-    }
-
+    check_quota(state, tx.user_id, tx.now)
     id = tx.new_id()
-    match booking.offer(state, id, new.rides, tx.now) {
+    match booking.offer(state, Wish { journey: id, rides: new.rides }, tx.now) {
       :whole(meetings) => {
         journey = Journey {
           passenger: tx.user_id,
@@ -70,6 +63,16 @@ fn book(caller: SignedIn<Text>, request: Request, new: NewJourney) -> Response {
   })
 }
 
+fn check_quota(state: State, passenger: Str, now: Moment) {
+  unfinished = state.journeys.all_by(it => it.passenger).under(passenger).after((passenger, now))
+  if unfinished.count() >= max_unfinished_journeys {
+    fail error.conflict(
+      "an account can have {max_unfinished_journeys} journeys ahead of it",
+      code: "too_many_journeys",
+    )
+  }
+}
+
 // Once a boarding's time has come, the passenger is taken to be aboard, unless a dispatcher says
 // that they missed that ride.
 type RideNumber = Int where 0 <= it < max_rides
@@ -84,6 +87,36 @@ fn reached(state: State, caller: SignedIn<Text>, id: Str, progress: Progress, no
 
 fn already_begun() -> error.Error {
   error.conflict("a meeting whose time has come can't be dropped", code: "already_begun")
+}
+
+data NewRides is Json { rides: Rides }
+
+fn rebook(
+  caller: SignedIn<Text>,
+  request: Request,
+  id: Id,
+  progress: Progress,
+  new: NewRides,
+) -> Response {
+  database.write(request, caller, (state, tx) => {
+    journey = access.journey(state, caller, id)
+    if booking.fault_in(state, new.rides) is some(fault) { fail error.bad_request(code: "{fault}") }
+    wish = Wish {
+      journey: id,
+      rides: new.rides,
+      reached: reached(state, caller, id, progress, tx.now),
+    }
+
+    if not wish.keeps_reached(state.meetings_of(id)) { fail already_begun() }
+    if journey.ends <= tx.now { check_quota(state, journey.passenger, tx.now) }
+    match booking.offer(state, wish, tx.now) {
+      :whole(meetings) => {
+        changes.rebook_journey(edit state, id, meetings, tx.now)
+        http.json_of(200, journey_view(state, id, journey))
+      }
+      :gaps(gaps) => refusal(gaps)
+    }
+  })
 }
 
 fn cancel(caller: SignedIn<Text>, request: Request, id: Id, progress: Progress) -> Response {
