@@ -4,7 +4,7 @@ import ./period { Period }
 import ./roster { Duty, Roster, longest_shift }
 import ./state { MeetingKey, State }
 import ./station { Station, gate }
-import ./walk { Errand }
+import ./walk { Errand, Walk }
 
 // Gives each meeting the walk that it needs, from the meetings' times and platforms.
 pub fn plan_walks(state: State, edit meetings: List<Meeting>, now: Moment) {
@@ -16,11 +16,21 @@ pub fn plan_walks(state: State, edit meetings: List<Meeting>, now: Moment) {
       continue
     }
 
-    previous = meetings[index].walk
+    previous = previous_walk(meetings, index, now)
     if previous is some(earlier) and earlier.is_history(errand, now) { continue }
     closures = state.closures_at(meetings[index].station)
     meetings[index].walk = walk.plan(errand, previous, layout.passages, closures, now)
   }
+}
+
+// A passenger whose transfer had failed may have set out for the gate instead.
+fn previous_walk(meetings: [Meeting], index: Size, now: Moment) -> Walk? {
+  var previous = try meetings[index].walk
+  if meetings[index].kind is :boarding and meetings.get(index - 1)?.walk is some(way_out) {
+    for place in way_out.whereabouts(now) { previous.passed.push_unique(place) }
+  }
+
+  previous
 }
 
 fn errand_of(meetings: [Meeting], index: Size, layout: Station, now: Moment) -> Errand? {

@@ -90,3 +90,16 @@ test "nobody is given a meeting that they haven't the time to reach" {
   delay(edit state, "red-1", "b", 9, "10:25")
   expect lines(state, "red") == ["10:00 a1 on_hold", "10:29 nobody uncovered"]
 }
+
+test "a connection that's held late allows for a passenger who was sent to the gate" {
+  var state = sample_railway()
+  book(edit state, "both", [ride("red-1", "a", "b"), ride("red-2", "b", "c")])
+  delay(edit state, "red-1", "b", 26)
+  expect state.meeting(("both", 1)).walk?.to == "gate"
+
+  // It's the same platform, but the gate is 4 minutes from it.
+  delay(edit state, "red-2", "b", 5, "10:49")
+  expect state.meeting(("both", 2)).problems() == [:too_little_time]
+  delay(edit state, "red-2", "b", 6, "10:49")
+  expect state.meeting(("both", 2)).problems() == []
+}

@@ -70,16 +70,18 @@ pub fn plan(
   Walk { from, to, period, way: find_way(open, from, to, passed, period.length()), passed }
 }
 
-// Nobody tells us where a passenger is, so once they've set out they may be anywhere on any route
-// that they were given.
 fn places_passed(errand: Errand, previous: Walk?, now: Moment) -> List<Id> {
   earlier = previous else return []
   is_still_on_train = errand.from != station.gate and now <= errand.period.starts
-  if is_still_on_train { return [] }
+  if is_still_on_train { [] } else { earlier.whereabouts(now) }
+}
 
-  var places = copy earlier.passed
-  if now > earlier.period.starts and earlier.way is :open(route) {
-    places.push_unique(earlier.from)
+// Nobody tells us where a passenger is, so once they've set out they may be anywhere on any route
+// that they were given.
+pub fn Walk.whereabouts(self, now: Moment) -> List<Id> {
+  var places = copy @passed
+  if now > @period.starts and @way is :open(route) {
+    places.push_unique(@from)
     for step in route { places.push_unique(step.to) }
   }
 
