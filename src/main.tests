@@ -342,7 +342,9 @@ test "a passenger who'll miss a connection changes to a later train while aboard
     later = [ride("red-1", "a", "b"), ride("blue-2", "b", "d")]
     expect rebook(sign_up("bo"), journey, later).status() == 404
     expect rebook(ann, journey, [ride("red-2", "a", "b")]).text_at("error") == "already_begun"
-    expect rebook(ann, journey, with_transfer()).text_at("gaps.0.problem") == "too_little_time"
+    refusal = rebook(ann, journey, with_transfer())
+    expect refusal.text_at("gaps.0.problem") == "too_little_time"
+    expect refusal.json_at("suggestion.rides") == json.encode(later)
     expect lines(rebook(ann, journey, later), "meetings") == [
       "10:00 red-1 platform 1 staff-a confirmed",
       "10:45 red-1 platform 1 staff-b confirmed",
@@ -382,5 +384,24 @@ test "a passenger who's aboard can get off elsewhere, but only where there's hel
 
     // A dispatcher who knows that they never got on can move them to the next train.
     expect rebook(admin, journey, [ride("red-2", "a", "c")], "?missed_ride=0").status() == 200
+  })
+}
+
+test "a refusal says what's missing, and suggests trains that can be booked" {
+  with_server(() => {
+    admin = set_up_railway()
+    (ann, bo) = (sign_up("ann"), sign_up("bo"))
+    expect book(bo, [ride("red-1", "a", "c")]).status() == 201
+
+    refusal = book(ann, with_transfer())
+    expect refusal.status() == 409 and refusal.text_at("error") == "cannot_book"
+    expect refusal.json_at("gaps")
+      == `[{"ride":0,"kind":"boarding","station":"a","problem":"no_attendant"}]`
+    expect lines(admin.get("/stations/b/meetings")) == []
+    expect refusal.text_at("suggestion.departs") == "{at("10:30")}"
+      and refusal.text_at("suggestion.arrives") == "{at("11:25")}"
+    expect book(ann, json.decode<List<Ride>>(refusal.json_at("suggestion.rides"))).status() == 201
+
+    expect book(bo, with_transfer()).json_at("suggestion") == "null"
   })
 }

@@ -4,12 +4,13 @@ import json { Json }
 import server/http { Created, Reply, Request, Response, SignedIn }
 import server/verbs { Verbs }
 import /src/access
-import /src/booking { Gap, Ride, Wish }
+import /src/booking { Ride, Wish }
 import /src/changes
 import /src/meeting
 import /src/state { database, Journey, Note, State }
 import /src/station { Id, Name }
 import ./paging { Page, Wanted }
+import ./refusals { cannot_book, explain }
 import ./views { JourneyView, journey_view }
 
 pub fn add_routes(edit router: http.Router<Text>) {
@@ -38,29 +39,27 @@ fn show(caller: SignedIn<Text>, request: Request, id: Id) -> JourneyView {
 const max_rides = 8
 type Rides = List<Ride> where 1 <= it.size <= max_rides
 data NewJourney is Json { name: Name, note: Note = "", rides: Rides }
-data Refusal is Json { error: Text, message: Text, gaps: List<Gap> }
 
 fn book(caller: SignedIn<Text>, request: Request, new: NewJourney) -> Response {
   database.write(request, caller, (state, tx) => {
-    if booking.fault_in(state, new.rides) is some(fault) { fail error.bad_request(code: "{fault}") }
+    wish = wish_for(state, tx.new_id(), new.rides, 0)
     check_quota(state, tx.user_id, tx.now)
-    id = tx.new_id()
-    match booking.offer(state, Wish { journey: id, rides: new.rides }, tx.now) {
-      :whole(meetings) => {
-        journey = Journey {
-          passenger: tx.user_id,
-          name: new.name,
-          note: new.note,
-          ends: meeting.end_of(meetings),
-        }
+    :whole(meetings) = booking.offer(state, wish, tx.now) else fail cannot_book()
+    ends = meeting.end_of(meetings)
+    journey = Journey { passenger: tx.user_id, name: new.name, note: new.note, ends }
+    state.journeys.insert(wish.journey, journey)
+    state.save_meetings(wish.journey, meetings)
+    Created(journey_view(state, wish.journey, journey)).respond()
+  }) catch failure {
+    explain(request, failure, (state, _) => wish_for(state, "", new.rides, 0))
+  }
+}
 
-        state.journeys.insert(id, journey)
-        state.save_meetings(id, meetings)
-        Created(journey_view(state, id, journey)).respond()
-      }
-      :gaps(gaps) => refusal(gaps)
-    }
-  })
+fn wish_for(state: State, journey: Str, rides: [Ride], reached: Size) -> Wish {
+  if booking.fault_in(state, rides) is some(fault) { fail error.bad_request(code: "{fault}") }
+  wish = Wish { journey, rides, reached }
+  if not wish.keeps_reached(state.meetings_of(journey)) { fail already_begun() }
+  wish
 }
 
 fn check_quota(state: State, passenger: Str, now: Moment) {
@@ -100,23 +99,17 @@ fn rebook(
 ) -> Response {
   database.write(request, caller, (state, tx) => {
     journey = access.journey(state, caller, id)
-    if booking.fault_in(state, new.rides) is some(fault) { fail error.bad_request(code: "{fault}") }
-    wish = Wish {
-      journey: id,
-      rides: new.rides,
-      reached: reached(state, caller, id, progress, tx.now),
-    }
-
-    if not wish.keeps_reached(state.meetings_of(id)) { fail already_begun() }
+    wish = wish_for(state, id, new.rides, reached(state, caller, id, progress, tx.now))
     if journey.ends <= tx.now { check_quota(state, journey.passenger, tx.now) }
-    match booking.offer(state, wish, tx.now) {
-      :whole(meetings) => {
-        changes.rebook_journey(edit state, id, meetings, tx.now)
-        http.json_of(200, journey_view(state, id, journey))
-      }
-      :gaps(gaps) => refusal(gaps)
-    }
-  })
+    :whole(meetings) = booking.offer(state, wish, tx.now) else fail cannot_book()
+    changes.rebook_journey(edit state, id, meetings, tx.now)
+    http.json_of(200, journey_view(state, id, journey))
+  }) catch failure {
+    explain(request, failure, (state, now) => {
+      _ = access.journey(state, caller, id)
+      wish_for(state, id, new.rides, reached(state, caller, id, progress, now))
+    })
+  }
 }
 
 fn cancel(caller: SignedIn<Text>, request: Request, id: Id, progress: Progress) -> Response {
@@ -126,9 +119,4 @@ fn cancel(caller: SignedIn<Text>, request: Request, id: Id, progress: Progress) 
     changes.cancel_journey(edit state, id, tx.now)
     http.empty(204)
   })
-}
-
-fn refusal(gaps: List<Gap>) -> Response {
-  message = "help can't be arranged for the whole journey"
-  http.json(409, json.encode(Refusal { error: "cannot_book", message, gaps }))
 }

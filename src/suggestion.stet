@@ -1,0 +1,92 @@
+// Looks for other trains between the same stations, when a wish can't be booked.
+import ./booking { Gap, Ride, Wish }
+import ./state { State }
+import ./station { Id }
+import ./train { Stop }
+
+const farthest_from_wish = 24h
+const longest_transfer = 3h
+
+// Each try plans a journey, so this bounds the work that one refusal can cause.
+const max_tries = 1_000
+
+// `dead_ends` has each ride number and train that leads nowhere, however the passenger gets to it.
+type Search { wish: Wish, now: Moment, tries: Int = 0, dead_ends: Set<(Int, Text)> = Set() }
+
+// Returns rides that can be booked whole, with the first as near as it can be to the wish's.
+pub fn suggest(state: State, wish: Wish, now: Moment) -> List<Ride>? {
+  begun = wish.reached.ceil_div(2)
+  if begun == wish.rides.size { return none }
+  var search = Search { wish, now }
+  search.complete(state, wish.rides[..begun])
+}
+
+fn Search.complete(edit self, state: State, chosen: [Ride]) -> List<Ride>? {
+  number = chosen.size
+  wanted = @wish.rides.get(number) else return copy chosen
+
+  // A longer wait takes in the same closures, so these are cut off for every later train too.
+  var cut_off_platforms = Set<Id>()
+  for (id, stop) in candidates(state, wanted, chosen.last(), @now) {
+    if @dead_ends.has((number, id)) or cut_off_platforms.has(stop.platform) { continue }
+    if @tries == max_tries { return none }
+    @tries += 1
+
+    rides = chosen + [Ride { ..wanted, train: id }]
+    gaps = @gaps_so_far(state, rides)
+    if gaps.first_where(gap => number > 0 and is_on_way_to(number, gap)) is some(transfer) {
+      is_cut_off = transfer.problem is :no_step_free_route and id != wanted.train
+      if is_cut_off { cut_off_platforms.add(stop.platform) }
+      continue
+    }
+
+    if gaps.is_empty() and @complete(state, rides) is some(whole) { return whole }
+    @dead_ends.add((number, id))
+  }
+
+  none
+}
+
+fn is_on_way_to(number: Int, gap: Gap) -> Bool {
+  gap.ride == number and gap.kind is :boarding and is_about_walk(gap)
+}
+
+fn is_about_walk(gap: Gap) -> Bool { gap.problem is :no_step_free_route | :too_little_time }
+
+// Until the last ride is chosen, the passenger doesn't need a way out to the gate.
+fn Search.gaps_so_far(self, state: State, rides: [Ride]) -> List<Gap> {
+  :gaps(gaps) = booking.offer(state, Wish { ..@wish, rides }, @now) else return []
+  is_partial = rides.size < @wish.rides.size
+  gaps.filter(gap => not (is_partial and gap.kind is :alighting and is_about_walk(gap)))
+}
+
+// Returns the trains to try for a ride, and where each leaves from. The wish's own comes first.
+fn candidates(state: State, wanted: Ride, previous: Ride?, now: Moment) -> List<(Id, Stop)> {
+  wished = stop_of(state, wanted.train, wanted.from)
+  (aim, earliest, latest) = if previous is some(ride) {
+    ready = max(stop_of(state, ride.train, ride.to).expected.arrives, now)
+    (ready, ready, ready + longest_transfer)
+  } else {
+    departs = max(wished.expected.departs, now)
+    (departs, max(departs - farthest_from_wish, now), departs + farthest_from_wish)
+  }
+
+  var others = List<(Id, Stop)>()
+  rows = state.trains
+    .all_by(it => it.departure)
+    .from((wanted.from, earliest))
+    .through((wanted.from, latest))
+  for id in rows.keys() {
+    serves = state.trains.read(id, run => run.serves(wanted.from, wanted.to)) == true
+    if serves and id != wanted.train { others.push((id, stop_of(state, id, wanted.from))) }
+  }
+
+  // Of two that are as near, the later is easier to catch.
+  others.sort_by(((_, stop)) => ((stop.expected.departs - aim).abs(), stop.expected.departs < aim))
+  [(wanted.train, wished)] + others
+}
+
+pub fn stop_of(state: State, train: Str, station: Str) -> Stop {
+  found = state.trains.read(train, run => run.stop_at(station)) else panic("a ride's train exists")
+  found else panic("a ride's train calls at its ends")
+}
