@@ -35,7 +35,7 @@ pub fn lift_closure(edit state: State, station: Str, id: Str, now: Moment) {
 
 pub fn add_shift(edit state: State, station: Str, id: Str, shift: Shift, now: Moment) {
   state.shifts.insert((station, id), shift)
-  replan(edit state, meetings_in(state, station, shift, none), now)
+  replan(edit state, state.meetings_with(none, station, shift.period), now)
 }
 
 // The shifts all go first, so that no meeting is given to one that's about to.
@@ -43,7 +43,7 @@ pub fn remove_shifts(edit state: State, keys: [(Text, Text)], now: Moment) {
   var affected = List<MeetingKey>()
   for (key, shift) in state.shifts.get_all(keys) {
     state.shifts.remove(key)
-    affected.append(meetings_in(state, key.0, shift, shift.attendant))
+    affected.append(state.meetings_with(shift.attendant, key.0, shift.period))
   }
 
   replan(edit state, affected, now)
@@ -70,10 +70,4 @@ fn live_meetings(
 ) -> List<MeetingKey> {
   state.live_meetings_at(station, now)
     .filter_map(((key, each)) => if is_wanted(each) { some(key) } else { none })
-}
-
-// Returns the meetings during a shift that have this attendant, or that have none.
-fn meetings_in(state: State, station: Str, shift: Shift, attendant: Text?) -> List<MeetingKey> {
-  state.meetings_during(station, shift.period)
-    .filter_map(((key, each)) => if each.attendant == attendant { some(key) } else { none })
 }

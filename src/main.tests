@@ -405,3 +405,21 @@ test "a refusal says what's missing, and suggests trains that can be booked" {
     expect book(bo, with_transfer()).json_at("suggestion") == "null"
   })
 }
+
+test "a dispatcher takes an attendant from one passenger for another who's aboard" {
+  with_server(() => {
+    admin = set_up_railway()
+    (ann, bo) = (sign_up("ann"), sign_up("bo"))
+    aboard = book(ann, [ride("red-1", "a", "b")]).text_at("id")
+    expect book(bo, [ride("blue-1", "b", "d")]).status() == 201
+    wait(70m)
+    expect lines(admin.put("/trains/red-1/stops/b/delay", `{"minutes":12}`), "changed")
+      == ["10:32 red-1 platform 1 nobody uncovered"]
+
+    path = "/journeys/{aboard}/meetings/1/attendant"
+    expect ann.put(path, `{"attendant":"staff-b"}`).status() == 403
+    expect admin.put(path, `{"attendant":"staff-c"}`).text_at("error") == "unavailable"
+    expect lines(admin.put(path, `{"attendant":"staff-b"}`), "changed")
+      == ["10:32 red-1 platform 1 staff-b confirmed", "10:35 blue-1 platform 3 nobody uncovered"]
+  })
+}

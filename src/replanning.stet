@@ -25,14 +25,27 @@ pub fn replan(edit state: State, keys: [MeetingKey], now: Moment) {
   for release in releases { keep_attendant(edit state, release, now) }
 
   var waiting = Set.of(keys)
-  for release in releases { waiting.extend(kept_waiting_by(state, release.was)) }
+  for release in releases { waiting.extend(near(state, release.was, none)) }
 
   staff(edit state, waiting.keys(), now)
 }
 
+pub data Unavailable {}
+
+// Gives a meeting to the attendant whom a dispatcher has chosen. They need no notice, since the
+// dispatcher can ask where they are. Their meetings that clash with it are replanned. If it fails,
+// the state has to be discarded.
+pub fn assign(edit state: State, key: MeetingKey, attendant: Str, now: Moment) {
+  was = state.meeting(key)
+  set_attendant(edit state, key, attendant)
+  replan(edit state, near(state, was, attendant).filter(other => other != key), now)
+  if not planning.staffing_of(state, key).is_free(attendant) { fail Unavailable {} }
+  use_freed_time(edit state, [was], now)
+}
+
 // Offers the attendants of meetings that have been dropped to those that have none.
 pub fn use_freed_time(edit state: State, dropped: [Meeting], now: Moment) {
-  staff(edit state, Set.of(dropped.flat_map(each => kept_waiting_by(state, each))).keys(), now)
+  staff(edit state, Set.of(dropped.flat_map(each => near(state, each, none))).keys(), now)
 }
 
 // Moves a journey's meetings to where its trains are now expected, and plans their walks again.
@@ -78,12 +91,10 @@ fn keep_attendant(edit state: State, release: Release, now: Moment) {
   }
 }
 
-// Returns the meetings that have no attendant, and that this one's attendant may have been too busy
-// for.
-fn kept_waiting_by(state: State, freed: Meeting) -> List<MeetingKey> {
-  reach = planning.longest(state.layout(freed.station).staff_walks_from(freed.platform))
-  state.meetings_during(freed.station, freed.period().widened(reach))
-    .filter_map(((key, each)) => if each.attendant is none { some(key) } else { none })
+// Returns the meetings that could clash with this one, and that have this attendant or have none.
+fn near(state: State, center: Meeting, attendant: Text?) -> List<MeetingKey> {
+  reach = planning.longest(state.layout(center.station).staff_walks_from(center.platform))
+  state.meetings_with(attendant, center.station, center.period().widened(reach))
 }
 
 // Finds an attendant for each of these meetings that has none, where that's possible.

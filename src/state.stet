@@ -141,6 +141,17 @@ pub fn State.meetings_during(self, station: Str, period: Period) -> List<(Meetin
     .to_list()
 }
 
+// The same, for just the meetings that have this attendant, or that have none.
+pub fn State.meetings_with(
+  self,
+  attendant: Text?,
+  station: Str,
+  period: Period,
+) -> List<MeetingKey> {
+  @meetings_during(station, period)
+    .filter_map(((key, each)) => if each.attendant == attendant { some(key) } else { none })
+}
+
 // Returns a station's meetings that aren't over, in order of time.
 pub fn State.live_meetings_at(self, id: Str, now: Moment) -> List<(MeetingKey, Meeting)> {
   longest_way_out = Period { starts: now - 1m * station.max_minutes, ends: now }

@@ -1,18 +1,20 @@
-// The routes by which dispatchers enter what's happening to the trains.
+// The routes by which dispatchers enter what's happening to the trains, and move staff around.
 import error
 import json { Json }
 import server/http { Request, Response, SignedIn }
 import server/verbs { Verbs }
 import /src/access
 import /src/changes
+import /src/replanning
 import /src/state { database, MeetingKey, State }
-import /src/station { Id }
+import /src/station { Id, Name }
 import /src/train { DelayMinutes, DelayStart, Train }
 import ./views { WorkItem, work_item }
 
 pub fn add_routes(edit router: http.Router<Text>) {
   router.write("PUT /trains/:id/stops/:station/delay", enter_delay)
   router.write("PUT /trains/:id/stops/:station/platform", change_platform)
+  router.write("PUT /journeys/:id/meetings/:number/attendant", assign)
 }
 
 data Delay is Json { minutes: DelayMinutes, from: DelayStart = :arrival }
@@ -65,6 +67,32 @@ fn update_train(edit state: State, id: Str, take run: Train, now: Moment) -> Res
   before = copy state
   changes.update_train(edit state, id, run, now)
   report(before, state)
+}
+
+data Assignment is Json { attendant: Name }
+
+fn assign(
+  caller: SignedIn<Text>,
+  request: Request,
+  id: Id,
+  number: Int,
+  wanted: Assignment,
+) -> Response {
+  database.write(request, caller, (state, tx) => {
+    access.permit_dispatching(state, caller)
+    if not state.meetings.has((id, number)) { fail error.not_found() }
+    member = tx.members.by_name(wanted.attendant)
+      else fail error.bad_request("nobody has that name", code: "unknown_attendant")
+    before = copy state
+    replanning.assign(edit state, (id, number), member.id, tx.now) catch _ {
+      fail error.conflict(
+        "they aren't on shift there, or can't get there from a meeting that's over",
+        code: "unavailable",
+      )
+    }
+
+    report(before, state)
+  })
 }
 
 data Report is Json { changed: List<WorkItem> }
