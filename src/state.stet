@@ -1,10 +1,10 @@
-// The stored data, and the rules that it follows.
+// The stored data, and the ways to look things up in it.
 import server/saved_state { Tx }
 import server/store
-import ./access
 import ./meeting { Meeting }
 import ./period { Period }
 import ./roster { Shift }
+import ./rules
 import ./station { Id, Name, Station }
 import ./step_free { Closure }
 import ./train { Train }
@@ -108,6 +108,17 @@ pub fn State.meetings_on(self, train: Str) -> List<MeetingKey> {
   @meetings.all_with_key(it => it.train, train).keys()
 }
 
+// Returns the keys of the meetings that were added, edited or removed, in order.
+pub fn State.meetings_changed_since(self, before: State) -> List<MeetingKey> {
+  var keys = List<MeetingKey>()
+  _ = @meetings.all_changes(before.meetings, (key, _, _) => {
+    keys.push(key)
+    true
+  })
+
+  keys.sorted()
+}
+
 // Replaces a saved journey's meetings, and writes only the rows that differ.
 pub fn State.save_meetings(edit self, journey: Str, meetings: [Meeting]) {
   for key in @meetings.all().under(journey).from((journey, meetings.size)).keys() {
@@ -167,41 +178,5 @@ pub State is saved_state.Stored {
   keeps_members = true
 
   // This runs after every change. If a rule is broken, nothing is saved.
-  fn rules(before: State, after: State, edit tx: Tx) {
-    // A new table won't compile until it's listed here.
-    State { employees, stations, closures, trains, shifts, journeys, meetings } = after
-
-    same_staff = employees.all_changes(before.employees, (_, _, _) => false)
-    tx.guard_rule(
-      "only the admin changes who's employed",
-      same_staff or tx.role >= access.admin_role,
-    )
-
-    same_railway = stations.all_changes(before.stations, (_, _, _) => false)
-      and closures.all_changes(before.closures, (_, _, _) => false)
-      and trains.all_changes(before.trains, (_, _, _) => false)
-      and shifts.all_changes(before.shifts, (_, _, _) => false)
-    by_dispatcher = access.is_dispatcher(before, tx.user_id, tx.role)
-    tx.guard_rule("only a dispatcher changes the railway", same_railway or by_dispatcher)
-
-    own_journeys = journeys.all_changes(before.journeys, (_, earlier, later) => {
-      [earlier, later].all(row => row is none or row?.passenger == tx.user_id)
-    })
-
-    tx.guard_rule("a passenger changes only their own journeys", own_journeys or by_dispatcher)
-
-    ridden_trains_stay = trains.all_changes(before.trains, (id, earlier, later) => {
-      meetings.count_by(it => it.train, id) == 0
-        or (earlier is some(was) and later is some(now) and now.has_timetable_of(was))
-    })
-
-    tx.guard_rule("a train that's booked keeps its timetable", ridden_trains_stay)
-
-    platforms_stay = stations.all_changes(before.stations, (_, earlier, later) => {
-      was = earlier else return true
-      later is some(now) and now.has_platforms_of(was)
-    })
-
-    tx.guard_rule("a station keeps its platforms", platforms_stay)
-  }
+  fn rules(before: State, after: State, edit tx: Tx) { rules.guard(before, after, edit tx) }
 }

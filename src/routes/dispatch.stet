@@ -6,7 +6,7 @@ import server/verbs { Verbs }
 import /src/access
 import /src/changes
 import /src/replanning
-import /src/state { database, MeetingKey, State }
+import /src/state { database, State }
 import /src/station { Id, Name }
 import /src/train { DelayMinutes, DelayStart, Train }
 import ./views { WorkItem, work_item }
@@ -99,11 +99,6 @@ data Report is Json { changed: List<WorkItem> }
 
 // Replies with each meeting that the change has altered.
 fn report(before: State, after: State) -> Response {
-  var keys = List<MeetingKey>()
-  _ = after.meetings.all_changes(before.meetings, (key, _, _) => {
-    keys.push(key)
-    true
-  })
-
-  http.json_of(200, Report { changed: keys.sorted().map(key => work_item(after, key)) })
+  changed = after.meetings_changed_since(before).map(key => work_item(after, key))
+  http.json_of(200, Report { changed })
 }

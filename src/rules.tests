@@ -1,6 +1,8 @@
-// These tests break each rule in `State.rules` on purpose. The routes never do, so nothing else
+// These tests break each rule in rules.stet on purpose. The routes never do, so nothing else
 // would notice if a rule were weakened.
-import ./samples { book, ride, sample_railway, sample_station }
+import ./samples { at, book, ride, sample_railway, sample_station }
+import ./state { Employee }
+import ./station { Station }
 
 // Returns the rule that the edit breaks, or "" if it's allowed.
 fn broken_by(before: State, user_id: Str, make_edit: fn(edit State)) -> Text {
@@ -58,4 +60,44 @@ test "a station keeps its platforms" {
   smaller = Station { ..sample_station(), platforms: ["1", "2"] }
   expect broken_by(sample_railway(), "admin", state => state.stations.put("a", smaller))
     == "a station keeps its platforms"
+}
+
+fn set_attendant(edit state: State, attendant: Text?) {
+  expect state.meetings.update(("first", 3), each => { each.attendant = attendant })
+}
+
+test "a passenger can give another's meeting an attendant, and can't take one away" {
+  var unstaffed = with_journey()
+  set_attendant(edit unstaffed, none)
+  expect broken_by(unstaffed, "bo", state => set_attendant(edit state, "d1")) == ""
+  expect broken_by(with_journey(), "bo", state => set_attendant(edit state, none))
+    == "a passenger changes only their own journeys"
+}
+
+test "every boarding has its alighting" {
+  expect broken_by(with_journey(), "ann", state => state.remove_journey("first")) == ""
+  expect broken_by(with_journey(), "ann", state => state.meetings.remove(("first", 3)))
+    == "every boarding has its alighting"
+  expect broken_by(with_journey(), "ann", state => state.journeys.remove("first"))
+    == "every boarding has its alighting"
+}
+
+test "a new journey is covered from end to end" {
+  broken = broken_by(sample_railway(), "ann", state => {
+    book(edit state, "first", [ride("red-1", "a", "b"), ride("blue-1", "b", "d")])
+    set_attendant(edit state, none)
+  })
+
+  expect broken == "a new journey is covered from end to end"
+}
+
+test "a delay or a closure can't be saved without replanning" {
+  late = with_journey().train("red-1").delayed(1, :arrival, 1)
+  expect broken_by(with_journey(), "admin", state => state.trains.put("red-1", late))
+    == "a meeting is where its train is expected"
+
+  closure = Closure { elevator: "west", starts: at("10:00"), ends: none }
+  expect broken_by(with_journey(), "admin", state => state.closures.put(("a", "1"), closure)) == ""
+  expect broken_by(with_journey(), "admin", state => state.closures.put(("b", "1"), closure))
+    == "no route takes a closed elevator"
 }

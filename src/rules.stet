@@ -1,0 +1,112 @@
+// The rules that every change to the State has to pass, whichever route makes it. The routes refuse
+// with their own errors first, so these are for the day that one has a bug.
+import server/saved_state { Tx }
+import ./access
+import ./meeting { Meeting }
+import ./state { MeetingKey, State }
+import ./step_free { Closure }
+
+pub fn guard(before: State, after: State, edit tx: Tx) {
+  // A new table won't compile until it's listed here.
+  State { employees: _, stations: _, closures: _, trains: _, shifts: _, journeys: _, meetings: _ } =
+    after
+
+  guard_who_changes(before, after, edit tx)
+  guard_railway(before, after, edit tx)
+  guard_meetings(before, after, edit tx)
+}
+
+fn guard_who_changes(before: State, after: State, edit tx: Tx) {
+  same_staff = after.employees.all_changes(before.employees, (_, _, _) => false)
+  tx.guard_rule("only the admin changes who's employed", same_staff or tx.role >= access.admin_role)
+  if access.is_dispatcher(before, tx.user_id, tx.role) { return }
+
+  same_railway = after.stations.all_changes(before.stations, (_, _, _) => false)
+    and after.closures.all_changes(before.closures, (_, _, _) => false)
+    and after.trains.all_changes(before.trains, (_, _, _) => false)
+    and after.shifts.all_changes(before.shifts, (_, _, _) => false)
+  tx.guard_rule("only a dispatcher changes the railway", same_railway)
+
+  own_journeys = after.journeys.all_changes(before.journeys, (_, earlier, later) => {
+    [earlier, later].all(row => row is none or row?.passenger == tx.user_id)
+  })
+
+  // A passenger who cancels can free an attendant for someone else.
+  own_meetings = after.meetings.all_changes(before.meetings, ((id, _), earlier, later) => {
+    (after.journeys.get(id) else before.journeys.get(id))?.passenger == tx.user_id
+      or (later is some(staffed) and earlier == Meeting { ..staffed, attendant: none })
+  })
+
+  tx.guard_rule("a passenger changes only their own journeys", own_journeys and own_meetings)
+}
+
+fn guard_railway(before: State, after: State, edit tx: Tx) {
+  ridden_trains_stay = after.trains.all_changes(before.trains, (id, earlier, later) => {
+    after.meetings.count_by(it => it.train, id) == 0
+      or (earlier is some(was) and later is some(now) and now.has_timetable_of(was))
+  })
+
+  tx.guard_rule("a train that's booked keeps its timetable", ridden_trains_stay)
+
+  platforms_stay = after.stations.all_changes(before.stations, (_, earlier, later) => {
+    was = earlier else return true
+    later is some(now) and now.has_platforms_of(was)
+  })
+
+  tx.guard_rule("a station keeps its platforms", platforms_stay)
+}
+
+fn guard_meetings(before: State, after: State, edit tx: Tx) {
+  changed = after.meetings_changed_since(before)
+  has_both_ends = Set.of(changed.map(key => key.0)).all(id => is_whole(after, id))
+    and after.journeys.all_changes(before.journeys, (id, _, _) => is_whole(after, id))
+  tx.guard_rule("every boarding has its alighting", has_both_ends)
+
+  booked_whole = after.journeys.all_changes(before.journeys, (id, earlier, _) => {
+    earlier is not none or after.meetings_of(id).all(each => each.is_covered())
+  })
+
+  tx.guard_rule("a new journey is covered from end to end", booked_whole)
+
+  on_time = changed.all(key => follows_train(after, key))
+    and after.trains.all_changes(
+      before.trains,
+      (id, _, _) => after.meetings_on(id).all(key => follows_train(after, key)),
+    )
+  tx.guard_rule("a meeting is where its train is expected", on_time)
+
+  now: Moment = tx.now
+  routes_are_open = after.meetings.all_changes(before.meetings, (_, _, later) => {
+    later is not some(each)
+      or after.closures_at(each.station).all(closure => avoids(each, closure, now))
+  })
+    and after.closures.all_changes(before.closures, ((station, _), _, later) => {
+      later is not some(closure)
+        or after.live_meetings_at(station, now).all(((_, each)) => avoids(each, closure, now))
+    })
+
+  tx.guard_rule("no route takes a closed elevator", routes_are_open)
+}
+
+fn is_whole(state: State, journey: Str) -> Bool {
+  meetings = state.meetings_of(journey)
+  state.journeys.has(journey) == not meetings.is_empty() and meetings.chunks(2).all(ride => {
+    ride is [on, off]
+      and (on.kind, off.kind) == (:boarding, :alighting)
+      and (on.train, on.space) == (off.train, off.space)
+  })
+}
+
+fn follows_train(state: State, key: MeetingKey) -> Bool {
+  each = state.meetings.get(key) else return true
+  state.trains.read(each.train, run => meeting.place_and_time(each.kind, run, each.station))
+    == (each.platform, each.at)
+}
+
+fn avoids(each: Meeting, closure: Closure, now: Moment) -> Bool {
+  walk = each.walk else return true
+  :open(route) = walk.way else return true
+  walk.period.ends <= now
+    or not closure.touches(walk.period)
+    or route.all(step => step.elevator != closure.elevator)
+}
