@@ -1,4 +1,17 @@
-import ./samples { at, book, by_elevator, during, lines, ride, sample_railway, sample_station }
+import random
+import server/saved_state
+import ./access
+import ./audit { audit }
+import ./booking { Ride, Wish }
+import ./meeting
+import ./period { Period }
+import ./samples {
+  at, book, by_elevator, during, lines, ride, sample_railway, sample_station, sample_stations,
+  sample_train,
+}
+import ./state { Journey }
+import ./suggestion
+import ./train { DelayStart, Times }
 
 fn with_transfer() -> State {
   var state = sample_railway()
@@ -74,4 +87,161 @@ test "a canceled journey's attendant goes to a meeting that had none" {
   expect lines(state, "red")[1] == "10:29 nobody uncovered"
   cancel_journey(edit state, "blue", at("09:31"))
   expect lines(state, "red")[1] == "10:29 b1 confirmed" and state.meetings.size() == 2
+}
+
+// A morning of random events on a railway that's short of staff.
+type Morning { state: State, now: Moment, rng: random.Rng, ids: Int = 0 }
+
+fn Morning.new(seed: u32) -> Morning {
+  var morning = Morning { state: sample_railway(), now: at("09:00"), rng: random.new(seed) }
+  for number in 0..6 {
+    var run = sample_train(sample_stations.map(id => (id, "1", "09:30")))
+    var time = at("09:30") + 1m * morning.rng.below(90)
+    for edit stop in run.stops {
+      stop.platform = morning.pick(sample_station().platforms)
+      stop.scheduled = Times { arrives: time, departs: time + 1m * morning.rng.below(3) }
+      stop.expected = stop.scheduled
+      time = stop.scheduled.departs + 1m * (1 + morning.rng.below(15))
+    }
+
+    morning.state.trains.put("t{number}", run)
+  }
+
+  morning
+}
+
+fn Morning.pick<T: Copy + Owned>(edit self, choices: [T]) -> T { choices[@rng.below(choices.size)] }
+
+fn Morning.new_id(edit self) -> Text {
+  @ids += 1
+  "{@ids}"
+}
+
+fn Morning.period(edit self) -> Period {
+  starts = @now + 1m * (@rng.below(60) - 20)
+  Period { starts, ends: starts + 1m * (1 + @rng.below(120)) }
+}
+
+// Adds rides from the station at `first`, on trains that may or may not connect.
+fn Morning.rides(edit self, first: Size) -> List<Ride> {
+  var rides = List<Ride>(), from = first
+  while from < 3 and (rides.is_empty() or @rng.below(3) > 0) {
+    to = from + 1 + @rng.below(3 - from)
+    rides.push(ride("t{@rng.below(6)}", sample_stations[from], sample_stations[to]))
+    from = to
+  }
+
+  rides
+}
+
+// Takes the wish or else its suggestion, which has to be bookable.
+fn Morning.accepted(self, wish: Wish) -> List<Meeting>? {
+  if booking.offer(@state, wish, @now) is :whole(meetings) { return meetings }
+  rides = try suggestion.suggest(@state, wish, @now)
+  expect rides.map(it => (it.from, it.to)) == wish.rides.map(it => (it.from, it.to))
+  other = Wish { ..wish, rides }
+  expect other.keeps_reached(@state.meetings_of(wish.journey))
+  :whole(meetings) = booking.offer(@state, other, @now) else panic("a suggestion can be booked")
+  meetings
+}
+
+fn Morning.book(edit self) {
+  wish = Wish { journey: @new_id(), rides: @rides(@rng.below(3)) }
+  meetings = @accepted(wish) else return
+  @state.journeys.put(wish.journey, Journey { passenger: "ann", name: "Ann", note: "", ends: @now })
+  @state.save_meetings(wish.journey, meetings)
+}
+
+fn Morning.change_journey(edit self) {
+  id = @rng.choice(@state.journeys.all().keys()) else return
+  booked = @state.meetings_of(id)
+  reached = meeting.reached(booked, @now)
+  match @rng.below(4) {
+    0 => if reached == 0 { cancel_journey(edit @state, id, @now) }
+    1 => {
+      var assigned = copy @state
+      number = @rng.below(booked.size)
+      attendant = "{booked[number].station}{1 + @rng.below(3)}"
+      replanning.assign(edit assigned, (id, number), attendant, @now) catch _ { return }
+      @state = assigned
+    }
+    else => {
+      var rides = booking.rides_of(booked)
+      last = @rng.below(rides.size)
+      kept = rides.split_off(last)[0]
+      rides.append(@rides(sample_stations.find(kept.from) else panic("it's a sample")))
+      if @rng.below(2) == 0 and @state.train(kept.train).serves(kept.from, rides[last].to) {
+        rides[last].train = kept.train
+      }
+
+      wish = Wish { journey: id, rides, reached }
+      if wish.keeps_reached(booked) and @accepted(wish) is some(meetings) {
+        rebook_journey(edit @state, id, meetings, @now)
+      }
+    }
+  }
+}
+
+fn Morning.change_train(edit self) {
+  id = "t{@rng.below(6)}"
+  var run = @state.train(id)
+  stop = @rng.below(run.stops.size)
+  if @rng.below(3) == 0 {
+    run.stops[stop].platform = @pick(sample_station().platforms)
+  } else {
+    run = run.delayed(stop, @pick(DelayStart.all), @rng.below(30))
+  }
+
+  if run.runs_forward() { update_train(edit @state, id, run, @now) }
+}
+
+fn Morning.change_station(edit self) {
+  id = @pick(sample_stations)
+  period = @period()
+  match @rng.below(8) {
+    0 => {
+      ends = if @rng.below(3) == 0 { none } else { some(period.ends) }
+      closure = Closure { elevator: @pick(["east", "west"]), starts: period.starts, ends }
+      add_closure(edit @state, id, @new_id(), closure, @now)
+    }
+    1 | 2 => if @rng.choice(@state.closures.all().keys()) is some((station, key)) {
+      lift_closure(edit @state, station, key, @now)
+    }
+    3 => if @rng.choice(@state.shifts.all().keys()) is some(key) {
+      remove_shifts(edit @state, [key], @now)
+    }
+    4 => {
+      var layout = sample_station()
+      layout.passages.push(by_elevator("2", "3", "freight", 1 + @rng.below(12)))
+      for edit passage in layout.passages { passage.staff_minutes = 1 + @rng.below(4) }
+      save_layout(edit @state, id, layout, @now)
+    }
+    else => add_shift(
+      edit @state,
+      id,
+      @new_id(),
+      Shift { attendant: "{id}{1 + @rng.below(3)}", period },
+      @now,
+    )
+  }
+}
+
+test "whatever happens in a morning, every rule holds after each change" (seed: u32) {
+  set_time_limit(120s)
+  var morning = Morning(seed)
+  for _ in 0..100 {
+    before = copy morning.state
+    morning.now += 30s * morning.rng.below(6)
+    match morning.rng.below(10) {
+      0..=2 => morning.book()
+      3 | 4 => morning.change_journey()
+      5..=7 => morning.change_train()
+      else => morning.change_station()
+    }
+
+    audit(morning.state, morning.now)
+    var tx = saved_state.fake_tx("admin", morning.now, access.admin_role)
+    saved_state.run_rules(before, morning.state, edit tx)
+    expect tx.broken_rule is none
+  }
 }

@@ -1,0 +1,124 @@
+// Checks a whole State against the rules in NOTES.md, slowly and plainly. It shares no logic with
+// the planner, so that a mistake there isn't repeated here.
+import ./meeting { Meeting }
+import ./state { MeetingKey, State }
+import ./station { Id, Passage }
+
+pub fn audit(state: State, now: Moment) {
+  all = state.meetings.all().to_list()
+  for (key, each) in all {
+    stop = state.train(each.train).stops.first_where(it => it.station == each.station)
+      else panic("it calls there")
+    expect each.platform == stop.platform
+    expect each.at == if key.1 % 2 == 0 { stop.expected.departs } else { stop.expected.arrives }
+    if each.at + 2m > now { audit_attendant(state, all, key, each, now) }
+    audit_walk(state, key, each, now)
+  }
+
+  lacking = all.filter(((_, each)) => each.attendant is none or each.walk?.way is some(:blocked(_)))
+  expect state.meetings.all_by(it => it.uncovered).keys().sorted() == lacking.map(((key, _)) => key)
+  audit_spaces(all)
+}
+
+fn audit_attendant(
+  state: State,
+  all: [(MeetingKey, Meeting)],
+  key: MeetingKey,
+  each: Meeting,
+  now: Moment,
+) {
+  passages = state.layout(each.station).passages
+  walks = times_from(each.platform, passages, passage => passage.staff_minutes)
+  others = all.filter(((other, it)) => other != key and it.station == each.station)
+  able = state.shifts.all().under(each.station).values().filter(shift => {
+    shift.period.starts <= each.at - 3m
+      and each.at + 2m <= shift.period.ends
+      and others.all(((_, other)) => {
+        apart = 5m + (walks.get(other.platform) else panic("staff can reach it"))
+        other.attendant != shift.attendant or (other.at - each.at).abs() >= apart
+      })
+  })
+
+  if each.attendant is some(attendant) {
+    expect able.any(shift => shift.attendant == attendant)
+  } else if walks.all((_, walk) => now + walk <= each.at - 3m) {
+    expect able.is_empty()  // Nobody's left without an attendant while one is free.
+  }
+}
+
+fn audit_walk(state: State, key: MeetingKey, each: Meeting, now: Moment) {
+  layout = state.layout(each.station)
+  gate_time = 1m * layout.gate_minutes
+  (from, to, starts, ends): (Text, Text, Moment, Moment) = if key.1 == 0 {
+    ("gate", each.platform, each.at - 3m - gate_time, each.at - 3m)
+  } else if key.1 % 2 == 0 {
+    arrival = state.meeting((key.0, key.1 - 1))
+    (arrival.platform, each.platform, arrival.at + 2m, each.at - 3m)
+  } else {
+    // Nobody gets off a train with nowhere to go.
+    goes_on = state.meetings.get((key.0, key.1 + 1))?.walk?.way is some(:open(_))
+    if goes_on or (each.walk is none and each.at + 2m <= now) { return }
+    (each.platform, "gate", each.at + 2m, each.at + 2m + gate_time)
+  }
+
+  walk = each.walk else panic("it needs a walk")
+  if ends <= now { return }
+  closed = state.closures.all()
+    .under(each.station)
+    .values()
+    .filter(it => it.starts < ends and (it.ends else ends) > max(starts, now))
+    .map(it => it.elevator)
+  usable = layout.passages.filter(
+    it => it.step_free_minutes is not none and not closed.any(id => it.elevator == id)
+  )
+  match walk.way {
+    :open(route) => {
+      var (place, time) = (from, starts)
+      for step in route {
+        expect step.from == place and usable.any(it => {
+          ((it.from, it.to) == (step.from, step.to) or (it.to, it.from) == (step.from, step.to))
+            and (it.elevator, it.step_free_minutes) == (step.elevator, step.minutes)
+        })
+
+        place = step.to
+        time += 1m * step.minutes
+      }
+
+      expect place == to and time <= ends
+    }
+
+    // Before the passenger sets out, a walk is blocked only if there's really no way.
+    :blocked(_) => if now <= starts and walk.passed.is_empty() {
+      quickest =
+        times_from(from, usable, passage => passage.step_free_minutes else panic("it's usable"))
+      expect quickest.get(to) is not some(time) or starts + time > ends
+    }
+  }
+}
+
+// Every train in the tests has one space at each door, and its stations are in alphabetical order.
+fn audit_spaces(all: [(MeetingKey, Meeting)]) {
+  rides = all.chunks(2).map(ends => (ends[0].1, ends[1].1.station))
+  for i, (boarding, to) in rides {
+    for (other, other_to) in rides[..i] {
+      if (boarding.train, boarding.space) == (other.train, other.space) {
+        expect to <= other.station or other_to <= boarding.station
+      }
+    }
+  }
+}
+
+fn times_from(start: Str, passages: [Passage], minutes: fn(Passage) -> Int) -> Map<Text, Duration> {
+  var best = Map<Text, Duration>()
+  best[start] = 0s
+  for _ in passages {
+    for passage in passages {
+      for (from, to) in [(passage.from, passage.to), (passage.to, passage.from)] {
+        total = (best.get(from) else continue) + 1m * minutes(passage)
+        best[to] = min(total, best.get(to) else total)
+      }
+    }
+  }
+
+  best
+}
