@@ -38,9 +38,7 @@ pub fn plan(
 ) -> Walk {
   claim result.from == errand.from and result.to == errand.to
   claim result.period.ends == errand.period.ends
-  claim result.period.starts == errand.period.starts
-    or (result.period.starts > errand.period.starts
-      and (result.period.starts == now or result.period.starts == previous?.period.starts))
+  claim errand.period.starts <= result.period.starts <= max(errand.period.starts, now)
 
   // **Step-free, and in time.**
   claim if result.way is :open(route) {
@@ -57,7 +55,7 @@ pub fn plan(
   Errand { from, to, .. } = errand
   passed = places_passed(errand, previous, now)
   if previous is some(earlier) and earlier.way is :open(route) {
-    period = errand.period.not_before(earlier.period.starts)
+    period = errand.period.not_before(min(earlier.period.starts, now))
     open = step_free.open_steps(passages, closures, period)
     still_works = step_free.is_route(route, open, from, to)
       and time_for(route) <= period.length()

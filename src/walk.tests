@@ -67,3 +67,12 @@ test "a route isn't kept if it no longer works from the old platform" {
   expect plan(moved, second, passages, [closed("east")], at("10:11")).way
     == :blocked(:no_step_free_route)
 }
+
+test "a train that makes up time can bring its passenger into a closure" {
+  passages = sample_station().passages
+  closure = Closure { elevator: "east", starts: at("10:37"), ends: at("11:10") }
+  late = plan(errand("2", "gate", "11:20", "11:40"), none, passages, [closure], at("10:40"))
+  expect late.way is :open(_)
+  expect plan(errand("2", "gate", "11:09", "11:29"), late, passages, [closure], at("10:52")).way
+    == :blocked(:no_step_free_route)
+}
