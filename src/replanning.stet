@@ -1,6 +1,7 @@
 // Keeps saved meetings true after the railway changes. Each meeting that's affected ends up with
 // an attendant who can make it, or with none, which puts it on the dispatchers' list.
 import ./meeting { Meeting }
+import ./period { Period }
 import ./planning
 import ./state { MeetingKey, State }
 
@@ -28,6 +29,7 @@ pub fn replan(edit state: State, keys: [MeetingKey], now: Moment) {
   for release in releases { waiting.extend(near(state, release.was, none)) }
 
   staff(edit state, waiting.keys(), now)
+  for release in releases { borrow_for_alighting(edit state, release, now) }
 }
 
 pub data Unavailable {}
@@ -81,20 +83,48 @@ fn release_if_unable(
   releases.push(Release { key, was, attendant })
 }
 
-// An attendant needs no notice to wait longer on the same platform.
 fn keep_attendant(edit state: State, release: Release, now: Moment) {
+  if can_take_over(state, release, release.attendant, now) {
+    set_attendant(edit state, release.key, release.attendant)
+  }
+}
+
+// The attendant who had it needs no notice to wait longer on the same platform.
+fn can_take_over(state: State, release: Release, attendant: Str, now: Moment) -> Bool {
   moved = state.meeting(release.key)
   staffing = planning.staffing_of(state, release.key)
-  only_waits = moved.platform == release.was.platform and moved.at >= release.was.at
-  if (only_waits or staffing.has_notice(now)) and staffing.is_free(release.attendant) {
-    set_attendant(edit state, release.key, release.attendant)
+  only_waits = attendant == release.attendant
+    and moved.platform == release.was.platform
+    and moved.at >= release.was.at
+  (only_waits or staffing.has_notice(now)) and staffing.is_free(attendant)
+}
+
+// A passenger mustn't be left aboard while an attendant waits at a boarding that can't be reached,
+// such as the connection that this same passenger is going to miss.
+fn borrow_for_alighting(edit state: State, release: Release, now: Moment) {
+  needy = state.meeting(release.key)
+  if needy.kind is :boarding or needy.attendant is not none { return }
+  for (key, other) in state.meetings_during(needy.station, reach_of(state, needy)) {
+    attendant = other.attendant else continue
+    if other.kind is :alighting or not other.is_blocked() or other.period().ends <= now { continue }
+    set_attendant(edit state, key, none)
+    if can_take_over(state, release, attendant, now) {
+      set_attendant(edit state, release.key, attendant)
+      return use_freed_time(edit state, [other], now)
+    }
+
+    set_attendant(edit state, key, attendant)
   }
 }
 
 // Returns the meetings that could clash with this one, and that have this attendant or have none.
 fn near(state: State, center: Meeting, attendant: Text?) -> List<MeetingKey> {
-  reach = planning.longest(state.layout(center.station).staff_walks_from(center.platform))
-  state.meetings_with(attendant, center.station, center.period().widened(reach))
+  state.meetings_with(attendant, center.station, reach_of(state, center))
+}
+
+fn reach_of(state: State, center: Meeting) -> Period {
+  walks = state.layout(center.station).staff_walks_from(center.platform)
+  center.period().widened(planning.longest(walks))
 }
 
 // Finds an attendant for each of these meetings that has none, where that's possible.

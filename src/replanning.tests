@@ -103,3 +103,11 @@ test "a connection that's held late allows for a passenger who was sent to the g
   delay(edit state, "red-2", "b", 6, "10:49")
   expect state.meeting(("both", 2)).problems() == []
 }
+
+test "an attendant helps a passenger off, and doesn't wait at the connection that they'll miss" {
+  var state = sample_railway()
+  book(edit state, "both", [ride("red-1", "a", "b"), ride("blue-1", "b", "d")])
+  delay(edit state, "red-1", "b", 10, each("09:30", "10:26"))
+  expect lines(state, "both")[..3]
+    == ["10:00 a1 confirmed", "10:30 b1 confirmed", "10:35 nobody uncovered"]
+}
