@@ -1,6 +1,8 @@
 // These tests run the real server on a simulated network, disk and clock.
 import json
 import tasks
+import server/access_test { Customer }
+import server/request_search
 import server/scenarios { Reply, TestClient, anonymous, as_user, wait }
 import ./booking { Ride }
 import ./samples { at, ride, sample_station, sample_stations, sample_trains, train_json }
@@ -422,4 +424,116 @@ test "a dispatcher takes an attendant from one passenger for another who's aboar
     expect lines(admin.put(path, `{"attendant":"staff-b"}`), "changed")
       == ["10:32 red-1 platform 1 staff-b confirmed", "10:35 blue-1 platform 3 nobody uncovered"]
   })
+}
+
+test "bookings, a delay and a closure that race leave nothing confirmed that shouldn't be" {
+  with_server(() => {
+    admin = set_up_railway()
+    ann = sign_up("ann")
+    statuses = simulate(only: [], () => tasks.map_index(3, i => match i {
+      0 => book(ann, with_transfer()).status()
+      1 => admin.put("/trains/red-1/stops/a/delay", `{"minutes":10}`).status()
+      else => admin.post("/stations/b/closures", `{"elevator":"west"}`).status()
+    }))
+
+    expect statuses[1..] == [200, 201] and statuses[0] is 201 | 409
+    expect lines(admin.get("/stations/b/meetings"))
+      == if statuses[0] == 409 {
+        []
+      } else {
+        ["10:30 red-1 platform 1 staff-b confirmed", "10:35 blue-1 platform 3 nobody uncovered"]
+      }
+  })
+}
+
+test "whatever fails, a journey and a delay are each saved whole, and a retry books only once" {
+  set_time_limit(5m)
+  with_server(() => {
+    admin = set_up_railway()
+    ann = sign_up("ann").with_header("idempotency-key", "trip")
+    (booked, delayed) = simulate(() => {
+      (book(ann, with_transfer()), admin.put("/trains/blue-1/stops/b/delay", `{"minutes":7}`))
+    })
+
+    is_saved = ann.get("/journeys").int_at("items.size") == 1
+    if booked.end is :status(201) { expect is_saved }
+    expect lines(admin.get("/stations/b/meetings")).size == if is_saved { 2 } else { 0 }
+
+    expect book(ann, with_transfer()).status() == 201
+    journeys = ann.get("/journeys")
+    arrives = admin.get("/trains/blue-1").text_at("stops.1.expected.arrives")
+    expect journeys.int_at("items.size") == 1
+      and journeys.text_at("items.0.meetings.3.at") == arrives
+    if delayed.end is :status(200) { expect arrives == "{at("11:02")}" }
+  })
+}
+
+// With two attendants at each station, a search can book a journey more than once.
+fn with_railway(scene: fn()) {
+  with_server(() => {
+    admin = set_up_railway()
+    for id in sample_stations {
+      _ = hire(admin, "spare-{id}", id)
+      expect admin.post("/stations/{id}/shifts", shift_json("spare-{id}", "09:00", "13:00"))
+          .status()
+        == 201
+    }
+
+    scene()
+  })
+}
+
+// Each passenger rides different trains, so that there are staff for all of them.
+fn set_up_passenger(name: Str) -> Customer {
+  (passenger, spare, admin) = (sign_up(name), log_in(name), log_in("admin"))
+  turn = if name == access_test.names[0] { 1 } else { 2 }
+  rides: List<Ride> = [ride("red-{turn}", "a", "b"), ride("blue-{turn}", "b", "d")]
+  dropped = book(passenger, rides, name).text_at("id")
+  expect passenger.delete("/journeys/{dropped}").status() == 204
+  journey = "/journeys/{book(passenger, rides, name).text_at("id")}"
+  expect rebook(passenger, journey, rides).status() == 200
+
+  // These give the searches a working request for each of the dispatchers' routes.
+  expect admin.put("{journey}/meetings/0/attendant", `{"attendant":"staff-a"}`).status() == 200
+  expect admin.put("/trains/red-1/stops/b/delay", `{"minutes":2}`).status() == 200
+  expect admin.put("/trains/blue-1/stops/b/platform", `{"platform":"2"}`).status() == 200
+  expect admin.post("/stations/c/closures", `{"elevator":"west"}`).status() == 201
+  expect admin.put("/trains/extra-{name}", train_json([("c", "1", "11:00"), ("d", "2", "11:09")]))
+      .status()
+    == 200
+  expect admin.put("/staff/spare-a", `{"job":"attendant","station":"a"}`).status() == 200
+  expect rebook(admin, journey, rides, "?missed_ride=0").status() == 200
+  no_show = book(passenger, [ride("extra-{name}", "c", "d")], name).text_at("id")
+  expect admin.delete("/journeys/{no_show}?missed_ride=0").status() == 204
+  expect passenger.get("/trains?from=a&to=b").status() == 200
+  Customer {
+    people: [passenger],
+    leavers: [(spare, spare.new_request("POST", "/logout", ""))],
+    staff: [admin],
+    staff_only: [
+      "/staff/*",
+      "/uncovered",
+      "/stations/:id/meetings",
+      "/stations/:id/shifts/*",
+      "/journeys/:id/meetings/*",
+      "PUT POST DELETE /stations/*",
+      "PUT DELETE /trains/*",
+    ],
+  }
+}
+
+test "each route keeps passengers apart, and out of the staff's work" {
+  set_time_limit(5m)
+
+  // The timetable and the closures are the same for every passenger.
+  access_test.run(with_railway, set_up_passenger, [
+    :shared("GET /trains"),
+    :shared("GET /trains/:id"),
+    :shared_reply("GET /stations/:id/closures"),
+  ])
+}
+
+test "no sequence of requests breaks a rule" (seed: request_search.Seed) {
+  set_time_limit(5m)
+  request_search.run(with_railway, seed, set_up_passenger)
 }

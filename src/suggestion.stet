@@ -40,6 +40,7 @@ fn Search.complete(edit self, state: State, chosen: [Ride]) -> List<Ride>? {
       continue
     }
 
+    // allow(may-not-terminate): each call chooses one more of the wish's rides.
     if gaps.is_empty() and @complete(state, rides) is some(whole) { return whole }
     @dead_ends.add((number, id))
   }
