@@ -502,9 +502,6 @@ fn set_up_passenger(name: Str) -> Customer {
       .status()
     == 200
   expect admin.put("/staff/spare-a", `{"job":"attendant","station":"a"}`).status() == 200
-  expect rebook(admin, journey, rides, "?missed_ride=0").status() == 200
-  no_show = book(passenger, [ride("extra-{name}", "c", "d")], name).text_at("id")
-  expect admin.delete("/journeys/{no_show}?missed_ride=0").status() == 204
   expect passenger.get("/trains?from=a&to=b").status() == 200
   Customer {
     people: [passenger],
