@@ -7,8 +7,10 @@ import system
 import server/auth
 import server/config
 import server/http
+import server/jobs
 import server/members
 import server/saved_state
+import ./retention
 import ./routes/accounts
 import ./access
 import ./routes/closures
@@ -32,6 +34,14 @@ fn add_routes(edit router: http.Router<Text>) {
   stations.add_routes(edit router)
   trains.add_routes(edit router)
   router.health("/healthz", () => true)
+  router.background(
+    () => jobs.every(
+      database,
+      "remove old rows",
+      1h,
+      (state, tx) => retention.remove_old(edit state, tx.now),
+    )
+  )
 }
 
 fn sign_in(request: http.SignInRequest) -> auth.SignIn<Text> {

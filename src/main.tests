@@ -534,3 +534,21 @@ test "no sequence of requests breaks a rule" (seed: request_search.Seed) {
   set_time_limit(5m)
   request_search.run(with_railway, seed, set_up_passenger)
 }
+
+test "what has been over for 30 days is removed, but not a closure that still lasts" {
+  with_server(() => {
+    admin = set_up_railway()
+    journey = "/journeys/{book(sign_up("ann"), with_transfer()).text_at("id")}"
+    _ = admin.post("/stations/c/closures", `{"elevator":"east","ends":"2027-03-01T12:00:00Z"}`)
+    _ = admin.post("/stations/c/closures", `{"elevator":"west"}`)
+    wait(30 * 24h)
+    later = log_in("admin")
+    expect later.get(journey).status() == 200 and later.get("/trains/red-1").status() == 200
+
+    wait(6h)
+    expect later.get(journey).status() == 404 and later.get("/trains/red-1").status() == 404
+    expect later.get("/stations/b/meetings?from=2027-01-01T00:00:00Z").int_at("items.size") == 0
+    closures = later.get("/stations/c/closures")
+    expect closures.int_at("items.size") == 1 and closures.text_at("items.0.elevator") == "west"
+  })
+}

@@ -86,7 +86,7 @@ pub fn staffing(state: State, journey: Str, meetings: [Meeting], index: Size) ->
   }
 
   shifts = state.shifts
-    .all_by(it => it.end)
+    .all_by(it => it.station)
     .from((here.station, period.ends))
     .through((here.station, period.starts + longest_shift))
     .values()

@@ -3,6 +3,7 @@
 import server/saved_state { Tx }
 import ./access
 import ./meeting { Meeting }
+import ./retention
 import ./state { MeetingKey, State }
 import ./step_free { Closure }
 
@@ -21,19 +22,39 @@ fn guard_who_changes(before: State, after: State, edit tx: Tx) {
   tx.guard_rule("only the admin changes who's employed", same_staff or tx.role >= access.admin_role)
   if access.is_dispatcher(before, tx.user_id, tx.role) { return }
 
+  // Anyone may remove what has been over for a month, as the background job does.
+  now: Moment = tx.now
   same_railway = after.stations.all_changes(before.stations, (_, _, _) => false)
-    and after.closures.all_changes(before.closures, (_, _, _) => false)
-    and after.trains.all_changes(before.trains, (_, _, _) => false)
-    and after.shifts.all_changes(before.shifts, (_, _, _) => false)
+    and after.closures.all_changes(
+      before.closures,
+      (_, earlier, later) => later is none
+        and earlier is some(was)
+        and retention.is_old_closure(was, now),
+    )
+    and after.trains.all_changes(
+      before.trains,
+      (_, earlier, later) => later is none
+        and earlier is some(was)
+        and retention.is_old_train(was, now),
+    )
+    and after.shifts.all_changes(
+      before.shifts,
+      (_, earlier, later) => later is none
+        and earlier is some(was)
+        and retention.is_old_shift(was, now),
+    )
   tx.guard_rule("only a dispatcher changes the railway", same_railway)
 
   own_journeys = after.journeys.all_changes(before.journeys, (_, earlier, later) => {
     [earlier, later].all(row => row is none or row?.passenger == tx.user_id)
+      or (later is none and earlier is some(was) and retention.is_old_journey(was, now))
   })
 
-  // A passenger who cancels can free an attendant for someone else.
+  // A journey's meetings go when it does, and a passenger who cancels can free an attendant for
+  // someone else.
   own_meetings = after.meetings.all_changes(before.meetings, ((id, _), earlier, later) => {
-    (after.journeys.get(id) else before.journeys.get(id))?.passenger == tx.user_id
+    (later is none and not after.journeys.has(id))
+      or after.journeys.get(id)?.passenger == tx.user_id
       or (later is some(staffed) and earlier == Meeting { ..staffed, attendant: none })
   })
 

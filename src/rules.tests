@@ -101,3 +101,10 @@ test "a delay or a closure can't be saved without replanning" {
   expect broken_by(with_journey(), "admin", state => state.closures.put(("b", "1"), closure))
     == "no route takes a closed elevator"
 }
+
+test "nobody but a dispatcher removes another's journey before it's a month old" {
+  expect broken_by(with_journey(), "", state => state.remove_journey("first"))
+    == "a passenger changes only their own journeys"
+  expect broken_by(with_journey(), "", state => state.trains.remove("red-2"))
+    == "only a dispatcher changes the railway"
+}

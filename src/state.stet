@@ -13,22 +13,36 @@ import ./train { Train }
 pub type Job = attendant(Id) | dispatcher
 pub data Employee { name: Text, job: Job }
 
-pub data TrainIndexes { departure: store.Index<(Text, Moment)> }  // by station and expected time
+pub data ClosureIndexes { end: store.Index<Moment> }
+
+pub ClosureIndexes is store.Indexes<(Text, Text), Closure> {
+  fn add_keys(edit self, _key: (Text, Text), closure: Closure) {
+    if closure.ends is some(ends) { @end.add(ends) }
+  }
+}
+
+pub data TrainIndexes {
+  departure: store.Index<(Text, Moment)>,  // by station and expected time
+  end: store.Index<Moment>,
+}
 
 pub TrainIndexes is store.Indexes<Text, Train> {
   fn add_keys(edit self, _id: Text, run: Train) {
     for stop in run.stops { @departure.add((stop.station, stop.expected.departs)) }
+    @end.add(run.ends())
   }
 }
 
 pub data ShiftIndexes {
-  end: store.Index<(Text, Moment)>,  // by station and time
+  station: store.Index<(Text, Moment)>,  // and then by when it ends
+  end: store.Index<Moment>,
   attendant: store.Index<Text>,
 }
 
 pub ShiftIndexes is store.Indexes<(Text, Text), Shift> {
   fn add_keys(edit self, key: (Text, Text), shift: Shift) {
-    @end.add((key.0, shift.period.ends))
+    @station.add((key.0, shift.period.ends))
+    @end.add(shift.period.ends)
     @attendant.add(shift.attendant)
   }
 }
@@ -38,11 +52,15 @@ pub type Note = Text where it.size <= 1_000
 // The name and the note are for the attendants. `ends` is when its last meeting is over.
 pub data Journey { passenger: Text, name: Name, note: Note, ends: Moment }
 
-pub data JourneyIndexes { passenger: store.Index<(Text, Moment)> }
+pub data JourneyIndexes {
+  passenger: store.Index<(Text, Moment)>,  // and then by when it ends
+  end: store.Index<Moment>,
+}
 
 pub JourneyIndexes is store.Indexes<Text, Journey> {
   fn add_keys(edit self, _id: Text, journey: Journey) {
     @passenger.add((journey.passenger, journey.ends))
+    @end.add(journey.ends)
   }
 }
 
@@ -63,13 +81,12 @@ pub MeetingIndexes is store.Indexes<MeetingKey, Meeting> {
   }
 }
 
+// An employee's key is their member id. A closure's or a shift's is its station and its id.
 pub type State {
-  pub employees: store.Table<Text, Employee> = store.Table(),  // by member id
+  pub employees: store.Table<Text, Employee> = store.Table(),
   pub stations: store.Table<Text, Station> = store.Table(),
-  pub closures: store.Table<(Text, Text), Closure> = store.Table(),  // by station and id
+  pub closures: store.Table<(Text, Text), Closure, store.InMemory, ClosureIndexes> = store.Table(),
   pub trains: store.Table<Text, Train, store.InMemory, TrainIndexes> = store.Table(),
-
-  // By station and id.
   pub shifts: store.Table<(Text, Text), Shift, store.InMemory, ShiftIndexes> = store.Table(),
   pub journeys: store.Table<Text, Journey, store.InMemory, JourneyIndexes> = store.Table(),
   pub meetings: store.Table<MeetingKey, Meeting, store.InMemory, MeetingIndexes> = store.Table(),
@@ -176,6 +193,7 @@ pub const database = saved_state.Database<State>.new()
 
 pub State is saved_state.Stored {
   keeps_members = true
+  keeps_jobs = true
 
   // This runs after every change. If a rule is broken, nothing is saved.
   fn rules(before: State, after: State, edit tx: Tx) { rules.guard(before, after, edit tx) }

@@ -37,6 +37,10 @@ pub fn Train.position_of(self, station: Str) -> Size? {
 
 pub fn Train.stop_at(self, station: Str) -> Stop? { @stops[try @position_of(station)] }
 
+pub fn Train.ends(self) -> Moment {
+  (@stops.last() else panic("a train has stops")).expected.departs
+}
+
 // Returns whether it calls at `from`, and later at `to`.
 pub fn Train.serves(self, from: Str, to: Str) -> Bool {
   @position_of(from) is some(first) and @position_of(to) is some(last) and first < last

@@ -31,7 +31,7 @@ fn list(caller: SignedIn<Text>, request: Request, id: Id, wanted: Wanted) -> Pag
   database.read(request, state => {
     access.permit_working_at(state, caller, id)
     if not state.stations.has(id) { fail error.not_found() }
-    rows = state.shifts.all_by(it => it.end).under(id).after((id, now))
+    rows = state.shifts.all_by(it => it.station).under(id).after((id, now))
     Page(rows.page(wanted.cursor, wanted.limit, ((_, key), shift) => view(state, key, shift)))
   })
 }
