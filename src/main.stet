@@ -25,14 +25,19 @@ import ./state { database }
 
 fn add_routes(edit router: http.Router<Text>) {
   accounts.add_routes(edit router)
-  closures.add_routes(edit router)
-  dispatch.add_routes(edit router)
   journeys.add_routes(edit router)
   lists.add_routes(edit router)
-  shifts.add_routes(edit router)
-  staff.add_routes(edit router)
-  stations.add_routes(edit router)
   trains.add_routes(edit router)
+
+  // One of these can replan every journey through a station, and has to be saved even then.
+  router.with(http.Options { cpu: 20s }, group => {
+    closures.add_routes(edit group)
+    dispatch.add_routes(edit group)
+    shifts.add_routes(edit group)
+    staff.add_routes(edit group)
+    stations.add_routes(edit group)
+  })
+
   router.health("/healthz", () => true)
   router.background(
     () => jobs.every(
