@@ -5,6 +5,7 @@ import server/access_test { Customer }
 import server/request_search
 import server/scenarios { Reply, TestClient, anonymous, as_user, wait }
 import ./booking { Ride }
+import ./station { Id }
 import ./samples { at, ride, sample_station, sample_stations, sample_trains, train_json }
 
 with scenarios
@@ -550,5 +551,31 @@ test "what has been over for 30 days is removed, but not a closure that still la
     expect later.get("/stations/b/meetings?from=2027-01-01T00:00:00Z").int_at("items.size") == 0
     closures = later.get("/stations/c/closures")
     expect closures.int_at("items.size") == 1 and closures.text_at("items.0.elevator") == "west"
+  })
+}
+
+test "an account can have 50 journeys ahead of it" {
+  with_server(() => {
+    admin = set_up_railway()
+    ann = sign_up("ann")
+    expect admin.post("/stations/a/shifts", shift_json("staff-a", "13:00", "20:00")).status() == 201
+    expect admin.post("/stations/b/shifts", shift_json("staff-b", "13:00", "20:00")).status() == 201
+    for number in 0..=50 {
+      (hour, minute) = (14 + number / 10, number % 10 * 6)
+      stops: List<(Id, Id, Str)> = [
+        ("a", "1", "{hour}:{minute.zero_pad(2)}"),
+        ("b", "1", "{hour}:{(minute + 1).zero_pad(2)}"),
+      ]
+      expect admin.put("/trains/t{number}", train_json(stops)).status() == 200
+      reply = book(ann, [ride("t{number}", "a", "b")])
+      expect if number < 50 {
+        reply.status() == 201
+      } else {
+        reply.text_at("error") == "too_many_journeys"
+      }
+    }
+
+    wait(305m)
+    expect book(ann, [ride("t50", "a", "b")]).status() == 201
   })
 }
