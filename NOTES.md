@@ -1,5 +1,12 @@
 # Notes
 
+## Open questions
+- **Should a missed connection be rebooked by itself?** Today it's shown as uncovered, and the passenger or a dispatcher picks the train. Sending the same rides again gets a suggestion.
+- **Are trains canceled, or cut short?** SPEC.md names only delays and platform changes, so there's no route for that. A dispatcher has to rebook each passenger, and can then delete the train.
+- **Should attendants report that a passenger got on?** Today the clock decides. Nothing tracks where anyone is, so late changes are judged by the worst case, and some meetings will be uncovered that people on the spot could manage.
+- **Do stations need their lists pushed to them?** Today they and the passengers poll, and a canceled meeting just leaves the list.
+- **Are these the railway's numbers?** A meeting takes from 3 minutes before the train's time until 2 after, and records are kept for 30 days. Accounts are never deleted.
+
 ## Rules that must always hold
 1. I'm never told that I'll be helped onto a train unless someone will help me off it.
 2. My journey is booked whole or not at all.
@@ -8,3 +15,37 @@
 5. The employee who's to meet me is on shift, and can get to my platform in time from their other meetings.
 6. After a delay or a platform change, each of my meetings follows my train, and either has an employee or is shown to the dispatcher as uncovered.
 7. No other passenger sees or changes my journey, or is given my place on the train.
+
+## Other rules
+Walks
+- A transfer needs 5 minutes and the step-free walk. Passengers make the walk by themselves.
+- A passenger is given a station's `gate_minutes`, 20 by default, between the gate and the platform. A longer route doesn't count.
+- An elevator counts as closed if it's closed at any time in the transfer, or in that time from or to the gate.
+- A route stays while it works. Once the passenger may have set out, the platform also has to be reachable in time from every place on the routes that they were given.
+- If a transfer fails, the alighting before it needs a route to the gate, or it's uncovered too. The journey shows as disrupted, and its later rides stay booked.
+
+Staff
+- An attendant works at one station, and meets one passenger at a time. One shift has to last the whole meeting.
+- Staff take the stairs, so a closed elevator doesn't slow them.
+- A new or moved meeting needs as much notice as the longest staff walk to its platform, unless its attendant only waits longer on the same one.
+- A meeting that moves keeps its attendant if they're free. Meetings that didn't move keep theirs, except that an alighting which has just lost its attendant may take one from a boarding that can't be reached.
+- A new booking never moves anyone else's attendant.
+- When staff come free, meetings with none get them: alightings first, then by time.
+- A dispatcher's choice of attendant needs no notice, and takes them off any meeting that clashes.
+- Dismissing an attendant, or changing their job or station, removes their shifts.
+
+Trains
+- A delay holds from its stop to the end of the run, and replaces any earlier one there. It's refused if it would put the train's times out of order.
+- A train calls at a station once, so each lap of a loop is a train of its own.
+- A train with bookings can't be replaced or deleted. A station's new layout has to keep its platforms.
+
+Journeys
+- Once a meeting's time has come it can't be dropped, so the journey can't be canceled. The later rides can still change, and so can the stop where the passenger gets off.
+- A dispatcher who knows that a passenger missed ride N, counting from 0, adds `?missed_ride=N` to cancel or rebook from there.
+- A suggestion keeps the same stations. Its first train is the nearest in time that works, up to a day before or after, and a new connection leaves within 3 hours. The search stops after 1,000 tries, so null doesn't prove that there's no way.
+- Journeys, trains, shifts and closures are removed 30 days after they end.
+
+Limits
+- An account: 50 journeys that haven't ended. A journey: 8 rides, a name of 200 bytes and a note of 1,000.
+- A station: 64 platforms, and 256 passages of 1 to 120 minutes. A shift: 48 hours.
+- A train: 200 stops, 64 spaces, and a delay of 24 hours.

@@ -5,8 +5,8 @@ import server/access_test { Customer }
 import server/request_search
 import server/scenarios { Reply, TestClient, anonymous, as_user, wait }
 import ./booking { Ride }
-import ./station { Id }
 import ./samples { at, ride, sample_station, sample_stations, sample_trains, train_json }
+import ./station { Id }
 
 with scenarios
 
