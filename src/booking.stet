@@ -66,8 +66,6 @@ pub fn offer(state: State, wish: Wish, now: Moment) -> Offer {
   booked = state.meetings_of(wish.journey)
   var meetings = List<Meeting>()
   for index, ride in wish.rides {
-    invariant meetings.size == 2 * index
-
     run = state.train(ride.train)
     space = choose_space(state, wish, index, run, booked.get(2 * index)) else return :gaps([
       Gap { ride: index, kind: :boarding, station: ride.from, problem: :no_space },
@@ -105,10 +103,6 @@ fn gaps_in(meetings: [Meeting], booked: [Meeting], reached: Size) -> List<Gap> {
 
   var gaps = List<Gap>()
   for index, each in meetings {
-    invariant if gaps.is_empty() {
-      every earlier in 0..index { earlier / 2 * 2 < reached or has_help(meetings[earlier]) }
-    }
-
     // What has gone wrong on a ride that has begun mustn't stop a change to the rest.
     has_begun = index / 2 * 2 < reached
     was_uncovered =

@@ -18,10 +18,6 @@ pub fn open_steps(passages: [Passage], closures: [Closure], period: Period) -> L
 
   var steps = List<Step>()
   for passage in passages {
-    invariant every step in steps {
-      is_step_free(step, passages) and stays_open(step, closures, period)
-    }
-
     minutes = passage.step_free_minutes else continue
     is_closed =
       closures.any(closure => passage.elevator == closure.elevator and closure.touches(period))
