@@ -14,6 +14,7 @@ pub fn Paths.new(start: Str, links: [Link]) -> Paths {
   }
 
   network = graph.Network.undirected(numbers.size, edges) else panic("every place has a number")
+
   // allow(slow-guard): the list that it checks has one item.
   Paths { numbers, shortest: network.shortest_paths([origin], links.map(link => link.minutes)) }
 }
