@@ -469,15 +469,21 @@ test "whatever fails, a journey and a delay are each saved whole, and a retry bo
   })
 }
 
-// With two attendants at each station, a search can book a journey more than once.
-fn with_railway(scene: fn()) {
+// Each train and station has room for `room` passengers at once, so that a search can repeat a
+// booking.
+fn with_railway(room: Int, scene: fn()) {
   with_server(() => {
     admin = set_up_railway()
     for id in sample_stations {
-      _ = hire(admin, "spare-{id}", id)
-      expect admin.post("/stations/{id}/shifts", shift_json("spare-{id}", "09:00", "13:00"))
-          .status()
-        == 201
+      for number in 1..room {
+        _ = hire(admin, "spare-{id}{number}", id)
+        shift = shift_json("spare-{id}{number}", "09:00", "13:00")
+        expect admin.post("/stations/{id}/shifts", shift).status() == 201
+      }
+    }
+
+    for (id, stops) in sample_trains() {
+      expect admin.put("/trains/{id}", train_json(stops, room)).status() == 200
     }
 
     scene()
@@ -502,7 +508,7 @@ fn set_up_passenger(name: Str) -> Customer {
   expect admin.put("/trains/extra-{name}", train_json([("c", "1", "11:00"), ("d", "2", "11:09")]))
       .status()
     == 200
-  expect admin.put("/staff/spare-a", `{"job":"attendant","station":"a"}`).status() == 200
+  expect admin.put("/staff/spare-a1", `{"job":"attendant","station":"a"}`).status() == 200
   expect passenger.get("/trains?from=a&to=b").status() == 200
   Customer {
     people: [passenger],
@@ -523,17 +529,18 @@ fn set_up_passenger(name: Str) -> Customer {
 test "each route keeps passengers apart, and out of the staff's work" {
   set_time_limit(5m)
 
-  // The timetable and the closures are the same for every passenger.
-  access_test.run(with_railway, set_up_passenger, [
+  // The timetable and the closures are the same for every passenger, and anyone may book any train.
+  access_test.run(scene => with_railway(6, scene), set_up_passenger, [
     :shared("GET /trains"),
     :shared("GET /trains/:id"),
+    :shared_input("/journeys/*", "train"),
     :shared_reply("GET /stations/:id/closures"),
   ])
 }
 
 test "no sequence of requests breaks a rule" (seed: request_search.Seed) {
   set_time_limit(5m)
-  request_search.run(with_railway, seed, set_up_passenger)
+  request_search.run(scene => with_railway(2, scene), seed, set_up_passenger)
 }
 
 test "what has been over for 30 days is removed, but not a closure that still lasts" {

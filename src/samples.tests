@@ -47,8 +47,8 @@ pub fn sample_train(stops: [(Id, Id, Str)]) -> Train {
   }
 }
 
-// The body of the request that saves such a train.
-pub fn train_json(stops: [(Id, Id, Str)]) -> Text {
+// The body of the request that saves a train, whose spaces are all at one door.
+pub fn train_json(stops: [(Id, Id, Str)], spaces: Size = 2) -> Text {
   items = stops.map(((station, platform, clock)) => {
     json.object()
       .put("station", station)
@@ -57,9 +57,8 @@ pub fn train_json(stops: [(Id, Id, Str)]) -> Text {
       .finish()
   })
 
-  `{"name":"Local","spaces":[{"car":2,"door":1},{"car":7,"door":4}],"stops":[`
-    + items.join(",")
-    + "]}"
+  doors = List.filled(spaces, `{"car":2,"door":1}`).join(",")
+  `{"name":"Local","spaces":[` + doors + `],"stops":[` + items.join(",") + "]}"
 }
 
 pub const sample_stations: List<Id> = ["a", "b", "c", "d"]
