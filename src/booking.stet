@@ -63,9 +63,14 @@ pub fn offer(state: State, wish: Wish, now: Moment) -> Offer {
     }
   }
 
+  // **A passenger who's aboard is met at the door that they got on by.**
+  claim if result is :whole(meetings) { stays_put(wish, state.meetings_of(wish.journey), meetings) }
+
   booked = state.meetings_of(wish.journey)
   var meetings = List<Meeting>()
   for index, ride in wish.rides {
+    invariant meetings.size == 2 * index and stays_put(wish, booked, meetings)
+
     run = state.train(ride.train)
     space = choose_space(state, wish, index, run, booked.get(2 * index)) else return :gaps([
       Gap { ride: index, kind: :boarding, station: ride.from, problem: :no_space },
@@ -76,6 +81,8 @@ pub fn offer(state: State, wish: Wish, now: Moment) -> Offer {
 
   planning.plan_walks(state, edit meetings, now)
   for index in 0..meetings.size {
+    invariant stays_put(wish, booked, meetings)
+
     if meetings[index].attendant is not none { continue }
     meetings[index].attendant =
       planning.staffing(state, wish.journey, meetings, index).first_free(now)
@@ -83,6 +90,15 @@ pub fn offer(state: State, wish: Wish, now: Moment) -> Offer {
 
   gaps = gaps_in(meetings, booked, wish.reached)
   if gaps.is_empty() { :whole(meetings) } else { :gaps(gaps) }
+}
+
+// Both ends of each ride that has begun are at the space that was booked on that train.
+spec fn stays_put(wish: Wish, booked: [Meeting], meetings: [Meeting]) -> Bool {
+  every index, each in meetings {
+    if index / 2 * 2 < wish.reached and booked.get(index / 2 * 2) is some(boarding) {
+      boarding.train != each.train or boarding.space == each.space
+    }
+  }
 }
 
 // A meeting that's booked already keeps its attendant and its route.

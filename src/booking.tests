@@ -77,3 +77,38 @@ test "a train that's about to leave can't be booked" {
   expect gaps(state, with_transfer(), "09:56")
     == ["boarding at a: too_little_time", "boarding at a: no_attendant"]
 }
+
+// Ann has the first space on red-1 as far as b, and Bo has it from there.
+fn with_shared_space() -> State {
+  var state = sample_railway()
+  for (station, attendant) in [("b", "b2"), ("c", "c2")] {
+    state.shifts.put((station, attendant), Shift { attendant, period: during("09:00", "12:00") })
+  }
+
+  book(edit state, "ann", [ride("red-1", "a", "b")])
+  book(edit state, "bo", [ride("red-1", "b", "c")])
+  state
+}
+
+test "riding farther can move a passenger to another space, but not once they're aboard" {
+  state = with_shared_space()
+  expect state.meeting(("ann", 0)).space == state.meeting(("bo", 0)).space
+
+  farther = Wish { journey: "ann", rides: [ride("red-1", "a", "c")] }
+  :whole(meetings) = offer(state, farther, at("09:30")) else panic("the other space is free")
+  expect meetings.all(it => it.space == Space { car: 7, door: 4 })
+  expect offer(state, Wish { ..farther, reached: 1 }, at("10:05"))
+    == :gaps([Gap { ride: 0, kind: :boarding, station: "a", problem: :no_space }])
+}
+
+test "a passenger keeps their space when an earlier one on the train has come free" {
+  var state = with_shared_space()
+  state.shifts.put(("a", "a2"), Shift { attendant: "a2", period: during("09:00", "12:00") })
+  book(edit state, "cy", [ride("red-1", "a", "c")])
+  for id in ["ann", "bo"] { state.remove_journey(id) }
+
+  (reached, clock) = each<(Size, Str)>((0, "09:30"), (1, "10:05"))
+  shorter = Wish { journey: "cy", rides: [ride("red-1", "a", "b")], reached }
+  :whole(meetings) = offer(state, shorter, at(clock)) else panic("b has staff")
+  expect meetings.all(it => it.space == Space { car: 7, door: 4 })
+}

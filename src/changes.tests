@@ -89,8 +89,9 @@ test "a canceled journey's attendant goes to a meeting that had none" {
   expect lines(state, "red")[1] == "10:29 b1 confirmed" and state.meetings.size() == 2
 }
 
-// A morning of random events on a railway that's short of staff.
-type Morning { state: State, now: Moment, rng: random.Rng, ids: Int = 0 }
+// A morning of random events on a railway that's short of staff. Each journey's passenger is named
+// after it, and `passenger` is the one who made the latest change, if a dispatcher didn't.
+type Morning { state: State, now: Moment, rng: random.Rng, ids: Int = 0, passenger: Text? = none }
 
 fn Morning.new(seed: u32) -> Morning {
   var morning = Morning { state: sample_railway(), now: at("09:00"), rng: random.new(seed) }
@@ -148,7 +149,9 @@ fn Morning.accepted(self, wish: Wish) -> List<Meeting>? {
 fn Morning.book(edit self) {
   wish = Wish { journey: @new_id(), rides: @rides(@rng.below(3)) }
   meetings = @accepted(wish) else return
-  @state.journeys.put(wish.journey, Journey { passenger: "ann", name: "Ann", note: "", ends: @now })
+  @passenger = wish.journey
+  journey = Journey { passenger: wish.journey, name: "Ann", note: "", ends: @now }
+  @state.journeys.put(wish.journey, journey)
   @state.save_meetings(wish.journey, meetings)
 }
 
@@ -156,6 +159,7 @@ fn Morning.change_journey(edit self) {
   id = @rng.choice(@state.journeys.all().keys()) else return
   booked = @state.meetings_of(id)
   reached = meeting.reached(booked, @now)
+  @passenger = id
   match @rng.below(4) {
     0 => if reached == 0 { cancel_journey(edit @state, id, @now) }
     1 => {
@@ -164,6 +168,7 @@ fn Morning.change_journey(edit self) {
       attendant = "{booked[number].station}{1 + @rng.below(3)}"
       replanning.assign(edit assigned, (id, number), attendant, @now) catch _ { return }
       @state = assigned
+      @passenger = none
     }
     else => {
       var rides = booking.rides_of(booked)
@@ -231,6 +236,7 @@ test "whatever happens in a morning, every rule holds after each change" (seed: 
   var morning = Morning(seed)
   for _ in 0..100 {
     before = copy morning.state
+    morning.passenger = none
     morning.now += 30s * morning.rng.below(6)
     match morning.rng.below(10) {
       0..=2 => morning.book()
@@ -240,7 +246,8 @@ test "whatever happens in a morning, every rule holds after each change" (seed: 
     }
 
     audit(morning.state, morning.now)
-    var tx = saved_state.fake_tx("admin", morning.now, access.admin_role)
+    role = if morning.passenger is none { access.admin_role } else { 0 }
+    var tx = saved_state.fake_tx(morning.passenger else "admin", morning.now, role)
     saved_state.run_rules(before, morning.state, edit tx)
     expect tx.broken_rule is none
   }

@@ -33,6 +33,11 @@ pub fn Meeting.is_over(self, now: Moment) -> Bool {
   @period().ends <= now and (@walk is not some(walk) or walk.period.ends <= now)
 }
 
+// Returns whether the two are at the same station, and for the same space on the same train.
+pub fn Meeting.is_at_door_of(self, other: Meeting) -> Bool {
+  @train == other.train and @station == other.station and @space == other.space
+}
+
 // Returns the train times of the meetings that take up some of `period`, both ends included.
 pub fn times_within(period: Period) -> Period {
   Period { starts: period.starts - time_to_finish, ends: period.ends + time_to_get_ready }

@@ -8,8 +8,12 @@ import ./walk { Errand, Walk }
 
 // Gives each meeting the walk that it needs, from the meetings' times and platforms.
 pub fn plan_walks(state: State, edit meetings: List<Meeting>, now: Moment) {
+  claim differ_only_in_walks(meetings, old meetings)
+
   // This goes backward, since an alighting's walk depends on whether the next transfer works.
   for index in reverse 0..meetings.size {
+    invariant differ_only_in_walks(meetings, old meetings)
+
     layout = state.layout(meetings[index].station)
     errand = errand_of(meetings, index, layout, now) else {
       meetings[index].walk = none
@@ -21,6 +25,11 @@ pub fn plan_walks(state: State, edit meetings: List<Meeting>, now: Moment) {
     closures = state.closures_at(meetings[index].station)
     meetings[index].walk = walk.plan(errand, previous, layout.passages, closures, now)
   }
+}
+
+pub spec fn differ_only_in_walks(these: [Meeting], those: [Meeting]) -> Bool {
+  these.size == those.size
+    and every index, each in these { each == Meeting { ..those[index], walk: each.walk } }
 }
 
 // A passenger whose transfer had failed may have set out for the gate instead.

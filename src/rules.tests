@@ -3,11 +3,16 @@
 import ./samples { at, book, ride, sample_railway, sample_station }
 import ./state { Employee }
 import ./station { Station }
+import ./train { Space }
 
 // Returns the rule that the edit breaks, or "" if it's allowed.
 fn broken_by(before: State, user_id: Str, make_edit: fn(edit State)) -> Text {
+  broken_at("09:00", before, user_id, make_edit)
+}
+
+fn broken_at(clock: Str, before: State, user_id: Str, make_edit: fn(edit State)) -> Text {
   role = if user_id == "admin" { access.admin_role } else { 0 }
-  var after = copy before, tx = saved_state.fake_tx(user_id, Moment.epoch(), role)
+  var after = copy before, tx = saved_state.fake_tx(user_id, at(clock), role)
   make_edit(edit after)
   saved_state.run_rules(before, after, edit tx)
   tx.broken_rule?.text() else ""
@@ -107,4 +112,26 @@ test "nobody but a dispatcher removes another's journey before it's a month old"
     == "a passenger changes only their own journeys"
   expect broken_by(with_journey(), "", state => state.trains.remove("red-2"))
     == "only a dispatcher changes the railway"
+}
+
+fn move_ride(edit state: State, journey: Str, ride: Int, space: Space) {
+  for index in [2 * ride, 2 * ride + 1] {
+    expect state.meetings.update((journey, index), each => { each.space = space })
+  }
+}
+
+test "a meeting whose time has come stays at its door, unless a dispatcher moves it" {
+  rule = "a meeting whose time has come stays at its door"
+  other = Space { car: 7, door: 4 }
+  (clock, user_id, ride, expected) = each<(Str, Str, Int, Str)>(
+    ("09:56", "ann", 0, ""),
+    ("09:57", "ann", 0, rule),
+    ("09:57", "ann", 1, ""),
+    ("09:57", "admin", 0, ""),
+  )
+  expect broken_at(clock, with_journey(), user_id, state => {
+    move_ride(edit state, "first", ride, other)
+  }) == expected
+
+  expect broken_at("09:57", with_journey(), "ann", state => state.remove_journey("first")) == rule
 }
