@@ -2,7 +2,7 @@
 import json { Json }
 import ./meeting { Kind, Meeting, Problem, has_help }
 import ./planning
-import ./state { State }
+import ./state { MeetingKey, State }
 import ./station { Id }
 import ./train { Space, Train }
 
@@ -63,6 +63,9 @@ pub fn offer(state: State, wish: Wish, now: Moment) -> Offer {
     }
   }
 
+  // **The rides that were asked for, and nobody else's space.**
+  claim if result is :whole(meetings) { has_own_spaces(state, wish, meetings) }
+
   // **A passenger who's aboard is met at the door that they got on by.**
   claim if result is :whole(meetings) { stays_put(wish, state.meetings_of(wish.journey), meetings) }
 
@@ -70,6 +73,7 @@ pub fn offer(state: State, wish: Wish, now: Moment) -> Offer {
   var meetings = List<Meeting>()
   for index, ride in wish.rides {
     invariant meetings.size == 2 * index and stays_put(wish, booked, meetings)
+    invariant has_own_spaces(state, wish, meetings)
 
     run = state.train(ride.train)
     space = choose_space(state, wish, index, run, booked.get(2 * index)) else return :gaps([
@@ -81,7 +85,7 @@ pub fn offer(state: State, wish: Wish, now: Moment) -> Offer {
 
   planning.plan_walks(state, edit meetings, now)
   for index in 0..meetings.size {
-    invariant stays_put(wish, booked, meetings)
+    invariant stays_put(wish, booked, meetings) and has_own_spaces(state, wish, meetings)
 
     if meetings[index].attendant is not none { continue }
     meetings[index].attendant =
@@ -90,6 +94,18 @@ pub fn offer(state: State, wish: Wish, now: Moment) -> Offer {
 
   gaps = gaps_in(meetings, booked, wish.reached)
   if gaps.is_empty() { :whole(meetings) } else { :gaps(gaps) }
+}
+
+// Each meeting is at its end of its ride, and both ends are at one space that's vacant.
+spec fn has_own_spaces(state: State, wish: Wish, meetings: [Meeting]) -> Bool {
+  every index, each in meetings {
+    wish.rides.get(index / 2) is some(ride)
+      and each.train == ride.train
+      and each.station == (if index % 2 == 0 { ride.from } else { ride.to })
+      and each.space == meetings[index / 2 * 2].space
+      and state.trains.row(ride.train) is some(run)
+      and is_vacant(state, wish.journey, ride, run, each.space)
+  }
 }
 
 // Both ends of each ride that has begun are at the space that was booked on that train.
@@ -133,6 +149,17 @@ fn gaps_in(meetings: [Meeting], booked: [Meeting], reached: Size) -> List<Gap> {
 
 // A passenger keeps the space that they have on this train if they can. Once aboard, they have to.
 fn choose_space(state: State, wish: Wish, index: Size, run: Train, boarding: Meeting?) -> Space? {
+  require index < wish.rides.size
+  claim if result is some(space) {
+    is_vacant(state, wish.journey, wish.rides[index], run, space)
+  }
+
+  claim if result is none and 2 * index >= wish.reached {
+    every space in run.spaces {
+      not is_vacant(state, wish.journey, wish.rides[index], run, space)
+    }
+  }
+
   ride = wish.rides[index]
   taken = spaces_taken(state, ride.train, run, except: wish.journey)
   (first, last) = (position(run, ride.from), position(run, ride.to))
@@ -144,23 +171,77 @@ fn choose_space(state: State, wish: Wish, index: Size, run: Train, boarding: Mee
   run.spaces.first_where(space => has_room(run, taken, space, first, last))
 }
 
+// From each of the ride's stops to the next, other journeys hold fewer spaces at this door than the
+// train has there.
+spec fn is_vacant(state: State, journey: Str, ride: Ride, run: Train, space: Space) -> Bool {
+  opaque
+  run.position_of(ride.from) is some(first)
+    and run.position_of(ride.to) is some(last)
+    and every stop in first..last {
+      holders(state, state.meetings_on(ride.train), journey, run, space, stop)
+        < run.spaces.count_of(space)
+    }
+}
+
+// Counts the rides that begin with one of these meetings, and have the space as the train leaves
+// the stop.
+spec fn holders(
+  state: State,
+  keys: [MeetingKey],
+  except: Str,
+  run: Train,
+  space: Space,
+  stop: Int,
+) -> Int {
+  keys.count(key => {
+    key.0 != except
+      and key.1 % 2 != 1
+      and state.meetings.row(key) is some(boarding)
+      and state.meetings.row((key.0, key.1 + 1)) is some(alighting)
+      and boarding.space == space
+      and run.position_of(boarding.station) is some(first)
+      and run.position_of(alighting.station) is some(last)
+      and first <= stop < last
+  })
+}
+
 // A space that's taken between two of a train's stops, which are given by position.
 data Occupancy { space: Space, first: Size, last: Size }
 
+spec fn occupants(taken: [Occupancy], space: Space, stop: Int) -> Int {
+  taken.count(each => each.space == space and each.first <= stop < each.last)
+}
+
 fn spaces_taken(state: State, train: Str, run: Train, except: Str) -> List<Occupancy> {
-  state.meetings_on(train).filter_map(((owner, index)) => {
-    if owner == except or index % 2 == 1 { return none }
+  claim every space: Space, stop: Size {
+    occupants(result, space, stop)
+      == holders(state, state.meetings_on(train), except, run, space, stop)
+  }
+
+  keys = state.meetings_on(train)
+  var taken = List<Occupancy>()
+  for done, (owner, index) in keys {
+    invariant every space: Space, stop: Size {
+      occupants(taken, space, stop) == holders(state, keys[..done], except, run, space, stop)
+    }
+
+    if owner == except or index % 2 == 1 { continue }
     (boarding, alighting) = (state.meeting((owner, index)), state.meeting((owner, index + 1)))
-    Occupancy {
+    taken.push(Occupancy {
       space: boarding.space,
       first: position(run, boarding.station),
       last: position(run, alighting.station),
-    }
-  })
+    })
+  }
+
+  taken
 }
 
 // A train lists a door once for each wheelchair that fits there.
 fn has_room(run: Train, taken: [Occupancy], space: Space, first: Size, last: Size) -> Bool {
+  claim result
+    == every stop in first..last { occupants(taken, space, stop) < run.spaces.count_of(space) }
+
   room = run.spaces.count(each => each == space)
   others = taken.filter(each => each.space == space)
   for stop in first..last {

@@ -4,6 +4,7 @@ import server/saved_state { Tx }
 import ./access
 import ./meeting { Meeting }
 import ./retention
+import ./rules/spaces
 import ./state { MeetingKey, State }
 import ./step_free { Closure }
 
@@ -105,6 +106,7 @@ fn guard_meetings(before: State, after: State, edit tx: Tx) {
       (id, _, _) => after.meetings_on(id).all(key => follows_train(after, key)),
     )
   tx.guard_rule("a meeting is where its train is expected", on_time)
+  tx.guard_rule("no space is booked twice", spaces.are_kept(before, after))
 
   now: Moment = tx.now
   routes_are_open = after.meetings.all_changes(before.meetings, (_, _, later) => {

@@ -1,6 +1,7 @@
 // These tests break each rule in rules.stet on purpose. The routes never do, so nothing else
 // would notice if a rule were weakened.
-import ./samples { at, book, ride, sample_railway, sample_station }
+import ./roster { Shift }
+import ./samples { at, book, during, ride, sample_railway, sample_station }
 import ./state { Employee }
 import ./station { Station }
 import ./train { Space }
@@ -134,4 +135,40 @@ test "a meeting whose time has come stays at its door, unless a dispatcher moves
   }) == expected
 
   expect broken_at("09:57", with_journey(), "ann", state => state.remove_journey("first")) == rule
+}
+
+// Each station has a second attendant, such as a2.
+fn with_spare_staff(take state: State) -> State {
+  for id in samples.sample_stations {
+    state.shifts.put((id, "{id}2"), Shift { attendant: "{id}2", period: during("09:00", "13:00") })
+  }
+
+  state
+}
+
+test "no space is booked twice, though a door can have two and one can be handed on" {
+  (from, spaces_at_door, target, expected) = each<(station.Id, Size, Space, Str)>(
+    ("a", 1, Space { car: 2, door: 1 }, "no space is booked twice"),
+    ("a", 2, Space { car: 2, door: 1 }, ""),
+    ("b", 1, Space { car: 2, door: 1 }, ""),
+    ("b", 1, Space { car: 2, door: 2 }, "no space is booked twice"),
+  )
+  var before = with_spare_staff(with_journey()), run = before.train("red-1")
+  if spaces_at_door == 2 { run.spaces.push(target) }
+  before.trains.put("red-1", run)
+  expect broken_by(before, "ann", state => {
+    book(edit state, "second", [ride("red-1", from, "c")])
+    move_ride(edit state, "second", 0, target)
+  }) == expected
+}
+
+test "a ride can't be made longer into a space that's booked" {
+  var before = with_spare_staff(sample_railway())
+  book(edit before, "first", [ride("red-1", "a", "c")])
+  longer = before.meetings_of("first")
+  before.remove_journey("first")
+  book(edit before, "first", [ride("red-1", "a", "b")])
+  book(edit before, "second", [ride("red-1", "b", "c")])
+  expect broken_by(before, "ann", state => state.save_meetings("first", longer))
+    == "no space is booked twice"
 }

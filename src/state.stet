@@ -122,6 +122,8 @@ pub fn State.meetings_of(self, journey: Str) -> List<Meeting> {
 }
 
 pub fn State.meetings_on(self, train: Str) -> List<MeetingKey> {
+  claim every key: MeetingKey { result.has(key) == (@meetings.row(key)?.train == train) }
+
   @meetings.all_with_key(it => it.train, train).keys()
 }
 
