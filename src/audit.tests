@@ -62,7 +62,11 @@ fn audit_walk(state: State, key: MeetingKey, each: Meeting, now: Moment) {
   }
 
   walk = each.walk else panic("it needs a walk")
-  if ends <= now { return }
+  expect (walk.from, walk.to) == (from, to)
+
+  // A way out that's over doesn't begin again if the station then allows longer.
+  if ends <= now or (to == "gate" and walk.period.ends <= now) { return }
+  expect starts <= walk.period.starts <= max(starts, now) and walk.period.ends == ends
   closed = state.closures.all()
     .under(each.station)
     .values()

@@ -1,5 +1,6 @@
 import ./roster { Shift }
-import ./samples { at, book, during, ride, sample_railway }
+import ./samples { at, book, during, ride, sample_railway, sample_station }
+import ./station { Minutes, Station }
 import ./step_free { Closure }
 
 fn gaps(state: State, rides: [Ride], clock: Str = "09:00") -> List<Text> {
@@ -111,4 +112,40 @@ test "a passenger keeps their space when an earlier one on the train has come fr
   shorter = Wish { journey: "cy", rides: [ride("red-1", "a", "b")], reached }
   :whole(meetings) = offer(state, shorter, at(clock)) else panic("b has staff")
   expect meetings.all(it => it.space == Space { car: 7, door: 4 })
+}
+
+fn with_gate_minutes(gate_minutes: Minutes) -> State {
+  var state = sample_railway()
+  for id in ["a", "b"] {
+    state.stations.put(id, Station { ..sample_station(), gate_minutes })
+  }
+
+  state
+}
+
+test "a route from or to the gate doesn't count if it's longer than the station allows" {
+  // The gate is 4 minutes from platform 1.
+  expect gaps(with_gate_minutes(4), [ride("red-1", "a", "b")]) == []
+  expect gaps(with_gate_minutes(3), [ride("red-1", "a", "b")])
+    == ["boarding at a: too_little_time", "alighting at b: too_little_time"]
+}
+
+test "a closure counts only within the station's time from or to the gate" {
+  (gate_minutes, reopens, closes, expected) = each<(Minutes, Str, Str, List<Text>)>(
+    (5, "09:52", "10:27", []),
+    (5, "09:53", "10:27", ["boarding at a: no_step_free_route"]),
+    (5, "09:52", "10:26", ["alighting at b: no_step_free_route"]),
+    (40, "09:17", "11:02", []),
+    (40, "09:18", "11:02", ["boarding at a: no_step_free_route"]),
+    (40, "09:17", "11:01", ["alighting at b: no_step_free_route"]),
+  )
+  var state = with_gate_minutes(gate_minutes)
+  state.closures.put(("a", "1"), Closure {
+    elevator: "east",
+    starts: at("08:00"),
+    ends: at(reopens),
+  })
+
+  state.closures.put(("b", "1"), Closure { elevator: "east", starts: at(closes), ends: none })
+  expect gaps(state, [ride("red-1", "a", "b")]) == expected
 }

@@ -10,6 +10,7 @@ import ./samples {
   sample_train,
 }
 import ./state { Journey }
+import ./station { Minutes }
 import ./suggestion
 import ./train { DelayStart, Times }
 
@@ -48,6 +49,14 @@ test "a closure reaches a passenger who has got off and is on the way out" {
   var state = with_transfer()
   add_closure(edit state, "d", "1", closed("east"), at("11:00"))
   expect state.meeting(("both", 3)).problems() == [:no_step_free_route]
+}
+
+test "a closure reaches a passenger until the end of the longest time to the gate" {
+  var state = with_transfer()
+  save_layout(edit state, "d", Station { ..sample_station(), gate_minutes: 120 }, at("09:30"))
+  (clock, is_covered) = each<(Str, Bool)>(("12:56", false), ("12:57", true))
+  add_closure(edit state, "d", "1", closed("east"), at(clock))
+  expect state.meeting(("both", 3)).is_covered() == is_covered
 }
 
 test "when a shift is removed its meetings go to someone else, or wait for a new one" {
@@ -95,6 +104,13 @@ type Morning { state: State, now: Moment, rng: random.Rng, ids: Int = 0, passeng
 
 fn Morning.new(seed: u32) -> Morning {
   var morning = Morning { state: sample_railway(), now: at("09:00"), rng: random.new(seed) }
+  for id in sample_stations {
+    morning.state.stations.put(id, Station {
+      ..sample_station(),
+      gate_minutes: morning.gate_minutes(),
+    })
+  }
+
   for number in 0..6 {
     var run = sample_train(sample_stations.map(id => (id, "1", "09:30")))
     var time = at("09:30") + 1m * morning.rng.below(90)
@@ -112,6 +128,9 @@ fn Morning.new(seed: u32) -> Morning {
 }
 
 fn Morning.pick<T: Copy + Owned>(edit self, choices: [T]) -> T { choices[@rng.below(choices.size)] }
+
+// The gate is 4 minutes from platform 1, and 5 from the others.
+fn Morning.gate_minutes(edit self) -> Minutes { @pick<Minutes>([4, 5, 10, 20, 40]) }
 
 fn Morning.new_id(edit self) -> Text {
   @ids += 1
@@ -219,6 +238,7 @@ fn Morning.change_station(edit self) {
       var layout = sample_station()
       layout.passages.push(by_elevator("2", "3", "freight", 1 + @rng.below(12)))
       for edit passage in layout.passages { passage.staff_minutes = 1 + @rng.below(4) }
+      layout.gate_minutes = @gate_minutes()
       save_layout(edit @state, id, layout, @now)
     }
     else => add_shift(
