@@ -4,6 +4,7 @@
 - **Should a missed connection be rebooked by itself?** Today it's shown as uncovered, and the passenger or a dispatcher picks the train. Sending the same rides again gets a suggestion.
 - **Are trains canceled, or cut short?** SPEC.md names only delays and platform changes, so there's no route for that. A dispatcher has to rebook each passenger, and can then delete the train.
 - **Should attendants report that a passenger got on?** Today the clock decides. Nothing tracks where anyone is, so late changes are judged by the worst case, and some meetings will be uncovered that people on the spot could manage.
+- **Should a dispatcher be able to say where a passenger is?** Other trains are refused if the passenger may be stuck on the old platform. Today the way round is to cancel, or to end the journey at that station, which forgets their routes there, and then to book again.
 - **Do stations need their lists pushed to them?** Today they and the passengers poll, and a canceled meeting just leaves the list.
 - **Are these the railway's numbers?** A meeting takes from 3 minutes before the train's time until 2 after, and records are kept for 30 days. Accounts are never deleted.
 
@@ -21,7 +22,7 @@ Walks
 - A transfer needs 5 minutes and the step-free walk. Passengers make the walk by themselves.
 - A passenger is given a station's `gate_minutes`, 20 by default, between the gate and the platform. A longer route doesn't count.
 - An elevator counts as closed if it's closed at any time in the transfer, or in that time from or to the gate.
-- A route stays while it works. Once the passenger may have set out, the platform also has to be reachable in time from every place on the routes that they were given.
+- A route stays while it works. Once the passenger may have set out, the platform also has to be reachable in time from every place on the routes that they were given. That holds when they change to another train too.
 - If a transfer fails, the alighting before it needs a route to the gate, or it's uncovered too. The journey shows as disrupted, and its later rides stay booked.
 
 Staff

@@ -67,14 +67,7 @@ fn audit_walk(state: State, key: MeetingKey, each: Meeting, now: Moment) {
   // A way out that's over doesn't begin again if the station then allows longer.
   if ends <= now or (to == "gate" and walk.period.ends <= now) { return }
   expect starts <= walk.period.starts <= max(starts, now) and walk.period.ends == ends
-  closed = state.closures.all()
-    .under(each.station)
-    .values()
-    .filter(it => it.starts < ends and (it.ends else ends) > max(starts, now))
-    .map(it => it.elevator)
-  usable = layout.passages.filter(
-    it => it.step_free_minutes is not none and not closed.any(id => it.elevator == id)
-  )
+  usable = usable_passages(state, each.station, max(starts, now), ends)
   match walk.way {
     :open(route) => {
       var (place, time) = (from, starts)
@@ -93,9 +86,57 @@ fn audit_walk(state: State, key: MeetingKey, each: Meeting, now: Moment) {
 
     // Before the passenger sets out, a walk is blocked only if there's really no way.
     :blocked(_) => if now <= starts and walk.passed.is_empty() {
-      quickest =
-        times_from(from, usable, passage => passage.step_free_minutes else panic("it's usable"))
-      expect quickest.get(to) is not some(time) or starts + time > ends
+      expect step_free_times(from, usable).get(to) is not some(time) or starts + time > ends
+    }
+  }
+}
+
+// Returns the passages that a wheelchair can take for the whole of this time.
+fn usable_passages(state: State, station: Str, starts: Moment, ends: Moment) -> List<Passage> {
+  closed = state.closures.all()
+    .under(station)
+    .values()
+    .filter(it => it.starts < ends and (it.ends else ends) > starts)
+    .map(it => it.elevator)
+  state.layout(station).passages
+    .filter(it => it.step_free_minutes is not none and not closed.any(id => it.elevator == id))
+}
+
+fn step_free_times(start: Str, usable: [Passage]) -> Map<Text, Duration> {
+  times_from(start, usable, passage => passage.step_free_minutes else panic("it's usable"))
+}
+
+// Where each passenger may be in a station, by journey and station. It's worked out from the routes
+// that they were shown, and not from what the planner has kept in `Walk.passed`.
+pub data Whereabouts { places: Map<(Text, Text), Set<Text>> = Map() }
+
+// Call this when time has passed, and before the next change.
+pub fn Whereabouts.follow_routes(edit self, state: State, now: Moment) {
+  for (key, each) in state.meetings.all().to_list() {
+    walk = each.walk else continue
+    if walk.way is :open(route) and walk.period.starts < now {
+      edit places = @places.get_or_insert((key.0, each.station), Set())
+      places.add(walk.from)
+      for step in route { places.add(step.to) }
+    }
+  }
+}
+
+// Wherever they may be, they can get to the end of the walk that they're shown.
+pub fn Whereabouts.audit(edit self, state: State, now: Moment) {
+  @places.retain(((journey, station), _) => {
+    here = state.meetings_of(journey).filter(it => it.station == station)
+    is_aboard = here.any(it => it.kind is :alighting and now <= it.at + 2m)
+    not is_aboard and here.any(it => it.walk is not none)
+  })
+
+  for (key, each) in state.meetings.all().to_list() {
+    walk = each.walk else continue
+    if walk.way is :blocked(_) or walk.period.ends <= now { continue }
+    usable = usable_passages(state, each.station, max(walk.period.starts, now), walk.period.ends)
+    times = step_free_times(walk.to, usable)
+    for place in @places.get((key.0, each.station)) else continue {
+      expect times.get(place) is some(time) and walk.period.starts + time <= walk.period.ends
     }
   }
 }

@@ -83,7 +83,7 @@ pub fn offer(state: State, wish: Wish, now: Moment) -> Offer {
     meetings.push(meeting_for(:alighting, ride, run, space, booked.get(2 * index + 1)))
   }
 
-  planning.plan_walks(state, edit meetings, now)
+  planning.plan_walks(state, edit meetings, booked, now)
   for index in 0..meetings.size {
     invariant stays_put(wish, booked, meetings) and has_own_spaces(state, wish, meetings)
 

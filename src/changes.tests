@@ -1,7 +1,7 @@
 import random
 import server/saved_state
 import ./access
-import ./audit { audit }
+import ./audit { Whereabouts, audit }
 import ./booking { Ride, Wish }
 import ./meeting
 import ./period { Period }
@@ -96,6 +96,44 @@ test "a canceled journey's attendant goes to a meeting that had none" {
   expect lines(state, "red")[1] == "10:29 nobody uncovered"
   cancel_journey(edit state, "blue", at("09:31"))
   expect lines(state, "red")[1] == "10:29 b1 confirmed" and state.meetings.size() == 2
+}
+
+fn gaps_on_rebooking(state: State, rides: [Ride], clock: Str) -> List<Text> {
+  reached = meeting.reached(state.meetings_of("both"), at(clock))
+  offer = booking.offer(state, Wish { journey: "both", rides, reached }, at(clock))
+  :gaps(gaps) = offer else return []
+  gaps.map(gap => "{gap.kind} at {gap.station}: {gap.problem}")
+}
+
+test "a new connection allows for a passenger who was sent to the gate" {
+  var state = with_transfer()
+  state.trains.put("blue-3", sample_train([("b", "1", "10:36"), ("d", "1", "10:56")]))
+  update_train(edit state, "red-1", state.train("red-1").delayed(1, :arrival, 4), at("10:10"))
+
+  // It leaves from the platform where they got off, but the gate is 4 minutes from there.
+  rides = [ride("red-1", "a", "b"), ride("blue-3", "b", "d")]
+  expect gaps_on_rebooking(state, rides, "10:29") == []
+  expect gaps_on_rebooking(state, rides, "10:30") == ["boarding at b: too_little_time"]
+}
+
+test "a new train allows for a passenger who has set out for the old one" {
+  var state = with_transfer()
+  add_closure(edit state, "b", "1", closed("west"), at("10:28"))
+
+  // They may be on platform 3 by now, and only that elevator leads back.
+  expect gaps_on_rebooking(state, [ride("red-1", "a", "b"), ride("red-2", "b", "c")], "10:29")
+    == ["boarding at b: no_step_free_route"]
+}
+
+test "a new first train allows for a passenger who has set out from the gate" {
+  var state = sample_railway()
+  book(edit state, "both", [ride("blue-1", "b", "d")])
+  state.trains.put("blue-3", sample_train([("b", "1", "10:36"), ("d", "1", "10:56")]))
+
+  // Platform 1 is 4 minutes from the gate, and 7 from platform 3.
+  expect gaps_on_rebooking(state, [ride("blue-3", "b", "d")], "10:26") == []
+  expect gaps_on_rebooking(state, [ride("blue-3", "b", "d")], "10:27")
+    == ["boarding at b: too_little_time"]
 }
 
 // A morning of random events on a railway that's short of staff. Each journey's passenger is named
@@ -253,11 +291,12 @@ fn Morning.change_station(edit self) {
 
 test "whatever happens in a morning, every rule holds after each change" (seed: u32) {
   set_time_limit(120s)
-  var morning = Morning(seed)
+  var morning = Morning(seed), whereabouts = Whereabouts {}
   for _ in 0..100 {
     before = copy morning.state
     morning.passenger = none
     morning.now += 30s * morning.rng.below(6)
+    whereabouts.follow_routes(morning.state, morning.now)
     match morning.rng.below(10) {
       0..=2 => morning.book()
       3 | 4 => morning.change_journey()
@@ -266,6 +305,7 @@ test "whatever happens in a morning, every rule holds after each change" (seed: 
     }
 
     audit(morning.state, morning.now)
+    whereabouts.audit(morning.state, morning.now)
     role = if morning.passenger is none { access.admin_role } else { 0 }
     var tx = saved_state.fake_tx(morning.passenger else "admin", morning.now, role)
     saved_state.run_rules(before, morning.state, edit tx)

@@ -6,8 +6,9 @@ import ./state { MeetingKey, State }
 import ./station { Station, gate }
 import ./walk { Errand, Walk }
 
-// Gives each meeting the walk that it needs, from the meetings' times and platforms.
-pub fn plan_walks(state: State, edit meetings: List<Meeting>, now: Moment) {
+// Gives each meeting the walk that it needs, from the meetings' times and platforms. `booked` is
+// the journey's meetings as they're saved.
+pub fn plan_walks(state: State, edit meetings: List<Meeting>, booked: [Meeting], now: Moment) {
   claim differ_only_in_walks(meetings, old meetings)
 
   // This goes backward, since an alighting's walk depends on whether the next transfer works.
@@ -20,10 +21,11 @@ pub fn plan_walks(state: State, edit meetings: List<Meeting>, now: Moment) {
       continue
     }
 
-    previous = previous_walk(meetings, index, now)
+    previous = meetings[index].walk
     if previous is some(earlier) and earlier.is_history(errand, now) { continue }
     closures = state.closures_at(meetings[index].station)
-    meetings[index].walk = walk.plan(errand, previous, layout.passages, closures, now)
+    elsewhere = whereabouts(booked, index, meetings[index], now)
+    meetings[index].walk = walk.plan(errand, previous, layout.passages, closures, now, elsewhere)
   }
 }
 
@@ -32,14 +34,19 @@ pub spec fn differ_only_in_walks(these: [Meeting], those: [Meeting]) -> Bool {
     and every index, each in these { each == Meeting { ..those[index], walk: each.walk } }
 }
 
-// A passenger whose transfer had failed may have set out for the gate instead.
-fn previous_walk(meetings: [Meeting], index: Size, now: Moment) -> Walk? {
-  var previous = try meetings[index].walk
-  if meetings[index].kind is :boarding and meetings.get(index - 1)?.walk is some(way_out) {
-    for place in way_out.whereabouts(now) { previous.passed.push_unique(place) }
+// A passenger who's to board may have set out for a train that they no longer take, or for the gate
+// if they had no transfer or it had failed.
+fn whereabouts(booked: [Meeting], index: Size, here: Meeting, now: Moment) -> List<station.Id> {
+  var places = List<station.Id>()
+  if here.kind is :alighting { return places }
+  for position in [index, index - 1] {
+    earlier = booked.get(position) else continue
+    if earlier.station == here.station and earlier.walk is some(given) {
+      places.append(given.whereabouts(now))
+    }
   }
 
-  previous
+  places
 }
 
 fn errand_of(meetings: [Meeting], index: Size, layout: Station, now: Moment) -> Errand? {

@@ -52,9 +52,9 @@ pub fn use_freed_time(edit state: State, dropped: [Meeting], now: Moment) {
 
 // Moves a journey's meetings to where its trains are now expected, and plans their walks again.
 fn follow_trains(edit state: State, journey: Str, edit releases: List<Release>, now: Moment) {
-  var meetings = state.meetings_of(journey)
-  for index in 0..meetings.size {
-    was = copy meetings[index]
+  booked = state.meetings_of(journey)
+  var meetings = copy booked
+  for index, was in booked {
     (platform, at) = state.trains.read(
       was.train,
       run => meeting.place_and_time(was.kind, run, was.station),
@@ -66,7 +66,7 @@ fn follow_trains(edit state: State, journey: Str, edit releases: List<Release>, 
     }
   }
 
-  planning.plan_walks(state, edit meetings, now)
+  planning.plan_walks(state, edit meetings, booked, now)
   state.save_meetings(journey, meetings)
 }
 

@@ -29,12 +29,15 @@ pub fn Walk.may_need(self, closure: Closure, now: Moment) -> Bool {
 }
 
 // Keeps the route of the `previous` walk while that still works, and otherwise finds the quickest.
+// `elsewhere` has the places to which their other walks in this station may have taken the
+// passenger.
 pub fn plan(
   errand: Errand,
   previous: Walk?,
   passages: [Passage],
   closures: [Closure],
   now: Moment,
+  elsewhere: [Id] = [],
 ) -> Walk {
   claim result.from == errand.from and result.to == errand.to
   claim result.period.ends == errand.period.ends
@@ -53,7 +56,7 @@ pub fn plan(
   }
 
   Errand { from, to, .. } = errand
-  passed = places_passed(errand, previous, now)
+  passed = places_passed(errand, previous, elsewhere, now)
   if previous is some(earlier) and earlier.way is :open(route) {
     period = errand.period.not_before(min(earlier.period.starts, now))
     open = step_free.open_steps(passages, closures, period)
@@ -68,10 +71,12 @@ pub fn plan(
   Walk { from, to, period, way: find_way(open, from, to, passed, period.length()), passed }
 }
 
-fn places_passed(errand: Errand, previous: Walk?, now: Moment) -> List<Id> {
-  earlier = previous else return []
+fn places_passed(errand: Errand, previous: Walk?, elsewhere: [Id], now: Moment) -> List<Id> {
   is_still_on_train = errand.from != station.gate and now <= errand.period.starts
-  if is_still_on_train { [] } else { earlier.whereabouts(now) }
+  if is_still_on_train { return [] }
+  var places = previous?.whereabouts(now) else []
+  for place in elsewhere { places.push_unique(place) }
+  places
 }
 
 // Nobody tells us where a passenger is, so once they've set out they may be anywhere on any route
