@@ -69,11 +69,17 @@ pub fn offer(state: State, wish: Wish, now: Moment) -> Offer {
   // **A passenger who's aboard is met at the door that they got on by.**
   claim if result is :whole(meetings) { stays_put(wish, state.meetings_of(wish.journey), meetings) }
 
+  // **Each meeting is at its train,** unless it was saved as it is, **and has a walk to suit.**
+  claim if result is :whole(meetings) {
+    are_at_trains(state, state.meetings_of(wish.journey), meetings)
+      and every index in 0..meetings.size { planning.has_its_walk(state, meetings, index, now) }
+  }
+
   booked = state.meetings_of(wish.journey)
   var meetings = List<Meeting>()
   for index, ride in wish.rides {
     invariant meetings.size == 2 * index and stays_put(wish, booked, meetings)
-    invariant has_own_spaces(state, wish, meetings)
+    invariant has_own_spaces(state, wish, meetings) and are_at_trains(state, booked, meetings)
 
     run = state.train(ride.train)
     space = choose_space(state, wish, index, run, booked.get(2 * index)) else return :gaps([
@@ -86,6 +92,8 @@ pub fn offer(state: State, wish: Wish, now: Moment) -> Offer {
   planning.plan_walks(state, edit meetings, booked, now)
   for index in 0..meetings.size {
     invariant stays_put(wish, booked, meetings) and has_own_spaces(state, wish, meetings)
+    invariant are_at_trains(state, booked, meetings)
+    invariant every other in 0..meetings.size { planning.has_its_walk(state, meetings, other, now) }
 
     if meetings[index].attendant is not none { continue }
     meetings[index].attendant =
@@ -105,6 +113,16 @@ spec fn has_own_spaces(state: State, wish: Wish, meetings: [Meeting]) -> Bool {
       and each.space == meetings[index / 2 * 2].space
       and state.trains.row(ride.train) is some(run)
       and is_vacant(state, wish.journey, ride, run, each.space)
+  }
+}
+
+spec fn are_at_trains(state: State, booked: [Meeting], meetings: [Meeting]) -> Bool {
+  every index, each in meetings {
+    if booked.get(index) is some(was) and (was.train, was.station) == (each.train, each.station) {
+      (was.kind, was.platform, was.at) == (each.kind, each.platform, each.at)
+    } else {
+      (each.kind is :boarding) == (index % 2 == 0) and planning.follows_train(state, each)
+    }
   }
 }
 

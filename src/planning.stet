@@ -3,7 +3,7 @@ import ./meeting { Meeting }
 import ./period { Period }
 import ./roster { Duty, Roster, longest_shift }
 import ./state { MeetingKey, State }
-import ./station { Station, gate }
+import ./station { Id, Station, gate }
 import ./walk { Errand, Walk }
 
 // Gives each meeting the walk that it needs, from the meetings' times and platforms. `booked` is
@@ -11,9 +11,13 @@ import ./walk { Errand, Walk }
 pub fn plan_walks(state: State, edit meetings: List<Meeting>, booked: [Meeting], now: Moment) {
   claim differ_only_in_walks(meetings, old meetings)
 
+  // **Each walk is the one that its trains call for.**
+  claim every index in 0..meetings.size { has_its_walk(state, meetings, index, now) }
+
   // This goes backward, since an alighting's walk depends on whether the next transfer works.
   for index in reverse 0..meetings.size {
     invariant differ_only_in_walks(meetings, old meetings)
+    invariant every done in index..meetings.size { has_its_walk(state, meetings, done, now) }
 
     layout = state.layout(meetings[index].station)
     errand = errand_of(meetings, index, layout, now) else {
@@ -34,10 +38,75 @@ pub spec fn differ_only_in_walks(these: [Meeting], those: [Meeting]) -> Bool {
     and every index, each in these { each == Meeting { ..those[index], walk: each.walk } }
 }
 
+// The meeting is at its train's platform, when that's expected to leave or to arrive.
+pub spec fn follows_train(state: State, each: Meeting) -> Bool {
+  state.trains.row(each.train) is some(run) and any stop in run.stops {
+    stop.station == each.station
+      and stop.platform == each.platform
+      and each.at
+        == if each.kind is :boarding { stop.expected.departs } else { stop.expected.arrives }
+  }
+}
+
+// The passenger is on the platform 3 minutes before a train leaves, and is free to go 2 minutes
+// after one arrives. They need no way out if their transfer works, or once they've gone without
+// one.
+pub spec fn has_its_walk(state: State, meetings: [Meeting], index: Int, now: Moment) -> Bool {
+  here = meetings.get(index) else return false
+  layout = state.stations.row(here.station) else return false
+  gate_time = 1m * layout.gate_minutes
+  if here.kind is :alighting {
+    if here.walk is none {
+      return here.at + 2m <= now
+        or (meetings.get(index + 1) is some(next) and not next.is_blocked())
+    }
+
+    return walks_between(
+      state,
+      here,
+      here.platform,
+      gate,
+      here.at + 2m,
+      here.at + 2m + gate_time,
+      now,
+    )
+  }
+
+  if meetings.get(index - 1) is some(arrival) {
+    walks_between(state, here, arrival.platform, here.platform, arrival.at + 2m, here.at - 3m, now)
+  } else {
+    walks_between(state, here, gate, here.platform, here.at - 3m - gate_time, here.at - 3m, now)
+  }
+}
+
+// The meeting's walk joins these places, and keeps within its trains' times. Unless it's over, it
+// takes in all that's left of the time, and any route that it has works.
+spec fn walks_between(
+  state: State,
+  here: Meeting,
+  from: Id,
+  to: Id,
+  starts: Moment,
+  ends: Moment,
+  now: Moment,
+) -> Bool {
+  given = here.walk else return false
+  layout = state.stations.row(here.station) else return false
+  if given.from != from or given.to != to { return false }
+  if given.period.ends <= now {
+    return (from == gate or starts <= given.period.starts)
+      and (to == gate or given.period.ends == ends)
+  }
+
+  starts <= given.period.starts <= max(starts, now)
+    and given.period.ends == ends
+    and given.works(layout.passages, state.closures_at(here.station))
+}
+
 // A passenger who's to board may have set out for a train that they no longer take, or for the gate
 // if they had no transfer or it had failed.
-fn whereabouts(booked: [Meeting], index: Size, here: Meeting, now: Moment) -> List<station.Id> {
-  var places = List<station.Id>()
+fn whereabouts(booked: [Meeting], index: Size, here: Meeting, now: Moment) -> List<Id> {
+  var places = List<Id>()
   if here.kind is :alighting { return places }
   for position in [index, index - 1] {
     earlier = booked.get(position) else continue
@@ -114,11 +183,11 @@ pub fn staffing_of(state: State, key: MeetingKey) -> Staffing {
   staffing(state, key.0, state.meetings_of(key.0), key.1)
 }
 
-pub fn longest(walks: Map<station.Id, Duration>) -> Duration {
+pub fn longest(walks: Map<Id, Duration>) -> Duration {
   walks.values().max() else panic("a station has a gate")
 }
 
-fn add_duty(edit duties: List<Duty>, other: Meeting, walks: Map<station.Id, Duration>) {
+fn add_duty(edit duties: List<Duty>, other: Meeting, walks: Map<Id, Duration>) {
   attendant = other.attendant else return
   walk = walks.get(other.platform) else panic("staff can reach every platform")
   duties.push(Duty { attendant, period: other.period(), walk })

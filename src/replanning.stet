@@ -50,24 +50,49 @@ pub fn use_freed_time(edit state: State, dropped: [Meeting], now: Moment) {
   staff(edit state, Set.of(dropped.flat_map(each => near(state, each, none))).keys(), now)
 }
 
-// Moves a journey's meetings to where its trains are now expected, and plans their walks again.
 fn follow_trains(edit state: State, journey: Str, edit releases: List<Release>, now: Moment) {
   booked = state.meetings_of(journey)
-  var meetings = copy booked
+  meetings = moved_with_trains(state, booked, now)
   for index, was in booked {
-    (platform, at) = state.trains.read(
-      was.train,
-      run => meeting.place_and_time(was.kind, run, was.station),
-    ) else panic("a train that's ridden is kept")
-    if platform == was.platform and at == was.at { continue }
-    meetings[index] = Meeting { ..was, platform, at, attendant: none }
-    if was.attendant is some(attendant) {
+    if was.attendant is some(attendant) and meetings[index].attendant is none {
       releases.push(Release { key: (journey, index), was, attendant })
     }
   }
 
-  planning.plan_walks(state, edit meetings, booked, now)
   state.save_meetings(journey, meetings)
+}
+
+// Moves a journey's meetings to where its trains are now expected, and plans their walks again.
+fn moved_with_trains(state: State, booked: [Meeting], now: Moment) -> List<Meeting> {
+  claim result.size == booked.size and are_moved(state, booked, result)
+  claim every index in 0..result.size { planning.has_its_walk(state, result, index, now) }
+
+  var meetings = List<Meeting>()
+  for index, was in booked {
+    invariant meetings.size == index and are_moved(state, booked, meetings)
+
+    (platform, at) = state.trains.read(
+      was.train,
+      run => meeting.place_and_time(was.kind, run, was.station),
+    ) else panic("a train that's ridden is kept")
+    attendant = if platform == was.platform and at == was.at { was.attendant } else { none }
+    meetings.push(Meeting { ..was, platform, at, attendant })
+  }
+
+  planning.plan_walks(state, edit meetings, booked, now)
+  meetings
+}
+
+// Each follows its train, and has its attendant still only if that didn't move it.
+spec fn are_moved(state: State, booked: [Meeting], meetings: [Meeting]) -> Bool {
+  every index, each in meetings {
+    booked.get(index) is some(was)
+      and each.kind == was.kind
+      and each.is_at_door_of(was)
+      and planning.follows_train(state, each)
+      and each.attendant
+        == if (each.platform, each.at) == (was.platform, was.at) { was.attendant } else { none }
+  }
 }
 
 fn release_if_unable(

@@ -102,6 +102,10 @@ pub fn State.is_attendant_at(self, user_id: Str, station: Str) -> Bool {
 }
 
 pub fn State.closures_at(self, station: Str) -> List<Closure> {
+  claim every key: (Text, Text) {
+    if key.0 == station and @closures.row(key) is some(closure) { result.has(closure) }
+  }
+
   @closures.all().under(station).values()
 }
 

@@ -28,6 +28,17 @@ pub fn Walk.may_need(self, closure: Closure, now: Moment) -> Bool {
   closure.touches(@period) and (has_set_out or route.any(step => step.elevator == closure.elevator))
 }
 
+// Any route that it has joins its ends in its time, by step-free passages whose elevators stay
+// open.
+pub spec fn Walk.works(self, passages: [Passage], closures: [Closure]) -> Bool {
+  :open(route) = @way else return true
+  leads(route, @from, @to)
+    and 1m * route.sum(step => Int(step.minutes)) <= @period.ends - @period.starts
+    and every step in route {
+      is_step_free(step, passages) and stays_open(step, closures, @period)
+    }
+}
+
 // Keeps the route of the `previous` walk while that still works, and otherwise finds the quickest.
 // `elsewhere` has the places to which their other walks in this station may have taken the
 // passenger.
@@ -43,17 +54,8 @@ pub fn plan(
   claim result.period.ends == errand.period.ends
   claim errand.period.starts <= result.period.starts <= max(errand.period.starts, now)
 
-  // **Step-free, and in time.**
-  claim if result.way is :open(route) {
-    leads(route, errand.from, errand.to)
-      and (every step in route { is_step_free(step, passages) })
-      and 1m * route.sum(step => Int(step.minutes)) <= errand.period.ends - result.period.starts
-  }
-
-  // **No closed elevator.**
-  claim if result.way is :open(route) {
-    every step in route { stays_open(step, closures, result.period) }
-  }
+  // **Step-free, in time, and by no closed elevator.**
+  claim result.works(passages, closures)
 
   Errand { from, to, .. } = errand
   passed = places_passed(errand, previous, elsewhere, now)
