@@ -2,9 +2,11 @@
 // with their own errors first, so these are for the day that one has a bug.
 import server/saved_state { Tx }
 import ./access
+import ./booking
 import ./meeting { Meeting }
 import ./retention
 import ./rules/spaces
+import ./rules/walks
 import ./state { MeetingKey, State }
 import ./step_free { Closure }
 
@@ -90,9 +92,11 @@ fn guard_railway(before: State, after: State, edit tx: Tx) {
 
 fn guard_meetings(before: State, after: State, edit tx: Tx) {
   changed = after.meetings_changed_since(before)
-  has_both_ends = Set.of(changed.map(key => key.0)).all(id => is_whole(after, id))
+  journeys = Set.of(changed.map(key => key.0))
+  has_both_ends = journeys.all(id => is_whole(after, id))
     and after.journeys.all_changes(before.journeys, (id, _, _) => is_whole(after, id))
   tx.guard_rule("every boarding has its alighting", has_both_ends)
+  tx.guard_rule("a journey's rides join up", journeys.all(id => joins_up(after, id)))
 
   booked_whole = after.journeys.all_changes(before.journeys, (id, earlier, _) => {
     earlier is not none or after.meetings_of(id).all(each => each.is_covered())
@@ -119,6 +123,7 @@ fn guard_meetings(before: State, after: State, edit tx: Tx) {
     })
 
   tx.guard_rule("no route takes a closed elevator", routes_are_open)
+  tx.guard_rule("every walk suits its trains and its station", walks.are_kept(before, after, now))
 }
 
 fn is_whole(state: State, journey: Str) -> Bool {
@@ -128,6 +133,10 @@ fn is_whole(state: State, journey: Str) -> Bool {
       and (on.kind, off.kind) == (:boarding, :alighting)
       and (on.train, on.space) == (off.train, off.space)
   })
+}
+
+fn joins_up(state: State, journey: Str) -> Bool {
+  booking.fault_in(state, booking.rides_of(state.meetings_of(journey))) is none
 }
 
 fn follows_train(state: State, key: MeetingKey) -> Bool {

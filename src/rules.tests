@@ -5,6 +5,7 @@ import ./samples { at, book, during, ride, sample_railway, sample_station }
 import ./state { Employee }
 import ./station { Station }
 import ./train { Space }
+import ./walk { Walk }
 
 // Returns the rule that the edit breaks, or "" if it's allowed.
 fn broken_by(before: State, user_id: Str, make_edit: fn(edit State)) -> Text {
@@ -171,4 +172,86 @@ test "a ride can't be made longer into a space that's booked" {
   book(edit before, "second", [ride("red-1", "b", "c")])
   expect broken_by(before, "ann", state => state.save_meetings("first", longer))
     == "no space is booked twice"
+}
+
+test "a journey's rides join up" {
+  var before = sample_railway()
+  book(edit before, "first", [ride("red-1", "a", "b"), ride("red-2", "b", "c")])
+  book(edit before, "other", [ride("blue-1", "b", "d")])
+  broken = broken_by(before, "ann", state => {
+    state.save_meetings("first", state.meetings_of("other") + state.meetings_of("first")[2..])
+    state.remove_journey("other")
+  })
+
+  expect broken == "a journey's rides join up"
+}
+
+const walk_rule = "every walk suits its trains and its station"
+
+fn edit_walk(edit state: State, index: Int, change: fn(edit Walk)) {
+  var each = state.meeting(("first", index))
+  if edit each.walk is some(given) { change(edit given) }
+  state.meetings.put(("first", index), each)
+}
+
+type Slip =
+  | none_at_all
+  | other_start
+  | other_end
+  | starts_early
+  | ends_late
+  | no_time
+  | no_steps
+  | gap
+
+test "a walk in, between trains or out can't differ from what its trains call for" {
+  (index, slip) = (each(0, 2, 3), each(Slip.all))
+  broken = broken_by(with_journey(), "admin", state => match slip {
+    :none_at_all => expect state.meetings.update(("first", index), it => { it.walk = none })
+    :other_start =>
+      edit_walk(edit state, index, it => it = Walk { ..it, from: it.to, way: :open([]) })
+    :other_end =>
+      edit_walk(edit state, index, it => it = Walk { ..it, to: it.from, way: :open([]) })
+    :starts_early => edit_walk(edit state, index, it => it.period.starts -= 1m)
+    :ends_late => edit_walk(edit state, index, it => it.period.ends += 1m)
+    :no_time => edit_walk(edit state, index, it => it.period.starts = it.period.ends - 3m)
+    :no_steps => edit_walk(edit state, index, it => it.way = :open([]))
+    :gap => edit_walk(edit state, index, it => if edit it.way is :open(route) { route.remove(0) })
+  })
+
+  expect broken == walk_rule
+}
+
+test "a transfer can't be left as it was when the train before it is late" {
+  broken = broken_by(with_journey(), "admin", state => {
+    state.trains.put("red-1", state.train("red-1").delayed(1, :arrival, 1))
+    expect state.meetings.update(("first", 1), it => { it.at += 1m })
+  })
+
+  expect broken == walk_rule
+}
+
+test "a transfer can't fail or be dropped without a way out, until the passenger has gone" {
+  (clock, expected) = each<(Str, Str)>(("10:21", walk_rule), ("10:22", ""))
+  expect broken_at(clock, with_journey(), "admin", state => {
+    edit_walk(edit state, 2, it => it.way = :blocked(:too_little_time))
+  }) == expected
+
+  expect broken_at(clock, with_journey(), "admin", state => {
+    state.save_meetings("first", state.meetings_of("first")[..2])
+  }) == expected
+}
+
+test "a layout can't be saved without replanning the walks that aren't over" {
+  var layout = sample_station()
+  match each(0..4) {
+    0 => layout.gate_minutes = 19
+    1 => layout.passages[1].step_free_minutes = none
+    2 => layout.passages[1].elevator = "north"
+    else => layout.passages[1].to = "2"
+  }
+
+  (clock, expected) = each<(Str, Str)>(("09:56", walk_rule), ("09:57", ""))
+  expect broken_at(clock, with_journey(), "admin", state => state.stations.put("a", layout))
+    == expected
 }
