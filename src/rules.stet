@@ -5,6 +5,7 @@ import ./access
 import ./booking
 import ./meeting { Meeting }
 import ./retention
+import ./rules/attendants
 import ./rules/spaces
 import ./rules/walks
 import ./state { MeetingKey, State }
@@ -124,6 +125,10 @@ fn guard_meetings(before: State, after: State, edit tx: Tx) {
 
   tx.guard_rule("no route takes a closed elevator", routes_are_open)
   tx.guard_rule("every walk suits its trains and its station", walks.are_kept(before, after, now))
+  tx.guard_rule(
+    "an attendant can make each of their meetings",
+    attendants.are_kept(before, after, now),
+  )
 }
 
 fn is_whole(state: State, journey: Str) -> Bool {

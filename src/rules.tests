@@ -1,5 +1,6 @@
 // These tests break each rule in rules.stet on purpose. The routes never do, so nothing else
 // would notice if a rule were weakened.
+import ./changes
 import ./roster { Shift }
 import ./samples { at, book, during, ride, sample_railway, sample_station }
 import ./state { Employee }
@@ -253,5 +254,63 @@ test "a layout can't be saved without replanning the walks that aren't over" {
 
   (clock, expected) = each<(Str, Str)>(("09:56", walk_rule), ("09:57", ""))
   expect broken_at(clock, with_journey(), "admin", state => state.stations.put("a", layout))
+    == expected
+}
+
+const attendant_rule = "an attendant can make each of their meetings"
+
+test "a meeting can't be given to someone without a shift there for all of it" {
+  (station, starts, ends, expected) = each<(Str, Str, Str, Str)>(
+    ("d", "10:52", "10:57", ""),
+    ("d", "10:53", "10:57", attendant_rule),
+    ("d", "10:52", "10:56", attendant_rule),
+    ("c", "10:52", "10:57", attendant_rule),
+  )
+  var before = with_journey()
+  before.shifts.put((station, "new"), Shift { attendant: "new", period: during(starts, ends) })
+  expect broken_by(before, "admin", state => set_attendant(edit state, "new")) == expected
+}
+
+test "a meeting can't be given to someone who can't walk to it or from it in time" {
+  // b1 is on platform 3 at 10:35, which is 2 minutes from platform 1.
+  (clock, expected) = each<(Str, Str)>(
+    ("10:28", ""),
+    ("10:29", attendant_rule),
+    ("10:41", attendant_rule),
+    ("10:42", ""),
+  )
+  var before = with_spare_staff(with_journey())
+  before.trains.put("green", samples.sample_train([("b", "1", clock), ("c", "1", "11:00")]))
+  book(edit before, "second", [ride("green", "b", "c")])
+  expect before.meetings.update(("second", 0), it => { it.attendant = "b2" })
+  expect broken_by(before, "admin", state => {
+    expect state.meetings.update(("second", 0), it => { it.attendant = "b1" })
+  }) == expected
+}
+
+test "a meeting can't move out of its attendant's shift, and keep them" {
+  var before = with_journey()
+  before.shifts.put(("d", "d1"), Shift { attendant: "d1", period: during("09:00", "10:57") })
+  broken = broken_by(before, "admin", state => {
+    changes.update_train(
+      edit state,
+      "blue-1",
+      state.train("blue-1").delayed(1, :arrival, 1),
+      at("09:00"),
+    )
+    set_attendant(edit state, "d1")
+  })
+
+  expect broken == attendant_rule
+}
+
+test "a shift or a layout can't change without replanning the meetings that are still to end" {
+  (clock, expected) = each<(Str, Str)>(("10:36", attendant_rule), ("10:37", ""))
+  expect broken_at(clock, with_journey(), "admin", state => state.shifts.remove(("b", "b1")))
+    == expected
+
+  var layout = sample_station()
+  layout.passages[3].staff_minutes = 10
+  expect broken_at(clock, with_journey(), "admin", state => state.stations.put("b", layout))
     == expected
 }
