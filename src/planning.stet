@@ -1,7 +1,7 @@
 // Fits one journey's meetings to the stored railway. Booking and replanning both use this.
 import ./meeting { Meeting }
 import ./period { Period }
-import ./roster { Duty, Roster, longest_shift }
+import ./roster { Duty, Roster }
 import ./state { MeetingKey, State }
 import ./station { Id, Station, gate }
 import ./walk { Errand, Walk }
@@ -156,27 +156,90 @@ pub data Staffing { roster: Roster, period: Period, notice: Duration }
 
 // The journey's own meetings are taken from `meetings`, which may not be saved yet.
 pub fn staffing(state: State, journey: Str, meetings: [Meeting], index: Size) -> Staffing {
+  require index < meetings.size
+
+  // **Whoever is found free really is,** by the saved shifts and all of the saved meetings.
+  claim every attendant: Text {
+    if result.is_free(attendant) { can_attend(state, journey, meetings, index, attendant) }
+  }
+
   here = meetings[index]
   period = here.period()
   walks = state.layout(here.station).staff_walks_from(here.platform)
   notice = longest(walks)
 
   var duties = List<Duty>()
-  for ((owner, _), other) in state.meetings_during(here.station, period.widened(notice)) {
+  nearby = state.meetings_during(here.station, period.widened(notice))
+  for done, ((owner, _), other) in nearby {
+    invariant every i in 0..done {
+      nearby[i].0.0 == journey or has_duty(duties, nearby[i].1, walks)
+    }
+
     if owner != journey { add_duty(edit duties, other, walks) }
   }
 
   for position, other in meetings {
+    invariant every (key, each) in nearby { key.0 == journey or has_duty(duties, each, walks) }
+    invariant every i in 0..position {
+      i == index or meetings[i].station != here.station or has_duty(duties, meetings[i], walks)
+    }
+
     if position != index and other.station == here.station { add_duty(edit duties, other, walks) }
   }
 
-  shifts = state.shifts
-    .all_by(it => it.station)
-    .from((here.station, period.ends))
-    .through((here.station, period.starts + longest_shift))
-    .values()
-    .filter(shift => shift.period.contains(period))
-  Staffing { roster: Roster { shifts, duties }, period, notice }
+  Staffing {
+    roster: Roster { shifts: state.shifts_through(here.station, period), duties },
+    period,
+    notice,
+  }
+}
+
+// One of the attendant's shifts at the station lasts the whole meeting, and none of their other
+// meetings there is too near to it.
+pub spec fn can_attend(
+  state: State,
+  journey: Str,
+  meetings: [Meeting],
+  index: Int,
+  attendant: Str,
+) -> Bool {
+  here = meetings.get(index) else return false
+  layout = state.stations.row(here.station) else return false
+  walks = layout.staff_walks_from(here.platform)
+  is_on_shift = any key: (Text, Text) {
+    key.0 == here.station
+      and state.shifts.row(key) is some(shift)
+      and shift.attendant == attendant
+      and shift.period.starts <= here.at - 3m
+      and here.at + 2m <= shift.period.ends
+  }
+
+  is_clear_of_others = every key: MeetingKey {
+    if key.0 != journey and state.meetings.row(key) is some(other) {
+      not clashes(here, other, attendant, walks)
+    }
+  }
+
+  is_on_shift and is_clear_of_others and every position, other in meetings {
+    position == index or not clashes(here, other, attendant, walks)
+  }
+}
+
+spec fn clashes(here: Meeting, other: Meeting, attendant: Str, walks: Map<Id, Duration>) -> Bool {
+  other.station == here.station
+    and other.attendant == attendant
+    and walks.get(other.platform) is some(walk)
+    and here.at - 3m - walk < other.at + 2m
+    and other.at - 3m < here.at + 2m + walk
+}
+
+spec fn has_duty(duties: [Duty], other: Meeting, walks: Map<Id, Duration>) -> Bool {
+  attendant = other.attendant else return true
+  any duty in duties {
+    duty.attendant == attendant
+      and duty.period == other.period()
+      and walks.get(other.platform) == duty.walk
+  }
 }
 
 pub fn staffing_of(state: State, key: MeetingKey) -> Staffing {
@@ -184,6 +247,8 @@ pub fn staffing_of(state: State, key: MeetingKey) -> Staffing {
 }
 
 pub fn longest(walks: Map<Id, Duration>) -> Duration {
+  claim every _, walk in walks { walk <= result }
+
   walks.values().max() else panic("a station has a gate")
 }
 

@@ -3,7 +3,7 @@ import server/saved_state { Tx }
 import server/store
 import ./meeting { Meeting }
 import ./period { Period }
-import ./roster { Shift }
+import ./roster { Shift, longest_shift }
 import ./rules
 import ./station { Id, Name, Station }
 import ./step_free { Closure }
@@ -109,6 +109,38 @@ pub fn State.closures_at(self, station: Str) -> List<Closure> {
   @closures.all().under(station).values()
 }
 
+// Returns a station's shifts that last the whole period, with the first to end first.
+pub fn State.shifts_through(self, station: Str, period: Period) -> List<Shift> {
+  claim every shift in result {
+    any key: (Text, Text) { key.0 == station and @shifts.row(key) == shift }
+  }
+
+  claim every id: Text {
+    if @shifts.row((station, id)) is some(shift) and shift.period.length() <= 48h {
+      result.has(shift) or not shift.period.contains(period)
+    }
+  }
+
+  rows = @shifts_ending(station, period.ends, period.starts + longest_shift)
+  rows.filter(((_, shift)) => shift.period.contains(period)).map(((_, shift)) => shift)
+}
+
+fn State.shifts_ending(
+  self,
+  station: Str,
+  from: Moment,
+  through: Moment,
+) -> List<((Text, Text), Shift)> {
+  claim every (key, shift) in result { key.0 == station and @shifts.row(key) == shift }
+  claim every id: Text {
+    if @shifts.row((station, id)) is some(shift) and from <= shift.period.ends <= through {
+      result.has(((station, id), shift))
+    }
+  }
+
+  @shifts.all_by(it => it.station).from((station, from)).through((station, through)).to_list()
+}
+
 pub fn State.layout(self, id: Str) -> Station {
   @stations.get(id) else panic("a station is never removed")
 }
@@ -167,6 +199,14 @@ pub fn State.remove_journey(edit self, id: Str) {
 
 // Returns a station's meetings that overlap or touch the period, in order of time.
 pub fn State.meetings_during(self, station: Str, period: Period) -> List<(MeetingKey, Meeting)> {
+  claim every key: MeetingKey {
+    if @meetings.row(key) is some(each)
+        and each.station == station
+        and each.period().overlaps(period) {
+      result.has((key, each))
+    }
+  }
+
   times = meeting.times_within(period)
   @meetings
     .all_by(it => it.station)
