@@ -163,6 +163,19 @@ pub fn State.meetings_on(self, train: Str) -> List<MeetingKey> {
   @meetings.all_with_key(it => it.train, train).keys()
 }
 
+type MeetingsByTime = store.Iter<MeetingKey, Meeting, store.InMemory, store.ByIndex<Moment>>
+
+// The dispatchers' list, in order of time.
+pub fn State.uncovered_from(self, from: Moment) -> MeetingsByTime {
+  @meetings.all_by(it => it.uncovered).from(from)
+}
+
+// **No meeting that lacks help is left off the dispatchers' list,** and no other is on it.
+pub proof fn uncovered_are_listed(state: State, from: Moment, key: MeetingKey) {
+  claim state.uncovered_from(from).keys().has(key)
+    == (state.meetings.row(key) is some(each) and from <= each.at and not meeting.has_help(each))
+}
+
 // Returns the keys of the meetings that were added, edited or removed, in order.
 pub fn State.meetings_changed_since(self, before: State) -> List<MeetingKey> {
   var keys = List<MeetingKey>()
@@ -176,6 +189,11 @@ pub fn State.meetings_changed_since(self, before: State) -> List<MeetingKey> {
 
 // Replaces a saved journey's meetings, and writes only the rows that differ.
 pub fn State.save_meetings(edit self, journey: Str, meetings: [Meeting]) {
+  claim every index, each in meetings { @meetings.row((journey, index)) == each }
+  claim every key: MeetingKey {
+    if key.0 != journey { @meetings.row(key) == (old @meetings).row(key) }
+  }
+
   for key in @meetings.all().under(journey).from((journey, meetings.size)).keys() {
     @meetings.remove(key)
   }

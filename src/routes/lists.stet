@@ -31,7 +31,7 @@ fn uncovered(caller: SignedIn<Text>, request: Request, wanted: Since) -> Page<Wo
   from: Moment = wanted.from else (Clock.now() - 24h)
   database.read(request, state => {
     access.permit_dispatching(state, caller)
-    rows = state.meetings.all_by(it => it.uncovered).from(from)
+    rows = state.uncovered_from(from)
     Page(rows.page(wanted.cursor, wanted.limit, (key, _) => work_item(state, key)))
   })
 }

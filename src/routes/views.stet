@@ -38,6 +38,8 @@ fn meeting_view(state: State, meetings: [Meeting], number: Size) -> MeetingView 
     meetings.get(number + 1) is some(next) and meeting.has_help(next)
   }
 
+  claim (result.status == :uncovered) == not meeting.has_help(meetings[number])
+
   shown = meetings[number]
   MeetingView {
     number,
@@ -69,6 +71,9 @@ pub data JourneyView is Json {
 }
 
 pub fn journey_view(state: State, id: Str, journey: Journey) -> JourneyView {
+  claim (result.status == :confirmed)
+    == every each in state.meetings_of(id) { meeting.has_help(each) }
+
   meetings = state.meetings_of(id)
   JourneyView {
     id,
