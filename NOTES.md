@@ -30,7 +30,7 @@ Staff
 - Staff take the stairs, so a closed elevator doesn't slow them.
 - A new or moved meeting needs as much notice as the longest staff walk to its platform, unless its attendant only waits longer on the same one.
 - A meeting that moves keeps its attendant if they're free. Meetings that didn't move keep theirs, except that an alighting which has just lost its attendant may take one from a boarding that can't be reached.
-- A new booking never moves anyone else's attendant.
+- A booking staffs its meetings in order, each with the free attendant whose shift ends first. It never moves anyone else's attendant.
 - When staff come free, meetings with none get them: alightings first, then by time.
 - A dispatcher's choice of attendant needs no notice, and takes them off any meeting that clashes.
 - Dismissing an attendant, or changing their job or station, removes their shifts.
@@ -42,7 +42,7 @@ Trains
 
 Journeys
 - Once a meeting's time has come it can't be dropped, so the journey can't be canceled. The later rides can still change, and so can the stop where the passenger gets off.
-- A dispatcher who knows that a passenger missed ride N, counting from 0, adds `?missed_ride=N` to cancel or rebook from there.
+- A dispatcher who knows that a passenger missed ride N, counting from 0, adds `?missed_ride=N` to cancel or rebook from there. A boarding whose time has come is then refused, and gets a suggestion.
 - A suggestion keeps the same stations. Its first train is the nearest in time that works, up to a day before or after, and a new connection leaves within 3 hours. The search stops after 1,000 tries, so null doesn't prove that there's no way.
 - Journeys, trains, shifts and closures are removed 30 days after they end.
 

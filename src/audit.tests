@@ -1,6 +1,7 @@
 // Checks a whole State against the rules in NOTES.md, slowly and plainly. It shares no logic with
 // the planner, so that a mistake there isn't repeated here.
 import ./meeting { Meeting }
+import ./roster { Shift }
 import ./state { MeetingKey, State }
 import ./station { Id, Passage }
 
@@ -27,23 +28,34 @@ fn audit_attendant(
   each: Meeting,
   now: Moment,
 ) {
-  passages = state.layout(each.station).passages
-  walks = times_from(each.platform, passages, passage => passage.staff_minutes)
-  others = all.filter(((other, it)) => other != key and it.station == each.station)
-  able = state.shifts.all().under(each.station).values().filter(shift => {
+  free = free_shifts(state, each, all.filter(row => row.0 != key).map(row => row.1))
+  if each.attendant is some(attendant) {
+    expect free.any(shift => shift.attendant == attendant)
+  } else if has_notice(state, each, now) {
+    expect free.is_empty()  // Nobody's left without an attendant while one is free.
+  }
+}
+
+// Returns the shifts whose attendants could take this meeting as well as the others.
+pub fn free_shifts(state: State, each: Meeting, others: [Meeting]) -> List<Shift> {
+  walks = staff_times(state, each)
+  state.shifts.all().under(each.station).values().filter(shift => {
     shift.period.starts <= each.at - 3m
       and each.at + 2m <= shift.period.ends
-      and others.all(((_, other)) => {
-        apart = 5m + (walks.get(other.platform) else panic("staff can reach it"))
-        other.attendant != shift.attendant or (other.at - each.at).abs() >= apart
+      and others.all(other => {
+        if other.station != each.station or other.attendant != shift.attendant { return true }
+        (other.at - each.at).abs()
+          >= 5m + (walks.get(other.platform) else panic("staff can reach it"))
       })
   })
+}
 
-  if each.attendant is some(attendant) {
-    expect able.any(shift => shift.attendant == attendant)
-  } else if walks.all((_, walk) => now + walk <= each.at - 3m) {
-    expect able.is_empty()  // Nobody's left without an attendant while one is free.
-  }
+pub fn has_notice(state: State, each: Meeting, now: Moment) -> Bool {
+  staff_times(state, each).all((_, walk) => now + walk <= each.at - 3m)
+}
+
+fn staff_times(state: State, each: Meeting) -> Map<Text, Duration> {
+  times_from(each.platform, state.layout(each.station).passages, passage => passage.staff_minutes)
 }
 
 fn audit_walk(state: State, key: MeetingKey, each: Meeting, now: Moment) {
@@ -92,23 +104,27 @@ fn audit_walk(state: State, key: MeetingKey, each: Meeting, now: Moment) {
 }
 
 // Returns the passages that a wheelchair can take for the whole of this time.
-fn usable_passages(state: State, station: Str, starts: Moment, ends: Moment) -> List<Passage> {
+pub fn usable_passages(state: State, station: Str, starts: Moment, ends: Moment) -> List<Passage> {
   closed = state.closures.all()
     .under(station)
     .values()
-    .filter(it => it.starts < ends and (it.ends else ends) > starts)
+    .filter(it => it.starts < ends and (it.ends is not some(reopens) or reopens > starts))
     .map(it => it.elevator)
   state.layout(station).passages
     .filter(it => it.step_free_minutes is not none and not closed.any(id => it.elevator == id))
 }
 
-fn step_free_times(start: Str, usable: [Passage]) -> Map<Text, Duration> {
+pub fn step_free_times(start: Str, usable: [Passage]) -> Map<Text, Duration> {
   times_from(start, usable, passage => passage.step_free_minutes else panic("it's usable"))
 }
 
 // Where each passenger may be in a station, by journey and station. It's worked out from the routes
 // that they were shown, and not from what the planner has kept in `Walk.passed`.
 pub data Whereabouts { places: Map<(Text, Text), Set<Text>> = Map() }
+
+pub fn Whereabouts.of(self, journey: Str, station: Str) -> List<Text> {
+  @places.get((journey, station))?.keys() else []
+}
 
 // Call this when time has passed, and before the next change.
 pub fn Whereabouts.follow_routes(edit self, state: State, now: Moment) {
@@ -135,7 +151,7 @@ pub fn Whereabouts.audit(edit self, state: State, now: Moment) {
     if walk.way is :blocked(_) or walk.period.ends <= now { continue }
     usable = usable_passages(state, each.station, max(walk.period.starts, now), walk.period.ends)
     times = step_free_times(walk.to, usable)
-    for place in @places.get((key.0, each.station)) else continue {
+    for place in @of(key.0, each.station) {
       expect times.get(place) is some(time) and walk.period.starts + time <= walk.period.ends
     }
   }

@@ -85,7 +85,12 @@ pub fn offer(state: State, wish: Wish, now: Moment) -> Offer {
     space = choose_space(state, wish, index, run, booked.get(2 * index)) else return :gaps([
       Gap { ride: index, kind: :boarding, station: ride.from, problem: :no_space },
     ])
-    meetings.push(meeting_for(:boarding, ride, run, space, booked.get(2 * index)))
+    var boarding = meeting_for(:boarding, ride, run, space, booked.get(2 * index))
+
+    // If its time has come without the passenger, the walk that they were given didn't get them
+    // there.
+    if 2 * index >= wish.reached and boarding.period().starts <= now { boarding.walk = none }
+    meetings.push(boarding)
     meetings.push(meeting_for(:alighting, ride, run, space, booked.get(2 * index + 1)))
   }
 

@@ -5,6 +5,7 @@ import ./audit { Whereabouts, audit }
 import ./booking { Ride, Wish }
 import ./meeting
 import ./period { Period }
+import ./plain_booking { World }
 import ./samples {
   at, book, by_elevator, during, lines, ride, sample_railway, sample_station, sample_stations,
   sample_train,
@@ -138,7 +139,14 @@ test "a new first train allows for a passenger who has set out from the gate" {
 
 // A morning of random events on a railway that's short of staff. Each journey's passenger is named
 // after it, and `passenger` is the one who made the latest change, if a dispatcher didn't.
-type Morning { state: State, now: Moment, rng: random.Rng, ids: Int = 0, passenger: Text? = none }
+type Morning {
+  state: State,
+  now: Moment,
+  rng: random.Rng,
+  ids: Int = 0,
+  passenger: Text? = none,
+  whereabouts: Whereabouts = Whereabouts {},
+}
 
 fn Morning.new(seed: u32) -> Morning {
   var morning = Morning { state: sample_railway(), now: at("09:00"), rng: random.new(seed) }
@@ -194,7 +202,15 @@ fn Morning.rides(edit self, first: Size) -> List<Ride> {
 
 // Takes the wish or else its suggestion, which has to be bookable.
 fn Morning.accepted(self, wish: Wish) -> List<Meeting>? {
-  if booking.offer(@state, wish, @now) is :whole(meetings) { return meetings }
+  world = World { state: @state, whereabouts: @whereabouts, now: @now }
+  match booking.offer(@state, wish, @now) {
+    :whole(meetings) => {
+      expect world.gaps(wish) == []
+      return meetings
+    }
+    :gaps(gaps) => expect gaps == world.gaps(wish) and not gaps.is_empty()
+  }
+
   rides = try suggestion.suggest(@state, wish, @now)
   expect rides.map(it => (it.from, it.to)) == wish.rides.map(it => (it.from, it.to))
   other = Wish { ..wish, rides }
@@ -236,7 +252,13 @@ fn Morning.change_journey(edit self) {
         rides[last].train = kept.train
       }
 
-      wish = Wish { journey: id, rides, reached }
+      // Now and then it's a dispatcher, who knows that they missed that ride.
+      var wish = Wish { journey: id, rides, reached }
+      if @rng.below(4) == 0 {
+        wish.reached = min(reached, 2 * last)
+        @passenger = none
+      }
+
       if wish.keeps_reached(booked) and @accepted(wish) is some(meetings) {
         rebook_journey(edit @state, id, meetings, @now)
       }
@@ -291,12 +313,12 @@ fn Morning.change_station(edit self) {
 
 test "whatever happens in a morning, every rule holds after each change" (seed: u32) {
   set_time_limit(120s)
-  var morning = Morning(seed), whereabouts = Whereabouts {}
+  var morning = Morning(seed)
   for _ in 0..100 {
     before = copy morning.state
     morning.passenger = none
     morning.now += 30s * morning.rng.below(6)
-    whereabouts.follow_routes(morning.state, morning.now)
+    morning.whereabouts.follow_routes(morning.state, morning.now)
     match morning.rng.below(10) {
       0..=2 => morning.book()
       3 | 4 => morning.change_journey()
@@ -305,7 +327,7 @@ test "whatever happens in a morning, every rule holds after each change" (seed: 
     }
 
     audit(morning.state, morning.now)
-    whereabouts.audit(morning.state, morning.now)
+    morning.whereabouts.audit(morning.state, morning.now)
     role = if morning.passenger is none { access.admin_role } else { 0 }
     var tx = saved_state.fake_tx(morning.passenger else "admin", morning.now, role)
     saved_state.run_rules(before, morning.state, edit tx)

@@ -390,6 +390,18 @@ test "a passenger who's aboard can get off elsewhere, but only where there's hel
   })
 }
 
+test "a ride that was missed isn't confirmed again, and gets a suggestion" {
+  with_server(() => {
+    admin = set_up_railway()
+    journey = "/journeys/{book(sign_up("ann"), with_transfer()).text_at("id")}"
+    wait(100m)
+    refusal = rebook(admin, journey, with_transfer(), "?missed_ride=1")
+    expect refusal.status() == 409 and refusal.text_at("gaps.0.problem") == "too_little_time"
+    expect refusal.json_at("suggestion.rides")
+      == json.encode([ride("red-1", "a", "b"), ride("blue-2", "b", "d")])
+  })
+}
+
 test "a refusal says what's missing, and suggests trains that can be booked" {
   with_server(() => {
     admin = set_up_railway()

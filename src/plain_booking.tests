@@ -1,0 +1,130 @@
+// Says what a wish lacks, slowly and plainly, from the rules in NOTES.md. It shares no logic with
+// booking.stet, so that a mistake there isn't repeated here.
+import ./audit { Whereabouts, free_shifts, step_free_times, usable_passages }
+import ./booking { Gap, Ride, Wish }
+import ./meeting { Kind, Meeting, Problem }
+import ./state { State }
+import ./train { Space, Stop }
+
+// Everything that the answer depends on, besides the wish.
+pub data World { state: read State, whereabouts: read Whereabouts, now: Moment }
+
+pub fn World.gaps(self, wish: Wish) -> List<Gap> {
+  booked = @state.meetings_of(wish.journey)
+  var wanted = List<Meeting>()
+  for number, ride in wish.rides {
+    if not @has_space(wish, number, booked) {
+      return [Gap { ride: number, kind: :boarding, station: ride.from, problem: :no_space }]
+    }
+
+    for kind in Kind.all { wanted.push(@end_of(ride, kind, booked.get(wanted.size))) }
+  }
+
+  @staff(wish.journey, edit wanted)
+  var gaps = List<Gap>()
+  for index, each in wanted {
+    // What's wrong already on a ride that has begun doesn't count.
+    is_old_trouble = index == wish.reached
+      and each.kind is :alighting
+      and booked[index].station == each.station
+      and (booked[index].attendant is none or booked[index].walk?.way is some(:blocked(_)))
+    if index < wish.reached or is_old_trouble { continue }
+
+    var problems = List<Problem>()
+    if @obstacle(wish.journey, wanted, booked, index) is some(it) { problems.push(it) }
+    if each.attendant is none { problems.push(:no_attendant) }
+    for problem in problems {
+      gaps.push(Gap { ride: index / 2, kind: each.kind, station: each.station, problem })
+    }
+  }
+
+  gaps
+}
+
+fn World.stop(self, train: Str, station: Str) -> Stop {
+  @state.train(train).stops.first_where(it => it.station == station) else panic("it calls there")
+}
+
+// A meeting that's booked already stays as it is. Nothing here reads a new one's space.
+fn World.end_of(self, ride: Ride, kind: Kind, booked: Meeting?) -> Meeting {
+  station = if kind is :boarding { ride.from } else { ride.to }
+  if booked is some(same) and (same.train, same.station) == (ride.train, station) { return same }
+  stop = @stop(ride.train, station)
+  Meeting {
+    kind,
+    train: ride.train,
+    space: Space { car: 1, door: 1 },
+    station,
+    platform: stop.platform,
+    at: if kind is :boarding { stop.expected.departs } else { stop.expected.arrives },
+    walk: none,
+    attendant: none,
+  }
+}
+
+// Every train in the tests has one space at each door, and its stations are in alphabetical order.
+fn World.has_space(self, wish: Wish, number: Size, booked: [Meeting]) -> Bool {
+  ride = wish.rides[number]
+  var spaces = @state.train(ride.train).spaces
+  if 2 * number < wish.reached { spaces = [booked[2 * number].space] }
+  for ends in @state.meetings.all().to_list().chunks(2) {
+    ((journey, _), on) = ends[0]
+    overlaps = on.station < ride.to and ride.from < ends[1].1.station
+    if journey != wish.journey and on.train == ride.train and overlaps {
+      spaces.retain(space => space != on.space)
+    }
+  }
+
+  not spaces.is_empty()
+}
+
+// The meetings are staffed in order, each by whoever is free and goes off shift first.
+fn World.staff(self, journey: Str, edit wanted: List<Meeting>) {
+  saved = @state.meetings.all().to_list().filter(((key, _)) => key.0 != journey).map(row => row.1)
+  for index in 0..wanted.size {
+    here = copy wanted[index]
+    if here.attendant is not none or not audit.has_notice(@state, here, @now) { continue }
+    free = free_shifts(@state, here, saved + wanted)
+    wanted[index].attendant = free.min_by(shift => shift.period.ends)?.attendant
+  }
+}
+
+// Returns what would stop the passenger's walk to a boarding, or from an alighting to the gate.
+fn World.obstacle(
+  self,
+  journey: Str,
+  wanted: [Meeting],
+  booked: [Meeting],
+  index: Size,
+) -> Problem? {
+  here = wanted[index]
+  gate_time = 1m * @state.layout(here.station).gate_minutes
+  (from, to, starts, ends): (Text, Text, Moment, Moment) = if index == 0 {
+    ("gate", here.platform, here.at - 3m - gate_time, here.at - 3m)
+  } else if here.kind is :boarding {
+    (wanted[index - 1].platform, here.platform, wanted[index - 1].at + 2m, here.at - 3m)
+  } else {
+    goes_on = index + 1 < wanted.size and @obstacle(journey, wanted, booked, index + 1) is none
+    if goes_on or (here.walk is none and here.at + 2m <= @now) { return none }
+    (here.platform, "gate", here.at + 2m, here.at + 2m + gate_time)
+  }
+
+  // A route stays while it works, and the audit has checked that the saved ones do. A way out
+  // that's over stays as it was.
+  if here.walk is some(given) {
+    is_same_transfer = index == 0 or booked.get(index - 1)?.at == wanted[index - 1].at
+    is_same = here.kind is :alighting or (given.from == from and is_same_transfer and @now < ends)
+    if is_same and given.way is :open(_) { return none }
+    if is_same and given.period.ends <= @now { return here.problems().first() }
+  }
+
+  var places: List<Text> = [from]
+  if from == "gate" or starts < @now { places.append(@whereabouts.of(journey, here.station)) }
+  times = step_free_times(to, usable_passages(@state, here.station, max(starts, @now), ends))
+  for place in places {
+    time = times.get(place) else return :no_step_free_route
+    if max(starts, @now) + time > ends { return :too_little_time }
+  }
+
+  none
+}
