@@ -150,12 +150,7 @@ type Morning {
 
 fn Morning.new(seed: u32) -> Morning {
   var morning = Morning { state: sample_railway(), now: at("09:00"), rng: random.new(seed) }
-  for id in sample_stations {
-    morning.state.stations.put(id, Station {
-      ..sample_station(),
-      gate_minutes: morning.gate_minutes(),
-    })
-  }
+  for id in sample_stations { morning.state.stations.put(id, morning.layout()) }
 
   for number in 0..6 {
     var run = sample_train(sample_stations.map(id => (id, "1", "09:30")))
@@ -175,8 +170,18 @@ fn Morning.new(seed: u32) -> Morning {
 
 fn Morning.pick<T: Copy + Owned>(edit self, choices: [T]) -> T { choices[@rng.below(choices.size)] }
 
-// The gate is 4 minutes from platform 1, and 5 from the others.
-fn Morning.gate_minutes(edit self) -> Minutes { @pick<Minutes>([4, 5, 10, 20, 40]) }
+// The gate is 4 minutes from platform 1, and 5 from the others. In some, the stairs are slower than
+// the elevators.
+fn Morning.layout(edit self) -> Station {
+  var layout = Station { ..sample_station(), gate_minutes: @pick<Minutes>([4, 5, 10, 20, 40]) }
+  if @rng.below(2) == 0 {
+    layout.passages.push(by_elevator("2", "3", "freight", 1 + @rng.below(12)))
+  }
+
+  slowest = @pick([1, 4, 12])
+  for edit passage in layout.passages { passage.staff_minutes = 1 + @rng.below(slowest) }
+  layout
+}
 
 fn Morning.new_id(edit self) -> Text {
   @ids += 1
@@ -200,7 +205,7 @@ fn Morning.rides(edit self, first: Size) -> List<Ride> {
   rides
 }
 
-// Takes the wish or else its suggestion, which has to be bookable.
+// Takes the wish or else its suggestion. Both answers have to be the plain version's.
 fn Morning.accepted(self, wish: Wish) -> List<Meeting>? {
   world = World { state: @state, whereabouts: @whereabouts, now: @now }
   match booking.offer(@state, wish, @now) {
@@ -211,7 +216,9 @@ fn Morning.accepted(self, wish: Wish) -> List<Meeting>? {
     :gaps(gaps) => expect gaps == world.gaps(wish) and not gaps.is_empty()
   }
 
-  rides = try suggestion.suggest(@state, wish, @now)
+  suggested = suggestion.suggest(@state, wish, @now)
+  expect suggested == world.suggestion(wish)
+  rides = try suggested
   expect rides.map(it => (it.from, it.to)) == wish.rides.map(it => (it.from, it.to))
   other = Wish { ..wish, rides }
   expect other.keeps_reached(@state.meetings_of(wish.journey))
@@ -294,13 +301,7 @@ fn Morning.change_station(edit self) {
     3 => if @rng.choice(@state.shifts.all().keys()) is some(key) {
       remove_shifts(edit @state, [key], @now)
     }
-    4 => {
-      var layout = sample_station()
-      layout.passages.push(by_elevator("2", "3", "freight", 1 + @rng.below(12)))
-      for edit passage in layout.passages { passage.staff_minutes = 1 + @rng.below(4) }
-      layout.gate_minutes = @gate_minutes()
-      save_layout(edit @state, id, layout, @now)
-    }
+    4 => save_layout(edit @state, id, @layout(), @now)
     else => add_shift(
       edit @state,
       id,

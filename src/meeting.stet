@@ -10,6 +10,7 @@ import ./walk { Walk }
 // getting on. They're both free again this long after it.
 const time_to_get_ready = 3m
 const time_to_finish = 2m
+pub const length = time_to_get_ready + time_to_finish
 
 pub type Kind = boarding | alighting
 

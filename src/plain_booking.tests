@@ -1,9 +1,11 @@
-// Says what a wish lacks, slowly and plainly, from the rules in NOTES.md. It shares no logic with
-// booking.stet, so that a mistake there isn't repeated here.
+// Says what a wish lacks and what to suggest, slowly and plainly, from the rules in NOTES.md. It
+// shares no logic with booking.stet or suggestion.stet, so that a mistake there isn't repeated
+// here.
 import ./audit { Whereabouts, free_shifts, step_free_times, usable_passages }
 import ./booking { Gap, Ride, Wish }
 import ./meeting { Kind, Meeting, Problem }
 import ./state { State }
+import ./station { Id }
 import ./train { Space, Stop }
 
 // Everything that the answer depends on, besides the wish.
@@ -40,6 +42,52 @@ pub fn World.gaps(self, wish: Wish) -> List<Gap> {
 
   gaps
 }
+
+// Tries every choice of trains in order of preference, and rules none out early.
+pub fn World.suggestion(self, wish: Wish) -> List<Ride>? {
+  var choices: List<List<Ride>> = [[]]
+  for number, wanted in wish.rides {
+    choices = choices.flat_map(chosen => {
+      trains = if 2 * number < wish.reached {
+        [wanted.train]
+      } else {
+        @trains_for(wanted, chosen.last())
+      }
+
+      trains.map(train => chosen + [Ride { ..wanted, train }])
+    })
+  }
+
+  choices.first_where(rides => @gaps(Wish { ..wish, rides }).is_empty())
+}
+
+// The trains in the tests all run one way, and within one day.
+fn World.trains_for(self, wanted: Ride, previous: Ride?) -> List<Id> {
+  aim = if previous is some(ride) {
+    @stop(ride.train, ride.to).expected.arrives
+  } else {
+    @departure(wanted)
+  }
+
+  earliest = if previous is none { @now } else { max(aim, @now) }
+  others = @state.trains.all().keys().map(train => Ride { ..wanted, train }).filter(ride => {
+    stations = @state.train(ride.train).stops.map(stop => stop.station)
+    ride != wanted
+      and stations.has(ride.from)
+      and stations.has(ride.to)
+      and earliest <= @departure(ride)
+      and (previous is none or @departure(ride) <= earliest + 3h)
+  })
+
+  by_nearness = others.sorted_by(ride => {
+    later_by = @departure(ride) - max(aim, @now)
+    (later_by.abs(), later_by < 0s)
+  })
+
+  [wanted.train] + by_nearness.map(ride => ride.train)
+}
+
+fn World.departure(self, ride: Ride) -> Moment { @stop(ride.train, ride.from).expected.departs }
 
 fn World.stop(self, train: Str, station: Str) -> Stop {
   @state.train(train).stops.first_where(it => it.station == station) else panic("it calls there")

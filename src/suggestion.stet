@@ -1,5 +1,6 @@
 // Looks for other trains between the same stations, when a wish can't be booked.
 import ./booking { Gap, Ride, Wish }
+import ./meeting
 import ./state { State }
 import ./station { Id }
 import ./train { Stop }
@@ -40,6 +41,12 @@ fn Search.complete(edit self, state: State, chosen: [Ride]) -> List<Ride>? {
       continue
     }
 
+    // An earlier train in might give one attendant the time for both ends of the transfer.
+    lacks_staff = gaps.any(gap => gap.station == wanted.from and gap.problem is :no_attendant)
+    if lacks_staff and chosen.last() is some(previous) and needs_two(state, previous, stop) {
+      continue
+    }
+
     // allow(may-not-terminate): each call chooses one more of the wish's rides.
     if gaps.is_empty() and @complete(state, rides) is some(whole) { return whole }
     @dead_ends.add((number, id))
@@ -50,6 +57,14 @@ fn Search.complete(edit self, state: State, chosen: [Ride]) -> List<Ride>? {
 
 fn is_on_way_to(number: Int, gap: Gap) -> Bool {
   gap.ride == number and gap.kind is :boarding and is_about_walk(gap)
+}
+
+// Returns whether the transfer is too short for one attendant to meet both trains.
+fn needs_two(state: State, previous: Ride, departure: Stop) -> Bool {
+  arrival = stop_of(state, previous.train, previous.to)
+  walk = state.layout(previous.to).staff_walks_from(arrival.platform).get(departure.platform)
+    else panic("staff can reach every platform")
+  departure.expected.departs - arrival.expected.arrives < meeting.length + walk
 }
 
 fn is_about_walk(gap: Gap) -> Bool { gap.problem is :no_step_free_route | :too_little_time }

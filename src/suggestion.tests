@@ -1,5 +1,8 @@
-import ./samples { at, book, ride, sample_railway, sample_train }
+import ./period { Period }
+import ./roster { Shift }
+import ./samples { at, book, during, ride, sample_railway, sample_station, sample_train }
 import ./step_free { Closure }
+import ./train { Times }
 
 fn suggested(state: State, rides: List<Ride>, clock: Str = "09:00") -> List<Text>? {
   found = try suggest(state, Wish { journey: "new", rides }, at(clock))
@@ -47,4 +50,57 @@ test "a transfer that needs no elevator is suggested even if there's no way out 
   state.closures.put(("b", "1"), Closure { elevator: "east", starts: at("09:00"), ends: none })
   state.trains.put("blue-3", sample_train([("b", "2", "11:30"), ("d", "1", "11:50")]))
   expect suggested(state, with_transfer()) == ["red-1", "blue-3"]
+}
+
+test "an earlier train is suggested if it gives a lone attendant the time to cross" {
+  // The stairs take 11 minutes from platform 1 to 3, where the elevators take 7.
+  var state = sample_railway(), layout = sample_station()
+  layout.passages[3].staff_minutes = 10
+  state.stations.put("b", layout)
+  state.trains.remove("blue-2")
+  state.trains.put("red-0", sample_train([("a", "1", "09:50"), ("b", "1", "10:10")]))
+  expect suggested(state, with_transfer()) == ["red-0", "blue-1"]
+}
+
+// Adds a copy of a train that runs this much later, with a shift at each of its stops.
+fn add_copy(edit state: State, id: Str, original: Str, later_by: Duration) {
+  var run = state.train(original)
+  for edit stop in run.stops {
+    time = stop.scheduled.departs + later_by
+    stop.scheduled = Times { arrives: time, departs: time }
+    stop.expected = stop.scheduled
+    period = Period { starts: time - 3m, ends: time + 2m }
+    state.shifts.put((stop.station, id), Shift { attendant: "{stop.station}-{id}", period })
+  }
+
+  state.trains.put(id, run)
+}
+
+test "a first train is suggested up to a day before or after the wish" {
+  (later_by, is_suggested) = each((-24h - 1m, false), (-24h, true), (24h, true), (24h + 1m, false))
+  var state = sample_railway()
+  state.shifts.remove(("a", "a1"))
+  add_copy(edit state, "other", "red-1", later_by)
+  wish = Wish { journey: "new", rides: [ride("red-1", "a", "b")] }
+  expect (suggest(state, wish, at("09:00") - 48h) == [ride("other", "a", "b")]) == is_suggested
+}
+
+test "a new connection leaves within 3 hours of the arrival" {
+  // red-1 gets in at 10:20, and blue-1 leaves at 10:35.
+  (later_by, is_suggested) = each((165m, true), (166m, false))
+  var state = sample_railway()
+  state.shifts.remove(("d", "d1"))
+  state.trains.remove("red-2")
+  add_copy(edit state, "other", "blue-1", later_by)
+  expect (suggested(state, with_transfer()) == ["red-1", "other"]) == is_suggested
+}
+
+test "the search stops after 1,000 tries" {
+  set_time_limit(120s)
+  (full_trains, is_suggested) = each((998, true), (999, false))
+  var state = sample_railway(), full = state.train("red-1")
+  full.spaces = []
+  state.trains.put("red-1", full)
+  for number in 0..full_trains { state.trains.put("full-{number}", full) }
+  expect (suggested(state, [ride("red-1", "a", "b")]) == ["red-2"]) == is_suggested
 }

@@ -78,6 +78,6 @@ fn has_clash(state: State, key: MeetingKey, here: Meeting, walks: Map<Id, Durati
     other_key != key
       and other.attendant == here.attendant
       and (walks.get(other.platform) is not some(walk)
-        or (other.at - here.at).abs() < here.period().length() + walk)
+        or (other.at - here.at).abs() < meeting.length + walk)
   })
 }
