@@ -17,6 +17,7 @@ import ./routes/closures
 import ./routes/dispatch
 import ./routes/journeys
 import ./routes/lists
+import ./routes/privacy
 import ./routes/shifts
 import ./routes/staff
 import ./routes/stations

@@ -4,6 +4,7 @@ import tasks
 import server/access_test { Customer }
 import server/request_search
 import server/scenarios { Reply, TestClient, anonymous, as_user, wait }
+import server/two_worlds
 import ./booking { Ride }
 import ./samples { at, ride, sample_station, sample_stations, sample_trains, train_json }
 import ./station { Id }
@@ -548,6 +549,42 @@ test "each route keeps passengers apart, and out of the staff's work" {
     :shared_input("/journeys/*", "train"),
     :shared_reply("GET /stations/:id/closures"),
   ])
+}
+
+// Ann's journey doesn't call at c, so its attendant is an outsider too.
+test "no outsider can tell that a journey was booked, except by booking" {
+  set_time_limit(5m)
+  two_worlds.run(
+    with_server,
+    worlds => {
+      _ = set_up_railway()
+      (ann, bo) = (sign_up("ann"), sign_up("bo"))
+      expect book(bo, [ride("red-2", "a", "c")], "Bo").status() == 201
+      outsiders = [bo, log_in("staff-c"), anonymous()]
+      _ = worlds.secretly(owner: ann, outsiders, () => book(ann, with_transfer()))
+      worlds.also_get(["/journeys?limit=1"])
+    },
+    except: ["POST /journeys", "PUT /journeys/:id/rides"],
+  )
+}
+
+test "a passenger who's refused can't tell whose journey is in the way" {
+  set_time_limit(5m)
+  two_worlds.run(with_server, worlds => {
+    _ = set_up_railway()
+    (ann, bo) = (sign_up("ann"), sign_up("bo"))
+    journey = json.object().put("rides", with_transfer())
+    _ = worlds.secretly_either(
+      owner: ann,
+      outsiders: [bo, log_in("staff-c"), anonymous()],
+      () => ann.post("/journeys", journey.put("name", "Ann").put("note", "A power chair").finish()),
+      () => ann.post("/journeys", journey.put("name", "Ann's mother").finish()),
+    )
+
+    expect book(bo, with_transfer(), "Bo").status() == 409
+    own = "/journeys/{book(bo, [ride("red-2", "a", "b")], "Bo").text_at("id")}"
+    expect rebook(bo, own, with_transfer()).status() == 409
+  })
 }
 
 test "no sequence of requests breaks a rule" (seed: request_search.Seed) {

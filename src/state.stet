@@ -153,6 +153,12 @@ pub fn State.meeting(self, key: MeetingKey) -> Meeting {
   @meetings.get(key) else panic("the meeting was just found")
 }
 
+type JourneysByEnd = store.Iter<Text, Journey, store.InMemory, store.ByIndex<(Text, Moment)>>
+
+pub fn State.journeys_of(self, passenger: Str) -> JourneysByEnd {
+  @journeys.all_by(it => it.passenger).under(passenger)
+}
+
 pub fn State.meetings_of(self, journey: Str) -> List<Meeting> {
   @meetings.all().under(journey).values()
 }

@@ -27,13 +27,18 @@ const max_unfinished_journeys = 50
 // Lists the caller's journeys, with the last to end first.
 fn list(caller: SignedIn<Text>, request: Request, wanted: Wanted) -> Page<JourneyView> {
   database.read(request, state => {
-    rows = state.journeys.all_by(it => it.passenger).under(caller.id).reversed()
+    rows = state.journeys_of(caller.id).reversed()
     Page(rows.page(wanted.cursor, wanted.limit, (id, journey) => journey_view(state, id, journey)))
   })
 }
 
 fn show(caller: SignedIn<Text>, request: Request, id: Id) -> JourneyView {
-  database.read(request, state => journey_view(state, id, access.journey(state, caller, id)))
+  database.read(request, state => reply_to_show(state, caller, id))
+}
+
+// privacy.stet's proof is about this, so put any new logic here and not in `show`.
+pub fn reply_to_show(state: State, caller: SignedIn<Text>, id: Str) -> JourneyView {
+  journey_view(state, id, access.journey(state, caller, id))
 }
 
 const max_rides = 8
@@ -63,7 +68,7 @@ fn wish_for(state: State, journey: Str, rides: [Ride], reached: Size) -> Wish {
 }
 
 fn check_quota(state: State, passenger: Str, now: Moment) {
-  unfinished = state.journeys.all_by(it => it.passenger).under(passenger).after((passenger, now))
+  unfinished = state.journeys_of(passenger).after((passenger, now))
   if unfinished.count() >= max_unfinished_journeys {
     fail error.conflict(
       "an account can have {max_unfinished_journeys} journeys ahead of it",
