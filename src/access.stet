@@ -1,6 +1,7 @@
 // Who may do what. Handlers don't test the caller themselves.
 import error
 import server/http { SignedIn }
+import server/saved_state { Tx }
 import ./state { Journey, State }
 
 // The role of the account that's made from the settings. It appoints employees, and can do all
@@ -12,9 +13,16 @@ pub fn is_dispatcher(state: State, user_id: Str, role: Int) -> Bool {
 }
 
 pub fn permit_dispatching(state: State, caller: SignedIn<Text>) {
-  if not is_dispatcher(state, caller.id, caller.role) {
-    fail error.forbidden("only a dispatcher may do this", code: "not_allowed")
-  }
+  if not is_dispatcher(state, caller.id, caller.role) { fail not_allowed() }
+}
+
+// The same, inside a change. The rules' proofs know the user by `tx`, and not by the caller.
+pub fn permit_changing_railway(state: State, tx: Tx) {
+  if not is_dispatcher(state, tx.user_id, tx.role) { fail not_allowed() }
+}
+
+fn not_allowed() -> error.Error {
+  error.forbidden("only a dispatcher may do this", code: "not_allowed")
 }
 
 // A station's own attendants may see its work, and so may any dispatcher.

@@ -25,10 +25,57 @@ pub fn remove_old(edit state: State, now: Moment) {
     state.remove_journey(id)
   }
 
-  for id in state.trains.all_by(it => it.end).before(cutoff(now)).limit(batch).keys() {
-    if state.meetings.count_by(it => it.train, id) == 0 { state.trains.remove(id) }
+  remove_old_trains(edit state, now)
+  remove_old_shifts(edit state, now)
+  remove_old_closures(edit state, now)
+}
+
+fn remove_old_shifts(edit state: State, now: Moment) {
+  claim identical(state, State { ..old state, shifts: state.shifts })
+  claim every key: (Text, Text) {
+    state.shifts.row(key) == (old state).shifts.row(key)
+      or (state.shifts.row(key) is none
+        and (old state).shifts.row(key) is some(was)
+        and is_old_shift(was, now))
   }
 
-  _ = state.shifts.remove_range_by(it => it.end, :before(cutoff(now)), batch)
-  _ = state.closures.remove_range_by(it => it.end, :before(cutoff(now)), batch)
+  for key in state.shifts.all_by(it => it.end).before(cutoff(now)).limit(batch).keys() {
+    state.shifts.remove(key)
+  }
+}
+
+fn remove_old_closures(edit state: State, now: Moment) {
+  claim identical(state, State { ..old state, closures: state.closures })
+  claim every key: (Text, Text) {
+    state.closures.row(key) == (old state).closures.row(key)
+      or (state.closures.row(key) is none
+        and (old state).closures.row(key) is some(was)
+        and is_old_closure(was, now))
+  }
+
+  for key in state.closures.all_by(it => it.end).before(cutoff(now)).limit(batch).keys() {
+    state.closures.remove(key)
+  }
+}
+
+fn remove_old_trains(edit state: State, now: Moment) {
+  claim lost_only_unused_trains(old state, state, now)
+
+  for id in state.trains.all_by(it => it.end).before(cutoff(now)).limit(batch).keys() {
+    invariant lost_only_unused_trains(old state, state, now)
+
+    // A proof doesn't know what this table's indexes hold.
+    if not is_old_train(state.train(id), now) { panic("it was found by its end") }
+    if state.meetings.count_by(it => it.train, id) == 0 { state.trains.remove(id) }
+  }
+}
+
+spec fn lost_only_unused_trains(before: State, after: State, now: Moment) -> Bool {
+  identical(after, State { ..before, trains: after.trains }) and every id: Text {
+    identical(after.trains.row(id), before.trains.row(id))
+      or (after.trains.row(id) is none
+        and before.trains.row(id) is some(run)
+        and is_old_train(run, now)
+        and before.meetings.count_by(it => it.train, id) == 0)
+  }
 }

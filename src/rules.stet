@@ -1,5 +1,6 @@
 // The rules that every change to the State has to pass, whichever route makes it. The routes refuse
-// with their own errors first, so these are for the day that one has a bug.
+// with their own errors first, so these are for the day that one has a bug. `State.rules` calls
+// them, and names the ones that are proved for every route too.
 import server/saved_state { Tx }
 import ./access
 import ./booking
@@ -16,19 +17,17 @@ pub fn guard(before: State, after: State, edit tx: Tx) {
   State { employees: _, stations: _, closures: _, trains: _, shifts: _, journeys: _, meetings: _ } =
     after
 
-  guard_who_changes(before, after, edit tx)
-  guard_railway(before, after, edit tx)
+  guard_passengers(before, after, edit tx)
   guard_meetings(before, after, edit tx)
 }
 
-fn guard_who_changes(before: State, after: State, edit tx: Tx) {
-  same_staff = after.employees.all_changes(before.employees, (_, _, _) => false)
-  tx.guard_rule("only the admin changes who's employed", same_staff or tx.role >= access.admin_role)
-  if access.is_dispatcher(before, tx.user_id, tx.role) { return }
+pub fn has_same_staff(before: State, after: State) -> Bool {
+  after.employees.all_changes(before.employees, (_, _, _) => false)
+}
 
-  // Anyone may remove what has been over for a month, as the background job does.
-  now: Moment = tx.now
-  same_railway = after.stations.all_changes(before.stations, (_, _, _) => false)
+// Anyone may remove what has been over for a month, as the background job does.
+pub fn has_same_railway(before: State, after: State, now: Moment) -> Bool {
+  after.stations.all_changes(before.stations, (_, _, _) => false)
     and after.closures.all_changes(
       before.closures,
       (_, earlier, later) => later is none
@@ -47,8 +46,12 @@ fn guard_who_changes(before: State, after: State, edit tx: Tx) {
         and earlier is some(was)
         and retention.is_old_shift(was, now),
     )
-  tx.guard_rule("only a dispatcher changes the railway", same_railway)
+}
 
+fn guard_passengers(before: State, after: State, edit tx: Tx) {
+  if access.is_dispatcher(before, tx.user_id, tx.role) { return }
+
+  now: Moment = tx.now
   own_journeys = after.journeys.all_changes(before.journeys, (_, earlier, later) => {
     [earlier, later].all(row => row is none or row?.passenger == tx.user_id)
       or (later is none and earlier is some(was) and retention.is_old_journey(was, now))
@@ -75,20 +78,18 @@ fn guard_who_changes(before: State, after: State, edit tx: Tx) {
   tx.guard_rule("a meeting whose time has come stays at its door", begun_stays)
 }
 
-fn guard_railway(before: State, after: State, edit tx: Tx) {
-  ridden_trains_stay = after.trains.all_changes(before.trains, (id, earlier, later) => {
+pub fn keeps_ridden_trains(before: State, after: State) -> Bool {
+  after.trains.all_changes(before.trains, (id, earlier, later) => {
     after.meetings.count_by(it => it.train, id) == 0
       or (earlier is some(was) and later is some(now) and now.has_timetable_of(was))
   })
+}
 
-  tx.guard_rule("a train that's booked keeps its timetable", ridden_trains_stay)
-
-  platforms_stay = after.stations.all_changes(before.stations, (_, earlier, later) => {
+pub fn keeps_platforms(before: State, after: State) -> Bool {
+  after.stations.all_changes(before.stations, (_, earlier, later) => {
     was = earlier else return true
     later is some(now) and now.has_platforms_of(was)
   })
-
-  tx.guard_rule("a station keeps its platforms", platforms_stay)
 }
 
 fn guard_meetings(before: State, after: State, edit tx: Tx) {

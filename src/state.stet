@@ -1,6 +1,7 @@
 // The stored data, and the ways to look things up in it.
 import server/saved_state { Tx }
 import server/store
+import ./access
 import ./meeting { Meeting }
 import ./period { Period }
 import ./roster { Shift, longest_shift }
@@ -266,5 +267,30 @@ pub State is saved_state.Stored {
   keeps_jobs = true
 
   // This runs after every change. If a rule is broken, nothing is saved.
-  fn rules(before: State, after: State, edit tx: Tx) { rules.guard(before, after, edit tx) }
+  fn rules(before: State, after: State, edit tx: Tx) {
+    kept_staff = tx.keeps_rule(
+      "only the admin changes who's employed",
+      tx.role >= access.admin_role or rules.has_same_staff(before, after),
+    )
+    proved require kept_staff
+
+    kept_railway = tx.keeps_rule(
+      "only a dispatcher changes the railway",
+      access.is_dispatcher(before, tx.user_id, tx.role)
+        or rules.has_same_railway(before, after, tx.now),
+    )
+    proved require kept_railway
+
+    kept_trains = tx.keeps_rule(
+      "a train that's booked keeps its timetable",
+      rules.keeps_ridden_trains(before, after),
+    )
+    proved require kept_trains
+
+    kept_platforms =
+      tx.keeps_rule("a station keeps its platforms", rules.keeps_platforms(before, after))
+    proved require kept_platforms
+
+    rules.guard(before, after, edit tx)
+  }
 }

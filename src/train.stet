@@ -61,8 +61,14 @@ pub type DelayStart = arrival | departure
 // Returns the train as `minutes` behind its timetable from the stop at `first` on. That replaces
 // any earlier delay at those stops.
 pub fn Train.delayed(self, first: Size, start: DelayStart, minutes: DelayMinutes) -> Train {
+  claim result.has_timetable_of(self)
+
   var stops = copy @stops
   for index in first..stops.size {
+    invariant stops.size == @stops.size and every i, stop in stops {
+      stop.station == @stops[i].station and stop.scheduled == @stops[i].scheduled
+    }
+
     scheduled = stops[index].scheduled
     if index > first or start is :arrival {
       stops[index].expected.arrives = scheduled.arrives + 1m * minutes

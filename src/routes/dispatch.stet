@@ -27,7 +27,7 @@ fn enter_delay(
   delay: Delay,
 ) -> Response {
   database.write(request, caller, (state, tx) => {
-    access.permit_dispatching(state, caller)
+    access.permit_changing_railway(state, tx)
     run = error.found(state.trains.get(id))
     late = run.delayed(error.found(run.position_of(station)), delay.from, delay.minutes)
     if not late.runs_forward() {
@@ -51,7 +51,7 @@ fn change_platform(
   new: NewPlatform,
 ) -> Response {
   database.write(request, caller, (state, tx) => {
-    access.permit_dispatching(state, caller)
+    access.permit_changing_railway(state, tx)
     var run = error.found(state.trains.get(id))
     position = error.found(run.position_of(station))
     if not state.layout(station).platforms.has(new.platform) {
@@ -79,7 +79,7 @@ fn assign(
   wanted: Assignment,
 ) -> Response {
   database.write(request, caller, (state, tx) => {
-    access.permit_dispatching(state, caller)
+    access.permit_changing_railway(state, tx)
     if not state.meetings.has((id, number)) { fail error.not_found() }
     member = tx.members.by_name(wanted.attendant)
       else fail error.bad_request("nobody has that name", code: "unknown_attendant")

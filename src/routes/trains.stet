@@ -70,8 +70,8 @@ fn read_stop(state: State, new: NewStop) -> Stop {
 }
 
 fn save(caller: SignedIn<Text>, request: Request, id: Id, new: NewTrain) -> Response {
-  database.write(request, caller, (state, _) => {
-    access.permit_dispatching(state, caller)
+  database.write(request, caller, (state, tx) => {
+    access.permit_changing_railway(state, tx)
     refuse_if_booked(state, id)
     run = Train {
       name: new.name,
@@ -86,8 +86,8 @@ fn save(caller: SignedIn<Text>, request: Request, id: Id, new: NewTrain) -> Resp
 }
 
 fn remove(caller: SignedIn<Text>, request: Request, id: Id) -> Response {
-  database.write(request, caller, (state, _) => {
-    access.permit_dispatching(state, caller)
+  database.write(request, caller, (state, tx) => {
+    access.permit_changing_railway(state, tx)
     if not state.trains.has(id) { fail error.not_found() }
     refuse_if_booked(state, id)
     state.trains.remove(id)
