@@ -99,11 +99,54 @@ test "a canceled journey's attendant goes to a meeting that had none" {
   expect lines(state, "red")[1] == "10:29 b1 confirmed" and state.meetings.size() == 2
 }
 
+test "a closure reaches a passenger who may be on a route that they no longer have" {
+  var state = with_transfer(), moved = state.train("blue-1")
+  moved.stops[0].platform = "2"
+  update_train(edit state, "blue-1", moved, at("10:23"))
+  expect state.meeting(("both", 2)).is_covered()
+
+  // The new route has no elevator, but they may be on platform 3.
+  add_closure(edit state, "b", "1", closed("west"), at("10:23"))
+  expect state.meeting(("both", 2)).problems() == [:no_step_free_route]
+}
+
+test "a passenger whose train turns out to be late hadn't set out after all" {
+  var state = with_transfer(), moved = state.train("blue-1")
+  add_closure(edit state, "b", "1", closed("west"), at("10:23"))
+  moved.stops[0].platform = "2"
+  update_train(edit state, "blue-1", moved, at("10:23"))
+  expect state.meeting(("both", 2)).problems() == [:no_step_free_route]
+  update_train(edit state, "red-1", state.train("red-1").delayed(1, :arrival, 5), at("10:23"))
+  expect state.meeting(("both", 2)).is_covered()
+}
+
 fn gaps_on_rebooking(state: State, rides: [Ride], clock: Str) -> List<Text> {
   reached = meeting.reached(state.meetings_of("both"), at(clock))
   offer = booking.offer(state, Wish { journey: "both", rides, reached }, at(clock))
   :gaps(gaps) = offer else return []
   gaps.map(gap => "{gap.kind} at {gap.station}: {gap.problem}")
+}
+
+test "an uncovered alighting doesn't stop a change to the later rides, once the passenger is aboard" {
+  var state = with_transfer()
+  remove_shifts(edit state, [("b", "b1")], at("09:30"))
+  add_shift(
+    edit state,
+    "b",
+    "b2",
+    Shift { attendant: "b2", period: during("10:30", "12:00") },
+    at("09:30"),
+  )
+  rides = [ride("red-1", "a", "b"), ride("blue-2", "b", "d")]
+  expect gaps_on_rebooking(state, rides, "09:56") == ["alighting at b: no_attendant"]
+  expect gaps_on_rebooking(state, rides, "09:57") == []
+}
+
+test "a journey ends with its latest meeting, even if that isn't its last" {
+  var state = with_transfer()
+  expect state.journeys.get("both")?.ends == at("10:57")
+  update_train(edit state, "red-1", state.train("red-1").delayed(1, :arrival, 60), at("09:30"))
+  expect state.journeys.get("both")?.ends == at("11:22")
 }
 
 test "a new connection allows for a passenger who was sent to the gate" {

@@ -1,6 +1,7 @@
+import ./booking { Wish }
 import ./changes
 import ./roster { Shift }
-import ./samples { at, book, during, lines, ride, sample_railway }
+import ./samples { at, book, during, lines, ride, sample_railway, sample_train }
 import ./step_free { Closure }
 import ./train { DelayMinutes }
 
@@ -110,4 +111,93 @@ test "an attendant helps a passenger off, and doesn't wait at the connection tha
   delay(edit state, "red-1", "b", 10, each("09:30", "10:26"))
   expect lines(state, "both")[..3]
     == ["10:00 a1 confirmed", "10:30 b1 confirmed", "10:35 nobody uncovered"]
+}
+
+test "a meeting that comes forward needs notice, even on the same platform" {
+  var state = sample_railway()
+  book(edit state, "red", [ride("red-1", "a", "b")])
+  delay(edit state, "red-1", "b", 20)
+  (clock, expected) = each(("10:24", "10:29 b1 confirmed"), ("10:25", "10:29 nobody uncovered"))
+  delay(edit state, "red-1", "b", 9, clock)
+  expect lines(state, "red")[1] == expected
+}
+
+test "an attendant who's taken from a missed connection needs notice" {
+  var state = sample_railway()
+  state.shifts.put(("b", "b1"), Shift { attendant: "b1", period: during("09:00", "10:22") })
+  add_shift(edit state, "b", "b2")
+  book(edit state, "both", [ride("red-1", "a", "b"), ride("blue-1", "b", "d")])
+  (clock, expected) = each(("10:25", "10:30 b2 confirmed"), ("10:26", "10:30 nobody uncovered"))
+  delay(edit state, "red-1", "b", 10, clock)
+  expect lines(state, "both")[1] == expected
+}
+
+test "only an alighting takes an attendant from a blocked meeting, and only from a boarding" {
+  // One passenger is stuck on platform 3 at 10:35, and another's train is delayed to that time.
+  var state = sample_railway()
+  state.trains.put("green", sample_train([
+    ("a", "1", "09:45"),
+    ("b", "3", "10:35"),
+    ("d", "1", "10:55"),
+  ]))
+  (stuck, late, is_taken) = each(
+    (ride("green", "b", "d"), ride("red-1", "a", "b"), true),
+    (ride("green", "a", "b"), ride("red-1", "a", "b"), false),
+    (ride("green", "b", "d"), ride("red-1", "b", "c"), false),
+  )
+  book(edit state, "stuck", [stuck])
+  book(edit state, "late", [late])
+  closure = Closure { elevator: "west", starts: at("09:00"), ends: none }
+  changes.add_closure(edit state, "b", "1", closure, at("09:10"))
+  delay(edit state, "red-1", "b", 15)
+  expect state.meetings_of("late").all(it => it.attendant is not none) == is_taken
+  expect state.meetings_of("stuck").all(it => it.attendant is not none) != is_taken
+}
+
+test "of two meetings that move into a clash, the alighting keeps their attendant" {
+  var state = sample_railway()
+  state.trains.put("red-1", state.train("red-1").delayed(1, :departure, 10))
+  book(edit state, "first", [ride("red-1", "b", "c")])
+  book(edit state, "second", [ride("red-1", "a", "b")])
+  delay(edit state, "red-1", "b", 5)
+  expect lines(state, "first")[0] == "10:25 nobody uncovered"
+  expect lines(state, "second")[1] == "10:25 b1 confirmed"
+}
+
+test "an attendant who comes free goes to an alighting first, and then to the earliest" {
+  var state = sample_railway()
+  state.trains.put("green", sample_train([
+    ("a", "1", "09:45"),
+    ("b", "1", "10:18"),
+    ("d", "1", "10:55"),
+  ]))
+  add_shift(edit state, "b", "b2")
+  (green, winner) = each((ride("green", "b", "d"), "red"), (ride("green", "a", "b"), "green"))
+  book(edit state, "red", [ride("red-1", "a", "b")])
+  book(edit state, "green", [green])
+  changes.remove_shifts(edit state, [("b", "b1"), ("b", "b2")], at("09:10"))
+  changes.add_shift(
+    edit state,
+    "b",
+    "b3",
+    Shift { attendant: "b3", period: during("09:00", "13:00") },
+    at("09:20"),
+  )
+  expect state.meetings_with("b3", "b", during("10:00", "11:00")).map(key => key.0) == [winner]
+}
+
+test "an attendant who's freed by a rebooking or by a dispatcher goes to a meeting that had none" {
+  var state = two_passengers()
+  delay(edit state, "red-1", "b", 9)
+  expect lines(state, "red")[1] == "10:29 nobody uncovered"
+  if each(true, false) {
+    wish = Wish { journey: "blue", rides: [ride("blue-2", "b", "d")] }
+    :whole(meetings) = booking.offer(state, wish, at("09:31")) else panic("b1 is free then")
+    changes.rebook_journey(edit state, "blue", meetings, at("09:31"))
+  } else {
+    state.shifts.put(("b", "b2"), Shift { attendant: "b2", period: during("10:30", "11:00") })
+    assign(edit state, ("blue", 0), "b2", at("09:31"))
+  }
+
+  expect lines(state, "red")[1] == "10:29 b1 confirmed"
 }

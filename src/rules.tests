@@ -62,6 +62,11 @@ test "a train that's booked keeps its timetable" {
   expect broken_by(with_journey(), "admin", state => state.trains.remove("red-2")) == ""
   expect broken_by(with_journey(), "admin", state => state.trains.remove("red-1"))
     == "a train that's booked keeps its timetable"
+
+  var run = with_journey().train("red-1")
+  if each(true, false) { run.spaces.remove(0) } else { run.stops[2].scheduled.arrives -= 1m }
+  expect broken_by(with_journey(), "admin", state => state.trains.put("red-1", run))
+    == "a train that's booked keeps its timetable"
 }
 
 test "a station keeps its platforms" {
@@ -313,4 +318,32 @@ test "a shift or a layout can't change without replanning the meetings that are 
   layout.passages[3].staff_minutes = 10
   expect broken_at(clock, with_journey(), "admin", state => state.stations.put("b", layout))
     == expected
+}
+
+test "a meeting can't be saved at another door, time or platform than its ride's" {
+  var moved = with_journey().meeting(("first", 3))
+  var expected = "a meeting is where its train is expected"
+  match each(0..3) {
+    0 => moved.at += 1m
+    1 => moved.platform = "2"
+    else => {
+      moved.space = Space { car: 7, door: 4 }
+      expected = "every boarding has its alighting"
+    }
+  }
+
+  expect broken_by(with_journey(), "admin", state => state.meetings.put(("first", 3), moved))
+    == expected
+}
+
+test "a journey can't be saved with a route through an elevator that's closed already" {
+  var before = sample_railway()
+  before.closures.put(("b", "1"), Closure { elevator: "west", starts: at("10:00"), ends: none })
+  planned = with_journey()
+  broken = broken_by(before, "ann", state => {
+    state.journeys.put("first", planned.journeys.get("first") else panic("it's booked"))
+    state.save_meetings("first", planned.meetings_of("first"))
+  })
+
+  expect broken == "no route takes a closed elevator"
 }

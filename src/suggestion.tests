@@ -104,3 +104,10 @@ test "the search stops after 1,000 tries" {
   for number in 0..full_trains { state.trains.put("full-{number}", full) }
   expect (suggested(state, [ride("red-1", "a", "b")]) == ["red-2"]) == is_suggested
 }
+
+test "an earlier connection is suggested if it gets the passenger across before a closure" {
+  var state = sample_railway()
+  state.closures.put(("b", "1"), Closure { elevator: "west", starts: at("10:40"), ends: none })
+  expect suggested(state, [ride("red-1", "a", "b"), ride("blue-2", "b", "d")])
+    == ["red-1", "blue-1"]
+}
