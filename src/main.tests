@@ -122,6 +122,9 @@ test "a dispatcher closes an elevator, and opens it again" {
 
     id = admin.post(path, `{"elevator":"east","starts":"2027-03-01T19:00:00+09:00"}`).text_at("id")
     expect ann.get(path).text_at("items.0.starts") == "2027-03-01T10:00:00.000Z"
+    timed = admin.post(path, `{"elevator":"west","ends":"2027-03-01T11:00:00Z"}`)
+    expect timed.text_at("ends") == "{at("11:00")}"
+    expect admin.delete("{path}/{timed.text_at("id")}").status() == 204
     expect ann.delete("{path}/{id}").status() == 403
     expect admin.delete("{path}/{id}").status() == 204
     expect ann.get(path).int_at("items.size") == 0
@@ -243,6 +246,92 @@ test "a station's list has its trains, cars and doors in order, for its own staf
   })
 }
 
+// It waits at b from 10:20 until 10:25.
+const green_train = """
+  \{"name":"Green","spaces":[\{"car":7,"door":4}],"stops":[
+    \{"station":"a","platform":"2","departs":"2027-03-01T10:00:00Z"},
+    \{"station":"b","platform":"3","arrives":"2027-03-01T10:20:00Z","departs":"2027-03-01T10:25:00Z"},
+    \{"station":"c","platform":"1","arrives":"2027-03-01T10:40:00Z"}]}
+  """
+
+test "the staff are shown the car, door and times that were entered, and the passenger's note" {
+  with_server(() => {
+    admin = set_up_railway()
+    expect admin.put("/trains/green", green_train.replace("10:25", "10:19")).text_at("error")
+      == "times_out_of_order"
+    expect admin.put("/trains/green", green_train).status() == 200
+    rides: List<Ride> = [ride("green", "b", "c")]
+    journey = json.object().put("name", "Ann").put("note", "A power chair").put("rides", rides)
+    expect sign_up("ann").post("/journeys", journey.finish()).status() == 201
+
+    list = log_in("staff-b").get("/stations/b/meetings")
+    expect lines(list) == ["10:25 green platform 3 staff-b confirmed"]
+    expect list.int_at("items.0.car") == 7 and list.int_at("items.0.door") == 4
+    expect list.text_at("items.0.note") == "A power chair"
+      and list.text_at("items.0.train_name") == "Green"
+    expect list.text_at("items.0.walk.starts") == "{at("10:02")}"
+      and list.text_at("items.0.walk.ends") == "{at("10:22")}"
+
+    // A train that's held came in on time.
+    expect admin.put("/trains/green/stops/b/delay", `{"minutes":5,"from":"departure"}`).status()
+      == 200
+    expected = admin.get("/trains/green")
+    expect expected.text_at("stops.1.expected.arrives") == "{at("10:20")}"
+      and expected.text_at("stops.1.expected.departs") == "{at("10:30")}"
+  })
+}
+
+test "a station's list reaches back an hour, and the dispatchers' a day" {
+  with_server(() => {
+    admin = set_up_railway()
+    expect book(sign_up("ann"), [ride("red-1", "a", "b")]).status() == 201
+    expect admin.delete("/staff/staff-b").status() == 204
+    wait(139m)
+    expect lines(admin.get("/stations/b/meetings")) == ["10:20 red-1 platform 1 nobody uncovered"]
+    wait(2m)
+    expect lines(admin.get("/stations/b/meetings")) == []
+    wait(23h - 2m)
+    expect lines(admin.get("/uncovered")) == ["10:20 red-1 platform 1 nobody uncovered"]
+    wait(2m)
+    expect lines(admin.get("/uncovered")) == []
+  })
+}
+
+test "a shift can last 48 hours, and outlasts its attendant's being appointed again" {
+  with_server(() => {
+    admin = set_up_railway()
+    expect admin.delete("/staff/staff-a").status() == 204
+    _ = hire(admin, "aki", "a")
+    shift = json.object().put("attendant", "aki").put("starts", at("09:57"))
+    expect admin.post("/stations/a/shifts", shift.put("ends", at("09:58") + 48h).finish()).status()
+      == 400
+    expect admin.post("/stations/a/shifts", shift.put("ends", at("09:57") + 48h).finish()).status()
+      == 201
+    expect admin.put("/staff/aki", `{"job":"attendant","station":"a"}`).status() == 200
+    expect book(sign_up("ann"), with_transfer()).text_at("meetings.0.attendant") == "aki"
+  })
+}
+
+test "a dispatcher who has lost the job can't read passengers' names by repeating a request" {
+  with_server(() => {
+    admin = set_up_railway()
+    dai = sign_up("dai").with_header("idempotency-key", "delay")
+    expect admin.put("/staff/dai", `{"job":"dispatcher"}`).status() == 200
+    expect book(sign_up("ann"), with_transfer(), "Ann's mother").status() == 201
+    for _ in 0..2 {
+      expect dai.put("/trains/red-1/stops/b/delay", `{"minutes":1}`).contains("Ann's mother")
+    }
+
+    if each(true, false) {
+      expect admin.delete("/staff/dai").status() == 204
+    } else {
+      expect admin.put("/staff/dai", `{"job":"attendant","station":"c"}`).status() == 200
+    }
+
+    expect not dai.put("/trains/red-1/stops/b/delay", `{"minutes":1}`).contains("Ann's mother")
+  })
+}
+
 test "a delay reaches the passenger, the station and the dispatcher" {
   with_server(() => {
     admin = set_up_railway()
@@ -323,6 +412,10 @@ test "a journey can be canceled, but not while its passenger may be aboard" {
     expect ann.delete(first).status() == 204 and ann.get(first).status() == 404
     expect lines(admin.get("/stations/b/meetings")) == []
 
+    // A missed ride doesn't make the earlier ones begin.
+    early = "/journeys/{book(ann, with_transfer()).text_at("id")}"
+    expect admin.delete("{early}?missed_ride=1").status() == 204
+
     second = "/journeys/{book(ann, with_transfer()).text_at("id")}"
     wait(58m)
     expect ann.delete(second).text_at("error") == "already_begun"
@@ -396,6 +489,10 @@ test "a ride that was missed isn't confirmed again, and gets a suggestion" {
     admin = set_up_railway()
     journey = "/journeys/{book(sign_up("ann"), with_transfer()).text_at("id")}"
     wait(100m)
+
+    // The ride before it still stands.
+    expect rebook(admin, journey, [ride("red-1", "a", "c")], "?missed_ride=1").text_at("error")
+      == "already_begun"
     refusal = rebook(admin, journey, with_transfer(), "?missed_ride=1")
     expect refusal.status() == 409 and refusal.text_at("gaps.0.problem") == "too_little_time"
     expect refusal.json_at("suggestion.rides")
@@ -521,6 +618,8 @@ fn set_up_passenger(name: Str) -> Customer {
   expect admin.put("/trains/extra-{name}", train_json([("c", "1", "11:00"), ("d", "2", "11:09")]))
       .status()
     == 200
+  expect admin.put("/trains/green", green_train).status() == 200
+  expect admin.put("/staff/spare-a1", `{"job":"dispatcher"}`).status() == 200
   expect admin.put("/staff/spare-a1", `{"job":"attendant","station":"a"}`).status() == 200
   expect passenger.get("/trains?from=a&to=b").status() == 200
   Customer {
@@ -633,5 +732,10 @@ test "an account can have 50 journeys ahead of it" {
 
     wait(305m)
     expect book(ann, [ride("t50", "a", "b")]).status() == 201
+
+    // Adding a ride to one that has ended would make 51.
+    ended = "/journeys/{ann.get("/journeys").text_at("items.50.id")}"
+    expect rebook(ann, ended, [ride("t0", "a", "b"), ride("blue-1", "b", "d")]).text_at("error")
+      == "too_many_journeys"
   })
 }
