@@ -265,5 +265,7 @@ pub fn Staffing.has_notice(self, now: Moment) -> Bool { now + @notice <= @period
 pub fn Staffing.is_free(self, attendant: Str) -> Bool { @roster.is_free(attendant, @period) }
 
 pub fn Staffing.first_free(self, now: Moment) -> Text? {
+  claim if result is some(attendant) { @is_free(attendant) }
+
   if @has_notice(now) { @roster.first_free(@period) } else { none }
 }

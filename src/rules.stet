@@ -71,8 +71,8 @@ fn guard_passengers(before: State, after: State, edit tx: Tx) {
   begun_stays = after.meetings.all_changes(before.meetings, (key, earlier, later) => {
     was = earlier else return true
     (later is some(each) and each.is_at_door_of(was))
-      or key.1 >= meeting.reached(before.meetings_of(key.0), now)
       or (before.journeys.get(key.0) is some(journey) and retention.is_old_journey(journey, now))
+      or key.1 >= meeting.reached(before.meetings_of(key.0), now)
   })
 
   tx.guard_rule("a meeting whose time has come stays at its door", begun_stays)

@@ -35,11 +35,9 @@ fn at_stake(before: State, after: State, now: Moment) -> Set<MeetingKey> {
   })
 
   _ = after.shifts.all_changes(before.shifts, ((station, _), earlier, _) => {
-    if earlier is some(was) {
-      exposed.append(
-        after.meetings_during(station, was.period)
-          .filter(((_, each)) => each.attendant == was.attendant)
-      )
+    if earlier is some(was) and now < was.period.ends {
+      during = after.meetings_during(station, was.period)
+      exposed.append(during.filter(((_, each)) => each.attendant == was.attendant))
     }
 
     true
