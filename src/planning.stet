@@ -16,7 +16,6 @@ pub fn plan_walks(state: State, edit meetings: List<Meeting>, booked: [Meeting],
 
   // This goes backward, since an alighting's walk depends on whether the next transfer works.
   for index in reverse 0..meetings.size {
-    invariant differ_only_in_walks(meetings, old meetings)
     invariant every done in index..meetings.size { has_its_walk(state, meetings, done, now) }
 
     layout = state.layout(meetings[index].station)

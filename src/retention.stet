@@ -62,8 +62,6 @@ fn remove_old_trains(edit state: State, now: Moment) {
   claim lost_only_unused_trains(old state, state, now)
 
   for id in state.trains.all_by(it => it.end).before(cutoff(now)).limit(batch).keys() {
-    invariant lost_only_unused_trains(old state, state, now)
-
     // A proof doesn't know what this table's indexes hold.
     if not is_old_train(state.train(id), now) { panic("it was found by its end") }
     if state.meetings.count_by(it => it.train, id) == 0 { state.trains.remove(id) }

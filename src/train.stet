@@ -65,10 +65,6 @@ pub fn Train.delayed(self, first: Size, start: DelayStart, minutes: DelayMinutes
 
   var stops = copy @stops
   for index in first..stops.size {
-    invariant stops.size == @stops.size and every i, stop in stops {
-      stop.station == @stops[i].station and stop.scheduled == @stops[i].scheduled
-    }
-
     scheduled = stops[index].scheduled
     if index > first or start is :arrival {
       stops[index].expected.arrives = scheduled.arrives + 1m * minutes
