@@ -73,18 +73,33 @@ NOTES.md has the finer rules.
 
 ## How it's checked
 
-**Proved**
-- A boarding is shown as confirmed only if the journey's next meeting has an attendant and no blocked walk. A meeting that lacks either is always shown as uncovered.
-- A journey is accepted only if every meeting has both, apart from a ride that has already begun.
-- A route that's planned takes only the station's step-free passages, fits the time that it's given, and uses no elevator that's closed in what's left of that time. Working out that time from the trains is only tested.
-- An attendant who's picked is on shift, and has the time to walk to and from their other meetings. The search misses nobody who's free. Looking up the shifts, meetings and walking times is only tested, and so is the notice that staff need.
+The numbers are those of the rules in NOTES.md. The proofs take the store's word for how its tables and indexes work.
 
-**Checked as it runs**
-- Each route that's found really joins its two ends.
-- No change is saved that leaves a boarding without its alighting, a meeting at another time or platform than its train, or a current route through a closed elevator.
-- Only dispatchers change the railway, and only they and the passenger cancel or rebook a journey.
+**Proved**
+- (1, 6) A boarding is shown as confirmed only if the journey's next meeting has an attendant and no blocked walk. A meeting that lacks either is always shown as uncovered, and is among the rows of the dispatchers' list. Sending those rows in pages is only tested.
+- (2) A journey is accepted only with the rides that were asked for, and only if every meeting has both, apart from a ride that has already begun.
+- (3, 4) Each walk that's planned runs between the right platforms, in the time that its trains or the station's `gate_minutes` leave. Its route takes only the station's step-free passages, fits that time, and uses no elevator that's closed in what's left of it. The route of a walk that's over isn't covered. Allowing for a passenger who has already set out is only tested.
+- (5) An attendant who's found free has a saved shift there that lasts the meeting, and the time to walk to and from each of their other meetings at that station. Working out the staff's walking times is only tested, and so is the notice that they need. That replanning and booking save only such attendants is checked as it runs.
+- (6) A new meeting is at its train's expected platform and time. So is each meeting of a journey that's replanned, and one that moved is without its attendant until it's staffed again. That a change replans every journey that it has to is checked as it runs.
+- (7) A ride is given a space only if other journeys leave it vacant all the way. A passenger who's aboard keeps theirs. Telling from the clock who's aboard is only tested.
+- (7) A passenger's list has only their own journeys. Asking for a journey gets the same reply or refusal whatever someone else's name or note is, and whether or not theirs exists. That trusts the handlers to pass the real caller, and covers no other route.
+- No route or job lets anyone but the admin change who's employed, or anyone but a dispatcher change the railway, apart from removing what's been over for 30 days. (A train's age is checked as it's removed.) None changes a booked train's timetable, or takes a platform from a station.
+
+A server that refused every journey would meet these proofs, so tests check what's accepted.
+
+**Checked as it runs.** No change is saved that:
+- (1, 2) leaves a boarding without its alighting, rides that don't join up, or a new journey that isn't covered from end to end
+- (3) leaves a walk that doesn't suit its trains' platforms and times, or a current route that the station doesn't have
+- (4) leaves a current route through a closed elevator
+- (5) leaves a meeting that's still to end with an attendant who's off shift, or can't get there from their others
+- (6) leaves a meeting at another time or platform than its train
+- (7) books a space twice, lets a passenger cancel or rebook another's journey, or lets them drop a meeting whose time has come or move it to another door
+
+Each route that's found is also checked to join its two ends.
 
 **Only tested**
-- That every meeting which a change affects is reassigned if someone is free, that no space is booked twice, and that a suggestion can be booked. Random mornings of bookings, delays and closures are compared with a plain audit after every step.
-- Who can see what, requests that race, and crashes.
+- Random mornings of bookings, delays and closures are compared with plain versions of the rules after every step. That covers which journeys are accepted, each refusal's gaps, each suggestion or its absence, where a passenger may be, and that every meeting is reassigned if someone is free.
+- Who keeps an attendant when meetings clash, and the limits of the search for a suggestion.
+- That no reply to an outsider depends on a journey's name or note, or on its being there, except that a booking can find its space or its attendant taken.
+- Who else can see what, requests that race, and crashes.
 - The largest station, train and journey, through the built server.
