@@ -92,6 +92,38 @@ test "nobody is given a meeting that they haven't the time to reach" {
   expect lines(state, "red") == ["10:00 a1 on_hold", "10:29 nobody uncovered"]
 }
 
+test "an attendant who has been to another platform since a train was due needs notice to go back" {
+  // b1 was on platform 3 until 10:37, and it's 2 minutes from platform 1.
+  var state = two_passengers()
+  (clock, expected) = each(
+    ("10:36", "10:42 b1 confirmed"),
+    ("10:37", "10:42 b1 confirmed"),
+    ("10:38", "10:42 nobody uncovered"),
+    ("10:41", "10:42 nobody uncovered"),
+  )
+  delay(edit state, "red-1", "b", 22, clock)
+  expect lines(state, "red")[1] == expected
+}
+
+test "an attendant who has been off shift since a train was due needs notice too" {
+  var state = sample_railway()
+  state.shifts.put(("b", "b1"), Shift { attendant: "b1", period: during("09:00", "10:25") })
+  state.shifts.put(("b", "late"), Shift { attendant: "b1", period: during("10:39", "13:00") })
+  book(edit state, "red", [ride("red-1", "a", "b")])
+  (clock, expected) = each(("10:37", "10:42 b1 confirmed"), ("10:38", "10:42 nobody uncovered"))
+  delay(edit state, "red-1", "b", 22, clock)
+  expect lines(state, "red")[1] == expected
+}
+
+test "an attendant who has had no reason to leave the platform needs no notice" {
+  var state = sample_railway()
+  state.trains.put("green", sample_train([("b", "1", "10:35"), ("d", "1", "10:55")]))
+  book(edit state, "red", [ride("red-1", "a", "b")])
+  if each(true, false) { book(edit state, "green", [ride("green", "b", "d")]) }
+  delay(edit state, "red-1", "b", 22, "10:41")
+  expect lines(state, "red")[1] == "10:42 b1 confirmed"
+}
+
 test "a connection that's held late allows for a passenger who was sent to the gate" {
   var state = sample_railway()
   book(edit state, "both", [ride("red-1", "a", "b"), ride("red-2", "b", "c")])
