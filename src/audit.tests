@@ -36,6 +36,25 @@ fn audit_attendant(
   }
 }
 
+// An attendant who's told of a meeting by this change has the time to get there from anywhere,
+// unless they're on its platform or on their way to it. `chosen` is one that a dispatcher assigned.
+pub fn audit_notice(before: State, after: State, chosen: MeetingKey?, now: Moment) {
+  for (key, each) in after.meetings.all().to_list() {
+    attendant = each.attendant else continue
+    if key == chosen or each.at + 2m <= now or has_notice(after, each, now) { continue }
+    known = before.meetings.all().values().filter(it => it.attendant == attendant)
+    if known.any(it => it.platform == each.platform and now < it.at + 2m and it.at <= each.at) {
+      continue
+    }
+
+    last = known.filter(it => it.at + 2m <= now).max_by(it => it.at) else panic("they had none")
+    expect last.platform == each.platform
+    expect after.shifts.all().values().any(shift => {
+      shift.attendant == attendant and shift.period.starts <= last.at and now < shift.period.ends
+    })
+  }
+}
+
 // Returns the shifts whose attendants could take this meeting as well as the others.
 pub fn free_shifts(state: State, each: Meeting, others: [Meeting]) -> List<Shift> {
   walks = staff_times(state, each)

@@ -1,7 +1,7 @@
 import random
 import server/saved_state
 import ./access
-import ./audit { Whereabouts, audit }
+import ./audit { Whereabouts, audit, audit_notice }
 import ./booking { Ride, Wish }
 import ./meeting
 import ./period { Period }
@@ -182,12 +182,14 @@ test "a new first train allows for a passenger who has set out from the gate" {
 
 // A morning of random events on a railway that's short of staff. Each journey's passenger is named
 // after it, and `passenger` is the one who made the latest change, if a dispatcher didn't.
+// `chosen` is the meeting whose attendant it chose, if it did.
 type Morning {
   state: State,
   now: Moment,
   rng: random.Rng,
   ids: Int = 0,
   passenger: Text? = none,
+  chosen: MeetingKey? = none,
   whereabouts: Whereabouts = Whereabouts {},
 }
 
@@ -292,6 +294,7 @@ fn Morning.change_journey(edit self) {
       replanning.assign(edit assigned, (id, number), attendant, @now) catch _ { return }
       @state = assigned
       @passenger = none
+      @chosen = (id, number)
     }
     else => {
       var rides = booking.rides_of(booked)
@@ -329,6 +332,16 @@ fn Morning.change_train(edit self) {
   if run.runs_forward() { update_train(edit @state, id, run, @now) }
 }
 
+// A train that was due some time ago turns out to be only now coming in.
+fn Morning.enter_late_delay(edit self) {
+  overdue = @rng.choice(@state.meetings.all().values().filter(it => it.at < @now)) else return
+  run = @state.train(overdue.train)
+  stop = run.position_of(overdue.station) else panic("it calls there")
+  minutes = (@now - run.stops[stop].scheduled.arrives).seconds() / 60 + @rng.below(8)
+  late = run.delayed(stop, :arrival, minutes)
+  if late.runs_forward() { update_train(edit @state, overdue.train, late, @now) }
+}
+
 fn Morning.change_station(edit self) {
   id = @pick(sample_stations)
   period = @period()
@@ -361,16 +374,19 @@ test "whatever happens in a morning, every rule holds after each change" (seed: 
   for _ in 0..100 {
     before = copy morning.state
     morning.passenger = none
+    morning.chosen = none
     morning.now += 30s * morning.rng.below(6)
     morning.whereabouts.follow_routes(morning.state, morning.now)
-    match morning.rng.below(10) {
+    match morning.rng.below(11) {
       0..=2 => morning.book()
       3 | 4 => morning.change_journey()
       5..=7 => morning.change_train()
+      8 => morning.enter_late_delay()
       else => morning.change_station()
     }
 
     audit(morning.state, morning.now)
+    audit_notice(before, morning.state, morning.chosen, morning.now)
     morning.whereabouts.audit(morning.state, morning.now)
     role = if morning.passenger is none { access.admin_role } else { 0 }
     var tx = saved_state.fake_tx(morning.passenger else "admin", morning.now, role)
