@@ -28,7 +28,7 @@ Walks
 Staff
 - An attendant works at one station, and meets one passenger at a time. One shift has to last the whole meeting.
 - Staff take the stairs, so a closed elevator doesn't slow them.
-- A new or moved meeting needs as much notice as the longest staff walk to its platform, unless its attendant only waits longer on the same one.
+- A new or moved meeting needs as much notice as the longest staff walk to its platform, unless its attendant only waits longer on the same one. They're taken to wait for an overdue train until their shift ends, or they've had a meeting on another platform.
 - A meeting that moves keeps its attendant if they're free. Meetings that didn't move keep theirs, except that an alighting which has just lost its attendant may take one from a boarding that can't be reached.
 - A booking staffs its meetings in order, each with the free attendant whose shift ends first. It never moves anyone else's attendant.
 - When staff come free, meetings with none get them: alightings first, then by time.

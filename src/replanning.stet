@@ -121,7 +121,22 @@ fn can_take_over(state: State, release: Release, attendant: Str, now: Moment) ->
   only_waits = attendant == release.attendant
     and moved.platform == release.was.platform
     and moved.at >= release.was.at
+    and not has_left_platform(state, release, min(now, moved.at))
   (only_waits or staffing.has_notice(now)) and staffing.is_free(attendant)
+}
+
+// An attendant waits for an overdue train until their shift ends, or a meeting calls them away.
+fn has_left_platform(state: State, release: Release, until: Moment) -> Bool {
+  was = release.was
+  if until <= was.period().ends { return false }
+  wait = Period { starts: was.at, ends: until }
+  is_on_shift =
+    state.shifts_through(was.station, wait).any(shift => shift.attendant == release.attendant)
+  not is_on_shift or state.meetings_during(was.station, wait).any(((_, other)) => {
+    other.attendant == release.attendant
+      and other.platform != was.platform
+      and other.period().ends <= until
+  })
 }
 
 // A passenger mustn't be left aboard while an attendant waits at a boarding that can't be reached,
