@@ -452,6 +452,26 @@ test "a passenger who'll miss a connection changes to a later train while aboard
   })
 }
 
+test "a passenger whose connection left before they got in can still change it on the platform" {
+  with_server(() => {
+    admin = set_up_railway()
+    ann = sign_up("ann")
+    journey = "/journeys/{book(ann, with_transfer()).text_at("id")}"
+    expect admin.put("/trains/red-1/stops/b/delay", `{"minutes":25}`).status() == 200
+
+    // They got in at 10:45, and it left at 10:35.
+    wait(107m)
+    later = [ride("red-1", "a", "b"), ride("blue-2", "b", "d")]
+    refusal = rebook(ann, journey, with_transfer())
+    expect refusal.status() == 409 and refusal.json_at("suggestion.rides") == json.encode(later)
+    expect rebook(ann, journey, [ride("red-1", "a", "c")]).text_at("error") == "already_begun"
+
+    rides = each(later, [ride("red-1", "a", "b")])
+    expect rebook(ann, journey, rides).text_at("status") == "confirmed"
+    expect lines(admin.get("/uncovered")) == []
+  })
+}
+
 test "a passenger who's aboard can get off elsewhere, but only where there's help" {
   with_server(() => {
     admin = set_up_railway()
