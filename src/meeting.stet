@@ -51,7 +51,20 @@ pub fn end_of(meetings: [Meeting]) -> Moment {
 // Returns how many of a journey's meetings the passenger may have come to. A train that leaves
 // before theirs gets in isn't among them.
 pub fn reached(meetings: [Meeting], now: Moment) -> Size {
+  // **Nobody is held to a train that they can't be on.**
+  claim result <= meetings.size and every index in 0..result { may_have_met(meetings, index, now) }
+
+  // **Nor is a meeting left out that they may have come to.**
+  claim result == meetings.size or not may_have_met(meetings, result, now)
+
   meetings.find_where(each => each.period().starts > now) else meetings.size
+}
+
+// Its time has come, and getting there from the meeting before doesn't mean going back in time.
+spec fn may_have_met(meetings: [Meeting], index: Int, now: Moment) -> Bool {
+  meetings.get(index) is some(here)
+    and here.at - 3m <= now
+    and (meetings.get(index - 1) is not some(previous) or previous.at < here.at)
 }
 
 // Returns where and when the train is now expected.
