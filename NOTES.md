@@ -42,6 +42,7 @@ Trains
 
 Journeys
 - Once a meeting's time has come it can't be dropped, so the journey can't be canceled. The later rides can still change, and so can the stop where the passenger gets off.
+- A connection that leaves by the time that the passenger's train gets in never counts as begun, so it and the rides after it can always be changed.
 - A dispatcher who knows that a passenger missed ride N, counting from 0, adds `?missed_ride=N` to cancel or rebook from there. A boarding whose time has come is then refused, and gets a suggestion.
 - A suggestion keeps the same stations. It keeps each train that it can, from the first on. A new first train is the nearest in time that works, up to a day before or after, and a new connection is the earliest that works, within 3 hours. The search stops after 1,000 tries, so null doesn't prove that there's no way.
 - Journeys, trains, shifts and closures are removed 30 days after they end.

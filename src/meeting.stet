@@ -49,7 +49,7 @@ pub fn end_of(meetings: [Meeting]) -> Moment {
 }
 
 // Returns how many of a journey's meetings the passenger may have come to. A train that leaves
-// before theirs gets in isn't among them.
+// before theirs gets in isn't among them, and nor is any after it.
 pub fn reached(meetings: [Meeting], now: Moment) -> Size {
   // **Nobody is held to a train that they can't be on.**
   claim result <= meetings.size and every index in 0..result { may_have_met(meetings, index, now) }
@@ -57,7 +57,12 @@ pub fn reached(meetings: [Meeting], now: Moment) -> Size {
   // **Nor is a meeting left out that they may have come to.**
   claim result == meetings.size or not may_have_met(meetings, result, now)
 
-  meetings.find_where(each => each.period().starts > now) else meetings.size
+  for index, each in meetings {
+    is_missed = index > 0 and each.at <= meetings[index - 1].at
+    if is_missed or each.period().starts > now { return index }
+  }
+
+  meetings.size
 }
 
 // Its time has come, and getting there from the meeting before doesn't mean going back in time.
