@@ -154,6 +154,37 @@ test "a meeting that comes forward needs notice, even on the same platform" {
   expect lines(state, "red")[1] == expected
 }
 
+test "a train that comes forward has to leave the passenger the time for their walk" {
+  // They're off at 10:22, and have been told that they have until 11:02 for a walk of 7 minutes.
+  var state = sample_railway()
+  book(edit state, "both", [ride("red-1", "a", "b"), ride("blue-1", "b", "d")])
+  delay(edit state, "blue-1", "b", 30)
+  (clock, expected) = each(("10:25", "10:35 b1 confirmed"), ("10:26", "10:35 b1 uncovered"))
+  delay(edit state, "blue-1", "b", 0, clock)
+  expect lines(state, "both")[2] == expected
+
+  delay(edit state, "blue-1", "b", 1, clock)
+  expect lines(state, "both")[2] == "10:36 b1 confirmed"
+}
+
+test "so does a first train, for the walk from the gate" {
+  // They've been told that they have from 09:47 until 10:07 for a walk of 4 minutes.
+  var state = sample_railway()
+  book(edit state, "red", [ride("red-1", "a", "b")])
+  delay(edit state, "red-1", "a", 10)
+  (clock, expected) = each(("09:53", "10:00 a1 confirmed"), ("09:54", "10:00 a1 uncovered"))
+  delay(edit state, "red-1", "a", 0, clock)
+  expect lines(state, "red")[0] == expected
+}
+
+test "an arrival that's corrected afterward doesn't hurry the passenger out to the gate" {
+  var state = sample_railway()
+  book(edit state, "red", [ride("red-1", "a", "b")])
+  delay(edit state, "red-1", "b", 10)
+  delay(edit state, "red-1", "b", 5, "10:45")
+  expect not state.meeting(("red", 1)).is_blocked()
+}
+
 test "an attendant who's taken from a missed connection needs notice" {
   var state = sample_railway()
   state.shifts.put(("b", "b1"), Shift { attendant: "b1", period: during("09:00", "10:22") })
