@@ -57,6 +57,15 @@ pub fn plan(
   // **Step-free, in time, and by no closed elevator.**
   claim result.works(passages, closures)
 
+  // **No train is caught on time that has gone by,** unless the passenger already had that route
+  // then, and was due no later than they are now.
+  claim if result.period.starts < now and errand.to != station.gate {
+    previous is some(earlier)
+      and earlier.way == result.way
+      and earlier.period.starts <= result.period.starts
+      and earlier.period.ends <= result.period.ends
+  }
+
   Errand { from, to, .. } = errand
   passed = places_passed(errand, previous, elsewhere, now)
   if previous is some(earlier) and earlier.way is :open(route) {
