@@ -23,6 +23,7 @@ Walks
 - A passenger is given a station's `gate_minutes`, 20 by default, between the gate and the platform. A longer route doesn't count.
 - An elevator counts as closed if it's closed at any time in the transfer, or in that time from or to the gate.
 - A route stays while it works. Once the passenger may have set out, the platform also has to be reachable in time from every place on the routes that they were given. That holds when they change to another train too.
+- If a train comes forward, even by a minute, the whole walk to it has to fit in the time that's left.
 - If a transfer fails, the alighting before it needs a route to the gate, or it's uncovered too. The journey shows as disrupted, and its later rides stay booked.
 
 Staff

@@ -78,7 +78,7 @@ The numbers are those of the rules in NOTES.md. The proofs take the store's word
 **Proved**
 - (1, 6) A boarding is shown as confirmed only if the journey's next meeting has an attendant and no blocked walk. A meeting that lacks either is always shown as uncovered, and is among the rows of the dispatchers' list, as far back as that's asked to reach. Sending those rows in pages is only tested.
 - (2) A journey is accepted only with the rides that were asked for, and only if every meeting has both, apart from a ride that has already begun.
-- (3, 4) Each walk that's planned runs between the right platforms, in the time that its trains or the station's `gate_minutes` leave. Its route takes only the station's step-free passages, fits that time, and uses no elevator that's closed in what's left of it. The route of a walk that's over isn't covered. Allowing for a passenger who has already set out is only tested.
+- (3, 4) Each walk that's planned runs between the right platforms, in the time that its trains or the station's `gate_minutes` leave. Its route takes only the station's step-free passages, fits that time, and uses no elevator that's closed in what's left of it. If the route to a train is new, or the train has come forward, only the time from then on counts. The route of a walk that's over isn't covered. Working out where a passenger may have got to is only tested.
 - (5) An attendant who's found free has a saved shift there that lasts the meeting, and the time to walk to and from each of their other meetings at that station. Working out the staff's walking times is only tested, and so is the notice that they need. That replanning and booking save only such attendants is checked as it runs.
 - (6) A new meeting is at its train's expected platform and time. So is each meeting of a journey that's replanned, and one that moved is without its attendant until it's staffed again. That a change replans every journey that it has to is checked as it runs.
 - (7) A ride is given a space only if other journeys leave it vacant all the way. A passenger who's aboard keeps theirs. They count as aboard from 3 minutes before the train leaves, but never if they're on a train that gets in too late to meet it.

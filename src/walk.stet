@@ -69,7 +69,10 @@ pub fn plan(
   Errand { from, to, .. } = errand
   passed = places_passed(errand, previous, elsewhere, now)
   if previous is some(earlier) and earlier.way is :open(route) {
-    period = errand.period.not_before(min(earlier.period.starts, now))
+    // They may have been taking their time for a train that now leaves sooner.
+    is_hurried = to != station.gate and errand.period.ends < earlier.period.ends
+    period =
+      errand.period.not_before(if is_hurried { now } else { min(earlier.period.starts, now) })
     open = step_free.open_steps(passages, closures, period)
     still_works = step_free.is_route(route, open, from, to)
       and time_for(route) <= period.length()
