@@ -557,6 +557,23 @@ test "a dispatcher takes an attendant from one passenger for another who's aboar
   })
 }
 
+test "a dispatcher can put an attendant on a boarding that seems out of reach" {
+  with_server(() => {
+    admin = set_up_railway()
+    (ann, bo) = (sign_up("ann"), sign_up("bo"))
+    expect book(ann, [ride("red-1", "a", "b")]).status() == 201
+    stuck = book(bo, [ride("blue-1", "b", "d")]).text_at("id")
+    expect admin.post("/stations/b/closures", `{"elevator":"west"}`).status() == 201
+    expect lines(admin.put("/trains/red-1/stops/b/delay", `{"minutes":12}`), "changed")
+      == ["10:32 red-1 platform 1 staff-b confirmed", "10:35 blue-1 platform 3 nobody uncovered"]
+
+    reply = admin.put("/journeys/{stuck}/meetings/0/attendant", `{"attendant":"staff-b"}`)
+    expect reply.status() == 200
+    expect lines(reply, "changed")
+      == ["10:32 red-1 platform 1 nobody uncovered", "10:35 blue-1 platform 3 staff-b uncovered"]
+  })
+}
+
 test "bookings, a delay and a closure that race leave nothing confirmed that shouldn't be" {
   with_server(() => {
     admin = set_up_railway()
