@@ -1,7 +1,7 @@
 import random
 import server/saved_state
 import ./access
-import ./audit { Whereabouts, audit, audit_notice }
+import ./audit { Whereabouts, audit, audit_notice, free_shifts }
 import ./booking { Ride, Wish }
 import ./meeting
 import ./period { Period }
@@ -287,15 +287,7 @@ fn Morning.change_journey(edit self) {
   @passenger = id
   match @rng.below(4) {
     0 => if reached == 0 { cancel_journey(edit @state, id, @now) }
-    1 => {
-      var assigned = copy @state
-      number = @rng.below(booked.size)
-      attendant = "{booked[number].station}{1 + @rng.below(3)}"
-      replanning.assign(edit assigned, (id, number), attendant, @now) catch _ { return }
-      @state = assigned
-      @passenger = none
-      @chosen = (id, number)
-    }
+    1 => @assign((id, @rng.below(booked.size)))
     else => {
       var rides = booking.rides_of(booked)
       last = @rng.below(rides.size)
@@ -317,6 +309,38 @@ fn Morning.change_journey(edit self) {
       }
     }
   }
+}
+
+// A dispatcher tries each attendant for each uncovered meeting, and then assigns one to this one.
+fn Morning.assign(edit self, key: MeetingKey) {
+  for (uncovered, each) in @state.uncovered_from(@now).to_list() {
+    for number in 1..=3 { _ = @with_attendant(uncovered, "{each.station}{number}") }
+  }
+
+  attendant = "{@state.meeting(key).station}{1 + @rng.below(3)}"
+  @state = @with_attendant(key, attendant) else return
+  @passenger = none
+  @chosen = key
+}
+
+// A dispatcher's choice stands, unless the attendant is off shift or can't get there from a meeting
+// that's over.
+fn Morning.with_attendant(self, key: MeetingKey, attendant: Str) -> State? {
+  over = @state.meetings.all()
+    .to_list()
+    .filter(((other_key, other)) => other_key != key and other.at + 2m <= @now)
+    .map(row => row.1)
+  is_able =
+    free_shifts(@state, @state.meeting(key), over).any(shift => shift.attendant == attendant)
+
+  var assigned = copy @state
+  replanning.assign(edit assigned, key, attendant, @now) catch _ {
+    expect not is_able
+    return none
+  }
+
+  expect is_able and assigned.meeting(key).attendant == attendant
+  assigned
 }
 
 fn Morning.change_train(edit self) {
