@@ -33,7 +33,7 @@ Staff
 - A meeting that moves keeps its attendant if they're free. Meetings that didn't move keep theirs, except that an alighting which has just lost its attendant may take one from a boarding that can't be reached.
 - A booking staffs its meetings in order, each with the free attendant whose shift ends first. It never moves anyone else's attendant.
 - When staff come free, meetings with none get them: alightings first, then by time.
-- A dispatcher's choice of attendant needs no notice, and takes them off any meeting that clashes.
+- A dispatcher's choice of attendant needs no notice, and takes them off any meeting that clashes, even an alighting for a boarding that can't be reached.
 - Dismissing an attendant, or changing their job or station, removes their shifts.
 
 Trains

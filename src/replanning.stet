@@ -8,8 +8,9 @@ import ./state { MeetingKey, State }
 // A meeting that has just lost its attendant, as it was before.
 data Release { key: MeetingKey, was: Meeting, attendant: Text }
 
-// Call this after a change, with every meeting that the change may bear on.
-pub fn replan(edit state: State, keys: [MeetingKey], now: Moment) {
+// Call this after a change, with every meeting that the change may bear on. `chosen` is one whose
+// attendant a dispatcher has just picked, which mustn't lose them.
+pub fn replan(edit state: State, keys: [MeetingKey], now: Moment, chosen: MeetingKey? = none) {
   // Every meeting moves before any is staffed, so that none is refused for a clash with where
   // another used to be.
   var releases = List<Release>()
@@ -29,7 +30,7 @@ pub fn replan(edit state: State, keys: [MeetingKey], now: Moment) {
   for release in releases { waiting.extend(near(state, release.was, none)) }
 
   staff(edit state, waiting.keys(), now)
-  for release in releases { borrow_for_alighting(edit state, release, now) }
+  for release in releases { borrow_for_alighting(edit state, release, chosen, now) }
 }
 
 pub data Unavailable {}
@@ -40,7 +41,7 @@ pub data Unavailable {}
 pub fn assign(edit state: State, key: MeetingKey, attendant: Str, now: Moment) {
   was = state.meeting(key)
   set_attendant(edit state, key, attendant)
-  replan(edit state, near(state, was, attendant).filter(other => other != key), now)
+  replan(edit state, near(state, was, attendant).filter(other => other != key), now, chosen: key)
   if not planning.staffing_of(state, key).is_free(attendant) { fail Unavailable {} }
   use_freed_time(edit state, [was], now)
 }
@@ -141,11 +142,12 @@ fn has_left_platform(state: State, release: Release, until: Moment) -> Bool {
 
 // A passenger mustn't be left aboard while an attendant waits at a boarding that can't be reached,
 // such as the connection that this same passenger is going to miss.
-fn borrow_for_alighting(edit state: State, release: Release, now: Moment) {
+fn borrow_for_alighting(edit state: State, release: Release, chosen: MeetingKey?, now: Moment) {
   needy = state.meeting(release.key)
   if needy.kind is :boarding or needy.attendant is not none { return }
   for (key, other) in state.meetings_during(needy.station, reach_of(state, needy)) {
     attendant = other.attendant else continue
+    if key == chosen { continue }
     if other.kind is :alighting or not other.is_blocked() or other.period().ends <= now { continue }
     set_attendant(edit state, key, none)
     if can_take_over(state, release, attendant, now) {
