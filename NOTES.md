@@ -1,10 +1,14 @@
 # Notes
 
 ## Open questions
+- **Should an attendant be taken to wait for an overdue train?** Today they are, unless their shift or another meeting shows that they left. If they went to a meeting that has since been moved or dropped, nothing shows it, and they can be confirmed too late to get back. Always asking for notice would be safe, but would uncover trains whose attendant is standing there.
+- **Should any uncovered alighting take the attendant from a boarding that can't be reached?** Today only one that has just lost its own does. So a delay that's entered in two steps can leave a passenger's alighting uncovered, while the only attendant waits at the connection that they'll miss. The dispatcher has to move them.
+- **Should a transfer need a way out if nobody can help with the next ride?** Today it needs one only if its walk fails. A passenger can be put on a train to a platform whose elevator is closed, while their next boarding is on hold or has no attendant. The dispatcher sees only the uncovered meeting.
 - **Should a missed connection be rebooked by itself?** Today it's shown as uncovered, and the passenger or a dispatcher picks the train. Sending the same rides again gets a suggestion.
-- **Are trains canceled, or cut short?** SPEC.md names only delays and platform changes, so there's no route for that. A dispatcher has to rebook each passenger, and can then delete the train.
-- **Should attendants report that a passenger got on?** Today the clock decides. Nothing tracks where anyone is, so late changes are judged by the worst case, and some meetings will be uncovered that people on the spot could manage.
-- **Should a dispatcher be able to say where a passenger is?** Other trains are refused if the passenger may be stuck on the old platform. Today the way round is to cancel, or to end the journey at that station, which forgets their routes there, and then to book again.
+- **Are trains canceled, or cut short?** SPEC.md names only delays and platform changes, so there's no route for that. A dispatcher has to rebook each passenger, and can then delete the train, unless someone has ridden it. Until then it can still be booked.
+- **Should attendants report that a passenger got on?** Today the clock decides, so a passenger whose boarding was on hold, or whose connection was too tight, counts as aboard and needs a dispatcher to rebook. Nothing tracks where anyone is, so late changes are judged by the worst case, and some meetings will be uncovered that people on the spot could manage.
+- **Should a dispatcher be able to say where a passenger is?** Other trains are refused if the passenger may be stuck on the old platform. Today the way round is to cancel, or to end the journey at that station, which forgets their routes there, and then to book again. The passenger can do that too, and ending it there takes them off the dispatchers' list even if they have no way out.
+- **Should just anyone be able to book?** Today sign-up is open, and an account can hold 50 journeys, so a few strangers could take all of a station's staff. A dispatcher can cancel the journeys, but can't bar an account.
 - **Do stations need their lists pushed to them?** Today they and the passengers poll, and a canceled meeting just leaves the list.
 - **Are these the railway's numbers?** A meeting takes from 3 minutes before the train's time until 2 after, and records are kept for 30 days. Accounts are never deleted.
 
@@ -24,7 +28,7 @@ Walks
 - An elevator counts as closed if it's closed at any time in the transfer, or in that time from or to the gate.
 - A route stays while it works. Once the passenger may have set out, the platform also has to be reachable in time from every place on the routes that they were given. That holds when they change to another train too.
 - If a train comes forward, even by a minute, the whole walk to it has to fit in the time that's left.
-- If a transfer fails, the alighting before it needs a route to the gate, or it's uncovered too. The journey shows as disrupted, and its later rides stay booked.
+- If a transfer fails before the passenger is off the train, the alighting needs a route to the gate, or it's uncovered too. After that, just the boarding is uncovered. The journey shows as disrupted, and its later rides stay booked.
 
 Staff
 - An attendant works at one station, and meets one passenger at a time. One shift has to last the whole meeting.

@@ -80,8 +80,8 @@ The numbers are those of the rules in NOTES.md. The proofs take the store's word
 - (2) A journey is accepted only with the rides that were asked for, and only if every meeting has both, apart from a ride that has already begun.
 - (3, 4) Each walk that's planned runs between the right platforms, in the time that its trains or the station's `gate_minutes` leave. Its route takes only the station's step-free passages, fits that time, and uses no elevator that's closed in what's left of it. If the route to a train is new, or the train has come forward, only the time from then on counts. The route of a walk that's over isn't covered. Working out where a passenger may have got to is only tested.
 - (5) An attendant who's found free has a saved shift there that lasts the meeting, and the time to walk to and from each of their other meetings at that station. Working out the staff's walking times is only tested, and so is the notice that they need. That replanning and booking save only such attendants is checked as it runs.
-- (6) A new meeting is at its train's expected platform and time. So is each meeting of a journey that's replanned, and one that moved is without its attendant until it's staffed again. That a change replans every journey that it has to is checked as it runs.
-- (7) A ride is given a space only if other journeys leave it vacant all the way. A passenger who's aboard keeps theirs. They count as aboard from 3 minutes before the train leaves, but never if they're on a train that gets in too late to meet it.
+- (6) A new meeting is at its train's expected platform and time. So is each meeting of a journey that's replanned, and one that moved is without its attendant until it's staffed again. That a change replans every journey that it has to is checked as it runs. Working out a train's expected times from a delay is only tested.
+- (7) A ride is given a space only if other journeys leave it vacant all the way. A passenger who's aboard keeps theirs. They count as aboard from 3 minutes before the train leaves, unless they've missed a connection because it left by the time that they got in.
 - (7) A passenger's list has only their own journeys. Asking for a journey gets the same reply or refusal whatever someone else's name or note is, and whether or not theirs exists. That trusts the handlers to pass the real caller, and covers no other route.
 - No route or job lets anyone but the admin change who's employed, or anyone but a dispatcher change the railway, apart from removing what's been over for 30 days. (A train's age is checked as it's removed.) None changes a booked train's timetable, or takes a platform from a station.
 
@@ -98,7 +98,7 @@ A server that refused every journey would meet these proofs, so tests check what
 Each route that's found is also checked to join its two ends.
 
 **Only tested**
-- Random mornings of bookings, delays and closures are compared with plain versions of the rules after every step. That covers which journeys are accepted, each refusal's gaps, each suggestion or its absence, where a passenger may be, and that every meeting is reassigned if someone is free.
+- Random mornings of bookings, delays and closures are compared with plain versions of the rules after every step. That covers which journeys are accepted, each refusal's gaps, each suggestion or its absence, where a passenger may be, the notice that attendants get, which of a dispatcher's choices stand, and that every meeting is reassigned if someone is free.
 - Who keeps an attendant when meetings clash, and the limits of the search for a suggestion.
 - That no reply to an outsider depends on a journey's name or note, or on its being there, except that a booking can find its space or its attendant taken.
 - Who else can see what, requests that race, and crashes.
