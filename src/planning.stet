@@ -162,6 +162,10 @@ pub fn staffing(state: State, journey: Str, meetings: [Meeting], index: Size) ->
     if result.is_free(attendant) { can_attend(state, journey, meetings, index, attendant) }
   }
 
+  claim every now: Moment {
+    if result.has_notice(now) { has_time_to_come(state, meetings[index], now) }
+  }
+
   here = meetings[index]
   period = here.period()
   walks = state.layout(here.station).staff_walks_from(here.platform)
@@ -222,6 +226,12 @@ pub spec fn can_attend(
   is_on_shift and is_clear_of_others and every position, other in meetings {
     position == index or not clashes(here, other, attendant, walks)
   }
+}
+
+// Someone who sets out now, from the gate or any platform, is there 3 minutes before the train.
+pub spec fn has_time_to_come(state: State, here: Meeting, now: Moment) -> Bool {
+  layout = state.stations.row(here.station) else return false
+  every _, walk in layout.staff_walks_from(here.platform) { now + walk <= here.at - 3m }
 }
 
 spec fn clashes(here: Meeting, other: Meeting, attendant: Str, walks: Map<Id, Duration>) -> Bool {

@@ -117,6 +117,12 @@ fn keep_attendant(edit state: State, release: Release, now: Moment) {
 
 // The attendant who had it needs no notice to wait longer on the same platform.
 fn can_take_over(state: State, release: Release, attendant: Str, now: Moment) -> Bool {
+  // **Anyone else has the time to get there,** from anywhere in the station.
+  claim if result and attendant != release.attendant {
+    state.meetings_of(release.key.0).get(release.key.1) is some(here)
+      and planning.has_time_to_come(state, here, now)
+  }
+
   moved = state.meeting(release.key)
   staffing = planning.staffing_of(state, release.key)
   only_waits = attendant == release.attendant

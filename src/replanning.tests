@@ -195,6 +195,17 @@ test "an attendant who's taken from a missed connection needs notice" {
   expect lines(state, "both")[1] == expected
 }
 
+test "they need it even if the alighting's own attendant would only have had to wait" {
+  var state = sample_railway()
+  state.shifts.put(("b", "b1"), Shift { attendant: "b1", period: during("09:00", "10:22") })
+  add_shift(edit state, "b", "b2")
+  state.trains.put("green", sample_train([("b", "3", "10:32"), ("d", "1", "10:55")]))
+  book(edit state, "both", [ride("red-1", "a", "b"), ride("green", "b", "d")])
+  (clock, expected) = each(("10:21", "10:26 b2 confirmed"), ("10:22", "10:26 nobody uncovered"))
+  delay(edit state, "red-1", "b", 6, clock)
+  expect lines(state, "both")[1] == expected
+}
+
 test "only an alighting takes an attendant from a blocked meeting, and only from a boarding" {
   // One passenger is stuck on platform 3 at 10:35, and another's train is delayed to that time.
   var state = sample_railway()
