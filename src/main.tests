@@ -358,6 +358,29 @@ test "a delay reaches the passenger, the station and the dispatcher" {
   })
 }
 
+test "an attendant who was sent to another platform needs notice, even after a restart" {
+  with_server(() => {
+    admin = set_up_railway()
+    expect book(sign_up("ann"), [ride("red-1", "a", "b")]).status() == 201
+    bob = "/journeys/{book(sign_up("bob"), [ride("blue-1", "b", "d")]).text_at("id")}"
+    wait(93m)
+    if each(true, false) {
+      expect admin.put("/trains/blue-1/stops/b/delay", `{"minutes":30}`).status() == 200
+    } else {
+      expect admin.delete("{bob}?missed_ride=0").status() == 204
+    }
+
+    if each(true, false) {
+      scenarios.kill()
+      scenarios.start([])
+    }
+
+    expect admin.put("/trains/red-1/stops/b/delay", `{"minutes":17}`).status() == 200
+    expect lines(admin.get("/uncovered")) == ["10:37 red-1 platform 1 nobody uncovered"]
+    expect admin.get("/uncovered").json_at("items.0.problems") == `["no_attendant"]`
+  })
+}
+
 test "a platform change moves the meeting, and the passenger's route with it" {
   with_server(() => {
     admin = set_up_railway()

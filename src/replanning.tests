@@ -105,6 +105,78 @@ test "an attendant who has been to another platform since a train was due needs 
   expect lines(state, "red")[1] == expected
 }
 
+test "an attendant has left once they're due to set out, even if that meeting is then put back" {
+  // b1 is due to set out for platform 3 at 10:30.
+  var state = two_passengers()
+  (put_back, minutes, expected) = each<(Str, DelayMinutes, Str)>(
+    ("10:29", 17, "10:37 b1 confirmed"),
+    ("10:30", 17, "10:37 nobody uncovered"),
+    ("10:33", 17, "10:37 nobody uncovered"),
+    ("10:33", 18, "10:38 b1 confirmed"),
+  )
+  delay(edit state, "blue-1", "b", 30, put_back)
+  delay(edit state, "red-1", "b", minutes, "10:33")
+  expect lines(state, "red")[1] == expected
+}
+
+type Fate = canceled | rebooked | other_platform | other_attendant
+
+test "they've left whatever becomes of the meeting that they set out for" {
+  var state = two_passengers()
+  (clock, expected) = each(("10:29", "10:37 b1 confirmed"), ("10:30", "10:37 nobody uncovered"))
+  match each(Fate.all) {
+    :canceled => changes.cancel_journey(edit state, "blue", at(clock))
+    :rebooked => {
+      wish = Wish { journey: "blue", rides: [ride("blue-2", "b", "d")] }
+      :whole(meetings) = booking.offer(state, wish, at(clock)) else panic("b1 is free then")
+      changes.rebook_journey(edit state, "blue", meetings, at(clock))
+    }
+    :other_platform => {
+      var run = state.train("blue-1").delayed(0, :arrival, 30)
+      run.stops[0].platform = "1"
+      changes.update_train(edit state, "blue-1", run, at(clock))
+    }
+    :other_attendant => {
+      add_shift(edit state, "b", "b2")
+      assign(edit state, ("blue", 0), "b2", at(clock))
+    }
+  }
+
+  delay(edit state, "red-1", "b", 17, "10:33")
+  expect lines(state, "red")[1] == expected
+}
+
+test "they've left even if a new layout then makes the walk shorter" {
+  var state = two_passengers(), layout = state.layout("b")
+  layout.passages[3].staff_minutes = 6
+  changes.save_layout(edit state, "b", layout, at("09:30"))
+  (clock, expected) = each(("10:24", "10:28 b1 confirmed"), ("10:25", "10:28 nobody uncovered"))
+  changes.save_layout(edit state, "b", samples.sample_station(), at(clock))
+  delay(edit state, "red-1", "b", 8, "10:26")
+  expect lines(state, "red")[1] == expected
+}
+
+test "one who has set out for a connection needs notice to be taken back from it" {
+  var state = sample_railway()
+  book(edit state, "both", [ride("red-1", "a", "b"), ride("blue-1", "b", "d")])
+  (clock, expected) = each(("10:29", "10:32 b1 confirmed"), ("10:30", "10:32 nobody uncovered"))
+  delay(edit state, "red-1", "b", 12, clock)
+  expect lines(state, "both")[1] == expected
+}
+
+test "a meeting that turns out to have been over by the time that they left keeps its attendant" {
+  var state = two_passengers()
+  delay(edit state, "blue-1", "b", 30, "10:33")
+  (minutes, expected) =
+    each<(DelayMinutes, Str)>((8, "10:28 b1 confirmed"), (9, "10:29 nobody uncovered"))
+  delay(edit state, "red-1", "b", minutes, "10:33")
+  expect lines(state, "red")[1] == expected
+
+  // That doesn't bring them back.
+  delay(edit state, "red-1", "b", 17, "10:33")
+  expect lines(state, "red")[1] == "10:37 nobody uncovered"
+}
+
 test "an attendant who has been off shift since a train was due needs notice too" {
   var state = sample_railway()
   state.shifts.put(("b", "b1"), Shift { attendant: "b1", period: during("09:00", "10:25") })
