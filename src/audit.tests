@@ -55,6 +55,54 @@ pub fn audit_notice(before: State, after: State, chosen: MeetingKey?, now: Momen
   }
 }
 
+// When each overdue meeting's attendant left its platform. It's worked out by watching the
+// stations' lists as time passes, and not from anything that the planner has kept.
+pub data Absences { left: Map<MeetingKey, Moment> = Map(), picked: Set<MeetingKey> = Set() }
+
+// Call this when time has passed, and before the next change.
+pub fn Absences.follow_lists(edit self, state: State, now: Moment) {
+  all = state.meetings.all().to_list()
+  for (key, each) in all {
+    if each.attendant is none or each.at + 2m > now { continue }
+    walks = staff_times(state, each)
+    for (_, other) in all {
+      if other.attendant != each.attendant or other.at <= each.at { continue }
+      walk = walks.get(other.platform) else panic("staff can reach it")
+      sets_out = max(other.at - 3m - walk, each.at + 2m)
+      if other.platform != each.platform and sets_out <= now {
+        @left[key] = min(sets_out, @left.get(key) else sets_out)
+      }
+    }
+  }
+}
+
+// When a meeting moves later on its platform, an attendant who had left before it ended keeps it
+// only with notice. One who hadn't keeps it if they're free.
+pub fn Absences.audit(edit self, before: State, after: State, chosen: MeetingKey?, now: Moment) {
+  if chosen is some(key) { @picked.add(key) }
+  for (key, was) in before.meetings.all().to_list() {
+    each = after.meetings.get(key) else continue
+    is_same = each.is_at_door_of(was) and each.platform == was.platform
+    if is_same and was.attendant is some(attendant) and each.at > was.at {
+      others = (before.meetings.all().to_list() + after.meetings.all().to_list())
+        .filter(row => row.0 != key)
+        .map(row => row.1)
+      can_stay = free_shifts(after, each, others)
+        .any(shift => shift.attendant == attendant and shift.period.starts <= was.at)
+      if @left.get(key) is some(time) and time < each.at + 2m {
+        expect each.attendant != attendant or has_notice(after, each, now)
+      } else if can_stay and not @picked.has(key) {
+        expect each.attendant == attendant
+      }
+    }
+
+    is_back = @left.get(key) is some(time) and time < each.at + 2m
+    if not is_same or each.attendant != was.attendant or is_back { @left.swap_remove(key) }
+  }
+
+  @left.retain((key, _) => after.meetings.has(key))
+}
+
 // Returns the shifts whose attendants could take this meeting as well as the others.
 pub fn free_shifts(state: State, each: Meeting, others: [Meeting]) -> List<Shift> {
   walks = staff_times(state, each)

@@ -1,7 +1,7 @@
 import random
 import server/saved_state
 import ./access
-import ./audit { Whereabouts, audit, audit_notice, free_shifts }
+import ./audit { Absences, Whereabouts, audit, audit_notice, free_shifts }
 import ./booking { Ride, Wish }
 import ./meeting
 import ./period { Period }
@@ -191,6 +191,7 @@ type Morning {
   passenger: Text? = none,
   chosen: MeetingKey? = none,
   whereabouts: Whereabouts = Whereabouts {},
+  absences: Absences = Absences {},
 }
 
 fn Morning.new(seed: u32) -> Morning {
@@ -392,29 +393,81 @@ fn Morning.change_station(edit self) {
   }
 }
 
+// Lets a little time pass, makes the change, and checks every rule.
+fn Morning.step(edit self, change: fn(edit Morning)) {
+  before = copy @state
+  @passenger = none
+  @chosen = none
+  @now += 30s * @rng.below(6)
+  @whereabouts.follow_routes(@state, @now)
+  @absences.follow_lists(@state, @now)
+  change(edit self)
+
+  audit(@state, @now)
+  audit_notice(before, @state, @chosen, @now)
+  @whereabouts.audit(@state, @now)
+  @absences.audit(before, @state, @chosen, @now)
+  role = if @passenger is none { access.admin_role } else { 0 }
+  var tx = saved_state.fake_tx(@passenger else "admin", @now, role)
+  saved_state.run_rules(before, @state, edit tx)
+  expect tx.broken_rule is none
+}
+
 test "whatever happens in a morning, every rule holds after each change" (seed: u32) {
   set_time_limit(120s)
   var morning = Morning(seed)
   for _ in 0..100 {
-    before = copy morning.state
-    morning.passenger = none
-    morning.chosen = none
-    morning.now += 30s * morning.rng.below(6)
-    morning.whereabouts.follow_routes(morning.state, morning.now)
-    match morning.rng.below(11) {
-      0..=2 => morning.book()
-      3 | 4 => morning.change_journey()
-      5..=7 => morning.change_train()
-      8 => morning.enter_late_delay()
-      else => morning.change_station()
-    }
+    morning.step(it => match it.rng.below(11) {
+      0..=2 => it.book()
+      3 | 4 => it.change_journey()
+      5..=7 => it.change_train()
+      8 => it.enter_late_delay()
+      else => it.change_station()
+    })
+  }
+}
 
-    audit(morning.state, morning.now)
-    audit_notice(before, morning.state, morning.chosen, morning.now)
-    morning.whereabouts.audit(morning.state, morning.now)
-    role = if morning.passenger is none { access.admin_role } else { 0 }
-    var tx = saved_state.fake_tx(morning.passenger else "admin", morning.now, role)
-    saved_state.run_rules(before, morning.state, edit tx)
-    expect tx.broken_rule is none
+fn delay_until(edit state: State, due: Meeting, expected: Moment, now: Moment) {
+  run = state.train(due.train)
+  stop = run.position_of(due.station) else panic("it calls there")
+  late = run.delayed(stop, :arrival, (expected - run.stops[stop].scheduled.arrives).seconds() / 60)
+  if late.runs_forward() { update_train(edit state, due.train, late, now) }
+}
+
+fn Morning.meetings_about_now(self) -> List<Meeting> {
+  @state.meetings.all().values().filter(it => (it.at - @now).abs() < 30m)
+}
+
+// A train that's due about now, or is overdue, turns out to be somewhat later.
+fn Morning.enter_last_minute_delay(edit self) {
+  due = @rng.choice(@meetings_about_now()) else return
+  expected = max(due.at, @now) + 1m * @rng.below(@pick([8, 30]))
+  delay_until(edit @state, due, expected, @now)
+}
+
+// Checks what would happen if each overdue train turned out to be only now coming in.
+fn Morning.try_overdue_trains(self) {
+  for due in @meetings_about_now().filter(it => it.at < @now and it.attendant is not none) {
+    var state = copy @state, absences = copy @absences
+    absences.follow_lists(@state, @now)
+    delay_until(edit state, due, @now + 1m, @now)
+    absences.audit(@state, state, none, @now)
+  }
+}
+
+test "so it does when the trains are fully booked, and the news comes late" (seed: u32) {
+  set_time_limit(120s)
+  var morning = Morning(seed)
+  for _ in 0..15 { morning.book() }
+  morning.now = at("09:50")
+  for _ in 0..60 {
+    morning.step(it => match it.rng.below(8) {
+      0 | 1 => it.change_journey()
+      2 => it.change_train()
+      3..=5 => it.enter_last_minute_delay()
+      else => it.change_station()
+    })
+
+    morning.try_overdue_trains()
   }
 }
