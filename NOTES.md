@@ -1,7 +1,6 @@
 # Notes
 
 ## Open questions
-- **Should an attendant be taken to wait for an overdue train?** Today they are, unless their shift or another meeting shows that they left. If they went to a meeting that has since been moved or dropped, nothing shows it, and they can be confirmed too late to get back. Always asking for notice would be safe, but would uncover trains whose attendant is standing there.
 - **Should any uncovered alighting take the attendant from a boarding that can't be reached?** Today only one that has just lost its own does. So a delay that's entered in two steps can leave a passenger's alighting uncovered, while the only attendant waits at the connection that they'll miss. The dispatcher has to move them.
 - **Should a transfer need a way out if nobody can help with the next ride?** Today it needs one only if its walk fails. A passenger can be put on a train to a platform whose elevator is closed, while their next boarding is on hold or has no attendant. The dispatcher sees only the uncovered meeting.
 - **Should a missed connection be rebooked by itself?** Today it's shown as uncovered, and the passenger or a dispatcher picks the train. Sending the same rides again gets a suggestion.
@@ -17,7 +16,7 @@
 2. My journey is booked whole or not at all.
 3. I have time to change trains by the step-free route.
 4. I'm never sent to an elevator that's closed.
-5. The employee who's to meet me is on shift, and can get to my platform in time from their other meetings.
+5. The employee who's to meet me is on shift, and can get to my platform in time from their other meetings. One who was sent to another platform is never confirmed for my train without the time to come back, unless a dispatcher picks them.
 6. After a delay or a platform change, each of my meetings follows my train, and either has an employee or is shown to the dispatcher as uncovered.
 7. No other passenger sees or changes my journey, or is given my place on the train.
 
@@ -33,7 +32,8 @@ Walks
 Staff
 - An attendant works at one station, and meets one passenger at a time. One shift has to last the whole meeting.
 - Staff take the stairs, so a closed elevator doesn't slow them.
-- A new or moved meeting needs as much notice as the longest staff walk to its platform, unless its attendant only waits longer on the same one. They're taken to wait for an overdue train until their shift ends, or they've had a meeting on another platform.
+- A new or moved meeting needs as much notice as the longest staff walk to its platform, unless its attendant only waits longer on the same one.
+- An attendant waits for an overdue train until their shift ends, or they're due to set out for a meeting on another platform: its start, less their walk. They've then left, even if that meeting is later moved, dropped or given to someone else, or the layout changes. If the train turns out to have been met by then, it keeps them.
 - A meeting that moves keeps its attendant if they're free. Meetings that didn't move keep theirs, except that an alighting which has just lost its attendant may take one from a boarding that can't be reached.
 - A booking staffs its meetings in order, each with the free attendant whose shift ends first. It never moves anyone else's attendant.
 - When staff come free, meetings with none get them: alightings first, then by time.
@@ -50,7 +50,7 @@ Journeys
 - A connection that leaves by the time that the passenger's train gets in never counts as begun, so it and the rides after it can always be changed.
 - A dispatcher who knows that a passenger missed ride N, counting from 0, adds `?missed_ride=N` to cancel or rebook from there. A boarding whose time has come is then refused, and gets a suggestion.
 - A suggestion keeps the same stations. It keeps each train that it can, from the first on. A new first train is the nearest in time that works, up to a day before or after, and a new connection is the earliest that works, within 3 hours. The search stops after 1,000 tries, so null doesn't prove that there's no way.
-- Journeys, trains, shifts and closures are removed 30 days after they end.
+- Journeys, trains, shifts and closures are removed 30 days after they end, and so is the record that an attendant left a platform.
 
 Limits
 - An account: 50 journeys that haven't ended. A journey: 8 rides, a name of 200 bytes and a note of 1,000.

@@ -1,5 +1,6 @@
 // The changes that can bear on meetings. Each replans those in the same step.
 import ./meeting { Meeting }
+import ./outings
 import ./replanning { replan }
 import ./roster { Shift }
 import ./state { MeetingKey, State }
@@ -8,16 +9,23 @@ import ./step_free { Closure }
 import ./train { Train }
 
 pub fn update_train(edit state: State, id: Str, take run: Train, now: Moment) {
+  before = copy state
   state.trains.put(id, run)
-  replan(edit state, state.meetings_on(id), now)
+  replan(edit state, before, state.meetings_on(id), now)
 }
 
 pub fn save_layout(edit state: State, station: Str, take layout: Station, now: Moment) {
+  before = copy state
+  live = live_meetings(state, station, now, _ => true)
+
+  // Those who have set out did so by the old walking times.
+  outings.remember(edit state, before, live, now)
   state.stations.put(station, layout)
-  replan(edit state, live_meetings(state, station, now, _ => true), now)
+  replan(edit state, before, live, now)
 }
 
 pub fn add_closure(edit state: State, station: Str, id: Str, closure: Closure, now: Moment) {
+  before = copy state
   state.closures.insert((station, id), closure)
   exposed = live_meetings(
     state,
@@ -25,41 +33,44 @@ pub fn add_closure(edit state: State, station: Str, id: Str, closure: Closure, n
     now,
     each => each.walk is some(walk) and walk.may_need(closure, now),
   )
-  replan(edit state, exposed, now)
+  replan(edit state, before, exposed, now)
 }
 
 pub fn lift_closure(edit state: State, station: Str, id: Str, now: Moment) {
+  before = copy state
   state.closures.remove((station, id))
-  replan(edit state, live_meetings(state, station, now, each => each.is_blocked()), now)
+  replan(edit state, before, live_meetings(state, station, now, each => each.is_blocked()), now)
 }
 
 pub fn add_shift(edit state: State, station: Str, id: Str, shift: Shift, now: Moment) {
+  before = copy state
   state.shifts.insert((station, id), shift)
-  replan(edit state, state.meetings_with(none, station, shift.period), now)
+  replan(edit state, before, state.meetings_with(none, station, shift.period), now)
 }
 
 // The shifts all go first, so that no meeting is given to one that's about to.
 pub fn remove_shifts(edit state: State, keys: [(Text, Text)], now: Moment) {
+  before = copy state
   var affected = List<MeetingKey>()
   for (key, shift) in state.shifts.get_all(keys) {
     state.shifts.remove(key)
     affected.append(state.meetings_with(shift.attendant, key.0, shift.period))
   }
 
-  replan(edit state, affected, now)
+  replan(edit state, before, affected, now)
 }
 
 // Saves the meetings that `booking.offer` gave for a journey that's booked already.
 pub fn rebook_journey(edit state: State, id: Str, meetings: [Meeting], now: Moment) {
-  replaced = state.meetings_of(id)
+  before = copy state
   state.save_meetings(id, meetings)
-  replanning.use_freed_time(edit state, replaced, now)
+  replan(edit state, before, [], now)
 }
 
 pub fn cancel_journey(edit state: State, id: Str, now: Moment) {
-  dropped = state.meetings_of(id)
+  before = copy state
   state.remove_journey(id)
-  replanning.use_freed_time(edit state, dropped, now)
+  replan(edit state, before, [], now)
 }
 
 fn live_meetings(

@@ -39,6 +39,12 @@ pub fn Meeting.is_at_door_of(self, other: Meeting) -> Bool {
   @train == other.train and @station == other.station and @space == other.space
 }
 
+// Returns whether the two need the same attendant at the same place and time.
+pub fn Meeting.is_same_duty(self, other: Meeting) -> Bool {
+  (@attendant, @station, @platform, @at)
+    == (other.attendant, other.station, other.platform, other.at)
+}
+
 // Returns the train times of the meetings that take up some of `period`, both ends included.
 pub fn times_within(period: Period) -> Period {
   Period { starts: period.starts - time_to_finish, ends: period.ends + time_to_get_ready }

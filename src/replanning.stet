@@ -1,16 +1,25 @@
 // Keeps saved meetings true after the railway changes. Each meeting that's affected ends up with
 // an attendant who can make it, or with none, which puts it on the dispatchers' list.
 import ./meeting { Meeting }
+import ./outings
 import ./period { Period }
 import ./planning
 import ./state { MeetingKey, State }
 
-// A meeting that has just lost its attendant, as it was before.
-data Release { key: MeetingKey, was: Meeting, attendant: Text }
+// A meeting that has just lost its attendant, as it was before. `has_left` says whether they've
+// gone from its platform.
+data Release { key: MeetingKey, was: Meeting, attendant: Text, has_left: Bool = false }
 
-// Call this after a change, with every meeting that the change may bear on. `chosen` is one whose
+// Call this after a change, with the state from `before` it, and every meeting that it may bear on.
+// The attendants of any that it dropped or reassigned are offered to others. `chosen` is one whose
 // attendant a dispatcher has just picked, which mustn't lose them.
-pub fn replan(edit state: State, keys: [MeetingKey], now: Moment, chosen: MeetingKey? = none) {
+pub fn replan(
+  edit state: State,
+  before: State,
+  keys: [MeetingKey],
+  now: Moment,
+  chosen: MeetingKey? = none,
+) {
   // Every meeting moves before any is staffed, so that none is refused for a clash with where
   // another used to be.
   var releases = List<Release>()
@@ -26,11 +35,23 @@ pub fn replan(edit state: State, keys: [MeetingKey], now: Moment, chosen: Meetin
   releases.sort_by(release => urgency(state.meeting(release.key)))
   for release in releases { keep_attendant(edit state, release, now) }
 
-  var waiting = Set.of(keys)
-  for release in releases { waiting.extend(near(state, release.was, none)) }
-
-  staff(edit state, waiting.keys(), now)
+  staff(edit state, Set.of(keys + near_freed(before, state)).keys(), now)
   for release in releases { borrow_for_alighting(edit state, release, chosen, now) }
+  outings.remember(edit state, before, freed(before, state), now)
+}
+
+// Returns the meetings that had an attendant, who's no longer needed at that place and time.
+fn freed(before: State, after: State) -> List<MeetingKey> {
+  after.meetings_changed_since(before).filter(key => {
+    before.meetings.get(key) is some(was)
+      and was.attendant is not none
+      and not (after.meetings.get(key) is some(each) and each.is_same_duty(was))
+  })
+}
+
+// Returns the meetings that have no attendant, and that one who has been freed might now take.
+fn near_freed(before: State, after: State) -> List<MeetingKey> {
+  freed(before, after).flat_map(key => near(after, before.meeting(key), none))
 }
 
 pub data Unavailable {}
@@ -39,16 +60,11 @@ pub data Unavailable {}
 // dispatcher can ask where they are. Their meetings that clash with it are replanned. If it fails,
 // the state has to be discarded.
 pub fn assign(edit state: State, key: MeetingKey, attendant: Str, now: Moment) {
-  was = state.meeting(key)
+  before = copy state
   set_attendant(edit state, key, attendant)
-  replan(edit state, near(state, was, attendant).filter(other => other != key), now, chosen: key)
+  clashing = near(state, state.meeting(key), attendant).filter(other => other != key)
+  replan(edit state, before, clashing, now, chosen: key)
   if not planning.staffing_of(state, key).is_free(attendant) { fail Unavailable {} }
-  use_freed_time(edit state, [was], now)
-}
-
-// Offers the attendants of meetings that have been dropped to those that have none.
-pub fn use_freed_time(edit state: State, dropped: [Meeting], now: Moment) {
-  staff(edit state, Set.of(dropped.flat_map(each => near(state, each, none))).keys(), now)
 }
 
 fn follow_trains(edit state: State, journey: Str, edit releases: List<Release>, now: Moment) {
@@ -56,7 +72,8 @@ fn follow_trains(edit state: State, journey: Str, edit releases: List<Release>, 
   meetings = moved_with_trains(state, booked, now)
   for index, was in booked {
     if was.attendant is some(attendant) and meetings[index].attendant is none {
-      releases.push(Release { key: (journey, index), was, attendant })
+      has_left = outings.has_left(state, attendant, was, meetings[index], now)
+      releases.push(Release { key: (journey, index), was, attendant, has_left })
     }
   }
 
@@ -128,22 +145,8 @@ fn can_take_over(state: State, release: Release, attendant: Str, now: Moment) ->
   only_waits = attendant == release.attendant
     and moved.platform == release.was.platform
     and moved.at >= release.was.at
-    and not has_left_platform(state, release, min(now, moved.at))
+    and not release.has_left
   (only_waits or staffing.has_notice(now)) and staffing.is_free(attendant)
-}
-
-// An attendant waits for an overdue train until their shift ends, or a meeting calls them away.
-fn has_left_platform(state: State, release: Release, until: Moment) -> Bool {
-  was = release.was
-  if until <= was.period().ends { return false }
-  wait = Period { starts: was.at, ends: until }
-  is_on_shift =
-    state.shifts_through(was.station, wait).any(shift => shift.attendant == release.attendant)
-  not is_on_shift or state.meetings_during(was.station, wait).any(((_, other)) => {
-    other.attendant == release.attendant
-      and other.platform != was.platform
-      and other.period().ends <= until
-  })
 }
 
 // A passenger mustn't be left aboard while an attendant waits at a boarding that can't be reached,
@@ -158,7 +161,7 @@ fn borrow_for_alighting(edit state: State, release: Release, chosen: MeetingKey?
     set_attendant(edit state, key, none)
     if can_take_over(state, release, attendant, now) {
       set_attendant(edit state, release.key, attendant)
-      return use_freed_time(edit state, [other], now)
+      return staff(edit state, near(state, other, none), now)
     }
 
     set_attendant(edit state, key, attendant)

@@ -28,6 +28,9 @@ pub fn remove_old(edit state: State, now: Moment) {
   remove_old_trains(edit state, now)
   remove_old_shifts(edit state, now)
   remove_old_closures(edit state, now)
+  for key in state.outings.all_by(it => it.time).before(cutoff(now)).limit(batch).keys() {
+    state.outings.remove(key)
+  }
 }
 
 fn remove_old_shifts(edit state: State, now: Moment) {

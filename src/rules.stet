@@ -14,8 +14,16 @@ import ./step_free { Closure }
 
 pub fn guard(before: State, after: State, edit tx: Tx) {
   // A new table won't compile until it's listed here.
-  State { employees: _, stations: _, closures: _, trains: _, shifts: _, journeys: _, meetings: _ } =
-    after
+  State {
+    employees: _,
+    stations: _,
+    closures: _,
+    trains: _,
+    shifts: _,
+    journeys: _,
+    meetings: _,
+    outings: _,
+  } = after
 
   guard_passengers(before, after, edit tx)
   guard_meetings(before, after, edit tx)

@@ -72,6 +72,7 @@ pub data MeetingIndexes {
   station: store.Index<(Text, Moment)>,
   train: store.Index<Text>,
   uncovered: store.Index<Moment>,
+  duty: store.Index<(Text, Text, Moment)>,  // by station, attendant and time
 }
 
 pub MeetingIndexes is store.Indexes<MeetingKey, Meeting> {
@@ -79,7 +80,18 @@ pub MeetingIndexes is store.Indexes<MeetingKey, Meeting> {
     @station.add((each.station, each.at))
     @train.add(each.train)
     if not each.is_covered() { @uncovered.add(each.at) }
+    if each.attendant is some(attendant) { @duty.add((each.station, attendant, each.at)) }
   }
+}
+
+// An attendant set out for another platform. The key says it all: the station, who and when.
+pub type OutingKey = (Text, Text, Moment)
+pub data Outing {}
+
+pub data OutingIndexes { time: store.Index<Moment> }
+
+pub OutingIndexes is store.Indexes<OutingKey, Outing> {
+  fn add_keys(edit self, key: OutingKey, _outing: Outing) { @time.add(key.2) }
 }
 
 // An employee's key is their member id. A closure's or a shift's is its station and its id.
@@ -91,6 +103,7 @@ pub type State {
   pub shifts: store.Table<(Text, Text), Shift, store.InMemory, ShiftIndexes> = store.Table(),
   pub journeys: store.Table<Text, Journey, store.InMemory, JourneyIndexes> = store.Table(),
   pub meetings: store.Table<MeetingKey, Meeting, store.InMemory, MeetingIndexes> = store.Table(),
+  pub outings: store.Table<OutingKey, Outing, store.InMemory, OutingIndexes> = store.Table(),
 }
 
 pub State is store.Tables
@@ -168,6 +181,13 @@ pub fn State.meetings_on(self, train: Str) -> List<MeetingKey> {
   claim every key: MeetingKey { result.has(key) == (@meetings.row(key)?.train == train) }
 
   @meetings.all_with_key(it => it.train, train).keys()
+}
+
+type Duties = store.Iter<MeetingKey, Meeting, store.InMemory, store.ByIndex<(Text, Text, Moment)>>
+
+// An attendant's meetings at a station, in order of time.
+pub fn State.duties_of(self, attendant: Str, station: Str) -> Duties {
+  @meetings.all_by(it => it.duty).under((station, attendant))
 }
 
 type MeetingsByTime = store.Iter<MeetingKey, Meeting, store.InMemory, store.ByIndex<Moment>>
