@@ -597,6 +597,43 @@ test "a dispatcher can put an attendant on a boarding that seems out of reach" {
   })
 }
 
+test "a passenger who cancels can free the attendant at a missed connection to meet its passenger" {
+  with_server(() => {
+    admin = set_up_railway()
+    (ann, bob) = (sign_up("ann"), sign_up("bob"))
+    for (id, departs, arrives) in [("green", "10:40", "11:00"), ("white", "10:30", "10:50")] {
+      stops: List<(Id, Id, Str)> = [("b", "3", departs), ("d", "1", arrives)]
+      expect admin.put("/trains/{id}", train_json(stops)).status() == 200
+    }
+
+    expect book(ann, [ride("red-1", "a", "b"), ride("green", "b", "d")]).status() == 201
+    in_the_way = book(bob, [ride("white", "b", "d")]).text_at("id")
+    expect admin.put("/trains/red-1/stops/b/delay", `{"minutes":15}`).status() == 200
+    expect lines(admin.get("/uncovered"))[0] == "10:35 red-1 platform 1 nobody uncovered"
+
+    expect bob.delete("/journeys/{in_the_way}").status() == 204
+    expect lines(admin.get("/stations/b/meetings"))
+      == ["10:35 red-1 platform 1 staff-b confirmed", "10:40 green platform 3 nobody uncovered"]
+  })
+}
+
+test "a dispatcher's pick outlasts a restart, even of the attendant that a boarding had already" {
+  with_server(() => {
+    admin = set_up_railway()
+    expect book(sign_up("ann"), [ride("red-1", "a", "b")]).status() == 201
+    bob = book(sign_up("bob"), [ride("blue-1", "b", "d")]).text_at("id")
+    picked = admin.put("/journeys/{bob}/meetings/0/attendant", `{"attendant":"staff-b"}`)
+    expect lines(picked, "changed") == []
+    expect admin.put("/trains/red-1/stops/b/delay", `{"minutes":12}`).status() == 200
+
+    scenarios.kill()
+    scenarios.start([])
+    expect admin.post("/stations/b/closures", `{"elevator":"west"}`).status() == 201
+    expect lines(admin.get("/uncovered"))
+      == ["10:32 red-1 platform 1 nobody uncovered", "10:35 blue-1 platform 3 staff-b uncovered"]
+  })
+}
+
 test "bookings, a delay and a closure that race leave nothing confirmed that shouldn't be" {
   with_server(() => {
     admin = set_up_railway()

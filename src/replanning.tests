@@ -300,6 +300,92 @@ test "only an alighting takes an attendant from a blocked meeting, and only from
   expect state.meetings_of("stuck").all(it => it.attendant is not none) != is_taken
 }
 
+// b1 meets Ann at 10:20, Bob at 10:30, and Ann again at 10:40. Ann's train is then 8 minutes late.
+fn with_uncovered_alighting() -> State {
+  var state = sample_railway()
+  state.trains.put("green", sample_train([("b", "3", "10:40"), ("d", "1", "11:00")]))
+  state.trains.put("white", sample_train([("b", "3", "10:30"), ("d", "1", "10:50")]))
+  book(edit state, "ann", [ride("red-1", "a", "b"), ride("green", "b", "d")])
+  book(edit state, "bob", [ride("white", "b", "d")])
+  delay(edit state, "red-1", "b", 8)
+  expect lines(state, "ann")[1] == "10:28 nobody uncovered"
+  state
+}
+
+test "a delay that's entered in two steps still gets the passenger met" {
+  var state = with_uncovered_alighting()
+  delay(edit state, "red-1", "b", 18)
+  expect lines(state, "ann")[..3]
+    == ["10:00 a1 confirmed", "10:38 b1 confirmed", "10:40 nobody uncovered"]
+  expect state.meeting(("ann", 2)).problems() == [:too_little_time, :no_attendant]
+  expect lines(state, "bob")[0] == "10:30 b1 confirmed"
+}
+
+test "an alighting that had no attendant needs the usual notice to take one" {
+  var state = with_uncovered_alighting()
+  (clock, expected) = each(("10:33", "10:38 b1 confirmed"), ("10:34", "10:38 nobody uncovered"))
+  delay(edit state, "red-1", "b", 18, clock)
+  expect lines(state, "ann")[1] == expected
+}
+
+test "a boarding keeps the attendant whom a dispatcher picked, until it moves" {
+  var state = with_uncovered_alighting()
+  delay(edit state, "red-1", "b", 18)
+  assign(edit state, ("ann", 2), "b1", at("09:30"))
+  expect lines(state, "ann")[1..3] == ["10:38 nobody uncovered", "10:40 b1 uncovered"]
+  delay(edit state, "red-1", "b", 19)
+  expect lines(state, "ann")[1..3] == ["10:39 nobody uncovered", "10:40 b1 uncovered"]
+  delay(edit state, "green", "b", 1)
+  expect lines(state, "ann")[1..3] == ["10:39 b1 confirmed", "10:41 nobody uncovered"]
+}
+
+test "but an alighting that has just lost its attendant can take them" {
+  var state = sample_railway()
+  book(edit state, "both", [ride("red-1", "a", "b"), ride("blue-1", "b", "d")])
+  assign(edit state, ("both", 2), "b1", at("09:30"))
+  delay(edit state, "red-1", "b", 10)
+  expect lines(state, "both")[1..3] == ["10:30 b1 confirmed", "10:35 nobody uncovered"]
+}
+
+fn close_west_elevator(edit state: State) {
+  closure = Closure { elevator: "west", starts: at("09:00"), ends: none }
+  changes.add_closure(edit state, "b", "1", closure, at("09:30"))
+}
+
+test "an alighting takes an attendant from the boardings in its way, once none can be reached" {
+  var state = with_uncovered_alighting()
+  book(edit state, "cy", [ride("blue-2", "b", "d")])
+  delay(edit state, "red-1", "b", 15)
+  expect lines(state, "ann")[1] == "10:35 nobody uncovered"
+
+  close_west_elevator(edit state)
+  expect lines(state, "ann")[1..3] == ["10:35 b1 confirmed", "10:40 nobody uncovered"]
+  expect lines(state, "bob")[0] == "10:30 nobody uncovered"
+  expect lines(state, "cy")[0] == "11:05 b1 uncovered"
+}
+
+test "a boarding that's out of reach keeps its attendant if it's not in the alighting's way" {
+  // The gate is far from the platforms, but they're still 2 minutes apart.
+  var state = with_uncovered_alighting(), layout = state.layout("b")
+  layout.passages[0].staff_minutes = 15
+  changes.save_layout(edit state, "b", layout, at("09:30"))
+  close_west_elevator(edit state)
+  expect lines(state, "ann")[1..3] == ["10:28 b1 confirmed", "10:40 b1 uncovered"]
+}
+
+test "an attendant who comes free goes to an alighting that can take them, before any boarding" {
+  var state = with_uncovered_alighting()
+  state.shifts.put(("b", "b2"), Shift { attendant: "b2", period: during("10:00", "11:00") })
+  state.trains.put("gray", sample_train([("b", "1", "10:31"), ("c", "1", "10:55")]))
+  book(edit state, "cy", [ride("gray", "b", "c")])
+  changes.remove_shifts(edit state, [("b", "b2")], at("09:30"))
+  delay(edit state, "red-1", "b", 15)
+
+  changes.cancel_journey(edit state, "bob", at("09:30"))
+  expect lines(state, "ann")[1] == "10:35 b1 confirmed"
+  expect lines(state, "cy")[0] == "10:31 nobody uncovered"
+}
+
 test "of two meetings that move into a clash, the alighting keeps their attendant" {
   var state = sample_railway()
   state.trains.put("red-1", state.train("red-1").delayed(1, :departure, 10))
