@@ -103,6 +103,58 @@ pub fn Absences.audit(edit self, before: State, after: State, chosen: MeetingKey
   @left.retain((key, _) => after.meetings.has(key))
 }
 
+// Each meeting whose attendant a dispatcher picked, as it was then, until it moves.
+pub data Picks { meetings: Map<MeetingKey, Meeting> = Map() }
+
+// No alighting goes without an attendant for the sake of boardings that can't be reached.
+pub fn Picks.audit(edit self, before: State, after: State, chosen: MeetingKey?, now: Moment) {
+  if chosen is some(key) { @meetings[key] = after.meeting(key) }
+  @meetings.retain((key, was) => after.meetings.get(key) is some(each) and is_unmoved(was, each))
+
+  all = after.meetings.all().to_list()
+  needed = all
+    .filter(((key, each)) => not is_out_of_reach(each, now) or @has(key, each))
+    .map(row => row.1)
+  for (_, each) in all {
+    if each.kind is :alighting and each.attendant is none and has_notice(after, each, now) {
+      expect free_shifts(after, each, needed).is_empty()
+    }
+  }
+
+  has_same_staffing = before.shifts.all().to_list() == after.shifts.all().to_list()
+    and before.stations.all().to_list() == after.stations.all().to_list()
+  if has_same_staffing and chosen is none { @audit_losses(before, after, now) }
+}
+
+// Nor does a meeting that stays put lose its attendant, except to an alighting that needs them.
+fn Picks.audit_losses(self, before: State, after: State, now: Moment) {
+  for (key, was) in before.meetings.all().to_list() {
+    each = after.meetings.get(key) else continue
+    if was.attendant is none or was.attendant == each.attendant { continue }
+    if not is_unmoved(was, each) { continue }
+    expect is_out_of_reach(was, now) or is_out_of_reach(each, now)
+    expect after.meetings.all().to_list().any(((taker_key, taker)) => {
+      taker.kind is :alighting
+        and taker.attendant == was.attendant
+        and not free_shifts(after, was, [taker]).any(shift => shift.attendant == was.attendant)
+        and (not @has(key, was) or before.meetings.get(taker_key)?.attendant is not none)
+    })
+  }
+}
+
+fn Picks.has(self, key: MeetingKey, each: Meeting) -> Bool {
+  @meetings.get(key) is some(picked) and picked.attendant == each.attendant
+}
+
+fn is_unmoved(was: Meeting, each: Meeting) -> Bool {
+  (was.train, was.station, was.platform, was.at)
+    == (each.train, each.station, each.platform, each.at)
+}
+
+fn is_out_of_reach(each: Meeting, now: Moment) -> Bool {
+  each.kind is :boarding and each.walk?.way is some(:blocked(_)) and now < each.at + 2m
+}
+
 // Returns the shifts whose attendants could take this meeting as well as the others.
 pub fn free_shifts(state: State, each: Meeting, others: [Meeting]) -> List<Shift> {
   walks = staff_times(state, each)

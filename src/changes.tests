@@ -1,7 +1,7 @@
 import random
 import server/saved_state
 import ./access
-import ./audit { Absences, Whereabouts, audit, audit_notice, free_shifts }
+import ./audit { Absences, Picks, Whereabouts, audit, audit_notice, free_shifts }
 import ./booking { Ride, Wish }
 import ./meeting
 import ./period { Period }
@@ -192,6 +192,7 @@ type Morning {
   chosen: MeetingKey? = none,
   whereabouts: Whereabouts = Whereabouts {},
   absences: Absences = Absences {},
+  picks: Picks = Picks {},
 }
 
 fn Morning.new(seed: u32) -> Morning {
@@ -407,6 +408,7 @@ fn Morning.step(edit self, change: fn(edit Morning)) {
   audit_notice(before, @state, @chosen, @now)
   @whereabouts.audit(@state, @now)
   @absences.audit(before, @state, @chosen, @now)
+  @picks.audit(before, @state, @chosen, @now)
   role = if @passenger is none { access.admin_role } else { 0 }
   var tx = saved_state.fake_tx(@passenger else "admin", @now, role)
   saved_state.run_rules(before, @state, edit tx)
