@@ -1,7 +1,7 @@
 # Notes
 
 ## Open questions
-- **Should any uncovered alighting take the attendant from a boarding that can't be reached?** Today only one that has just lost its own does. So a delay that's entered in two steps can leave a passenger's alighting uncovered, while the only attendant waits at the connection that they'll miss. The dispatcher has to move them.
+- **May a passenger's change set off the replanning of another's journey?** Today it does. If Bob cancels, that can free an attendant for Ann's alighting, who's then taken from a boarding that can't be reached, whoever's it is. Rule 7 is read as being about what a passenger can ask for, and that boarding was uncovered already.
 - **Should a transfer need a way out if nobody can help with the next ride?** Today it needs one only if its walk fails. A passenger can be put on a train to a platform whose elevator is closed, while their next boarding is on hold or has no attendant. The dispatcher sees only the uncovered meeting.
 - **Should a missed connection be rebooked by itself?** Today it's shown as uncovered, and the passenger or a dispatcher picks the train. Sending the same rides again gets a suggestion.
 - **Are trains canceled, or cut short?** SPEC.md names only delays and platform changes, so there's no route for that. A dispatcher has to rebook each passenger, and can then delete the train, unless someone has ridden it. Until then it can still be booked.
@@ -34,7 +34,8 @@ Staff
 - Staff take the stairs, so a closed elevator doesn't slow them.
 - A new or moved meeting needs as much notice as the longest staff walk to its platform, unless its attendant only waits longer on the same one.
 - An attendant waits for an overdue train until their shift ends, or they're due to set out for a meeting on another platform: its start, less their walk. They've then left, even if that meeting is later moved, dropped or given to someone else, or the layout changes. If the train turns out to have been met by then, it keeps them.
-- A meeting that moves keeps its attendant if they're free. Meetings that didn't move keep theirs, except that an alighting which has just lost its attendant may take one from a boarding that can't be reached.
+- A meeting that moves keeps its attendant if they're free. Meetings that didn't move keep theirs, except as the next line says.
+- After any change, an alighting that has no attendant takes one, with the usual notice, who's held only by boardings that can't be reached and aren't over. Only the boardings in its way lose them. The attendant whom a dispatcher picked for a boarding is exempt until it moves, unless the alighting has just lost its own. Such alightings go first.
 - A booking staffs its meetings in order, each with the free attendant whose shift ends first. It never moves anyone else's attendant.
 - When staff come free, meetings with none get them: alightings first, then by time.
 - A dispatcher's choice of attendant needs no notice, and takes them off any meeting that clashes, even an alighting for a boarding that can't be reached.

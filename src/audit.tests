@@ -112,9 +112,8 @@ pub fn Picks.audit(edit self, before: State, after: State, chosen: MeetingKey?, 
   @meetings.retain((key, was) => after.meetings.get(key) is some(each) and is_unmoved(was, each))
 
   all = after.meetings.all().to_list()
-  needed = all
-    .filter(((key, each)) => not is_out_of_reach(each, now) or @has(key, each))
-    .map(row => row.1)
+  needed =
+    all.filter(((key, each)) => not is_out_of_reach(each, now) or @has(key, each)).map(row => row.1)
   for (_, each) in all {
     if each.kind is :alighting and each.attendant is none and has_notice(after, each, now) {
       expect free_shifts(after, each, needed).is_empty()

@@ -20,9 +20,10 @@ pub data Meeting {
   space: Space,
   station: Id,
   platform: Id,
-  at: Moment,        // when the train is expected to leave, or for an alighting to arrive
-  walk: Walk?,       // to a boarding, or from an alighting to the gate
-  attendant: Text?,  // a member's id
+  at: Moment,            // when the train is expected to leave, or for an alighting to arrive
+  walk: Walk?,           // to a boarding, or from an alighting to the gate
+  attendant: Text?,      // a member's id
+  picked: Text? = none,  // the attendant whom a dispatcher chose, until the meeting moves
 }
 
 pub fn Meeting.period(self) -> Period {
@@ -101,6 +102,9 @@ pub fn Meeting.problems(self) -> List<Problem> {
 }
 
 pub fn Meeting.is_blocked(self) -> Bool { @walk?.way is some(:blocked(_)) }
+
+// Returns whether it's a boarding that the passenger can't get to.
+pub fn Meeting.is_out_of_reach(self) -> Bool { @kind is :boarding and @is_blocked() }
 
 pub fn Meeting.is_covered(self) -> Bool { @attendant is not none and not @is_blocked() }
 

@@ -2,7 +2,6 @@
 // an attendant who can make it, or with none, which puts it on the dispatchers' list.
 import ./meeting { Meeting }
 import ./outings
-import ./period { Period }
 import ./planning
 import ./state { MeetingKey, State }
 
@@ -35,17 +34,18 @@ pub fn replan(
   releases.sort_by(release => urgency(state.meeting(release.key)))
   for release in releases { keep_attendant(edit state, release, now) }
 
-  staff(edit state, Set.of(keys + near_freed(before, state)).keys(), now)
-  for release in releases { borrow_for_alighting(edit state, release, chosen, now) }
+  staff(edit state, keys + near_freed(before, state), releases, chosen, now)
   outings.remember(edit state, before, freed(before, state), now)
 }
 
-// Returns the meetings that had an attendant, who's no longer needed at that place and time.
+// Returns the meetings whose attendant is no longer needed at that place and time, or can now be
+// spared from it.
 fn freed(before: State, after: State) -> List<MeetingKey> {
   after.meetings_changed_since(before).filter(key => {
-    before.meetings.get(key) is some(was)
-      and was.attendant is not none
-      and not (after.meetings.get(key) is some(each) and each.is_same_duty(was))
+    was = before.meetings.get(key) else return false
+    if was.attendant is none { return false }
+    each = after.meetings.get(key) else return true
+    not each.is_same_duty(was) or (each.is_out_of_reach() and not was.is_out_of_reach())
   })
 }
 
@@ -61,8 +61,9 @@ pub data Unavailable {}
 // the state has to be discarded.
 pub fn assign(edit state: State, key: MeetingKey, attendant: Str, now: Moment) {
   before = copy state
-  set_attendant(edit state, key, attendant)
-  clashing = near(state, state.meeting(key), attendant).filter(other => other != key)
+  picked = Meeting { ..state.meeting(key), attendant, picked: attendant }
+  state.meetings.put(key, picked)
+  clashing = near(state, picked, attendant).filter(other => other != key)
   replan(edit state, before, clashing, now, chosen: key)
   if not planning.staffing_of(state, key).is_free(attendant) { fail Unavailable {} }
 }
@@ -93,8 +94,13 @@ fn moved_with_trains(state: State, booked: [Meeting], now: Moment) -> List<Meeti
       was.train,
       run => meeting.place_and_time(was.kind, run, was.station),
     ) else panic("a train that's ridden is kept")
-    attendant = if platform == was.platform and at == was.at { was.attendant } else { none }
-    meetings.push(Meeting { ..was, platform, at, attendant })
+    meetings.push(
+      if platform == was.platform and at == was.at {
+        was
+      } else {
+        Meeting { ..was, platform, at, attendant: none, picked: none }
+      }
+    )
   }
 
   planning.plan_walks(state, edit meetings, booked, now)
@@ -149,37 +155,32 @@ fn can_take_over(state: State, release: Release, attendant: Str, now: Moment) ->
   (only_waits or staffing.has_notice(now)) and staffing.is_free(attendant)
 }
 
-// A passenger mustn't be left aboard while an attendant waits at a boarding that can't be reached,
-// such as the connection that this same passenger is going to miss.
-fn borrow_for_alighting(edit state: State, release: Release, chosen: MeetingKey?, now: Moment) {
-  needy = state.meeting(release.key)
-  if needy.kind is :boarding or needy.attendant is not none { return }
-  for (key, other) in state.meetings_during(needy.station, reach_of(state, needy)) {
-    attendant = other.attendant else continue
-    if key == chosen { continue }
-    if other.kind is :alighting or not other.is_blocked() or other.period().ends <= now { continue }
-    set_attendant(edit state, key, none)
-    if can_take_over(state, release, attendant, now) {
-      set_attendant(edit state, release.key, attendant)
-      return staff(edit state, near(state, other, none), now)
-    }
+// Finds an attendant for each of these meetings that has none, where that's possible. Every
+// alighting has its turn before any boarding.
+fn staff(
+  edit state: State,
+  keys: [MeetingKey],
+  releases: [Release],
+  chosen: MeetingKey?,
+  now: Moment,
+) {
+  alightings = keys.filter(key => state.meeting(key).kind is :alighting)
+  offer_free_staff(edit state, alightings, now)
 
-    set_attendant(edit state, key, attendant)
+  var reopened = List<MeetingKey>()
+  for release in releases {
+    reopened.append(borrow_for_alighting(edit state, release.key, release, chosen, now))
   }
+
+  for key in most_urgent_first(state, alightings + reopened) {
+    reopened.append(borrow_for_alighting(edit state, key, none, chosen, now))
+  }
+
+  boardings = keys.filter(key => state.meeting(key).kind is :boarding)
+  offer_free_staff(edit state, boardings + reopened, now)
 }
 
-// Returns the meetings that could clash with this one, and that have this attendant or have none.
-fn near(state: State, center: Meeting, attendant: Text?) -> List<MeetingKey> {
-  state.meetings_with(attendant, center.station, reach_of(state, center))
-}
-
-fn reach_of(state: State, center: Meeting) -> Period {
-  walks = state.layout(center.station).staff_walks_from(center.platform)
-  center.period().widened(planning.longest(walks))
-}
-
-// Finds an attendant for each of these meetings that has none, where that's possible.
-fn staff(edit state: State, keys: [MeetingKey], now: Moment) {
+fn offer_free_staff(edit state: State, keys: [MeetingKey], now: Moment) {
   for key in most_urgent_first(state, keys) {
     if state.meeting(key).attendant is not none { continue }
     if planning.staffing_of(state, key).first_free(now) is some(attendant) {
@@ -188,8 +189,68 @@ fn staff(edit state: State, keys: [MeetingKey], now: Moment) {
   }
 }
 
+// A passenger mustn't be left aboard while an attendant waits at boardings that can't be reached,
+// such as the connection that this same passenger is going to miss. `release` is there if the
+// alighting has just lost its own. Returns the meetings that may now have someone free.
+fn borrow_for_alighting(
+  edit state: State,
+  key: MeetingKey,
+  release: Release?,
+  chosen: MeetingKey?,
+  now: Moment,
+) -> List<MeetingKey> {
+  needy = state.meeting(key)
+  if needy.kind is :boarding or needy.attendant is not none { return [] }
+  spare = clashing_with(state, needy).filter(((other_key, other)) => {
+    is_exempt = if release is none { other.picked == other.attendant } else { other_key == chosen }
+    other.is_out_of_reach() and now < other.period().ends and not is_exempt
+  })
+
+  if spare.is_empty() { return [] }
+
+  // Borrowing for another alighting may have left someone free for this one.
+  offer_free_staff(edit state, [key], now)
+  if state.meeting(key).attendant is not none { return [] }
+
+  for attendant in Set.of(spare.filter_map(((_, other)) => other.attendant)) {
+    held = spare.filter(((_, other)) => other.attendant == attendant)
+    for (other_key, _) in held { set_attendant(edit state, other_key, none) }
+    is_able = if release is some(lost) {
+      can_take_over(state, lost, attendant, now)
+    } else {
+      staffing = planning.staffing_of(state, key)
+      staffing.has_notice(now) and staffing.is_free(attendant)
+    }
+
+    if is_able {
+      set_attendant(edit state, key, attendant)
+      return held.flat_map(((_, other)) => near(state, other, none))
+    }
+
+    for (other_key, _) in held { set_attendant(edit state, other_key, attendant) }
+  }
+
+  []
+}
+
+// Returns the meetings that are too near to this one to have the same attendant.
+pub fn clashing_with(state: State, center: Meeting) -> List<(MeetingKey, Meeting)> {
+  walks = state.layout(center.station).staff_walks_from(center.platform)
+  nearby = state.meetings_during(center.station, center.period().widened(planning.longest(walks)))
+  nearby.filter(((_, other)) => {
+    walk = walks.get(other.platform) else panic("staff can reach every platform")
+    center.period().widened(walk).overlaps(other.period())
+  })
+}
+
+// Returns the meetings that clash with this one, and that have this attendant or have none.
+fn near(state: State, center: Meeting, attendant: Text?) -> List<MeetingKey> {
+  clashing_with(state, center)
+    .filter_map(((key, each)) => if each.attendant == attendant { some(key) } else { none })
+}
+
 fn most_urgent_first(state: State, keys: [MeetingKey]) -> List<MeetingKey> {
-  keys.map(key => (urgency(state.meeting(key)), key)).sorted().map(((_, key)) => key)
+  Set.of(keys).map(key => (urgency(state.meeting(key)), key)).sorted().map(((_, key)) => key)
 }
 
 // Alightings come first, since their passengers may be aboard already.

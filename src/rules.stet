@@ -5,6 +5,7 @@ import server/saved_state { Tx }
 import ./access
 import ./booking
 import ./meeting { Meeting }
+import ./replanning
 import ./retention
 import ./rules/attendants
 import ./rules/spaces
@@ -70,7 +71,7 @@ fn guard_passengers(before: State, after: State, edit tx: Tx) {
   own_meetings = after.meetings.all_changes(before.meetings, ((id, _), earlier, later) => {
     (later is none and not after.journeys.has(id))
       or after.journeys.get(id)?.passenger == tx.user_id
-      or (later is some(staffed) and earlier == Meeting { ..staffed, attendant: none })
+      or (earlier is some(was) and later is some(each) and is_only_restaffed(after, was, each))
   })
 
   tx.guard_rule("a passenger changes only their own journeys", own_journeys and own_meetings)
@@ -84,6 +85,14 @@ fn guard_passengers(before: State, after: State, edit tx: Tx) {
   })
 
   tx.guard_rule("a meeting whose time has come stays at its door", begun_stays)
+}
+
+// It has gained an attendant, or it couldn't be reached and has given its own to an alighting.
+fn is_only_restaffed(after: State, was: Meeting, each: Meeting) -> Bool {
+  if each != (Meeting { ..was, attendant: each.attendant }) { return false }
+  attendant = was.attendant else return true
+  was.is_out_of_reach() and replanning.clashing_with(after, was)
+    .any(((_, other)) => { other.kind is :alighting and other.attendant == attendant })
 }
 
 pub fn keeps_ridden_trains(before: State, after: State) -> Bool {

@@ -87,6 +87,27 @@ test "a passenger can give another's meeting an attendant, and can't take one aw
     == "a passenger changes only their own journeys"
 }
 
+test "except from a boarding that can't be reached, for an alighting that it's in the way of" {
+  rule = "a passenger changes only their own journeys"
+  (is_blocked, is_needed, expected) =
+    each<(Bool, Bool, Str)>((true, true, ""), (true, false, rule), (false, true, rule))
+  var before = sample_railway()
+  book(edit before, "first", [ride("red-1", "a", "b")])
+  book(edit before, "second", [ride("blue-1", "b", "d")])
+  late = before.train("red-1").delayed(1, :arrival, 12)
+  changes.update_train(edit before, "red-1", late, at("09:00"))
+  expect before.meetings.update(("second", 0), it => {
+    if is_blocked and edit it.walk is some(given) { given.way = :blocked(:too_little_time) }
+  })
+
+  expect broken_by(before, "bo", state => {
+    expect state.meetings.update(("second", 0), it => { it.attendant = none })
+    if is_needed {
+      expect state.meetings.update(("first", 1), it => { it.attendant = "b1" })
+    }
+  }) == expected
+}
+
 test "every boarding has its alighting" {
   expect broken_by(with_journey(), "ann", state => state.remove_journey("first")) == ""
   expect broken_by(with_journey(), "ann", state => state.meetings.remove(("first", 3)))

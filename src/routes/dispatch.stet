@@ -5,6 +5,7 @@ import server/http { Request, Response, SignedIn }
 import server/verbs { Verbs }
 import /src/access
 import /src/changes
+import /src/meeting { Meeting }
 import /src/replanning
 import /src/state { database, State }
 import /src/station { Id, Name }
@@ -97,8 +98,13 @@ fn assign(
 
 data Report is Json { changed: List<WorkItem> }
 
-// Replies with each meeting that the change has altered.
+// Replies with each meeting that the change has altered. Picking the attendant that one has already
+// doesn't count.
 fn report(before: State, after: State) -> Response {
-  changed = after.meetings_changed_since(before).map(key => work_item(after, key))
-  http.json_of(200, Report { changed })
+  changed = after.meetings_changed_since(before).filter(key => {
+    was = before.meeting(key)
+    was != Meeting { ..after.meeting(key), picked: was.picked }
+  })
+
+  http.json_of(200, Report { changed: changed.map(key => work_item(after, key)) })
 }
