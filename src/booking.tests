@@ -56,6 +56,14 @@ test "a closed elevator stops the transfers and the exits that need it" {
   expect gaps(state, [ride("red-1", "a", "b"), ride("red-2", "b", "c")]) == []
 }
 
+test "a refusal names what the next ride lacks, and not the way out that its hold would need" {
+  var state = sample_railway()
+  state.closures.put(("b", "1"), Closure { elevator: "east", starts: at("10:00"), ends: none })
+  state.shifts.remove(("c", "c1"))
+  expect gaps(state, [ride("red-1", "a", "b"), ride("red-2", "b", "c")])
+    == ["alighting at c: no_attendant"]
+}
+
 test "an attendant isn't booked twice, and a space isn't either" {
   var state = sample_railway()
   book(edit state, "first", [ride("red-1", "a", "c")])
