@@ -186,7 +186,13 @@ fn audit_walk(state: State, key: MeetingKey, each: Meeting, now: Moment) {
     (arrival.platform, each.platform, arrival.at + 2m, each.at - 3m)
   } else {
     // Nobody gets off a train with nowhere to go.
-    goes_on = state.meetings.get((key.0, key.1 + 1))?.walk?.way is some(:open(_))
+    goes_on = [1, 2].all(ahead => {
+      state.meetings.get((key.0, key.1 + ahead)) is some(next)
+        and next.attendant is not none
+        and next.walk?.way is not some(:blocked(_))
+    })
+
+    if goes_on { expect each.walk is none }
     if goes_on or (each.walk is none and each.at + 2m <= now) { return }
     (each.platform, "gate", each.at + 2m, each.at + 2m + gate_time)
   }

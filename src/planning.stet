@@ -48,17 +48,15 @@ pub spec fn follows_train(state: State, each: Meeting) -> Bool {
 }
 
 // The passenger is on the platform 3 minutes before a train leaves, and is free to go 2 minutes
-// after one arrives. They need no way out if their transfer works, or once they've gone without
-// one.
+// after one arrives. They need no way out if their next boarding is confirmed, or once they've
+// gone without one.
 pub spec fn has_its_walk(state: State, meetings: [Meeting], index: Int, now: Moment) -> Bool {
   here = meetings.get(index) else return false
   layout = state.stations.row(here.station) else return false
   gate_time = 1m * layout.gate_minutes
   if here.kind is :alighting {
-    if here.walk is none {
-      return here.at + 2m <= now
-        or (meetings.get(index + 1) is some(next) and not next.is_blocked())
-    }
+    if has_help_for_ride(meetings, index + 1) { return here.walk is none }
+    if here.walk is none { return here.at + 2m <= now }
 
     return walks_between(
       state,
@@ -76,6 +74,13 @@ pub spec fn has_its_walk(state: State, meetings: [Meeting], index: Int, now: Mom
   } else {
     walks_between(state, here, gate, here.platform, here.at - 3m - gate_time, here.at - 3m, now)
   }
+}
+
+spec fn has_help_for_ride(meetings: [Meeting], boarding: Int) -> Bool {
+  meetings.get(boarding) is some(on)
+    and meeting.has_help(on)
+    and meetings.get(boarding + 1) is some(off)
+    and meeting.has_help(off)
 }
 
 // The meeting's walk joins these places, and keeps within its trains' times. Unless it's over, it

@@ -269,6 +269,14 @@ test "a transfer can't fail or be dropped without a way out, until the passenger
   }) == expected
 }
 
+test "nor can the next ride lose an attendant" {
+  (clock, expected) = each<(Str, Str)>(("10:21", walk_rule), ("10:22", ""))
+  index = each(2, 3)
+  expect broken_at(clock, with_journey(), "admin", state => {
+    expect state.meetings.update(("first", index), it => { it.attendant = none })
+  }) == expected
+}
+
 test "a layout can't be saved without replanning the walks that aren't over" {
   var layout = sample_station()
   match each(0..4) {

@@ -7,15 +7,7 @@ import /src/step_free { Step }
 import /src/walk { Walk }
 
 pub fn are_kept(before: State, after: State, now: Moment) -> Bool {
-  var journeys = Set<Text>()
-  _ = after.meetings.all_changes(before.meetings, ((id, _), earlier, later) => {
-    only_attendant_changed = earlier is some(was)
-      and later is some(each)
-      and each == Meeting { ..was, attendant: each.attendant }
-    if not only_attendant_changed { journeys.add(id) }
-    true
-  })
-
+  var journeys = Set.of(after.meetings_changed_since(before).map(key => key.0))
   _ = after.stations.all_changes(before.stations, (station, _, _) => {
     for ((id, _), _) in after.live_meetings_at(station, now) { journeys.add(id) }
     true
@@ -28,7 +20,7 @@ fn has_its_walks(state: State, meetings: [Meeting], now: Moment) -> Bool {
   for index, here in meetings {
     is_right = state.stations.read(here.station, layout => match here.kind {
       :boarding => has_way_in(here, meetings.get(index - 1), layout, now)
-      :alighting => has_way_out(here, meetings.get(index + 1), layout, now)
+      :alighting => has_way_out(here, meetings[index + 1..], layout, now)
     })
 
     if is_right != true { return false }
@@ -51,9 +43,10 @@ fn has_way_in(boarding: Meeting, arrival: Meeting?, layout: Station, now: Moment
     and has_room_for_route(given, layout, now)
 }
 
-fn has_way_out(alighting: Meeting, next: Meeting?, layout: Station, now: Moment) -> Bool {
+fn has_way_out(alighting: Meeting, later: [Meeting], layout: Station, now: Moment) -> Bool {
   is_off = alighting.period().ends
-  given = alighting.walk else return is_off <= now or next?.is_blocked() == false
+  goes_on = later is [on, off, ..] and on.is_covered() and off.is_covered()
+  given = alighting.walk else return is_off <= now or goes_on
   given.from == alighting.platform
     and given.to == gate
     and given.period.starts >= is_off
