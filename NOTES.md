@@ -1,8 +1,7 @@
 # Notes
 
 ## Open questions
-- **May a passenger's change set off the replanning of another's journey?** Today it does. If Bob cancels, that can free an attendant for Ann's alighting, who's then taken from a boarding that can't be reached, whoever's it is. Rule 7 is read as being about what a passenger can ask for, and that boarding was uncovered already.
-- **Should a transfer need a way out if nobody can help with the next ride?** Today it needs one only if its walk fails. A passenger can be put on a train to a platform whose elevator is closed, while their next boarding is on hold or has no attendant. The dispatcher sees only the uncovered meeting.
+- **May a passenger's change set off the replanning of another's journey?** Today it does. If Bob cancels, that can free an attendant for Ann's alighting, who's then taken from a boarding that can't be reached, whoever's it is. A hold on someone's ride can lift too, which changes their walks. Rule 7 is read as being about what a passenger can ask for, and that boarding was uncovered already.
 - **Should a missed connection be rebooked by itself?** Today it's shown as uncovered, and the passenger or a dispatcher picks the train. Sending the same rides again gets a suggestion.
 - **Are trains canceled, or cut short?** SPEC.md names only delays and platform changes, so there's no route for that. A dispatcher has to rebook each passenger, and can then delete the train, unless someone has ridden it. Until then it can still be booked.
 - **Should attendants report that a passenger got on?** Today the clock decides, so a passenger whose boarding was on hold, or whose connection was too tight, counts as aboard and needs a dispatcher to rebook. Nothing tracks where anyone is, so late changes are judged by the worst case, and some meetings will be uncovered that people on the spot could manage.
@@ -12,7 +11,7 @@
 - **Are these the railway's numbers?** A meeting takes from 3 minutes before the train's time until 2 after, and records are kept for 30 days. Accounts are never deleted.
 
 ## Rules that must always hold
-1. I'm never told that I'll be helped onto a train unless someone will help me off it.
+1. I'm never told that I'll be helped onto a train unless someone will help me off it. Until I'm off, my boarding is never confirmed unless, where I get off, I have a confirmed next boarding or a step-free way out.
 2. My journey is booked whole or not at all.
 3. I have time to change trains by the step-free route.
 4. I'm never sent to an elevator that's closed.
@@ -27,7 +26,9 @@ Walks
 - An elevator counts as closed if it's closed at any time in the transfer, or in that time from or to the gate.
 - A route stays while it works. Once the passenger may have set out, the platform also has to be reachable in time from every place on the routes that they were given. That holds when they change to another train too.
 - If a train comes forward, even by a minute, the whole walk to it has to fit in the time that's left.
-- If a transfer fails before the passenger is off the train, the alighting needs a route to the gate, or it's uncovered too. After that, just the boarding is uncovered. The journey shows as disrupted, and its later rides stay booked.
+- While the boarding after a transfer isn't confirmed, for any reason, the alighting before it needs a route to the gate. With none it's uncovered, and its own boarding is on hold, which can reach back through several rides. A passenger who's off the train by then isn't given one. The journey shows as disrupted, and its later rides stay booked.
+- A passenger who's shown both a way out and a transfer may have taken either. So when those are next planned, as when the boarding is confirmed again, each has to work from every place on both.
+- A refusal doesn't list a way out that would be needed only because a later ride lacks help.
 
 Staff
 - An attendant works at one station, and meets one passenger at a time. One shift has to last the whole meeting.

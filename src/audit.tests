@@ -1,6 +1,6 @@
 // Checks a whole State against the rules in NOTES.md, slowly and plainly. It shares no logic with
 // the planner, so that a mistake there isn't repeated here.
-import ./meeting { Meeting }
+import ./meeting { Kind, Meeting }
 import ./roster { Shift }
 import ./state { MeetingKey, State }
 import ./station { Id, Passage }
@@ -242,12 +242,13 @@ pub fn step_free_times(start: Str, usable: [Passage]) -> Map<Text, Duration> {
   times_from(start, usable, passage => passage.step_free_minutes else panic("it's usable"))
 }
 
-// Where each passenger may be in a station, by journey and station. It's worked out from the routes
-// that they were shown, and not from what the planner has kept in `Walk.passed`.
-pub data Whereabouts { places: Map<(Text, Text), Set<Text>> = Map() }
+// Where each passenger may be in a station, by journey, station and the kind of meeting whose route
+// led there. It's worked out from the routes that they were shown, and not from what the planner
+// has kept in `Walk.passed`.
+pub data Whereabouts { places: Map<(Text, Text, Kind), Set<Text>> = Map() }
 
-pub fn Whereabouts.of(self, journey: Str, station: Str) -> List<Text> {
-  @places.get((journey, station))?.keys() else []
+pub fn Whereabouts.of(self, journey: Str, station: Str, kinds: [Kind] = Kind.all) -> List<Text> {
+  kinds.flat_map(kind => @places.get((journey, station, kind))?.keys() else [])
 }
 
 // Call this when time has passed, and before the next change.
@@ -255,16 +256,17 @@ pub fn Whereabouts.follow_routes(edit self, state: State, now: Moment) {
   for (key, each) in state.meetings.all().to_list() {
     walk = each.walk else continue
     if walk.way is :open(route) and walk.period.starts < now {
-      edit places = @places.get_or_insert((key.0, each.station), Set())
+      edit places = @places.get_or_insert((key.0, each.station, each.kind), Set())
       places.add(walk.from)
       for step in route { places.add(step.to) }
     }
   }
 }
 
-// Wherever they may be, they can get to the end of the walk that they're shown.
+// Wherever they may be, they can get to the end of the walk that they're shown. While they're shown
+// both a way out and a transfer that isn't confirmed, they can finish the one that they took.
 pub fn Whereabouts.audit(edit self, state: State, now: Moment) {
-  @places.retain(((journey, station), _) => {
+  @places.retain(((journey, station, _), _) => {
     here = state.meetings_of(journey).filter(it => it.station == station)
     is_aboard = here.any(it => it.kind is :alighting and now <= it.at + 2m)
     not is_aboard and here.any(it => it.walk is not none)
@@ -275,7 +277,10 @@ pub fn Whereabouts.audit(edit self, state: State, now: Moment) {
     if walk.way is :blocked(_) or walk.period.ends <= now { continue }
     usable = usable_passages(state, each.station, max(walk.period.starts, now), walk.period.ends)
     times = step_free_times(walk.to, usable)
-    for place in @of(key.0, each.station) {
+    routes = state.meetings_of(key.0)
+      .count(it => it.station == each.station and it.walk?.way is some(:open(_)))
+    kinds: List<Kind> = if routes == 2 { [each.kind] } else { [:boarding, :alighting] }
+    for place in @of(key.0, each.station, kinds) {
       expect times.get(place) is some(time) and walk.period.starts + time <= walk.period.ends
     }
   }

@@ -31,6 +31,8 @@ pub fn fault_in(state: State, rides: [Ride]) -> RideFault? {
 // Something that's missing at one end of a ride. Rides are counted from 0.
 pub data Gap is Json { ride: Int, kind: Kind, station: Id, problem: Problem }
 
+pub fn Gap.is_about_walk(self) -> Bool { @problem is :no_step_free_route | :too_little_time }
+
 pub type Offer = whole(List<Meeting>) | gaps(List<Gap>)
 
 // The rides that are wanted for a journey. If it's booked already, these replace its rides, and
@@ -94,19 +96,28 @@ pub fn offer(state: State, wish: Wish, now: Moment) -> Offer {
     meetings.push(meeting_for(:alighting, ride, run, space, booked.get(2 * index + 1)))
   }
 
-  planning.plan_walks(state, edit meetings, booked, now)
+  planning.plan_ways_in(state, edit meetings, booked, now)
   for index in 0..meetings.size {
     invariant stays_put(wish, booked, meetings) and has_own_spaces(state, wish, meetings)
     invariant are_at_trains(state, booked, meetings)
-    invariant every other in 0..meetings.size { planning.has_its_walk(state, meetings, other, now) }
+    invariant planning.has_ways_in(state, meetings, now)
 
     if meetings[index].attendant is not none { continue }
     meetings[index].attendant =
       planning.staffing(state, wish.journey, meetings, index).first_free(now)
   }
 
+  planning.plan_ways_out(state, edit meetings, booked, now)
   gaps = gaps_in(meetings, booked, wish.reached)
-  if gaps.is_empty() { :whole(meetings) } else { :gaps(gaps) }
+  if gaps.is_empty() { return :whole(meetings) }
+  :gaps(gaps.filter(gap => not is_knock_on(gap, meetings)))
+}
+
+// A way out before a transfer that works is needed only because of a later gap.
+fn is_knock_on(gap: Gap, meetings: [Meeting]) -> Bool {
+  gap.kind is :alighting
+    and gap.is_about_walk()
+    and meetings.get(2 * gap.ride + 2)?.is_blocked() == false
 }
 
 // Each meeting is at its end of its ride, and both ends are at one space that's vacant.

@@ -1,6 +1,7 @@
 // The changes that can bear on meetings. Each replans those in the same step.
 import ./meeting { Meeting }
 import ./outings
+import ./planning
 import ./replanning { replan }
 import ./roster { Shift }
 import ./state { MeetingKey, State }
@@ -71,6 +72,16 @@ pub fn cancel_journey(edit state: State, id: Str, now: Moment) {
   before = copy state
   state.remove_journey(id)
   replan(edit state, before, [], now)
+}
+
+// An earlier release gave no way out before a boarding that was on hold or had no attendant. This
+// replans those journeys, and leaves all others alone.
+pub fn add_missing_ways_out(edit state: State, now: Moment) {
+  before = copy state
+  keys = state.uncovered_from(now)
+    .keys()
+    .filter(key => planning.has_outdated_way_out(state.meetings_of(key.0), now))
+  replan(edit state, before, keys, now)
 }
 
 fn live_meetings(

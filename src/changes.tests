@@ -140,6 +140,24 @@ test "a way out allows for a passenger who has set out for the boarding that's o
   expect state.meeting(("both", 1)).problems() == [:no_step_free_route]
 }
 
+test "a journey that an earlier release saved without a way out gets one" {
+  var state = with_change_on_platform()
+  add_closure(edit state, "b", "1", closed("east"), at("09:30"))
+  state.shifts.remove(("c", "c1"))
+  expect state.meetings.update(("both", 3), it => { it.attendant = none })
+
+  before = copy state
+  add_missing_ways_out(edit state, at("09:40"))
+  expect lines(state, "both")[..2] == ["10:00 a1 on_hold", "10:20 b1 uncovered"]
+  var tx = saved_state.fake_tx("", at("09:40"), 0)
+  saved_state.run_rules(before, state, edit tx)
+  expect tx.broken_rule is none
+
+  mended = copy state
+  add_missing_ways_out(edit state, at("10:30"))
+  expect state.meetings_changed_since(mended) == []
+}
+
 test "a closure reaches a passenger who has got off and is on the way out" {
   var state = with_transfer()
   add_closure(edit state, "d", "1", closed("east"), at("11:00"))

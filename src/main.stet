@@ -9,7 +9,9 @@ import server/config
 import server/http
 import server/jobs
 import server/members
+import server/rules
 import server/saved_state
+import ./changes
 import ./retention
 import ./routes/accounts
 import ./access
@@ -68,6 +70,14 @@ fn main() {
   http_config.validate(host)
   with saved_state.Store = database.open() {
     members.add_admin_from_env("ADMIN_NAME", "ADMIN_PASSWORD", database, access.admin_role)
+    database.change(
+      rules.no_caller(),
+      (state, tx) => changes.add_missing_ways_out(edit state, tx.now),
+    ) catch failure {
+      // A full disk mustn't stop the lists from being served.
+      Log.line("couldn't add missing ways out: {failure}")
+    }
+
     cores.each(config.core_count(port), _ => {
       http.serve(
         host,

@@ -617,6 +617,30 @@ test "a passenger who cancels can free the attendant at a missed connection to m
   })
 }
 
+test "a passenger who cancels can lift a hold that reached back to another's first ride" {
+  with_server(() => {
+    admin = set_up_railway()
+    (ann, bob) = (sign_up("ann"), sign_up("bob"))
+    expect admin.post("/stations/b/closures", `{"elevator":"east"}`).status() == 201
+    booked = book(ann, [ride("red-1", "a", "b"), ride("red-2", "b", "c")])
+    journey = "/journeys/{booked.text_at("id")}"
+    expect admin.put("/trains/green", train_json([("c", "1", "11:20"), ("d", "1", "11:40")]))
+        .status()
+      == 200
+    in_the_way = book(bob, [ride("green", "c", "d")]).text_at("id")
+    expect admin.put("/trains/red-2/stops/c/delay", `{"minutes":10}`).status() == 200
+    expect lines(ann.get(journey), "meetings") == [
+      "10:00 red-1 platform 1 staff-a on_hold",
+      "10:20 red-1 platform 1 staff-b uncovered",
+      "10:50 red-2 platform 1 staff-b on_hold",
+      "11:20 red-2 platform 1 nobody uncovered",
+    ]
+
+    expect bob.delete("/journeys/{in_the_way}").status() == 204
+    expect ann.get(journey).text_at("status") == "confirmed"
+  })
+}
+
 test "a dispatcher's pick outlasts a restart, even of the attendant that a boarding had already" {
   with_server(() => {
     admin = set_up_railway()

@@ -157,21 +157,38 @@ fn World.obstacle(
     (here.platform, "gate", here.at + 2m, here.at + 2m + gate_time)
   }
 
-  // A route stays while it works, and the audit has checked that the saved ones do. A way out
-  // that's over stays as it was.
+  var places: List<Text> = [from]
+  if from == "gate" or starts < @now { places.append(@whereabouts.of(journey, here.station)) }
+
+  // A route stays while it works, and the audit has checked that the saved ones do. If a way out
+  // was shown beside it, it has to work from there too. A way out that's over stays as it was.
   if here.walk is some(given) {
     is_same_transfer = index == 0 or booked.get(index - 1)?.at == wanted[index - 1].at
     is_same = here.kind is :alighting or (given.from == from and is_same_transfer and @now < ends)
-    if is_same and given.way is :open(_) { return none }
+    had_both = index > 0 and here.kind is :boarding and booked[index - 1].walk is not none
+    if is_same and given.way is :open(_) {
+      if not had_both { return none }
+      if @obstacle_from(places, to, here.station, given.period.starts, ends) is none { return none }
+    }
+
     if is_same and given.period.ends <= @now { return here.problems().first() }
   }
 
-  var places: List<Text> = [from]
-  if from == "gate" or starts < @now { places.append(@whereabouts.of(journey, here.station)) }
-  times = step_free_times(to, usable_passages(@state, here.station, max(starts, @now), ends))
+  @obstacle_from(places, to, here.station, max(starts, @now), ends)
+}
+
+fn World.obstacle_from(
+  self,
+  places: [Text],
+  to: Str,
+  station: Str,
+  starts: Moment,
+  ends: Moment,
+) -> Problem? {
+  times = step_free_times(to, usable_passages(@state, station, starts, ends))
   for place in places {
     time = times.get(place) else return :no_step_free_route
-    if max(starts, @now) + time > ends { return :too_little_time }
+    if starts + time > ends { return :too_little_time }
   }
 
   none

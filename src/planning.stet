@@ -6,29 +6,100 @@ import ./state { MeetingKey, State }
 import ./station { Id, Station, gate }
 import ./walk { Errand, Walk }
 
-// Gives each meeting the walk that it needs, from the meetings' times and platforms. `booked` is
+// Gives each boarding the walk that it needs, from the meetings' times and platforms. `booked` is
 // the journey's meetings as they're saved.
-pub fn plan_walks(state: State, edit meetings: List<Meeting>, booked: [Meeting], now: Moment) {
+pub fn plan_ways_in(state: State, edit meetings: List<Meeting>, booked: [Meeting], now: Moment) {
   claim differ_only_in_walks(meetings, old meetings)
 
   // **Each walk is the one that its trains call for.**
-  claim every index in 0..meetings.size { has_its_walk(state, meetings, index, now) }
+  claim has_ways_in(state, meetings, now)
 
-  // This goes backward, since an alighting's walk depends on whether the next transfer works.
+  for index in 0..meetings.size {
+    invariant every done in 0..index {
+      meetings[done].kind is :alighting or has_its_walk(state, meetings, done, now)
+    }
+
+    here = meetings[index]
+    if here.kind is :alighting { continue }
+    layout = state.layout(here.station)
+    errand = way_in(meetings, index, layout)
+    if edit meetings[index].walk is some(earlier) and earlier.is_history(errand, now) {
+      // Its way out may be about to go, and the train may yet turn out to be late.
+      if earlier.way is :open(_) {
+        earlier.add_passed(whereabouts(booked, [index - 1], here, now))
+      }
+
+      continue
+    }
+
+    // They may have set out for a train that they no longer take, or for the gate.
+    elsewhere = whereabouts(booked, [index, index - 1], here, now)
+    closures = state.closures_at(here.station)
+    meetings[index].walk = walk.plan(errand, here.walk, layout.passages, closures, now, elsewhere)
+  }
+}
+
+// Gives each alighting the walk to the gate that it needs. That depends on whether the next
+// boarding is confirmed, so call this once the ways in are planned and the meetings are staffed.
+pub fn plan_ways_out(state: State, edit meetings: List<Meeting>, booked: [Meeting], now: Moment) {
+  claim differ_only_in_walks(meetings, old meetings)
+
+  // **Nobody is put on a train to a platform that they can't leave.**
+  claim every index, each in meetings {
+    if each.kind is :alighting or has_its_walk(state, old meetings, index, now) {
+      has_its_walk(state, meetings, index, now)
+    }
+  }
+
+  // This goes backward, since one with no way out puts its own boarding on hold.
   for index in reverse 0..meetings.size {
-    invariant every done in index..meetings.size { has_its_walk(state, meetings, done, now) }
+    invariant every done in index..meetings.size {
+      meetings[done].kind is :boarding or has_its_walk(state, meetings, done, now)
+    }
 
-    layout = state.layout(meetings[index].station)
-    errand = errand_of(meetings, index, layout, now) else {
+    invariant every other, each in meetings {
+      each.kind is :alighting or each == (old meetings)[other]
+    }
+
+    here = meetings[index]
+    if here.kind is :boarding { continue }
+    if not needs_way_out(meetings, index, now) {
       meetings[index].walk = none
       continue
     }
 
-    previous = meetings[index].walk
-    if previous is some(earlier) and earlier.is_history(errand, now) { continue }
-    closures = state.closures_at(meetings[index].station)
-    elsewhere = whereabouts(booked, index, meetings[index], now)
-    meetings[index].walk = walk.plan(errand, previous, layout.passages, closures, now, elsewhere)
+    layout = state.layout(here.station)
+    errand = way_out(here.platform, here.period().ends, layout)
+    if here.walk is some(earlier) and earlier.is_history(errand, now) { continue }
+
+    // They may have set out for the next boarding, though it isn't confirmed.
+    elsewhere = whereabouts(booked, [index + 1], here, now)
+    closures = state.closures_at(here.station)
+    meetings[index].walk = walk.plan(errand, here.walk, layout.passages, closures, now, elsewhere)
+  }
+}
+
+fn needs_way_out(meetings: [Meeting], index: Size, now: Moment) -> Bool {
+  here = meetings[index]
+  goes_on = meetings[index + 1..] is [on, off, ..] and on.is_covered() and off.is_covered()
+  has_left = here.walk is none and here.period().ends <= now
+  not goes_on and not has_left
+}
+
+// Returns whether an alighting lacks a way out that it needs, or has one that it doesn't.
+pub fn has_outdated_way_out(meetings: [Meeting], now: Moment) -> Bool {
+  for index, each in meetings {
+    if each.kind is :alighting and needs_way_out(meetings, index, now) == (each.walk is none) {
+      return true
+    }
+  }
+
+  false
+}
+
+pub spec fn has_ways_in(state: State, meetings: [Meeting], now: Moment) -> Bool {
+  every index, each in meetings {
+    each.kind is :alighting or has_its_walk(state, meetings, index, now)
   }
 }
 
@@ -107,12 +178,11 @@ spec fn walks_between(
     and given.works(layout.passages, state.closures_at(here.station))
 }
 
-// A passenger who's to board may have set out for a train that they no longer take, or for the gate
-// if they had no transfer or it had failed.
-fn whereabouts(booked: [Meeting], index: Size, here: Meeting, now: Moment) -> List<Id> {
+// Returns the places in this meeting's station to which the walks at these positions may have taken
+// the passenger.
+fn whereabouts(booked: [Meeting], positions: [Int], here: Meeting, now: Moment) -> List<Id> {
   var places = List<Id>()
-  if here.kind is :alighting { return places }
-  for position in [index, index - 1] {
+  for position in positions {
     earlier = booked.get(position) else continue
     if earlier.station == here.station and earlier.walk is some(given) {
       places.append(given.whereabouts(now))
@@ -122,27 +192,14 @@ fn whereabouts(booked: [Meeting], index: Size, here: Meeting, now: Moment) -> Li
   places
 }
 
-fn errand_of(meetings: [Meeting], index: Size, layout: Station, now: Moment) -> Errand? {
+fn way_in(meetings: [Meeting], index: Size, layout: Station) -> Errand {
   here = meetings[index]
-  Period { starts, ends } = here.period()
-  gate_time = 1m * layout.gate_minutes
-  if here.kind is :alighting {
-    // A passenger whose transfer has failed mustn't be left on a platform with no way out.
-    has_transfer = meetings.get(index + 1)?.is_blocked() == false
-    has_left = here.walk is none and ends <= now
-    if has_transfer or has_left { return none }
-    return Errand {
-      from: here.platform,
-      to: gate,
-      period: Period { starts: ends, ends: ends + gate_time },
-    }
-  }
-
+  starts = here.period().starts
   if index == 0 {
     return Errand {
       from: gate,
       to: here.platform,
-      period: Period { starts: starts - gate_time, ends: starts },
+      period: Period { starts: starts - 1m * layout.gate_minutes, ends: starts },
     }
   }
 
@@ -152,6 +209,10 @@ fn errand_of(meetings: [Meeting], index: Size, layout: Station, now: Moment) -> 
     to: here.platform,
     period: Period { starts: arrival.period().ends, ends: starts },
   }
+}
+
+fn way_out(from: Id, starts: Moment, layout: Station) -> Errand {
+  Errand { from, to: gate, period: Period { starts, ends: starts + 1m * layout.gate_minutes } }
 }
 
 // The staff of a meeting's station, as that meeting sees them. `notice` is the longest that one of

@@ -22,9 +22,8 @@ pub fn replan(
   // Every meeting moves before any is staffed, so that none is refused for a clash with where
   // another used to be.
   var releases = List<Release>()
-  for journey in Set.of(keys.map(key => key.0)) {
-    follow_trains(edit state, journey, edit releases, now)
-  }
+  journeys = Set.of(keys.map(key => key.0))
+  for journey in journeys { follow_trains(edit state, journey, edit releases, now) }
 
   // The less urgent of two that clash is looked at first, so it's the one that gives way.
   for key in most_urgent_first(state, keys).reversed() {
@@ -35,7 +34,37 @@ pub fn replan(
   for release in releases { keep_attendant(edit state, release, now) }
 
   staff(edit state, keys + near_freed(before, state), releases, chosen, now)
+  for journey in journeys { plan_ways_out(edit state, journey, now) }
+
+  // Staffing can confirm a boarding in any journey, or put it on hold. Planning that journey's
+  // walks again can then put a boarding out of reach, whose attendant an alighting may want.
+  loop {
+    staffed = copy state
+    for journey in Set.of(state.meetings_changed_since(before).map(key => key.0)) {
+      follow_staff(edit state, journey, now)
+    }
+
+    waiting = near_freed(staffed, state)
+    if waiting.is_empty() { break }
+    staff(edit state, waiting, releases, chosen, now)
+  }
+
   outings.remember(edit state, before, freed(before, state), now)
+}
+
+fn plan_ways_out(edit state: State, journey: Str, now: Moment) {
+  booked = state.meetings_of(journey)
+  var meetings = copy booked
+  planning.plan_ways_out(state, edit meetings, booked, now)
+  state.save_meetings(journey, meetings)
+}
+
+// The transfers are planned again too, since the passenger may have set out for the gate.
+fn follow_staff(edit state: State, journey: Str, now: Moment) {
+  booked = state.meetings_of(journey)
+  if not planning.has_outdated_way_out(booked, now) { return }
+  state.save_meetings(journey, moved_with_trains(state, booked, now))
+  plan_ways_out(edit state, journey, now)
 }
 
 // Returns the meetings whose attendant is no longer needed at that place and time, or can now be
@@ -81,10 +110,10 @@ fn follow_trains(edit state: State, journey: Str, edit releases: List<Release>, 
   state.save_meetings(journey, meetings)
 }
 
-// Moves a journey's meetings to where its trains are now expected, and plans their walks again.
+// Moves a journey's meetings to where its trains are now expected, and plans the walks to them.
 fn moved_with_trains(state: State, booked: [Meeting], now: Moment) -> List<Meeting> {
   claim result.size == booked.size and are_moved(state, booked, result)
-  claim every index in 0..result.size { planning.has_its_walk(state, result, index, now) }
+  claim planning.has_ways_in(state, result, now)
 
   var meetings = List<Meeting>()
   for index, was in booked {
@@ -103,7 +132,7 @@ fn moved_with_trains(state: State, booked: [Meeting], now: Moment) -> List<Meeti
     )
   }
 
-  planning.plan_walks(state, edit meetings, booked, now)
+  planning.plan_ways_in(state, edit meetings, booked, now)
   meetings
 }
 

@@ -87,12 +87,15 @@ fn guard_passengers(before: State, after: State, edit tx: Tx) {
   tx.guard_rule("a meeting whose time has come stays at its door", begun_stays)
 }
 
-// It has gained an attendant, or it couldn't be reached and has given its own to an alighting.
+// It may gain an attendant, and its walk may follow from that. It loses one only if it can't be
+// reached, and to an alighting.
 fn is_only_restaffed(after: State, was: Meeting, each: Meeting) -> Bool {
-  if each != (Meeting { ..was, attendant: each.attendant }) { return false }
+  if each != Meeting { ..was, attendant: each.attendant, walk: each.walk } { return false }
   attendant = was.attendant else return true
-  was.is_out_of_reach() and replanning.clashing_with(after, was)
-    .any(((_, other)) => { other.kind is :alighting and other.attendant == attendant })
+  if each.attendant == attendant { return true }
+  (was.is_out_of_reach() or each.is_out_of_reach())
+    and replanning.clashing_with(after, was)
+      .any(((_, other)) => other.kind is :alighting and other.attendant == attendant)
 }
 
 pub fn keeps_ridden_trains(before: State, after: State) -> Bool {

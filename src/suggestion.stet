@@ -56,7 +56,7 @@ fn Search.complete(edit self, state: State, chosen: [Ride]) -> List<Ride>? {
 }
 
 fn is_on_way_to(number: Int, gap: Gap) -> Bool {
-  gap.ride == number and gap.kind is :boarding and is_about_walk(gap)
+  gap.ride == number and gap.kind is :boarding and gap.is_about_walk()
 }
 
 // Returns whether the transfer is too short for one attendant to meet both trains.
@@ -67,13 +67,11 @@ fn needs_two(state: State, previous: Ride, departure: Stop) -> Bool {
   departure.expected.departs - arrival.expected.arrives < meeting.length + walk
 }
 
-fn is_about_walk(gap: Gap) -> Bool { gap.problem is :no_step_free_route | :too_little_time }
-
 // Until the last ride is chosen, the passenger doesn't need a way out to the gate.
 fn Search.gaps_so_far(self, state: State, rides: [Ride]) -> List<Gap> {
   :gaps(gaps) = booking.offer(state, Wish { ..@wish, rides }, @now) else return []
   is_partial = rides.size < @wish.rides.size
-  gaps.filter(gap => not (is_partial and gap.kind is :alighting and is_about_walk(gap)))
+  gaps.filter(gap => not (is_partial and gap.kind is :alighting and gap.is_about_walk()))
 }
 
 // Returns the trains to try for a ride, and where each leaves from. The wish's own comes first.

@@ -105,6 +105,10 @@ pub fn Walk.whereabouts(self, now: Moment) -> List<Id> {
   places
 }
 
+pub fn Walk.add_passed(edit self, places: [Id]) {
+  for place in places { @passed.push_unique(place) }
+}
+
 fn find_way(open: [Step], from: Id, to: Id, passed: [Id], time: Duration) -> Way {
   route = step_free.find_route(open, from, to) else return :blocked(:no_step_free_route)
   if time_for(route) > time { return :blocked(:too_little_time) }
