@@ -57,7 +57,12 @@ pub fn audit_notice(before: State, after: State, chosen: MeetingKey?, now: Momen
 
 // When each overdue meeting's attendant left its platform. It's worked out by watching the
 // stations' lists as time passes, and not from anything that the planner has kept.
-pub data Absences { left: Map<MeetingKey, Moment> = Map(), picked: Set<MeetingKey> = Set() }
+// `redrawn` has the meetings whose station got a new layout after that.
+pub data Absences {
+  left: Map<MeetingKey, Moment> = Map(),
+  picked: Set<MeetingKey> = Set(),
+  redrawn: Set<MeetingKey> = Set(),
+}
 
 // Call this when time has passed, and before the next change.
 pub fn Absences.follow_lists(edit self, state: State, now: Moment) {
@@ -90,12 +95,16 @@ pub fn Absences.audit(edit self, before: State, after: State, chosen: MeetingKey
       can_stay = free_shifts(after, each, others)
         .any(shift => shift.attendant == attendant and shift.period.starts <= was.at)
       if @left.get(key) is some(time) and time < each.at + 2m {
-        expect each.attendant != attendant or has_notice(after, each, now)
+        // Whether they were at a meeting that's over may be judged by today's walking times.
+        is_in_doubt = each.at + 2m <= now and @redrawn.has(key)
+        expect each.attendant != attendant or has_notice(after, each, now) or is_in_doubt
       } else if can_stay and not @picked.has(key) {
         expect each.attendant == attendant
       }
     }
 
+    is_redrawn = before.layout(was.station) != after.layout(was.station)
+    if is_redrawn and @left.has(key) { @redrawn.add(key) }
     is_back = @left.get(key) is some(time) and time < each.at + 2m
     if not is_same or each.attendant != was.attendant or is_back { @left.swap_remove(key) }
   }

@@ -156,6 +156,15 @@ test "they've left even if a new layout then makes the walk shorter" {
   expect lines(state, "red")[1] == expected
 }
 
+test "a new layout doesn't bring back one whose other meeting is over" {
+  var state = two_passengers(), layout = state.layout("b")
+  layout.passages[3].staff_minutes = 6
+  changes.save_layout(edit state, "b", layout, at("09:30"))
+  changes.save_layout(edit state, "b", samples.sample_station(), at("10:40"))
+  delay(edit state, "red-1", "b", 22, "10:41")
+  expect lines(state, "red")[1] == "10:42 nobody uncovered"
+}
+
 test "one who has set out for a connection needs notice to be taken back from it" {
   var state = sample_railway()
   book(edit state, "both", [ride("red-1", "a", "b"), ride("blue-1", "b", "d")])
