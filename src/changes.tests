@@ -292,6 +292,45 @@ test "a new first train allows for a passenger who has set out from the gate" {
     == ["boarding at b: too_little_time"]
 }
 
+fn gaps_on_ending(state: State, clock: Str) -> List<Text> {
+  gaps_on_rebooking(state, [ride("red-1", "a", "b")], clock)
+}
+
+test "ending a journey needs the elevators for the station's time to the gate, counted from now" {
+  var state = with_transfer()
+  (starts, ends, expected) = each<(Str, Str, List<Text>)>(
+    ("10:23", "10:30", []),
+    ("10:23", "10:31", ["alighting at b: no_step_free_route"]),
+    ("10:49", "11:00", ["alighting at b: no_step_free_route"]),
+    ("10:50", "11:00", []),
+  )
+  closure = Closure { elevator: "east", starts: at(starts), ends: at(ends) }
+  add_closure(edit state, "b", "1", closure, at("10:23"))
+  expect gaps_on_ending(state, "10:30") == expected
+}
+
+test "the gate has to be near enough to every place that the passenger may have got to" {
+  // It's 4 minutes from platform 1, where they're off at 10:22, and 5 from platform 3.
+  var state = with_transfer()
+  save_layout(edit state, "b", Station { ..sample_station(), gate_minutes: 4 }, at("09:30"))
+  expect gaps_on_ending(state, "10:22") == []
+  expect gaps_on_ending(state, "10:23") == ["alighting at b: too_little_time"]
+}
+
+test "a passenger who was never given a route still needs one from their platform" {
+  var state = with_transfer()
+  update_train(edit state, "red-1", state.train("red-1").delayed(1, :arrival, 25), at("09:30"))
+  add_closure(edit state, "b", "1", closed("east"), at("09:30"))
+  expect gaps_on_ending(state, each("10:47", "12:00")) == ["alighting at b: no_step_free_route"]
+}
+
+test "sending the same rides again doesn't end a journey that's over already" {
+  var state = sample_railway()
+  book(edit state, "both", [ride("red-1", "a", "b")])
+  add_closure(edit state, "b", "1", closed("east"), at("11:00"))
+  expect gaps_on_ending(state, "11:01") == []
+}
+
 // A morning of random events on a railway that's short of staff. Each journey's passenger is named
 // after it, and `passenger` is the one who made the latest change, if a dispatcher didn't.
 // `chosen` is the meeting whose attendant it chose, if it did.

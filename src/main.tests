@@ -495,6 +495,38 @@ test "a passenger whose connection left before they got in can still change it o
   })
 }
 
+test "a passenger who's off the train can end their journey there only if they can get out" {
+  with_server(() => {
+    admin = set_up_railway()
+    ann = sign_up("ann")
+    journey = "/journeys/{book(ann, with_transfer()).text_at("id")}"
+    first = [ride("red-1", "a", "b")]
+    wait(83m)
+
+    // With the west one closed, she may be stuck on platform 3.
+    elevator = each("east", "west", "")
+    if elevator == "" {
+      wait(1m)
+      expect rebook(ann, journey, first).status() == 200
+      return
+    }
+
+    closure = json.object().put("elevator", elevator).finish()
+    expect admin.post("/stations/b/closures", closure).status() == 201
+    wait(1m)
+    before = ann.get(journey).body
+    refusal = rebook(ann, journey, first)
+    expect refusal.status() == 409 and refusal.text_at("error") == "cannot_book"
+    expect refusal.json_at("gaps")
+      == `[{"ride":0,"kind":"alighting","station":"b","problem":"no_step_free_route"}]`
+    expect refusal.json_at("suggestion") == "null" and ann.get(journey).body == before
+    expect lines(admin.get("/uncovered")) == ["10:35 blue-1 platform 3 staff-b uncovered"]
+
+    expect rebook(admin, journey, first).status() == 200
+    expect lines(admin.get("/uncovered")) == []
+  })
+}
+
 test "a passenger who's aboard can get off elsewhere, but only where there's help" {
   with_server(() => {
     admin = set_up_railway()
