@@ -37,7 +37,7 @@ pub type Offer = whole(List<Meeting>) | gaps(List<Gap>)
 
 // The rides that are wanted for a journey. If it's booked already, these replace its rides, and
 // `reached` is how many of its meetings the passenger may have come to.
-pub data Wish { journey: Text, rides: List<Ride>, reached: Size = 0 }
+pub data Wish { journey: Text, rides: List<Ride>, reached: Size = 0, by_dispatcher: Bool = false }
 
 // Those meetings have to stay. So a passenger who's aboard can change where they get off, but not
 // their train.
@@ -75,6 +75,15 @@ pub fn offer(state: State, wish: Wish, now: Moment) -> Offer {
   claim if result is :whole(meetings) {
     are_at_trains(state, state.meetings_of(wish.journey), meetings)
       and every index in 0..meetings.size { planning.has_its_walk(state, meetings, index, now) }
+  }
+
+  // **A passenger who's off the train can't drop the rest of their journey with no way out.**
+  claim if result is :whole(_) and not wish.by_dispatcher {
+    booked = state.meetings_of(wish.journey)
+    last = 2 * wish.rides.size - 1
+    if last + 1 == wish.reached < booked.size and booked.get(last) is some(off) and off.at + 2m <= now {
+      planning.can_leave(state, booked, last, now)
+    }
   }
 
   booked = state.meetings_of(wish.journey)

@@ -454,6 +454,7 @@ fn Morning.change_journey(edit self) {
       var wish = Wish { journey: id, rides, reached }
       if @rng.below(4) == 0 {
         wish.reached = min(reached, 2 * last)
+        wish.by_dispatcher = true
         @passenger = none
       }
 
@@ -608,19 +609,44 @@ fn Morning.try_overdue_trains(self) {
   }
 }
 
+// Each passenger who's between trains asks to end their journey there, and so does a dispatcher.
+// Returns the wishes that would be accepted.
+fn Morning.try_ending_journeys(self) -> List<(Wish, List<Meeting>)> {
+  var accepted = List<(Wish, List<Meeting>)>()
+  for journey in @state.journeys.all().keys() {
+    booked = @state.meetings_of(journey)
+    reached = meeting.reached(booked, @now)
+    if reached % 2 == 1 or not 0 < reached < booked.size { continue }
+    for by_dispatcher in [false, true] {
+      wish = Wish { journey, rides: booking.rides_of(booked[..reached]), reached, by_dispatcher }
+      if @accepted(wish) is some(meetings) { accepted.push((wish, meetings)) }
+    }
+  }
+
+  accepted
+}
+
+fn Morning.end_journey(edit self) {
+  (wish, meetings) = @rng.choice(@try_ending_journeys()) else return
+  if not wish.by_dispatcher { @passenger = wish.journey }
+  rebook_journey(edit @state, wish.journey, meetings, @now)
+}
+
 test "so it does when the trains are fully booked, and the news comes late" (seed: u32) {
   set_time_limit(120s)
   var morning = Morning(seed)
   for _ in 0..15 { morning.book() }
   morning.now = at("09:50")
   for _ in 0..60 {
-    morning.step(it => match it.rng.below(8) {
+    morning.step(it => match it.rng.below(9) {
       0 | 1 => it.change_journey()
       2 => it.change_train()
       3..=5 => it.enter_last_minute_delay()
+      6 => it.end_journey()
       else => it.change_station()
     })
 
     morning.try_overdue_trains()
+    _ = morning.try_ending_journeys()
   }
 }

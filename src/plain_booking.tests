@@ -40,7 +40,24 @@ pub fn World.gaps(self, wish: Wish) -> List<Gap> {
     }
   }
 
+  if @obstacle_to_ending(wish, booked) is some(problem) {
+    (number, station) = (wish.rides.size - 1, booked[wish.reached - 1].station)
+    gaps.push(Gap { ride: number, kind: :alighting, station, problem })
+  }
+
   gaps
+}
+
+// A passenger who's off the train, and drops all the later rides, has to be able to get out now.
+fn World.obstacle_to_ending(self, wish: Wish, booked: [Meeting]) -> Problem? {
+  if wish.by_dispatcher or wish.reached != 2 * wish.rides.size { return none }
+  off = booked[wish.reached - 1]
+  if booked.size == wish.reached or @now < off.at + 2m { return none }
+  gate_time = 1m * @state.layout(off.station).gate_minutes
+  times = step_free_times("gate", usable_passages(@state, off.station, @now, @now + gate_time))
+  needed = (@whereabouts.of(wish.journey, off.station) + [off.platform]).map(it => times.get(it))
+  if needed.has(none) { return :no_step_free_route }
+  if needed.any(it => it is some(time) and time > gate_time) { :too_little_time } else { none }
 }
 
 // Tries every choice of trains in order of preference, and rules none out early.

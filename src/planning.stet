@@ -215,6 +215,27 @@ fn way_out(from: Id, starts: Moment, layout: Station) -> Errand {
   Errand { from, to: gate, period: Period { starts, ends: starts + 1m * layout.gate_minutes } }
 }
 
+// A passenger who has got off here can reach the gate from the platform, and from wherever their
+// way out or their transfer may have taken them.
+pub spec fn can_leave(state: State, meetings: [Meeting], index: Int, now: Moment) -> Bool {
+  here = meetings.get(index) else return false
+  reaches_gate(state, here.station, here.platform, now) and every position in index..index + 2 {
+    if meetings.get(position) is some(each) and each.station == here.station and each.walk is some(given) {
+      every place in given.whereabouts(now) { reaches_gate(state, here.station, place, now) }
+    }
+  }
+}
+
+spec fn reaches_gate(state: State, station: Id, from: Id, now: Moment) -> Bool {
+  layout = state.stations.row(station) else return false
+  any out: Walk {
+    (out.from, out.to) == (from, gate)
+      and (out.period.starts, out.period.ends) == (now, now + 1m * layout.gate_minutes)
+      and out.way is :open(_)
+      and out.works(layout.passages, state.closures_at(station))
+  }
+}
+
 // The staff of a meeting's station, as that meeting sees them. `notice` is the longest that one of
 // them could take to get to its platform.
 pub data Staffing { roster: Roster, period: Period, notice: Duration }
