@@ -81,12 +81,16 @@ pub fn offer(state: State, wish: Wish, now: Moment) -> Offer {
   claim if result is :whole(_) and not wish.by_dispatcher {
     booked = state.meetings_of(wish.journey)
     last = 2 * wish.rides.size - 1
-    if last + 1 == wish.reached < booked.size and booked.get(last) is some(off) and off.at + 2m <= now {
+    if last + 1 == wish.reached < booked.size
+        and booked.get(last) is some(off)
+        and off.at + 2m <= now {
       planning.can_leave(state, booked, last, now)
     }
   }
 
   booked = state.meetings_of(wish.journey)
+  if gap_in_leaving(state, wish, booked, now) is some(gap) { return :gaps([gap]) }
+
   var meetings = List<Meeting>()
   for index, ride in wish.rides {
     invariant meetings.size == 2 * index and stays_put(wish, booked, meetings)
@@ -120,6 +124,22 @@ pub fn offer(state: State, wish: Wish, now: Moment) -> Offer {
   gaps = gaps_in(meetings, booked, wish.reached)
   if gaps.is_empty() { return :whole(meetings) }
   :gaps(gaps.filter(gap => not is_knock_on(gap, meetings)))
+}
+
+// Ending the journey takes it off the dispatchers' list, so a passenger who's off the train has to
+// be able to get out. A dispatcher can find out where they are.
+fn gap_in_leaving(state: State, wish: Wish, booked: [Meeting], now: Moment) -> Gap? {
+  last = 2 * wish.rides.size - 1
+  if wish.by_dispatcher or not last + 1 == wish.reached < booked.size { return none }
+  off = try booked.get(last)
+  if now < off.period().ends { return none }
+  obstacle = try planning.obstacle_to_leaving(state, booked, last, now)
+  Gap {
+    ride: last / 2,
+    kind: :alighting,
+    station: off.station,
+    problem: meeting.problem_of(obstacle),
+  }
 }
 
 // A way out before a transfer that works is needed only because of a later gap.

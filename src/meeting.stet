@@ -4,7 +4,7 @@
 import ./period { Period }
 import ./station { Id }
 import ./train { Space, Train }
-import ./walk { Walk }
+import ./walk { Obstacle, Walk }
 
 // The attendant is at the door this long before the train's time, and so is a passenger who's
 // getting on. They're both free again this long after it.
@@ -87,16 +87,16 @@ pub fn place_and_time(kind: Kind, run: Train, station: Str) -> (Id, Moment) {
 
 pub type Problem = no_attendant | no_step_free_route | too_little_time | no_space
 
+pub table problem_of(obstacle: Obstacle) -> Problem {
+  :no_step_free_route => :no_step_free_route
+  :too_little_time    => :too_little_time
+}
+
 pub fn Meeting.problems(self) -> List<Problem> {
   claim result.is_empty() == @is_covered()
 
   var found = List<Problem>()
-  match @walk?.way {
-    some(:blocked(:no_step_free_route)) => found.push(:no_step_free_route)
-    some(:blocked(:too_little_time)) => found.push(:too_little_time)
-    some(:open(_)) | none => {}
-  }
-
+  if @walk?.way is some(:blocked(obstacle)) { found.push(problem_of(obstacle)) }
   if @attendant is none { found.push(:no_attendant) }
   found
 }

@@ -4,7 +4,7 @@ import ./period { Period }
 import ./roster { Duty, Roster }
 import ./state { MeetingKey, State }
 import ./station { Id, Station, gate }
-import ./walk { Errand, Walk }
+import ./walk { Errand, Obstacle, Walk }
 
 // Gives each boarding the walk that it needs, from the meetings' times and platforms. `booked` is
 // the journey's meetings as they're saved.
@@ -215,12 +215,41 @@ fn way_out(from: Id, starts: Moment, layout: Station) -> Errand {
   Errand { from, to: gate, period: Period { starts, ends: starts + 1m * layout.gate_minutes } }
 }
 
+// Returns what would keep a passenger who has got off here from reaching the gate, if they set out
+// now from wherever they may be.
+pub fn obstacle_to_leaving(
+  state: State,
+  meetings: [Meeting],
+  index: Size,
+  now: Moment,
+) -> Obstacle? {
+  require index < meetings.size
+  claim if result is none { can_leave(state, meetings, index, now) }
+
+  here = meetings[index]
+  layout = state.layout(here.station)
+  closures = state.closures_at(here.station)
+  places = [here.platform] + whereabouts(meetings, [index, index + 1], here, now)
+  var found: Obstacle? = none
+  for done, place in places {
+    invariant found is not none
+      or every i in 0..done { reaches_gate(state, here.station, places[i], now) }
+
+    out = walk.plan(way_out(place, now, layout), none, layout.passages, closures, now)
+    if out.way is :blocked(obstacle) and found != :no_step_free_route { found = obstacle }
+  }
+
+  found
+}
+
 // A passenger who has got off here can reach the gate from the platform, and from wherever their
 // way out or their transfer may have taken them.
 pub spec fn can_leave(state: State, meetings: [Meeting], index: Int, now: Moment) -> Bool {
   here = meetings.get(index) else return false
   reaches_gate(state, here.station, here.platform, now) and every position in index..index + 2 {
-    if meetings.get(position) is some(each) and each.station == here.station and each.walk is some(given) {
+    if meetings.get(position) is some(each)
+        and each.station == here.station
+        and each.walk is some(given) {
       every place in given.whereabouts(now) { reaches_gate(state, here.station, place, now) }
     }
   }

@@ -104,7 +104,7 @@ fn rebook(
 ) -> Response {
   database.write(request, caller, (state, tx) => {
     journey = access.journey(state, caller, id)
-    wish = wish_for(state, id, new.rides, reached(state, caller, id, progress, tx.now))
+    wish = wish_to_rebook(state, caller, id, new.rides, progress, tx.now)
     if journey.ends <= tx.now { check_quota(state, journey.passenger, tx.now) }
     :whole(meetings) = booking.offer(state, wish, tx.now) else fail cannot_book()
     changes.rebook_journey(edit state, id, meetings, tx.now)
@@ -112,9 +112,21 @@ fn rebook(
   }) catch failure {
     explain(request, failure, (state, now) => {
       _ = access.journey(state, caller, id)
-      wish_for(state, id, new.rides, reached(state, caller, id, progress, now))
+      wish_to_rebook(state, caller, id, new.rides, progress, now)
     })
   }
+}
+
+fn wish_to_rebook(
+  state: State,
+  caller: SignedIn<Text>,
+  id: Str,
+  rides: [Ride],
+  progress: Progress,
+  now: Moment,
+) -> Wish {
+  wish = wish_for(state, id, rides, reached(state, caller, id, progress, now))
+  Wish { ..wish, by_dispatcher: access.is_dispatcher(state, caller.id, caller.role) }
 }
 
 fn cancel(caller: SignedIn<Text>, request: Request, id: Id, progress: Progress) -> Response {
