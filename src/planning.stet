@@ -46,9 +46,11 @@ pub fn plan_ways_out(state: State, edit meetings: List<Meeting>, booked: [Meetin
 
   // **Nobody is put on a train to a platform that they can't leave.**
   claim every index, each in meetings {
-    if each.kind is :alighting or has_its_walk(state, old meetings, index, now) {
-      has_its_walk(state, meetings, index, now)
-    }
+    each.kind is :boarding or has_its_walk(state, meetings, index, now)
+  }
+
+  claim if has_ways_in(state, old meetings, now) {
+    every index in 0..meetings.size { has_its_walk(state, meetings, index, now) }
   }
 
   // This goes backward, since one with no way out puts its own boarding on hold.
@@ -63,12 +65,12 @@ pub fn plan_ways_out(state: State, edit meetings: List<Meeting>, booked: [Meetin
 
     here = meetings[index]
     if here.kind is :boarding { continue }
+    layout = state.layout(here.station)
     if not needs_way_out(meetings, index, now) {
       meetings[index].walk = none
       continue
     }
 
-    layout = state.layout(here.station)
     errand = way_out(here.platform, here.period().ends, layout)
     if here.walk is some(earlier) and earlier.is_history(errand, now) { continue }
 
