@@ -80,7 +80,10 @@ fn freed(before: State, after: State) -> List<MeetingKey> {
 
 // Returns the meetings that have no attendant, and that one who has been freed might now take.
 fn near_freed(before: State, after: State) -> List<MeetingKey> {
-  freed(before, after).flat_map(key => near(after, before.meeting(key), none))
+  var keys = Set<MeetingKey>()
+  for key in freed(before, after) { keys.extend(near(after, before.meeting(key), none)) }
+
+  keys.keys()
 }
 
 pub data Unavailable {}
