@@ -1,13 +1,7 @@
 # Notes
 
 ## Open questions
-- **May a passenger's change set off the replanning of another's journey?** Today it does. If Bob cancels, that can free an attendant for Ann's alighting, who's then taken from a boarding that can't be reached, whoever's it is. A hold on someone's ride can lift too, which changes their walks. Rule 7 is read as being about what a passenger can ask for, and that boarding was uncovered already.
-- **Should a missed connection be rebooked by itself?** Today it's shown as uncovered, and the passenger or a dispatcher picks the train. Sending the same rides again gets a suggestion.
-- **Are trains canceled, or cut short?** SPEC.md names only delays and platform changes, so there's no route for that. A dispatcher has to rebook each passenger, and can then delete the train, unless someone has ridden it. Until then it can still be booked.
-- **Should attendants report that a passenger got on?** Today the clock decides, so a passenger whose boarding was on hold, or whose connection was too tight, counts as aboard and needs a dispatcher to rebook. Nothing tracks where anyone is, so late changes are judged by the worst case, and some meetings will be uncovered that people on the spot could manage.
-- **Should just anyone be able to book?** Today sign-up is open, and an account can hold 50 journeys, so a few strangers could take all of a station's staff. A dispatcher can cancel the journeys, but can't bar an account.
-- **Do stations need their lists pushed to them?** Today they and the passengers poll, and a canceled meeting just leaves the list.
-- **Are these the railway's numbers?** A meeting takes from 3 minutes before the train's time until 2 after, and records are kept for 30 days. Accounts are never deleted.
+- **May a passenger's change set off the replanning of another's journey?** Today it does. If Bob cancels, that can free an attendant for Ann's alighting, who's then taken from another passenger's boarding that can't be reached. A hold on someone's ride can lift too, which changes their walks. Rule 7 is read as being about what a passenger can ask for, and that boarding was uncovered already.
 
 ## Rules that must always hold
 1. I'm never told that I'll be helped onto a train unless someone will help me off it. Until I'm off, my boarding is never confirmed unless, where I get off, I have a confirmed next boarding or a step-free way out.
@@ -30,6 +24,7 @@ Walks
 - A refusal doesn't list a way out that would be needed only because a later ride lacks help.
 
 Staff
+- A meeting takes from 3 minutes before the train's time until 2 after.
 - An attendant works at one station, and meets one passenger at a time. One shift has to last the whole meeting.
 - Staff take the stairs, so a closed elevator doesn't slow them.
 - A new or moved meeting needs as much notice as the longest staff walk to its platform, unless its attendant only waits longer on the same one.
@@ -50,9 +45,10 @@ Journeys
 - Once a meeting's time has come it can't be dropped, so the journey can't be canceled. The later rides can still change, and so can the stop where the passenger gets off.
 - A passenger is off the train 2 minutes after it arrives. Their own request to drop all the later rides is then refused, unless they can reach the gate step-free, within `gate_minutes` from now, by elevators that stay open, from their arrival platform and from every place on the routes that they were given there. The refusal has one gap, at that alighting, and no suggestion. A dispatcher can still end the journey there.
 - A connection that leaves by the time that the passenger's train gets in never counts as begun, so it and the rides after it can always be changed.
+- Other trains are refused if the passenger may be stuck on the old platform. A dispatcher who knows better can end the journey at that station, which forgets the routes to the old train, and then book again.
 - A dispatcher who knows that a passenger missed ride N, counting from 0, adds `?missed_ride=N` to cancel or rebook from there. A boarding whose time has come is then refused, and gets a suggestion.
 - A suggestion keeps the same stations. It keeps each train that it can, from the first on. A new first train is the nearest in time that works, up to a day before or after, and a new connection is the earliest that works, within 3 hours. The search stops after 1,000 tries, so null doesn't prove that there's no way.
-- Journeys, trains, shifts and closures are removed 30 days after they end, and so is the record that an attendant left a platform.
+- Journeys, trains, shifts and closures are removed 30 days after they end, and so is the record that an attendant left a platform. Accounts are never deleted.
 
 Limits
 - An account: 50 journeys that haven't ended. A journey: 8 rides, a name of 200 bytes and a note of 1,000.

@@ -71,15 +71,23 @@ Everyone signs up with `POST /join`, and has `POST /login` and `POST /logout`. T
 
 NOTES.md has the finer rules.
 
+## What it doesn't do
+
+Nobody reports where a passenger or an attendant is, so late changes are judged by the worst case, and some meetings will be uncovered that people on the spot could manage. The clock decides who's aboard, even if their boarding was on hold, and a dispatcher corrects that with `missed_ride`. A missed connection is rebooked by hand. So is each passenger of a canceled train, which can still be booked until it's deleted.
+
+Sign-up is open, so a few strangers could take all of a station's staff. A dispatcher can cancel their journeys, but can't bar an account. Stations and passengers poll their lists, and a canceled meeting just drops off. The numbers in NOTES.md, such as the 5 minutes that a meeting takes, are fixed, apart from `gate_minutes`.
+
 ## How it's checked
 
 The numbers are those of the rules in NOTES.md. The proofs take the store's word for how its tables and indexes work.
 
 **Proved**
 - (1, 6) A boarding is shown as confirmed only if the journey's next meeting has an attendant and no blocked walk. A meeting that lacks either is always shown as uncovered, and is among the rows of the dispatchers' list, as far back as that's asked to reach. Sending those rows in pages is only tested.
+- (1) When a journey's ways out are planned, each alighting gets a walk to the gate, unless both ends of the next ride have an attendant and no blocked walk, or the passenger is already off without one. That they're planned again whenever a boarding stops being confirmed is checked as it runs.
 - (2) A journey is accepted only with the rides that were asked for, and only if every meeting has both, apart from a ride that has already begun.
 - (3, 4) Each walk that's planned runs between the right platforms, in the time that its trains or the station's `gate_minutes` leave. Its route takes only the station's step-free passages, fits that time, and uses no elevator that's closed in what's left of it. If the route to a train is new, or the train has come forward, only the time from then on counts. The route of a walk that's over isn't covered. Working out where a passenger may have got to is only tested.
-- (5) An attendant who's found free has a saved shift there that lasts the meeting, and the time to walk to and from each of their other meetings at that station. Working out the staff's walking times is only tested, and so is the notice that they need. That replanning and booking save only such attendants is checked as it runs.
+- A passenger who's off the train can drop their later rides only if there's a step-free walk to the gate, within `gate_minutes` from now and by open elevators, from their platform and from each place that's recorded for them there. Recording those places, and telling a passenger from a dispatcher, are only tested.
+- (5) An attendant who's found free has a saved shift there that lasts the meeting, and the time to walk to and from each of their other meetings at that station. That replanning and booking save only such attendants is checked as it runs. When an alighting that has just lost its attendant takes a different one from a boarding, they have the time to come from anywhere in the station. Other notice is only tested, and so are the staff's walking times, and whether an attendant has left a platform.
 - (6) A new meeting is at its train's expected platform and time. So is each meeting of a journey that's replanned, and one that moved is without its attendant until it's staffed again. That a change replans every journey that it has to is checked as it runs. Working out a train's expected times from a delay is only tested.
 - (7) A ride is given a space only if other journeys leave it vacant all the way. A passenger who's aboard keeps theirs. They count as aboard from 3 minutes before the train leaves, unless they've missed a connection because it left by the time that they got in.
 - (7) A passenger's list has only their own journeys. Asking for a journey gets the same reply or refusal whatever someone else's name or note is, and whether or not theirs exists. That trusts the handlers to pass the real caller, and covers no other route.
@@ -89,6 +97,7 @@ A server that refused every journey would meet these proofs, so tests check what
 
 **Checked as it runs.** No change is saved that:
 - (1, 2) leaves a boarding without its alighting, rides that don't join up, or a new journey that isn't covered from end to end
+- (1) leaves a passenger who's not yet off a train with neither a confirmed next boarding nor a walk to the gate, in a journey that it changes
 - (3) leaves a walk that doesn't suit its trains' platforms and times, or a current route that the station doesn't have
 - (4) leaves a current route through a closed elevator
 - (5) leaves a meeting that's still to end with an attendant who's off shift, or can't get there from their others
@@ -98,8 +107,9 @@ A server that refused every journey would meet these proofs, so tests check what
 Each route that's found is also checked to join its two ends.
 
 **Only tested**
-- Random mornings of bookings, delays and closures are compared with plain versions of the rules after every step. That covers which journeys are accepted, each refusal's gaps, each suggestion or its absence, where a passenger may be, the notice that attendants get, which of a dispatcher's choices stand, and that every meeting is reassigned if someone is free.
+- Random mornings of bookings, delays and closures are compared with plain versions of the rules after every step. That covers which journeys are accepted, each refusal's gaps, each suggestion or its absence, where a passenger may be, the notice that attendants get and whether they've left a platform, which of a dispatcher's choices stand, that every meeting is reassigned if someone is free, and that an alighting takes an attendant from boardings that can't be reached.
 - Who keeps an attendant when meetings clash, and the limits of the search for a suggestion.
 - That no reply to an outsider depends on a journey's name or note, or on its being there, except that a booking can find its space or its attendant taken.
+- That journeys which an earlier release saved without a way out get one when the server starts.
 - Who else can see what, requests that race, and crashes.
 - The largest station, train and journey, through the built server.
