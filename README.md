@@ -87,7 +87,7 @@ The numbers are those of the rules in NOTES.md. The proofs take the store's word
 - (2) A journey is accepted only with the rides that were asked for, and only if every meeting has both, apart from a ride that has already begun.
 - (3, 4) Each walk that's planned runs between the right platforms, in the time that its trains or the station's `gate_minutes` leave. Its route takes only the station's step-free passages, fits that time, and uses no elevator that's closed in what's left of it. If the route to a train is new, or the train has come forward, only the time from then on counts. The route of a walk that's over isn't covered. Working out where a passenger may have got to is only tested.
 - A passenger who's off the train can drop their later rides only if there's a step-free walk to the gate, within `gate_minutes` from now and by open elevators, from their platform and from each place that's recorded for them there. Recording those places, and telling a passenger from a dispatcher, are only tested.
-- (5) An attendant who's found free has a saved shift there that lasts the meeting, and the time to walk to and from each of their other meetings at that station. That replanning and booking save only such attendants is checked as it runs. When an alighting that has just lost its attendant takes a different one from a boarding, they have the time to come from anywhere in the station. Other notice is only tested, and so are the staff's walking times, and whether an attendant has left a platform.
+- (5) An attendant who's found free has a saved shift there that lasts the meeting, and the time to walk to and from each of their other meetings at that station. That replanning and booking save only such attendants is checked as it runs. Nobody else is judged able to take over a meeting that has just lost its attendant, unless they have the time to come from anywhere in the station. That everyone who's given a meeting has the notice that they need is only tested, and so are the staff's walking times, and whether an attendant has left a platform.
 - (6) A new meeting is at its train's expected platform and time. So is each meeting of a journey that's replanned, and one that moved is without its attendant until it's staffed again. That a change replans every journey that it has to is checked as it runs. Working out a train's expected times from a delay is only tested.
 - (7) A ride is given a space only if other journeys leave it vacant all the way. A passenger who's aboard keeps theirs. They count as aboard from 3 minutes before the train leaves, unless they've missed a connection because it left by the time that they got in.
 - (7) A passenger's list has only their own journeys. Asking for a journey gets the same reply or refusal whatever someone else's name or note is, and whether or not theirs exists. That trusts the handlers to pass the real caller, and covers no other route.
