@@ -1,7 +1,8 @@
 # Notes
 
 ## Open questions
-- **May a passenger's change set off the replanning of another's journey?** Today it does. If Bob cancels, that can free an attendant for Ann's alighting, who's then taken from another passenger's boarding that can't be reached. A hold on someone's ride can lift too, which changes their walks. Rule 7 is read as being about what a passenger can ask for, and that boarding was uncovered already.
+- **Is a passenger aboard if their ride is restored after its boarding's time?** Today they are, since the clock decides that, though nobody was sent to put them on. So if another station then replaces the cancellation, the ride can be split. A dispatcher corrects it with `missed_ride`.
+- **Where does a journey that's moved on a second try come in `rebooked`?** Today it has its place in the order of who goes first, and not in the order of the moves.
 
 ## Rules that must always hold
 1. I'm never told that I'll be helped onto a train unless someone will help me off it. Until I'm off, my boarding is never confirmed unless, where I get off, I have a confirmed next boarding or a step-free way out.
@@ -10,7 +11,9 @@
 4. I'm never sent to an elevator that's closed.
 5. The employee who's to meet me is on shift, and can get to my platform in time from their other meetings. One who was sent to another platform is never confirmed for my train without the time to come back, unless a dispatcher picks them.
 6. After a delay or a platform change, each of my meetings follows my train, and either has an employee or is shown to the dispatcher as uncovered.
-7. No other passenger sees or changes my journey, or is given my place on the train.
+7. No other passenger sees or changes my journey, or is given my place on the train. Their change may restaff my journey, and never alters my walks except by that.
+8. I'm never confirmed on a train that won't reach my stop. If mine stops short while I'm aboard, I'm met where it stops, or shown to the dispatcher as uncovered there.
+9. Rebooking moves my journey whole or leaves it alone, and never takes an attendant or a space from anyone else's confirmed meeting.
 
 ## Other rules
 Walks
@@ -41,6 +44,22 @@ Trains
 - A train calls at a station once, so each lap of a loop is a train of its own.
 - A train with bookings can't be replaced or deleted. A station's new layout has to keep its platforms.
 
+Cancellations
+- A train that's canceled from a station still arrives there, and never leaves. Another station replaces the first, as if that were lifted, and the same one changes nothing. Saving the train anew clears its cancellation, as it does its delays.
+- A ride that the train won't finish is canceled. Both its meetings are uncovered, with the one problem `train_canceled`, and show no attendant or walk. They stay on the lists and follow delays, and nobody can be picked for them. The ride keeps its space.
+- Neither a canceled ride nor any later one counts as begun. The later ones stay booked and staffed.
+- A ride that had begun at an earlier stop is split where the train stops, however late the cancellation comes. The passenger gets an alighting there, at the same door, and the rest is a canceled ride. The journey's later meetings are renumbered, so they're in `changed` too.
+- A passenger may still be anywhere on a route that they'd set out on before the cancellation.
+- A request for a canceled ride is refused with one gap, at the first such boarding, whatever else it lacks. No search or suggestion offers one.
+- Lifting restores canceled rides, whose meetings are staffed as new ones and whose walks are planned from then. It joins a split ride again, unless the rest was rebooked, or the alighting between them has ended with an attendant.
+
+Rebooking stranded passengers
+- A journey is stranded at the first of its rides that both hasn't begun, and is canceled or has a boarding that can't be reached. A rebooking takes each journey whose stranded boarding is expected from 3 hours ago through `until`.
+- Earlier rides stay, and so do all the stations. From the stranded ride on, each keeps its train if it can. Otherwise it gets the earliest to leave that lets the whole journey work, within 3 hours of when the passenger is ready. That's their arrival, or for a first ride the old train's timetabled departure, or now if that's later. Each search stops after 1,000 tries.
+- The new journey has to be one that a dispatcher could rebook by hand, so an earlier ride that lacks help and hasn't begun stops it, and so can the account's limit. If none is found, the journey is left alone.
+- Passengers whose first ride has begun go first, then by the stranded boarding's time, and then by id. Those who are left are tried again until no more can be moved. `left` has those who are still stranded then.
+- A journey that's moved shows the rides that it had just before as `rebooked_from`, until it's next rebooked, by hand or not. It isn't moved back if the trains recover.
+
 Journeys
 - Once a meeting's time has come it can't be dropped, so the journey can't be canceled. The later rides can still change, and so can the stop where the passenger gets off.
 - A passenger is off the train 2 minutes after it arrives. Their own request to drop all the later rides is then refused, unless they can reach the gate step-free, within `gate_minutes` from now, by elevators that stay open, from their arrival platform and from every place on the routes that they were given there. The refusal has one gap, at that alighting, and no suggestion. A dispatcher can still end the journey there.
@@ -51,6 +70,6 @@ Journeys
 - Journeys, trains, shifts and closures are removed 30 days after they end, and so is the record that an attendant left a platform. Accounts are never deleted.
 
 Limits
-- An account: 50 journeys that haven't ended. A journey: 8 rides, a name of 200 bytes and a note of 1,000.
+- An account: 50 journeys that haven't ended. A journey: 8 rides, a name of 200 bytes and a note of 1,000. One that splits have taken past 8 rides can be rebooked with as many as it has.
 - A station: 64 platforms, and 256 passages of 1 to 120 minutes. A shift: 48 hours.
 - A train: 200 stops, 64 spaces, and a delay of 24 hours.
