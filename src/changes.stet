@@ -65,13 +65,24 @@ pub fn remove_shifts(edit state: State, keys: [(Text, Text)], now: Moment) {
 pub fn rebook_journey(edit state: State, id: Str, meetings: [Meeting], now: Moment) {
   before = copy state
   state.save_meetings(id, meetings)
-  replan(edit state, before, [], now)
+  restaff_others(edit state, before, id, now)
 }
 
 pub fn cancel_journey(edit state: State, id: Str, now: Moment) {
   before = copy state
   state.remove_journey(id)
+  restaff_others(edit state, before, id, now)
+}
+
+// Offers the attendants that a change to one journey has freed. Another journey can be given one
+// and lose them again. It then hasn't been restaffed, so it keeps its walks too.
+fn restaff_others(edit state: State, before: State, id: Str, now: Moment) {
   replan(edit state, before, [], now)
+  for other in Set.of(state.meetings_changed_since(before).map(key => key.0)) {
+    if other != id and state.attendants_of(other) == before.attendants_of(other) {
+      state.save_meetings(other, before.meetings_of(other))
+    }
+  }
 }
 
 // An earlier release gave no way out before a boarding that was on hold or had no attendant. This

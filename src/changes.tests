@@ -211,6 +211,36 @@ test "a canceled journey's attendant goes to a meeting that had none" {
   expect lines(state, "red")[1] == "10:29 b1 confirmed" and state.meetings.size() == 2
 }
 
+test "a journey that gains an attendant and loses them in the same change keeps its walks" {
+  var state = sample_railway()
+  spare: List<(Text, Text)> = [("b", "b2"), ("b", "b3"), ("d", "d2")]
+  for key in spare { state.shifts.put(key, shift(key.1)) }
+  for (id, from, departs, to, arrives) in [
+    ("bob", "b", "11:05", "d", "11:15"),
+    ("kim", "b", "10:55", "d", "11:15"),
+    ("early", "a", "09:50", "b", "10:10"),
+    ("jo", "b", "11:01", "c", "11:20"),
+    ("zoe", "a", "10:40", "b", "10:58"),
+  ] {
+    state.trains.put(id, sample_train([(from, "1", departs), (to, "1", arrives)]))
+  }
+
+  book(edit state, "bob", [ride("bob", "b", "d")])
+  book(edit state, "kim", [ride("red-1", "a", "b"), ride("kim", "b", "d")])
+  book(edit state, "jo", [ride("early", "a", "b"), ride("jo", "b", "c")])
+  book(edit state, "zoe", [ride("zoe", "a", "b")])
+  remove_shifts(edit state, spare, at("09:30"))
+
+  // Kim and Jo are sent to the gate, and can't get back. That shows once Bob has freed the staff
+  // for their next rides, and Zoe's alighting then takes b1 from both.
+  closure = Closure { elevator: "east", starts: at("10:43"), ends: at("10:44") }
+  add_closure(edit state, "b", "1", closure, at("09:30"))
+  before = copy state
+  cancel_journey(edit state, "bob", at("10:30"))
+  expect lines(state, "zoe")[1] == "10:58 b1 confirmed"
+  expect state.meetings_of("jo") == before.meetings_of("jo")
+}
+
 test "a closure reaches a passenger who may be on a route that they no longer have" {
   var state = with_transfer(), moved = state.train("blue-1")
   moved.stops[0].platform = "2"

@@ -5,6 +5,7 @@ import server/saved_state { Tx }
 import ./access
 import ./booking
 import ./meeting { Meeting }
+import ./planning
 import ./replanning
 import ./retention
 import ./rules/attendants
@@ -71,7 +72,10 @@ fn guard_passengers(before: State, after: State, edit tx: Tx) {
   own_meetings = after.meetings.all_changes(before.meetings, ((id, _), earlier, later) => {
     (later is none and not after.journeys.has(id))
       or after.journeys.get(id)?.passenger == tx.user_id
-      or (earlier is some(was) and later is some(each) and is_only_restaffed(after, was, each))
+      or (earlier is some(was)
+        and later is some(each)
+        and is_only_restaffed(after, was, each)
+        and (each.walk == was.walk or may_alter_walks(before, after, id, tx)))
   })
 
   tx.guard_rule("a passenger changes only their own journeys", own_journeys and own_meetings)
@@ -87,8 +91,15 @@ fn guard_passengers(before: State, after: State, edit tx: Tx) {
   tx.guard_rule("a meeting whose time has come stays at its door", begun_stays)
 }
 
-// It may gain an attendant, and its walk may follow from that. It loses one only if it can't be
-// reached, and to an alighting.
+// Someone else's walks change only along with their attendants, or when the server starts and mends
+// a journey that an earlier release saved.
+fn may_alter_walks(before: State, after: State, journey: Str, tx: Tx) -> Bool {
+  before.attendants_of(journey) != after.attendants_of(journey)
+    or (tx.user_id == "" and planning.has_outdated_way_out(before.meetings_of(journey), tx.now))
+}
+
+// Apart from its walk, it may only gain an attendant. It loses one only if it can't be reached, and
+// to an alighting.
 fn is_only_restaffed(after: State, was: Meeting, each: Meeting) -> Bool {
   if each != Meeting { ..was, attendant: each.attendant, walk: each.walk } { return false }
   attendant = was.attendant else return true

@@ -108,6 +108,34 @@ test "except from a boarding that can't be reached, for an alighting that it's i
   }) == expected
 }
 
+// It's still a walk that suits its trains, but the passenger is given a minute less for it.
+fn shorten_way_in(edit state: State) { edit_walk(edit state, 0, it => it.period.starts += 1m) }
+
+test "a passenger alters another's walks only along with that journey's attendants" {
+  rule = "a passenger changes only their own journeys"
+  expect broken_by(with_journey(), "ann", state => shorten_way_in(edit state)) == ""
+  expect broken_by(with_journey(), each("bo", ""), state => shorten_way_in(edit state)) == rule
+
+  var before = with_journey()
+  book(edit before, "second", [ride("red-2", "a", "b")])
+  (restaffed, index, attendant, expected) =
+    each<(Str, Int, Str, Str)>(("first", 3, "d1", ""), ("second", 1, "b1", rule))
+  expect before.meetings.update((restaffed, index), it => { it.attendant = none })
+  expect broken_by(before, "bo", state => {
+    expect state.meetings.update((restaffed, index), it => { it.attendant = attendant })
+    shorten_way_in(edit state)
+  }) == expected
+}
+
+test "a way out that an earlier release left out is added by the server, and not by a passenger" {
+  var before = with_journey()
+  before.shifts.remove(("d", "d1"))
+  set_attendant(edit before, none)
+  (user_id, expected) = each(("", ""), ("bo", "a passenger changes only their own journeys"))
+  expect broken_by(before, user_id, state => changes.add_missing_ways_out(edit state, at("09:00")))
+    == expected
+}
+
 test "every boarding has its alighting" {
   expect broken_by(with_journey(), "ann", state => state.remove_journey("first")) == ""
   expect broken_by(with_journey(), "ann", state => state.meetings.remove(("first", 3)))

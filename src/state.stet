@@ -177,6 +177,10 @@ pub fn State.meetings_of(self, journey: Str) -> List<Meeting> {
   @meetings.all().under(journey).values()
 }
 
+pub fn State.attendants_of(self, journey: Str) -> List<Text?> {
+  @meetings_of(journey).map(each => each.attendant)
+}
+
 pub fn State.meetings_on(self, train: Str) -> List<MeetingKey> {
   claim every key: MeetingKey { result.has(key) == (@meetings.row(key)?.train == train) }
 
