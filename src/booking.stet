@@ -88,6 +88,7 @@ pub fn offer(state: State, wish: Wish, now: Moment) -> Offer {
     }
   }
 
+  if gap_in_service(state, wish.rides) is some(gap) { return :gaps([gap]) }
   booked = state.meetings_of(wish.journey)
   if gap_in_leaving(state, wish, booked, now) is some(gap) { return :gaps([gap]) }
 
@@ -124,6 +125,17 @@ pub fn offer(state: State, wish: Wish, now: Moment) -> Offer {
   gaps = gaps_in(meetings, booked, wish.reached)
   if gaps.is_empty() { return :whole(meetings) }
   :gaps(gaps.filter(gap => not is_knock_on(gap, meetings)))
+}
+
+// Returns a gap for the first ride that its train won't finish.
+fn gap_in_service(state: State, rides: [Ride]) -> Gap? {
+  for index, ride in rides {
+    if state.trains.read(ride.train, run => run.reaches(ride.to)) != true {
+      return Gap { ride: index, kind: :boarding, station: ride.from, problem: :train_canceled }
+    }
+  }
+
+  none
 }
 
 // Ending the journey takes it off the dispatchers' list, so a passenger who's off the train has to

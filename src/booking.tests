@@ -79,6 +79,17 @@ test "an attendant isn't booked twice, and a space isn't either" {
     == ["boarding at b: no_attendant", "alighting at c: no_attendant"]
 }
 
+test "a canceled ride is the one gap, whatever else the journey lacks" {
+  var state = sample_railway()
+  expect state.trains.update("red-1", run => { run.canceled_from = "b" })
+  expect gaps(state, with_transfer()) == []
+  expect gaps(state, [ride("red-1", "a", "c")]) == ["boarding at a: train_canceled"]
+
+  expect state.trains.update("blue-1", run => { run.canceled_from = "b" })
+  expect state.trains.update("red-1", run => { run.spaces = [] })
+  expect gaps(state, with_transfer()) == ["boarding at b: train_canceled"]
+}
+
 test "a train that's about to leave can't be booked" {
   state = sample_railway()
   expect gaps(state, with_transfer(), "09:53") == []

@@ -85,7 +85,7 @@ pub fn place_and_time(kind: Kind, run: Train, station: Str) -> (Id, Moment) {
   (stop.platform, if kind is :boarding { stop.expected.departs } else { stop.expected.arrives })
 }
 
-pub type Problem = no_attendant | no_step_free_route | too_little_time | no_space
+pub type Problem = no_attendant | no_step_free_route | too_little_time | no_space | train_canceled
 
 pub table problem_of(obstacle: Obstacle) -> Problem {
   :no_step_free_route => :no_step_free_route

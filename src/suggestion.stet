@@ -91,8 +91,8 @@ fn candidates(state: State, wanted: Ride, previous: Ride?, now: Moment) -> List<
     .from((wanted.from, earliest))
     .through((wanted.from, latest))
   for id in rows.keys() {
-    serves = state.trains.read(id, run => run.serves(wanted.from, wanted.to)) == true
-    if serves and id != wanted.train { others.push((id, stop_of(state, id, wanted.from))) }
+    carries = state.trains.read(id, run => run.carries(wanted.from, wanted.to)) == true
+    if carries and id != wanted.train { others.push((id, stop_of(state, id, wanted.from))) }
   }
 
   // Of two that are as near, the later is easier to catch.

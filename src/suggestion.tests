@@ -32,6 +32,14 @@ test "the nearest train is suggested, and the later of two that are as near" {
   expect suggested(state, [ride("red-2", "a", "b")]) == ["red-3"]
 }
 
+test "a canceled ride isn't suggested" {
+  var state = sample_railway()
+  expect state.trains.update("blue-1", run => { run.canceled_from = "b" })
+  expect suggested(state, with_transfer()) == ["red-1", "blue-2"]
+  expect state.trains.update("blue-2", run => { run.canceled_from = "b" })
+  expect suggested(state, with_transfer()) is none
+}
+
 test "a suggestion waits for an elevator to reopen, and there's none if it won't" {
   var state = sample_railway()
   state.closures.put(("b", "1"), Closure {

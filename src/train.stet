@@ -12,7 +12,12 @@ pub data Times is Json { arrives: Moment, departs: Moment }
 // `expected` is the timetable's times with the latest delay added.
 pub data Stop is Json { station: Id, platform: Id, scheduled: Times, expected: Times }
 
-pub data Train { name: Name, spaces: List<Space>, stops: List<Stop> }
+pub data Train {
+  name: Name,
+  spaces: List<Space>,
+  stops: List<Stop>,
+  canceled_from: Id? = none,  // a station that it arrives at, and never leaves
+}
 
 pub type TrainFault = repeated_station | times_out_of_order
 
@@ -46,7 +51,16 @@ pub fn Train.serves(self, from: Str, to: Str) -> Bool {
   @position_of(from) is some(first) and @position_of(to) is some(last) and first < last
 }
 
-// Returns whether the two differ only by delays and platform changes.
+// Returns whether it calls at the station, and isn't canceled before it gets there.
+pub fn Train.reaches(self, station: Str) -> Bool {
+  position = @position_of(station) else return false
+  not @stops[..position].any(stop => stop.station == @canceled_from)
+}
+
+// Returns whether a passenger can ride it between the two, as it's now running.
+pub fn Train.carries(self, from: Str, to: Str) -> Bool { @serves(from, to) and @reaches(to) }
+
+// Returns whether the two differ only by delays, platform changes and a cancellation.
 pub fn Train.has_timetable_of(self, other: Train) -> Bool {
   @spaces == other.spaces
     and @stops.map(stop => (stop.station, stop.scheduled))

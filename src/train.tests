@@ -6,6 +6,13 @@ test "a train serves its stations in one direction" {
   expect not run.serves("c", "a") and not run.serves("b", "b") and not run.serves("a", "d")
 }
 
+test "a canceled train still arrives at the station that it never leaves" {
+  var run = sample_train([("a", "1", "10:00"), ("b", "1", "10:10"), ("c", "1", "10:20")])
+  run.canceled_from = "b"
+  expect run.carries("a", "b") and not run.carries("b", "a")
+  expect not run.carries("a", "c") and not run.carries("b", "c")
+}
+
 test "a train calls at each station once, and takes time between them" {
   expect sample_train([("a", "1", "10:00"), ("b", "1", "10:01")]).fault() is none
   expect sample_train([("a", "1", "10:00"), ("a", "2", "10:10")]).fault() == :repeated_station

@@ -17,10 +17,17 @@ pub fn add_routes(edit router: http.Router<Text>) {
   router.write("DELETE /trains/:id", remove)
 }
 
-pub data TrainView is Json { id: Text, name: Text, spaces: List<Space>, stops: List<Stop> }
+pub data TrainView is Json {
+  id: Text,
+  name: Text,
+  spaces: List<Space>,
+  stops: List<Stop>,
+  canceled_from: Id?,
+}
 
 pub fn view(id: Str, run: Train) -> TrainView {
-  TrainView { id, name: run.name, spaces: run.spaces, stops: run.stops }
+  Train { name, spaces, stops, canceled_from } = run
+  TrainView { id, name, spaces, stops, canceled_from }
 }
 
 fn show(_: SignedIn<Text>, id: Id) -> TrainView {
@@ -42,7 +49,7 @@ fn search(_: SignedIn<Text>, request: Request, wanted: Search) -> Page<Departure
   database.read(request, state => {
     rows = state.trains.all_by(it => it.departure).under(wanted.from).from((wanted.from, after))
     Page(rows.page(wanted.cursor, wanted.limit, (id, run) => {
-      if not run.serves(wanted.from, wanted.to) { return none }
+      if not run.carries(wanted.from, wanted.to) { return none }
       departs = (try run.stop_at(wanted.from)).expected.departs
       arrives = (try run.stop_at(wanted.to)).expected.arrives
       Departure { train: id, name: run.name, departs, arrives }
