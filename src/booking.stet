@@ -192,11 +192,12 @@ spec fn stays_put(wish: Wish, booked: [Meeting], meetings: [Meeting]) -> Bool {
   }
 }
 
-// A meeting that's booked already keeps its attendant and its route.
+// A meeting that's booked already keeps its attendant and its route. It may be from a canceled ride
+// that went farther.
 fn meeting_for(kind: Kind, ride: Ride, run: Train, space: Space, booked: Meeting?) -> Meeting {
   station = ride.station_for(kind)
   if booked is some(same) and (same.train, same.station) == (ride.train, station) {
-    return Meeting { ..same, space }
+    return Meeting { ..same.restored(), space }
   }
 
   (platform, at) = meeting.place_and_time(kind, run, station)

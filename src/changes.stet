@@ -1,11 +1,12 @@
 // The changes that can bear on meetings. Each replans those in the same step.
+import ./cancellation
 import ./meeting { Meeting }
 import ./outings
 import ./planning
 import ./replanning { replan }
 import ./roster { Shift }
 import ./state { MeetingKey, State }
-import ./station { Station }
+import ./station { Id, Station }
 import ./step_free { Closure }
 import ./train { Train }
 
@@ -13,6 +14,22 @@ pub fn update_train(edit state: State, id: Str, take run: Train, now: Moment) {
   before = copy state
   state.trains.put(id, run)
   replan(edit state, before, state.meetings_on(id), now)
+}
+
+// Cancels the train from a station that it leaves, or with none lifts its cancellation. Any earlier
+// one is lifted first.
+pub fn set_cancellation(edit state: State, id: Str, from: Id?, now: Moment) {
+  if state.train(id).canceled_from == from { return }
+  before = copy state
+  run = Train { ..state.train(id), canceled_from: from }
+  state.trains.put(id, run)
+  for journey in Set.of(state.meetings_on(id).map(key => key.0)) {
+    restored = cancellation.lifted(state.meetings_of(journey), id)
+    state.save_meetings(journey, cancellation.cut_short(restored, id, run))
+  }
+
+  altered = Set.of(state.meetings_changed_since(before).map(key => key.0))
+  replan(edit state, before, state.meetings_on(id).filter(key => altered.has(key.0)), now)
 }
 
 pub fn save_layout(edit state: State, station: Str, take layout: Station, now: Moment) {

@@ -690,6 +690,105 @@ test "a dispatcher's pick outlasts a restart, even of the attendant that a board
   })
 }
 
+// Enters the sample railway with its trains' own spaces, which are in cars 2 and 7.
+fn set_up_railway_with_cars() -> TestClient {
+  admin = set_up_railway()
+  for (id, stops) in sample_trains() {
+    run = train_json(stops, 1).replace(`"door":1}`, `"door":1},{"car":7,"door":4}`)
+    expect admin.put("/trains/{id}", run).status() == 200
+  }
+
+  admin
+}
+
+fn cancel_train(client: TestClient, train: Str, from: Str) -> Reply {
+  client.put("/trains/{train}/cancellation", json.object().put("from", from).finish())
+}
+
+// Returns whether the meeting at this path in the reply is shown as part of a canceled ride.
+fn is_canceled(reply: Reply, path: Str) -> Bool {
+  shown = reply.json_at(path)
+  reply.text_at("{path}.status") == "uncovered"
+    and reply.json_at("{path}.problems") == `["train_canceled"]`
+    and not shown.contains(`"attendant"`)
+    and not shown.contains(`"walk"`)
+}
+
+test "a canceled train's meetings stay on the lists as uncovered, and it can't be booked" {
+  with_server(() => {
+    admin = set_up_railway()
+    (ann, bob) = (sign_up("ann"), sign_up("bob"))
+    journey = "/journeys/{book(ann, [ride("red-1", "a", "c")]).text_at("id")}"
+    wait(30m)
+    for client in [ann, log_in("staff-a")] {
+      expect cancel_train(client, "red-1", "a").status() == 403
+      expect client.delete("/trains/red-1/cancellation").status() == 403
+    }
+
+    for from in ["c", "d"] { expect cancel_train(admin, "red-1", from).status() == 400 }
+    expect cancel_train(admin, "green", "a").status() == 404
+    expect not ann.get("/trains/red-1").contains("canceled_from")
+
+    expected: List<Text> = [
+      "10:00 red-1 platform 1 nobody uncovered",
+      "10:40 red-1 platform 1 nobody uncovered",
+    ]
+    reply = cancel_train(admin, "red-1", "a")
+    expect lines(reply, "changed") == expected
+    expect is_canceled(reply, "changed.0") and is_canceled(reply, "changed.1")
+    expect lines(cancel_train(admin, "red-1", "a"), "changed") == []
+
+    if each(true, false) {
+      scenarios.kill()
+      scenarios.start([])
+    }
+
+    expect ann.get("/trains/red-1").text_at("canceled_from") == "a"
+    expect lines(admin.get("/uncovered")) == expected
+    for id in ["a", "c"] {
+      expect is_canceled(admin.get("/stations/{id}/meetings"), "items.0")
+    }
+
+    picked = admin.put("{journey}/meetings/0/attendant", `{"attendant":"staff-a"}`)
+    expect picked.status() == 409 and picked.text_at("error") == "train_canceled"
+
+    found = ann.get("/trains?from=a&to=c")
+    expect found.int_at("items.size") == 1 and found.text_at("items.0.train") == "red-2"
+    refusal = book(bob, [ride("red-1", "a", "b")])
+    expect refusal.status() == 409
+    expect refusal.json_at("gaps")
+      == `[{"ride":0,"kind":"boarding","station":"a","problem":"train_canceled"}]`
+    expect refusal.json_at("suggestion.rides") == json.encode([ride("red-2", "a", "b")])
+
+    wait(35m)
+    expect ann.delete(journey).status() == 204
+  })
+}
+
+test "a canceled ride keeps its space but not its attendants, and is restored by lifting" {
+  with_server(() => {
+    admin = set_up_railway_with_cars()
+    ann = sign_up("ann")
+    journey = "/journeys/{book(ann, [ride("red-1", "a", "c")]).text_at("id")}"
+    wait(30m)
+    expect cancel_train(admin, "red-1", "b").status() == 200
+    shown = ann.get(journey)
+    expect shown.int_at("rides.size") == 1 and shown.text_at("status") == "disrupted"
+    expect is_canceled(shown, "meetings.0") and is_canceled(shown, "meetings.1")
+
+    booked = book(sign_up("bob"), [ride("red-1", "a", "b")])
+    expect booked.text_at("meetings.0.attendant") == "staff-a"
+      and booked.int_at("meetings.0.car") == 7
+
+    lifted = admin.delete("/trains/red-1/cancellation")
+    expect lines(lifted, "changed")
+      == ["10:00 red-1 platform 1 nobody uncovered", "10:40 red-1 platform 1 staff-c confirmed"]
+    expect lifted.json_at("changed.0.problems") == `["no_attendant"]`
+      and lifted.int_at("changed.1.car") == 2
+    expect admin.delete("/trains/red-1/cancellation").status() == 404
+  })
+}
+
 test "bookings, a delay and a closure that race leave nothing confirmed that shouldn't be" {
   with_server(() => {
     admin = set_up_railway()
@@ -772,6 +871,9 @@ fn set_up_passenger(name: Str) -> Customer {
       .status()
     == 200
   expect admin.put("/trains/green", green_train).status() == 200
+  expect cancel_train(admin, "red-{turn}", "b").status() == 200
+  expect admin.delete("/trains/red-{turn}/cancellation").status() == 200
+  expect cancel_train(admin, "red-{turn}", "b").status() == 200
   expect admin.put("/staff/spare-a1", `{"job":"dispatcher"}`).status() == 200
   expect admin.put("/staff/spare-a1", `{"job":"attendant","station":"a"}`).status() == 200
   expect passenger.get("/trains?from=a&to=b").status() == 200

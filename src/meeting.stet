@@ -20,11 +20,14 @@ pub data Meeting {
   space: Space,
   station: Id,
   platform: Id,
-  at: Moment,            // when the train is expected to leave, or for an alighting to arrive
-  walk: Walk?,           // to a boarding, or from an alighting to the gate
-  attendant: Text?,      // a member's id
-  picked: Text? = none,  // the attendant whom a dispatcher chose, until the meeting moves
+  at: Moment,                 // when the train is expected to leave, or for an alighting to arrive
+  walk: Walk?,                // to a boarding, or from an alighting to the gate
+  attendant: Text?,           // a member's id
+  picked: Text? = none,       // the attendant whom a dispatcher chose, until the meeting moves
+  is_canceled: Bool = false,  // Its train won't finish this ride.
 }
+
+pub fn Meeting.restored(self) -> Meeting { Meeting { ..self, is_canceled: false } }
 
 pub fn Meeting.period(self) -> Period {
   Period { starts: @at - time_to_get_ready, ends: @at + time_to_finish }
@@ -55,8 +58,8 @@ pub fn end_of(meetings: [Meeting]) -> Moment {
   meetings.map(each => each.period().ends).max() else panic("a journey has a ride")
 }
 
-// Returns how many of a journey's meetings the passenger may have come to. A train that leaves
-// before theirs gets in isn't among them, and nor is any after it.
+// Returns how many of a journey's meetings the passenger may have come to. A canceled ride isn't
+// among them, nor a train that leaves before theirs gets in, nor any after those.
 pub fn reached(meetings: [Meeting], now: Moment) -> Size {
   // **Nobody is held to a train that they can't be on.**
   claim result <= meetings.size and every index in 0..result { may_have_met(meetings, index, now) }
@@ -66,15 +69,17 @@ pub fn reached(meetings: [Meeting], now: Moment) -> Size {
 
   for index, each in meetings {
     is_missed = index > 0 and each.at <= meetings[index - 1].at
-    if is_missed or each.period().starts > now { return index }
+    if each.is_canceled or is_missed or each.period().starts > now { return index }
   }
 
   meetings.size
 }
 
-// Its time has come, and getting there from the meeting before doesn't mean going back in time.
+// Its ride isn't canceled, its time has come, and getting there from the meeting before doesn't
+// mean going back in time.
 spec fn may_have_met(meetings: [Meeting], index: Int, now: Moment) -> Bool {
   meetings.get(index) is some(here)
+    and not here.is_canceled
     and here.at - 3m <= now
     and (meetings.get(index - 1) is not some(previous) or previous.at < here.at)
 }
@@ -90,11 +95,13 @@ pub type Problem = no_attendant | no_step_free_route | too_little_time | no_spac
 pub table problem_of(obstacle: Obstacle) -> Problem {
   :no_step_free_route => :no_step_free_route
   :too_little_time    => :too_little_time
+  :train_canceled     => :train_canceled
 }
 
 pub fn Meeting.problems(self) -> List<Problem> {
   claim result.is_empty() == @is_covered()
 
+  if @is_canceled { return [:train_canceled] }
   var found = List<Problem>()
   if @walk?.way is some(:blocked(obstacle)) { found.push(problem_of(obstacle)) }
   if @attendant is none { found.push(:no_attendant) }
@@ -106,7 +113,11 @@ pub fn Meeting.is_blocked(self) -> Bool { @walk?.way is some(:blocked(_)) }
 // Returns whether it's a boarding that the passenger can't get to.
 pub fn Meeting.is_out_of_reach(self) -> Bool { @kind is :boarding and @is_blocked() }
 
-pub fn Meeting.is_covered(self) -> Bool { @attendant is not none and not @is_blocked() }
+pub fn Meeting.needs_attendant(self) -> Bool { @attendant is none and not @is_canceled }
+
+pub fn Meeting.is_covered(self) -> Bool {
+  @attendant is not none and not @is_blocked() and not @is_canceled
+}
 
 // A boarding is on hold when it's covered but its alighting isn't. Its attendant still meets the
 // passenger, and doesn't put them on the train.
@@ -134,7 +145,10 @@ pub fn status(meetings: [Meeting], index: Size) -> Status {
   if meetings.get(index + 1)?.is_covered() == true { :confirmed } else { :on_hold }
 }
 
-// Someone will be there, and any walk that the passenger has there has a route.
+// The ride isn't canceled, someone will be there, and any walk that the passenger has there has a
+// route.
 pub spec fn has_help(meeting: Meeting) -> Bool {
-  meeting.attendant is not none and (meeting.walk is not some(walk) or walk.way is :open(_))
+  not meeting.is_canceled
+    and meeting.attendant is not none
+    and (meeting.walk is not some(walk) or walk.way is :open(_))
 }

@@ -23,6 +23,12 @@ pub fn plan_ways_in(state: State, edit meetings: List<Meeting>, booked: [Meeting
     if here.kind is :alighting { continue }
     layout = state.layout(here.station)
     errand = way_in(meetings, index, layout)
+    if here.is_canceled {
+      elsewhere = whereabouts(booked, [index - 1], here, now)
+      meetings[index].walk = walk.withdraw(errand, here.walk, now, elsewhere)
+      continue
+    }
+
     if edit meetings[index].walk is some(earlier) and earlier.is_history(errand, now) {
       // Its way out may be about to go, and the train may yet turn out to be late.
       if earlier.way is :open(_) {
@@ -85,7 +91,7 @@ fn needs_way_out(meetings: [Meeting], index: Size, now: Moment) -> Bool {
   here = meetings[index]
   goes_on = meetings[index + 1..] is [on, off, ..] and on.is_covered() and off.is_covered()
   has_left = here.walk is none and here.period().ends <= now
-  not goes_on and not has_left
+  not here.is_canceled and not goes_on and not has_left
 }
 
 // Returns whether an alighting lacks a way out that it needs, or has one that it doesn't.
@@ -121,14 +127,14 @@ pub spec fn follows_train(state: State, each: Meeting) -> Bool {
 }
 
 // The passenger is on the platform 3 minutes before a train leaves, and is free to go 2 minutes
-// after one arrives. They need no way out if their next boarding is confirmed, or once they've
-// gone without one.
+// after one arrives. They need no way out from a canceled ride, or if their next boarding is
+// confirmed, or once they've gone without one.
 pub spec fn has_its_walk(state: State, meetings: [Meeting], index: Int, now: Moment) -> Bool {
   here = meetings.get(index) else return false
   layout = state.stations.row(here.station) else return false
   gate_time = 1m * layout.gate_minutes
   if here.kind is :alighting {
-    if has_help_for_ride(meetings, index + 1) { return here.walk is none }
+    if here.is_canceled or has_help_for_ride(meetings, index + 1) { return here.walk is none }
     if here.walk is none { return here.at + 2m <= now }
 
     return walks_between(

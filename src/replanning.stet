@@ -86,18 +86,19 @@ fn near_freed(before: State, after: State) -> List<MeetingKey> {
   keys.keys()
 }
 
-pub data Unavailable {}
+pub type Refusal = unavailable | train_canceled
 
 // Gives a meeting to the attendant whom a dispatcher has chosen. They need no notice, since the
 // dispatcher can ask where they are. Their meetings that clash with it are replanned. If it fails,
 // the state has to be discarded.
 pub fn assign(edit state: State, key: MeetingKey, attendant: Str, now: Moment) {
+  if state.meeting(key).is_canceled { fail Refusal.train_canceled }
   before = copy state
   picked = Meeting { ..state.meeting(key), attendant, picked: attendant }
   state.meetings.put(key, picked)
   clashing = near(state, picked, attendant).filter(other => other != key)
   replan(edit state, before, clashing, now, chosen: key)
-  if not planning.staffing_of(state, key).is_free(attendant) { fail Unavailable {} }
+  if not planning.staffing_of(state, key).is_free(attendant) { fail Refusal.unavailable }
 }
 
 fn follow_trains(edit state: State, journey: Str, edit releases: List<Release>, now: Moment) {
@@ -214,7 +215,7 @@ fn staff(
 
 fn offer_free_staff(edit state: State, keys: [MeetingKey], now: Moment) {
   for key in most_urgent_first(state, keys) {
-    if state.meeting(key).attendant is not none { continue }
+    if not state.meeting(key).needs_attendant() { continue }
     if planning.staffing_of(state, key).first_free(now) is some(attendant) {
       set_attendant(edit state, key, attendant)
     }
@@ -232,7 +233,7 @@ fn borrow_for_alighting(
   now: Moment,
 ) -> List<MeetingKey> {
   needy = state.meeting(key)
-  if needy.kind is :boarding or needy.attendant is not none { return [] }
+  if needy.kind is :boarding or not needy.needs_attendant() { return [] }
   spare = clashing_with(state, needy).filter(((other_key, other)) => {
     is_exempt = if release is none { other.picked == other.attendant } else { other_key == chosen }
     other.is_out_of_reach() and now < other.period().ends and not is_exempt

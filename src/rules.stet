@@ -9,6 +9,7 @@ import ./planning
 import ./replanning
 import ./retention
 import ./rules/attendants
+import ./rules/cancellations
 import ./rules/spaces
 import ./rules/walks
 import ./state { MeetingKey, State }
@@ -143,6 +144,10 @@ fn guard_meetings(before: State, after: State, edit tx: Tx) {
       (id, _, _) => after.meetings_on(id).all(key => follows_train(after, key)),
     )
   tx.guard_rule("a meeting is where its train is expected", on_time)
+  tx.guard_rule(
+    "a ride is canceled just if its train won't finish it",
+    cancellations.are_marked(before, after, journeys),
+  )
   tx.guard_rule("no space is booked twice", spaces.are_kept(before, after))
 
   now: Moment = tx.now

@@ -164,6 +164,25 @@ test "a delay or a closure can't be saved without replanning" {
     == "no route takes a closed elevator"
 }
 
+test "a cancellation can't be saved or lifted without its rides, and they can't be staffed" {
+  rule = "a ride is canceled just if its train won't finish it"
+  expect broken_by(with_journey(), "admin", state => {
+    expect state.trains.update("red-1", run => { run.canceled_from = "b" })
+  }) == ""
+
+  expect broken_by(with_journey(), "admin", state => {
+    expect state.trains.update("red-1", run => { run.canceled_from = "a" })
+  }) == rule
+
+  var canceled = with_journey()
+  changes.set_cancellation(edit canceled, "blue-1", "b", at("09:00"))
+  expect broken_by(canceled, "admin", state => match each(0..3) {
+    0 => expect state.trains.update("blue-1", run => { run.canceled_from = none })
+    1 => expect state.meetings.update(("first", 2), it => { it.is_canceled = false })
+    else => set_attendant(edit state, "d1")
+  }) == rule
+}
+
 test "nobody but a dispatcher removes another's journey before it's a month old" {
   expect broken_by(with_journey(), "", state => state.remove_journey("first"))
     == "a passenger changes only their own journeys"

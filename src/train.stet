@@ -51,6 +51,11 @@ pub fn Train.serves(self, from: Str, to: Str) -> Bool {
   @position_of(from) is some(first) and @position_of(to) is some(last) and first < last
 }
 
+// Returns whether the timetable has it go on from this station.
+pub fn Train.leaves(self, station: Str) -> Bool {
+  @position_of(station) is some(position) and position + 1 < @stops.size
+}
+
 // Returns whether it calls at the station, and isn't canceled before it gets there.
 pub fn Train.reaches(self, station: Str) -> Bool {
   position = @position_of(station) else return false

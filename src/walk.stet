@@ -6,16 +6,18 @@ import ./step_free { Closure, Step, is_step_free, leads, stays_open }
 // Where a passenger has to get to, and the time that they have for it.
 pub data Errand { from: Id, to: Id, period: Period }
 
-pub type Obstacle = no_step_free_route | too_little_time
+pub type Obstacle = no_step_free_route | too_little_time | train_canceled
 pub type Way = open(List<Step>) | blocked(Obstacle)
 
 // The period is the errand's, without any part that was over when the route was chosen. `passed`
 // has the places to which earlier routes may have taken the passenger.
 pub data Walk { from: Id, to: Id, period: Period, way: Way, passed: List<Id> }
 
-// A walk that's over isn't planned again, unless its trains turn out to have been different.
+// A walk that's over isn't planned again, unless its trains turn out to have been different, or it
+// was withdrawn.
 pub fn Walk.is_history(self, errand: Errand, now: Moment) -> Bool {
   @period.ends <= now
+    and @way is not :blocked(:train_canceled)
     and (@from, @to) == (errand.from, errand.to)
     and (@from == station.gate or errand.period.starts <= @period.starts)
     and (@to == station.gate or errand.period.ends == @period.ends)
@@ -83,6 +85,14 @@ pub fn plan(
   period = errand.period.not_before(now)
   open = step_free.open_steps(passages, closures, period)
   Walk { from, to, period, way: find_way(open, from, to, passed, period.length()), passed }
+}
+
+// The walk to a canceled ride has no route, and isn't shown. It's kept for the places that the
+// passenger may have got to already.
+pub fn withdraw(errand: Errand, previous: Walk?, now: Moment, elsewhere: [Id]) -> Walk {
+  Errand { from, to, period } = errand
+  passed = places_passed(errand, previous, elsewhere, now)
+  Walk { from, to, period, way: :blocked(:train_canceled), passed }
 }
 
 fn places_passed(errand: Errand, previous: Walk?, elsewhere: [Id], now: Moment) -> List<Id> {

@@ -15,6 +15,8 @@ import ./views { WorkItem, work_item }
 pub fn add_routes(edit router: http.Router<Text>) {
   router.write("PUT /trains/:id/stops/:station/delay", enter_delay)
   router.write("PUT /trains/:id/stops/:station/platform", change_platform)
+  router.write("PUT /trains/:id/cancellation", cancel_train)
+  router.write("DELETE /trains/:id/cancellation", lift_cancellation)
   router.write("PUT /journeys/:id/meetings/:number/attendant", assign)
 }
 
@@ -70,6 +72,33 @@ fn update_train(edit state: State, id: Str, take run: Train, now: Moment) -> Res
   report(before, state)
 }
 
+data Cancellation is Json { from: Id }
+
+fn cancel_train(caller: SignedIn<Text>, request: Request, id: Id, new: Cancellation) -> Response {
+  database.write(request, caller, (state, tx) => {
+    access.permit_changing_railway(state, tx)
+    if not error.found(state.trains.get(id)).leaves(new.from) {
+      fail error.bad_request("the train doesn't leave that station", code: "train_does_not_leave")
+    }
+
+    set_cancellation(edit state, id, new.from, tx.now)
+  })
+}
+
+fn lift_cancellation(caller: SignedIn<Text>, request: Request, id: Id) -> Response {
+  database.write(request, caller, (state, tx) => {
+    access.permit_changing_railway(state, tx)
+    if error.found(state.trains.get(id)).canceled_from is none { fail error.not_found() }
+    set_cancellation(edit state, id, none, tx.now)
+  })
+}
+
+fn set_cancellation(edit state: State, id: Str, from: Id?, now: Moment) -> Response {
+  before = copy state
+  changes.set_cancellation(edit state, id, from, now)
+  report(before, state)
+}
+
 data Assignment is Json { attendant: Name }
 
 fn assign(
@@ -85,11 +114,14 @@ fn assign(
     member = tx.members.by_name(wanted.attendant)
       else fail error.bad_request("nobody has that name", code: "unknown_attendant")
     before = copy state
-    replanning.assign(edit state, (id, number), member.id, tx.now) catch _ {
-      fail error.conflict(
-        "they aren't on shift there, or can't get there from a meeting that's over",
-        code: "unavailable",
-      )
+    replanning.assign(edit state, (id, number), member.id, tx.now) catch refusal {
+      fail match refusal {
+        :unavailable => error.conflict(
+          "they aren't on shift there, or can't get there from a meeting that's over",
+          code: "unavailable",
+        )
+        :train_canceled => error.conflict("that ride is canceled", code: "train_canceled")
+      }
     }
 
     report(before, state)

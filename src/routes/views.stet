@@ -55,7 +55,7 @@ fn meeting_view(state: State, meetings: [Meeting], number: Size) -> MeetingView 
     car: shown.space.car,
     door: shown.space.door,
     attendant: if shown.attendant is some(id) { state.name_of(id) } else { none },
-    walk: shown.walk.map(planned => walk_view(planned)),
+    walk: if shown.is_canceled { none } else { shown.walk.map(planned => walk_view(planned)) },
   }
 }
 

@@ -44,6 +44,7 @@ fn has_way_in(boarding: Meeting, arrival: Meeting?, layout: Station, now: Moment
 }
 
 fn has_way_out(alighting: Meeting, later: [Meeting], layout: Station, now: Moment) -> Bool {
+  if alighting.is_canceled { return alighting.walk is none }
   is_off = alighting.period().ends
   goes_on = later is [on, off, ..] and on.is_covered() and off.is_covered()
   given = alighting.walk else return is_off <= now or goes_on
