@@ -200,8 +200,7 @@ fn meeting_for(kind: Kind, ride: Ride, run: Train, space: Space, booked: Meeting
     return Meeting { ..same.restored(), space }
   }
 
-  (platform, at) = meeting.place_and_time(kind, run, station)
-  Meeting { kind, train: ride.train, space, station, platform, at, walk: none, attendant: none }
+  Meeting(kind, ride.train, run, space, station)
 }
 
 fn gaps_in(meetings: [Meeting], booked: [Meeting], reached: Size) -> List<Gap> {

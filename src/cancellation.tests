@@ -104,6 +104,75 @@ test "a passenger may be on the route to a canceled train only if they'd set out
     == expected
 }
 
+fn aboard_to_c() -> State {
+  var state = sample_railway()
+  book(edit state, "ann", [ride("red-1", "a", "c")])
+  state
+}
+
+fn rides(state: State) -> List<Ride> { booking.rides_of(state.meetings_of("ann")) }
+
+fn split_at_b() -> List<Ride> { [ride("red-1", "a", "b"), ride("red-1", "b", "c")] }
+
+test "a ride is split once it has begun, however late the cancellation comes" {
+  var state = aboard_to_c()
+  (clock, expected) = each<(Str, Str)>(
+    ("09:56", "10:40 nobody uncovered"),
+    ("09:57", "10:20 b1 confirmed"),
+    ("10:16", "10:20 nobody uncovered"),
+    ("12:00", "10:20 nobody uncovered"),
+  )
+  set_cancellation(edit state, "red-1", "b", at(clock))
+  expect lines(state, "ann")[1] == expected
+  expect rides(state) == if clock == "09:56" { [ride("red-1", "a", "c")] } else { split_at_b() }
+  if clock == "10:16" {
+    expect state.meeting(("ann", 1)).problems() == [:no_attendant]
+  }
+}
+
+test "a split ride is joined again, unless its alighting has ended with an attendant" {
+  var state = aboard_to_c()
+  (canceled, lifted_at, is_joined) =
+    each(("10:10", "10:21", true), ("10:10", "10:22", false), ("10:16", "10:22", true))
+  set_cancellation(edit state, "red-1", "b", at(canceled))
+  set_cancellation(edit state, "red-1", none, at(lifted_at))
+  expect rides(state) == if is_joined { [ride("red-1", "a", "c")] } else { split_at_b() }
+  expect lines(state, "ann").last() == "10:40 c1 confirmed"
+}
+
+test "two rides that were booked on one train aren't joined" {
+  var state = sample_railway()
+  state.trains.put("red-1", state.train("red-1").delayed(1, :departure, 10))
+  book(edit state, "ann", split_at_b())
+  set_cancellation(edit state, "red-1", "b", at("10:10"))
+  set_cancellation(edit state, "red-1", none, at("10:11"))
+  expect rides(state) == split_at_b()
+}
+
+test "another station moves the split, or cancels the whole ride if it never left" {
+  var state = sample_railway()
+  state.trains.put("long", samples.sample_train([
+    ("a", "1", "10:00"),
+    ("b", "1", "10:20"),
+    ("c", "1", "10:40"),
+    ("d", "1", "11:00"),
+  ]))
+  book(edit state, "ann", [ride("long", "a", "d")])
+  set_cancellation(edit state, "long", "b", at("10:05"))
+  set_cancellation(edit state, "long", "c", at("10:06"))
+  expect rides(state) == [ride("long", "a", "c"), ride("long", "c", "d")]
+  expect lines(state, "ann")[..2] == ["10:00 a1 confirmed", "10:40 c1 confirmed"]
+
+  set_cancellation(edit state, "long", "a", at("10:07"))
+  expect lines(state, "ann") == ["10:00 nobody uncovered", "11:00 nobody uncovered"]
+}
+
+test "the same station again doesn't split a ride that was canceled before it began" {
+  var state = aboard_to_c()
+  for clock in ["09:30", "10:10"] { set_cancellation(edit state, "red-1", "b", at(clock)) }
+  expect rides(state) == [ride("red-1", "a", "c")]
+}
+
 test "a walk to a restored ride has only the time that's left" {
   var state = with_transfer()
   set_cancellation(edit state, "blue-1", "b", at("10:23"))

@@ -24,8 +24,8 @@ pub fn set_cancellation(edit state: State, id: Str, from: Id?, now: Moment) {
   run = Train { ..state.train(id), canceled_from: from }
   state.trains.put(id, run)
   for journey in Set.of(state.meetings_on(id).map(key => key.0)) {
-    restored = cancellation.lifted(state.meetings_of(journey), id)
-    state.save_meetings(journey, cancellation.cut_short(restored, id, run))
+    restored = cancellation.lifted(state.meetings_of(journey), id, now)
+    state.save_meetings(journey, cancellation.cut_short(restored, id, run, now))
   }
 
   altered = Set.of(state.meetings_changed_since(before).map(key => key.0))

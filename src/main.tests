@@ -789,6 +789,34 @@ test "a canceled ride keeps its space but not its attendants, and is restored by
   })
 }
 
+test "a passenger who's aboard is met where their train stops short, unless that's lifted in time" {
+  with_server(() => {
+    admin = set_up_railway_with_cars()
+    ann = sign_up("ann")
+    journey = "/journeys/{book(ann, [ride("red-1", "a", "c")]).text_at("id")}"
+    wait(70m)
+    expect lines(cancel_train(admin, "red-1", "b"), "changed") == [
+      "10:20 red-1 platform 1 staff-b confirmed",
+      "10:20 red-1 platform 1 nobody uncovered",
+      "10:40 red-1 platform 1 nobody uncovered",
+    ]
+
+    shown = ann.get(journey)
+    expect shown.json_at("rides") == json.encode([ride("red-1", "a", "b"), ride("red-1", "b", "c")])
+    expect (shown.int_at("meetings.1.car"), shown.int_at("meetings.1.door")) == (2, 1)
+    expect shown.text_at("meetings.1.walk.route.1.to") == "gate"
+    expect is_canceled(shown, "meetings.2") and is_canceled(shown, "meetings.3")
+
+    scenarios.kill()
+    scenarios.start([])
+    (delay, ride_count) = each((2m, 1), (12m, 2))
+    wait(delay)
+    expect lines(admin.delete("/trains/red-1/cancellation"), "changed").last()
+      == "10:40 red-1 platform 1 staff-c confirmed"
+    expect ann.get(journey).int_at("rides.size") == ride_count
+  })
+}
+
 test "bookings, a delay and a closure that race leave nothing confirmed that shouldn't be" {
   with_server(() => {
     admin = set_up_railway()

@@ -20,14 +20,23 @@ pub data Meeting {
   space: Space,
   station: Id,
   platform: Id,
-  at: Moment,                 // when the train is expected to leave, or for an alighting to arrive
-  walk: Walk?,                // to a boarding, or from an alighting to the gate
-  attendant: Text?,           // a member's id
-  picked: Text? = none,       // the attendant whom a dispatcher chose, until the meeting moves
-  is_canceled: Bool = false,  // Its train won't finish this ride.
+  at: Moment,                  // when the train is expected to leave, or an alighting's to arrive
+  walk: Walk?,                 // to a boarding, or from an alighting to the gate
+  attendant: Text?,            // a member's id
+  picked: Text? = none,        // the attendant whom a dispatcher chose, until the meeting moves
+  is_canceled: Bool = false,   // Its train won't finish this ride.
+  is_split_off: Bool = false,  // It's the boarding of the canceled rest of the ride before.
 }
 
-pub fn Meeting.restored(self) -> Meeting { Meeting { ..self, is_canceled: false } }
+// It's at the train's platform and time, and has no walk or attendant yet.
+pub fn Meeting.new(kind: Kind, train: Id, run: Train, space: Space, station: Id) -> Meeting {
+  (platform, at) = place_and_time(kind, run, station)
+  Meeting { kind, train, space, station, platform, at, walk: none, attendant: none }
+}
+
+pub fn Meeting.restored(self) -> Meeting {
+  Meeting { ..self, is_canceled: false, is_split_off: false }
+}
 
 pub fn Meeting.period(self) -> Period {
   Period { starts: @at - time_to_get_ready, ends: @at + time_to_finish }

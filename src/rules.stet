@@ -151,6 +151,11 @@ fn guard_meetings(before: State, after: State, edit tx: Tx) {
   tx.guard_rule("no space is booked twice", spaces.are_kept(before, after))
 
   now: Moment = tx.now
+  tx.guard_rule(
+    "a passenger who's aboard gets off where their train stops short",
+    cancellations.leave_nobody_aboard(before, after, now),
+  )
+
   routes_are_open = after.meetings.all_changes(before.meetings, (_, _, later) => {
     later is not some(each)
       or after.closures_at(each.station).all(closure => avoids(each, closure, now))

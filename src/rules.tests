@@ -183,6 +183,28 @@ test "a cancellation can't be saved or lifted without its rides, and they can't 
   }) == rule
 }
 
+test "a ride can't be canceled whole once it has begun, unless its train never left" {
+  rule = "a passenger who's aboard gets off where their train stops short"
+  (from, clock, expected) =
+    each<(station.Id, Str, Str)>(("b", "09:56", ""), ("b", "09:57", rule), ("a", "09:57", ""))
+  var before = sample_railway()
+  book(edit before, "first", [ride("red-1", "a", "c")])
+  expect broken_at(clock, before, "admin", state => {
+    changes.set_cancellation(edit state, "red-1", from, at("09:56"))
+  }) == expected
+}
+
+test "a meeting that's over can be renumbered, though its attendant's shift is gone" {
+  var before = sample_railway()
+  before.trains.put("green", samples.sample_train([("c", "1", "11:00"), ("d", "1", "11:20")]))
+  book(edit before, "first", [ride("red-1", "a", "c"), ride("green", "c", "d")])
+  changes.remove_shifts(edit before, [("d", "d1")], at("12:00"))
+  expect broken_at("12:00", before, "admin", state => {
+    changes.set_cancellation(edit state, "red-1", "b", at("12:00"))
+    expect state.meeting(("first", 5)).attendant == "d1"
+  }) == ""
+}
+
 test "nobody but a dispatcher removes another's journey before it's a month old" {
   expect broken_by(with_journey(), "", state => state.remove_journey("first"))
     == "a passenger changes only their own journeys"

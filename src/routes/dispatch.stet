@@ -130,12 +130,13 @@ fn assign(
 
 data Report is Json { changed: List<WorkItem> }
 
-// Replies with each meeting that the change has altered. Picking the attendant that one has already
-// doesn't count.
+// Replies with each meeting that the change has added, altered or renumbered. Picking the attendant
+// that one has already doesn't count.
 fn report(before: State, after: State) -> Response {
   changed = after.meetings_changed_since(before).filter(key => {
-    was = before.meeting(key)
-    was != Meeting { ..after.meeting(key), picked: was.picked }
+    each = after.meetings.get(key) else return false
+    was = before.meetings.get(key) else return true
+    was != Meeting { ..each, picked: was.picked }
   })
 
   http.json_of(200, Report { changed: changed.map(key => work_item(after, key)) })

@@ -27,9 +27,16 @@ pub fn are_kept(before: State, after: State, now: Moment) -> Bool {
 fn at_stake(before: State, after: State, now: Moment) -> Set<MeetingKey> {
   var keys = Set<MeetingKey>(), exposed = List<(MeetingKey, Meeting)>()
   _ = after.meetings.all_changes(before.meetings, (key, earlier, later) => {
-    if later is some(each) and not (earlier is some(was) and is_same_duty(was, each)) {
-      keys.add(key)
+    each = later else return true
+
+    // Splitting a ride, or joining it again, renumbers the meetings after it.
+    saved = if earlier is some(same) and is_same_end(same, each) {
+      earlier
+    } else {
+      before.meetings_of(key.0).first_where(other => is_same_end(other, each))
     }
+
+    if not (saved is some(was) and is_same_duty(was, each)) { keys.add(key) }
 
     true
   })
@@ -53,6 +60,10 @@ fn at_stake(before: State, after: State, now: Moment) -> Set<MeetingKey> {
   }
 
   keys
+}
+
+fn is_same_end(one: Meeting, other: Meeting) -> Bool {
+  one.kind == other.kind and one.train == other.train and one.station == other.station
 }
 
 fn is_same_duty(one: Meeting, other: Meeting) -> Bool {

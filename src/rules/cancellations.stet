@@ -1,5 +1,6 @@
-// Rule 8: nobody is confirmed on a train that won't reach their stop. This reads the train's stops
-// for itself, so that a mistake in cancellation.stet isn't repeated here.
+// Rule 8: nobody is confirmed on a train that won't reach their stop, or left aboard one that stops
+// short. This reads the train's stops for itself, so that a mistake in cancellation.stet isn't
+// repeated here.
 import /src/meeting { Meeting }
 import /src/state { State }
 
@@ -26,4 +27,20 @@ fn stops_short(state: State, off: Meeting) -> Bool {
   state.trains.read(off.train, run => {
     run.canceled_from is some(last) and run.serves(last, off.station)
   }) == true
+}
+
+// A new cancellation takes in no ride that had begun before the stop where the train now ends.
+pub fn leave_nobody_aboard(before: State, after: State, now: Moment) -> Bool {
+  after.trains.all_changes(before.trains, (id, earlier, later) => {
+    run = later else return true
+    last = run.canceled_from else return true
+    earlier?.canceled_from == last or after.meetings_on(id).all(((journey, index)) => {
+      on = after.meeting((journey, index))
+      if on.kind is :alighting or not on.is_canceled or not run.serves(on.station, last) {
+        return true
+      }
+
+      meeting.reached(after.meetings_of(journey)[..index] + [on.restored()], now) <= index
+    })
+  })
 }
