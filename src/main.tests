@@ -817,6 +817,53 @@ test "a passenger who's aboard is met where their train stops short, unless that
   })
 }
 
+// Books eight rides to and fro, of which the last is on hop-7, from c by way of b to a.
+fn book_eight_rides(admin: TestClient, passenger: TestClient) -> Text {
+  var rides = List<Ride>()
+  for number in 0..8 {
+    (from, to): (Id, Id) = if number % 2 == 0 { ("a", "c") } else { ("c", "a") }
+    (hour, minute) = (10 + number / 4, number % 4 * 15)
+    stops: List<(Id, Id, Str)> = [
+      (from, "1", "{hour}:{minute.zero_pad(2)}"),
+      ("b", "1", "{hour}:{(minute + 5).zero_pad(2)}"),
+      (to, "1", "{hour}:{minute + 10}"),
+    ]
+    expect admin.put("/trains/hop-{number}", train_json(stops)).status() == 200
+    rides.push(ride("hop-{number}", from, to))
+  }
+
+  "/journeys/{book(passenger, rides).text_at("id")}"
+}
+
+test "a journey that a split has taken past 8 rides can still be rebooked, but can't grow" {
+  with_server(() => {
+    admin = set_up_railway()
+    ann = sign_up("ann")
+    journey = book_eight_rides(admin, ann)
+    spare = train_json([("b", "1", "12:10"), ("a", "1", "12:20")])
+    expect admin.put("/trains/spare", spare).status() == 200
+    var rides = json.decode<List<Ride>>(ann.get(journey).json_at("rides"))
+    rides[7].to = "b"
+    rides.push(ride("spare", "b", "a"))
+    for wrong in [rides, []] {
+      refusal = rebook(ann, journey, wrong)
+      expect refusal.status() == 400 and refusal.text_at("field") == "rides"
+    }
+
+    for number in [-1, 8] {
+      expect admin.delete("{journey}?missed_ride={number}").text_at("field") == "missed_ride"
+    }
+
+    wait(163m)
+    expect cancel_train(admin, "hop-7", "b").status() == 200
+    expect ann.get(journey).int_at("rides.size") == 9
+    expect rebook(ann, journey, rides + [ride("red-2", "a", "b")]).text_at("field") == "rides"
+    expect rebook(admin, journey, rides, "?missed_ride=9").text_at("field") == "missed_ride"
+    (client, query) = each((ann, ""), (admin, "?missed_ride=8"))
+    expect rebook(client, journey, rides, query).text_at("status") == "confirmed"
+  })
+}
+
 test "bookings, a delay and a closure that race leave nothing confirmed that shouldn't be" {
   with_server(() => {
     admin = set_up_railway()

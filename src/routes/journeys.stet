@@ -79,12 +79,19 @@ fn check_quota(state: State, passenger: Str, now: Moment) {
 
 // Once a boarding's time has come, the passenger is taken to be aboard, unless a dispatcher says
 // that they missed that ride.
-type RideNumber = Int where 0 <= it < max_rides
-data Progress is http.Query { missed_ride: RideNumber? = none }
+data Progress is http.Query { missed_ride: Int? = none }
+
+// A cancellation can split a ride, and so take a journey past the usual limit.
+fn most_rides(state: State, id: Str) -> Size { max(max_rides, state.meetings_of(id).size / 2) }
 
 fn reached(state: State, caller: SignedIn<Text>, id: Str, progress: Progress, now: Moment) -> Size {
   by_the_clock = meeting.reached(state.meetings_of(id), now)
-  missed = progress.missed_ride else return by_the_clock
+  number = progress.missed_ride else return by_the_clock
+  missed = error.check_field(
+    "missed_ride",
+    if 0 <= number < most_rides(state, id) { Size.of(number) } else { none },
+    "it must be 0 to 7, or the number of one of the journey's rides",
+  )
   access.permit_dispatching(state, caller)
   min(by_the_clock, 2 * missed)
 }
@@ -93,7 +100,7 @@ fn already_begun() -> error.Error {
   error.conflict("a meeting whose time has come can't be dropped", code: "already_begun")
 }
 
-data NewRides is Json { rides: Rides }
+data NewRides is Json { rides: List<Ride> }
 
 fn rebook(
   caller: SignedIn<Text>,
@@ -125,6 +132,11 @@ fn wish_to_rebook(
   progress: Progress,
   now: Moment,
 ) -> Wish {
+  _ = error.check_field(
+    "rides",
+    if 1 <= rides.size <= most_rides(state, id) { some(rides) } else { none },
+    "must have 1 to 8 items, or up to as many as the journey has",
+  )
   wish = wish_for(state, id, rides, reached(state, caller, id, progress, now))
   Wish { ..wish, by_dispatcher: access.is_dispatcher(state, caller.id, caller.role) }
 }
