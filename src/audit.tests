@@ -12,6 +12,14 @@ pub fn audit(state: State, now: Moment) {
       else panic("it calls there")
     expect each.platform == stop.platform
     expect each.at == if key.1 % 2 == 0 { stop.expected.departs } else { stop.expected.arrives }
+    off = state.meeting((key.0, key.1 / 2 * 2 + 1))
+    expect each.is_canceled
+      == (state.train(each.train).canceled_from is some(last) and last < off.station)
+    if each.is_canceled {
+      expect each.attendant is none and each.walk?.way is not some(:open(_))
+      continue
+    }
+
     if each.at + 2m > now { audit_attendant(state, all, key, each, now) }
     audit_walk(state, key, each, now)
   }
@@ -124,6 +132,7 @@ pub fn Picks.audit(edit self, before: State, after: State, chosen: MeetingKey?, 
   needed =
     all.filter(((key, each)) => not is_out_of_reach(each, now) or @has(key, each)).map(row => row.1)
   for (_, each) in all {
+    if each.is_canceled { continue }
     if each.kind is :alighting and each.attendant is none and has_notice(after, each, now) {
       expect free_shifts(after, each, needed).is_empty()
     }
@@ -155,12 +164,34 @@ fn Picks.has(self, key: MeetingKey, each: Meeting) -> Bool {
 }
 
 fn is_unmoved(was: Meeting, each: Meeting) -> Bool {
-  (was.train, was.station, was.platform, was.at)
-    == (each.train, each.station, each.platform, each.at)
+  (was.train, was.station, was.platform, was.at, was.is_canceled)
+    == (each.train, each.station, each.platform, each.at, each.is_canceled)
 }
 
 fn is_out_of_reach(each: Meeting, now: Moment) -> Bool {
   each.kind is :boarding and each.walk?.way is some(:blocked(_)) and now < each.at + 2m
+}
+
+// Splitting or joining a ride renumbers meetings. This moves what's known of each to its new
+// number, and returns the earlier state with its meetings moved too.
+pub fn renumber(before: State, after: State, edit absences: Absences, edit picks: Picks) -> State {
+  var moved = copy before, known = Absences {}, chosen = Picks {}
+  for key in before.meetings.all().keys() { moved.meetings.remove(key) }
+  for (key, was) in before.meetings.all().to_list() {
+    number = after.meetings_of(key.0)
+        .find_where(it => (it.kind, it.station) == (was.kind, was.station))
+      else continue
+    new: MeetingKey = (key.0, number)
+    moved.meetings.put(new, was)
+    if absences.left.get(key) is some(time) { known.left[new] = time }
+    if absences.picked.has(key) { known.picked.add(new) }
+    if absences.redrawn.has(key) { known.redrawn.add(new) }
+    if picks.meetings.get(key) is some(picked) { chosen.meetings[new] = picked }
+  }
+
+  absences = known
+  picks = chosen
+  moved
 }
 
 // Returns the shifts whose attendants could take this meeting as well as the others.

@@ -6,6 +6,7 @@ import ./booking { Ride, Wish }
 import ./meeting
 import ./period { Period }
 import ./plain_booking { World }
+import ./plain_cancellation { Splits }
 import ./samples {
   at, book, by_elevator, during, lines, ride, sample_railway, sample_station, sample_stations,
   sample_train,
@@ -363,7 +364,8 @@ test "sending the same rides again doesn't end a journey that's over already" {
 
 // A morning of random events on a railway that's short of staff. Each journey's passenger is named
 // after it, and `passenger` is the one who made the latest change, if a dispatcher didn't.
-// `chosen` is the meeting whose attendant it chose, if it did.
+// `chosen` is the meeting whose attendant it chose, if it did, and `canceled` is the train whose
+// cancellation it set or lifted.
 type Morning {
   state: State,
   now: Moment,
@@ -371,6 +373,8 @@ type Morning {
   ids: Int = 0,
   passenger: Text? = none,
   chosen: MeetingKey? = none,
+  canceled: Text? = none,
+  splits: Splits = Splits {},
   whereabouts: Whereabouts = Whereabouts {},
   absences: Absences = Absences {},
   picks: Picks = Picks {},
@@ -507,15 +511,15 @@ fn Morning.assign(edit self, key: MeetingKey) {
   @chosen = key
 }
 
-// A dispatcher's choice stands, unless the attendant is off shift or can't get there from a meeting
-// that's over.
+// A dispatcher's choice stands, unless the ride is canceled, or the attendant is off shift or can't
+// get there from a meeting that's over.
 fn Morning.with_attendant(self, key: MeetingKey, attendant: Str) -> State? {
   over = @state.meetings.all()
     .to_list()
     .filter(((other_key, other)) => other_key != key and other.at + 2m <= @now)
     .map(row => row.1)
-  is_able =
-    free_shifts(@state, @state.meeting(key), over).any(shift => shift.attendant == attendant)
+  is_able = not @state.meeting(key).is_canceled
+    and free_shifts(@state, @state.meeting(key), over).any(shift => shift.attendant == attendant)
 
   var assigned = copy @state
   replanning.assign(edit assigned, key, attendant, @now) catch _ {
@@ -581,6 +585,7 @@ fn Morning.step(edit self, change: fn(edit Morning)) {
   before = copy @state
   @passenger = none
   @chosen = none
+  @canceled = none
   @now += 30s * @rng.below(6)
   @whereabouts.follow_routes(@state, @now)
   @absences.follow_lists(@state, @now)
@@ -589,8 +594,15 @@ fn Morning.step(edit self, change: fn(edit Morning)) {
   audit(@state, @now)
   audit_notice(before, @state, @chosen, @now)
   @whereabouts.audit(@state, @now)
-  @absences.audit(before, @state, @chosen, @now)
-  @picks.audit(before, @state, @chosen, @now)
+  @splits.audit(before, @state, @canceled, @now)
+  renumbered = if @canceled is none {
+    copy before
+  } else {
+    audit.renumber(before, @state, edit @absences, edit @picks)
+  }
+
+  @absences.audit(renumbered, @state, @chosen, @now)
+  @picks.audit(renumbered, @state, @chosen, @now)
   role = if @passenger is none { access.admin_role } else { 0 }
   var tx = saved_state.fake_tx(@passenger else "admin", @now, role)
   saved_state.run_rules(before, @state, edit tx)
@@ -673,6 +685,38 @@ test "so it does when the trains are fully booked, and the news comes late" (see
       2 => it.change_train()
       3..=5 => it.enter_last_minute_delay()
       6 => it.end_journey()
+      else => it.change_station()
+    })
+
+    morning.try_overdue_trains()
+    _ = morning.try_ending_journeys()
+  }
+}
+
+// Cancels a train, which is often one that a passenger is about to meet, or lifts a cancellation.
+fn Morning.change_cancellation(edit self) {
+  var id: Text = "t{@rng.below(6)}"
+  if @rng.below(2) == 0 and @rng.choice(@meetings_about_now()) is some(due) { id = due.train }
+  run = @state.train(id)
+  var from: Id? = run.stops[@rng.below(run.stops.size - 1)].station
+  if run.canceled_from is not none and @rng.below(4) > 0 { from = none }
+  set_cancellation(edit @state, id, from, @now)
+  @canceled = id
+}
+
+test "so it does when trains are canceled" (seed: u32) {
+  set_time_limit(120s)
+  var morning = Morning(seed)
+  for _ in 0..10 { morning.book() }
+  morning.now = at("09:30")
+  for _ in 0..80 {
+    morning.step(it => match it.rng.below(12) {
+      0 => it.book()
+      1 | 2 => it.change_journey()
+      3 => it.change_train()
+      4 => it.enter_last_minute_delay()
+      5 => it.end_journey()
+      6..=9 => it.change_cancellation()
       else => it.change_station()
     })
 

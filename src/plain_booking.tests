@@ -4,6 +4,7 @@
 import ./audit { Whereabouts, free_shifts, step_free_times, usable_passages }
 import ./booking { Gap, Ride, Wish }
 import ./meeting { Kind, Meeting, Problem }
+import ./plain_cancellation { is_canceled }
 import ./state { State }
 import ./station { Id }
 import ./train { Space, Stop }
@@ -12,6 +13,12 @@ import ./train { Space, Stop }
 pub data World { state: read State, whereabouts: read Whereabouts, now: Moment }
 
 pub fn World.gaps(self, wish: Wish) -> List<Gap> {
+  for number, ride in wish.rides {
+    if is_canceled(@state, ride) {
+      return [Gap { ride: number, kind: :boarding, station: ride.from, problem: :train_canceled }]
+    }
+  }
+
   booked = @state.meetings_of(wish.journey)
   var wanted = List<Meeting>()
   for number, ride in wish.rides {
