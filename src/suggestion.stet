@@ -1,4 +1,5 @@
-// Looks for other trains between the same stations, when a wish can't be booked.
+// Looks for other trains between the same stations, when a wish can't be booked or a passenger is
+// stranded.
 import ./booking { Gap, Ride, Wish }
 import ./meeting
 import ./state { State }
@@ -6,20 +7,39 @@ import ./station { Id }
 import ./train { Stop }
 
 const farthest_from_wish = 24h
-const longest_transfer = 3h
+const longest_wait = 3h
 
 // Each try plans a journey, so this bounds the work that one refusal can cause.
 const max_tries = 1_000
 
 // `dead_ends` has each ride number and train that leads nowhere, however the passenger gets to it.
-type Search { wish: Wish, now: Moment, tries: Int = 0, dead_ends: Set<(Int, Text)> = Set() }
+type Search {
+  wish: Wish,
+  first_train: FirstTrain,
+  now: Moment,
+  tries: Int = 0,
+  dead_ends: Set<(Int, Text)> = Set(),
+}
+
+// Someone who's choosing a journey may set out earlier than they wished. Someone who's stranded is
+// ready only when their old train should have left.
+type FirstTrain = nearest | next
 
 // Returns rides that can be booked whole, with the first as near as it can be to the wish's.
 pub fn suggest(state: State, wish: Wish, now: Moment) -> List<Ride>? {
   begun = wish.reached.ceil_div(2)
   if begun == wish.rides.size { return none }
-  var search = Search { wish, now }
+  var search = Search { wish, first_train: :nearest, now }
   search.complete(state, wish.rides[..begun])
+}
+
+// Returns rides that can be booked whole, and that differ from the wish's only from ride `stranded`
+// on. Each keeps its train if it can, and otherwise has the earliest that works.
+pub fn replace_from(state: State, wish: Wish, stranded: Size, now: Moment) -> List<Ride>? {
+  require stranded < wish.rides.size
+
+  var search = Search { wish, first_train: :next, now }
+  search.complete(state, wish.rides[..stranded])
 }
 
 fn Search.complete(edit self, state: State, chosen: [Ride]) -> List<Ride>? {
@@ -28,7 +48,7 @@ fn Search.complete(edit self, state: State, chosen: [Ride]) -> List<Ride>? {
 
   // A longer wait takes in the same closures, so these are cut off for every later train too.
   var cut_off_platforms = Set<Id>()
-  for (id, stop) in candidates(state, wanted, chosen.last(), @now) {
+  for (id, stop) in @candidates(state, wanted, chosen.last()) {
     if @dead_ends.has((number, id)) or cut_off_platforms.has(stop.platform) { continue }
     if @tries == max_tries { return none }
     @tries += 1
@@ -75,14 +95,17 @@ fn Search.gaps_so_far(self, state: State, rides: [Ride]) -> List<Gap> {
 }
 
 // Returns the trains to try for a ride, and where each leaves from. The wish's own comes first.
-fn candidates(state: State, wanted: Ride, previous: Ride?, now: Moment) -> List<(Id, Stop)> {
+fn Search.candidates(self, state: State, wanted: Ride, previous: Ride?) -> List<(Id, Stop)> {
   wished = stop_of(state, wanted.train, wanted.from)
   (aim, earliest, latest) = if previous is some(ride) {
-    ready = max(stop_of(state, ride.train, ride.to).expected.arrives, now)
-    (ready, ready, ready + longest_transfer)
+    ready = max(stop_of(state, ride.train, ride.to).expected.arrives, @now)
+    (ready, ready, ready + longest_wait)
+  } else if @first_train is :next {
+    ready = max(wished.scheduled.departs, @now)
+    (ready, ready, ready + longest_wait)
   } else {
-    departs = max(wished.expected.departs, now)
-    (departs, max(departs - farthest_from_wish, now), departs + farthest_from_wish)
+    departs = max(wished.expected.departs, @now)
+    (departs, max(departs - farthest_from_wish, @now), departs + farthest_from_wish)
   }
 
   var others = List<(Id, Stop)>()

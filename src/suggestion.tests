@@ -111,6 +111,7 @@ test "the search stops after 1,000 tries" {
   state.trains.put("red-1", full)
   for number in 0..full_trains { state.trains.put("full-{number}", full) }
   expect (suggested(state, [ride("red-1", "a", "b")]) == ["red-2"]) == is_suggested
+  expect (replaced(state, [ride("red-1", "a", "b")], 0) == ["red-2"]) == is_suggested
 }
 
 test "an earlier connection is suggested if it gets the passenger across before a closure" {
@@ -118,4 +119,42 @@ test "an earlier connection is suggested if it gets the passenger across before 
   state.closures.put(("b", "1"), Closure { elevator: "west", starts: at("10:40"), ends: none })
   expect suggested(state, [ride("red-1", "a", "b"), ride("blue-2", "b", "d")])
     == ["red-1", "blue-1"]
+}
+
+fn replaced(state: State, rides: List<Ride>, stranded: Size, clock: Str = "09:00") -> List<Text>? {
+  found = try replace_from(state, Wish { journey: "new", rides }, stranded, at(clock))
+  found.map(each => Text(each.train))
+}
+
+test "a replacement leaves the earlier rides alone, even if others would do" {
+  var state = sample_railway()
+  book(edit state, "other", [ride("red-1", "a", "c")])
+  expect replaced(state, with_transfer(), 0) == ["red-2", "blue-2"]
+  expect replaced(state, with_transfer(), 1) is none
+}
+
+test "a later ride keeps its train, though an earlier one would do" {
+  var state = sample_railway()
+  add_copy(edit state, "blue-3", "blue-2", 30m)
+  expect state.trains.update("red-1", run => { run.canceled_from = "a" })
+  expect replaced(state, [ride("red-1", "a", "b"), ride("blue-3", "b", "d")], 0)
+    == ["red-2", "blue-3"]
+}
+
+test "a first train is replaced within 3 hours of its timetabled departure, or of now" {
+  (clock, later_by, is_found) = each(
+    ("09:00", -1m, false),
+    ("09:00", 0m, true),
+    ("09:00", 180m, true),
+    ("09:00", 181m, false),
+    ("10:10", 190m, true),
+    ("10:10", 191m, false),
+  )
+  var state = sample_railway()
+  state.trains.remove("red-2")
+  add_copy(edit state, "other", "red-1", later_by)
+  var late = state.train("red-1").delayed(0, :arrival, 60)
+  late.canceled_from = "a"
+  state.trains.put("red-1", late)
+  expect (replaced(state, [ride("red-1", "a", "b")], 0, clock) == ["other"]) == is_found
 }
