@@ -28,6 +28,13 @@ pub fn fault_in(state: State, rides: [Ride]) -> RideFault? {
   none
 }
 
+// Anyone may sign up, so this keeps one account from taking all of a station's staff.
+pub const max_unfinished_journeys = 50
+
+pub fn is_at_quota(state: State, passenger: Str, now: Moment) -> Bool {
+  state.journeys_of(passenger).after((passenger, now)).count() >= max_unfinished_journeys
+}
+
 // Something that's missing at one end of a ride. Rides are counted from 0.
 pub data Gap is Json { ride: Int, kind: Kind, station: Id, problem: Problem }
 

@@ -1,11 +1,12 @@
 // The changes that can bear on meetings. Each replans those in the same step.
+import ./booking { Ride }
 import ./cancellation
 import ./meeting { Meeting }
 import ./outings
 import ./planning
 import ./replanning { replan }
 import ./roster { Shift }
-import ./state { MeetingKey, State }
+import ./state { Journey, MeetingKey, State }
 import ./station { Id, Station }
 import ./step_free { Closure }
 import ./train { Train }
@@ -79,8 +80,15 @@ pub fn remove_shifts(edit state: State, keys: [(Text, Text)], now: Moment) {
 }
 
 // Saves the meetings that `booking.offer` gave for a journey that's booked already.
-pub fn rebook_journey(edit state: State, id: Str, meetings: [Meeting], now: Moment) {
+pub fn rebook_journey(
+  edit state: State,
+  id: Str,
+  meetings: [Meeting],
+  now: Moment,
+  take rebooked_from: List<Ride>? = none,
+) {
   before = copy state
+  state.journeys.put(id, Journey { ..state.journey(id), rebooked_from })
   state.save_meetings(id, meetings)
   restaff_others(edit state, before, id, now)
 }

@@ -11,7 +11,6 @@ import ./samples {
   at, book, by_elevator, during, lines, ride, sample_railway, sample_station, sample_stations,
   sample_train,
 }
-import ./state { Journey }
 import ./station { Minutes }
 import ./suggestion
 import ./train { DelayStart, Times }

@@ -2,6 +2,7 @@
 import server/saved_state { Tx }
 import server/store
 import ./access
+import ./booking { Ride }
 import ./meeting { Meeting }
 import ./period { Period }
 import ./roster { Shift, longest_shift }
@@ -51,7 +52,13 @@ pub ShiftIndexes is store.Indexes<(Text, Text), Shift> {
 pub type Note = Text where it.size <= 1_000
 
 // The name and the note are for the attendants. `ends` is when its last meeting is over.
-pub data Journey { passenger: Text, name: Name, note: Note, ends: Moment }
+pub data Journey {
+  passenger: Text,
+  name: Name,
+  note: Note,
+  ends: Moment,
+  rebooked_from: List<Ride>? = none,  // the rides that it had, if it was last moved as stranded
+}
 
 pub data JourneyIndexes {
   passenger: store.Index<(Text, Moment)>,  // and then by when it ends
@@ -161,6 +168,10 @@ pub fn State.layout(self, id: Str) -> Station {
 
 pub fn State.train(self, id: Str) -> Train {
   @trains.get(id) else panic("a train that's ridden is kept")
+}
+
+pub fn State.journey(self, id: Str) -> Journey {
+  @journeys.get(id) else panic("a meeting has a journey")
 }
 
 pub fn State.meeting(self, key: MeetingKey) -> Meeting {

@@ -21,9 +21,6 @@ pub fn add_routes(edit router: http.Router<Text>) {
   router.write("DELETE /journeys/:id", cancel)
 }
 
-// Anyone may sign up, so this keeps one account from taking all of a station's staff.
-const max_unfinished_journeys = 50
-
 // Lists the caller's journeys, with the last to end first.
 fn list(caller: SignedIn<Text>, request: Request, wanted: Wanted) -> Page<JourneyView> {
   database.read(request, state => {
@@ -68,10 +65,9 @@ fn wish_for(state: State, journey: Str, rides: [Ride], reached: Size) -> Wish {
 }
 
 fn check_quota(state: State, passenger: Str, now: Moment) {
-  unfinished = state.journeys_of(passenger).after((passenger, now))
-  if unfinished.count() >= max_unfinished_journeys {
+  if booking.is_at_quota(state, passenger, now) {
     fail error.conflict(
-      "an account can have {max_unfinished_journeys} journeys ahead of it",
+      "an account can have {booking.max_unfinished_journeys} journeys ahead of it",
       code: "too_many_journeys",
     )
   }
@@ -115,7 +111,7 @@ fn rebook(
     if journey.ends <= tx.now { check_quota(state, journey.passenger, tx.now) }
     :whole(meetings) = booking.offer(state, wish, tx.now) else fail cannot_book()
     changes.rebook_journey(edit state, id, meetings, tx.now)
-    http.json_of(200, journey_view(state, id, journey))
+    http.json_of(200, journey_view(state, id, state.journey(id)))
   }) catch failure {
     explain(request, failure, (state, now) => {
       _ = access.journey(state, caller, id)

@@ -67,6 +67,7 @@ pub data JourneyView is Json {
   name: Text,
   note: Text,
   rides: List<Ride>,
+  rebooked_from: List<Ride>?,
   meetings: List<MeetingView>,
 }
 
@@ -81,6 +82,7 @@ pub fn journey_view(state: State, id: Str, journey: Journey) -> JourneyView {
     name: journey.name,
     note: journey.note,
     rides: booking.rides_of(meetings),
+    rebooked_from: journey.rebooked_from,
     meetings: List.filled_by(meetings.size, number => meeting_view(state, meetings, number)),
   }
 }
@@ -95,7 +97,7 @@ pub data WorkItem is Json {
 
 pub fn work_item(state: State, key: MeetingKey) -> WorkItem {
   (id, number) = key
-  journey = state.journeys.get(id) else panic("a meeting has a journey")
+  journey = state.journey(id)
   shown = meeting_view(state, state.meetings_of(id), number)
   WorkItem { journey: id, name: journey.name, note: journey.note, meeting: format.Flat(shown) }
 }
