@@ -817,6 +817,74 @@ test "a passenger who's aboard is met where their train stops short, unless that
   })
 }
 
+fn rebook_stranded(client: TestClient, until: Str = "12:00") -> Reply {
+  client.post("/rebookings", json.object().put("until", at(until)).finish())
+}
+
+const nobody_stranded = `{"rebooked":[],"left":[]}`
+
+test "a missed connection is rebooked in one step, and isn't moved back" {
+  with_server(() => {
+    admin = set_up_railway()
+    ann = sign_up("ann")
+    journey = "/journeys/{book(ann, with_transfer()).text_at("id")}"
+    wait(30m)
+    expect admin.put("/trains/red-1/stops/b/delay", `{"minutes":8}`).status() == 200
+    for client in [ann, log_in("staff-a")] { expect rebook_stranded(client).status() == 403 }
+    expect rebook_stranded(admin, "10:34").body == nobody_stranded
+    expect not ann.get(journey).contains("rebooked_from")
+
+    later: List<Ride> = [ride("red-1", "a", "b"), ride("blue-2", "b", "d")]
+    reply = rebook_stranded(admin, "10:35")
+    expect reply.status() == 200 and reply.json_at("left") == "[]"
+    expect reply.json_at("rebooked") == "[{ann.get(journey).body}]"
+    expect lines(admin.get("/stations/d/meetings")) == ["11:25 blue-2 platform 1 staff-d confirmed"]
+    expect rebook_stranded(admin).body == nobody_stranded
+
+    expect admin.put("/trains/red-1/stops/b/delay", `{"minutes":0}`).status() == 200
+    scenarios.kill()
+    scenarios.start([])
+    expect ann.get(journey).json_at("rides") == json.encode(later)
+    expect ann.get(journey).json_at("rebooked_from") == json.encode(with_transfer())
+
+    expect cancel_train(admin, "red-1", "a").status() == 200
+    expect rebook_stranded(admin).json_at("rebooked.0.rebooked_from") == json.encode(later)
+    by_hand = rebook(ann, journey, [ride("red-2", "a", "c")])
+    expect by_hand.status() == 200 and not by_hand.contains("rebooked_from")
+    expect ann.get(journey).body == by_hand.body
+  })
+}
+
+test "a passenger who can't be rebooked is listed as left, just as they were" {
+  with_server(() => {
+    admin = set_up_railway()
+    ann = sign_up("ann")
+    journey = "/journeys/{book(ann, [ride("red-2", "a", "c")]).text_at("id")}"
+    expect cancel_train(admin, "red-2", "a").status() == 200
+    before = ann.get(journey).body
+    reply = rebook_stranded(admin)
+    expect reply.json_at("rebooked") == "[]" and reply.json_at("left") == "[{before}]"
+    expect ann.get(journey).body == before
+  })
+}
+
+test "rebookings that race with a booking move a passenger once, and share no attendant" {
+  with_server(() => {
+    admin = set_up_railway()
+    (ann, bob) = (sign_up("ann"), sign_up("bob"))
+    expect book(ann, [ride("red-1", "a", "c")]).status() == 201
+    expect cancel_train(admin, "red-1", "a").status() == 200
+    replies = simulate(only: [], () => tasks.map_index(3, i => {
+      if i == 0 { book(bob, [ride("red-2", "a", "b")], "Bob") } else { rebook_stranded(admin) }
+    }))
+
+    moves = replies[1..].sum(reply => reply.int_at("rebooked.size"))
+    expect (replies[0].status(), moves) is (201, 0) | (409, 1)
+    expect lines(admin.get("/stations/a/meetings")).filter(line => line.contains("red-2"))
+      == ["10:30 red-2 platform 1 staff-a confirmed"]
+  })
+}
+
 // Books eight rides to and fro, of which the last is on hop-7, from c by way of b to a.
 fn book_eight_rides(admin: TestClient, passenger: TestClient) -> Text {
   var rides = List<Ride>()
@@ -859,8 +927,14 @@ test "a journey that a split has taken past 8 rides can still be rebooked, but c
     expect ann.get(journey).int_at("rides.size") == 9
     expect rebook(ann, journey, rides + [ride("red-2", "a", "b")]).text_at("field") == "rides"
     expect rebook(admin, journey, rides, "?missed_ride=9").text_at("field") == "missed_ride"
-    (client, query) = each((ann, ""), (admin, "?missed_ride=8"))
-    expect rebook(client, journey, rides, query).text_at("status") == "confirmed"
+    reply = match each(0..3) {
+      0 => rebook(ann, journey, rides)
+      1 => rebook(admin, journey, rides, "?missed_ride=8")
+      else => rebook_stranded(admin)
+    }
+
+    expect reply.status() == 200 and ann.get(journey).json_at("rides") == json.encode(rides)
+    expect ann.get(journey).text_at("status") == "confirmed"
   })
 }
 
@@ -949,6 +1023,7 @@ fn set_up_passenger(name: Str) -> Customer {
   expect cancel_train(admin, "red-{turn}", "b").status() == 200
   expect admin.delete("/trains/red-{turn}/cancellation").status() == 200
   expect cancel_train(admin, "red-{turn}", "b").status() == 200
+  expect rebook_stranded(admin).status() == 200
   expect admin.put("/staff/spare-a1", `{"job":"dispatcher"}`).status() == 200
   expect admin.put("/staff/spare-a1", `{"job":"attendant","station":"a"}`).status() == 200
   expect passenger.get("/trains?from=a&to=b").status() == 200
@@ -959,6 +1034,7 @@ fn set_up_passenger(name: Str) -> Customer {
     staff_only: [
       "/staff/*",
       "/uncovered",
+      "/rebookings",
       "/stations/:id/meetings",
       "/stations/:id/shifts/*",
       "/journeys/:id/meetings/*",

@@ -1,4 +1,5 @@
-// The routes by which dispatchers enter what's happening to the trains, and move staff around.
+// The routes by which dispatchers enter what's happening to the trains, and move staff and stranded
+// passengers around.
 import error
 import json { Json }
 import server/http { Request, Response, SignedIn }
@@ -6,11 +7,13 @@ import server/verbs { Verbs }
 import /src/access
 import /src/changes
 import /src/meeting { Meeting }
+import /src/period { Time }
+import /src/rebooking
 import /src/replanning
 import /src/state { database, State }
 import /src/station { Id, Name }
 import /src/train { DelayMinutes, DelayStart, Train }
-import ./views { WorkItem, work_item }
+import ./views { JourneyView, WorkItem, journey_view, work_item }
 
 pub fn add_routes(edit router: http.Router<Text>) {
   router.write("PUT /trains/:id/stops/:station/delay", enter_delay)
@@ -18,6 +21,7 @@ pub fn add_routes(edit router: http.Router<Text>) {
   router.write("PUT /trains/:id/cancellation", cancel_train)
   router.write("DELETE /trains/:id/cancellation", lift_cancellation)
   router.write("PUT /journeys/:id/meetings/:number/attendant", assign)
+  router.write("POST /rebookings", rebook_stranded)
 }
 
 data Delay is Json { minutes: DelayMinutes, from: DelayStart = :arrival }
@@ -125,6 +129,20 @@ fn assign(
     }
 
     report(before, state)
+  })
+}
+
+data NewRebooking is Json { until: Time }
+data Rebooking is Json { rebooked: List<JourneyView>, left: List<JourneyView> }
+
+fn rebook_stranded(caller: SignedIn<Text>, request: Request, new: NewRebooking) -> Response {
+  database.write(request, caller, (state, tx) => {
+    access.permit_changing_railway(state, tx)
+    outcome = rebooking.rebook_stranded(edit state, new.until, tx.now)
+    http.json_of(200, Rebooking {
+      rebooked: outcome.rebooked.map(id => journey_view(state, id, state.journey(id))),
+      left: outcome.left.map(id => journey_view(state, id, state.journey(id))),
+    })
   })
 }
 
