@@ -104,6 +104,28 @@ test "a passenger may be on the route to a canceled train only if they'd set out
     == expected
 }
 
+test "a way out that a passenger may have taken is remembered through a mistaken cancellation" {
+  var state = sample_railway()
+  book(edit state, "ann", [ride("red-1", "a", "b"), ride("red-2", "b", "c")])
+  changes.update_train(
+    edit state,
+    "red-1",
+    state.train("red-1").delayed(1, :arrival, 26),
+    at("09:30"),
+  )
+  set_cancellation(edit state, "red-1", "a", at("10:49"))
+  set_cancellation(edit state, "red-1", none, at("10:49"))
+
+  // It's the same platform, but the gate is 4 minutes from it.
+  changes.update_train(
+    edit state,
+    "red-2",
+    state.train("red-2").delayed(1, :arrival, 5),
+    at("10:49"),
+  )
+  expect state.meeting(("ann", 2)).problems() == [:too_little_time]
+}
+
 fn aboard_to_c() -> State {
   var state = sample_railway()
   book(edit state, "ann", [ride("red-1", "a", "c")])

@@ -7,6 +7,8 @@ import ./meeting
 import ./period { Period }
 import ./plain_booking { World }
 import ./plain_cancellation { Splits }
+import ./plain_rebooking
+import ./rebooking
 import ./samples {
   at, book, by_elevator, during, lines, ride, sample_railway, sample_station, sample_stations,
   sample_train,
@@ -703,19 +705,33 @@ fn Morning.change_cancellation(edit self) {
   @canceled = id
 }
 
-test "so it does when trains are canceled" (seed: u32) {
+// The outcome has to be the plain version's, and a second call has to move nobody.
+fn Morning.rebook_stranded(edit self) {
+  until = @now + 1m * @rng.below(120)
+  before = copy @state
+  var plain = copy @state
+  outcome = rebooking.rebook_stranded(edit @state, until, @now)
+  expect outcome == plain_rebooking.rebook_all(edit plain, @whereabouts, until, @now)
+  expect @state.meetings_changed_since(plain) == []
+  expect @state.journeys.all().to_list() == plain.journeys.all().to_list()
+  plain_rebooking.audit_moves(before, @state, outcome.rebooked, @now)
+  expect rebooking.rebook_stranded(edit plain, until, @now).rebooked == []
+}
+
+test "so it does when trains are canceled, and stranded passengers are rebooked" (seed: u32) {
   set_time_limit(120s)
   var morning = Morning(seed)
   for _ in 0..10 { morning.book() }
   morning.now = at("09:30")
   for _ in 0..80 {
-    morning.step(it => match it.rng.below(12) {
+    morning.step(it => match it.rng.below(14) {
       0 => it.book()
       1 | 2 => it.change_journey()
       3 => it.change_train()
       4 => it.enter_last_minute_delay()
       5 => it.end_journey()
       6..=9 => it.change_cancellation()
+      10 | 11 => it.rebook_stranded()
       else => it.change_station()
     })
 

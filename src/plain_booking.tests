@@ -67,17 +67,26 @@ fn World.obstacle_to_ending(self, wish: Wish, booked: [Meeting]) -> Problem? {
   if needed.any(it => it is some(time) and time > gate_time) { :too_little_time } else { none }
 }
 
-// Tries every choice of trains in order of preference, and rules none out early.
 pub fn World.suggestion(self, wish: Wish) -> List<Ride>? {
+  @first_that_works(wish, wish.reached.ceil_div(2), (wanted, last) => @trains_for(wanted, last))
+}
+
+pub fn World.replacement(self, wish: Wish, stranded: Size) -> List<Ride>? {
+  @first_that_works(wish, stranded, (wanted, last) => @next_trains(wanted, last))
+}
+
+// Tries every choice of trains in order of preference, and rules none out early. The first `kept`
+// rides have no choice.
+fn World.first_that_works(
+  self,
+  wish: Wish,
+  kept: Size,
+  trains_for: fn(Ride, Ride?) -> List<Id>,
+) -> List<Ride>? {
   var choices: List<List<Ride>> = [[]]
   for number, wanted in wish.rides {
     choices = choices.flat_map(chosen => {
-      trains = if 2 * number < wish.reached {
-        [wanted.train]
-      } else {
-        @trains_for(wanted, chosen.last())
-      }
-
+      trains = if number < kept { [wanted.train] } else { trains_for(wanted, chosen.last()) }
       trains.map(train => chosen + [Ride { ..wanted, train }])
     })
   }
@@ -109,6 +118,22 @@ fn World.trains_for(self, wanted: Ride, previous: Ride?) -> List<Id> {
   })
 
   [wanted.train] + by_nearness.map(ride => ride.train)
+}
+
+fn World.next_trains(self, wanted: Ride, previous: Ride?) -> List<Id> {
+  due = if previous is some(ride) {
+    @stop(ride.train, ride.to).expected.arrives
+  } else {
+    @stop(wanted.train, wanted.from).scheduled.departs
+  }
+
+  ready = max(due, @now)
+  others = @state.trains.all().keys().map(train => Ride { ..wanted, train }).filter(ride => {
+    stations = @state.train(ride.train).stops.map(stop => stop.station)
+    stations.has(ride.from) and stations.has(ride.to) and ready <= @departure(ride) <= ready + 3h
+  })
+
+  [wanted.train] + others.sorted_by(ride => @departure(ride)).map(ride => ride.train)
 }
 
 fn World.departure(self, ride: Ride) -> Moment { @stop(ride.train, ride.from).expected.departs }

@@ -23,6 +23,7 @@ pub fn plan_ways_in(state: State, edit meetings: List<Meeting>, booked: [Meeting
     if here.kind is :alighting { continue }
     layout = state.layout(here.station)
     errand = way_in(meetings, index, layout)
+    follows_canceled = meetings.get(index - 1)?.is_canceled == true
     if here.is_canceled {
       elsewhere = whereabouts(booked, [index - 1], here, now)
       meetings[index].walk = walk.withdraw(errand, here.walk, now, elsewhere)
@@ -31,7 +32,7 @@ pub fn plan_ways_in(state: State, edit meetings: List<Meeting>, booked: [Meeting
 
     if edit meetings[index].walk is some(earlier) and earlier.is_history(errand, now) {
       // Its way out may be about to go, and the train may yet turn out to be late.
-      if earlier.way is :open(_) {
+      if earlier.way is :open(_) or follows_canceled {
         earlier.add_passed(whereabouts(booked, [index - 1], here, now))
       }
 
