@@ -710,7 +710,8 @@ fn Morning.rebook_stranded(edit self) {
   until = @now + 1m * @rng.below(120)
   before = copy @state
   var plain = copy @state
-  outcome = rebooking.rebook_stranded(edit @state, until, @now)
+  answers = rebooking.rehearse(@state, until, @now)
+  outcome = rebooking.rebook_stranded(edit @state, until, @now, answers)
   expect outcome == plain_rebooking.rebook_all(edit plain, @whereabouts, until, @now)
   expect @state.meetings_changed_since(plain) == []
   expect @state.journeys.all().to_list() == plain.journeys.all().to_list()

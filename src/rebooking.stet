@@ -1,5 +1,5 @@
 // Moves passengers whose train is canceled, or who can't get to it, onto the next trains that work.
-import ./booking { Wish }
+import ./booking { Ride, Wish }
 import ./changes
 import ./meeting { Meeting }
 import ./period { Period }
@@ -16,27 +16,50 @@ Turn is Ordered
 // The journeys' ids, each in the order of their turns.
 pub data Outcome { rebooked: List<Text>, left: List<Text> }
 
-pub fn rebook_stranded(edit state: State, until: Moment, now: Moment) -> Outcome {
-  window = Period { starts: now - longest_ago, ends: until }
-  var moved = Map<Text, Turn>(), stuck = Set<Text>()
+// A search for one journey's new rides, after this many others have been moved.
+data Question { journey: Text, rides: List<Ride>, stranded: Size, moves: Size }
 
-  // A move frees attendants and spaces, so those who were stuck before it are tried again. It can
+// What each search has found, so that it needn't be made again.
+pub type Answers { found: Map<Question, List<Ride>?> = Map() }
+
+// Makes the searches that a rebooking would, and saves nothing. They can be long, so this runs
+// before the change, where it doesn't hold up other dispatchers.
+pub fn rehearse(state: State, until: Moment, now: Moment) -> Answers {
+  var draft = copy state, answers = Answers {}
+
+  // allow(lost-edit): only the answers are wanted.
+  _ = move_all(edit draft, edit answers, until, now)
+  answers
+}
+
+// The state may have changed since it was `rehearsed`. So rides that were found then are taken only
+// if they can still be booked, and otherwise the search is made again.
+pub fn rebook_stranded(
+  edit state: State,
+  until: Moment,
+  now: Moment,
+  take rehearsed: Answers = Answers {},
+) -> Outcome {
+  move_all(edit state, edit rehearsed, until, now)
+}
+
+fn move_all(edit state: State, edit answers: Answers, until: Moment, now: Moment) -> Outcome {
+  window = Period { starts: now - longest_ago, ends: until }
+  var moved = Map<Text, Turn>()
+
+  // A move frees attendants and spaces, so those who were left before it are tried again. It can
   // also change who's stranded.
   loop {
     queue = turns(state, window, now).filter(turn => not moved.has(turn.journey))
-    if queue.all(turn => stuck.has(turn.journey)) {
-      rebooked = moved.values().sorted().map(turn => turn.journey)
-      return Outcome { rebooked, left: queue.map(turn => turn.journey) }
+    for turn in queue {
+      if move(edit state, edit answers, turn.journey, moved.size, window, now) {
+        moved[turn.journey] = turn
+      }
     }
 
-    for turn in queue {
-      if stuck.has(turn.journey) { continue }
-      if move(edit state, turn.journey, window, now) {
-        moved[turn.journey] = turn
-        stuck.clear()
-      } else {
-        stuck.add(turn.journey)
-      }
+    if not queue.any(turn => moved.has(turn.journey)) {
+      rebooked = moved.values().sorted().map(turn => turn.journey)
+      return Outcome { rebooked, left: queue.map(turn => turn.journey) }
     }
   }
 }
@@ -68,7 +91,14 @@ fn stranded_ride(booked: [Meeting], window: Period, now: Moment) -> Size? {
 }
 
 // Rebooks the journey as a dispatcher could by hand. Returns false if it's left alone.
-fn move(edit state: State, id: Str, window: Period, now: Moment) -> Bool {
+fn move(
+  edit state: State,
+  edit answers: Answers,
+  id: Str,
+  moves: Size,
+  window: Period,
+  now: Moment,
+) -> Bool {
   booked = state.meetings_of(id)
   stranded = stranded_ride(booked, window, now) else return false
   journey = state.journey(id)
@@ -77,9 +107,28 @@ fn move(edit state: State, id: Str, window: Period, now: Moment) -> Bool {
   former = booking.rides_of(booked)
   reached = meeting.reached(booked, now)
   wish = Wish { journey: id, rides: former, reached, by_dispatcher: true }
-  rides = suggestion.replace_from(state, wish, stranded, now) else return false
-  :whole(meetings) = booking.offer(state, Wish { ..wish, rides }, now)
-    else panic("the search has just tried these rides")
+  meetings = answers.replacement(state, wish, stranded, moves, now) else return false
   changes.rebook_journey(edit state, id, meetings, now, rebooked_from: former)
   true
+}
+
+fn Answers.replacement(
+  edit self,
+  state: State,
+  wish: Wish,
+  stranded: Size,
+  moves: Size,
+  now: Moment,
+) -> List<Meeting>? {
+  question = Question { journey: wish.journey, rides: wish.rides, stranded, moves }
+  if @found.get(question) is some(known) {
+    rides = try known
+    if booking.offer(state, Wish { ..wish, rides }, now) is :whole(meetings) { return meetings }
+  }
+
+  found = suggestion.replace_from(state, wish, stranded, now)
+  @found[question] = found
+  :whole(meetings) = booking.offer(state, Wish { ..wish, rides: try found }, now)
+    else panic("the search has just tried these rides")
+  meetings
 }

@@ -1,4 +1,3 @@
-import ./booking { Ride }
 import ./changes { add_closure, set_cancellation, update_train }
 import ./roster { Shift }
 import ./samples { at, book, during, lines, ride, sample_railway, sample_train }
@@ -131,4 +130,44 @@ test "a journey that has ended isn't revived past its account's limit" {
   }
 
   expect rebook_at(edit state, "10:30").0.has("ann") == is_moved
+}
+
+type Meanwhile = nothing | train_taken | train_canceled | journey_changed | journey_canceled
+
+test "what was found in a rehearsal is used only while it's still right for the journey" {
+  var state = sample_railway()
+  state.trains.put("red-3", sample_train([
+    ("a", "1", "11:00"),
+    ("b", "1", "11:20"),
+    ("c", "1", "11:40"),
+  ]))
+  book(edit state, "ann", [ride("red-1", "a", "c")])
+  set_cancellation(edit state, "red-1", "a", at("09:30"))
+  answers = rehearse(state, at("12:00"), at("09:30"))
+  expect trains(state, "ann") == ["red-1"]
+
+  expected: List<booking.Ride> = match each(Meanwhile.all) {
+    :nothing => [ride("red-2", "a", "c")]
+    :train_taken => {
+      book(edit state, "bob", [ride("red-2", "a", "b")])
+      [ride("red-3", "a", "c")]
+    }
+    :train_canceled => {
+      set_cancellation(edit state, "red-2", "b", at("09:30"))
+      [ride("red-3", "a", "c")]
+    }
+    :journey_changed => {
+      set_cancellation(edit state, "red-1", none, at("09:30"))
+      book(edit state, "ann", [ride("red-1", "a", "b")])
+      set_cancellation(edit state, "red-1", "a", at("09:30"))
+      [ride("red-2", "a", "b")]
+    }
+    :journey_canceled => {
+      changes.cancel_journey(edit state, "ann", at("09:30"))
+      []
+    }
+  }
+
+  _ = rebook_stranded(edit state, at("12:00"), at("09:30"), answers)
+  expect booking.rides_of(state.meetings_of("ann")) == expected
 }

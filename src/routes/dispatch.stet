@@ -21,7 +21,11 @@ pub fn add_routes(edit router: http.Router<Text>) {
   router.write("PUT /trains/:id/cancellation", cancel_train)
   router.write("DELETE /trains/:id/cancellation", lift_cancellation)
   router.write("PUT /journeys/:id/meetings/:number/attendant", assign)
-  router.write("POST /rebookings", rebook_stranded)
+
+  // Its searches take as long as there are stranded passengers.
+  router.with(http.Options { time_limit: forever }, group => {
+    group.write("POST /rebookings", rebook_stranded)
+  })
 }
 
 data Delay is Json { minutes: DelayMinutes, from: DelayStart = :arrival }
@@ -136,9 +140,15 @@ data NewRebooking is Json { until: Time }
 data Rebooking is Json { rebooked: List<JourneyView>, left: List<JourneyView> }
 
 fn rebook_stranded(caller: SignedIn<Text>, request: Request, new: NewRebooking) -> Response {
+  now = Clock.now()
+  answers = database.read(request, state => {
+    access.permit_dispatching(state, caller)
+    rebooking.rehearse(state, new.until, now)
+  })
+
   database.write(request, caller, (state, tx) => {
     access.permit_changing_railway(state, tx)
-    outcome = rebooking.rebook_stranded(edit state, new.until, tx.now)
+    outcome = rebooking.rebook_stranded(edit state, new.until, tx.now, answers)
     http.json_of(200, Rebooking {
       rebooked: outcome.rebooked.map(id => journey_view(state, id, state.journey(id))),
       left: outcome.left.map(id => journey_view(state, id, state.journey(id))),
