@@ -118,7 +118,7 @@ fn main() {
     _ = send(api, "PUT", "/stations/{long_id("station", stop)}", layout())
   }
 
-  for number in 0..ride_count {
+  for number in 0..=ride_count {
     _ = send(api, "PUT", "/trains/{long_id("train", number)}", train(number, now + 1h))
   }
 
@@ -140,6 +140,15 @@ fn main() {
 
   missed = json.parse(api.get("/uncovered").body).at("items").item(0)
   if missed.at("number").int() != 2 { panic("the missed connection isn't shown") }
+
+  // With its first train canceled, each ride moves to the train after its own.
+  cancellation = json.object().put("from", first_stop).finish()
+  _ = send(api, "PUT", "/trains/{long_id("train", 0)}/cancellation", cancellation)
+  reply = send(api, "POST", "/rebookings", json.object().put("until", now + 48h).finish())
+  last_ride = reply.at("rebooked").item(0).at("rides").item(ride_count - 1)
+  if last_ride.at("train").text() != long_id("train", ride_count) {
+    panic("the journey isn't rebooked")
+  }
 
   if exec.stop(server, :term, 10s) is not :exited(0) { panic("the server didn't stop cleanly") }
 }
