@@ -75,6 +75,11 @@ pub fn offer(state: State, wish: Wish, now: Moment) -> Offer {
   // **The rides that were asked for, and nobody else's space.**
   claim if result is :whole(meetings) { has_own_spaces(state, wish, meetings) }
 
+  // **Nobody is booked on a train that won't reach their stop,** and that's the refusal's one gap.
+  claim if not are_running(state, wish.rides) {
+    result is :gaps(gaps) and gaps is [gap] and gap.problem == :train_canceled
+  }
+
   // **A passenger who's aboard is met at the door that they got on by.**
   claim if result is :whole(meetings) { stays_put(wish, state.meetings_of(wish.journey), meetings) }
 
@@ -136,6 +141,9 @@ pub fn offer(state: State, wish: Wish, now: Moment) -> Offer {
 
 // Returns a gap for the first ride that its train won't finish.
 fn gap_in_service(state: State, rides: [Ride]) -> Gap? {
+  claim (result is none) == are_running(state, rides)
+  claim if result is some(gap) { gap.problem == :train_canceled }
+
   for index, ride in rides {
     if state.trains.read(ride.train, run => run.reaches(ride.to)) != true {
       return Gap { ride: index, kind: :boarding, station: ride.from, problem: :train_canceled }
@@ -143,6 +151,12 @@ fn gap_in_service(state: State, rides: [Ride]) -> Gap? {
   }
 
   none
+}
+
+spec fn are_running(state: State, rides: [Ride]) -> Bool {
+  every ride in rides {
+    state.trains.row(ride.train) is some(run) and run.gets_to(ride.to)
+  }
 }
 
 // Ending the journey takes it off the dispatchers' list, so a passenger who's off the train has to

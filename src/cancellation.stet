@@ -6,9 +6,23 @@ import ./train { Train }
 // Cancels each ride on this train that it won't finish. One that began before the train's last stop
 // is split there, and only the rest of it is canceled.
 pub fn cut_short(booked: [Meeting], train: Str, run: Train, now: Moment) -> List<Meeting> {
+  // **No ride is left standing on a train that won't reach its stop.**
+  claim if run.canceled_from is not none { are_canceled_or_reached(result, train, run) }
+
+  // **A passenger who's aboard gets off where it stops.**
+  claim every ride in 0..booked.size / 2 {
+    if is_carried_short(booked, ride, train, run, now) { ends_early(booked, result, ride, run) }
+  }
+
   last_stop = run.canceled_from else return copy booked
   var meetings = List<Meeting>()
   for ride in 0..booked.size / 2 {
+    invariant meetings.size % 2 == 0 and are_canceled_or_reached(meetings, train, run)
+    invariant if is_first_on(booked, ride, train) { meetings == booked[..2 * ride] }
+    invariant every done in 0..ride {
+      if is_carried_short(booked, done, train, run, now) { ends_early(booked, meetings, done, run) }
+    }
+
     (on, off) = (booked[2 * ride], booked[2 * ride + 1])
     if on.train != train or run.reaches(off.station) {
       meetings.extend([on, off])
@@ -22,6 +36,53 @@ pub fn cut_short(booked: [Meeting], train: Str, run: Train, now: Moment) -> List
   }
 
   meetings
+}
+
+// Each ride on the train ends where it gets to, or has both ends canceled, with no attendant.
+spec fn are_canceled_or_reached(meetings: [Meeting], train: Str, run: Train) -> Bool {
+  every index, on in meetings {
+    if index % 2 == 0 and on.train == train {
+      meetings.get(index + 1) is some(off)
+        and (run.gets_to(off.station)
+          or (on.is_canceled
+            and off.is_canceled
+            and on.attendant is none
+            and off.attendant is none))
+    }
+  }
+}
+
+// The journey's first ride on the train has begun, before the train's last stop, and goes past
+// that.
+spec fn is_carried_short(
+  booked: [Meeting],
+  ride: Int,
+  train: Str,
+  run: Train,
+  now: Moment,
+) -> Bool {
+  is_first_on(booked, ride, train)
+    and booked.get(2 * ride) is some(on)
+    and booked.get(2 * ride + 1) is some(off)
+    and on.train == train
+    and run.canceled_from is some(last_stop)
+    and run.serves(on.station, last_stop)
+    and not run.gets_to(off.station)
+    and every index in 0..2 * ride + 1 { meeting.may_have_met(booked, index, now) }
+}
+
+spec fn is_first_on(booked: [Meeting], ride: Int, train: Str) -> Bool {
+  every earlier in 0..ride { booked.get(2 * earlier)?.train != train }
+}
+
+// The boarding is as it was, and next is an alighting at the same door, at the train's last stop.
+spec fn ends_early(booked: [Meeting], meetings: [Meeting], ride: Int, run: Train) -> Bool {
+  booked.get(2 * ride) is some(on)
+    and meetings.get(2 * ride) == on
+    and meetings.get(2 * ride + 1) is some(off)
+    and (off.kind, off.train, off.space) == (:alighting, on.train, on.space)
+    and off.station == run.canceled_from
+    and not off.is_canceled
 }
 
 fn has_begun(earlier: [Meeting], boarding: Meeting, now: Moment) -> Bool {

@@ -86,7 +86,7 @@ pub fn reached(meetings: [Meeting], now: Moment) -> Size {
 
 // Its ride isn't canceled, its time has come, and getting there from the meeting before doesn't
 // mean going back in time.
-spec fn may_have_met(meetings: [Meeting], index: Int, now: Moment) -> Bool {
+pub spec fn may_have_met(meetings: [Meeting], index: Int, now: Moment) -> Bool {
   meetings.get(index) is some(here)
     and not here.is_canceled
     and here.at - 3m <= now

@@ -99,6 +99,8 @@ fn move(
   window: Period,
   now: Moment,
 ) -> Bool {
+  claim result or identical(state, old state)
+
   booked = state.meetings_of(id)
   stranded = stranded_ride(booked, window, now) else return false
   journey = state.journey(id)
@@ -120,6 +122,11 @@ fn Answers.replacement(
   moves: Size,
   now: Moment,
 ) -> List<Meeting>? {
+  // **A journey is moved whole,** even by an answer that's out of date.
+  claim if result is some(meetings) {
+    every index, each in meetings { index / 2 * 2 < wish.reached or meeting.has_help(each) }
+  }
+
   question = Question { journey: wish.journey, rides: wish.rides, stranded, moves }
   if @found.get(question) is some(known) {
     rides = try known

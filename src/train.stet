@@ -58,8 +58,17 @@ pub fn Train.leaves(self, station: Str) -> Bool {
 
 // Returns whether it calls at the station, and isn't canceled before it gets there.
 pub fn Train.reaches(self, station: Str) -> Bool {
+  claim result == @gets_to(station)
+
   position = @position_of(station) else return false
   not @stops[..position].any(stop => stop.station == @canceled_from)
+}
+
+// It has a stop there, and leaves each stop before that one.
+pub spec fn Train.gets_to(self, station: Str) -> Bool {
+  any last in 0..@stops.size {
+    @stops[last].station == station and every i in 0..last { @stops[i].station != @canceled_from }
+  }
 }
 
 // Returns whether a passenger can ride it between the two, as it's now running.

@@ -39,6 +39,9 @@ fn meeting_view(state: State, meetings: [Meeting], number: Size) -> MeetingView 
   }
 
   claim (result.status == :uncovered) == not meeting.has_help(meetings[number])
+  claim if meetings[number].is_canceled {
+    result.status == :uncovered and result.problems == [:train_canceled] and result.walk is none
+  }
 
   shown = meetings[number]
   MeetingView {
