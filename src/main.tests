@@ -789,6 +789,16 @@ test "a canceled ride keeps its space but not its attendants, and is restored by
   })
 }
 
+test "a delay doesn't list a canceled connection as changed" {
+  with_server(() => {
+    admin = set_up_railway()
+    expect book(sign_up("ann"), with_transfer()).status() == 201
+    expect cancel_train(admin, "blue-1", "b").int_at("changed.size") == 3
+    expect lines(admin.put("/trains/red-1/stops/b/delay", `{"minutes":3}`), "changed")
+      == ["10:23 red-1 platform 1 staff-b confirmed"]
+  })
+}
+
 test "a passenger who's aboard is met where their train stops short, unless that's lifted in time" {
   with_server(() => {
     admin = set_up_railway_with_cars()

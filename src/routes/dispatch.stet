@@ -159,12 +159,13 @@ fn rebook_stranded(caller: SignedIn<Text>, request: Request, new: NewRebooking) 
 data Report is Json { changed: List<WorkItem> }
 
 // Replies with each meeting that the change has added, altered or renumbered. Picking the attendant
-// that one has already doesn't count.
+// that one has already doesn't count, and nor does the walk of a canceled one, which isn't shown.
 fn report(before: State, after: State) -> Response {
   changed = after.meetings_changed_since(before).filter(key => {
     each = after.meetings.get(key) else return false
     was = before.meetings.get(key) else return true
-    was != Meeting { ..each, picked: was.picked }
+    walk = if each.is_canceled { was.walk } else { each.walk }
+    was != Meeting { ..each, picked: was.picked, walk }
   })
 
   http.json_of(200, Report { changed: changed.map(key => work_item(after, key)) })
