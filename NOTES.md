@@ -58,6 +58,7 @@ Rebooking stranded passengers
 - Earlier rides stay, and so do all the stations. From the stranded ride on, each keeps its train if it can. Otherwise it gets the earliest to leave that lets the whole journey work, within 3 hours of when the passenger is ready. That's their arrival, or for a first ride the old train's timetabled departure, or now if that's later. Each search stops after 1,000 tries.
 - The new journey has to be one that a dispatcher could rebook by hand, so an earlier ride that lacks help and hasn't begun stops it, and so can the account's limit. If none is found, the journey is left alone.
 - Passengers whose first ride has begun go first, then by the stranded boarding's time, and then by id. Those who are left are tried again until no more can be moved. `left` has those who are still stranded then.
+- The searches are made before the moves are saved. If another change comes in between, rides that were found are taken only if they can still be booked, and a journey that the change would have helped may wait for the next call.
 - A journey that's moved shows the rides that it had just before as `rebooked_from`, until it's next rebooked, by hand or not. It isn't moved back if the trains recover.
 
 Journeys

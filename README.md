@@ -1,6 +1,6 @@
 # A Ramp at Every Stop
 
-An HTTP service that books station staff to meet a wheelchair user with a ramp, at the right door at each end of every ride. It books the whole journey or suggests other trains. When a train is late or changes platform, each meeting moves with it, and either has an attendant or goes on the dispatchers' list as uncovered.
+An HTTP service that books station staff to meet a wheelchair user with a ramp, at the right door at each end of every ride. It books the whole journey or suggests other trains. When a train is late or changes platform, each meeting moves with it, and either has an attendant or goes on the dispatchers' list as uncovered. A dispatcher can cancel a train, and move every stranded passenger to later trains in one step.
 
 ## Running it
 
@@ -45,7 +45,7 @@ Everyone signs up with `POST /join`, and has `POST /login` and `POST /logout`. T
 | Who | Route | Body, or what it does |
 |-|-|-|
 | Anyone | `GET /stations`, `/stations/:id`, `/stations/:id/closures`, `/trains/:id` | |
-| | `GET /trains?from=&to=&after=` | Direct trains, in order of departure |
+| | `GET /trains?from=&to=&after=` | Direct trains that aren't canceled on the way, in order of departure |
 | | `POST /journeys` | `name`, `note`?, and `rides`, each a `train`, `from` and `to` |
 | | `GET /journeys` | The caller's own |
 | Its passenger, or a dispatcher | `GET`, `DELETE /journeys/:id` | |
@@ -55,6 +55,8 @@ Everyone signs up with `POST /join`, and has `POST /login` and `POST /logout`. T
 | A dispatcher | `GET /uncovered?from=` | Uncovered meetings, from a day ago on |
 | | `PUT /trains/:id/stops/:station/delay` | `minutes` behind the timetable, and `from`?: `arrival` or `departure` |
 | | `PUT /trains/:id/stops/:station/platform` | `platform` |
+| | `PUT`, `DELETE /trains/:id/cancellation` | `from`: the station that it arrives at and never leaves |
+| | `POST /rebookings` | `until`. Replies with the stranded journeys, as `rebooked` and `left` |
 | | `PUT /journeys/:id/meetings/:number/attendant` | `attendant` |
 | | `POST /stations/:id/closures`, `DELETE …/:closure` | `elevator`, `starts`?, `ends`? |
 | | `POST /stations/:id/shifts`, `DELETE …/:shift` | `attendant`, `starts`, `ends` |
@@ -64,8 +66,10 @@ Everyone signs up with `POST /join`, and has `POST /login` and `POST /logout`. T
 | The admin | `PUT`, `DELETE /staff/:name` | `job`: `dispatcher`, or `attendant` with a `station` |
 
 - A **passage** joins two places: `gate`, a platform, or any other name. One with no `step_free_minutes` has only stairs.
-- A **train** is one run on one date. It lists a door in `spaces` once for each wheelchair that fits there.
+- A **train** is one run on one date. It lists a door in `spaces` once for each wheelchair that fits there. It shows `canceled_from` while it's canceled.
 - A **meeting** is `confirmed`, `uncovered` (its `problems` say why), or `on_hold`. That's a boarding whose alighting is uncovered, and the attendant mustn't put the passenger on the train.
+- A ride that its train won't finish has both meetings uncovered, with the problem `train_canceled`. If the passenger is aboard, the ride is split, and they get an alighting where the train stops.
+- A journey is **stranded** if a ride that hasn't begun is canceled, or its boarding can't be reached. One that `POST /rebookings` has moved shows its earlier rides as `rebooked_from`.
 - A journey that can't be booked gets 409, with its `gaps` and a `suggestion` whose `rides` can be sent as they are, or null.
 - Times are RFC 3339 with any offset, and replies are in UTC. Lists take `limit`, and the last page's `next` as `cursor`. A write can have an `Idempotency-Key`.
 
@@ -73,7 +77,7 @@ NOTES.md has the finer rules.
 
 ## What it doesn't do
 
-Nobody reports where a passenger or an attendant is, so late changes are judged by the worst case, and some meetings will be uncovered that people on the spot could manage. The clock decides who's aboard, even if their boarding was on hold, and a dispatcher corrects that with `missed_ride`. A missed connection is rebooked by hand. So is each passenger of a canceled train, which can still be booked until it's deleted.
+Nobody reports where a passenger or an attendant is, so late changes are judged by the worst case, and some meetings will be uncovered that people on the spot could manage. The clock decides who's aboard, even if their boarding was on hold, and a dispatcher corrects that with `missed_ride`. Nobody is rebooked until a dispatcher asks, and then only between the same stations. A rebooking's searches don't hold up other requests, but on the largest layouts and timetables each can take over a second.
 
 Sign-up is open, so a few strangers could take all of a station's staff. A dispatcher can cancel their journeys, but can't bar an account. Stations and passengers poll their lists, and a canceled meeting just drops off. The numbers in NOTES.md, such as the 5 minutes that a meeting takes, are fixed, apart from `gate_minutes`.
 
@@ -82,8 +86,8 @@ Sign-up is open, so a few strangers could take all of a station's staff. A dispa
 The numbers are those of the rules in NOTES.md. The proofs take the store's word for how its tables and indexes work.
 
 **Proved**
-- (1, 6) A boarding is shown as confirmed only if the journey's next meeting has an attendant and no blocked walk. A meeting that lacks either is always shown as uncovered, and is among the rows of the dispatchers' list, as far back as that's asked to reach. Sending those rows in pages is only tested.
-- (1) When a journey's ways out are planned, each alighting gets a walk to the gate, unless both ends of the next ride have an attendant and no blocked walk, or the passenger is already off without one. That they're planned again whenever a boarding stops being confirmed is checked as it runs.
+- (1, 6) A boarding is shown as confirmed only if the journey's next meeting isn't canceled, and has an attendant and no blocked walk. A meeting that's canceled or lacks either is always shown as uncovered, and is among the rows of the dispatchers' list, as far back as that's asked to reach. Sending those rows in pages is only tested.
+- (1) When a journey's ways out are planned, each alighting gets a walk to the gate, unless its ride is canceled, or both ends of the next ride have an attendant and no blocked walk, or the passenger is already off without one. That they're planned again whenever a boarding stops being confirmed is checked as it runs.
 - (2) A journey is accepted only with the rides that were asked for, and only if every meeting has both, apart from a ride that has already begun.
 - (3, 4) Each walk that's planned runs between the right platforms, in the time that its trains or the station's `gate_minutes` leave. Its route takes only the station's step-free passages, fits that time, and uses no elevator that's closed in what's left of it. If the route to a train is new, or the train has come forward, only the time from then on counts. The route of a walk that's over isn't covered. Working out where a passenger may have got to is only tested.
 - A passenger who's off the train can drop their later rides only if there's a step-free walk to the gate, within `gate_minutes` from now and by open elevators, from their platform and from each place that's recorded for them there. Recording those places, and telling a passenger from a dispatcher, are only tested.
@@ -91,6 +95,8 @@ The numbers are those of the rules in NOTES.md. The proofs take the store's word
 - (6) A new meeting is at its train's expected platform and time. So is each meeting of a journey that's replanned, and one that moved is without its attendant until it's staffed again. That a change replans every journey that it has to is checked as it runs. Working out a train's expected times from a delay is only tested.
 - (7) A ride is given a space only if other journeys leave it vacant all the way. A passenger who's aboard keeps theirs. They count as aboard from 3 minutes before the train leaves, unless they've missed a connection because it left by the time that they got in.
 - (7) A passenger's list has only their own journeys. Asking for a journey gets the same reply or refusal whatever someone else's name or note is, and whether or not theirs exists. That trusts the handlers to pass the real caller, and covers no other route.
+- (8) A request for a ride that its train won't finish is refused, with one gap, `train_canceled`. When a cancellation is applied to a journey, each such ride on that train is marked canceled at both ends, and has no attendant. If the journey's first ride on it had begun at an earlier stop, the passenger gets an alighting at the same door where the train stops. That it's applied to every journey on the train is checked as it runs. Lifting, and leaving canceled trains out of searches, are only tested.
+- (9) A rebooking moves a journey only to rides whose meetings all have an attendant and no blocked walk, apart from those that have begun. An attempt that fails changes nothing. Which journeys and trains it chooses is only tested.
 - No route or job lets anyone but the admin change who's employed, or anyone but a dispatcher change the railway, apart from removing what's been over for 30 days. (A train's age is checked as it's removed.) None changes a booked train's timetable, or takes a platform from a station.
 
 A server that refused every journey would meet these proofs, so tests check what's accepted.
@@ -103,12 +109,15 @@ A server that refused every journey would meet these proofs, so tests check what
 - (5) leaves a meeting that's still to end with an attendant who's off shift, or can't get there from their others
 - (6) leaves a meeting at another time or platform than its train
 - (7) books a space twice, lets a passenger cancel or rebook another's journey, or lets them drop a meeting whose time has come or move it to another door
+- (7) lets a passenger's change alter the walks of another's journey whose attendants it leaves as they were
+- (8) leaves a ride unmarked or staffed though its train won't finish it, or marked though it will, or cancels the whole of one that had begun before the train's last stop
 
 Each route that's found is also checked to join its two ends.
 
 **Only tested**
 - Random mornings of bookings, delays and closures are compared with plain versions of the rules after every step. That covers which journeys are accepted, each refusal's gaps, each suggestion or its absence, where a passenger may be, the notice that attendants get and whether they've left a platform, which of a dispatcher's choices stand, that every meeting is reassigned if someone is free, and that an alighting takes an attendant from boardings that can't be reached.
-- Who keeps an attendant when meetings clash, and the limits of the search for a suggestion.
+- Random mornings with cancellations also compare how rides are split and joined, and whom a rebooking moves, in what order and to which trains. They check that a second call moves nobody, and (9) that no other journey loses a covered meeting's attendant or space.
+- Who keeps an attendant when meetings clash, and the limits of the search for a suggestion or a rebooking.
 - That no reply to an outsider depends on a journey's name or note, or on its being there, except that a booking can find its space or its attendant taken.
 - That journeys which an earlier release saved without a way out get one when the server starts.
 - Who else can see what, requests that race, and crashes.
