@@ -1,8 +1,8 @@
 # Notes
 
 ## Open questions
-- **Is a passenger aboard if their ride is restored after its boarding's time?** Today they are, since the clock decides that, though nobody was sent to put them on. So if another station then replaces the cancellation, the ride can be split. A dispatcher corrects it with `missed_ride`.
-- **Where does a journey that's moved on a second try come in `rebooked`?** Today it has its place in the order of who goes first, and not in the order of the moves.
+- **Does a report that a passenger is waiting outlast a platform change?** Today it doesn't, since they'd be confirmed on a platform that they may have no time or no open elevator to get to, against rules 3 and 4. They get a walk again, and can be reported again.
+- **Which is right, if a passenger is reported at a transfer and their earlier train is then said to be late or canceled?** Today the report is, since someone has seen them. It stays until a dispatcher takes it back.
 
 ## Rules that must always hold
 1. I'm never told that I'll be helped onto a train unless someone will help me off it. Until I'm off, my boarding is never confirmed unless, where I get off, I have a confirmed next boarding or a step-free way out.
@@ -14,6 +14,8 @@
 7. No other passenger sees or changes my journey, or is given my place on the train. Their change may restaff my journey, and never alters my walks except by that.
 8. I'm never confirmed on a train that won't reach my stop. If mine stops short while I'm aboard, I'm met where it stops, or shown to the dispatcher as uncovered there.
 9. Rebooking moves my journey whole or leaves it alone, and never takes an attendant or a space from anyone else's confirmed meeting.
+10. Once I'm reported on the platform, I don't lose my train for want of time to get there when it makes up its delay.
+11. Only a dispatcher can say that I'm there, or take that back.
 
 ## Other rules
 Walks
@@ -25,6 +27,13 @@ Walks
 - While the boarding after a transfer isn't confirmed, for any reason, the alighting before it needs a route to the gate. With none it's uncovered, and its own boarding is on hold, which can reach back through several rides. A passenger who's off the train by then isn't given one. The journey shows as disrupted, and its later rides stay booked.
 - A passenger who's shown both a way out and a transfer may have taken either. So when those are next planned, as when the boarding is confirmed again, each has to work from every place on both.
 - A refusal doesn't list a way out that would be needed only because a later ride lacks help.
+
+Passengers who are waiting
+- A report that a passenger is on a boarding's platform is taken from 60 minutes before the train is expected to leave, until the meeting ends. At a transfer their earlier train has to be in, by its expected time, and one that's canceled short of there never is. A canceled ride takes no report. A second report is refused as a first would be, and otherwise changes nothing.
+- That boarding's walk is then done, whatever the time or the elevators. Its attendant needs the usual notice, and the ride doesn't count as begun any sooner.
+- A report stays through delays and a cancellation, and if the passenger changes where they get off. It goes if the train changes platform, if they change that ride's train or first station, or if they no longer come to it by the same train, or as the same ride of the journey. It doesn't keep them on a train that a dispatcher says they missed.
+- When a report goes, their new walk starts from the gate or their arrival platform, as any does. It also has to work from the platform where they were reported, even if by the clock they're still getting off.
+- A report can be taken back at any time. The walk is then planned in the time that's left, from every place on the routes that they were given before. The report itself no longer counts for where they may be.
 
 Staff
 - A meeting takes from 3 minutes before the train's time until 2 after.
@@ -57,13 +66,13 @@ Rebooking stranded passengers
 - A journey is stranded at the first of its rides that both hasn't begun, and is canceled or has a boarding that can't be reached. A rebooking takes each journey whose stranded boarding is expected from 3 hours ago through `until`.
 - Earlier rides stay, and so do all the stations. From the stranded ride on, each keeps its train if it can. Otherwise it gets the earliest to leave that lets the whole journey work, within 3 hours of when the passenger is ready. That's their arrival, or for a first ride the old train's timetabled departure, or now if that's later. Each search stops after 1,000 tries.
 - The new journey has to be one that a dispatcher could rebook by hand, so an earlier ride that lacks help and hasn't begun stops it, and so can the account's limit. If none is found, the journey is left alone.
-- Passengers whose first ride has begun go first, then by the stranded boarding's time, and then by id. Those who are left are tried again until no more can be moved. `left` has those who are still stranded then.
+- Passengers whose first ride has begun go first, then by the stranded boarding's time, and then by id. Those who are left are tried again until no more can be moved. `left` has those who are still stranded then. `rebooked` is in the order of who goes first, even for a journey that's moved on a second try.
 - The searches are made before the moves are saved. If another change comes in between, rides that were found are taken only if they can still be booked, and a journey that the change would have helped may wait for the next call.
 - A journey that's moved shows the rides that it had just before as `rebooked_from`, until it's next rebooked, by hand or not. It isn't moved back if the trains recover.
 
 Journeys
 - Once a meeting's time has come it can't be dropped, so the journey can't be canceled. The later rides can still change, and so can the stop where the passenger gets off.
-- A passenger is off the train 2 minutes after it arrives. Their own request to drop all the later rides is then refused, unless they can reach the gate step-free, within `gate_minutes` from now, by elevators that stay open, from their arrival platform and from every place on the routes that they were given there. The refusal has one gap, at that alighting, and no suggestion. A dispatcher can still end the journey there.
+- A passenger is off the train 2 minutes after it arrives. Their own request to drop all the later rides is then refused, unless they can reach the gate step-free, within `gate_minutes` from now, by elevators that stay open, from their arrival platform, from every place on the routes that they were given there, and from any platform where they were reported. The refusal has one gap, at that alighting, and no suggestion. A dispatcher can still end the journey there.
 - A connection that leaves by the time that the passenger's train gets in never counts as begun, so it and the rides after it can always be changed.
 - Other trains are refused if the passenger may be stuck on the old platform. A dispatcher who knows better can end the journey at that station, which forgets the routes to the old train, and then book again.
 - A dispatcher who knows that a passenger missed ride N, counting from 0, adds `?missed_ride=N` to cancel or rebook from there. A boarding whose time has come is then refused, and gets a suggestion.

@@ -77,7 +77,7 @@ NOTES.md has the finer rules.
 
 ## What it doesn't do
 
-Nobody reports where a passenger or an attendant is, so late changes are judged by the worst case, and some meetings will be uncovered that people on the spot could manage. The clock decides who's aboard, even if their boarding was on hold, and a dispatcher corrects that with `missed_ride`. Nobody is rebooked until a dispatcher asks, and then only between the same stations. A rebooking's searches don't hold up other requests, but on the largest layouts and timetables each can take over a second.
+Nobody reports where a passenger or an attendant is, so late changes are judged by the worst case, and some meetings will be uncovered that people on the spot could manage. The clock decides who's aboard, even if their boarding was on hold, and a dispatcher corrects that with `missed_ride`. So a ride that's restored after its boarding's time counts as begun, though nobody was sent to put the passenger on, and a later cancellation can split it. Nobody is rebooked until a dispatcher asks, and then only between the same stations. A rebooking's searches don't hold up other requests, but on the largest layouts and timetables each can take over a second.
 
 Sign-up is open, so a few strangers could take all of a station's staff. A dispatcher can cancel their journeys, but can't bar an account. Stations and passengers poll their lists, and a canceled meeting just drops off. The numbers in NOTES.md, such as the 5 minutes that a meeting takes, are fixed, apart from `gate_minutes`.
 
