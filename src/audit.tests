@@ -264,6 +264,8 @@ fn audit_walk(state: State, key: MeetingKey, each: Meeting, now: Moment) {
     :blocked(_) => if now <= starts and walk.passed.is_empty() {
       expect step_free_times(from, usable).get(to) is not some(time) or starts + time > ends
     }
+
+    :done => panic("nobody is reported in a morning")
   }
 }
 

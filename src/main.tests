@@ -948,6 +948,140 @@ test "a journey that a split has taken past 8 rides can still be rebooked, but c
   })
 }
 
+// A long wait is made in jumps, and can end a millisecond short.
+fn wait_until(clock: Str) { wait(at(clock) + 10ms - Clock.now()) }
+
+fn delay(admin: TestClient, train: Str, station: Str, minutes: Int) -> Reply {
+  admin.put("/trains/{train}/stops/{station}/delay", json.object().put("minutes", minutes).finish())
+}
+
+fn report_waiting(client: TestClient, journey: Str, number: Int = 0) -> Reply {
+  client.put("{journey}/meetings/{number}/waiting", "")
+}
+
+// Runs a scene with the admin, Ann and the path of her journey.
+fn with_journey(rides: List<Ride>, scene: fn(TestClient, TestClient, Str)) {
+  with_server(() => {
+    (admin, ann) = (set_up_railway(), sign_up("ann"))
+    scene(admin, ann, "/journeys/{book(ann, rides).text_at("id")}")
+  })
+}
+
+// Describes the meeting at this path in the reply, as in "uncovered staff-a walk too_little_time".
+fn summary(reply: Reply, path: Str) -> Text {
+  doc = json.parse(reply.json_at(path))
+  var words: List<Text> = [doc.at("status").text(), doc.at("attendant").opt_text() else "nobody"]
+  for field in ["walk", "waiting"] {
+    if reply.json_at(path).contains("\"{field}\":") { words.push(field) }
+  }
+
+  if words.has("waiting") { expect doc.at("waiting").bool() }
+  for problem in doc.at("problems").items() { words.push(problem.text()) }
+  words.join(" ")
+}
+
+const nothing_changed = `{"changed":[]}`
+
+// Red-1 is 10 minutes late at 09:40, and on time again at 09:54.
+fn make_up_delay(admin: TestClient) {
+  wait_until("09:40")
+  expect delay(admin, "red-1", "a", 10).status() == 200
+  wait_until("09:54")
+  expect summary(delay(admin, "red-1", "a", 0), "changed.0")
+    == "uncovered staff-a walk too_little_time"
+}
+
+test "a report confirms a boarding that seemed out of reach, and no rebooking moves it" {
+  with_journey([ride("red-1", "a", "c")], (admin, ann, journey) => {
+    make_up_delay(admin)
+    reply = report_waiting(admin, journey)
+    expect reply.int_at("changed.size") == 1
+    expect summary(reply, "changed.0") == "confirmed staff-a waiting"
+    expect admin.get("/stations/a/meetings").json_at("items") == reply.json_at("changed")
+
+    scenarios.kill()
+    scenarios.start([])
+    expect admin.get("/stations/a/meetings").json_at("items") == reply.json_at("changed")
+    expect admin.get("/uncovered").json_at("items") == "[]"
+    expect rebook_stranded(admin).body == nobody_stranded
+    expect summary(ann.get(journey), "meetings.0") == "confirmed staff-a waiting"
+    expect summary(ann.get(journey), "meetings.1") == "confirmed staff-c walk"
+    expect report_waiting(admin, journey).body == nothing_changed
+  })
+}
+
+// Red-1 is 10 minutes late at 09:40, and Ann is reported at 09:50.
+fn report_during_delay(admin: TestClient, journey: Str) {
+  wait_until("09:40")
+  expect delay(admin, "red-1", "a", 10).status() == 200
+  wait_until("09:50")
+  expect summary(report_waiting(admin, journey), "changed.0") == "confirmed staff-a waiting"
+}
+
+test "a passenger who's waiting stays confirmed when the train makes up time or an elevator closes" {
+  with_journey([ride("red-1", "a", "c")], (admin, ann, journey) => {
+    report_during_delay(admin, journey)
+    wait_until("09:54")
+    expect summary(delay(admin, "red-1", "a", 0), "changed.0") == "confirmed staff-a waiting"
+    wait_until("09:55")
+    expect admin.post("/stations/a/closures", `{"elevator":"east"}`).status() == 201
+    expect summary(ann.get(journey), "meetings.0") == "confirmed staff-a waiting"
+  })
+}
+
+test "their attendant still needs notice, unless a dispatcher picks them" {
+  with_journey([ride("red-1", "a", "c")], (admin, _, journey) => {
+    report_during_delay(admin, journey)
+    wait_until("09:56")
+    expect summary(delay(admin, "red-1", "a", 0), "changed.0")
+      == "uncovered nobody waiting no_attendant"
+    expect summary(admin.get("/uncovered"), "items.0") == "uncovered nobody waiting no_attendant"
+    expect rebook_stranded(admin).body == nobody_stranded
+    picked = admin.put("{journey}/meetings/0/attendant", `{"attendant":"staff-a"}`)
+    expect summary(picked, "changed.0") == "confirmed staff-a waiting"
+  })
+}
+
+test "a report at a transfer is taken once the earlier train is in" {
+  with_journey(with_transfer(), (admin, ann, journey) => {
+    wait_until("10:10")
+    expect delay(admin, "red-1", "b", 5).status() == 200
+    expect summary(ann.get(journey), "meetings.2") == "uncovered staff-b walk too_little_time"
+    wait_until("10:24")
+    expect report_waiting(admin, journey, 2).status() == 409
+    wait_until(each("10:25", "10:31"))
+    expect report_waiting(admin, journey, 2).status() == 200
+    expect summary(ann.get(journey), "meetings.2") == "confirmed staff-b waiting"
+    expect ann.get(journey).text_at("status") == "confirmed"
+  })
+}
+
+test "a report is taken from 60 minutes before the train until the meeting ends" {
+  (clock, status) = each(("09:29", 409), ("09:30", 200), ("10:31", 200), ("10:32", 409))
+  with_journey([ride("red-2", "a", "c")], (admin, _, journey) => {
+    wait_until(clock)
+    expect report_waiting(admin, journey).status() == status
+  })
+}
+
+test "a report is only for a boarding that isn't canceled, and only from a dispatcher" {
+  with_journey([ride("red-2", "a", "c")], (admin, ann, journey) => {
+    wait_until("10:00")
+    for client in [ann, log_in("staff-a")] {
+      expect report_waiting(client, journey).status() == 403
+    }
+
+    expect report_waiting(admin, journey, 1).status() == 400
+    for number in [-1, 2] {
+      expect report_waiting(admin, journey, number).status() == 404
+    }
+
+    expect cancel_train(admin, "red-2", "a").status() == 200
+    expect report_waiting(admin, journey).status() == 409
+    expect not ann.get(journey).contains("waiting")
+  })
+}
+
 test "bookings, a delay and a closure that race leave nothing confirmed that shouldn't be" {
   with_server(() => {
     admin = set_up_railway()
@@ -1007,6 +1141,7 @@ fn with_railway(room: Int, scene: fn()) {
       expect admin.put("/trains/{id}", train_json(stops, room)).status() == 200
     }
 
+    scenarios.move_clock(30m)  // so that both red trains take reports
     scene()
   })
 }
@@ -1023,6 +1158,7 @@ fn set_up_passenger(name: Str) -> Customer {
 
   // These give the searches a working request for each of the dispatchers' routes.
   expect admin.put("{journey}/meetings/0/attendant", `{"attendant":"staff-a"}`).status() == 200
+  expect report_waiting(admin, journey).status() == 200
   expect admin.put("/trains/red-1/stops/b/delay", `{"minutes":2}`).status() == 200
   expect admin.put("/trains/blue-1/stops/b/platform", `{"platform":"2"}`).status() == 200
   expect admin.post("/stations/c/closures", `{"elevator":"west"}`).status() == 201

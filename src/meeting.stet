@@ -119,6 +119,9 @@ pub fn Meeting.problems(self) -> List<Problem> {
 
 pub fn Meeting.is_blocked(self) -> Bool { @walk?.way is some(:blocked(_)) }
 
+// Returns whether the passenger has been reported on this boarding's platform.
+pub fn Meeting.is_waiting(self) -> Bool { @walk?.way is some(:done) }
+
 // Returns whether it's a boarding that the passenger can't get to.
 pub fn Meeting.is_out_of_reach(self) -> Bool { @kind is :boarding and @is_blocked() }
 
@@ -155,9 +158,9 @@ pub fn status(meetings: [Meeting], index: Size) -> Status {
 }
 
 // The ride isn't canceled, someone will be there, and any walk that the passenger has there has a
-// route.
+// route or is done.
 pub spec fn has_help(meeting: Meeting) -> Bool {
   not meeting.is_canceled
     and meeting.attendant is not none
-    and (meeting.walk is not some(walk) or walk.way is :open(_))
+    and (meeting.walk is not some(walk) or walk.way is :open(_) | :done)
 }

@@ -21,6 +21,12 @@ pub fn plan_ways_in(state: State, edit meetings: List<Meeting>, booked: [Meeting
 
     here = meetings[index]
     if here.kind is :alighting { continue }
+    if edit meetings[index].walk is some(done) and done.way is :done {
+      // Its way out may be about to go, and the report may yet be taken back.
+      done.add_passed(whereabouts(booked, [index - 1], here, now))
+      continue
+    }
+
     layout = state.layout(here.station)
     errand = way_in(meetings, index, layout)
     follows_canceled = meetings.get(index - 1)?.is_canceled == true
@@ -44,6 +50,15 @@ pub fn plan_ways_in(state: State, edit meetings: List<Meeting>, booked: [Meeting
     closures = state.closures_at(here.station)
     meetings[index].walk = walk.plan(errand, here.walk, layout.passages, closures, now, elsewhere)
   }
+}
+
+// Returns the walk of a boarding whose passenger has just been reported on its platform.
+pub fn finished_walk(state: State, booked: [Meeting], index: Size, now: Moment) -> Walk {
+  require index < booked.size
+
+  here = booked[index]
+  errand = way_in(booked, index, state.layout(here.station))
+  walk.finish(errand, here.walk, now, whereabouts(booked, [index - 1], here, now))
 }
 
 // Gives each alighting the walk to the gate that it needs. That depends on whether the next

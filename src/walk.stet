@@ -7,17 +7,19 @@ import ./step_free { Closure, Step, is_step_free, leads, stays_open }
 pub data Errand { from: Id, to: Id, period: Period }
 
 pub type Obstacle = no_step_free_route | too_little_time | train_canceled
-pub type Way = open(List<Step>) | blocked(Obstacle)
+
+// A walk is `done` once a dispatcher has reported the passenger at its end.
+pub type Way = open(List<Step>) | blocked(Obstacle) | done
 
 // The period is the errand's, without any part that was over when the route was chosen. `passed`
 // has the places to which earlier routes may have taken the passenger.
 pub data Walk { from: Id, to: Id, period: Period, way: Way, passed: List<Id> }
 
-// A walk that's over isn't planned again, unless its trains turn out to have been different, or it
-// was withdrawn.
+// A walk that's over by the clock isn't planned again, unless its trains turn out to have been
+// different, or it was withdrawn.
 pub fn Walk.is_history(self, errand: Errand, now: Moment) -> Bool {
   @period.ends <= now
-    and @way is not :blocked(:train_canceled)
+    and @way is not :blocked(:train_canceled) | :done
     and (@from, @to) == (errand.from, errand.to)
     and (@from == station.gate or errand.period.starts <= @period.starts)
     and (@to == station.gate or errand.period.ends == @period.ends)
@@ -93,6 +95,13 @@ pub fn withdraw(errand: Errand, previous: Walk?, now: Moment, elsewhere: [Id]) -
   Errand { from, to, period } = errand
   passed = places_passed(errand, previous, elsewhere, now)
   Walk { from, to, period, way: :blocked(:train_canceled), passed }
+}
+
+// Nor is a walk that's done. It keeps those places too, since the report may be a mistake.
+pub fn finish(errand: Errand, previous: Walk?, now: Moment, elsewhere: [Id]) -> Walk {
+  Errand { from, to, .. } = errand
+  passed = places_passed(errand, previous, elsewhere, now)
+  Walk { from, to, period: Period { starts: now, ends: now }, way: :done, passed }
 }
 
 fn places_passed(errand: Errand, previous: Walk?, elsewhere: [Id], now: Moment) -> List<Id> {

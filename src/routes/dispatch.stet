@@ -1,5 +1,5 @@
-// The routes by which dispatchers enter what's happening to the trains, and move staff and stranded
-// passengers around.
+// The routes by which dispatchers enter what's happening to the trains and their passengers, and
+// move staff and stranded passengers around.
 import error
 import json { Json }
 import server/http { Request, Response, SignedIn }
@@ -13,7 +13,8 @@ import /src/replanning
 import /src/state { database, State }
 import /src/station { Id, Name }
 import /src/train { DelayMinutes, DelayStart, Train }
-import ./views { JourneyView, WorkItem, journey_view, work_item }
+import /src/waiting
+import ./views { JourneyView, WorkItem, hides_walk, journey_view, work_item }
 
 pub fn add_routes(edit router: http.Router<Text>) {
   router.write("PUT /trains/:id/stops/:station/delay", enter_delay)
@@ -21,6 +22,7 @@ pub fn add_routes(edit router: http.Router<Text>) {
   router.write("PUT /trains/:id/cancellation", cancel_train)
   router.write("DELETE /trains/:id/cancellation", lift_cancellation)
   router.write("PUT /journeys/:id/meetings/:number/attendant", assign)
+  router.write("PUT /journeys/:id/meetings/:number/waiting", report_waiting)
 
   // Its searches take as long as there are stranded passengers.
   router.with(http.Options { time_limit: forever }, group => {
@@ -136,6 +138,28 @@ fn assign(
   })
 }
 
+fn report_waiting(caller: SignedIn<Text>, request: Request, id: Id, number: Int) -> Response {
+  database.write(request, caller, (state, tx) => {
+    access.permit_changing_railway(state, tx)
+    if not state.meetings.has((id, number)) { fail error.not_found() }
+    before = copy state
+    waiting.report(edit state, (id, number), tx.now) catch refusal {
+      fail match refusal {
+        :not_a_boarding => error.bad_request("that's an alighting", code: "not_a_boarding")
+        :train_canceled => error.conflict("that ride is canceled", code: "train_canceled")
+        :too_early => error.conflict("the train leaves in over 60 minutes", code: "too_early")
+        :too_late => error.conflict("that meeting has ended", code: "too_late")
+        :earlier_train_not_in => error.conflict(
+          "the passenger's earlier train isn't in, by its expected time",
+          code: "earlier_train_not_in",
+        )
+      }
+    }
+
+    report(before, state)
+  })
+}
+
 data NewRebooking is Json { until: Time }
 data Rebooking is Json { rebooked: List<JourneyView>, left: List<JourneyView> }
 
@@ -159,12 +183,13 @@ fn rebook_stranded(caller: SignedIn<Text>, request: Request, new: NewRebooking) 
 data Report is Json { changed: List<WorkItem> }
 
 // Replies with each meeting that the change has added, altered or renumbered. Picking the attendant
-// that one has already doesn't count, and nor does the walk of a canceled one, which isn't shown.
+// that one has already doesn't count, and nor does a walk that isn't shown.
 fn report(before: State, after: State) -> Response {
   changed = after.meetings_changed_since(before).filter(key => {
     each = after.meetings.get(key) else return false
     was = before.meetings.get(key) else return true
-    walk = if each.is_canceled { was.walk } else { each.walk }
+    is_hidden = hides_walk(each) and each.is_waiting() == was.is_waiting()
+    walk = if is_hidden { was.walk } else { each.walk }
     was != Meeting { ..each, picked: was.picked, walk }
   })
 

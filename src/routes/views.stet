@@ -24,6 +24,7 @@ pub data MeetingView is Json {
   door: Int,
   attendant: Text?,
   walk: WalkView?,
+  waiting: Bool?,  // It's true, or left out.
 }
 
 fn walk_view(planned: Walk) -> WalkView {
@@ -31,6 +32,8 @@ fn walk_view(planned: Walk) -> WalkView {
   Walk { from, to, period, .. } = planned
   WalkView { from, to, starts: period.starts, ends: period.ends, route }
 }
+
+pub fn hides_walk(each: Meeting) -> Bool { each.is_canceled or each.is_waiting() }
 
 fn meeting_view(state: State, meetings: [Meeting], number: Size) -> MeetingView {
   require number < meetings.size
@@ -58,7 +61,8 @@ fn meeting_view(state: State, meetings: [Meeting], number: Size) -> MeetingView 
     car: shown.space.car,
     door: shown.space.door,
     attendant: if shown.attendant is some(id) { state.name_of(id) } else { none },
-    walk: if shown.is_canceled { none } else { shown.walk.map(planned => walk_view(planned)) },
+    walk: if hides_walk(shown) { none } else { shown.walk.map(planned => walk_view(planned)) },
+    waiting: if shown.is_waiting() { some(true) } else { none },
   }
 }
 

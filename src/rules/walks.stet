@@ -31,6 +31,7 @@ fn has_its_walks(state: State, meetings: [Meeting], now: Moment) -> Bool {
 
 fn has_way_in(boarding: Meeting, arrival: Meeting?, layout: Station, now: Moment) -> Bool {
   given = boarding.walk else return false
+  if given.way is :done { return true }
   starts_right = if arrival is some(earlier) {
     given.from == earlier.platform and given.period.starts >= earlier.period().ends
   } else {
@@ -48,7 +49,8 @@ fn has_way_out(alighting: Meeting, later: [Meeting], layout: Station, now: Momen
   is_off = alighting.period().ends
   goes_on = later is [on, off, ..] and on.is_covered() and off.is_covered()
   given = alighting.walk else return is_off <= now or goes_on
-  given.from == alighting.platform
+  given.way is not :done
+    and given.from == alighting.platform
     and given.to == gate
     and given.period.starts >= is_off
     and is_within_gate_time(given, layout, now)

@@ -1,0 +1,34 @@
+// A dispatcher's report that a passenger is already on a boarding's platform.
+import ./meeting { Meeting }
+import ./planning
+import ./replanning { replan }
+import ./state { MeetingKey, State }
+
+const earliest_report = 60m
+
+pub type Refusal = not_a_boarding | train_canceled | too_early | too_late | earlier_train_not_in
+
+// Marks the boarding's walk as done, and replans its journey.
+pub fn report(edit state: State, key: MeetingKey, now: Moment) {
+  (journey, index) = key
+  var meetings = state.meetings_of(journey)
+  if refusal_of(meetings, index, now) is some(refusal) { fail refusal }
+  if meetings[index].is_waiting() { return }
+
+  before = copy state
+  meetings[index].walk = planning.finished_walk(state, meetings, index, now)
+  state.save_meetings(journey, meetings)
+  replan(edit state, before, [key], now)
+}
+
+fn refusal_of(meetings: [Meeting], index: Size, now: Moment) -> Refusal? {
+  require index < meetings.size
+
+  here = meetings[index]
+  if here.kind is :alighting { return :not_a_boarding }
+  if here.is_canceled { return :train_canceled }
+  if now < here.at - earliest_report { return :too_early }
+  if here.period().ends <= now { return :too_late }
+  arrival = try meetings.get(index - 1)
+  if arrival.is_canceled or now < arrival.at { :earlier_train_not_in } else { none }
+}
