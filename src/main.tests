@@ -959,6 +959,10 @@ fn report_waiting(client: TestClient, journey: Str, number: Int = 0) -> Reply {
   client.put("{journey}/meetings/{number}/waiting", "")
 }
 
+fn take_back_report(client: TestClient, journey: Str, number: Int = 0) -> Reply {
+  client.delete("{journey}/meetings/{number}/waiting")
+}
+
 // Runs a scene with the admin, Ann and the path of her journey.
 fn with_journey(rides: List<Ride>, scene: fn(TestClient, TestClient, Str)) {
   with_server(() => {
@@ -1082,6 +1086,46 @@ test "a report is only for a boarding that isn't canceled, and only from a dispa
   })
 }
 
+test "a report that's taken back too late for the walk leaves the boarding uncovered" {
+  with_journey([ride("red-1", "a", "c")], (admin, _, journey) => {
+    make_up_delay(admin)
+    expect report_waiting(admin, journey).status() == 200
+    wait_until("09:55")
+    reply = take_back_report(admin, journey)
+    expect summary(reply, "changed.0") == "uncovered staff-a walk too_little_time"
+    expect reply.text_at("changed.0.walk.from") == "gate"
+    expect admin.get("/uncovered").json_at("items") == reply.json_at("changed")
+    for number in 0..=2 {
+      expect take_back_report(admin, journey, number).status() == 404
+    }
+  })
+}
+
+test "one that's taken back in time leaves it confirmed, and only a dispatcher can do that" {
+  with_journey([ride("red-1", "a", "c")], (admin, ann, journey) => {
+    wait_until("09:45")
+    expect report_waiting(admin, journey).status() == 200
+    wait_until("09:46")
+    for client in [ann, log_in("staff-a")] {
+      expect take_back_report(client, journey).status() == 403
+    }
+
+    reply = take_back_report(admin, journey)
+    expect summary(reply, "changed.0") == "confirmed staff-a walk"
+    expect reply.text_at("changed.0.walk.route.1.elevator") == "east"
+  })
+}
+
+test "a report can be taken back while the ride is canceled" {
+  with_journey([ride("red-1", "a", "c")], (admin, _, journey) => {
+    expect report_waiting(admin, journey).status() == 200
+    expect summary(cancel_train(admin, "red-1", "a"), "changed.0")
+      == "uncovered nobody waiting train_canceled"
+    expect summary(take_back_report(admin, journey), "changed.0")
+      == "uncovered nobody train_canceled"
+  })
+}
+
 test "bookings, a delay and a closure that race leave nothing confirmed that shouldn't be" {
   with_server(() => {
     admin = set_up_railway()
@@ -1158,6 +1202,8 @@ fn set_up_passenger(name: Str) -> Customer {
 
   // These give the searches a working request for each of the dispatchers' routes.
   expect admin.put("{journey}/meetings/0/attendant", `{"attendant":"staff-a"}`).status() == 200
+  expect report_waiting(admin, journey).status() == 200
+  expect take_back_report(admin, journey).status() == 200
   expect report_waiting(admin, journey).status() == 200
   expect admin.put("/trains/red-1/stops/b/delay", `{"minutes":2}`).status() == 200
   expect admin.put("/trains/blue-1/stops/b/platform", `{"platform":"2"}`).status() == 200

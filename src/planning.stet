@@ -61,6 +61,18 @@ pub fn finished_walk(state: State, booked: [Meeting], index: Size, now: Moment) 
   walk.finish(errand, here.walk, now, whereabouts(booked, [index - 1], here, now))
 }
 
+// Returns the walk of a boarding whose report was a mistake. It starts now at the earliest, from
+// wherever their routes had taken the passenger.
+pub fn resumed_walk(state: State, booked: [Meeting], index: Size, now: Moment) -> Walk {
+  require index < booked.size
+
+  here = booked[index]
+  done = here.walk else panic("a boarding has a walk")
+  layout = state.layout(here.station)
+  closures = state.closures_at(here.station)
+  walk.plan(way_in(booked, index, layout), none, layout.passages, closures, now, done.passed)
+}
+
 // Gives each alighting the walk to the gate that it needs. That depends on whether the next
 // boarding is confirmed, so call this once the ways in are planned and the meetings are staffed.
 pub fn plan_ways_out(state: State, edit meetings: List<Meeting>, booked: [Meeting], now: Moment) {

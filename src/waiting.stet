@@ -21,6 +21,16 @@ pub fn report(edit state: State, key: MeetingKey, now: Moment) {
   replan(edit state, before, [key], now)
 }
 
+// Gives the boarding a walk again, and replans its journey.
+pub fn take_back(edit state: State, key: MeetingKey, now: Moment) {
+  (journey, index) = key
+  before = copy state
+  var meetings = state.meetings_of(journey)
+  meetings[index].walk = planning.resumed_walk(state, meetings, index, now)
+  state.save_meetings(journey, meetings)
+  replan(edit state, before, [key], now)
+}
+
 fn refusal_of(meetings: [Meeting], index: Size, now: Moment) -> Refusal? {
   require index < meetings.size
 

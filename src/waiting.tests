@@ -1,5 +1,7 @@
 import ./changes
-import ./samples { at, book, lines, ride, sample_railway }
+import ./roster { Shift }
+import ./samples { at, book, during, lines, ride, sample_railway }
+import ./step_free { Closure }
 import ./train { DelayMinutes }
 
 fn with_one_ride() -> State {
@@ -59,4 +61,44 @@ test "a report outlasts a delay that's entered afterward for the earlier train" 
   report(edit state, ("ann", 2), at("10:29"))
   delay(edit state, "red-1", "b", 30, "10:30")
   expect state.meeting(("ann", 2)).is_waiting() and lines(state, "ann")[2] == "10:35 b1 confirmed"
+}
+
+fn close(edit state: State, station: Str, elevator: Text, clock: Str) {
+  closure = Closure { elevator, starts: at(clock), ends: none }
+  changes.add_closure(edit state, station, elevator, closure, at(clock))
+}
+
+test "once a report is taken back, the whole walk has to fit in the time that's left" {
+  // It takes 4 minutes, and has to be over by 09:57.
+  var state = with_one_ride()
+  report(edit state, ("ann", 0), at(each("09:45", "09:53")))
+  (clock, is_covered) = each(("09:53", true), ("09:54", false), ("10:30", false))
+  take_back(edit state, ("ann", 0), at(clock))
+  expect state.meeting(("ann", 0)).is_covered() == is_covered
+}
+
+test "and it can't take an elevator that has closed meanwhile" {
+  var state = with_one_ride()
+  report(edit state, ("ann", 0), at("09:45"))
+  close(edit state, "a", "east", "09:46")
+  take_back(edit state, ("ann", 0), at("09:47"))
+  expect state.meeting(("ann", 0)).problems() == [:no_step_free_route]
+}
+
+test "a report that's taken back before the passenger sets out leaves no trace" {
+  var state = with_one_ride()
+  before = state.meetings_of("ann")
+  report(edit state, ("ann", 0), at("09:10"))
+  take_back(edit state, ("ann", 0), at("09:11"))
+  expect state.meetings_of("ann") == before
+}
+
+test "a passenger who was reported by mistake may be on a way out that they were shown meanwhile" {
+  var state = with_transfer()
+  changes.remove_shifts(edit state, [("d", "d1")], at("09:30"))
+  report(edit state, ("ann", 2), at("10:21"))
+  shift = Shift { attendant: "d1", period: during("09:00", "13:00") }
+  changes.add_shift(edit state, "d", "d1", shift, at("10:23"))
+  take_back(edit state, ("ann", 2), at("10:24"))
+  expect state.meeting(("ann", 2)).walk is some(given) and given.passed.has("gate")
 }

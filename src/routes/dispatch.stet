@@ -23,6 +23,7 @@ pub fn add_routes(edit router: http.Router<Text>) {
   router.write("DELETE /trains/:id/cancellation", lift_cancellation)
   router.write("PUT /journeys/:id/meetings/:number/attendant", assign)
   router.write("PUT /journeys/:id/meetings/:number/waiting", report_waiting)
+  router.write("DELETE /journeys/:id/meetings/:number/waiting", take_back_report)
 
   // Its searches take as long as there are stranded passengers.
   router.with(http.Options { time_limit: forever }, group => {
@@ -156,6 +157,16 @@ fn report_waiting(caller: SignedIn<Text>, request: Request, id: Id, number: Int)
       }
     }
 
+    report(before, state)
+  })
+}
+
+fn take_back_report(caller: SignedIn<Text>, request: Request, id: Id, number: Int) -> Response {
+  database.write(request, caller, (state, tx) => {
+    access.permit_changing_railway(state, tx)
+    if not error.found(state.meetings.get((id, number))).is_waiting() { fail error.not_found() }
+    before = copy state
+    waiting.take_back(edit state, (id, number), tx.now)
     report(before, state)
   })
 }
