@@ -32,7 +32,7 @@ Passengers who are waiting
 - A report that a passenger is on a boarding's platform is taken from 60 minutes before the train is expected to leave, until the meeting ends. At a transfer their earlier train has to be in, by its expected time, and one that's canceled short of there never is. A canceled ride takes no report. A second report is refused as a first would be, and otherwise changes nothing.
 - That boarding's walk is then done, whatever the time or the elevators. Its attendant needs the usual notice, and the ride doesn't count as begun any sooner.
 - A report stays through delays and a cancellation, and if the passenger changes where they get off. It goes if the train changes platform, if they change that ride's train or first station, or if they no longer come to it by the same train, or as the same ride of the journey. It doesn't keep them on a train that a dispatcher says they missed.
-- When a report goes, their new walk starts from the gate or their arrival platform, as any does. It also has to work from the platform where they were reported, even if by the clock they're still getting off.
+- When a report goes, their new walk starts from the gate or their arrival platform, as any does. It also has to work from the platform where they were reported, even if by the clock they're still getting off. So does their way out, from then on.
 - A report can be taken back at any time. The walk is then planned in the time that's left, from every place on the routes that they were given before. The report itself no longer counts for where they may be.
 
 Staff

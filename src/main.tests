@@ -1126,6 +1126,21 @@ test "a report can be taken back while the ride is canceled" {
   })
 }
 
+test "a passenger who's waiting isn't confirmed on another platform without a way to it" {
+  with_journey(with_transfer(), (admin, _, journey) => {
+    wait_until("10:21")
+    reported = report_waiting(admin, journey, 2)
+    expect reported.int_at("changed.size") == 1
+    expect summary(reported, "changed.0") == "confirmed staff-b waiting"
+    expect admin.post("/stations/b/closures", `{"elevator":"west"}`).status() == 201
+    expect admin.put("/trains/blue-1/stops/b/platform", `{"platform":"2"}`).status() == 200
+    expect summary(admin.get(journey), "meetings.2") == "uncovered staff-b walk no_step_free_route"
+    expect take_back_report(admin, journey, 2).status() == 404
+    expect report_waiting(admin, journey, 2).status() == 200
+    expect admin.get(journey).text_at("status") == "confirmed"
+  })
+}
+
 test "bookings, a delay and a closure that race leave nothing confirmed that shouldn't be" {
   with_server(() => {
     admin = set_up_railway()

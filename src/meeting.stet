@@ -26,6 +26,7 @@ pub data Meeting {
   picked: Text? = none,        // the attendant whom a dispatcher chose, until the meeting moves
   is_canceled: Bool = false,   // Its train won't finish this ride.
   is_split_off: Bool = false,  // It's the boarding of the canceled rest of the ride before.
+  is_off: Bool = false,        // It's an alighting, and they've been reported at the next boarding.
 }
 
 // It's at the train's platform and time, and has no walk or attendant yet.

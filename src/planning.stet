@@ -21,7 +21,9 @@ pub fn plan_ways_in(state: State, edit meetings: List<Meeting>, booked: [Meeting
 
     here = meetings[index]
     if here.kind is :alighting { continue }
-    if edit meetings[index].walk is some(done) and done.way is :done {
+
+    // A report says that they're on one platform, so it goes if the train moves to another.
+    if edit meetings[index].walk is some(done) and done.way is :done and done.to == here.platform {
       // Its way out may be about to go, and the report may yet be taken back.
       done.add_passed(whereabouts(booked, [index - 1], here, now))
       continue
@@ -105,11 +107,17 @@ pub fn plan_ways_out(state: State, edit meetings: List<Meeting>, booked: [Meetin
       continue
     }
 
-    errand = way_out(here.platform, here.period().ends, layout)
+    errand = Errand { ..way_out(here.platform, here.period().ends, layout), is_off: here.is_off }
     if here.walk is some(earlier) and earlier.is_history(errand, now) { continue }
 
-    // They may have set out for the next boarding, though it isn't confirmed.
-    elsewhere = whereabouts(booked, [index + 1], here, now)
+    // They may have set out for the next boarding, though it isn't confirmed. A report that stands
+    // is left out, so that it leaves no trace if it's taken back.
+    elsewhere = if meetings.get(index + 1)?.walk is some(done) and done.way is :done {
+      copy done.passed
+    } else {
+      whereabouts(booked, [index + 1], here, now)
+    }
+
     closures = state.closures_at(here.station)
     meetings[index].walk = walk.plan(errand, here.walk, layout.passages, closures, now, elsewhere)
   }
@@ -244,6 +252,7 @@ fn way_in(meetings: [Meeting], index: Size, layout: Station) -> Errand {
     from: arrival.platform,
     to: here.platform,
     period: Period { starts: arrival.period().ends, ends: starts },
+    is_off: arrival.is_off,
   }
 }
 

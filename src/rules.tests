@@ -318,6 +318,15 @@ test "a walk in, between trains or out can't differ from what its trains call fo
   expect broken == walk_rule
 }
 
+test "a walk can be done only on its boarding's platform, and a way out never is" {
+  (index, to, expected) =
+    each<(Int, Text, Str)>((2, "3", ""), (2, "1", walk_rule), (3, "gate", walk_rule))
+  expect broken_by(with_journey(), "admin", state => edit_walk(edit state, index, it => {
+    it.way = :done
+    it.to = to
+  })) == expected
+}
+
 test "a transfer can't be left as it was when the train before it is late" {
   broken = broken_by(with_journey(), "admin", state => {
     state.trains.put("red-1", state.train("red-1").delayed(1, :arrival, 1))

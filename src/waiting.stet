@@ -17,6 +17,7 @@ pub fn report(edit state: State, key: MeetingKey, now: Moment) {
 
   before = copy state
   meetings[index].walk = planning.finished_walk(state, meetings, index, now)
+  if index > 0 { meetings[index - 1].is_off = true }
   state.save_meetings(journey, meetings)
   replan(edit state, before, [key], now)
 }
@@ -26,6 +27,7 @@ pub fn take_back(edit state: State, key: MeetingKey, now: Moment) {
   (journey, index) = key
   before = copy state
   var meetings = state.meetings_of(journey)
+  if index > 0 { meetings[index - 1].is_off = false }
   meetings[index].walk = planning.resumed_walk(state, meetings, index, now)
   state.save_meetings(journey, meetings)
   replan(edit state, before, [key], now)

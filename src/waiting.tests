@@ -102,3 +102,54 @@ test "a passenger who was reported by mistake may be on a way out that they were
   take_back(edit state, ("ann", 2), at("10:24"))
   expect state.meeting(("ann", 2)).walk is some(given) and given.passed.has("gate")
 }
+
+fn change_platform(edit state: State, id: Str, stop: Size, platform: Text, clock: Str) {
+  var run = state.train(id)
+  run.stops[stop].platform = platform
+  changes.update_train(edit state, id, run, at(clock))
+}
+
+test "after a platform change, the walk has to work from where the passenger was reported" {
+  // Platform 3 is 5 minutes from the gate, and 7 from platform 1.
+  var state = with_one_ride()
+  report(edit state, ("ann", 0), at("09:10"))
+  (clock, is_covered) = each(("09:50", true), ("09:51", false))
+  change_platform(edit state, "red-1", 0, "3", clock)
+  expect not state.meeting(("ann", 0)).is_waiting()
+  expect state.meeting(("ann", 0)).is_covered() == is_covered
+}
+
+test "a report doesn't come back when the train returns to its platform" {
+  var state = with_one_ride()
+  report(edit state, ("ann", 0), at("09:40"))
+  change_platform(edit state, "red-1", 0, "3", "09:41")
+  change_platform(edit state, "red-1", 0, "1", "09:55")
+  expect state.meeting(("ann", 0)).is_out_of_reach()
+}
+
+test "a report outlasts a change to the platform that the earlier train came in at" {
+  var state = with_transfer()
+  report(edit state, ("ann", 2), at("10:29"))
+  change_platform(edit state, "red-1", 1, "2", "10:30")
+  expect state.meeting(("ann", 2)).is_waiting()
+}
+
+test "where they were reported counts even while the clock has them still getting off" {
+  var state = with_transfer()
+  report(edit state, ("ann", 2), at("10:20"))
+  change_platform(edit state, "blue-1", 0, "1", "10:20")
+  expect state.meeting(("ann", 2)).is_covered()
+  close(edit state, "b", "west", "10:21")
+  expect state.meeting(("ann", 2)).problems() == [:no_step_free_route]
+  expect state.meeting(("ann", 1)).problems() == [:no_step_free_route]
+}
+
+test "where they were reported by mistake doesn't count against their way out" {
+  var state = with_transfer()
+  close(edit state, "b", "west", "09:30")
+  changes.remove_shifts(edit state, [("d", "d1")], at("09:30"))
+  report(edit state, ("ann", 2), at("10:25"))
+  take_back(edit state, ("ann", 2), at("10:26"))
+  expect state.meeting(("ann", 1)).is_covered()
+  expect planning.obstacle_to_leaving(state, state.meetings_of("ann"), 1, at("10:27")) is none
+}

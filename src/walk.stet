@@ -3,8 +3,9 @@ import ./period { Period }
 import ./station { Id, Passage }
 import ./step_free { Closure, Step, is_step_free, leads, stays_open }
 
-// Where a passenger has to get to, and the time that they have for it.
-pub data Errand { from: Id, to: Id, period: Period }
+// Where a passenger has to get to, and the time that they have for it. `is_off` says that they're
+// known to have left their train, whatever the clock says.
+pub data Errand { from: Id, to: Id, period: Period, is_off: Bool = false }
 
 pub type Obstacle = no_step_free_route | too_little_time | train_canceled
 
@@ -92,7 +93,7 @@ pub fn plan(
 // The walk to a canceled ride has no route, and isn't shown. It's kept for the places that the
 // passenger may have got to already.
 pub fn withdraw(errand: Errand, previous: Walk?, now: Moment, elsewhere: [Id]) -> Walk {
-  Errand { from, to, period } = errand
+  Errand { from, to, period, .. } = errand
   passed = places_passed(errand, previous, elsewhere, now)
   Walk { from, to, period, way: :blocked(:train_canceled), passed }
 }
@@ -106,16 +107,17 @@ pub fn finish(errand: Errand, previous: Walk?, now: Moment, elsewhere: [Id]) -> 
 
 fn places_passed(errand: Errand, previous: Walk?, elsewhere: [Id], now: Moment) -> List<Id> {
   is_still_on_train = errand.from != station.gate and now <= errand.period.starts
-  if is_still_on_train { return [] }
+  if is_still_on_train and not errand.is_off { return [] }
   var places = previous?.whereabouts(now) else []
   for place in elsewhere { places.push_unique(place) }
   places
 }
 
-// Nobody tells us where a passenger is, so once they've set out they may be anywhere on any route
-// that they were given.
+// Once a passenger has set out, they may be anywhere on any route that they were given, or on a
+// platform where they were reported.
 pub fn Walk.whereabouts(self, now: Moment) -> List<Id> {
   var places = copy @passed
+  if @way is :done { places.push_unique(@to) }
   if now > @period.starts and @way is :open(route) {
     places.push_unique(@from)
     for step in route { places.push_unique(step.to) }

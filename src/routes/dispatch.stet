@@ -194,14 +194,14 @@ fn rebook_stranded(caller: SignedIn<Text>, request: Request, new: NewRebooking) 
 data Report is Json { changed: List<WorkItem> }
 
 // Replies with each meeting that the change has added, altered or renumbered. Picking the attendant
-// that one has already doesn't count, and nor does a walk that isn't shown.
+// that one has already doesn't count, and nor does anything else that isn't shown.
 fn report(before: State, after: State) -> Response {
   changed = after.meetings_changed_since(before).filter(key => {
     each = after.meetings.get(key) else return false
     was = before.meetings.get(key) else return true
     is_hidden = hides_walk(each) and each.is_waiting() == was.is_waiting()
     walk = if is_hidden { was.walk } else { each.walk }
-    was != Meeting { ..each, picked: was.picked, walk }
+    was != Meeting { ..each, picked: was.picked, is_off: was.is_off, walk }
   })
 
   http.json_of(200, Report { changed: changed.map(key => work_item(after, key)) })

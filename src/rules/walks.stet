@@ -31,7 +31,7 @@ fn has_its_walks(state: State, meetings: [Meeting], now: Moment) -> Bool {
 
 fn has_way_in(boarding: Meeting, arrival: Meeting?, layout: Station, now: Moment) -> Bool {
   given = boarding.walk else return false
-  if given.way is :done { return true }
+  if given.way is :done { return given.to == boarding.platform }
   starts_right = if arrival is some(earlier) {
     given.from == earlier.platform and given.period.starts >= earlier.period().ends
   } else {
