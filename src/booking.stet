@@ -43,8 +43,15 @@ pub fn Gap.is_about_walk(self) -> Bool { @problem is :no_step_free_route | :too_
 pub type Offer = whole(List<Meeting>) | gaps(List<Gap>)
 
 // The rides that are wanted for a journey. If it's booked already, these replace its rides, and
-// `reached` is how many of its meetings the passenger may have come to.
-pub data Wish { journey: Text, rides: List<Ride>, reached: Size = 0, by_dispatcher: Bool = false }
+// `reached` is how many of its meetings the passenger may have come to. `has_missed` is set if a
+// dispatcher says that they missed a ride.
+pub data Wish {
+  journey: Text,
+  rides: List<Ride>,
+  reached: Size = 0,
+  by_dispatcher: Bool = false,
+  has_missed: Bool = false,
+}
 
 // Those meetings have to stay. So a passenger who's aboard can change where they get off, but not
 // their train.
@@ -114,10 +121,7 @@ pub fn offer(state: State, wish: Wish, now: Moment) -> Offer {
       Gap { ride: index, kind: :boarding, station: ride.from, problem: :no_space },
     ])
     var boarding = meeting_for(:boarding, ride, run, space, booked.get(2 * index))
-
-    // If its time has come without the passenger, the walk that they were given didn't get them
-    // there.
-    if 2 * index >= wish.reached and boarding.period().starts <= now { boarding.walk = none }
+    if not keeps_walk(wish, booked, index, boarding, now) { boarding.walk = none }
     meetings.push(boarding)
     meetings.push(meeting_for(:alighting, ride, run, space, booked.get(2 * index + 1)))
   }
@@ -222,6 +226,15 @@ fn meeting_for(kind: Kind, ride: Ride, run: Train, space: Space, booked: Meeting
   }
 
   Meeting(kind, ride.train, run, space, station)
+}
+
+// If a boarding's time has come without the passenger, the walk that they were given didn't get
+// them there. One who's been reported is there, unless they're now to come by another train.
+fn keeps_walk(wish: Wish, booked: [Meeting], ride: Size, boarding: Meeting, now: Moment) -> Bool {
+  is_overdue = 2 * ride >= wish.reached and boarding.period().starts <= now
+  if not boarding.is_waiting() { return not is_overdue }
+  comes_the_same_way = booked.get(2 * ride - 1)?.train == wish.rides.get(ride - 1)?.train
+  comes_the_same_way and not (is_overdue and wish.has_missed)
 }
 
 fn gaps_in(meetings: [Meeting], booked: [Meeting], reached: Size) -> List<Gap> {

@@ -1141,6 +1141,37 @@ test "a passenger who's waiting isn't confirmed on another platform without a wa
   })
 }
 
+test "a report stays if the passenger changes their stop, and goes if they change their train" {
+  with_journey([ride("red-1", "a", "c")], (admin, ann, journey) => {
+    wait_until("09:45")
+    expect report_waiting(admin, journey).status() == 200
+    wait_until("09:46")
+    expect summary(rebook(ann, journey, [ride("red-1", "a", "b")]), "meetings.0")
+      == "confirmed staff-a waiting"
+    wait_until("09:47")
+    expect summary(rebook(ann, journey, [ride("red-2", "a", "b")]), "meetings.0")
+      == "confirmed staff-a walk"
+  })
+}
+
+test "a report doesn't make the ride count as begun" {
+  with_journey([ride("red-1", "a", "c")], (admin, ann, journey) => {
+    wait_until("09:45")
+    expect report_waiting(admin, journey).status() == 200
+    wait_until("09:50")
+    expect ann.delete(journey).status() == 204
+  })
+}
+
+test "a report doesn't keep a passenger on a train that a dispatcher says they missed" {
+  with_journey([ride("red-1", "a", "c")], (admin, _, journey) => {
+    expect report_waiting(admin, journey).status() == 200
+    wait_until("10:05")
+    refusal = rebook(admin, journey, [ride("red-1", "a", "c")], "?missed_ride=0")
+    expect refusal.status() == 409 and refusal.text_at("suggestion.rides.0.train") == "red-2"
+  })
+}
+
 test "bookings, a delay and a closure that race leave nothing confirmed that shouldn't be" {
   with_server(() => {
     admin = set_up_railway()

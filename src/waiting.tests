@@ -1,6 +1,9 @@
+import ./booking { Ride, Wish }
 import ./changes
+import ./meeting
+import ./rebooking
 import ./roster { Shift }
-import ./samples { at, book, during, lines, ride, sample_railway }
+import ./samples { at, book, during, lines, ride, sample_railway, sample_train }
 import ./step_free { Closure }
 import ./train { DelayMinutes }
 
@@ -152,4 +155,64 @@ test "where they were reported by mistake doesn't count against their way out" {
   take_back(edit state, ("ann", 2), at("10:26"))
   expect state.meeting(("ann", 1)).is_covered()
   expect planning.obstacle_to_leaving(state, state.meetings_of("ann"), 1, at("10:27")) is none
+}
+
+// Changes Ann's rides, or returns the problems that stop that.
+fn change_rides(edit state: State, rides: [Ride], clock: Str) -> List<meeting.Problem> {
+  reached = meeting.reached(state.meetings_of("ann"), at(clock))
+  match booking.offer(state, Wish { journey: "ann", rides, reached }, at(clock)) {
+    :whole(meetings) => changes.rebook_journey(edit state, "ann", meetings, at(clock))
+    :gaps(gaps) => return gaps.map(gap => gap.problem)
+  }
+
+  []
+}
+
+test "they can change their stop though the clock says that they missed the connection" {
+  var state = sample_railway()
+  stops = sample_train([("b", "3", "10:35"), ("c", "1", "10:50"), ("d", "1", "10:55")])
+  state.trains.put("blue-1", stops)
+  book(edit state, "ann", [ride("red-1", "a", "b"), ride("blue-1", "b", "d")])
+  report(edit state, ("ann", 2), at("10:29"))
+  delay(edit state, "red-1", "b", 30, "10:30")
+  expect change_rides(edit state, [ride("red-1", "a", "b"), ride("blue-1", "b", "c")], "10:40")
+    == []
+  expect state.meeting(("ann", 2)).is_waiting()
+}
+
+test "a report doesn't confirm a transfer from another train, which gets in too late" {
+  var state = with_transfer()
+  report(edit state, ("ann", 2), at("10:21"))
+  changes.set_cancellation(edit state, "red-1", "a", at("10:22"))
+  expect change_rides(edit state, [ride("red-2", "a", "b"), ride("blue-1", "b", "d")], "10:22")
+    == [:too_little_time]
+}
+
+test "a passenger who may be stuck where they were reported can't change trains or leave" {
+  var state = with_transfer()
+  close(edit state, "b", "west", "09:30")
+  report(edit state, ("ann", 2), at("10:20"))
+  onward = [ride("red-1", "a", "b"), ride("red-2", "b", "c")]
+  expect change_rides(edit state, onward, each("10:21", "10:25")) == [:no_step_free_route]
+  expect change_rides(edit state, [ride("red-1", "a", "b")], "10:25") == [:no_step_free_route]
+}
+
+test "a rebooking keeps a waiting passenger's train when a later one is canceled" {
+  var state = with_transfer()
+  close(edit state, "a", "east", "09:40")
+  report(edit state, ("ann", 0), at("09:45"))
+  changes.set_cancellation(edit state, "blue-1", "b", at("09:50"))
+  expect rebooking.rebook_stranded(edit state, at("12:00"), at("09:55")).rebooked == ["ann"]
+  expect booking.rides_of(state.meetings_of("ann"))
+    == [ride("red-1", "a", "b"), ride("blue-2", "b", "d")]
+  expect state.meeting(("ann", 0)).is_waiting()
+}
+
+test "a rebooking moves a waiting passenger whose own train is canceled" {
+  var state = with_one_ride()
+  report(edit state, ("ann", 0), at("09:45"))
+  changes.set_cancellation(edit state, "red-1", "a", at("09:50"))
+  expect rebooking.rebook_stranded(edit state, at("12:00"), at("09:55")).rebooked == ["ann"]
+  expect lines(state, "ann")[0] == "10:30 a1 confirmed"
+    and not state.meeting(("ann", 0)).is_waiting()
 }

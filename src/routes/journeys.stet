@@ -134,7 +134,11 @@ fn wish_to_rebook(
     "must have 1 to 8 items, or up to as many as the journey has",
   )
   wish = wish_for(state, id, rides, reached(state, caller, id, progress, now))
-  Wish { ..wish, by_dispatcher: access.is_dispatcher(state, caller.id, caller.role) }
+  Wish {
+    ..wish,
+    by_dispatcher: access.is_dispatcher(state, caller.id, caller.role),
+    has_missed: progress.missed_ride is not none,
+  }
 }
 
 fn cancel(caller: SignedIn<Text>, request: Request, id: Id, progress: Progress) -> Response {
