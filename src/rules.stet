@@ -10,6 +10,7 @@ import ./replanning
 import ./retention
 import ./rules/attendants
 import ./rules/cancellations
+import ./rules/reports
 import ./rules/spaces
 import ./rules/walks
 import ./state { MeetingKey, State }
@@ -90,6 +91,10 @@ fn guard_passengers(before: State, after: State, edit tx: Tx) {
   })
 
   tx.guard_rule("a meeting whose time has come stays at its door", begun_stays)
+  tx.guard_rule(
+    "only a dispatcher reports a passenger or takes that back",
+    reports.are_left_alone(before, after),
+  )
 }
 
 // Someone else's walks change only along with their attendants, or when the server starts and mends

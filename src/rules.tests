@@ -6,6 +6,7 @@ import ./samples { at, book, during, ride, sample_railway, sample_station }
 import ./state { Employee }
 import ./station { Station }
 import ./train { Space }
+import ./waiting
 import ./walk { Walk }
 
 // Returns the rule that the edit breaks, or "" if it's allowed.
@@ -453,4 +454,30 @@ test "a journey can't be saved with a route through an elevator that's closed al
   })
 
   expect broken == "no route takes a closed elevator"
+}
+
+const report_rule = "only a dispatcher reports a passenger or takes that back"
+
+test "only a dispatcher reports a passenger on the platform, or takes that back" {
+  (user_id, expected) = each<(Str, Str)>(("admin", ""), ("ann", report_rule))
+  (index, clock) = each((0, "09:45"), (2, "10:21"))
+  var reported = with_journey()
+  waiting.report(edit reported, ("first", index), at(clock))
+  expect broken_at(clock, with_journey(), user_id, state => { state = copy reported }) == expected
+  expect broken_at(clock, reported, user_id, state => {
+    waiting.take_back(edit state, ("first", index), at(clock))
+  }) == expected
+}
+
+test "a passenger can cancel a journey that has a report, but can't take it to another train" {
+  var before = sample_railway()
+  book(edit before, "first", [ride("red-1", "a", "b")])
+  waiting.report(edit before, ("first", 0), at("09:00"))
+  expect broken_by(before, "ann", state => state.remove_journey("first")) == ""
+  expect broken_by(before, "ann", state => book(edit state, "first", [ride("red-2", "a", "b")]))
+    == ""
+  expect broken_by(before, "ann", state => {
+    book(edit state, "first", [ride("red-2", "a", "b")])
+    edit_walk(edit state, 0, it => it.way = :done)
+  }) == report_rule
 }
