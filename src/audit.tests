@@ -238,6 +238,7 @@ fn audit_walk(state: State, key: MeetingKey, each: Meeting, now: Moment) {
   }
 
   walk = each.walk else panic("it needs a walk")
+  if walk.way is :done { return }  // plain_waiting.tests says who's waiting.
   expect (walk.from, walk.to) == (from, to)
 
   // A way out that's over doesn't begin again if the station then allows longer.
@@ -265,7 +266,7 @@ fn audit_walk(state: State, key: MeetingKey, each: Meeting, now: Moment) {
       expect step_free_times(from, usable).get(to) is not some(time) or starts + time > ends
     }
 
-    :done => panic("nobody is reported in a morning")
+    :done => {}
   }
 }
 
@@ -286,8 +287,12 @@ pub fn step_free_times(start: Str, usable: [Passage]) -> Map<Text, Duration> {
 
 // Where each passenger may be in a station, by journey, station and the kind of meeting whose route
 // led there. It's worked out from the routes that they were shown, and not from what the planner
-// has kept in `Walk.passed`.
-pub data Whereabouts { places: Map<(Text, Text, Kind), Set<Text>> = Map() }
+// has kept in `Walk.passed`. `left` has each journey, station and train that a report shows they've
+// got off.
+pub data Whereabouts {
+  places: Map<(Text, Text, Kind), Set<Text>> = Map(),
+  left: Set<(Text, Text, Text)> = Set(),
+}
 
 pub fn Whereabouts.of(self, journey: Str, station: Str, kinds: [Kind] = Kind.all) -> List<Text> {
   kinds.flat_map(kind => @places.get((journey, station, kind))?.keys() else [])
@@ -308,15 +313,23 @@ pub fn Whereabouts.follow_routes(edit self, state: State, now: Moment) {
 // Wherever they may be, they can get to the end of the walk that they're shown. While they're shown
 // both a way out and a transfer that isn't confirmed, they can finish the one that they took.
 pub fn Whereabouts.audit(edit self, state: State, now: Moment) {
+  @left.retain(((journey, station, train)) => {
+    state.meetings_of(journey)
+      .any(it => (it.kind, it.station, it.train) == (:alighting, station, train))
+  })
+
   @places.retain(((journey, station, _), _) => {
     here = state.meetings_of(journey).filter(it => it.station == station)
-    is_aboard = here.any(it => it.kind is :alighting and now <= it.at + 2m)
+    is_aboard = here.any(it => {
+      it.kind is :alighting and now <= it.at + 2m and not @left.has((journey, station, it.train))
+    })
+
     not is_aboard and here.any(it => it.walk is not none)
   })
 
   for (key, each) in state.meetings.all().to_list() {
     walk = each.walk else continue
-    if walk.way is :blocked(_) or walk.period.ends <= now { continue }
+    if walk.way is not :open(_) or walk.period.ends <= now { continue }
     usable = usable_passages(state, each.station, max(walk.period.starts, now), walk.period.ends)
     times = step_free_times(walk.to, usable)
     routes = state.meetings_of(key.0)

@@ -8,6 +8,7 @@ import ./period { Period }
 import ./plain_booking { World }
 import ./plain_cancellation { Splits }
 import ./plain_rebooking
+import ./plain_waiting { Reports }
 import ./rebooking
 import ./samples {
   at, book, by_elevator, during, lines, ride, sample_railway, sample_station, sample_stations,
@@ -16,6 +17,7 @@ import ./samples {
 import ./station { Minutes }
 import ./suggestion
 import ./train { DelayStart, Times }
+import ./waiting
 
 fn with_transfer() -> State {
   var state = sample_railway()
@@ -376,6 +378,7 @@ type Morning {
   chosen: MeetingKey? = none,
   canceled: Text? = none,
   splits: Splits = Splits {},
+  reports: Reports = Reports(),
   whereabouts: Whereabouts = Whereabouts {},
   absences: Absences = Absences {},
   picks: Picks = Picks {},
@@ -490,6 +493,7 @@ fn Morning.change_journey(edit self) {
       if @rng.below(4) == 0 {
         wish.reached = min(reached, 2 * last)
         wish.by_dispatcher = true
+        wish.has_missed = true
         @passenger = none
       }
 
@@ -594,6 +598,7 @@ fn Morning.step(edit self, change: fn(edit Morning)) {
 
   audit(@state, @now)
   audit_notice(before, @state, @chosen, @now)
+  @reports.audit(@state, edit @whereabouts)
   @whereabouts.audit(@state, @now)
   @splits.audit(before, @state, @canceled, @now)
   renumbered = if @canceled is none {
@@ -737,6 +742,55 @@ test "so it does when trains are canceled, and stranded passengers are rebooked"
     })
 
     morning.try_overdue_trains()
+    _ = morning.try_ending_journeys()
+  }
+}
+
+// A dispatcher tries a report for each meeting, and then makes one of those that are taken.
+fn Morning.report_waiting(edit self) {
+  var taken = List<MeetingKey>()
+  for key in @state.meetings.all().keys() {
+    var state = copy @state, is_taken = true
+    waiting.report(edit state, key, @now) catch _ { is_taken = false }
+    expect is_taken == plain_waiting.is_taken(@state, key, @now)
+    if is_taken { taken.push(key) }
+  }
+
+  transfers = taken.filter(key => key.1 > 0)
+  key = @rng.choice(transfers + transfers + taken) else return
+  waiting.report(edit @state, key, @now)
+  @reports.add(@state, key, edit @whereabouts)
+}
+
+fn Morning.take_back_report(edit self) {
+  reported = @state.meetings.all().keys().filter(key => @state.meeting(key).is_waiting())
+  key = @rng.choice(reported) else return
+  waiting.take_back(edit @state, key, @now)
+  @reports.take_back(@state, key, edit @whereabouts)
+
+  // A canceled ride's walk is planned only when it's restored.
+  here = @state.meeting(key)
+  expect here.is_canceled or (here.walk is some(given) and @now <= given.period.starts)
+}
+
+test "so it does when passengers are reported on their platforms" (seed: u32) {
+  set_time_limit(120s)
+  var morning = Morning(seed)
+  for _ in 0..15 { morning.book() }
+  morning.now = at("09:30")
+  for _ in 0..80 {
+    morning.step(it => match it.rng.below(18) {
+      0..=2 => it.change_journey()
+      3..=5 => it.change_train()
+      6 => it.enter_last_minute_delay()
+      7 => it.end_journey()
+      8 => it.change_cancellation()
+      9 => it.rebook_stranded()
+      10..=14 => it.report_waiting()
+      15 => it.take_back_report()
+      else => it.change_station()
+    })
+
     _ = morning.try_ending_journeys()
   }
 }

@@ -40,7 +40,7 @@ pub fn World.gaps(self, wish: Wish) -> List<Gap> {
     if index < wish.reached or is_old_trouble { continue }
 
     var problems = List<Problem>()
-    if @obstacle(wish.journey, wanted, booked, index) is some(it) { problems.push(it) }
+    if @obstacle(wish, wanted, booked, index) is some(it) { problems.push(it) }
     if each.attendant is none { problems.push(:no_attendant) }
     for problem in problems {
       gaps.push(Gap { ride: index / 2, kind: each.kind, station: each.station, problem })
@@ -62,9 +62,15 @@ fn World.obstacle_to_ending(self, wish: Wish, booked: [Meeting]) -> Problem? {
   if booked.size == wish.reached or @now < off.at + 2m { return none }
   gate_time = 1m * @state.layout(off.station).gate_minutes
   times = step_free_times("gate", usable_passages(@state, off.station, @now, @now + gate_time))
-  needed = (@whereabouts.of(wish.journey, off.station) + [off.platform]).map(it => times.get(it))
+  needed = (@places(wish.journey, off.station) + [off.platform]).map(it => times.get(it))
   if needed.has(none) { return :no_step_free_route }
   if needed.any(it => it is some(time) and time > gate_time) { :too_little_time } else { none }
+}
+
+// Returns where the passenger may be, if they don't take a train that they're waiting for.
+fn World.places(self, journey: Str, station: Str) -> List<Text> {
+  reported = @state.meetings_of(journey).filter(it => it.station == station and it.is_waiting())
+  @whereabouts.of(journey, station) + reported.map(it => it.platform)
 }
 
 pub fn World.suggestion(self, wish: Wish) -> List<Ride>? {
@@ -187,31 +193,32 @@ fn World.staff(self, journey: Str, edit wanted: List<Meeting>) {
 }
 
 // Returns what would stop the passenger's walk to a boarding, or from an alighting to the gate.
-fn World.obstacle(
-  self,
-  journey: Str,
-  wanted: [Meeting],
-  booked: [Meeting],
-  index: Size,
-) -> Problem? {
+fn World.obstacle(self, wish: Wish, wanted: [Meeting], booked: [Meeting], index: Size) -> Problem? {
   here = wanted[index]
+  if here.is_waiting() and (index == 0 or booked[index - 1].train == wanted[index - 1].train) {
+    is_missed = wish.has_missed and wish.reached <= index and here.at - 3m <= @now
+    if not is_missed { return none }
+  }
+
   gate_time = 1m * @state.layout(here.station).gate_minutes
   (from, to, starts, ends): (Text, Text, Moment, Moment) = if index == 0 {
     ("gate", here.platform, here.at - 3m - gate_time, here.at - 3m)
   } else if here.kind is :boarding {
     (wanted[index - 1].platform, here.platform, wanted[index - 1].at + 2m, here.at - 3m)
   } else {
-    goes_on = index + 1 < wanted.size and @obstacle(journey, wanted, booked, index + 1) is none
+    goes_on = index + 1 < wanted.size and @obstacle(wish, wanted, booked, index + 1) is none
     if goes_on or (here.walk is none and here.at + 2m <= @now) { return none }
     (here.platform, "gate", here.at + 2m, here.at + 2m + gate_time)
   }
 
   var places: List<Text> = [from]
-  if from == "gate" or starts < @now { places.append(@whereabouts.of(journey, here.station)) }
+  arrival = if here.kind is :alighting { here.train } else { wanted.get(index - 1)?.train else "" }
+  is_off = starts < @now or @whereabouts.left.has((wish.journey, here.station, arrival))
+  if from == "gate" or is_off { places.append(@places(wish.journey, here.station)) }
 
   // A route stays while it works, and the audit has checked that the saved ones do. If a way out
   // was shown beside it, it has to work from there too. A way out that's over stays as it was.
-  if here.walk is some(given) {
+  if here.walk is some(given) and given.way is not :done {
     is_same_transfer = index == 0 or booked.get(index - 1)?.at == wanted[index - 1].at
     is_same = here.kind is :alighting or (given.from == from and is_same_transfer and @now < ends)
     had_both = index > 0 and here.kind is :boarding and booked[index - 1].walk is not none
