@@ -46,10 +46,14 @@ fn Search.complete(edit self, state: State, chosen: [Ride]) -> List<Ride>? {
   number = chosen.size
   wanted = @wish.rides.get(number) else return copy chosen
 
-  // A longer wait takes in the same closures, so these are cut off for every later train too.
+  // A longer wait takes in the same closures, so these are cut off for every later train too,
+  // except one that the passenger is waiting for already.
   var cut_off_platforms = Set<Id>()
+  booked = state.meetings.get((@wish.journey, 2 * number))
+  awaited = if booked?.is_waiting() == true { booked?.train } else { none }
   for (id, stop) in @candidates(state, wanted, chosen.last()) {
-    if @dead_ends.has((number, id)) or cut_off_platforms.has(stop.platform) { continue }
+    if @dead_ends.has((number, id)) { continue }
+    if cut_off_platforms.has(stop.platform) and id != awaited { continue }
     if @tries == max_tries { return none }
     @tries += 1
 

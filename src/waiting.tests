@@ -5,6 +5,7 @@ import ./rebooking
 import ./roster { Shift }
 import ./samples { at, book, during, lines, ride, sample_railway, sample_train }
 import ./step_free { Closure }
+import ./suggestion
 import ./train { DelayMinutes }
 
 fn with_one_ride() -> State {
@@ -215,4 +216,14 @@ test "a rebooking moves a waiting passenger whose own train is canceled" {
   expect rebooking.rebook_stranded(edit state, at("12:00"), at("09:55")).rebooked == ["ann"]
   expect lines(state, "ann")[0] == "10:30 a1 confirmed"
     and not state.meeting(("ann", 0)).is_waiting()
+}
+
+test "the train that they're waiting for is suggested, though its platform is cut off" {
+  var state = with_transfer()
+  state.trains.put("blue-0", sample_train([("b", "3", "10:33"), ("d", "1", "10:53")]))
+  report(edit state, ("ann", 2), at("10:23"))
+  close(edit state, "b", "west", "10:23")
+  rides = [ride("red-1", "a", "b"), ride("blue-2", "b", "d")]
+  expect suggestion.suggest(state, Wish { journey: "ann", rides, reached: 2 }, at("10:24"))
+    == booking.rides_of(state.meetings_of("ann"))
 }
