@@ -96,6 +96,9 @@ pub fn offer(state: State, wish: Wish, now: Moment) -> Offer {
       and every index in 0..meetings.size { planning.has_its_walk(state, meetings, index, now) }
   }
 
+  // **A walk is waived only by a report for that train.**
+  claim if result is :whole(meetings) { adds_no_report(state.meetings_of(wish.journey), meetings) }
+
   // **A passenger who's off the train can't drop the rest of their journey with no way out.**
   claim if result is :whole(_) and not wish.by_dispatcher {
     booked = state.meetings_of(wish.journey)
@@ -115,6 +118,7 @@ pub fn offer(state: State, wish: Wish, now: Moment) -> Offer {
   for index, ride in wish.rides {
     invariant meetings.size == 2 * index and stays_put(wish, booked, meetings)
     invariant has_own_spaces(state, wish, meetings) and are_at_trains(state, booked, meetings)
+    invariant adds_no_report(booked, meetings)
 
     run = state.train(ride.train)
     space = choose_space(state, wish, index, run, booked.get(2 * index)) else return :gaps([
@@ -129,7 +133,7 @@ pub fn offer(state: State, wish: Wish, now: Moment) -> Offer {
   planning.plan_ways_in(state, edit meetings, booked, now)
   for index in 0..meetings.size {
     invariant stays_put(wish, booked, meetings) and has_own_spaces(state, wish, meetings)
-    invariant are_at_trains(state, booked, meetings)
+    invariant are_at_trains(state, booked, meetings) and adds_no_report(booked, meetings)
     invariant planning.has_ways_in(state, meetings, now)
 
     if meetings[index].attendant is not none { continue }
@@ -204,6 +208,16 @@ spec fn are_at_trains(state: State, booked: [Meeting], meetings: [Meeting]) -> B
       (was.kind, was.platform, was.at) == (each.kind, each.platform, each.at)
     } else {
       (each.kind is :boarding) == (index % 2 == 0) and planning.follows_train(state, each)
+    }
+  }
+}
+
+spec fn adds_no_report(booked: [Meeting], meetings: [Meeting]) -> Bool {
+  every index, each in meetings {
+    if each.kind is :boarding and each.is_waiting() {
+      booked.get(index) is some(was)
+        and was.is_waiting()
+        and (was.train, was.station) == (each.train, each.station)
     }
   }
 }

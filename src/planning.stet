@@ -14,7 +14,22 @@ pub fn plan_ways_in(state: State, edit meetings: List<Meeting>, booked: [Meeting
   // **Each walk is the one that its trains call for.**
   claim has_ways_in(state, meetings, now)
 
+  // **A passenger is waiting just if they were reported on that platform,** whatever the time.
+  claim every index, each in meetings {
+    each.kind is :alighting
+      or each.is_waiting() == was_seen_on((old meetings)[index], each.platform)
+  }
+
   for index in 0..meetings.size {
+    invariant every other, each in meetings {
+      if other < index {
+        each.kind is :alighting
+          or each.is_waiting() == was_seen_on((old meetings)[other], each.platform)
+      } else {
+        each == (old meetings)[other]
+      }
+    }
+
     invariant every done in 0..index {
       meetings[done].kind is :alighting or has_its_walk(state, meetings, done, now)
     }
@@ -85,6 +100,7 @@ pub fn plan_ways_out(state: State, edit meetings: List<Meeting>, booked: [Meetin
     each.kind is :boarding or has_its_walk(state, meetings, index, now)
   }
 
+  claim every index, each in meetings { each.kind is :alighting or each == (old meetings)[index] }
   claim if has_ways_in(state, old meetings, now) {
     every index in 0..meetings.size { has_its_walk(state, meetings, index, now) }
   }
@@ -147,6 +163,11 @@ pub spec fn has_ways_in(state: State, meetings: [Meeting], now: Moment) -> Bool 
   }
 }
 
+// A dispatcher has reported the passenger of this boarding on the platform.
+pub spec fn was_seen_on(boarding: Meeting, platform: Id) -> Bool {
+  boarding.walk is some(given) and given.way is :done and given.to == platform
+}
+
 pub spec fn differ_only_in_walks(these: [Meeting], those: [Meeting]) -> Bool {
   these.size == those.size
     and every index, each in these { each == Meeting { ..those[index], walk: each.walk } }
@@ -164,9 +185,10 @@ pub spec fn follows_train(state: State, each: Meeting) -> Bool {
 
 // The passenger is on the platform 3 minutes before a train leaves, and is free to go 2 minutes
 // after one arrives. They need no way out from a canceled ride, or if their next boarding is
-// confirmed, or once they've gone without one.
+// confirmed, or once they've gone without one. They need no way in once they're on the platform.
 pub spec fn has_its_walk(state: State, meetings: [Meeting], index: Int, now: Moment) -> Bool {
   here = meetings.get(index) else return false
+  if here.kind is :boarding and was_seen_on(here, here.platform) { return true }
   layout = state.stations.row(here.station) else return false
   gate_time = 1m * layout.gate_minutes
   if here.kind is :alighting {
@@ -211,7 +233,7 @@ spec fn walks_between(
 ) -> Bool {
   given = here.walk else return false
   layout = state.stations.row(here.station) else return false
-  if given.from != from or given.to != to { return false }
+  if given.from != from or given.to != to or given.way is :done { return false }
   if given.period.ends <= now {
     return (from == gate or starts <= given.period.starts)
       and (to == gate or given.period.ends == ends)

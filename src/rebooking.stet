@@ -80,6 +80,11 @@ fn turns(state: State, window: Period, now: Moment) -> List<Turn> {
 // Returns the ride at which the journey is stranded, if its boarding is expected in the window, of
 // which both ends count.
 fn stranded_ride(booked: [Meeting], window: Period, now: Moment) -> Size? {
+  // **Nobody who's on the platform is stranded there, unless their train is canceled.**
+  claim if result is some(ride) {
+    booked.get(2 * ride) is some(boarding) and (boarding.is_canceled or not boarding.is_waiting())
+  }
+
   for ride in meeting.reached(booked, now).ceil_div(2)..booked.size / 2 {
     boarding = booked[2 * ride]
     if boarding.is_canceled or boarding.is_out_of_reach() {

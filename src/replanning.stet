@@ -119,9 +119,16 @@ fn moved_with_trains(state: State, booked: [Meeting], now: Moment) -> List<Meeti
   claim result.size == booked.size and are_moved(state, booked, result)
   claim planning.has_ways_in(state, result, now)
 
+  // **A report outlasts any change of time, and no change of platform.**
+  claim every index, each in result {
+    each.kind is :alighting
+      or each.is_waiting() == planning.was_seen_on(booked[index], each.platform)
+  }
+
   var meetings = List<Meeting>()
   for index, was in booked {
     invariant meetings.size == index and are_moved(state, booked, meetings)
+    invariant every done, each in meetings { each.walk == booked[done].walk }
 
     (platform, at) = state.trains.read(
       was.train,

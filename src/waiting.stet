@@ -36,6 +36,13 @@ pub fn take_back(edit state: State, key: MeetingKey, now: Moment) {
 fn refusal_of(meetings: [Meeting], index: Size, now: Moment) -> Refusal? {
   require index < meetings.size
 
+  // **A report is taken just when the passenger could be waiting for that train.**
+  claim (result is none)
+    == (meetings[index].kind == :boarding
+      and not meetings[index].is_canceled
+      and meetings[index].at - 60m <= now < meetings[index].at + 2m
+      and (meetings.get(index - 1) is not some(off) or (not off.is_canceled and off.at <= now)))
+
   here = meetings[index]
   if here.kind is :alighting { return :not_a_boarding }
   if here.is_canceled { return :train_canceled }

@@ -56,7 +56,7 @@ pub fn plan(
   elsewhere: [Id] = [],
 ) -> Walk {
   claim result.from == errand.from and result.to == errand.to
-  claim result.period.ends == errand.period.ends
+  claim result.period.ends == errand.period.ends and result.way is not :done
   claim errand.period.starts <= result.period.starts <= max(errand.period.starts, now)
 
   // **Step-free, in time, and by no closed elevator.**

@@ -46,6 +46,13 @@ fn meeting_view(state: State, meetings: [Meeting], number: Size) -> MeetingView 
     result.status == :uncovered and result.problems == [:train_canceled] and result.walk is none
   }
 
+  // **A passenger who's on the platform isn't said to lack the time or the way to get there.**
+  claim result.waiting == if meetings[number].is_waiting() { some(true) } else { none }
+  claim if result.waiting is not none {
+    result.walk is none
+      and every problem in result.problems { problem is :no_attendant | :train_canceled }
+  }
+
   shown = meetings[number]
   MeetingView {
     number,
