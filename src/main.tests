@@ -1172,6 +1172,20 @@ test "a report doesn't keep a passenger on a train that a dispatcher says they m
   })
 }
 
+test "a rebooking that races with a report never moves a passenger who was reported first" {
+  with_journey([ride("red-1", "a", "c")], (admin, ann, journey) => {
+    make_up_delay(admin)
+    replies = simulate(only: [], () => tasks.map_index(2, i => {
+      if i == 0 { rebook_stranded(admin) } else { report_waiting(admin, journey) }
+    }))
+
+    train = if replies[0].int_at("rebooked.size") == 0 { "red-1" } else { "red-2" }
+    expect replies[1].text_at("changed.0.train") == train
+    expect ann.get(journey).text_at("rides.0.train") == train
+    expect summary(ann.get(journey), "meetings.0") == "confirmed staff-a waiting"
+  })
+}
+
 test "bookings, a delay and a closure that race leave nothing confirmed that shouldn't be" {
   with_server(() => {
     admin = set_up_railway()

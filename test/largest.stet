@@ -127,16 +127,21 @@ fn main() {
   }
 
   id = send(api, "POST", "/journeys", journey()).at("id").text()
+  _ = send(api, "PUT", "/journeys/{id}/meetings/0/waiting", "")
   first_stop = long_id("station", 0)
   _ = send(api, "PUT", "/trains/{long_id("train", 0)}/stops/{first_stop}/delay", `{"minutes":1440}`)
 
-  // The journey and its missed connection are really on the disk.
+  // The journey, its report and its missed connection are really on the disk.
   _ = exec.stop(server, :kill, 0s)
   server = start()
   saved = json.parse(api.get("/journeys/{id}").body)
   if saved.at("meetings").item(15).at("status").text() != "confirmed" {
     panic("the journey is lost")
   }
+
+  if not saved.at("meetings").item(0).at("waiting").bool() { panic("the report is lost") }
+  resumed = send(api, "DELETE", "/journeys/{id}/meetings/0/waiting", "").at("changed").item(0)
+  if resumed.at("walk").at("from").text() != "gate" { panic("the walk isn't planned again") }
 
   missed = json.parse(api.get("/uncovered").body).at("items").item(0)
   if missed.at("number").int() != 2 { panic("the missed connection isn't shown") }
