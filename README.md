@@ -1,6 +1,6 @@
 # A Ramp at Every Stop
 
-An HTTP service that books station staff to meet a wheelchair user with a ramp, at the right door at each end of every ride. It books the whole journey or suggests other trains. When a train is late or changes platform, each meeting moves with it, and either has an attendant or goes on the dispatchers' list as uncovered. A dispatcher can cancel a train, and move every stranded passenger to later trains in one step.
+An HTTP service that books station staff to meet a wheelchair user with a ramp, at the right door at each end of every ride. It books the whole journey or suggests other trains. When a train is late or changes platform, each meeting moves with it, and either has an attendant or goes on the dispatchers' list as uncovered. A dispatcher can cancel a train, and move every stranded passenger to later trains in one step, or record that a passenger is already on the platform.
 
 ## Running it
 
@@ -58,6 +58,7 @@ Everyone signs up with `POST /join`, and has `POST /login` and `POST /logout`. T
 | | `PUT`, `DELETE /trains/:id/cancellation` | `from`: the station that it arrives at and never leaves |
 | | `POST /rebookings` | `until`. Replies with the stranded journeys, as `rebooked` and `left` |
 | | `PUT /journeys/:id/meetings/:number/attendant` | `attendant` |
+| | `PUT`, `DELETE /journeys/:id/meetings/:number/waiting` | Reports the passenger on that boarding's platform, or takes that back |
 | | `POST /stations/:id/closures`, `DELETE …/:closure` | `elevator`, `starts`?, `ends`? |
 | | `POST /stations/:id/shifts`, `DELETE …/:shift` | `attendant`, `starts`, `ends` |
 | | `PUT /stations/:id` | `name`, `platforms`, `passages`, `gate_minutes`? |
@@ -69,6 +70,7 @@ Everyone signs up with `POST /join`, and has `POST /login` and `POST /logout`. T
 - A **train** is one run on one date. It lists a door in `spaces` once for each wheelchair that fits there. It shows `canceled_from` while it's canceled.
 - A **meeting** is `confirmed`, `uncovered` (its `problems` say why), or `on_hold`. That's a boarding whose alighting is uncovered, and the attendant mustn't put the passenger on the train.
 - A ride that its train won't finish has both meetings uncovered, with the problem `train_canceled`. If the passenger is aboard, the ride is split, and they get an alighting where the train stops.
+- A boarding shows `waiting: true`, and no `walk`, once its passenger is reported on the platform. A report is taken from 60 minutes before the train leaves until the meeting ends, and at a transfer only once the earlier train is in. It goes if the train changes platform, or the passenger changes trains.
 - A journey is **stranded** if a ride that hasn't begun is canceled, or its boarding can't be reached. One that `POST /rebookings` has moved shows its earlier rides as `rebooked_from`.
 - A journey that can't be booked gets 409, with its `gaps` and a `suggestion` whose `rides` can be sent as they are, or null.
 - Times are RFC 3339 with any offset, and replies are in UTC. Lists take `limit`, and the last page's `next` as `cursor`. A write can have an `Idempotency-Key`.
@@ -77,7 +79,7 @@ NOTES.md has the finer rules.
 
 ## What it doesn't do
 
-Nobody reports where a passenger or an attendant is, so late changes are judged by the worst case, and some meetings will be uncovered that people on the spot could manage. The clock decides who's aboard, even if their boarding was on hold, and a dispatcher corrects that with `missed_ride`. So a ride that's restored after its boarding's time counts as begun, though nobody was sent to put the passenger on, and a later cancellation can split it. Nobody is rebooked until a dispatcher asks, and then only between the same stations. A rebooking's searches don't hold up other requests, but on the largest layouts and timetables each can take over a second.
+Unless a dispatcher reports a passenger on the platform, nobody says where they or an attendant are, so late changes are judged by the worst case, and some meetings will be uncovered that people on the spot could manage. The clock decides who's aboard, even if their boarding was on hold, and a dispatcher corrects that with `missed_ride`. So a ride that's restored after its boarding's time counts as begun, though nobody was sent to put the passenger on, and a later cancellation can split it. Nobody is rebooked until a dispatcher asks, and then only between the same stations. A rebooking's searches don't hold up other requests, but on the largest layouts and timetables each can take over a second.
 
 Sign-up is open, so a few strangers could take all of a station's staff. A dispatcher can cancel their journeys, but can't bar an account. Stations and passengers poll their lists, and a canceled meeting just drops off. The numbers in NOTES.md, such as the 5 minutes that a meeting takes, are fixed, apart from `gate_minutes`.
 
@@ -89,7 +91,7 @@ The numbers are those of the rules in NOTES.md. The proofs take the store's word
 - (1, 6) A boarding is shown as confirmed only if the journey's next meeting isn't canceled, and has an attendant and no blocked walk. A meeting that's canceled or lacks either is always shown as uncovered, and is among the rows of the dispatchers' list, as far back as that's asked to reach. Sending those rows in pages is only tested.
 - (1) When a journey's ways out are planned, each alighting gets a walk to the gate, unless its ride is canceled, or both ends of the next ride have an attendant and no blocked walk, or the passenger is already off without one. That they're planned again whenever a boarding stops being confirmed is checked as it runs.
 - (2) A journey is accepted only with the rides that were asked for, and only if every meeting has both, apart from a ride that has already begun.
-- (3, 4) Each walk that's planned runs between the right platforms, in the time that its trains or the station's `gate_minutes` leave. Its route takes only the station's step-free passages, fits that time, and uses no elevator that's closed in what's left of it. If the route to a train is new, or the train has come forward, only the time from then on counts. The route of a walk that's over isn't covered. Working out where a passenger may have got to is only tested.
+- (3, 4) Each walk that's planned runs between the right platforms, in the time that its trains or the station's `gate_minutes` leave. Its route takes only the station's step-free passages, fits that time, and uses no elevator that's closed in what's left of it. If the route to a train is new, or the train has come forward, only the time from then on counts. A boarding goes without one only while its passenger is reported on its platform. The route of a walk that's over isn't covered. Working out where a passenger may have got to is only tested.
 - A passenger who's off the train can drop their later rides only if there's a step-free walk to the gate, within `gate_minutes` from now and by open elevators, from their platform and from each place that's recorded for them there. Recording those places, and telling a passenger from a dispatcher, are only tested.
 - (5) An attendant who's found free has a saved shift there that lasts the meeting, and the time to walk to and from each of their other meetings at that station. That replanning and booking save only such attendants is checked as it runs. Nobody else is judged able to take over a meeting that has just lost its attendant, unless they have the time to come from anywhere in the station. That everyone who's given a meeting has the notice that they need is only tested, and so are the staff's walking times, and whether an attendant has left a platform.
 - (6) A new meeting is at its train's expected platform and time. So is each meeting of a journey that's replanned, and one that moved is without its attendant until it's staffed again. That a change replans every journey that it has to is checked as it runs. Working out a train's expected times from a delay is only tested.
@@ -97,6 +99,7 @@ The numbers are those of the rules in NOTES.md. The proofs take the store's word
 - (7) A passenger's list has only their own journeys. Asking for a journey gets the same reply or refusal whatever someone else's name or note is, and whether or not theirs exists. That trusts the handlers to pass the real caller, and covers no other route.
 - (8) A request for a ride that its train won't finish is refused, with one gap, `train_canceled`. When a cancellation is applied to a journey, each such ride on that train is marked canceled at both ends, and has no attendant. If the journey's first ride on it had begun at an earlier stop, the passenger gets an alighting at the same door where the train stops. That it's applied to every journey on the train is checked as it runs. Lifting, and leaving canceled trains out of searches, are only tested.
 - (9) A rebooking moves a journey only to rides whose meetings all have an attendant and no blocked walk, apart from those that have begun. An attempt that fails changes nothing. Which journeys and trains it chooses is only tested.
+- (10) When a journey's meetings are moved with their trains, a report stays whatever the new times are, and goes if the platform is another. A boarding that has one is shown with no walk, and no problem but a missing attendant or a cancellation. A rebooking doesn't take it as stranded unless it's canceled. Booking or changing rides adds no report, and moves none to another train. The decision to take a report follows the times above. Saving it, keeping it through the rest of a change, and taking it back are only tested.
 - No route or job lets anyone but the admin change who's employed, or anyone but a dispatcher change the railway, apart from removing what's been over for 30 days. (A train's age is checked as it's removed.) None changes a booked train's timetable, or takes a platform from a station.
 
 A server that refused every journey would meet these proofs, so tests check what's accepted.
@@ -111,12 +114,15 @@ A server that refused every journey would meet these proofs, so tests check what
 - (7) books a space twice, lets a passenger cancel or rebook another's journey, or lets them drop a meeting whose time has come or move it to another door
 - (7) lets a passenger's change alter the walks of another's journey whose attendants it leaves as they were
 - (8) leaves a ride unmarked or staffed though its train won't finish it, or marked though it will, or cancels the whole of one that had begun before the train's last stop
+- (3) leaves a passenger reported on another platform than their boarding's
+- (11) lets anyone but a dispatcher make a report, or end one without dropping that boarding or changing the train to or from it
 
 Each route that's found is also checked to join its two ends.
 
 **Only tested**
 - Random mornings of bookings, delays and closures are compared with plain versions of the rules after every step. That covers which journeys are accepted, each refusal's gaps, each suggestion or its absence, where a passenger may be, the notice that attendants get and whether they've left a platform, which of a dispatcher's choices stand, that every meeting is reassigned if someone is free, and that an alighting takes an attendant from boardings that can't be reached.
 - Random mornings with cancellations also compare how rides are split and joined, and whom a rebooking moves, in what order and to which trains. They check that a second call moves nobody, and (9) that no other journey loses a covered meeting's attendant or space.
+- Random mornings with reports also compare which are taken, which still stand after each change, and where the passenger may be once one has gone.
 - Who keeps an attendant when meetings clash, and the limits of the search for a suggestion or a rebooking.
 - That no reply to an outsider depends on a journey's name or note, or on its being there, except that a booking can find its space or its attendant taken.
 - That journeys which an earlier release saved without a way out get one when the server starts.
