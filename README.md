@@ -88,21 +88,28 @@ Sign-up is open, so a few strangers could take all of a station's staff. A dispa
 The numbers are those of the rules in NOTES.md. The proofs take the store's word for how its tables and indexes work.
 
 **Proved**
-- (1, 6) A boarding is shown as confirmed only if the journey's next meeting isn't canceled, and has an attendant and no blocked walk. A meeting that's canceled or lacks either is always shown as uncovered, and is among the rows of the dispatchers' list, as far back as that's asked to reach. Sending those rows in pages is only tested.
-- (1) When a journey's ways out are planned, each alighting gets a walk to the gate, unless its ride is canceled, or both ends of the next ride have an attendant and no blocked walk, or the passenger is already off without one. That they're planned again whenever a boarding stops being confirmed is checked as it runs.
-- (2) A journey is accepted only with the rides that were asked for, and only if every meeting has both, apart from a ride that has already begun.
-- (3, 4) Each walk that's planned runs between the right platforms, in the time that its trains or the station's `gate_minutes` leave. Its route takes only the station's step-free passages, fits that time, and uses no elevator that's closed in what's left of it. If the route to a train is new, or the train has come forward, only the time from then on counts. A boarding goes without one only while its passenger is reported on its platform. The route of a walk that's over isn't covered. Working out where a passenger may have got to is only tested.
-- A passenger who's off the train can drop their later rides only if there's a step-free walk to the gate, within `gate_minutes` from now and by open elevators, from their platform and from each place that's recorded for them there. Recording those places, and telling a passenger from a dispatcher, are only tested.
-- (5) An attendant who's found free has a saved shift there that lasts the meeting, and the time to walk to and from each of their other meetings at that station. That replanning and booking save only such attendants is checked as it runs. Nobody else is judged able to take over a meeting that has just lost its attendant, unless they have the time to come from anywhere in the station. That everyone who's given a meeting has the notice that they need is only tested, and so are the staff's walking times, and whether an attendant has left a platform.
-- (6) A new meeting is at its train's expected platform and time. So is each meeting of a journey that's replanned, and one that moved is without its attendant until it's staffed again. That a change replans every journey that it has to is checked as it runs. Working out a train's expected times from a delay is only tested.
-- (7) A ride is given a space only if other journeys leave it vacant all the way. A passenger who's aboard keeps theirs. They count as aboard from 3 minutes before the train leaves, unless they've missed a connection because it left by the time that they got in.
-- (7) A passenger's list has only their own journeys. Asking for a journey gets the same reply or refusal whatever someone else's name or note is, and whether or not theirs exists. That trusts the handlers to pass the real caller, and covers no other route.
-- (8) A request for a ride that its train won't finish is refused, with one gap, `train_canceled`. When a cancellation is applied to a journey, each such ride on that train is marked canceled at both ends, and has no attendant. If the journey's first ride on it had begun at an earlier stop, the passenger gets an alighting at the same door where the train stops. That it's applied to every journey on the train is checked as it runs. Lifting, and leaving canceled trains out of searches, are only tested.
-- (9) A rebooking moves a journey only to rides whose meetings all have an attendant and no blocked walk, apart from those that have begun. An attempt that fails changes nothing. Which journeys and trains it chooses is only tested.
-- (10) When a journey's meetings are moved with their trains, a report stays whatever the new times are, and goes if the platform is another. A boarding that has one is shown with no walk, and no problem but a missing attendant or a cancellation. A rebooking doesn't take it as stranded unless it's canceled. Booking or changing rides adds no report, and moves none to another train. The decision to take a report follows the times above. Saving it, keeping it through the rest of a change, and taking it back are only tested.
-- No route or job lets anyone but the admin change who's employed, or anyone but a dispatcher change the railway, apart from removing what's been over for 30 days. (A train's age is checked as it's removed.) None changes a booked train's timetable, or takes a platform from a station.
 
-A server that refused every journey would meet these proofs, so tests check what's accepted.
+A meeting *has help* if it isn't canceled, has an attendant, and has no blocked walk.
+
+- (1, 6) A boarding is shown as confirmed only if its alighting has help. A meeting without help is always shown as uncovered, and is on the dispatchers' list, as far back as that's asked to reach.
+- (1) Each alighting is planned with a walk to the gate. The exceptions are a canceled ride, a next ride that has help at both ends, and a passenger who's already off by the clock and wasn't given one.
+- (2) A journey is accepted only with the rides that were asked for, and only if every meeting has help, apart from a ride that has begun.
+- (3, 4) Each walk is planned between the right platforms, in the time that its trains or the station's `gate_minutes` leave. Unless the walk is over, its route takes only step-free passages, fits that time, and uses no elevator that's closed in what's left of it. If the route to a train is new, or the train has come forward, only the time from then on counts. Only a passenger who's reported on the platform boards without a walk.
+- From 2 minutes after their train arrives, a passenger can drop their later rides only if they can reach the gate step-free, within `gate_minutes` and by open elevators, from everywhere that they may be.
+- (5) An attendant is found free only if one of their shifts there lasts the meeting, and they have the time to walk to and from their other meetings at that station. That they get enough notice is proved only where an alighting that has just lost its attendant borrows another. Elsewhere it's only tested, and so are the staff's walking times, and whether an attendant has left a platform.
+- (6) A new or replanned meeting is at its train's expected platform and time. One that has moved is without its attendant until it's staffed again. Working out a train's expected times from a delay is only tested.
+- (7) A ride is given a space only if other journeys leave it vacant all the way. A passenger whose ride has begun keeps theirs.
+- (7) A passenger's list has only their own journeys. Asking for a journey gets the same reply or refusal whatever someone else's name or note is, and someone else's journey is refused just as one that doesn't exist. Privacy on the other routes is only tested.
+- (8) A request for a ride that its train won't finish is refused, with one gap, `train_canceled`. A cancellation marks each such ride as canceled at both ends, with no attendant. If a journey's first ride on that train had begun at an earlier stop, the passenger gets an alighting at the same door where the train stops. Lifting a cancellation, and leaving canceled trains out of searches, are only tested.
+- (9) A rebooking moves a journey only to rides that have help at both ends, apart from those that have begun. An attempt that fails changes nothing. Which journeys and trains it chooses, that it keeps their stations, and that it takes nobody else's attendant, are only tested.
+- (10) A report is taken just at the times given above. When the train's time changes it stays, and when the platform changes it goes. Its boarding is shown with no walk, and no problem but a missing attendant or a cancellation. That boarding isn't stranded unless it's canceled, though a rebooking can still move it if an earlier ride is stranded. Booking or changing rides adds no report, and moves none to another train. Saving a report, keeping it through the rest of a change, and taking it back are only tested.
+- No route or job lets anyone but the admin change who's employed, or anyone but a dispatcher change stations, trains, shifts or closures, apart from removing what's been over for 30 days. (A train's age is checked as it's removed.) None changes a booked train's timetable, or takes a platform from a station.
+
+These proofs share some limits:
+- Apart from the last, each is about one step, such as planning a journey or showing a meeting. That every change replans the journeys that it has to, and saves only sound plans, is checked as it runs. That the routes pass on the right caller and request, and send the right times, doors, walks and pages, is only tested.
+- A ride *has begun* by the clock, from 3 minutes before its train leaves, whether or not the passenger got on. A canceled ride never has. Nor has a connection that leaves by the time that the earlier train gets in, even if a report has confirmed it, nor any ride after either of those.
+- Working out where in a station a passenger may be is only tested.
+- A server that refused every journey would meet them, so tests check what's accepted.
 
 **Checked as it runs.** No change is saved that:
 - (1, 2) leaves a boarding without its alighting, rides that don't join up, or a new journey that isn't covered from end to end
