@@ -1,9 +1,11 @@
 import ./booking { Ride, Wish }
 import ./changes { set_cancellation }
+import ./rebooking
 import ./roster { Shift }
 import ./samples { at, book, during, lines, ride, sample_railway }
 import ./state { State }
 import ./step_free { Closure }
+import ./train { DelayMinutes }
 
 fn with_transfer() -> State {
   var state = sample_railway()
@@ -205,4 +207,71 @@ test "a walk to a restored ride has only the time that's left" {
   )
   set_cancellation(edit state, "blue-1", none, at(clock))
   expect state.meeting(("ann", 2)).problems() == expected
+}
+
+fn delay(edit state: State, id: Str, stop: Size, minutes: DelayMinutes, clock: Str) {
+  changes.update_train(edit state, id, state.train(id).delayed(stop, :arrival, minutes), at(clock))
+}
+
+test "a delay splits a ride that was canceled whole just if it had begun by then" {
+  var state = aboard_to_c()
+  delay(edit state, "red-1", 0, 15, "10:05")
+  set_cancellation(edit state, "red-1", "b", at("10:08"))
+  (minutes, is_split) = each<(DelayMinutes, Bool)>((11, true), (12, false))
+  delay(edit state, "red-1", 0, minutes, each("10:09", "10:20"))
+  expect rides(state) == if is_split { split_at_b() } else { [ride("red-1", "a", "c")] }
+}
+
+test "a delay cancels a split ride whole just if it still hasn't begun" {
+  var state = aboard_to_c()
+  set_cancellation(edit state, "red-1", "b", at("09:58"))
+  (minutes, is_split) = each<(DelayMinutes, Bool)>((6, true), (7, false))
+  delay(edit state, "red-1", 0, minutes, "10:03")
+  expect rides(state) == if is_split { split_at_b() } else { [ride("red-1", "a", "c")] }
+
+  delay(edit state, "red-1", 0, 0, "10:04")
+  expect rides(state) == split_at_b() and lines(state, "ann")[1] == "10:20 b1 confirmed"
+}
+
+test "a delay leaves a split ride alone once its rest has been rebooked" {
+  var state = aboard_to_c()
+  set_cancellation(edit state, "red-1", "b", at("09:58"))
+  expect rebooking.rebook_stranded(edit state, at("12:00"), at("09:58")).rebooked == ["ann"]
+  delay(edit state, "red-1", 0, 10, "09:58")
+  expect rides(state) == [ride("red-1", "a", "b"), ride("red-2", "b", "c")]
+  expect state.meetings_of("ann").all(it => it.is_covered())
+}
+
+// Green leaves platform 3 at b at 10:35, and calls at c on its way to d.
+fn with_green_connection() -> State {
+  var state = sample_railway()
+  stops = samples.sample_train([("b", "3", "10:35"), ("c", "1", "10:55"), ("d", "1", "11:15")])
+  state.trains.put("green", stops)
+  book(edit state, "ann", [ride("red-1", "a", "b"), ride("green", "b", "d")])
+  state
+}
+
+test "a canceled connection is split once it turns out that the earlier train got there" {
+  var state = with_green_connection()
+  if each(true, false) {
+    delay(edit state, "red-1", 1, 20, "10:10")
+    set_cancellation(edit state, "green", "c", at("10:45"))
+    delay(edit state, "red-1", 1, 0, "10:46")
+  } else {
+    set_cancellation(edit state, "red-1", "a", at("10:10"))
+    set_cancellation(edit state, "green", "c", at("10:45"))
+    set_cancellation(edit state, "red-1", none, at("10:46"))
+  }
+
+  expect lines(state, "ann")[3] == "10:55 c1 confirmed"
+}
+
+test "a split connection is canceled whole if it turns out to have been missed" {
+  var state = with_green_connection()
+  set_cancellation(edit state, "green", "c", at("10:36"))
+  delay(edit state, "red-1", 1, 22, "10:41")
+  expect rides(state) == [ride("red-1", "a", "b"), ride("green", "b", "d")]
+
+  // b1 still went to platform 3 for it, and needs notice to come back.
+  expect lines(state, "ann")[1] == "10:42 nobody uncovered"
 }

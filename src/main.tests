@@ -1186,6 +1186,65 @@ test "a rebooking that races with a report never moves a passenger who was repor
   })
 }
 
+fn has_rides(journey: Reply, rides: List<Ride>) -> Bool {
+  journey.json_at("rides") == json.encode(rides)
+}
+
+fn split_at_b() -> List<Ride> { [ride("red-1", "a", "b"), ride("red-1", "b", "c")] }
+
+test "a passenger who turns out to be aboard a canceled train is met where it stops" {
+  with_journey([ride("red-1", "a", "c")], (admin, ann, journey) => {
+    wait_until("10:05")
+    expect delay(admin, "red-1", "a", 15).status() == 200
+    wait_until("10:08")
+    expect cancel_train(admin, "red-1", "b").status() == 200
+    if each(true, false) {
+      scenarios.kill()
+      scenarios.start([])
+    }
+
+    wait_until("10:09")
+    expect delay(admin, "red-1", "a", 0).status() == 200
+    expect delay(admin, "red-1", "b", 15).status() == 200
+    shown = ann.get(journey)
+    expect has_rides(shown, split_at_b())
+    expect lines(shown, "meetings")[1] == "10:35 red-1 platform 1 staff-b confirmed"
+    expect is_canceled(shown, "meetings.2") and is_canceled(shown, "meetings.3")
+
+    expect rebook_stranded(admin).int_at("rebooked.size") == 1
+    expect has_rides(ann.get(journey), [ride("red-1", "a", "b"), ride("red-2", "b", "c")])
+  })
+}
+
+test "one who turns out not to have boarded has their whole ride canceled" {
+  with_journey([ride("red-1", "a", "c")], (admin, ann, journey) => {
+    wait_until("09:58")
+    expect cancel_train(admin, "red-1", "b").status() == 200
+    expect delay(admin, "red-1", "a", 40).status() == 200
+    shown = ann.get(journey)
+    expect has_rides(shown, [ride("red-1", "a", "c")])
+    expect is_canceled(shown, "meetings.0") and is_canceled(shown, "meetings.1")
+
+    expect rebook_stranded(admin).int_at("rebooked.size") == 1
+    expect has_rides(ann.get(journey), [ride("red-2", "a", "c")])
+  })
+}
+
+test "a short delay leaves a canceled ride split, or whole, as it was" {
+  (canceled, delayed, rides, alighting) = each<(Str, Str, List<Ride>, Str)>(
+    ("09:58", "10:03", split_at_b(), "10:22 red-1 platform 1 staff-b confirmed"),
+    ("09:50", "10:05", [ride("red-1", "a", "c")], "10:42 red-1 platform 1 nobody uncovered"),
+  )
+  with_journey([ride("red-1", "a", "c")], (admin, ann, journey) => {
+    wait_until(canceled)
+    expect cancel_train(admin, "red-1", "b").status() == 200
+    wait_until(delayed)
+    expect delay(admin, "red-1", "a", 2).status() == 200
+    shown = ann.get(journey)
+    expect has_rides(shown, rides) and lines(shown, "meetings")[1] == alighting
+  })
+}
+
 test "bookings, a delay and a closure that race leave nothing confirmed that shouldn't be" {
   with_server(() => {
     admin = set_up_railway()
