@@ -95,7 +95,7 @@ pub fn Absences.audit(edit self, before: State, after: State, chosen: MeetingKey
   if chosen is some(key) { @picked.add(key) }
   for (key, was) in before.meetings.all().to_list() {
     each = after.meetings.get(key) else continue
-    is_same = each.is_at_door_of(was) and each.platform == was.platform
+    is_same = each.is_at_door_of(was) and each.platform == was.platform and not each.is_canceled
     if is_same and was.attendant is some(attendant) and each.at > was.at {
       others = (before.meetings.all().to_list() + after.meetings.all().to_list())
         .filter(row => row.0 != key)

@@ -367,8 +367,8 @@ test "sending the same rides again doesn't end a journey that's over already" {
 
 // A morning of random events on a railway that's short of staff. Each journey's passenger is named
 // after it, and `passenger` is the one who made the latest change, if a dispatcher didn't.
-// `chosen` is the meeting whose attendant it chose, if it did, and `canceled` is the train whose
-// cancellation it set or lifted.
+// `chosen` is the meeting whose attendant it chose, if it did, `canceled` is the train whose
+// cancellation it set or lifted, and `delayed` is the one that it gave a delay.
 type Morning {
   state: State,
   now: Moment,
@@ -377,6 +377,7 @@ type Morning {
   passenger: Text? = none,
   chosen: MeetingKey? = none,
   canceled: Text? = none,
+  delayed: Text? = none,
   splits: Splits = Splits {},
   reports: Reports = Reports(),
   whereabouts: Whereabouts = Whereabouts {},
@@ -546,7 +547,16 @@ fn Morning.change_train(edit self) {
     run = run.delayed(stop, @pick(DelayStart.all), @rng.below(30))
   }
 
-  if run.runs_forward() { update_train(edit @state, id, run, @now) }
+  @update(id, run)
+}
+
+fn Morning.update(edit self, id: Str, run: Train) {
+  if not run.runs_forward() { return }
+  if run.stops.map(it => it.platform) == @state.train(id).stops.map(it => it.platform) {
+    @delayed = id
+  }
+
+  update_train(edit @state, id, run, @now)
 }
 
 // A train that was due some time ago turns out to be only now coming in.
@@ -555,8 +565,7 @@ fn Morning.enter_late_delay(edit self) {
   run = @state.train(overdue.train)
   stop = run.position_of(overdue.station) else panic("it calls there")
   minutes = (@now - run.stops[stop].scheduled.arrives).seconds() / 60 + @rng.below(8)
-  late = run.delayed(stop, :arrival, minutes)
-  if late.runs_forward() { update_train(edit @state, overdue.train, late, @now) }
+  @update(overdue.train, run.delayed(stop, :arrival, minutes))
 }
 
 fn Morning.change_station(edit self) {
@@ -591,6 +600,7 @@ fn Morning.step(edit self, change: fn(edit Morning)) {
   @passenger = none
   @chosen = none
   @canceled = none
+  @delayed = none
   @now += 30s * @rng.below(6)
   @whereabouts.follow_routes(@state, @now)
   @absences.follow_lists(@state, @now)
@@ -600,8 +610,8 @@ fn Morning.step(edit self, change: fn(edit Morning)) {
   audit_notice(before, @state, @chosen, @now)
   @reports.audit(@state, edit @whereabouts)
   @whereabouts.audit(@state, @now)
-  @splits.audit(before, @state, @canceled, @now)
-  renumbered = if @canceled is none {
+  @splits.audit(before, @state, @canceled, @delayed, @now)
+  renumbered = if @canceled is none and @delayed is none {
     copy before
   } else {
     audit.renumber(before, @state, edit @absences, edit @picks)
@@ -629,11 +639,10 @@ test "whatever happens in a morning, every rule holds after each change" (seed: 
   }
 }
 
-fn delay_until(edit state: State, due: Meeting, expected: Moment, now: Moment) {
+fn delayed_until(state: State, due: Meeting, expected: Moment) -> Train {
   run = state.train(due.train)
   stop = run.position_of(due.station) else panic("it calls there")
-  late = run.delayed(stop, :arrival, (expected - run.stops[stop].scheduled.arrives).seconds() / 60)
-  if late.runs_forward() { update_train(edit state, due.train, late, now) }
+  run.delayed(stop, :arrival, (expected - run.stops[stop].scheduled.arrives).seconds() / 60)
 }
 
 fn Morning.meetings_about_now(self) -> List<Meeting> {
@@ -644,16 +653,19 @@ fn Morning.meetings_about_now(self) -> List<Meeting> {
 fn Morning.enter_last_minute_delay(edit self) {
   due = @rng.choice(@meetings_about_now()) else return
   expected = max(due.at, @now) + 1m * @rng.below(@pick([8, 30]))
-  delay_until(edit @state, due, expected, @now)
+  @update(due.train, delayed_until(@state, due, expected))
 }
 
 // Checks what would happen if each overdue train turned out to be only now coming in.
 fn Morning.try_overdue_trains(self) {
   for due in @meetings_about_now().filter(it => it.at < @now and it.attendant is not none) {
-    var state = copy @state, absences = copy @absences
+    late = delayed_until(@state, due, @now + 1m)
+    if not late.runs_forward() { continue }
+    var state = copy @state, absences = copy @absences, picks = Picks {}
     absences.follow_lists(@state, @now)
-    delay_until(edit state, due, @now + 1m, @now)
-    absences.audit(@state, state, none, @now)
+    update_train(edit state, due.train, late, @now)
+    renumbered = audit.renumber(@state, state, edit absences, edit picks)
+    absences.audit(renumbered, state, none, @now)
   }
 }
 
@@ -792,5 +804,32 @@ test "so it does when passengers are reported on their platforms" (seed: u32) {
     })
 
     _ = morning.try_ending_journeys()
+  }
+}
+
+// A train that's canceled, or that a passenger on one is to take, gets a delay, or has it put
+// right.
+fn Morning.correct_delay(edit self) {
+  canceled = @state.meetings.all().keys().filter(key => @state.meeting(key).is_canceled)
+  (journey, _) = @rng.choice(canceled) else return
+  due = @pick(@state.meetings_of(journey))
+  run = @state.train(due.train)
+  stop = @pick([0, run.position_of(due.station) else panic("it calls there")])
+  @update(due.train, run.delayed(stop, :arrival, @rng.below(@pick([1, 5, 40]))))
+}
+
+test "so it does when the delays of canceled trains are put right" (seed: u32) {
+  set_time_limit(120s)
+  var morning = Morning(seed)
+  for _ in 0..10 { morning.book() }
+  morning.now = at("09:50")
+  for _ in 0..60 {
+    morning.step(it => match it.rng.below(12) {
+      0..=2 => it.change_cancellation()
+      3..=7 => it.correct_delay()
+      8 => it.enter_last_minute_delay()
+      9 | 10 => it.report_waiting()
+      else => it.rebook_stranded()
+    })
   }
 }

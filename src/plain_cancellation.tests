@@ -8,28 +8,56 @@ pub fn is_canceled(state: State, ride: Ride) -> Bool {
   state.train(ride.train).canceled_from is some(last) and last < ride.to
 }
 
-// Each journey that has a canceled ride which was split off, and that ride.
-pub data Splits { rests: List<(Text, Ride)> = [] }
+// `rests` has each journey with a canceled ride that was split off, and that ride.
+pub data Splits { rests: List<(Text, Ride)> = [], canceled_at: Map<Text, Moment> = Map() }
 
-// Call this after each change. `train` is the one whose cancellation it set or lifted, if it did.
-pub fn Splits.audit(edit self, before: State, after: State, train: Text?, now: Moment) {
-  if train is some(id) and before.train(id).canceled_from != after.train(id).canceled_from {
-    for journey in before.journeys.all().keys() {
-      joined = @joined(before, journey, id, now)
-      expect booking.rides_of(after.meetings_of(journey)) == @split(after, journey, joined, id, now)
+// Call this after each change. `canceled` is the train whose cancellation it set or lifted, and
+// `delayed` is the one that it gave a delay.
+pub fn Splits.audit(
+  edit self,
+  before: State,
+  after: State,
+  canceled: Text?,
+  delayed: Text?,
+  now: Moment,
+) {
+  if canceled is some(id) and before.train(id).canceled_from != after.train(id).canceled_from {
+    @canceled_at[id] = now
+    for journey in journeys_on(before, id) {
+      joined = @joined(before, journey, now, rides => rides.last()?.train == id)
+      @rests.retain(((owner, rest)) => owner != journey or rest.train != id)
+      expect booking.rides_of(after.meetings_of(journey)) == @split(after, journey, joined)
+    }
+  }
+
+  if delayed is some(id) {
+    for journey in journeys_on(before, id) {
+      joined = @joined(before, journey, now, rides => rides_begun(after, rides, now) < rides.size)
+      expect booking.rides_of(after.meetings_of(journey)) == @split(after, journey, joined)
     }
   }
 
   @rests.retain(((journey, rest)) => booking.rides_of(after.meetings_of(journey)).has(rest))
 }
 
-fn Splits.joined(edit self, state: State, journey: Text, train: Str, now: Moment) -> List<Ride> {
+fn journeys_on(state: State, train: Str) -> List<Text> {
+  state.journeys.all().keys().filter(id => state.meetings_of(id).any(it => it.train == train))
+}
+
+// `is_to_join` is given the rides up to a split.
+fn Splits.joined(
+  edit self,
+  state: State,
+  journey: Text,
+  now: Moment,
+  is_to_join: fn([Ride]) -> Bool,
+) -> List<Ride> {
   var rides = List<Ride>()
   for number, ride in booking.rides_of(state.meetings_of(journey)) {
-    if ride.train == train and @rests.has((journey, ride)) {
-      @rests.retain(rest => rest != (journey, ride))
+    if @rests.has((journey, ride)) and is_to_join(rides) {
       off = state.meeting((journey, 2 * number - 1))
       if off.attendant is none or now < off.at + 2m {
+        @rests.retain(rest => rest != (journey, ride))
         rides[rides.size - 1].to = ride.to
         continue
       }
@@ -41,20 +69,14 @@ fn Splits.joined(edit self, state: State, journey: Text, train: Str, now: Moment
   rides
 }
 
-fn Splits.split(
-  edit self,
-  state: State,
-  journey: Text,
-  joined: [Ride],
-  train: Str,
-  now: Moment,
-) -> List<Ride> {
+// A ride is split if, by the times that are now expected, it had begun when it was canceled.
+fn Splits.split(edit self, state: State, journey: Text, joined: [Ride]) -> List<Ride> {
   var rides = List<Ride>()
   for ride in joined {
-    if ride.train == train
-        and state.train(train).canceled_from is some(last)
+    if state.train(ride.train).canceled_from is some(last)
+        and @canceled_at.get(ride.train) is some(time)
         and ride.from < last < ride.to
-        and rides_begun(state, rides + [Ride { ..ride, to: last }], now) > rides.size {
+        and rides_begun(state, rides + [Ride { ..ride, to: last }], time) > rides.size {
       rides.extend([Ride { ..ride, to: last }, Ride { ..ride, from: last }])
       @rests.push((journey, Ride { ..ride, from: last }))
     } else {
