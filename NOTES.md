@@ -58,6 +58,8 @@ Cancellations
 - A ride that the train won't finish is canceled. Both its meetings are uncovered, with the one problem `train_canceled`, and show no attendant or walk. They stay on the lists and follow delays, and nobody can be picked for them. The ride keeps its space.
 - Neither a canceled ride nor any later one counts as begun. The later ones stay booked and staffed.
 - A ride that had begun at an earlier stop is split where the train stops, however late the cancellation comes. The passenger gets an alighting there, at the same door, and the rest is a canceled ride. The journey's later meetings are renumbered, so they're in `changed` too.
+- After a delay to any of a journey's trains, a ride that was canceled whole is split if, by the new times, it had begun when it was canceled. The same goes after an earlier ride is restored. Its boarding is staffed as a new one, so it's uncovered if its time has passed. For a cancellation that an earlier release saved, the time is taken to be the latest that it can have been.
+- After such a delay, a split ride is canceled whole if, by the new times, it still hasn't begun, unless its rest was rebooked or its alighting has ended with an attendant.
 - A passenger may still be anywhere on a route that they'd set out on before the cancellation.
 - A request for a canceled ride is refused with one gap, at the first such boarding, whatever else it lacks. No search or suggestion offers one.
 - Lifting restores canceled rides, whose meetings are staffed as new ones and whose walks are planned from then. It joins a split ride again, unless the rest was rebooked, or the alighting between them has ended with an attendant.

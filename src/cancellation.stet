@@ -1,6 +1,8 @@
-// What canceling a train, or lifting that, does to one journey's rides. Replanning then sees to the
-// walks and the attendants.
+// What canceling a train, lifting that, or a later delay does to one journey's rides. Replanning
+// then sees to the times, the walks and the attendants.
 import ./meeting { Meeting }
+import ./state { State }
+import ./station { Id }
 import ./train { Train }
 
 // Cancels each ride on this train that it won't finish. One that began before the train's last stop
@@ -27,15 +29,19 @@ pub fn cut_short(booked: [Meeting], train: Str, run: Train, now: Moment) -> List
     if on.train != train or run.reaches(off.station) {
       meetings.extend([on, off])
     } else if run.serves(on.station, last_stop) and has_begun(meetings, on, now) {
-      early = Meeting(:alighting, on.train, run, on.space, last_stop)
-      rest = canceled(Meeting(:boarding, on.train, run, on.space, last_stop))
-      meetings.extend([on, early, Meeting { ..rest, is_split_off: true }, canceled(off)])
+      meetings.extend(split(on, off, run, last_stop))
     } else {
       meetings.extend([canceled(on), canceled(off)])
     }
   }
 
   meetings
+}
+
+fn split(on: Meeting, off: Meeting, run: Train, last_stop: Id) -> [Meeting; 4] {
+  early = Meeting(:alighting, on.train, run, on.space, last_stop)
+  rest = canceled(Meeting(:boarding, on.train, run, on.space, last_stop))
+  [on, early, Meeting { ..rest, is_split_off: true }, canceled(off)]
 }
 
 // Each ride on the train ends where it gets to, or has both ends canceled, with no attendant.
@@ -91,6 +97,59 @@ fn has_begun(earlier: [Meeting], boarding: Meeting, now: Moment) -> Bool {
 
 fn canceled(each: Meeting) -> Meeting {
   Meeting { ..each, is_canceled: true, attendant: none, picked: none }
+}
+
+// Splits each ride that was canceled whole, on any train, if it turns out to have begun by then.
+pub fn split_if_begun(state: State, booked: [Meeting], now: Moment) -> List<Meeting> {
+  var meetings = List<Meeting>()
+  for ride in 0..booked.size / 2 {
+    (on, off) = (booked[2 * ride], booked[2 * ride + 1])
+    if on.is_canceled {
+      run = state.train(on.train)
+      last_stop = run.canceled_from else panic("a canceled ride's train is canceled")
+
+      // If that time wasn't saved, take the latest that it can have been, so that nobody is missed.
+      time = run.canceled_at else min(now, on.period().starts - 1ms)
+      if run.serves(on.station, last_stop) and is_begun_by_trains(state, meetings, on, time) {
+        meetings.extend(split(on.restored(), off, run, last_stop))
+        continue
+      }
+    }
+
+    meetings.extend([on, off])
+  }
+
+  meetings
+}
+
+// Cancels the whole of each split ride that turns out not to have begun, unless the passenger has
+// been helped off it.
+pub fn join_if_not_begun(state: State, booked: [Meeting], now: Moment) -> List<Meeting> {
+  var meetings = List<Meeting>()
+  for each in booked {
+    if each.is_split_off
+        and meetings is [.., on, off]
+        and not is_begun_by_trains(state, meetings[..meetings.size - 2], on, now)
+        and not was_met(as_expected(state, off), now) {
+      meetings[meetings.size - 2] = canceled(on)
+      _ = meetings.pop()
+    } else {
+      meetings.push(each)
+    }
+  }
+
+  meetings
+}
+
+// This goes by the trains' expected times, which the meetings may not have followed yet.
+fn is_begun_by_trains(state: State, earlier: [Meeting], boarding: Meeting, time: Moment) -> Bool {
+  moved = earlier.map(each => as_expected(state, each))
+  has_begun(moved, as_expected(state, boarding.restored()), time)
+}
+
+fn as_expected(state: State, each: Meeting) -> Meeting {
+  (_, at) = state.place_and_time(each)
+  Meeting { ..each, at }
 }
 
 // Restores the canceled rides on this train. A split ride is joined again, unless the passenger has

@@ -275,3 +275,14 @@ test "a split connection is canceled whole if it turns out to have been missed" 
   // b1 still went to platform 3 for it, and needs notice to come back.
   expect lines(state, "ann")[1] == "10:42 nobody uncovered"
 }
+
+test "a cancellation that an earlier release saved is taken to be as late as it can have been" {
+  var state = aboard_to_c()
+  delay(edit state, "red-1", 0, 15, "10:05")
+  set_cancellation(edit state, "red-1", "b", at("10:08"))
+  expect state.trains.update("red-1", run => { run.canceled_at = none })
+  (minutes, clock, is_split) =
+    each<(DelayMinutes, Str, Bool)>((0, "10:09", true), (14, "10:09", false), (15, "10:20", false))
+  delay(edit state, "red-1", 0, minutes, clock)
+  expect rides(state) == if is_split { split_at_b() } else { [ride("red-1", "a", "c")] }
+}

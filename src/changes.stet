@@ -11,10 +11,32 @@ import ./station { Id, Station }
 import ./step_free { Closure }
 import ./train { Train }
 
+// Saves a delay or a platform change.
 pub fn update_train(edit state: State, id: Str, take run: Train, now: Moment) {
   before = copy state
+  is_delay = run.has_platforms_of(state.train(id))
   state.trains.put(id, run)
-  replan(edit state, before, state.meetings_on(id), now)
+
+  // A delay can change who was aboard a canceled train, which may be a later one of theirs.
+  if is_delay {
+    for journey in Set.of(state.meetings_on(id).map(key => key.0)) {
+      booked = state.meetings_of(journey)
+      if not booked.any(each => each.is_canceled) { continue }
+      joined = cancellation.join_if_not_begun(state, booked, now)
+      state.save_meetings(journey, cancellation.split_if_begun(state, joined, now))
+    }
+  }
+
+  // An attendant may have left this train's platform for a meeting that has just been canceled.
+  outings.remember(edit state, before, state.meetings_changed_since(before), now)
+  replan(edit state, before, state.meetings_on(id) + unstaffed_since(before, state), now)
+}
+
+// Returns the meetings that a change has left in need of an attendant, such as those that a split
+// adds.
+fn unstaffed_since(before: State, after: State) -> List<MeetingKey> {
+  after.meetings_changed_since(before)
+    .filter(key => after.meetings.get(key)?.needs_attendant() == true)
 }
 
 // Cancels the train from a station that it leaves, or with none lifts its cancellation. Any earlier
@@ -22,15 +44,19 @@ pub fn update_train(edit state: State, id: Str, take run: Train, now: Moment) {
 pub fn set_cancellation(edit state: State, id: Str, from: Id?, now: Moment) {
   if state.train(id).canceled_from == from { return }
   before = copy state
-  run = Train { ..state.train(id), canceled_from: from }
+  run = Train { ..state.train(id), canceled_from: from, canceled_at: from.map(_ => now) }
   state.trains.put(id, run)
   for journey in Set.of(state.meetings_on(id).map(key => key.0)) {
     restored = cancellation.lifted(state.meetings_of(journey), id, now)
-    state.save_meetings(journey, cancellation.cut_short(restored, id, run, now))
+    cut = cancellation.cut_short(restored, id, run, now)
+
+    // A ride that's restored may have taken them to another train that's canceled.
+    state.save_meetings(journey, cancellation.split_if_begun(state, cut, now))
   }
 
   altered = Set.of(state.meetings_changed_since(before).map(key => key.0))
-  replan(edit state, before, state.meetings_on(id).filter(key => altered.has(key.0)), now)
+  keys = state.meetings_on(id).filter(key => altered.has(key.0))
+  replan(edit state, before, keys + unstaffed_since(before, state), now)
 }
 
 pub fn save_layout(edit state: State, station: Str, take layout: Station, now: Moment) {

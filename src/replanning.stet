@@ -130,10 +130,7 @@ fn moved_with_trains(state: State, booked: [Meeting], now: Moment) -> List<Meeti
     invariant meetings.size == index and are_moved(state, booked, meetings)
     invariant every done, each in meetings { each.walk == booked[done].walk }
 
-    (platform, at) = state.trains.read(
-      was.train,
-      run => meeting.place_and_time(was.kind, run, was.station),
-    ) else panic("a train that's ridden is kept")
+    (platform, at) = state.place_and_time(was)
     meetings.push(
       if platform == was.platform and at == was.at {
         was

@@ -195,6 +195,25 @@ test "a ride can't be canceled whole once it has begun, unless its train never l
   }) == expected
 }
 
+test "nor can it stay canceled whole once a delay shows that it had begun" {
+  var before = sample_railway()
+  book(edit before, "first", [ride("red-1", "a", "c")])
+  on_time = before.train("red-1")
+  changes.update_train(edit before, "red-1", on_time.delayed(0, :arrival, 15), at("10:05"))
+  changes.set_cancellation(edit before, "red-1", "b", at("10:08"))
+  expect broken_at("10:09", before, "admin", state => {
+    canceled = state.train("red-1")
+    expect state.trains.update("red-1", run => { run.canceled_at = at("09:00") })
+    changes.update_train(
+      edit state,
+      "red-1",
+      state.train("red-1").delayed(0, :arrival, 0),
+      at("10:09"),
+    )
+    state.trains.put("red-1", canceled.delayed(0, :arrival, 0))
+  }) == "a passenger who's aboard gets off where their train stops short"
+}
+
 test "a meeting that's over can be renumbered, though its attendant's shift is gone" {
   var before = sample_railway()
   before.trains.put("green", samples.sample_train([("c", "1", "11:00"), ("d", "1", "11:20")]))

@@ -170,6 +170,12 @@ pub fn State.train(self, id: Str) -> Train {
   @trains.get(id) else panic("a train that's ridden is kept")
 }
 
+// Returns where and when the meeting's train is now expected.
+pub fn State.place_and_time(self, each: Meeting) -> (Id, Moment) {
+  @trains.read(each.train, run => meeting.place_and_time(each.kind, run, each.station))
+    else panic("a train that's ridden is kept")
+}
+
 pub fn State.journey(self, id: Str) -> Journey {
   @journeys.get(id) else panic("a meeting has a journey")
 }

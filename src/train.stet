@@ -16,7 +16,8 @@ pub data Train {
   name: Name,
   spaces: List<Space>,
   stops: List<Stop>,
-  canceled_from: Id? = none,  // a station that it arrives at, and never leaves
+  canceled_from: Id? = none,    // a station that it arrives at, and never leaves
+  canceled_at: Moment? = none,  // when that was entered, unless an earlier release saved it
 }
 
 pub type TrainFault = repeated_station | times_out_of_order
@@ -79,6 +80,10 @@ pub fn Train.has_timetable_of(self, other: Train) -> Bool {
   @spaces == other.spaces
     and @stops.map(stop => (stop.station, stop.scheduled))
       == other.stops.map(stop => (stop.station, stop.scheduled))
+}
+
+pub fn Train.has_platforms_of(self, other: Train) -> Bool {
+  @stops.map(stop => stop.platform) == other.stops.map(stop => stop.platform)
 }
 
 pub type DelayMinutes = Int where 0 <= it <= 1_440

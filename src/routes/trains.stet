@@ -26,7 +26,7 @@ pub data TrainView is Json {
 }
 
 pub fn view(id: Str, run: Train) -> TrainView {
-  Train { name, spaces, stops, canceled_from } = run
+  Train { name, spaces, stops, canceled_from, .. } = run
   TrainView { id, name, spaces, stops, canceled_from }
 }
 

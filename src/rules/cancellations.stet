@@ -29,18 +29,26 @@ fn stops_short(state: State, off: Meeting) -> Bool {
   }) == true
 }
 
-// A new cancellation takes in no ride that had begun before the stop where the train now ends.
+// A cancellation takes in no ride that had begun before the stop where the train now ends. News of
+// any of a journey's trains can show that one had, unless it's only of a platform.
 pub fn leave_nobody_aboard(before: State, after: State, now: Moment) -> Bool {
   after.trains.all_changes(before.trains, (id, earlier, later) => {
-    run = later else return true
-    last = run.canceled_from else return true
-    earlier?.canceled_from == last or after.meetings_on(id).all(((journey, index)) => {
-      on = after.meeting((journey, index))
-      if on.kind is :alighting or not on.is_canceled or not run.serves(on.station, last) {
-        return true
-      }
-
-      meeting.reached(after.meetings_of(journey)[..index] + [on.restored()], now) <= index
-    })
+    (earlier is some(was) and later is some(run) and not run.has_platforms_of(was))
+      or Set.of(after.meetings_on(id).map(key => key.0))
+        .all(journey => not is_left_aboard(before, after, after.meetings_of(journey), now))
   })
+}
+
+fn is_left_aboard(before: State, after: State, meetings: [Meeting], now: Moment) -> Bool {
+  for index, on in meetings {
+    if on.kind is :alighting or not on.is_canceled { continue }
+    run = after.train(on.train)
+    last = run.canceled_from else continue
+    is_new = before.trains.read(on.train, was => was.canceled_from == last) != true
+    time = if is_new { now } else { run.canceled_at else continue }
+    has_begun = meeting.reached(meetings[..index] + [on.restored()], time) > index
+    if has_begun and run.serves(on.station, last) { return true }
+  }
+
+  false
 }
