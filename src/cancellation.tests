@@ -6,6 +6,7 @@ import ./samples { at, book, during, lines, ride, sample_railway }
 import ./state { State }
 import ./step_free { Closure }
 import ./train { DelayMinutes }
+import ./waiting
 
 fn with_transfer() -> State {
   var state = sample_railway()
@@ -285,4 +286,20 @@ test "a cancellation that an earlier release saved is taken to be as late as it 
     each<(DelayMinutes, Str, Bool)>((0, "10:09", true), (14, "10:09", false), (15, "10:20", false))
   delay(edit state, "red-1", 0, minutes, clock)
   expect rides(state) == if is_split { split_at_b() } else { [ride("red-1", "a", "c")] }
+}
+
+test "a reported connection is split once its time has come, whatever is said of the earlier train" {
+  var state = with_green_connection()
+  waiting.report(edit state, ("ann", 2), at("10:28"))
+  if each(true, false) {
+    delay(edit state, "red-1", 1, 20, "10:30")
+  } else {
+    set_cancellation(edit state, "red-1", "a", at("10:30"))
+  }
+
+  (clock, expected) = each(("10:31", "11:15 nobody uncovered"), ("10:32", "10:55 c1 confirmed"))
+  set_cancellation(edit state, "green", "c", at(clock))
+  expect lines(state, "ann")[3] == expected
+  delay(edit state, "red-1", 1, 25, "10:40")
+  expect lines(state, "ann")[3] == expected
 }

@@ -1245,6 +1245,49 @@ test "a short delay leaves a canceled ride split, or whole, as it was" {
   })
 }
 
+// Ann has red-1 to b, which has a second attendant, and then green-1, which calls at c.
+fn with_green_connection(scene: fn(TestClient, TestClient, Str)) {
+  with_server(() => {
+    (admin, ann) = (set_up_railway(), sign_up("ann"))
+    _ = hire(admin, "spare-b", "b")
+    expect admin.post("/stations/b/shifts", shift_json("spare-b", "09:00", "13:00")).status() == 201
+    stops: List<(Id, Id, Str)> = [("b", "3", "10:35"), ("c", "1", "10:55"), ("d", "1", "11:15")]
+    expect admin.put("/trains/green-1", train_json(stops)).status() == 200
+    booked = book(ann, [ride("red-1", "a", "b"), ride("green-1", "b", "d")])
+    scene(admin, ann, "/journeys/{booked.text_at("id")}")
+  })
+}
+
+const met_at_c = "10:55 green-1 platform 1 staff-c confirmed"
+
+test "a passenger who was reported at a tight connection is met where it stops short" {
+  with_green_connection((admin, ann, journey) => {
+    wait_until("10:10")
+    expect delay(admin, "red-1", "b", 15).status() == 200
+    wait_until("10:35")
+    expect report_waiting(admin, journey, 2).status() == 200
+    wait_until("10:45")
+    expect cancel_train(admin, "green-1", "c").status() == 200
+    expect lines(admin.get("/stations/c/meetings"))[0] == met_at_c
+    expect rebook_stranded(admin).json_at("left") == "[{ann.get(journey).body}]"
+  })
+}
+
+test "a connection with a report has begun, however late the earlier train is said to be" {
+  (station, minutes) = each(("b", 20), ("a", 60))
+  with_green_connection((admin, ann, journey) => {
+    wait_until("10:28")
+    expect report_waiting(admin, journey, 2).status() == 200
+    wait_until("10:30")
+    expect delay(admin, "red-1", station, minutes).status() == 200
+    wait_until(each("10:32", "10:36"))
+    later = [ride("red-1", "a", "b"), ride("blue-2", "b", "d")]
+    expect rebook(ann, journey, later).text_at("error") == "already_begun"
+    expect cancel_train(admin, "green-1", "c").status() == 200
+    expect lines(ann.get(journey), "meetings")[3] == met_at_c
+  })
+}
+
 test "bookings, a delay and a closure that race leave nothing confirmed that shouldn't be" {
   with_server(() => {
     admin = set_up_railway()
