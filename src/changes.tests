@@ -607,6 +607,12 @@ fn Morning.step(edit self, change: fn(edit Morning)) {
   change(edit self)
 
   audit(@state, @now)
+  for id in @state.journeys.all().keys() {
+    booked = @state.meetings_of(id)
+    expect meeting.reached(booked, @now).ceil_div(2)
+      == plain_cancellation.rides_begun(@state, id, booking.rides_of(booked), @now)
+  }
+
   audit_notice(before, @state, @chosen, @now)
   @reports.audit(@state, edit @whereabouts)
   @whereabouts.audit(@state, @now)

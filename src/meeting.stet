@@ -86,12 +86,17 @@ pub fn reached(meetings: [Meeting], now: Moment) -> Size {
 }
 
 // Its ride isn't canceled, its time has come, and getting there from the meeting before doesn't
-// mean going back in time.
+// mean going back in time. Or else the passenger was reported at this or a later one whose time has
+// come, with no canceled ride on the way.
 pub spec fn may_have_met(meetings: [Meeting], index: Int, now: Moment) -> Bool {
-  meetings.get(index) is some(here)
-    and not here.is_canceled
-    and here.at - 3m <= now
-    and (meetings.get(index - 1) is not some(previous) or previous.at < here.at)
+  here = meetings.get(index) else return false
+  is_in_time =
+    here.at - 3m <= now and (meetings.get(index - 1) is not some(previous) or previous.at < here.at)
+  (is_in_time and not here.is_canceled) or any seen in index..meetings.size {
+    meetings[seen].is_waiting()
+      and meetings[seen].at - 3m <= now
+      and every between in index..seen + 1 { not meetings[between].is_canceled }
+  }
 }
 
 // Returns where and when the train is now expected.

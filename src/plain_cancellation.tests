@@ -23,6 +23,7 @@ pub fn Splits.audit(
 ) {
   if canceled is some(id) and before.train(id).canceled_from != after.train(id).canceled_from {
     @canceled_at[id] = now
+    audit_reported(before, after, id, now)
     for journey in journeys_on(before, id) {
       joined = @joined(before, journey, now, rides => rides.last()?.train == id)
       @rests.retain(((owner, rest)) => owner != journey or rest.train != id)
@@ -32,12 +33,27 @@ pub fn Splits.audit(
 
   if delayed is some(id) {
     for journey in journeys_on(before, id) {
-      joined = @joined(before, journey, now, rides => rides_begun(after, rides, now) < rides.size)
+      joined = @joined(before, journey, now, rides => not is_on_last(after, journey, rides, now))
       expect booking.rides_of(after.meetings_of(journey)) == @split(after, journey, joined)
     }
   }
 
   @rests.retain(((journey, rest)) => booking.rides_of(after.meetings_of(journey)).has(rest))
+}
+
+// The harm: a passenger who was seen on the platform, and put on, is never carried off unmet.
+fn audit_reported(before: State, after: State, train: Str, now: Moment) {
+  last = after.train(train).canceled_from else return
+  for journey in journeys_on(before, train) {
+    for ends in before.meetings_of(journey).chunks(2) {
+      (on, off) = (ends[0], ends[1])
+      is_put_on = on.train == train and on.is_waiting() and on.is_covered() and on.at - 3m <= now
+      if is_put_on and on.station < last < off.station {
+        expect after.meetings_of(journey)
+          .any(it => (it.kind, it.station, it.is_canceled) == (:alighting, last, false))
+      }
+    }
+  }
 }
 
 fn journeys_on(state: State, train: Str) -> List<Text> {
@@ -76,7 +92,7 @@ fn Splits.split(edit self, state: State, journey: Text, joined: [Ride]) -> List<
     if state.train(ride.train).canceled_from is some(last)
         and @canceled_at.get(ride.train) is some(time)
         and ride.from < last < ride.to
-        and rides_begun(state, rides + [Ride { ..ride, to: last }], time) > rides.size {
+        and is_on_last(state, journey, rides + [Ride { ..ride, to: last }], time) {
       rides.extend([Ride { ..ride, to: last }, Ride { ..ride, from: last }])
       @rests.push((journey, Ride { ..ride, from: last }))
     } else {
@@ -87,15 +103,35 @@ fn Splits.split(edit self, state: State, journey: Text, joined: [Ride]) -> List<
   rides
 }
 
-pub fn rides_begun(state: State, rides: [Ride], now: Moment) -> Size {
+// A report shows that they got to that ride, whatever is said of the earlier ones.
+fn is_on_last(state: State, journey: Str, rides: [Ride], now: Moment) -> Bool {
+  for first, ride in rides {
+    is_start = first == 0 or is_reported(state, journey, ride)
+    if is_start and first + rides_begun(state, journey, rides[first..], now) == rides.size {
+      return true
+    }
+  }
+
+  false
+}
+
+pub fn rides_begun(state: State, journey: Str, rides: [Ride], now: Moment) -> Size {
+  var begun: Size = 0
   for number, ride in rides {
+    if is_canceled(state, ride) { break }
     departs = times(state, ride.train, ride.from).departs
     is_missed =
       rides.get(number - 1) is some(last) and departs <= times(state, last.train, last.to).arrives
-    if is_canceled(state, ride) or is_missed or now < departs - 3m { return number }
+    got_there = is_reported(state, journey, ride) or (begun == number and not is_missed)
+    if got_there and departs - 3m <= now { begun = number + 1 }
   }
 
-  rides.size
+  begun
+}
+
+fn is_reported(state: State, journey: Str, ride: Ride) -> Bool {
+  state.meetings_of(journey)
+    .any(it => it.is_waiting() and (it.train, it.station) == (ride.train, ride.from))
 }
 
 fn times(state: State, train: Str, station: Str) -> Times {

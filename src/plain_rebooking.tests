@@ -34,7 +34,7 @@ fn queue_of(state: State, until: Moment, now: Moment) -> List<Place> {
   var queue = List<Place>()
   for id in state.journeys.all().keys() {
     boarding = state.meeting((id, 2 * (stranded_at(state, id, now) else continue)))
-    has_begun = rides_begun(state, booking.rides_of(state.meetings_of(id)), now) > 0
+    has_begun = rides_begun(state, id, booking.rides_of(state.meetings_of(id)), now) > 0
     if now - 3h <= boarding.at <= until { queue.push((not has_begun, boarding.at, id)) }
   }
 
@@ -43,7 +43,7 @@ fn queue_of(state: State, until: Moment, now: Moment) -> List<Place> {
 
 fn stranded_at(state: State, id: Str, now: Moment) -> Size? {
   rides = booking.rides_of(state.meetings_of(id))
-  for number in rides_begun(state, rides, now)..rides.size {
+  for number in rides_begun(state, id, rides, now)..rides.size {
     is_blocked = state.meeting((id, 2 * number)).walk?.way is some(:blocked(_))
     if is_blocked or is_canceled(state, rides[number]) { return number }
   }
@@ -74,7 +74,7 @@ pub fn audit_moves(before: State, after: State, rebooked: [Text], now: Moment) {
     (booked, meetings) = (before.meetings_of(id), after.meetings_of(id))
     expect meetings.map(it => it.station) == booked.map(it => it.station)
     if rebooked.has(id) {
-      begun = 2 * rides_begun(before, booking.rides_of(booked), now)
+      begun = 2 * rides_begun(before, id, booking.rides_of(booked), now)
       expect meetings[begun..].all(it => it.is_covered())
       continue
     }
