@@ -31,6 +31,7 @@ Walks
 Passengers who are waiting
 - A report that a passenger is on a boarding's platform is taken from 60 minutes before the train is expected to leave, until the meeting ends. At a transfer their earlier train has to be in, by its expected time, and one that's canceled short of there never is. A canceled ride takes no report. A second report is refused as a first would be, and otherwise changes nothing.
 - That boarding's walk is then done, whatever the time or the elevators. Its attendant needs the usual notice, and the ride doesn't count as begun any sooner.
+- From 3 minutes before its train leaves, a ride with a report counts as begun, and so do those before it, however late they're said to be.
 - A report stays through delays and a cancellation, and if the passenger changes where they get off. It goes if the train changes platform, if they change that ride's train or first station, or if they no longer come to it by the same train, or as the same ride of the journey. It doesn't keep them on a train that a dispatcher says they missed.
 - When a report goes, their new walk starts from the gate or their arrival platform, as any does. It also has to work from the platform where they were reported, even if by the clock they're still getting off. So does their way out, from then on.
 - A report can be taken back at any time. The walk is then planned in the time that's left, from every place on the routes that they were given before. The report itself no longer counts for where they may be.
@@ -56,7 +57,7 @@ Trains
 Cancellations
 - A train that's canceled from a station still arrives there, and never leaves. Another station replaces the first, as if that were lifted, and the same one changes nothing. Saving the train anew clears its cancellation, as it does its delays.
 - A ride that the train won't finish is canceled. Both its meetings are uncovered, with the one problem `train_canceled`, and show no attendant or walk. They stay on the lists and follow delays, and nobody can be picked for them. The ride keeps its space.
-- Neither a canceled ride nor any later one counts as begun. The later ones stay booked and staffed.
+- Neither a canceled ride nor any later one counts as begun. The later ones stay booked and staffed. But from a reported boarding on, they're split as if the earlier rides had run.
 - A ride that had begun at an earlier stop is split where the train stops, however late the cancellation comes. The passenger gets an alighting there, at the same door, and the rest is a canceled ride. The journey's later meetings are renumbered, so they're in `changed` too.
 - After a delay to any of a journey's trains, a ride that was canceled whole is split if, by the new times, it had begun when it was canceled. The same goes after an earlier ride is restored. Its boarding is staffed as a new one, so it's uncovered if its time has passed. For a cancellation that an earlier release saved, the time is taken to be the latest that it can have been.
 - After such a delay, a split ride is canceled whole if, by the new times, it still hasn't begun, unless its rest was rebooked or its alighting has ended with an attendant.
@@ -75,7 +76,7 @@ Rebooking stranded passengers
 Journeys
 - Once a meeting's time has come it can't be dropped, so the journey can't be canceled. The later rides can still change, and so can the stop where the passenger gets off.
 - A passenger is off the train 2 minutes after it arrives. Their own request to drop all the later rides is then refused, unless they can reach the gate step-free, within `gate_minutes` from now, by elevators that stay open, from their arrival platform, from every place on the routes that they were given there, and from any platform where they were reported. The refusal has one gap, at that alighting, and no suggestion. A dispatcher can still end the journey there.
-- A connection that leaves by the time that the passenger's train gets in never counts as begun, so it and the rides after it can always be changed.
+- A connection that leaves by the time that the passenger's train gets in doesn't count as begun without a report, so it and the rides after it can be changed.
 - Other trains are refused if the passenger may be stuck on the old platform. A dispatcher who knows better can end the journey at that station, which forgets the routes to the old train, and then book again.
 - A dispatcher who knows that a passenger missed ride N, counting from 0, adds `?missed_ride=N` to cancel or rebook from there. A boarding whose time has come is then refused, and gets a suggestion.
 - A suggestion keeps the same stations. It keeps each train that it can, from the first on. A new first train is the nearest in time that works, up to a day before or after, and a new connection is the earliest that works, within 3 hours. The search stops after 1,000 tries, so null doesn't prove that there's no way.

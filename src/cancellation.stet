@@ -1,6 +1,6 @@
 // What canceling a train, lifting that, or a later delay does to one journey's rides. Replanning
 // then sees to the times, the walks and the attendants.
-import ./meeting { Meeting }
+import ./meeting { Meeting, may_have_boarded }
 import ./state { State }
 import ./station { Id }
 import ./train { Train }
@@ -28,7 +28,7 @@ pub fn cut_short(booked: [Meeting], train: Str, run: Train, now: Moment) -> List
     (on, off) = (booked[2 * ride], booked[2 * ride + 1])
     if on.train != train or run.reaches(off.station) {
       meetings.extend([on, off])
-    } else if run.serves(on.station, last_stop) and has_begun(meetings, on, now) {
+    } else if run.serves(on.station, last_stop) and may_have_boarded(meetings, on, now) {
       meetings.extend(split(on, off, run, last_stop))
     } else {
       meetings.extend([canceled(on), canceled(off)])
@@ -74,7 +74,7 @@ spec fn is_carried_short(
     and run.canceled_from is some(last_stop)
     and run.serves(on.station, last_stop)
     and not run.gets_to(off.station)
-    and every index in 0..2 * ride + 1 { meeting.may_have_met(booked, index, now) }
+    and every index in 0..2 * ride + 1 { meeting.may_have_met(booked[..2 * ride + 1], index, now) }
 }
 
 spec fn is_first_on(booked: [Meeting], ride: Int, train: Str) -> Bool {
@@ -89,10 +89,6 @@ spec fn ends_early(booked: [Meeting], meetings: [Meeting], ride: Int, run: Train
     and (off.kind, off.train, off.space) == (:alighting, on.train, on.space)
     and off.station == run.canceled_from
     and not off.is_canceled
-}
-
-fn has_begun(earlier: [Meeting], boarding: Meeting, now: Moment) -> Bool {
-  meeting.reached(earlier + [boarding], now) > earlier.size
 }
 
 fn canceled(each: Meeting) -> Meeting {
@@ -110,7 +106,7 @@ pub fn split_if_begun(state: State, booked: [Meeting], now: Moment) -> List<Meet
 
       // If that time wasn't saved, take the latest that it can have been, so that nobody is missed.
       time = run.canceled_at else min(now, on.period().starts - 1ms)
-      if run.serves(on.station, last_stop) and is_begun_by_trains(state, meetings, on, time) {
+      if run.serves(on.station, last_stop) and had_boarded(state, meetings, on, time) {
         meetings.extend(split(on.restored(), off, run, last_stop))
         continue
       }
@@ -129,7 +125,7 @@ pub fn join_if_not_begun(state: State, booked: [Meeting], now: Moment) -> List<M
   for each in booked {
     if each.is_split_off
         and meetings is [.., on, off]
-        and not is_begun_by_trains(state, meetings[..meetings.size - 2], on, now)
+        and not had_boarded(state, meetings[..meetings.size - 2], on, now)
         and not was_met(as_expected(state, off), now) {
       meetings[meetings.size - 2] = canceled(on)
       _ = meetings.pop()
@@ -142,9 +138,9 @@ pub fn join_if_not_begun(state: State, booked: [Meeting], now: Moment) -> List<M
 }
 
 // This goes by the trains' expected times, which the meetings may not have followed yet.
-fn is_begun_by_trains(state: State, earlier: [Meeting], boarding: Meeting, time: Moment) -> Bool {
+fn had_boarded(state: State, earlier: [Meeting], boarding: Meeting, time: Moment) -> Bool {
   moved = earlier.map(each => as_expected(state, each))
-  has_begun(moved, as_expected(state, boarding.restored()), time)
+  may_have_boarded(moved, as_expected(state, boarding.restored()), time)
 }
 
 fn as_expected(state: State, each: Meeting) -> Meeting {

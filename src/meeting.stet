@@ -69,7 +69,8 @@ pub fn end_of(meetings: [Meeting]) -> Moment {
 }
 
 // Returns how many of a journey's meetings the passenger may have come to. A canceled ride isn't
-// among them, nor a train that leaves before theirs gets in, nor any after those.
+// among them, nor a train that leaves before theirs gets in, nor any after those. But a report
+// shows that they got to a boarding, however late the trains before it are said to be.
 pub fn reached(meetings: [Meeting], now: Moment) -> Size {
   // **Nobody is held to a train that they can't be on.**
   claim result <= meetings.size and every index in 0..result { may_have_met(meetings, index, now) }
@@ -79,10 +80,35 @@ pub fn reached(meetings: [Meeting], now: Moment) -> Size {
 
   for index, each in meetings {
     is_missed = index > 0 and each.at <= meetings[index - 1].at
-    if each.is_canceled or is_missed or each.period().starts > now { return index }
+    is_in_doubt = is_missed or each.period().starts > now
+    if each.is_canceled or (is_in_doubt and not is_seen_from(meetings, index, now)) { return index }
   }
 
   meetings.size
+}
+
+fn is_seen_from(meetings: [Meeting], first: Size, now: Moment) -> Bool {
+  for index in first..meetings.size {
+    each = meetings[index]
+    if each.is_canceled { return false }
+    if each.is_waiting() and each.period().starts <= now { return true }
+  }
+
+  false
+}
+
+// Returns whether the passenger may have got on at this boarding. One who was reported has to be
+// helped off, even if a ride before that is said to be canceled.
+pub fn may_have_boarded(earlier: [Meeting], boarding: Meeting, now: Moment) -> Bool {
+  meetings = earlier + [boarding]
+  if reached(meetings, now) == meetings.size { return true }
+  for first, each in meetings {
+    if each.is_waiting() and first + reached(meetings[first..], now) == meetings.size {
+      return true
+    }
+  }
+
+  false
 }
 
 // Its ride isn't canceled, its time has come, and getting there from the meeting before doesn't

@@ -46,7 +46,7 @@ fn is_left_aboard(before: State, after: State, meetings: [Meeting], now: Moment)
     last = run.canceled_from else continue
     is_new = before.trains.read(on.train, was => was.canceled_from == last) != true
     time = if is_new { now } else { run.canceled_at else continue }
-    has_begun = meeting.reached(meetings[..index] + [on.restored()], time) > index
+    has_begun = meeting.may_have_boarded(meetings[..index], on.restored(), time)
     if has_begun and run.serves(on.station, last) { return true }
   }
 
