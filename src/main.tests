@@ -1288,6 +1288,50 @@ test "a connection with a report has begun, however late the earlier train is sa
   })
 }
 
+// Ann is due on platform 3 at b by 10:52. Her boarding there is on hold from 10:10, so she's sent
+// to the gate, and the hold ends at `clock`.
+fn hold_connection_until(admin: TestClient, clock: Str) {
+  expect delay(admin, "blue-1", "b", 20).status() == 200
+  wait_until("10:10")
+  shift = admin.get("/stations/d/shifts").text_at("items.0.id")
+  expect admin.delete("/stations/d/shifts/{shift}").status() == 204
+  wait_until(clock)
+  expect admin.post("/stations/d/shifts", shift_json("staff-d", "09:00", "13:00")).status() == 201
+}
+
+test "a passenger who has the time to come back from the gate is confirmed, and stays so" {
+  with_journey(with_transfer(), (admin, ann, journey) => {
+    hold_connection_until(admin, "10:44")
+    expect ann.get(journey).text_at("status") == "confirmed"
+    wait_until("10:50")
+    expect delay(admin, "red-1", "a", 0).body == nothing_changed
+    expect ann.get(journey).text_at("status") == "confirmed"
+  })
+}
+
+test "one who hasn't is on the dispatchers' list" {
+  clock = each("10:48", "10:51", "10:53")
+  with_journey(with_transfer(), (admin, ann, journey) => {
+    hold_connection_until(admin, clock)
+    expect summary(ann.get(journey), "meetings.2") == "uncovered staff-b walk too_little_time"
+    expect lines(admin.get("/uncovered")) == ["10:55 blue-1 platform 3 staff-b uncovered"]
+  })
+}
+
+test "until they're reported or rebooked" {
+  with_journey(with_transfer(), (admin, ann, journey) => {
+    hold_connection_until(admin, "10:51")
+    if each(true, false) {
+      expect report_waiting(admin, journey, 2).status() == 200
+    } else {
+      expect rebook_stranded(admin).json_at("rebooked.0.rides")
+        == json.encode([ride("red-1", "a", "b"), ride("blue-2", "b", "d")])
+    }
+
+    expect ann.get(journey).text_at("status") == "confirmed"
+  })
+}
+
 test "bookings, a delay and a closure that race leave nothing confirmed that shouldn't be" {
   with_server(() => {
     admin = set_up_railway()
