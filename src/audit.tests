@@ -341,6 +341,34 @@ pub fn Whereabouts.audit(edit self, state: State, now: Moment) {
   }
 }
 
+// Whether they may have set out for the gate from the transfer to this boarding, which isn't
+// confirmed.
+pub fn Whereabouts.may_have_given_up(self, state: State, journey: Str, index: Size) -> Bool {
+  booked = state.meetings_of(journey)
+  index > 0
+    and meeting.status(booked, index) is not :confirmed
+    and not @of(journey, booked[index].station, [:alighting]).is_empty()
+}
+
+// The harm: nobody who may have set out for the gate is confirmed with no time to come back. Call
+// this after `audit`.
+pub fn Whereabouts.audit_returns(self, before: State, after: State, now: Moment) {
+  for ((journey, index), each) in after.meetings.all().to_list() {
+    if each.kind is :alighting or index == 0 or each.is_waiting() { continue }
+    if meeting.status(after.meetings_of(journey), index) is not :confirmed { continue }
+    booked = before.meetings_of(journey)
+    was = booked.find_where(it => it.kind is :boarding and it.station == each.station) else continue
+    if not @may_have_given_up(before, journey, was) { continue }
+
+    // With no way out still shown, they may have come back and boarded before this hold began.
+    if booked[was - 1].walk is none and each.at - 3m <= now { continue }
+    times = step_free_times(each.platform, usable_passages(after, each.station, now, each.at - 3m))
+    for place in @of(journey, each.station) {
+      expect times.get(place) is some(time) and now + time <= each.at - 3m
+    }
+  }
+}
+
 // Every train in the tests has one space at each door, and its stations are in alphabetical order.
 fn audit_spaces(all: [(MeetingKey, Meeting)]) {
   rides = all.chunks(2).map(ends => (ends[0].1, ends[1].1.station))

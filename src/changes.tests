@@ -686,6 +686,7 @@ fn Morning.step(edit self, change: fn(edit Morning)) {
   audit_notice(before, @state, @chosen, @now)
   @reports.audit(@state, edit @whereabouts)
   @whereabouts.audit(@state, @now)
+  @whereabouts.audit_returns(before, @state, @now)
   @splits.audit(before, @state, @canceled, @delayed, @now)
   renumbered = if @canceled is none and @delayed is none {
     copy before
@@ -906,6 +907,40 @@ test "so it does when the delays of canceled trains are put right" (seed: u32) {
       8 => it.enter_last_minute_delay()
       9 | 10 => it.report_waiting()
       else => it.rebook_stranded()
+    })
+  }
+}
+
+// The next ride of a passenger who's about to change trains loses its staff, or gets some back.
+fn Morning.change_hold(edit self) {
+  changing = @state.meetings.all().keys().filter(key => {
+    key.1 > 0 and key.1 % 2 == 0 and (@state.meeting(key).at - @now).abs() < 30m
+  })
+
+  (journey, index) = @rng.choice(changing) else return
+  each = @state.meeting((journey, index + @pick([0, 1, 1])))
+  if each.attendant is some(attendant) {
+    keys = @state.shifts.all_with_key(it => it.attendant, attendant).keys()
+    remove_shifts(edit @state, keys, @now)
+  } else {
+    add_shift(edit @state, each.station, @new_id(), shift("{each.station}1"), @now)
+  }
+}
+
+test "so it does when connections go on hold, and come off it" (seed: u32) {
+  set_time_limit(120s)
+  var morning = Morning(seed)
+  for _ in 0..10 { morning.book() }
+  morning.now = at("09:50")
+  for _ in 0..60 {
+    morning.step(it => match it.rng.below(12) {
+      0..=5 => it.change_hold()
+      6 => it.change_journey()
+      7 => it.enter_last_minute_delay()
+      8 => it.change_cancellation()
+      9 => it.report_waiting()
+      10 => it.rebook_stranded()
+      else => it.change_station()
     })
   }
 }

@@ -217,8 +217,13 @@ fn World.obstacle(self, wish: Wish, wanted: [Meeting], booked: [Meeting], index:
   if from == "gate" or is_off { places.append(@places(wish.journey, here.station)) }
 
   // A route stays while it works, and the audit has checked that the saved ones do. If a way out
-  // was shown beside it, it has to work from there too. A way out that's over stays as it was.
+  // was shown beside it, it has to work from there too, and from now if they may have taken that. A
+  // way out that's over stays as it was.
   if here.walk is some(given) and given.way is not :done {
+    if here.kind is :boarding and @whereabouts.may_have_given_up(@state, wish.journey, index) {
+      return @obstacle_from(places, to, here.station, max(starts, @now), ends)
+    }
+
     is_same_transfer = index == 0 or booked.get(index - 1)?.at == wanted[index - 1].at
     is_same = here.kind is :alighting or (given.from == from and is_same_transfer and @now < ends)
     had_both = index > 0 and here.kind is :boarding and booked[index - 1].walk is not none
