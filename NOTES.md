@@ -7,7 +7,7 @@
 ## Rules that must always hold
 1. I'm never told that I'll be helped onto a train unless someone will help me off it. Until I'm off, my boarding is never confirmed unless, where I get off, I have a confirmed next boarding or a step-free way out.
 2. My journey is booked whole or not at all.
-3. I have time to change trains by the step-free route.
+3. I have time to change trains by the step-free route. I'm never confirmed on a train that I have no time to get to.
 4. I'm never sent to an elevator that's closed.
 5. The employee who's to meet me is on shift, and can get to my platform in time from their other meetings. One who was sent to another platform is never confirmed for my train without the time to come back, unless a dispatcher picks them.
 6. After a delay or a platform change, each of my meetings follows my train, and either has an employee or is shown to the dispatcher as uncovered.
@@ -26,6 +26,7 @@ Walks
 - If a train comes forward, even by a minute, the whole walk to it has to fit in the time that's left.
 - While the boarding after a transfer isn't confirmed, for any reason, the alighting before it needs a route to the gate. With none it's uncovered, and its own boarding is on hold, which can reach back through several rides. A passenger who's off the train by then isn't given one. The journey shows as disrupted, and its later rides stay booked.
 - A passenger who's shown both a way out and a transfer may have taken either. So when those are next planned, as when the boarding is confirmed again, each has to work from every place on both.
+- Once they may have set out for the gate, their boarding is confirmed again only if they can reach it from all those places in the time that's left, or are reported there. Its walk then starts from that moment. That goes for a later hold too, unless it begins when they're already due on the platform.
 - A refusal doesn't list a way out that would be needed only because a later ride lacks help.
 
 Passengers who are waiting

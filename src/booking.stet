@@ -243,10 +243,17 @@ fn meeting_for(kind: Kind, ride: Ride, run: Train, space: Space, booked: Meeting
 }
 
 // If a boarding's time has come without the passenger, the walk that they were given didn't get
-// them there. One who's been reported is there, unless they're now to come by another train.
+// them there. Nor is it under way if they may have set out for the gate. One who's been reported is
+// there, unless they're now to come by another train.
 fn keeps_walk(wish: Wish, booked: [Meeting], ride: Size, boarding: Meeting, now: Moment) -> Bool {
-  is_overdue = 2 * ride >= wish.reached and boarding.period().starts <= now
-  if not boarding.is_waiting() { return not is_overdue }
+  is_to_begin = 2 * ride >= wish.reached
+  is_overdue = is_to_begin and boarding.period().starts <= now
+  if not boarding.is_waiting() {
+    may_have_gone =
+      0 < 2 * ride < booked.size and planning.detour_at(booked, 2 * ride - 1, now) is :taken
+    return not is_overdue and not (is_to_begin and may_have_gone)
+  }
+
   comes_the_same_way = booked.get(2 * ride - 1)?.train == wish.rides.get(ride - 1)?.train
   comes_the_same_way and not (is_overdue and wish.has_missed)
 }

@@ -14,19 +14,24 @@ pub const length = time_to_get_ready + time_to_finish
 
 pub type Kind = boarding | alighting
 
+// Whether a passenger who's changing trains may have set out for the gate, and if so, whether their
+// next boarding has been confirmed since.
+pub type Detour = not_taken | taken | called_back
+
 pub data Meeting {
   kind: Kind,
   train: Id,
   space: Space,
   station: Id,
   platform: Id,
-  at: Moment,                  // when the train is expected to leave, or an alighting's to arrive
-  walk: Walk?,                 // to a boarding, or from an alighting to the gate
-  attendant: Text?,            // a member's id
-  picked: Text? = none,        // the attendant whom a dispatcher chose, until the meeting moves
-  is_canceled: Bool = false,   // Its train won't finish this ride.
+  at: Moment,  // when the train is expected to leave, or an alighting's to arrive
+  walk: Walk?,  // to a boarding, or from an alighting to the gate
+  attendant: Text?,  // a member's id
+  picked: Text? = none,  // the attendant whom a dispatcher chose, until the meeting moves
+  is_canceled: Bool = false,  // Its train won't finish this ride.
   is_split_off: Bool = false,  // It's the boarding of the canceled rest of the ride before.
-  is_off: Bool = false,        // It's an alighting, and they've been reported at the next boarding.
+  is_off: Bool = false,  // It's an alighting, and they've been reported at the next boarding.
+  detour: Detour = :not_taken,  // from an alighting
 }
 
 // It's at the train's platform and time, and has no walk or attendant yet.

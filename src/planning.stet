@@ -1,5 +1,5 @@
 // Fits one journey's meetings to the stored railway. Booking and replanning both use this.
-import ./meeting { Meeting }
+import ./meeting { Detour, Meeting }
 import ./period { Period }
 import ./roster { Duty, Roster }
 import ./state { MeetingKey, State }
@@ -91,7 +91,8 @@ pub fn resumed_walk(state: State, booked: [Meeting], index: Size, now: Moment) -
 }
 
 // Gives each alighting the walk to the gate that it needs. That depends on whether the next
-// boarding is confirmed, so call this once the ways in are planned and the meetings are staffed.
+// boarding is confirmed, so call this once the ways in are planned and the meetings are staffed. It
+// can put that boarding out of reach, if the passenger may have set out for the gate already.
 pub fn plan_ways_out(state: State, edit meetings: List<Meeting>, booked: [Meeting], now: Moment) {
   claim differ_only_in_walks(meetings, old meetings)
 
@@ -100,7 +101,10 @@ pub fn plan_ways_out(state: State, edit meetings: List<Meeting>, booked: [Meetin
     each.kind is :boarding or has_its_walk(state, meetings, index, now)
   }
 
-  claim every index, each in meetings { each.kind is :alighting or each == (old meetings)[index] }
+  claim every index, each in meetings {
+    each.kind is :alighting or each.is_waiting() == (old meetings)[index].is_waiting()
+  }
+
   claim if has_ways_in(state, old meetings, now) {
     every index in 0..meetings.size { has_its_walk(state, meetings, index, now) }
   }
@@ -112,11 +116,14 @@ pub fn plan_ways_out(state: State, edit meetings: List<Meeting>, booked: [Meetin
     }
 
     invariant every other, each in meetings {
-      each.kind is :alighting or each == (old meetings)[other]
+      each.kind is :alighting or each.is_waiting() == (old meetings)[other].is_waiting()
     }
 
+    invariant if has_ways_in(state, old meetings, now) { has_ways_in(state, meetings, now) }
+
+    if meetings[index].kind is :boarding { continue }
+    follow_detour(state, edit meetings, booked, index, now)
     here = meetings[index]
-    if here.kind is :boarding { continue }
     layout = state.layout(here.station)
     if not needs_way_out(meetings, index, now) {
       meetings[index].walk = none
@@ -139,19 +146,68 @@ pub fn plan_ways_out(state: State, edit meetings: List<Meeting>, booked: [Meetin
   }
 }
 
-fn needs_way_out(meetings: [Meeting], index: Size, now: Moment) -> Bool {
-  here = meetings[index]
-  goes_on = meetings[index + 1..] is [on, off, ..] and on.is_covered() and off.is_covered()
-  has_left = here.walk is none and here.period().ends <= now
-  not here.is_canceled and not goes_on and not has_left
+// Returns whether the boarding after this alighting is confirmed.
+fn goes_on(meetings: [Meeting], index: Size) -> Bool {
+  meetings[index + 1..] is [on, off, ..] and on.is_covered() and off.is_covered()
 }
 
-// Returns whether an alighting lacks a way out that it needs, or has one that it doesn't.
+fn needs_way_out(meetings: [Meeting], index: Size, now: Moment) -> Bool {
+  here = meetings[index]
+  has_left = here.walk is none and here.period().ends <= now
+  not here.is_canceled and not goes_on(meetings, index) and not has_left
+}
+
+// A passenger who may have set out for the gate turns back only when their next boarding is
+// confirmed. So its walk then has to fit in the time that's left.
+fn follow_detour(
+  state: State,
+  edit meetings: List<Meeting>,
+  booked: [Meeting],
+  index: Size,
+  now: Moment,
+) {
+  meetings[index].detour = detour_at(meetings, index, now)
+  if meetings[index].detour is not :taken or not goes_on(meetings, index) { return }
+
+  next = meetings[index + 1]
+  if not next.is_waiting() {
+    layout = state.layout(next.station)
+    transfer = way_in(meetings, index + 1, layout)
+    errand = Errand { ..transfer, period: transfer.period.not_before(now), is_off: true }
+    elsewhere = whereabouts(booked, [index], next, now)
+    closures = state.closures_at(next.station)
+    back = walk.plan(errand, next.walk, layout.passages, closures, now, elsewhere)
+    meetings[index + 1].walk = back
+  }
+
+  if goes_on(meetings, index) { meetings[index].detour = :called_back }
+}
+
+// Returns what's known of the passenger of this alighting, until their transfer is planned again.
+pub fn detour_at(meetings: [Meeting], index: Size, now: Moment) -> Detour {
+  here = meetings[index]
+  is_still_on_train = now <= here.period().ends and not here.is_off
+  if is_still_on_train or index + 1 == meetings.size { return :not_taken }
+  has_set_out = here.walk is some(out) and out.way is :open(_) and out.period.starts < now
+  if has_set_out or is_let_down(meetings, index, now) { :taken } else { here.detour }
+}
+
+// They were called back, and that boarding has stopped being confirmed before they could board.
+fn is_let_down(meetings: [Meeting], index: Size, now: Moment) -> Bool {
+  meetings[index].detour is :called_back
+    and not goes_on(meetings, index)
+    and meetings.get(index + 1) is some(next)
+    and now < next.period().starts
+}
+
+// Returns whether an alighting lacks a way out that it needs, or has one that it doesn't, or has a
+// detour that doesn't suit the next boarding.
 pub fn has_outdated_way_out(meetings: [Meeting], now: Moment) -> Bool {
   for index, each in meetings {
-    if each.kind is :alighting and needs_way_out(meetings, index, now) == (each.walk is none) {
-      return true
-    }
+    if each.kind is :boarding { continue }
+    is_to_turn_back = each.detour is :taken and goes_on(meetings, index)
+    if is_to_turn_back or is_let_down(meetings, index, now) { return true }
+    if needs_way_out(meetings, index, now) == (each.walk is none) { return true }
   }
 
   false
@@ -169,8 +225,9 @@ pub spec fn was_seen_on(boarding: Meeting, platform: Id) -> Bool {
 }
 
 pub spec fn differ_only_in_walks(these: [Meeting], those: [Meeting]) -> Bool {
-  these.size == those.size
-    and every index, each in these { each == Meeting { ..those[index], walk: each.walk } }
+  these.size == those.size and every index, each in these {
+    each == Meeting { ..those[index], walk: each.walk, detour: each.detour }
+  }
 }
 
 // The meeting is at its train's platform, when that's expected to leave or to arrive.

@@ -34,12 +34,12 @@ pub fn replan(
   for release in releases { keep_attendant(edit state, release, now) }
 
   staff(edit state, keys + near_freed(before, state), releases, chosen, now)
+  var staffed = copy state
   for journey in journeys { plan_ways_out(edit state, journey, now) }
 
   // Staffing can confirm a boarding in any journey, or put it on hold. Planning that journey's
   // walks again can then put a boarding out of reach, whose attendant an alighting may want.
   loop {
-    staffed = copy state
     for journey in Set.of(state.meetings_changed_since(before).map(key => key.0)) {
       follow_staff(edit state, journey, now)
     }
@@ -47,6 +47,7 @@ pub fn replan(
     waiting = near_freed(staffed, state)
     if waiting.is_empty() { break }
     staff(edit state, waiting, releases, chosen, now)
+    staffed = copy state
   }
 
   outings.remember(edit state, before, freed(before, state), now)

@@ -77,7 +77,8 @@ fn guard_passengers(before: State, after: State, edit tx: Tx) {
       or (earlier is some(was)
         and later is some(each)
         and is_only_restaffed(after, was, each)
-        and (each.walk == was.walk or may_alter_walks(before, after, id, tx)))
+        and ((each.walk, each.detour) == (was.walk, was.detour)
+          or may_alter_walks(before, after, id, tx)))
   })
 
   tx.guard_rule("a passenger changes only their own journeys", own_journeys and own_meetings)
@@ -107,7 +108,8 @@ fn may_alter_walks(before: State, after: State, journey: Str, tx: Tx) -> Bool {
 // Apart from its walk, it may only gain an attendant. It loses one only if it can't be reached, and
 // to an alighting.
 fn is_only_restaffed(after: State, was: Meeting, each: Meeting) -> Bool {
-  if each != Meeting { ..was, attendant: each.attendant, walk: each.walk } { return false }
+  Meeting { walk, detour, .. } = each
+  if each != Meeting { ..was, attendant: each.attendant, walk, detour } { return false }
   attendant = was.attendant else return true
   if each.attendant == attendant { return true }
   (was.is_out_of_reach() or each.is_out_of_reach())

@@ -201,7 +201,7 @@ fn report(before: State, after: State) -> Response {
     was = before.meetings.get(key) else return true
     is_hidden = hides_walk(each) and each.is_waiting() == was.is_waiting()
     walk = if is_hidden { was.walk } else { each.walk }
-    was != Meeting { ..each, picked: was.picked, is_off: was.is_off, walk }
+    was != Meeting { ..each, picked: was.picked, is_off: was.is_off, detour: was.detour, walk }
   })
 
   http.json_of(200, Report { changed: changed.map(key => work_item(after, key)) })
