@@ -303,3 +303,50 @@ test "a reported connection is split once its time has come, whatever is said of
   delay(edit state, "red-1", 1, 25, "10:40")
   expect lines(state, "ann")[3] == expected
 }
+
+// Ann is helped off at b at 10:25.
+fn helped_off_at_b() -> State {
+  var state = aboard_to_c()
+  delay(edit state, "red-1", 1, 5, "10:05")
+  set_cancellation(edit state, "red-1", "b", at("10:05"))
+  state
+}
+
+test "an alighting that ended with an attendant counts through any corrections that leave it ended" {
+  var state = helped_off_at_b()
+  match each(0..3) {
+    0 => {
+      var run = state.train("red-1")
+      run.stops[1].platform = "3"
+      changes.update_train(edit state, "red-1", run, at("10:28"))
+    }
+    1 => {
+      delay(edit state, "red-1", 1, 4, "10:28")
+      delay(edit state, "red-1", 1, 12, "10:35")
+    }
+    else => {
+      delay(edit state, "red-1", 1, 15, "10:28")
+      delay(edit state, "red-1", 1, 4, "10:29")
+    }
+  }
+
+  set_cancellation(edit state, "red-1", none, at("10:36"))
+  expect rides(state) == split_at_b()
+}
+
+test "it doesn't count if the train wasn't in after all, and nobody met it when it was" {
+  var state = helped_off_at_b()
+  changes.remove_shifts(edit state, [("b", "b1")], at("10:28"))
+  delay(edit state, "red-1", 1, 15, "10:28")
+  set_cancellation(edit state, "red-1", none, at("10:38"))
+  expect rides(state) == [ride("red-1", "a", "c")]
+}
+
+test "nor does late news of an earlier train join a ride that they've been helped off" {
+  var state = with_green_connection()
+  set_cancellation(edit state, "green", "c", at("10:36"))
+  delay(edit state, "green", 1, 2, "10:36")
+  delay(edit state, "green", 1, 1, "11:00")
+  delay(edit state, "red-1", 1, 20, "11:00")
+  expect rides(state).size == 3
+}

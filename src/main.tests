@@ -1332,6 +1332,27 @@ test "until they're reported or rebooked" {
   })
 }
 
+test "a passenger who was helped off isn't put back on by a correction that leaves the train in" {
+  (minutes, rides) = each<(Int, List<Ride>)>((4, split_at_b()), (15, [ride("red-1", "a", "c")]))
+  with_journey([ride("red-1", "a", "c")], (admin, ann, journey) => {
+    wait_until("10:05")
+    expect delay(admin, "red-1", "b", 5).status() == 200
+    expect cancel_train(admin, "red-1", "b").status() == 200
+    wait_until("10:28")
+    expect delay(admin, "red-1", "b", minutes).status() == 200
+    scenarios.kill()
+    scenarios.start([])
+    expect admin.delete("/trains/red-1/cancellation").status() == 200
+    expect has_rides(ann.get(journey), rides)
+    listed = admin.get("/uncovered")
+    if minutes == 4 {
+      expect listed.int_at("items.1.number") == 2 and listed.text_at("items.1.station") == "b"
+    } else {
+      expect lines(listed) == []
+    }
+  })
+}
+
 test "bookings, a delay and a closure that race leave nothing confirmed that shouldn't be" {
   with_server(() => {
     admin = set_up_railway()
