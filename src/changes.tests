@@ -944,3 +944,49 @@ test "so it does when connections go on hold, and come off it" (seed: u32) {
     })
   }
 }
+
+// A train that a passenger is on is canceled from one of the stops on their way.
+fn Morning.stop_short(edit self) {
+  rides = @state.meetings.all().values().chunks(2).map(ends => (ends[0], ends[1]))
+  (on, off) = @rng.choice(
+    rides.filter(((on, off)) => not on.is_canceled and on.at <= @now < off.at)
+  ) else return
+  run = @state.train(on.train)
+  stop = @rng.choice(run.stops.filter(it => on.station < it.station < off.station)) else return
+  if run.canceled_from is not none { return }
+  set_cancellation(edit @state, on.train, stop.station, @now)
+  @canceled = on.train
+}
+
+// A train that has stopped short gets another time or platform there, or goes on after all.
+fn Morning.correct_last_stop(edit self) {
+  stopped = @state.meetings.all().values().filter(it => it.is_split_off and it.at < @now)
+  rest = @rng.choice(stopped) else return
+  var run = @state.train(rest.train)
+  stop = run.position_of(rest.station) else panic("it calls there")
+  match @rng.below(4) {
+    0 => {
+      set_cancellation(edit @state, rest.train, none, @now)
+      @canceled = rest.train
+    }
+    1 => {
+      run.stops[stop].platform = @pick(sample_station().platforms)
+      @update(rest.train, run)
+    }
+    else => @update(rest.train, run.delayed(stop, :arrival, @rng.below(8)))
+  }
+}
+
+test "so it does when trains stop short, and their arrivals are corrected" (seed: u32) {
+  set_time_limit(120s)
+  var morning = Morning(seed)
+  for _ in 0..15 { morning.book() }
+  morning.now = at("09:50")
+  for _ in 0..60 {
+    morning.step(it => match it.rng.below(8) {
+      0..=3 => it.stop_short()
+      4..=6 => it.correct_last_stop()
+      else => it.change_station()
+    })
+  }
+}

@@ -8,8 +8,29 @@ pub fn is_canceled(state: State, ride: Ride) -> Bool {
   state.train(ride.train).canceled_from is some(last) and last < ride.to
 }
 
-// `rests` has each journey with a canceled ride that was split off, and that ride.
-pub data Splits { rests: List<(Text, Ride)> = [], canceled_at: Map<Text, Moment> = Map() }
+// `rests` has each journey with a canceled ride that was split off, and that ride. `off_by`
+// has, for each of those whose passenger was helped off, a time by which they had been.
+pub data Splits {
+  rests: List<(Text, Ride)> = [],
+  canceled_at: Map<Text, Moment> = Map(),
+  off_by: Map<(Text, Ride), Moment> = Map(),
+}
+
+// Returns whether the alighting before this rest has ended with an attendant, as it's now expected.
+fn Splits.is_off(self, state: State, journey: Text, rest: Ride, now: Moment) -> Bool {
+  @off_by.get((journey, rest)) is some(time)
+    and times(state, rest.train, rest.from).arrives + 2m <= min(time, now)
+}
+
+fn Splits.watch_alightings(edit self, state: State, now: Moment) {
+  for (journey, rest) in copy @rests {
+    off = state.meetings_of(journey).first_where(it => it.station == rest.from)
+      else panic("they get off there")
+    if off.at + 2m <= now and (off.attendant is not none or @is_off(state, journey, rest, now)) {
+      @off_by[(journey, rest)] = now
+    }
+  }
+}
 
 // Call this after each change. `canceled` is the train whose cancellation it set or lifted, and
 // `delayed` is the one that it gave a delay.
@@ -21,11 +42,12 @@ pub fn Splits.audit(
   delayed: Text?,
   now: Moment,
 ) {
+  @watch_alightings(before, now)
   if canceled is some(id) and before.train(id).canceled_from != after.train(id).canceled_from {
     @canceled_at[id] = now
     audit_reported(before, after, id, now)
     for journey in journeys_on(before, id) {
-      joined = @joined(before, journey, now, rides => rides.last()?.train == id)
+      joined = @joined(before, after, journey, now, rides => rides.last()?.train == id)
       @rests.retain(((owner, rest)) => owner != journey or rest.train != id)
       expect booking.rides_of(after.meetings_of(journey)) == @split(after, journey, joined)
     }
@@ -33,12 +55,15 @@ pub fn Splits.audit(
 
   if delayed is some(id) {
     for journey in journeys_on(before, id) {
-      joined = @joined(before, journey, now, rides => not is_on_last(after, journey, rides, now))
+      joined =
+        @joined(before, after, journey, now, rides => not is_on_last(after, journey, rides, now))
       expect booking.rides_of(after.meetings_of(journey)) == @split(after, journey, joined)
     }
   }
 
   @rests.retain(((journey, rest)) => booking.rides_of(after.meetings_of(journey)).has(rest))
+  rests = copy @rests
+  @off_by.retain((rest, _) => rests.has(rest))
 }
 
 // The harm: a passenger who was seen on the platform, and put on, is never carried off unmet.
@@ -63,23 +88,23 @@ fn journeys_on(state: State, train: Str) -> List<Text> {
 // `is_to_join` is given the rides up to a split.
 fn Splits.joined(
   edit self,
-  state: State,
+  before: State,
+  after: State,
   journey: Text,
   now: Moment,
   is_to_join: fn([Ride]) -> Bool,
 ) -> List<Ride> {
   var rides = List<Ride>()
-  for number, ride in booking.rides_of(state.meetings_of(journey)) {
-    if @rests.has((journey, ride)) and is_to_join(rides) {
-      off = state.meeting((journey, 2 * number - 1))
-      if off.attendant is none or now < off.at + 2m {
-        @rests.retain(rest => rest != (journey, ride))
-        rides[rides.size - 1].to = ride.to
-        continue
-      }
+  for ride in booking.rides_of(before.meetings_of(journey)) {
+    if @rests.has((journey, ride))
+        and is_to_join(rides)
+        and not @is_off(after, journey, ride, now) {
+      @rests.retain(rest => rest != (journey, ride))
+      @off_by.swap_remove((journey, ride))
+      rides[rides.size - 1].to = ride.to
+    } else {
+      rides.push(ride)
     }
-
-    rides.push(ride)
   }
 
   rides
