@@ -65,6 +65,7 @@ Cancellations
 - A passenger may still be anywhere on a route that they'd set out on before the cancellation.
 - A request for a canceled ride is refused with one gap, at the first such boarding, whatever else it lacks. No search or suggestion offers one.
 - Lifting restores canceled rides, whose meetings are staffed as new ones and whose walks are planned from then. It joins a split ride again, unless the rest was rebooked, or the alighting between them has ended with an attendant.
+- That alighting still counts as met after any correction of its time or platform that leaves it ended, though it may no longer show its attendant. If the train is said not to be in yet, it counts again only if that's taken back, or it ends with an attendant again.
 
 Rebooking stranded passengers
 - A journey is stranded at the first of its rides that both hasn't begun, and is canceled or has a boarding that can't be reached. A rebooking takes each journey whose stranded boarding is expected from 3 hours ago through `until`.

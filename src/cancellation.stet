@@ -126,7 +126,7 @@ pub fn join_if_not_begun(state: State, booked: [Meeting], now: Moment) -> List<M
     if each.is_split_off
         and meetings is [.., on, off]
         and not had_boarded(state, meetings[..meetings.size - 2], on, now)
-        and not was_met(as_expected(state, off), now) {
+        and not as_expected(state, off, now).was_met(now) {
       meetings[meetings.size - 2] = canceled(on)
       _ = meetings.pop()
     } else {
@@ -139,13 +139,13 @@ pub fn join_if_not_begun(state: State, booked: [Meeting], now: Moment) -> List<M
 
 // This goes by the trains' expected times, which the meetings may not have followed yet.
 fn had_boarded(state: State, earlier: [Meeting], boarding: Meeting, time: Moment) -> Bool {
-  moved = earlier.map(each => as_expected(state, each))
-  may_have_boarded(moved, as_expected(state, boarding.restored()), time)
+  moved = earlier.map(each => as_expected(state, each, time))
+  may_have_boarded(moved, as_expected(state, boarding.restored(), time), time)
 }
 
-fn as_expected(state: State, each: Meeting) -> Meeting {
-  (_, at) = state.place_and_time(each)
-  Meeting { ..each, at }
+fn as_expected(state: State, each: Meeting, now: Moment) -> Meeting {
+  (platform, at) = state.place_and_time(each)
+  each.moved_to(platform, at, now)
 }
 
 // Restores the canceled rides on this train. A split ride is joined again, unless the passenger has
@@ -155,7 +155,7 @@ pub fn lifted(booked: [Meeting], train: Str, now: Moment) -> List<Meeting> {
   for each in booked {
     if each.train != train {
       meetings.push(each)
-    } else if each.is_split_off and meetings.last() is some(off) and not was_met(off, now) {
+    } else if each.is_split_off and meetings.last() is some(off) and not off.was_met(now) {
       _ = meetings.pop()
     } else {
       meetings.push(each.restored())
@@ -163,8 +163,4 @@ pub fn lifted(booked: [Meeting], train: Str, now: Moment) -> List<Meeting> {
   }
 
   meetings
-}
-
-fn was_met(off: Meeting, now: Moment) -> Bool {
-  off.attendant is not none and off.period().ends <= now
 }

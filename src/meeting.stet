@@ -32,6 +32,7 @@ pub data Meeting {
   is_split_off: Bool = false,  // It's the boarding of the canceled rest of the ride before.
   is_off: Bool = false,  // It's an alighting, and they've been reported at the next boarding.
   detour: Detour = :not_taken,  // from an alighting
+  met_by: Moment? = none,  // It had ended with an attendant by then, when it was corrected.
 }
 
 // It's at the train's platform and time, and has no walk or attendant yet.
@@ -42,6 +43,19 @@ pub fn Meeting.new(kind: Kind, train: Id, run: Train, space: Space, station: Id)
 
 pub fn Meeting.restored(self) -> Meeting {
   Meeting { ..self, is_canceled: false, is_split_off: false }
+}
+
+// One that moves loses its attendant, but not the fact that it was met.
+pub fn Meeting.moved_to(self, platform: Id, at: Moment, now: Moment) -> Meeting {
+  if platform == @platform and at == @at { return self }
+  met_by = if @was_met(now) { some(now) } else { @met_by }
+  Meeting { ..self, platform, at, attendant: none, picked: none, met_by }
+}
+
+// Returns whether it has ended with an attendant, by its time as that now stands.
+pub fn Meeting.was_met(self, now: Moment) -> Bool {
+  ends = @period().ends
+  ends <= now and (@attendant is not none or (@met_by is some(time) and ends <= time))
 }
 
 pub fn Meeting.period(self) -> Period {

@@ -132,13 +132,7 @@ fn moved_with_trains(state: State, booked: [Meeting], now: Moment) -> List<Meeti
     invariant every done, each in meetings { each.walk == booked[done].walk }
 
     (platform, at) = state.place_and_time(was)
-    meetings.push(
-      if platform == was.platform and at == was.at {
-        was
-      } else {
-        Meeting { ..was, platform, at, attendant: none, picked: none }
-      }
-    )
+    meetings.push(was.moved_to(platform, at, now))
   }
 
   planning.plan_ways_in(state, edit meetings, booked, now)
