@@ -1353,6 +1353,44 @@ test "a passenger who was helped off isn't put back on by a correction that leav
   })
 }
 
+// Ann is on platform 1 at a, whose only elevator closes, and her train is canceled.
+fn shut_in_on_platform(admin: TestClient, journey: Str) {
+  wait_until("09:45")
+  expect report_waiting(admin, journey).status() == 200
+  expect admin.post("/stations/a/closures", `{"elevator":"east"}`).status() == 201
+  expect cancel_train(admin, "red-1", "a").status() == 200
+  wait_until("09:46")
+}
+
+test "a dispatcher or a rebooking gives a waiting passenger the next train from their platform" {
+  with_journey([ride("red-1", "a", "c")], (admin, ann, journey) => {
+    shut_in_on_platform(admin, journey)
+    next = [ride("red-2", "a", "c")]
+    expect rebook(ann, journey, next).status() == 409
+    reply = if each(true, false) { rebook_stranded(admin) } else { rebook(admin, journey, next) }
+    expect reply.status() == 200 and has_rides(ann.get(journey), next)
+    expect summary(ann.get(journey), "meetings.0") == "confirmed staff-a waiting"
+  })
+}
+
+test "but only once a report for that train would be taken" {
+  with_journey([ride("red-1", "a", "c")], (admin, _, journey) => {
+    expect delay(admin, "red-2", "a", 20).status() == 200
+    shut_in_on_platform(admin, journey)
+    expect rebook_stranded(admin).int_at("left.size") == 1
+    wait_until("09:51")
+    expect summary(rebook_stranded(admin), "rebooked.0.meetings.0") == "confirmed staff-a waiting"
+  })
+}
+
+test "and not from another platform" {
+  with_journey([ride("red-1", "a", "c")], (admin, _, journey) => {
+    expect admin.put("/trains/red-2/stops/a/platform", `{"platform":"2"}`).status() == 200
+    shut_in_on_platform(admin, journey)
+    expect rebook_stranded(admin).int_at("left.size") == 1
+  })
+}
+
 test "bookings, a delay and a closure that race leave nothing confirmed that shouldn't be" {
   with_server(() => {
     admin = set_up_railway()

@@ -214,8 +214,35 @@ test "a rebooking moves a waiting passenger whose own train is canceled" {
   report(edit state, ("ann", 0), at("09:45"))
   changes.set_cancellation(edit state, "red-1", "a", at("09:50"))
   expect rebooking.rebook_stranded(edit state, at("12:00"), at("09:55")).rebooked == ["ann"]
-  expect lines(state, "ann")[0] == "10:30 a1 confirmed"
-    and not state.meeting(("ann", 0)).is_waiting()
+  expect lines(state, "ann")[0] == "10:30 a1 confirmed" and state.meeting(("ann", 0)).is_waiting()
+}
+
+test "a report at a transfer carries over only while they come by the same train, and it's in" {
+  var state = with_transfer()
+  state.trains.put("red-0", sample_train([("a", "1", "09:50"), ("b", "1", "10:10")]))
+  report(edit state, ("ann", 2), at("10:23"))
+  close(edit state, "b", "west", "10:23")
+  (first, minutes, expected) =
+    each<(Text, DelayMinutes, Bool)>(("red-1", 4, true), ("red-1", 5, false), ("red-0", 0, false))
+  delay(edit state, "red-1", "b", minutes, "10:23")
+  rides = [ride(first, "a", "b"), ride("blue-2", "b", "d")]
+  reached: Size = if first == "red-1" { 2 } else { 0 }
+  wish = Wish { journey: "ann", rides, reached, by_dispatcher: true }
+  is_cut_off = booking.offer(state, wish, at("10:24")) is :gaps(gaps)
+    and gaps.any(gap => gap.ride == 1 and gap.problem is :no_step_free_route)
+  expect is_cut_off != expected
+}
+
+test "a report that has carried over can be taken back, and stays if they missed the old train" {
+  var state = with_one_ride()
+  report(edit state, ("ann", 0), at("09:45"))
+  close(edit state, "a", "east", "09:45")
+  rides = [ride("red-2", "a", "c")]
+  wish = Wish { journey: "ann", rides, by_dispatcher: true, has_missed: true }
+  :whole(meetings) = booking.offer(state, wish, at("10:05")) else panic("she's on its platform")
+  changes.rebook_journey(edit state, "ann", meetings, at("10:05"))
+  take_back(edit state, ("ann", 0), at("10:06"))
+  expect state.meeting(("ann", 0)).problems() == [:no_step_free_route]
 }
 
 test "the train that they're waiting for is suggested, though its platform is cut off" {
