@@ -559,13 +559,17 @@ fn Morning.change_journey(edit self) {
         rides[last].train = kept.train
       }
 
-      // Now and then it's a dispatcher, who knows that they missed that ride.
+      // Now and then it's a dispatcher, who may know that they missed that ride.
       var wish = Wish { journey: id, rides, reached }
-      if @rng.below(4) == 0 {
-        wish.reached = min(reached, 2 * last)
+      caller = @rng.below(4)
+      if caller <= 1 {
         wish.by_dispatcher = true
-        wish.has_missed = true
         @passenger = none
+      }
+
+      if caller == 0 {
+        wish.reached = min(reached, 2 * last)
+        wish.has_missed = true
       }
 
       if wish.keeps_reached(booked) and @accepted(wish) is some(meetings) {
@@ -684,7 +688,7 @@ fn Morning.step(edit self, change: fn(edit Morning)) {
   }
 
   audit_notice(before, @state, @chosen, @now)
-  @reports.audit(@state, edit @whereabouts)
+  @reports.audit(@state, @passenger is none, @now, edit @whereabouts)
   @whereabouts.audit(@state, @now)
   @whereabouts.audit_returns(before, @state, @now)
   @splits.audit(before, @state, @canceled, @delayed, @now)

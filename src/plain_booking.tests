@@ -200,6 +200,8 @@ fn World.obstacle(self, wish: Wish, wanted: [Meeting], booked: [Meeting], index:
     if not is_missed { return none }
   }
 
+  if wish.by_dispatcher and @is_next_from_platform(wanted, booked, index) { return none }
+
   gate_time = 1m * @state.layout(here.station).gate_minutes
   (from, to, starts, ends): (Text, Text, Moment, Moment) = if index == 0 {
     ("gate", here.platform, here.at - 3m - gate_time, here.at - 3m)
@@ -236,6 +238,18 @@ fn World.obstacle(self, wish: Wish, wanted: [Meeting], booked: [Meeting], index:
   }
 
   @obstacle_from(places, to, here.station, max(starts, @now), ends)
+}
+
+// They've been reported for another train on this one's platform, and could be for this one.
+fn World.is_next_from_platform(self, wanted: [Meeting], booked: [Meeting], index: Size) -> Bool {
+  here = wanted[index]
+  was = booked.get(index) else return false
+  was.is_waiting()
+    and was.train != here.train
+    and (was.station, was.platform) == (here.station, here.platform)
+    and here.at - 1h <= @now < here.at + 2m
+    and (index == 0
+      or (booked[index - 1].train == wanted[index - 1].train and wanted[index - 1].at <= @now))
 }
 
 fn World.obstacle_from(

@@ -46,9 +46,23 @@ pub fn Reports.take_back(edit self, state: State, key: MeetingKey, edit whereabo
 }
 
 // Call this after each change. A report stands for as long as all that it's about does, and the
-// passenger may then still be where it put them.
-pub fn Reports.audit(edit self, state: State, edit whereabouts: Whereabouts) {
+// passenger may then still be where it put them. But it follows a dispatcher's change of train, if
+// it would be taken for the new one.
+pub fn Reports.audit(
+  edit self,
+  state: State,
+  by_dispatcher: Bool,
+  now: Moment,
+  edit whereabouts: Whereabouts,
+) {
   keys = state.meetings.all().keys()
+  for key in keys.filter(key => by_dispatcher and is_taken(state, key, now)) {
+    new = boarding_at(state, key)
+    for edit report in @standing {
+      if new == Boarding { ..report, train: new.train } { report.train = new.train }
+    }
+  }
+
   boardings = keys.filter(key => key.1 % 2 == 0).map(key => boarding_at(state, key))
   for gone in @standing.filter(it => not boardings.has(it)) {
     whereabouts.places.get_or_insert((gone.journey, gone.station, :boarding), Set())
