@@ -34,6 +34,7 @@ Passengers who are waiting
 - That boarding's walk is then done, whatever the time or the elevators. Its attendant needs the usual notice, and the ride doesn't count as begun any sooner.
 - From 3 minutes before its train leaves, a ride with a report counts as begun, and so do those before it, however late they're said to be.
 - A report stays through delays and a cancellation, and if the passenger changes where they get off. It goes if the train changes platform, if they change that ride's train or first station, or if they no longer come to it by the same train, or as the same ride of the journey. It doesn't keep them on a train that a dispatcher says they missed.
+- But when it's a dispatcher or a rebooking that changes the train, the report carries over if the new one leaves from that platform, and a report for it would be taken then. At a transfer they still have to come by the same train.
 - When a report goes, their new walk starts from the gate or their arrival platform, as any does. It also has to work from the platform where they were reported, even if by the clock they're still getting off. So does their way out, from then on.
 - A report can be taken back at any time. The walk is then planned in the time that's left, from every place on the routes that they were given before. The report itself no longer counts for where they may be.
 

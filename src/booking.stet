@@ -5,6 +5,7 @@ import ./planning
 import ./state { MeetingKey, State }
 import ./station { Id }
 import ./train { Space, Train }
+import ./waiting
 
 pub data Ride is Json { train: Id, from: Id, to: Id }
 
@@ -96,8 +97,11 @@ pub fn offer(state: State, wish: Wish, now: Moment) -> Offer {
       and every index in 0..meetings.size { planning.has_its_walk(state, meetings, index, now) }
   }
 
-  // **A walk is waived only by a report for that train.**
-  claim if result is :whole(meetings) { adds_no_report(state.meetings_of(wish.journey), meetings) }
+  // **A walk is waived only by a report for that train,** or by one that a dispatcher carries over
+  // to another from the same platform.
+  claim if result is :whole(meetings) {
+    adds_no_report(wish, state.meetings_of(wish.journey), meetings, now)
+  }
 
   // **A passenger who's off the train can't drop the rest of their journey with no way out.**
   claim if result is :whole(_) and not wish.by_dispatcher {
@@ -118,7 +122,7 @@ pub fn offer(state: State, wish: Wish, now: Moment) -> Offer {
   for index, ride in wish.rides {
     invariant meetings.size == 2 * index and stays_put(wish, booked, meetings)
     invariant has_own_spaces(state, wish, meetings) and are_at_trains(state, booked, meetings)
-    invariant adds_no_report(booked, meetings)
+    invariant adds_no_report(wish, booked, meetings, now)
 
     run = state.train(ride.train)
     space = choose_space(state, wish, index, run, booked.get(2 * index)) else return :gaps([
@@ -126,6 +130,10 @@ pub fn offer(state: State, wish: Wish, now: Moment) -> Offer {
     ])
     var boarding = meeting_for(:boarding, ride, run, space, booked.get(2 * index))
     if not keeps_walk(wish, booked, index, boarding, now) { boarding.walk = none }
+    if wish.by_dispatcher and waiting.carries_over(booked, meetings, boarding, now) {
+      boarding.walk = booked[2 * index].walk
+    }
+
     meetings.push(boarding)
     meetings.push(meeting_for(:alighting, ride, run, space, booked.get(2 * index + 1)))
   }
@@ -133,7 +141,7 @@ pub fn offer(state: State, wish: Wish, now: Moment) -> Offer {
   planning.plan_ways_in(state, edit meetings, booked, now)
   for index in 0..meetings.size {
     invariant stays_put(wish, booked, meetings) and has_own_spaces(state, wish, meetings)
-    invariant are_at_trains(state, booked, meetings) and adds_no_report(booked, meetings)
+    invariant are_at_trains(state, booked, meetings) and adds_no_report(wish, booked, meetings, now)
     invariant planning.has_ways_in(state, meetings, now)
 
     if meetings[index].attendant is not none { continue }
@@ -212,12 +220,14 @@ spec fn are_at_trains(state: State, booked: [Meeting], meetings: [Meeting]) -> B
   }
 }
 
-spec fn adds_no_report(booked: [Meeting], meetings: [Meeting]) -> Bool {
+spec fn adds_no_report(wish: Wish, booked: [Meeting], meetings: [Meeting], now: Moment) -> Bool {
   every index, each in meetings {
     if each.kind is :boarding and each.is_waiting() {
       booked.get(index) is some(was)
         and was.is_waiting()
-        and (was.train, was.station) == (each.train, each.station)
+        and (was.station, was.platform) == (each.station, each.platform)
+        and (was.train == each.train
+          or (wish.by_dispatcher and each.at - 60m <= now < each.at + 2m))
     }
   }
 }

@@ -33,6 +33,18 @@ pub fn take_back(edit state: State, key: MeetingKey, now: Moment) {
   replan(edit state, before, [key], now)
 }
 
+// Returns whether a report in the `booked` journey holds for a boarding of another train, which
+// comes after the `earlier` meetings, if a dispatcher changes it to that.
+pub fn carries_over(booked: [Meeting], earlier: [Meeting], boarding: Meeting, now: Moment) -> Bool {
+  index = earlier.size
+  was = booked.get(index) else return false
+  was.is_waiting()
+    and was.train != boarding.train
+    and (was.station, was.platform) == (boarding.station, boarding.platform)
+    and booked.get(index - 1)?.train == earlier.last()?.train
+    and refusal_of(earlier + [boarding], index, now) is none
+}
+
 fn refusal_of(meetings: [Meeting], index: Size, now: Moment) -> Refusal? {
   require index < meetings.size
 
