@@ -1391,6 +1391,15 @@ test "and not from another platform" {
   })
 }
 
+test "a reply's changes list a boarding that goes on hold, or comes off it" {
+  with_journey([ride("red-1", "a", "c")], (admin, _, _) => {
+    expect lines(delay(admin, "red-1", "c", 200), "changed")
+      == ["10:00 red-1 platform 1 staff-a on_hold", "14:00 red-1 platform 1 nobody uncovered"]
+    expect lines(delay(admin, "red-1", "c", 0), "changed")
+      == ["10:00 red-1 platform 1 staff-a confirmed", "10:40 red-1 platform 1 staff-c confirmed"]
+  })
+}
+
 test "bookings, a delay and a closure that race leave nothing confirmed that shouldn't be" {
   with_server(() => {
     admin = set_up_railway()
