@@ -1,3 +1,4 @@
+import json
 import random
 import server/saved_state
 import ./access
@@ -10,6 +11,7 @@ import ./plain_cancellation { Splits }
 import ./plain_rebooking
 import ./plain_waiting { Reports }
 import ./rebooking
+import ./routes/views
 import ./samples {
   at, book, by_elevator, during, lines, ride, sample_railway, sample_station, sample_stations,
   sample_train,
@@ -668,6 +670,19 @@ fn Morning.change_station(edit self) {
   }
 }
 
+// A dispatcher who's told of a change is told of each meeting that no longer looks as it did.
+fn audit_reply(before: State, after: State) {
+  listed = views.shown_as_changed(before, after)
+  for id in after.journeys.all().keys() {
+    if after.meetings_of(id) == before.meetings_of(id) { continue }
+    for key in after.meetings.all().under(id).keys() {
+      looks_the_same = before.meetings.has(key)
+        and json.encode(views.work_item(before, key)) == json.encode(views.work_item(after, key))
+      expect looks_the_same or listed.has(key)
+    }
+  }
+}
+
 // Lets a little time pass, makes the change, and checks every rule.
 fn Morning.step(edit self, change: fn(edit Morning)) {
   before = copy @state
@@ -687,6 +702,7 @@ fn Morning.step(edit self, change: fn(edit Morning)) {
       == plain_cancellation.rides_begun(@state, id, booking.rides_of(booked), @now)
   }
 
+  audit_reply(before, @state)
   audit_notice(before, @state, @chosen, @now)
   @reports.audit(@state, @passenger is none, @now, edit @whereabouts)
   @whereabouts.audit(@state, @now)

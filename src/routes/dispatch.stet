@@ -6,7 +6,6 @@ import server/http { Request, Response, SignedIn }
 import server/verbs { Verbs }
 import /src/access
 import /src/changes
-import /src/meeting { Meeting }
 import /src/period { Time }
 import /src/rebooking
 import /src/replanning
@@ -14,7 +13,7 @@ import /src/state { database, State }
 import /src/station { Id, Name }
 import /src/train { DelayMinutes, DelayStart, Train }
 import /src/waiting
-import ./views { JourneyView, WorkItem, hides_walk, journey_view, work_item }
+import ./views { JourneyView, WorkItem, journey_view, shown_as_changed, work_item }
 
 pub fn add_routes(edit router: http.Router<Text>) {
   router.write("PUT /trains/:id/stops/:station/delay", enter_delay)
@@ -193,16 +192,7 @@ fn rebook_stranded(caller: SignedIn<Text>, request: Request, new: NewRebooking) 
 
 data Report is Json { changed: List<WorkItem> }
 
-// Replies with each meeting that the change has added, altered or renumbered. Picking the attendant
-// that one has already doesn't count, and nor does anything else that isn't shown.
 fn report(before: State, after: State) -> Response {
-  changed = after.meetings_changed_since(before).filter(key => {
-    each = after.meetings.get(key) else return false
-    was = before.meetings.get(key) else return true
-    is_hidden = hides_walk(each) and each.is_waiting() == was.is_waiting()
-    walk = if is_hidden { was.walk } else { each.walk }
-    was != Meeting { ..each, picked: was.picked, is_off: was.is_off, detour: was.detour, walk }
-  })
-
-  http.json_of(200, Report { changed: changed.map(key => work_item(after, key)) })
+  changed = shown_as_changed(before, after).map(key => work_item(after, key))
+  http.json_of(200, Report { changed })
 }

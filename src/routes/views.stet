@@ -33,7 +33,7 @@ fn walk_view(planned: Walk) -> WalkView {
   WalkView { from, to, starts: period.starts, ends: period.ends, route }
 }
 
-pub fn hides_walk(each: Meeting) -> Bool { each.is_canceled or each.is_waiting() }
+fn hides_walk(each: Meeting) -> Bool { each.is_canceled or each.is_waiting() }
 
 fn meeting_view(state: State, meetings: [Meeting], number: Size) -> MeetingView {
   require number < meetings.size
@@ -114,4 +114,16 @@ pub fn work_item(state: State, key: MeetingKey) -> WorkItem {
   journey = state.journey(id)
   shown = meeting_view(state, state.meetings_of(id), number)
   WorkItem { journey: id, name: journey.name, note: journey.note, meeting: format.Flat(shown) }
+}
+
+// Returns each meeting that a change has added, altered or renumbered. Picking the attendant that
+// one has already doesn't count, and nor does anything else that isn't shown.
+pub fn shown_as_changed(before: State, after: State) -> List<MeetingKey> {
+  after.meetings_changed_since(before).filter(key => {
+    each = after.meetings.get(key) else return false
+    was = before.meetings.get(key) else return true
+    is_hidden = hides_walk(each) and each.is_waiting() == was.is_waiting()
+    walk = if is_hidden { was.walk } else { each.walk }
+    was != Meeting { ..each, picked: was.picked, is_off: was.is_off, detour: was.detour, walk }
+  })
 }
