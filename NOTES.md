@@ -53,6 +53,7 @@ Staff
 
 Trains
 - A delay holds from its stop to the end of the run, and replaces any earlier one there. It's refused if it would put the train's times out of order.
+- The `changed` in a dispatcher's reply has each meeting that's new or looks different, even if only its status does.
 - A train calls at a station once, so each lap of a loop is a train of its own.
 - A train with bookings can't be replaced or deleted. A station's new layout has to keep its platforms.
 

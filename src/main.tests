@@ -602,13 +602,16 @@ test "a dispatcher takes an attendant from one passenger for another who's aboar
     expect book(bo, [ride("blue-1", "b", "d")]).status() == 201
     wait(70m)
     expect lines(admin.put("/trains/red-1/stops/b/delay", `{"minutes":12}`), "changed")
-      == ["10:32 red-1 platform 1 nobody uncovered"]
+      == ["10:00 red-1 platform 1 staff-a on_hold", "10:32 red-1 platform 1 nobody uncovered"]
 
     path = "/journeys/{aboard}/meetings/1/attendant"
     expect ann.put(path, `{"attendant":"staff-b"}`).status() == 403
     expect admin.put(path, `{"attendant":"staff-c"}`).text_at("error") == "unavailable"
-    expect lines(admin.put(path, `{"attendant":"staff-b"}`), "changed")
-      == ["10:32 red-1 platform 1 staff-b confirmed", "10:35 blue-1 platform 3 nobody uncovered"]
+    expect lines(admin.put(path, `{"attendant":"staff-b"}`), "changed") == [
+      "10:00 red-1 platform 1 staff-a confirmed",
+      "10:32 red-1 platform 1 staff-b confirmed",
+      "10:35 blue-1 platform 3 nobody uncovered",
+    ]
   })
 }
 
@@ -624,8 +627,11 @@ test "a dispatcher can put an attendant on a boarding that seems out of reach" {
 
     reply = admin.put("/journeys/{stuck}/meetings/0/attendant", `{"attendant":"staff-b"}`)
     expect reply.status() == 200
-    expect lines(reply, "changed")
-      == ["10:32 red-1 platform 1 nobody uncovered", "10:35 blue-1 platform 3 staff-b uncovered"]
+    expect lines(reply, "changed") == [
+      "10:00 red-1 platform 1 staff-a on_hold",
+      "10:32 red-1 platform 1 nobody uncovered",
+      "10:35 blue-1 platform 3 staff-b uncovered",
+    ]
   })
 }
 

@@ -119,11 +119,20 @@ pub fn work_item(state: State, key: MeetingKey) -> WorkItem {
 // Returns each meeting that a change has added, altered or renumbered. Picking the attendant that
 // one has already doesn't count, and nor does anything else that isn't shown.
 pub fn shown_as_changed(before: State, after: State) -> List<MeetingKey> {
-  after.meetings_changed_since(before).filter(key => {
+  // A boarding's status depends on its alighting, so it can change though its own row doesn't.
+  keys = after.meetings_changed_since(before)
+    .flat_map(((id, number)) => [(id, number / 2 * 2), (id, number)])
+
+  Set.of(keys).keys().filter(key => {
     each = after.meetings.get(key) else return false
     was = before.meetings.get(key) else return true
+    if status_of(before, key) != status_of(after, key) { return true }
     is_hidden = hides_walk(each) and each.is_waiting() == was.is_waiting()
     walk = if is_hidden { was.walk } else { each.walk }
     was != Meeting { ..each, picked: was.picked, is_off: was.is_off, detour: was.detour, walk }
   })
+}
+
+fn status_of(state: State, key: MeetingKey) -> Status {
+  meeting.status(state.meetings_of(key.0), key.1)
 }
