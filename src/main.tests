@@ -1406,6 +1406,18 @@ test "a reply's changes list a boarding that goes on hold, or comes off it" {
   })
 }
 
+test "a transfer that's too tight says so only while it has a route" {
+  with_journey(with_transfer(), (admin, ann, journey) => {
+    wait_until("09:30")
+    expect delay(admin, "red-1", "b", 5).status() == 200
+    expect summary(ann.get(journey), "meetings.2") == "uncovered staff-b walk too_little_time"
+    closure = admin.post("/stations/b/closures", `{"elevator":"west"}`).text_at("id")
+    expect summary(ann.get(journey), "meetings.2") == "uncovered staff-b walk no_step_free_route"
+    expect admin.delete("/stations/b/closures/{closure}").status() == 204
+    expect summary(ann.get(journey), "meetings.2") == "uncovered staff-b walk too_little_time"
+  })
+}
+
 test "bookings, a delay and a closure that race leave nothing confirmed that shouldn't be" {
   with_server(() => {
     admin = set_up_railway()

@@ -76,3 +76,11 @@ test "a train that makes up time can bring its passenger into a closure" {
   expect plan(errand("2", "gate", "11:09", "11:29"), late, passages, [closure], at("10:52")).way
     == :blocked(:no_step_free_route)
 }
+
+test "a passenger who may be cut off lacks a route, however little time they have" {
+  // Platform 2 is 1 minute from platform 1, and 5 from the gate.
+  transfer = errand("1", "2", "10:00", each("10:01", "10:04"))
+  places: List<Id> = ["gate", "3"]
+  expect plan(transfer, none, sample_station().passages, [closed("west")], at("10:01"), places).way
+    == :blocked(:no_step_free_route)
+}
