@@ -4,6 +4,7 @@ import ./meeting { Kind, Meeting }
 import ./roster { Shift }
 import ./state { MeetingKey, State }
 import ./station { Id, Passage }
+import ./walk { Walk }
 
 pub fn audit(state: State, now: Moment) {
   all = state.meetings.all().to_list()
@@ -262,12 +263,27 @@ fn audit_walk(state: State, key: MeetingKey, each: Meeting, now: Moment) {
     }
 
     // Before the passenger sets out, a walk is blocked only if there's really no way.
-    :blocked(_) => if now <= starts and walk.passed.is_empty() {
-      expect step_free_times(from, usable).get(to) is not some(time) or starts + time > ends
+    :blocked(obstacle) => {
+      if now <= starts and walk.passed.is_empty() {
+        expect step_free_times(from, usable).get(to) is not some(time) or starts + time > ends
+      }
+
+      // More time is of use only if there's a route from everywhere that they may be. A closure may
+      // have ended since the walk was planned.
+      if obstacle is :too_little_time {
+        expect has_routes(walk, usable)
+      } else {
+        expect not has_routes(walk, usable_passages(state, each.station, walk.period.starts, ends))
+      }
     }
 
     :done => {}
   }
+}
+
+fn has_routes(walk: Walk, usable: [Passage]) -> Bool {
+  times = step_free_times(walk.to, usable)
+  times.has(walk.from) and walk.passed.all(place => times.has(place))
 }
 
 // Returns the passages that a wheelchair can take for the whole of this time.

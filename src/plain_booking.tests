@@ -261,10 +261,7 @@ fn World.obstacle_from(
   ends: Moment,
 ) -> Problem? {
   times = step_free_times(to, usable_passages(@state, station, starts, ends))
-  for place in places {
-    time = times.get(place) else return :no_step_free_route
-    if starts + time > ends { return :too_little_time }
-  }
-
-  none
+  needed = places.map(it => times.get(it))
+  if needed.has(none) { return :no_step_free_route }
+  if needed.any(it => it is some(time) and starts + time > ends) { :too_little_time } else { none }
 }
