@@ -23,6 +23,7 @@ Walks
 - A passenger is given a station's `gate_minutes`, 20 by default, between the gate and the platform. A longer route doesn't count.
 - An elevator counts as closed if it's closed at any time in the transfer, or in that time from or to the gate.
 - A route stays while it works. Once the passenger may have set out, the platform also has to be reachable in time from every place on the routes that they were given. That holds when they change to another train too.
+- A walk has `too_little_time` only while there's a route from everywhere that the passenger may be, and otherwise `no_step_free_route`. Once its time is over, a closure no longer changes that.
 - If a train comes forward, even by a minute, the whole walk to it has to fit in the time that's left.
 - While the boarding after a transfer isn't confirmed, for any reason, the alighting before it needs a route to the gate. With none it's uncovered, and its own boarding is on hold, which can reach back through several rides. A passenger who's off the train by then isn't given one. The journey shows as disrupted, and its later rides stay booked.
 - A passenger who's shown both a way out and a transfer may have taken either. So when those are next planned, as when the boarding is confirmed again, each has to work from every place on both.

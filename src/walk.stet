@@ -28,6 +28,7 @@ pub fn Walk.is_history(self, errand: Errand, now: Moment) -> Bool {
 
 // Returns false if this closure can make no difference to the walk.
 pub fn Walk.may_need(self, closure: Closure, now: Moment) -> Bool {
+  if @way is :blocked(:too_little_time) { return closure.touches(@period) }
   :open(route) = @way else return false
   has_set_out = now > @period.starts or not @passed.is_empty()
   closure.touches(@period) and (has_set_out or route.any(step => step.elevator == closure.elevator))
@@ -132,21 +133,22 @@ pub fn Walk.add_passed(edit self, places: [Id]) {
 
 fn find_way(open: [Step], from: Id, to: Id, passed: [Id], time: Duration) -> Way {
   route = step_free.find_route(open, from, to) else return :blocked(:no_step_free_route)
-  if time_for(route) > time { return :blocked(:too_little_time) }
   if obstacle_from(passed, open, to, time) is some(obstacle) { return :blocked(obstacle) }
-  :open(route)
+  if time_for(route) > time { :blocked(:too_little_time) } else { :open(route) }
 }
 
-// Returns what would keep a passenger at one of these places from reaching `to` in time.
+// Returns what would keep a passenger at one of these places from reaching `to` in time. The lack
+// of a route comes first, since more time wouldn't help then.
 fn obstacle_from(places: [Id], open: [Step], to: Id, time: Duration) -> Obstacle? {
   if places.is_empty() { return none }
   ways = step_free.paths_from(to, open)
+  var found: Obstacle? = none
   for place in places {
     needed = ways.time_to(place) else return :no_step_free_route
-    if needed > time { return :too_little_time }
+    if needed > time { found = :too_little_time }
   }
 
-  none
+  found
 }
 
 fn time_for(route: [Step]) -> Duration { 1m * route.sum(step => Int(step.minutes)) }
