@@ -101,6 +101,11 @@ pub fn plan_ways_out(state: State, edit meetings: List<Meeting>, booked: [Meetin
     each.kind is :boarding or has_its_walk(state, meetings, index, now)
   }
 
+  // **Nobody who may have set out for the gate is confirmed on time that has gone by.**
+  claim every index in 0..meetings.size {
+    is_called_back_in_time(old meetings, meetings, index, now)
+  }
+
   claim every index, each in meetings {
     each.kind is :alighting or each.is_waiting() == (old meetings)[index].is_waiting()
   }
@@ -120,6 +125,11 @@ pub fn plan_ways_out(state: State, edit meetings: List<Meeting>, booked: [Meetin
     }
 
     invariant if has_ways_in(state, old meetings, now) { has_ways_in(state, meetings, now) }
+    invariant differ_only_in_walks(meetings, old meetings)
+    invariant every other in 0..index { meetings[other].walk == (old meetings)[other].walk }
+    invariant every done in index..meetings.size {
+      is_called_back_in_time(old meetings, meetings, done, now)
+    }
 
     if meetings[index].kind is :boarding { continue }
     follow_detour(state, edit meetings, booked, index, now)
@@ -166,10 +176,21 @@ fn follow_detour(
   index: Size,
   now: Moment,
 ) {
+  claim differ_only_in_walks(meetings, old meetings)
+  claim if has_ways_in(state, old meetings, now) { has_ways_in(state, meetings, now) }
+  claim every other, each in meetings {
+    was = (old meetings)[other]
+    each.is_waiting() == was.is_waiting()
+      and (each.walk == was.walk or (other == index + 1 and each.kind is :boarding))
+  }
+
+  claim is_called_back_in_time(old meetings, meetings, index, now)
+
   meetings[index].detour = detour_at(meetings, index, now)
   if meetings[index].detour is not :taken or not goes_on(meetings, index) { return }
 
   next = meetings[index + 1]
+  if next.kind is :alighting { panic("a boarding follows an alighting") }
   if not next.is_waiting() {
     layout = state.layout(next.station)
     transfer = way_in(meetings, index + 1, layout)
@@ -181,6 +202,23 @@ fn follow_detour(
   }
 
   if goes_on(meetings, index) { meetings[index].detour = :called_back }
+}
+
+// If the way out from this alighting had begun, and the next ride has help, the passenger is on its
+// platform or has a walk that starts no earlier than now.
+spec fn is_called_back_in_time(
+  before: [Meeting],
+  after: [Meeting],
+  index: Int,
+  now: Moment,
+) -> Bool {
+  off = before.get(index) else return true
+  on = after.get(index + 1) else return true
+  has_set_out =
+    off.at + 2m < now and off.walk is some(out) and out.way is :open(_) and out.period.starts < now
+  if off.kind is :alighting and has_set_out and has_help_for_ride(after, index + 1) {
+    on.walk is some(back) and (back.way is :done or now <= back.period.starts)
+  }
 }
 
 // Returns what's known of the passenger of this alighting, until their transfer is planned again.
