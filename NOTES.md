@@ -1,8 +1,7 @@
 # Notes
 
 ## Open questions
-- **Does a report that a passenger is waiting outlast a platform change?** Today it doesn't, since they'd be confirmed on a platform that they may have no time or no open elevator to get to, against rules 3 and 4. They get a walk again, and can be reported again.
-- **Which is right, if a passenger is reported at a transfer and their earlier train is then said to be late or canceled?** Today the report is, since someone has seen them. It stays until a dispatcher takes it back.
+- **Has a reported connection begun if the earlier ride is then said to be canceled, and not just late?** Today it's split if its train stops short, for rule 8, but otherwise it hasn't. So the journey can still be changed from the canceled ride, and a rebooking can move a passenger who's on the connection. Counting it as begun would stop that, but would refuse every change until the cancellation is lifted, or a dispatcher adds `missed_ride`.
 
 ## Rules that must always hold
 1. I'm never told that I'll be helped onto a train unless someone will help me off it. Until I'm off, my boarding is never confirmed unless, where I get off, I have a confirmed next boarding or a step-free way out.
@@ -33,8 +32,8 @@ Walks
 Passengers who are waiting
 - A report that a passenger is on a boarding's platform is taken from 60 minutes before the train is expected to leave, until the meeting ends. At a transfer their earlier train has to be in, by its expected time, and one that's canceled short of there never is. A canceled ride takes no report. A second report is refused as a first would be, and otherwise changes nothing.
 - That boarding's walk is then done, whatever the time or the elevators. Its attendant needs the usual notice, and the ride doesn't count as begun any sooner.
-- From 3 minutes before its train leaves, a ride with a report counts as begun, and so do those before it, however late they're said to be.
-- A report stays through delays and a cancellation, and if the passenger changes where they get off. It goes if the train changes platform, if they change that ride's train or first station, or if they no longer come to it by the same train, or as the same ride of the journey. It doesn't keep them on a train that a dispatcher says they missed.
+- From 3 minutes before its train leaves, a ride with a report counts as begun, and so do those before it, however late they're said to be. That alone doesn't split an earlier one.
+- A report stays through delays and a cancellation, of its own train or the earlier one, and if the passenger changes where they get off. It goes if the train changes platform, if they change that ride's train or first station, or if they no longer come to it by the same train, or as the same ride of the journey. It doesn't keep them on a train that a dispatcher says they missed.
 - But when it's a dispatcher or a rebooking that changes the train, the report carries over if the new one leaves from that platform, and a report for it would be taken then. At a transfer they still have to come by the same train.
 - When a report goes, their new walk starts from the gate or their arrival platform, as any does. It also has to work from the platform where they were reported, even if by the clock they're still getting off. So does their way out, from then on.
 - A report can be taken back at any time. The walk is then planned in the time that's left, from every place on the routes that they were given before. The report itself no longer counts for where they may be.

@@ -69,8 +69,8 @@ Everyone signs up with `POST /join`, and has `POST /login` and `POST /logout`. T
 - A **passage** joins two places: `gate`, a platform, or any other name. One with no `step_free_minutes` has only stairs.
 - A **train** is one run on one date. It lists a door in `spaces` once for each wheelchair that fits there. It shows `canceled_from` while it's canceled.
 - A **meeting** is `confirmed`, `uncovered` (its `problems` say why), or `on_hold`. That's a boarding whose alighting is uncovered, and the attendant mustn't put the passenger on the train.
-- A ride that its train won't finish has both meetings uncovered, with the problem `train_canceled`. If the passenger is aboard, the ride is split, and they get an alighting where the train stops.
-- A boarding shows `waiting: true`, and no `walk`, once its passenger is reported on the platform. A report is taken from 60 minutes before the train leaves until the meeting ends, and at a transfer only once the earlier train is in. It goes if the train changes platform, or the passenger changes trains.
+- A ride that its train won't finish has both meetings uncovered, with the problem `train_canceled`. If the passenger is aboard, the ride is split, and they get an alighting where the train stops. That's decided again after each delay.
+- A boarding shows `waiting: true`, and no `walk`, once its passenger is reported on the platform. A report is taken from 60 minutes before the train leaves until the meeting ends, and at a transfer only once the earlier train is in. It goes if the train changes platform, or the passenger changes trains. A dispatcher or a rebooking can carry it over to another train from that platform.
 - A journey is **stranded** if a ride that hasn't begun is canceled, or its boarding can't be reached. One that `POST /rebookings` has moved shows its earlier rides as `rebooked_from`.
 - A journey that can't be booked gets 409, with its `gaps` and a `suggestion` whose `rides` can be sent as they are, or null.
 - Times are RFC 3339 with any offset, and replies are in UTC. Lists take `limit`, and the last page's `next` as `cursor`. A write can have an `Idempotency-Key`.
@@ -95,19 +95,20 @@ A meeting *has help* if it isn't canceled, has an attendant, and has no blocked 
 - (1) Each alighting is planned with a walk to the gate. The exceptions are a canceled ride, a next ride that has help at both ends, and a passenger who's already off by the clock and wasn't given one.
 - (2) A journey is accepted only with the rides that were asked for, and only if every meeting has help, apart from a ride that has begun.
 - (3, 4) Each walk is planned between the right platforms, in the time that its trains or the station's `gate_minutes` leave. Unless the walk is over, its route takes only step-free passages, fits that time, and uses no elevator that's closed in what's left of it. If the route to a train is new, or the train has come forward, only the time from then on counts. Only a passenger who's reported on the platform boards without a walk.
+- (3) If a passenger's way out has begun by the time that their next boarding is confirmed, the walk to it starts no earlier than then, unless they're reported there. That it works from everywhere that they may be is only tested, and so is remembering a way out that's no longer open.
 - From 2 minutes after their train arrives, a passenger can drop their later rides only if they can reach the gate step-free, within `gate_minutes` and by open elevators, from everywhere that they may be.
 - (5) An attendant is found free only if one of their shifts there lasts the meeting, and they have the time to walk to and from their other meetings at that station. That they get enough notice is proved only where an alighting that has just lost its attendant borrows another. Elsewhere it's only tested, and so are the staff's walking times, and whether an attendant has left a platform.
 - (6) A new or replanned meeting is at its train's expected platform and time. One that has moved is without its attendant until it's staffed again. Working out a train's expected times from a delay is only tested.
 - (7) A ride is given a space only if other journeys leave it vacant all the way. A passenger whose ride has begun keeps theirs.
 - (7) A passenger's list has only their own journeys. Asking for a journey gets the same reply or refusal whatever someone else's name or note is, and someone else's journey is refused just as one that doesn't exist. Privacy on the other routes is only tested.
-- (8) A request for a ride that its train won't finish is refused, with one gap, `train_canceled`. A cancellation marks each such ride as canceled at both ends, with no attendant. If a journey's first ride on that train had begun at an earlier stop, the passenger gets an alighting at the same door where the train stops. Lifting a cancellation, and leaving canceled trains out of searches, are only tested.
+- (8) A request for a ride that its train won't finish is refused, with one gap, `train_canceled`. A cancellation marks each such ride as canceled at both ends, with no attendant. If a journey's first ride on that train had begun at an earlier stop, leaving aside reports at later boardings, the passenger gets an alighting at the same door where the train stops. Lifting a cancellation, splitting or joining a ride after a delay, and leaving canceled trains out of searches, are only tested.
 - (9) A rebooking moves a journey only to rides that have help at both ends, apart from those that have begun. An attempt that fails changes nothing. Which journeys and trains it chooses, that it keeps their stations, and that it takes nobody else's attendant, are only tested.
-- (10) A report is taken just at the times given above. When the train's time changes it stays, and when the platform changes it goes. Its boarding is shown with no walk, and no problem but a missing attendant or a cancellation. That boarding isn't stranded unless it's canceled, though a rebooking can still move it if an earlier ride is stranded. Booking or changing rides adds no report, and moves none to another train. Saving a report, keeping it through the rest of a change, and taking it back are only tested.
+- (10) A report is taken just at the times given above. When the train's time changes it stays, and when the platform changes it goes. Its boarding is shown with no walk, and no problem but a missing attendant or a cancellation. That boarding isn't stranded unless it's canceled, though a rebooking can still move it if an earlier ride is stranded. Booking or changing rides adds no report. Only a dispatcher's change or a rebooking moves one to another train, and only to one from the same platform, from 60 minutes before it leaves until 2 after. That it does then, the conditions at a transfer, saving a report, keeping it through the rest of a change, and taking it back are only tested.
 - No route or job lets anyone but the admin change who's employed, or anyone but a dispatcher change stations, trains, shifts or closures, apart from removing what's been over for 30 days. (A train's age is checked as it's removed.) None changes a booked train's timetable, or takes a platform from a station.
 
 These proofs share some limits:
 - Apart from the last, each is about one step, such as planning a journey or showing a meeting. That every change replans the journeys that it has to, and saves only sound plans, is checked as it runs. That the routes pass on the right caller and request, and send the right times, doors, walks and pages, is only tested.
-- A ride *has begun* by the clock, from 3 minutes before its train leaves, whether or not the passenger got on. A canceled ride never has. Nor has a connection that leaves by the time that the earlier train gets in, even if a report has confirmed it, nor any ride after either of those.
+- A ride *has begun* by the clock, from 3 minutes before its train leaves, whether or not the passenger got on. A canceled ride never has. Nor has a connection that leaves by the time that the earlier train gets in, nor any ride after either of those. But a report outweighs the earlier trains' times, so from 3 minutes before its own train leaves, that ride and those before it have begun, unless one of them is canceled.
 - Working out where in a station a passenger may be is only tested.
 - A server that refused every journey would meet them, so tests check what's accepted.
 
@@ -121,15 +122,16 @@ These proofs share some limits:
 - (7) books a space twice, lets a passenger cancel or rebook another's journey, or lets them drop a meeting whose time has come or move it to another door
 - (7) lets a passenger's change alter the walks of another's journey whose attendants it leaves as they were
 - (8) leaves a ride unmarked or staffed though its train won't finish it, or marked though it will, or cancels the whole of one that had begun before the train's last stop
+- (8) delays, cancels or restores one of a journey's trains, and leaves a ride canceled whole that had begun by the time that it was canceled, unless an earlier release saved that cancellation
 - (3) leaves a passenger reported on another platform than their boarding's
 - (11) lets anyone but a dispatcher make a report, or end one without dropping that boarding or changing the train to or from it
 
 Each route that's found is also checked to join its two ends.
 
 **Only tested**
-- Random mornings of bookings, delays and closures are compared with plain versions of the rules after every step. That covers which journeys are accepted, each refusal's gaps, each suggestion or its absence, where a passenger may be, the notice that attendants get and whether they've left a platform, which of a dispatcher's choices stand, that every meeting is reassigned if someone is free, and that an alighting takes an attendant from boardings that can't be reached.
-- Random mornings with cancellations also compare how rides are split and joined, and whom a rebooking moves, in what order and to which trains. They check that a second call moves nobody, and (9) that no other journey loses a covered meeting's attendant or space.
-- Random mornings with reports also compare which are taken, which still stand after each change, and where the passenger may be once one has gone.
+- Random mornings of bookings, delays and closures are compared with plain versions of the rules after every step. That covers which journeys are accepted, each refusal's gaps, each suggestion or its absence, where a passenger may be, whether one who was sent to the gate can get back, why a walk is blocked, that `changed` has every meeting that looks different, the notice that attendants get and whether they've left a platform, which of a dispatcher's choices stand, that every meeting is reassigned if someone is free, and that an alighting takes an attendant from boardings that can't be reached.
+- Random mornings with cancellations also compare how rides are split and joined, through later delays and corrections, and whom a rebooking moves, in what order and to which trains. They check that a second call moves nobody, and (9) that no other journey loses a covered meeting's attendant or space.
+- Random mornings with reports also compare which are taken, which still stand or carry over after each change, which rides have begun, and where the passenger may be once one has gone.
 - Who keeps an attendant when meetings clash, and the limits of the search for a suggestion or a rebooking.
 - That no reply to an outsider depends on a journey's name or note, or on its being there, except that a booking can find its space or its attendant taken.
 - That journeys which an earlier release saved without a way out get one when the server starts.
