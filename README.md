@@ -69,8 +69,8 @@ Everyone signs up with `POST /join`, and has `POST /login` and `POST /logout`. T
 - A **passage** joins two places: `gate`, a platform, or any other name. One with no `step_free_minutes` has only stairs.
 - A **train** is one run on one date. It lists a door in `spaces` once for each wheelchair that fits there. It shows `canceled_from` while it's canceled.
 - A **meeting** is `confirmed`, `uncovered` (its `problems` say why), or `on_hold`. That's a boarding whose alighting is uncovered, and the attendant mustn't put the passenger on the train.
-- A ride that its train won't finish has both meetings uncovered, with the problem `train_canceled`. If the passenger is aboard, the ride is split, and they get an alighting where the train stops. That's decided again after each delay.
-- A boarding shows `waiting: true`, and no `walk`, once its passenger is reported on the platform. A report is taken from 60 minutes before the train leaves until the meeting ends, and at a transfer only once the earlier train is in. It goes if the train changes platform, or the passenger changes trains. A dispatcher or a rebooking can carry it over to another train from that platform.
+- A ride that its train won't finish has both meetings uncovered, with the problem `train_canceled`. If the passenger is aboard, the ride is split, and they get an alighting where the train stops.
+- A boarding shows `waiting: true`, and no `walk`, once its passenger is reported on the platform. A report is taken from 60 minutes before the train leaves until the meeting ends, and at a transfer only once the earlier train is in. Both go by the trains' expected times.
 - A journey is **stranded** if a ride that hasn't begun is canceled, or its boarding can't be reached. One that `POST /rebookings` has moved shows its earlier rides as `rebooked_from`.
 - A journey that can't be booked gets 409, with its `gaps` and a `suggestion` whose `rides` can be sent as they are, or null.
 - Times are RFC 3339 with any offset, and replies are in UTC. Lists take `limit`, and the last page's `next` as `cursor`. A write can have an `Idempotency-Key`.
