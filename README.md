@@ -77,11 +77,37 @@ Everyone signs up with `POST /join`, and has `POST /login` and `POST /logout`. T
 
 NOTES.md has the finer rules.
 
-## What it doesn't do
+## Limits
 
-Unless a dispatcher reports a passenger on the platform, nobody says where they or an attendant are, so late changes are judged by the worst case, and some meetings will be uncovered that people on the spot could manage. The clock decides who's aboard, even if their boarding was on hold, and a dispatcher corrects that with `missed_ride`. So a ride that's restored after its boarding's time counts as begun, though nobody was sent to put the passenger on, and a later cancellation can split it. Nobody is rebooked until a dispatcher asks, and then only between the same stations. A rebooking's searches don't hold up other requests, but on the largest layouts and timetables each can take over a second.
+**It doesn't know where people are.** Unless a dispatcher reports a passenger on the platform, a late change is judged by the worst case, so some meetings are uncovered that people on the spot could manage. The clock decides who's aboard, and a dispatcher corrects that with `missed_ride`.
+- A ride can count as begun though nobody put the passenger on. That happens if its boarding was on hold or uncovered, if it's a connection that was missed by a minute or so, or if its cancellation was lifted after its time. A later cancellation can then split it.
+- A rebooking skips a ride that counts as begun, even if its boarding is uncovered, so a dispatcher needs `missed_ride`.
+- If a hold ends after the train has left, the journey is confirmed, and the passenger who was held back drops off the dispatchers' list.
+- A passenger who's carried past their stop can't be booked to be met at the next.
+- If a cancellation is entered after the train has stopped short, the new alighting has no way out, even if the elevator there is closed.
 
-Sign-up is open, so a few strangers could take all of a station's staff. A dispatcher can cancel their journeys, but can't bar an account. Stations and passengers poll their lists, and a canceled meeting just drops off. The numbers in NOTES.md, such as the 5 minutes that a meeting takes, are fixed, apart from `gate_minutes`.
+**A report doesn't settle everything.**
+- If an earlier ride is canceled, a rebooking can move a passenger who was reported at the connection. It drops the report, and starts them again from the canceled ride.
+- A platform change ends a report for good, even if the train moves back.
+- Taking back a mistaken report within 2 minutes of the earlier train's arrival also forgets an earlier, true one. That can confirm a passenger who's cut off.
+- A passenger who's shut in on their first platform can cancel their journey, and is then on no list.
+
+**Dispatchers have to watch for these.**
+- Nobody is rebooked until a dispatcher asks, and then only between the same stations.
+- A delay at an earlier stop replaces those further on, even if they're larger.
+- Nothing is replanned when a closure ends by itself, so a boarding can stay uncovered until a rebooking or another change.
+- A layout that renames a closed elevator reopens it, though the closure is still listed.
+- `changed` can list a meeting that looks the same.
+- Stations and passengers have to poll their lists, and the meetings of a canceled journey just drop off.
+
+**A rebooking can be slow, or fail.**
+- On the largest layouts and timetables, each search can take over a second. If a passenger cancels or changes trains meanwhile, searches are made again while other writes wait, which can hold up a delay for seconds.
+- It gets 500 if a train that it has chosen is replaced meanwhile by one that doesn't call at the ride's stations.
+
+**Accounts and settings are basic.**
+- Sign-up is open, so one stranger can take a station's attendant for the day. A dispatcher can cancel their journeys, but can't bar an account.
+- Someone who signs up with an e-mail address as their name can't be made an employee. The admin gets 404.
+- The numbers in NOTES.md, such as the 5 minutes that a meeting takes, are fixed, apart from `gate_minutes`.
 
 ## How it's checked
 
