@@ -1418,6 +1418,94 @@ test "a transfer that's too tight says so only while it has a route" {
   })
 }
 
+test "a report that's taken back no longer shows that the passenger is off the earlier train" {
+  with_journey(with_transfer(), (admin, ann, journey) => {
+    wait_until("10:21")
+    expect report_waiting(admin, journey, 2).status() == 200
+    wait_until("10:23")
+    expect take_back_report(admin, journey, 2).status() == 200
+    wait_until("10:24")
+    expect admin.post("/stations/b/closures", `{"elevator":"west"}`).status() == 201
+    expect admin.put("/trains/blue-1/stops/b/platform", `{"platform":"2"}`).status() == 200
+    expect summary(ann.get(journey), "meetings.2") == "uncovered staff-b walk no_step_free_route"
+
+    // She isn't in yet, so she can't have set out.
+    expect delay(admin, "red-1", "b", 5).status() == 200
+    expect ann.get(journey).text_at("status") == "confirmed"
+  })
+}
+
+test "a report at a transfer carries over in a rebooking, and goes if that train changes platform" {
+  with_journey(with_transfer(), (admin, ann, journey) => {
+    wait_until("10:21")
+    expect report_waiting(admin, journey, 2).status() == 200
+    wait_until("10:25")
+    expect admin.post("/stations/b/closures", `{"elevator":"west"}`).status() == 201
+    expect cancel_train(admin, "blue-1", "b").status() == 200
+    later = [ride("red-1", "a", "b"), ride("blue-2", "b", "d")]
+    expect rebook(ann, journey, later).status() == 409
+    expect rebook_stranded(admin).int_at("rebooked.size") == 1
+    shown = ann.get(journey)
+    expect has_rides(shown, later) and shown.text_at("status") == "confirmed"
+    expect summary(shown, "meetings.2") == "confirmed staff-b waiting"
+
+    wait_until("10:30")
+    expect admin.put("/trains/blue-2/stops/b/platform", `{"platform":"2"}`).status() == 200
+    expect summary(ann.get(journey), "meetings.2") == "uncovered staff-b walk no_step_free_route"
+  })
+}
+
+test "a rebooking skips an uncovered boarding that counts as begun, and missed_ride moves it" {
+  with_journey(with_transfer(), (admin, ann, journey) => {
+    hold_connection_until(admin, "10:53")
+    later = [ride("red-1", "a", "b"), ride("blue-2", "b", "d")]
+    expect rebook_stranded(admin).body == nobody_stranded
+    expect rebook(ann, journey, later).text_at("error") == "already_begun"
+    expect rebook(admin, journey, later, "?missed_ride=1").status() == 200
+    expect ann.get(journey).text_at("status") == "confirmed"
+  })
+}
+
+test "a rebooking moves a passenger who was reported at a connection, if the first ride is canceled" {
+  with_journey(with_transfer(), (admin, ann, journey) => {
+    wait_until("10:21")
+    expect report_waiting(admin, journey, 2).status() == 200
+    wait_until("10:22")
+    expect cancel_train(admin, "red-1", "a").status() == 200
+    expect rebook_stranded(admin).int_at("rebooked.size") == 1
+    shown = ann.get(journey)
+    expect has_rides(shown, [ride("red-2", "a", "b"), ride("blue-2", "b", "d")])
+    expect shown.text_at("status") == "confirmed" and not shown.contains("waiting")
+  })
+}
+
+test "a boarding stays uncovered when a closure ends by itself, until a rebooking confirms it" {
+  with_journey([ride("red-1", "a", "c")], (admin, ann, journey) => {
+    closure = json.object().put("elevator", "east").put("ends", at("09:38")).finish()
+    expect admin.post("/stations/a/closures", closure).status() == 201
+    wait_until("09:45")
+    expect summary(ann.get(journey), "meetings.0") == "uncovered staff-a walk no_step_free_route"
+    expect rebook_stranded(admin).json_at("rebooked") == "[{ann.get(journey).body}]"
+    expect lines(ann.get(journey), "meetings")
+      == ["10:00 red-1 platform 1 staff-a confirmed", "10:40 red-1 platform 1 staff-c confirmed"]
+  })
+}
+
+test "saving a train anew clears its delays and its cancellation" {
+  with_journey([ride("red-1", "a", "c")], (admin, ann, journey) => {
+    expect delay(admin, "red-2", "a", 10).status() == 200
+    expect cancel_train(admin, "red-2", "b").status() == 200
+    stops: List<(Id, Id, Str)> = [("a", "1", "10:30"), ("b", "1", "10:50"), ("c", "1", "11:10")]
+    expect admin.put("/trains/red-2", train_json(stops)).status() == 200
+    expect not ann.get("/trains/red-2").contains("canceled_from")
+
+    reply = rebook(ann, journey, [ride("red-2", "a", "c")])
+    expect reply.status() == 200
+    expect lines(reply, "meetings")
+      == ["10:30 red-2 platform 1 staff-a confirmed", "11:10 red-2 platform 1 staff-c confirmed"]
+  })
+}
+
 test "bookings, a delay and a closure that race leave nothing confirmed that shouldn't be" {
   with_server(() => {
     admin = set_up_railway()
