@@ -44,22 +44,22 @@ pub fn Gap.is_about_walk(self) -> Bool { @problem is :no_step_free_route | :too_
 pub type Offer = whole(List<Meeting>) | gaps(List<Gap>)
 
 // The rides that are wanted for a journey. If it's booked already, these replace its rides, and
-// `reached` is how many of its meetings the passenger may have come to. `has_missed` is set if a
-// dispatcher says that they missed a ride.
+// `begun` is how many of its meetings count as begun. `has_missed` is set if a dispatcher says that
+// they missed a ride.
 pub data Wish {
   journey: Text,
   rides: List<Ride>,
-  reached: Size = 0,
+  begun: Size = 0,
   by_dispatcher: Bool = false,
   has_missed: Bool = false,
 }
 
 // Those meetings have to stay. So a passenger who's aboard can change where they get off, but not
 // their train.
-pub fn Wish.keeps_reached(self, booked: [Meeting]) -> Bool {
-  require @reached <= booked.size
+pub fn Wish.keeps_begun(self, booked: [Meeting]) -> Bool {
+  require @begun <= booked.size
 
-  for index, each in booked[..@reached] {
+  for index, each in booked[..@begun] {
     ride = @rides.get(index / 2) else return false
     if (ride.train, ride.station_for(each.kind)) != (each.train, each.station) { return false }
   }
@@ -76,7 +76,7 @@ pub fn offer(state: State, wish: Wish, now: Moment) -> Offer {
   // **The whole chain, or nothing.** Only a ride that has begun can be left as it is.
   claim if result is :whole(meetings) {
     meetings.size == 2 * wish.rides.size and every index in 0..meetings.size {
-      index / 2 * 2 < wish.reached or has_help(meetings[index])
+      index / 2 * 2 < wish.begun or has_help(meetings[index])
     }
   }
 
@@ -107,7 +107,7 @@ pub fn offer(state: State, wish: Wish, now: Moment) -> Offer {
   claim if result is :whole(_) and not wish.by_dispatcher {
     booked = state.meetings_of(wish.journey)
     last = 2 * wish.rides.size - 1
-    if last + 1 == wish.reached < booked.size
+    if last + 1 == wish.begun < booked.size
         and booked.get(last) is some(off)
         and off.at + 2m <= now {
       planning.can_leave(state, booked, last, now)
@@ -150,7 +150,7 @@ pub fn offer(state: State, wish: Wish, now: Moment) -> Offer {
   }
 
   planning.plan_ways_out(state, edit meetings, booked, now)
-  gaps = gaps_in(meetings, booked, wish.reached)
+  gaps = gaps_in(meetings, booked, wish.begun)
   if gaps.is_empty() { return :whole(meetings) }
   :gaps(gaps.filter(gap => not is_knock_on(gap, meetings)))
 }
@@ -179,7 +179,7 @@ spec fn are_running(state: State, rides: [Ride]) -> Bool {
 // be able to get out. A dispatcher can find out where they are.
 fn gap_in_leaving(state: State, wish: Wish, booked: [Meeting], now: Moment) -> Gap? {
   last = 2 * wish.rides.size - 1
-  if wish.by_dispatcher or not last + 1 == wish.reached < booked.size { return none }
+  if wish.by_dispatcher or not last + 1 == wish.begun < booked.size { return none }
   off = try booked.get(last)
   if now < off.period().ends { return none }
   obstacle = try planning.obstacle_to_leaving(state, booked, last, now)
@@ -235,7 +235,7 @@ spec fn adds_no_report(wish: Wish, booked: [Meeting], meetings: [Meeting], now: 
 // Both ends of each ride that has begun are at the space that was booked on that train.
 spec fn stays_put(wish: Wish, booked: [Meeting], meetings: [Meeting]) -> Bool {
   every index, each in meetings {
-    if index / 2 * 2 < wish.reached and booked.get(index / 2 * 2) is some(boarding) {
+    if index / 2 * 2 < wish.begun and booked.get(index / 2 * 2) is some(boarding) {
       boarding.train != each.train or boarding.space == each.space
     }
   }
@@ -256,7 +256,7 @@ fn meeting_for(kind: Kind, ride: Ride, run: Train, space: Space, booked: Meeting
 // them there. Nor is it under way if they may have set out for the gate. One who's been reported is
 // there, unless they're now to come by another train.
 fn keeps_walk(wish: Wish, booked: [Meeting], ride: Size, boarding: Meeting, now: Moment) -> Bool {
-  is_to_begin = 2 * ride >= wish.reached
+  is_to_begin = 2 * ride >= wish.begun
   is_overdue = is_to_begin and boarding.period().starts <= now
   if not boarding.is_waiting() {
     may_have_gone =
@@ -268,18 +268,18 @@ fn keeps_walk(wish: Wish, booked: [Meeting], ride: Size, boarding: Meeting, now:
   comes_the_same_way and not (is_overdue and wish.has_missed)
 }
 
-fn gaps_in(meetings: [Meeting], booked: [Meeting], reached: Size) -> List<Gap> {
+fn gaps_in(meetings: [Meeting], booked: [Meeting], begun: Size) -> List<Gap> {
   claim if result.is_empty() {
-    every index in 0..meetings.size { index / 2 * 2 < reached or has_help(meetings[index]) }
+    every index in 0..meetings.size { index / 2 * 2 < begun or has_help(meetings[index]) }
   }
 
   var gaps = List<Gap>()
   for index, each in meetings {
     // What has gone wrong on a ride that has begun mustn't stop a change to the rest.
-    has_begun = index / 2 * 2 < reached
+    has_begun = index / 2 * 2 < begun
     was_uncovered =
       booked.get(index) is some(was) and was.station == each.station and not was.is_covered()
-    if index < reached or (has_begun and was_uncovered) { continue }
+    if index < begun or (has_begun and was_uncovered) { continue }
     gaps.append(each.problems()
       .map(problem => Gap { ride: index / 2, kind: each.kind, station: each.station, problem }))
   }
@@ -294,7 +294,7 @@ fn choose_space(state: State, wish: Wish, index: Size, run: Train, boarding: Mee
     is_vacant(state, wish.journey, wish.rides[index], run, space)
   }
 
-  claim if result is none and 2 * index >= wish.reached {
+  claim if result is none and 2 * index >= wish.begun {
     every space in run.spaces {
       not is_vacant(state, wish.journey, wish.rides[index], run, space)
     }
@@ -305,7 +305,7 @@ fn choose_space(state: State, wish: Wish, index: Size, run: Train, boarding: Mee
   (first, last) = (position(run, ride.from), position(run, ride.to))
   if boarding is some(own) and own.train == ride.train {
     if has_room(run, taken, own.space, first, last) { return own.space }
-    if 2 * index < wish.reached { return none }
+    if 2 * index < wish.begun { return none }
   }
 
   run.spaces.first_where(space => has_room(run, taken, space, first, last))

@@ -117,7 +117,7 @@ test "riding farther can move a passenger to another space, but not once they're
   farther = Wish { journey: "ann", rides: [ride("red-1", "a", "c")] }
   :whole(meetings) = offer(state, farther, at("09:30")) else panic("the other space is free")
   expect meetings.all(it => it.space == Space { car: 7, door: 4 })
-  expect offer(state, Wish { ..farther, reached: 1 }, at("10:05"))
+  expect offer(state, Wish { ..farther, begun: 1 }, at("10:05"))
     == :gaps([Gap { ride: 0, kind: :boarding, station: "a", problem: :no_space }])
 }
 
@@ -127,8 +127,8 @@ test "a passenger keeps their space when an earlier one on the train has come fr
   book(edit state, "cy", [ride("red-1", "a", "c")])
   for id in ["ann", "bo"] { state.remove_journey(id) }
 
-  (reached, clock) = each<(Size, Str)>((0, "09:30"), (1, "10:05"))
-  shorter = Wish { journey: "cy", rides: [ride("red-1", "a", "b")], reached }
+  (begun, clock) = each<(Size, Str)>((0, "09:30"), (1, "10:05"))
+  shorter = Wish { journey: "cy", rides: [ride("red-1", "a", "b")], begun }
   :whole(meetings) = offer(state, shorter, at(clock)) else panic("b has staff")
   expect meetings.all(it => it.space == Space { car: 7, door: 4 })
 }

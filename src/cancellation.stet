@@ -1,6 +1,7 @@
 // What canceling a train, lifting that, or a later delay does to one journey's rides. Replanning
 // then sees to the times, the walks and the attendants.
-import ./meeting { Meeting, may_have_boarded }
+import ./aboard
+import ./meeting { Meeting }
 import ./state { State }
 import ./station { Id }
 import ./train { Train }
@@ -28,7 +29,8 @@ pub fn cut_short(booked: [Meeting], train: Str, run: Train, now: Moment) -> List
     (on, off) = (booked[2 * ride], booked[2 * ride + 1])
     if on.train != train or run.reaches(off.station) {
       meetings.extend([on, off])
-    } else if run.serves(on.station, last_stop) and may_have_boarded(meetings, on, now) {
+    } else if run.serves(on.station, last_stop)
+        and aboard.needs_help_off(copy meetings + [on], now) {
       meetings.extend(split(on, off, run, last_stop))
     } else {
       meetings.extend([canceled(on), canceled(off)])
@@ -74,7 +76,7 @@ spec fn is_carried_short(
     and run.canceled_from is some(last_stop)
     and run.serves(on.station, last_stop)
     and not run.gets_to(off.station)
-    and every index in 0..2 * ride + 1 { meeting.may_have_met(booked[..2 * ride + 1], index, now) }
+    and every index in 0..2 * ride + 1 { aboard.may_have_met(booked[..2 * ride + 1], index, now) }
 }
 
 spec fn is_first_on(booked: [Meeting], ride: Int, train: Str) -> Bool {
@@ -140,7 +142,7 @@ pub fn join_if_not_begun(state: State, booked: [Meeting], now: Moment) -> List<M
 // This goes by the trains' expected times, which the meetings may not have followed yet.
 fn had_boarded(state: State, earlier: [Meeting], boarding: Meeting, time: Moment) -> Bool {
   moved = earlier.map(each => as_expected(state, each, time))
-  may_have_boarded(moved, as_expected(state, boarding.restored(), time), time)
+  aboard.needs_help_off(moved + [as_expected(state, boarding.restored(), time)], time)
 }
 
 fn as_expected(state: State, each: Meeting, now: Moment) -> Meeting {

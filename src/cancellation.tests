@@ -1,3 +1,4 @@
+import ./aboard
 import ./booking { Ride, Wish }
 import ./changes { set_cancellation }
 import ./rebooking
@@ -16,9 +17,9 @@ fn with_transfer() -> State {
 
 // Returns the problems that would stop Ann from changing to these rides.
 fn problems_with(state: State, rides: [Ride], clock: Str) -> List<meeting.Problem> {
-  reached = meeting.reached(state.meetings_of("ann"), at(clock))
+  begun = aboard.meetings_begun(state.meetings_of("ann"), at(clock))
   :gaps(gaps) =
-    booking.offer(state, Wish { journey: "ann", rides, reached }, at(clock)) else return []
+    booking.offer(state, Wish { journey: "ann", rides, begun }, at(clock)) else return []
   gaps.map(gap => gap.problem)
 }
 
@@ -41,7 +42,7 @@ test "a passenger whose connection is canceled needs a way out, until it's resto
 test "neither a canceled ride nor a later one counts as begun" {
   var state = with_transfer()
   set_cancellation(edit state, "red-1", "a", at(each("09:30", "12:00")))
-  expect meeting.reached(state.meetings_of("ann"), at("12:00")) == 0
+  expect aboard.meetings_begun(state.meetings_of("ann"), at("12:00")) == 0
   expect lines(state, "ann")[2..] == ["10:35 b1 confirmed", "10:55 d1 confirmed"]
 }
 

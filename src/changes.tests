@@ -1,6 +1,7 @@
 import json
 import random
 import server/saved_state
+import ./aboard
 import ./access
 import ./audit { Absences, Picks, Whereabouts, audit, audit_notice, free_shifts }
 import ./booking { Ride, Wish }
@@ -339,8 +340,8 @@ test "a passenger whose train turns out to be late hadn't set out after all" {
 }
 
 fn gaps_on_rebooking(state: State, rides: [Ride], clock: Str) -> List<Text> {
-  reached = meeting.reached(state.meetings_of("both"), at(clock))
-  offer = booking.offer(state, Wish { journey: "both", rides, reached }, at(clock))
+  begun = aboard.meetings_begun(state.meetings_of("both"), at(clock))
+  offer = booking.offer(state, Wish { journey: "both", rides, begun }, at(clock))
   :gaps(gaps) = offer else return []
   gaps.map(gap => "{gap.kind} at {gap.station}: {gap.problem}")
 }
@@ -530,7 +531,7 @@ fn Morning.accepted(self, wish: Wish) -> List<Meeting>? {
   rides = try suggested
   expect rides.map(it => (it.from, it.to)) == wish.rides.map(it => (it.from, it.to))
   other = Wish { ..wish, rides }
-  expect other.keeps_reached(@state.meetings_of(wish.journey))
+  expect other.keeps_begun(@state.meetings_of(wish.journey))
   :whole(meetings) = booking.offer(@state, other, @now) else panic("a suggestion can be booked")
   meetings
 }
@@ -547,10 +548,10 @@ fn Morning.book(edit self) {
 fn Morning.change_journey(edit self) {
   id = @rng.choice(@state.journeys.all().keys()) else return
   booked = @state.meetings_of(id)
-  reached = meeting.reached(booked, @now)
+  begun = aboard.meetings_begun(booked, @now)
   @passenger = id
   match @rng.below(4) {
-    0 => if reached == 0 { cancel_journey(edit @state, id, @now) }
+    0 => if begun == 0 { cancel_journey(edit @state, id, @now) }
     1 => @assign((id, @rng.below(booked.size)))
     else => {
       var rides = booking.rides_of(booked)
@@ -562,7 +563,7 @@ fn Morning.change_journey(edit self) {
       }
 
       // Now and then it's a dispatcher, who may know that they missed that ride.
-      var wish = Wish { journey: id, rides, reached }
+      var wish = Wish { journey: id, rides, begun }
       caller = @rng.below(4)
       if caller <= 1 {
         wish.by_dispatcher = true
@@ -570,11 +571,11 @@ fn Morning.change_journey(edit self) {
       }
 
       if caller == 0 {
-        wish.reached = min(reached, 2 * last)
+        wish.begun = min(begun, 2 * last)
         wish.has_missed = true
       }
 
-      if wish.keeps_reached(booked) and @accepted(wish) is some(meetings) {
+      if wish.keeps_begun(booked) and @accepted(wish) is some(meetings) {
         rebook_journey(edit @state, id, meetings, @now)
       }
     }
@@ -698,7 +699,7 @@ fn Morning.step(edit self, change: fn(edit Morning)) {
   audit(@state, @now)
   for id in @state.journeys.all().keys() {
     booked = @state.meetings_of(id)
-    expect meeting.reached(booked, @now).ceil_div(2)
+    expect aboard.meetings_begun(booked, @now).ceil_div(2)
       == plain_cancellation.rides_begun(@state, id, booking.rides_of(booked), @now)
   }
 
@@ -772,10 +773,11 @@ fn Morning.try_ending_journeys(self) -> List<(Wish, List<Meeting>)> {
   var accepted = List<(Wish, List<Meeting>)>()
   for journey in @state.journeys.all().keys() {
     booked = @state.meetings_of(journey)
-    reached = meeting.reached(booked, @now)
-    if reached % 2 == 1 or not 0 < reached < booked.size { continue }
+    begun = aboard.meetings_begun(booked, @now)
+    if begun % 2 == 1 or not 0 < begun < booked.size { continue }
     for by_dispatcher in [false, true] {
-      wish = Wish { journey, rides: booking.rides_of(booked[..reached]), reached, by_dispatcher }
+      wish = Wish { journey, rides: booking.rides_of(booked[..begun]), begun, by_dispatcher }
+
       if @accepted(wish) is some(meetings) { accepted.push((wish, meetings)) }
     }
   }

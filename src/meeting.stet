@@ -87,63 +87,6 @@ pub fn end_of(meetings: [Meeting]) -> Moment {
   meetings.map(each => each.period().ends).max() else panic("a journey has a ride")
 }
 
-// Returns how many of a journey's meetings the passenger may have come to. A canceled ride isn't
-// among them, nor a train that leaves before theirs gets in, nor any after those. But a report
-// shows that they got to a boarding, however late the trains before it are said to be.
-pub fn reached(meetings: [Meeting], now: Moment) -> Size {
-  // **Nobody is held to a train that they can't be on.**
-  claim result <= meetings.size and every index in 0..result { may_have_met(meetings, index, now) }
-
-  // **Nor is a meeting left out that they may have come to.**
-  claim result == meetings.size or not may_have_met(meetings, result, now)
-
-  for index, each in meetings {
-    is_missed = index > 0 and each.at <= meetings[index - 1].at
-    is_in_doubt = is_missed or each.period().starts > now
-    if each.is_canceled or (is_in_doubt and not is_seen_from(meetings, index, now)) { return index }
-  }
-
-  meetings.size
-}
-
-fn is_seen_from(meetings: [Meeting], first: Size, now: Moment) -> Bool {
-  for index in first..meetings.size {
-    each = meetings[index]
-    if each.is_canceled { return false }
-    if each.is_waiting() and each.period().starts <= now { return true }
-  }
-
-  false
-}
-
-// Returns whether the passenger may have got on at this boarding. One who was reported has to be
-// helped off, even if a ride before that is said to be canceled.
-pub fn may_have_boarded(earlier: [Meeting], boarding: Meeting, now: Moment) -> Bool {
-  meetings = earlier + [boarding]
-  if reached(meetings, now) == meetings.size { return true }
-  for first, each in meetings {
-    if each.is_waiting() and first + reached(meetings[first..], now) == meetings.size {
-      return true
-    }
-  }
-
-  false
-}
-
-// Its ride isn't canceled, its time has come, and getting there from the meeting before doesn't
-// mean going back in time. Or else the passenger was reported at this or a later one whose time has
-// come, with no canceled ride on the way.
-pub spec fn may_have_met(meetings: [Meeting], index: Int, now: Moment) -> Bool {
-  here = meetings.get(index) else return false
-  is_in_time =
-    here.at - 3m <= now and (meetings.get(index - 1) is not some(previous) or previous.at < here.at)
-  (is_in_time and not here.is_canceled) or any seen in index..meetings.size {
-    meetings[seen].is_waiting()
-      and meetings[seen].at - 3m <= now
-      and every between in index..seen + 1 { not meetings[between].is_canceled }
-  }
-}
-
 // Returns where and when the train is now expected.
 pub fn place_and_time(kind: Kind, run: Train, station: Str) -> (Id, Moment) {
   stop = run.stop_at(station) else panic("a ride's train calls at its ends")

@@ -30,14 +30,3 @@ test "help getting off doesn't depend on the boarding, since the passenger may b
   expect status(ride, 0) == :uncovered and status(ride, 1) == :confirmed
   expect ride[0].problems() == [:too_little_time, :no_attendant]
 }
-
-test "a connection has begun once its time has come, unless it leaves by the time they get in" {
-  (departs, expected) = each(("10:19", 2), ("10:20", 2), ("10:21", 4))
-  meetings = ["10:00", "10:20", departs, "10:40"].map(clock => Meeting {
-    ..sample(:boarding, none, :open([])),
-    at: at(clock),
-  })
-
-  expect reached(meetings, at("09:56")) == 0 and reached(meetings, at("09:57")) == 1
-  expect reached(meetings, at("11:00")) == expected
-}

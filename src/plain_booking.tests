@@ -33,11 +33,11 @@ pub fn World.gaps(self, wish: Wish) -> List<Gap> {
   var gaps = List<Gap>()
   for index, each in wanted {
     // What's wrong already on a ride that has begun doesn't count.
-    is_old_trouble = index == wish.reached
+    is_old_trouble = index == wish.begun
       and each.kind is :alighting
       and booked[index].station == each.station
       and (booked[index].attendant is none or booked[index].walk?.way is some(:blocked(_)))
-    if index < wish.reached or is_old_trouble { continue }
+    if index < wish.begun or is_old_trouble { continue }
 
     var problems = List<Problem>()
     if @obstacle(wish, wanted, booked, index) is some(it) { problems.push(it) }
@@ -48,7 +48,7 @@ pub fn World.gaps(self, wish: Wish) -> List<Gap> {
   }
 
   if @obstacle_to_ending(wish, booked) is some(problem) {
-    (number, station) = (wish.rides.size - 1, booked[wish.reached - 1].station)
+    (number, station) = (wish.rides.size - 1, booked[wish.begun - 1].station)
     gaps.push(Gap { ride: number, kind: :alighting, station, problem })
   }
 
@@ -57,9 +57,9 @@ pub fn World.gaps(self, wish: Wish) -> List<Gap> {
 
 // A passenger who's off the train, and drops all the later rides, has to be able to get out now.
 fn World.obstacle_to_ending(self, wish: Wish, booked: [Meeting]) -> Problem? {
-  if wish.by_dispatcher or wish.reached != 2 * wish.rides.size { return none }
-  off = booked[wish.reached - 1]
-  if booked.size == wish.reached or @now < off.at + 2m { return none }
+  if wish.by_dispatcher or wish.begun != 2 * wish.rides.size { return none }
+  off = booked[wish.begun - 1]
+  if booked.size == wish.begun or @now < off.at + 2m { return none }
   gate_time = 1m * @state.layout(off.station).gate_minutes
   times = step_free_times("gate", usable_passages(@state, off.station, @now, @now + gate_time))
   needed = (@places(wish.journey, off.station) + [off.platform]).map(it => times.get(it))
@@ -74,7 +74,7 @@ fn World.places(self, journey: Str, station: Str) -> List<Text> {
 }
 
 pub fn World.suggestion(self, wish: Wish) -> List<Ride>? {
-  @first_that_works(wish, wish.reached.ceil_div(2), (wanted, last) => @trains_for(wanted, last))
+  @first_that_works(wish, wish.begun.ceil_div(2), (wanted, last) => @trains_for(wanted, last))
 }
 
 pub fn World.replacement(self, wish: Wish, stranded: Size) -> List<Ride>? {
@@ -169,7 +169,7 @@ fn World.end_of(self, ride: Ride, kind: Kind, booked: Meeting?) -> Meeting {
 fn World.has_space(self, wish: Wish, number: Size, booked: [Meeting]) -> Bool {
   ride = wish.rides[number]
   var spaces = @state.train(ride.train).spaces
-  if 2 * number < wish.reached { spaces = [booked[2 * number].space] }
+  if 2 * number < wish.begun { spaces = [booked[2 * number].space] }
   for ends in @state.meetings.all().to_list().chunks(2) {
     ((journey, _), on) = ends[0]
     overlaps = on.station < ride.to and ride.from < ends[1].1.station
@@ -196,7 +196,7 @@ fn World.staff(self, journey: Str, edit wanted: List<Meeting>) {
 fn World.obstacle(self, wish: Wish, wanted: [Meeting], booked: [Meeting], index: Size) -> Problem? {
   here = wanted[index]
   if here.is_waiting() and (index == 0 or booked[index - 1].train == wanted[index - 1].train) {
-    is_missed = wish.has_missed and wish.reached <= index and here.at - 3m <= @now
+    is_missed = wish.has_missed and wish.begun <= index and here.at - 3m <= @now
     if not is_missed { return none }
   }
 

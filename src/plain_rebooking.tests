@@ -1,9 +1,9 @@
 // Rebooks stranded passengers slowly and plainly, from the rules in NOTES.md. It shares no logic
 // with rebooking.stet or suggestion.stet, and saves each move as one by hand is saved.
+import ./aboard
 import ./audit { Whereabouts }
 import ./booking { Wish }
 import ./changes
-import ./meeting
 import ./plain_booking { World }
 import ./plain_cancellation { is_canceled, rides_begun }
 import ./rebooking { Outcome }
@@ -58,7 +58,7 @@ fn rebook(edit state: State, whereabouts: Whereabouts, id: Str, now: Moment) -> 
   wish = Wish {
     journey: id,
     rides: former,
-    reached: meeting.reached(booked, now),
+    begun: aboard.meetings_begun(booked, now),
     by_dispatcher: true,
   }
 

@@ -1,4 +1,5 @@
 // Moves passengers whose train is canceled, or who can't get to it, onto the next trains that work.
+import ./aboard
 import ./booking { Ride, Wish }
 import ./changes
 import ./meeting { Meeting }
@@ -71,7 +72,7 @@ fn turns(state: State, window: Period, now: Moment) -> List<Turn> {
     .filter_map(journey => {
       booked = state.meetings_of(journey)
       ride = try stranded_ride(booked, window, now)
-      is_yet_to_begin = meeting.reached(booked, now) == 0
+      is_yet_to_begin = aboard.meetings_begun(booked, now) == 0
       Turn { is_yet_to_begin, boarding: booked[2 * ride].at, journey }
     })
     .sorted()
@@ -85,7 +86,7 @@ fn stranded_ride(booked: [Meeting], window: Period, now: Moment) -> Size? {
     booked.get(2 * ride) is some(boarding) and (boarding.is_canceled or not boarding.is_waiting())
   }
 
-  for ride in meeting.reached(booked, now).ceil_div(2)..booked.size / 2 {
+  for ride in aboard.meetings_begun(booked, now).ceil_div(2)..booked.size / 2 {
     boarding = booked[2 * ride]
     if boarding.is_canceled or boarding.is_out_of_reach() {
       return if window.starts <= boarding.at <= window.ends { ride } else { none }
@@ -112,8 +113,8 @@ fn move(
   if journey.ends <= now and booking.is_at_quota(state, journey.passenger, now) { return false }
 
   former = booking.rides_of(booked)
-  reached = meeting.reached(booked, now)
-  wish = Wish { journey: id, rides: former, reached, by_dispatcher: true }
+  begun = aboard.meetings_begun(booked, now)
+  wish = Wish { journey: id, rides: former, begun, by_dispatcher: true }
   meetings = answers.replacement(state, wish, stranded, moves, now) else return false
   changes.rebook_journey(edit state, id, meetings, now, rebooked_from: former)
   true
@@ -129,7 +130,7 @@ fn Answers.replacement(
 ) -> List<Meeting>? {
   // **A journey is moved whole,** even by an answer that's out of date.
   claim if result is some(meetings) {
-    every index, each in meetings { index / 2 * 2 < wish.reached or meeting.has_help(each) }
+    every index, each in meetings { index / 2 * 2 < wish.begun or meeting.has_help(each) }
   }
 
   question = Question { journey: wish.journey, rides: wish.rides, stranded, moves }

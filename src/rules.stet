@@ -2,6 +2,7 @@
 // with their own errors first, so these are for the day that one has a bug. `State.rules` calls
 // them, and names the ones that are proved for every route too.
 import server/saved_state { Tx }
+import ./aboard
 import ./access
 import ./booking
 import ./meeting { Meeting }
@@ -88,7 +89,7 @@ fn guard_passengers(before: State, after: State, edit tx: Tx) {
     was = earlier else return true
     (later is some(each) and each.is_at_door_of(was))
       or (before.journeys.get(key.0) is some(journey) and retention.is_old_journey(journey, now))
-      or key.1 >= meeting.reached(before.meetings_of(key.0), now)
+      or key.1 >= aboard.meetings_begun(before.meetings_of(key.0), now)
   })
 
   tx.guard_rule("a meeting whose time has come stays at its door", begun_stays)

@@ -27,10 +27,10 @@ type FirstTrain = nearest | next
 
 // Returns rides that can be booked whole, with the first as near as it can be to the wish's.
 pub fn suggest(state: State, wish: Wish, now: Moment) -> List<Ride>? {
-  begun = wish.reached.ceil_div(2)
-  if begun == wish.rides.size { return none }
+  rides_begun = wish.begun.ceil_div(2)
+  if rides_begun == wish.rides.size { return none }
   var search = Search { wish, first_train: :nearest, now }
-  search.complete(state, wish.rides[..begun])
+  search.complete(state, wish.rides[..rides_begun])
 }
 
 // Returns rides that can be booked whole, and that differ from the wish's only from ride `stranded`

@@ -1,3 +1,4 @@
+import ./aboard
 import ./booking { Ride, Wish }
 import ./changes
 import ./meeting
@@ -160,8 +161,8 @@ test "where they were reported by mistake doesn't count against their way out" {
 
 // Changes Ann's rides, or returns the problems that stop that.
 fn change_rides(edit state: State, rides: [Ride], clock: Str) -> List<meeting.Problem> {
-  reached = meeting.reached(state.meetings_of("ann"), at(clock))
-  match booking.offer(state, Wish { journey: "ann", rides, reached }, at(clock)) {
+  begun = aboard.meetings_begun(state.meetings_of("ann"), at(clock))
+  match booking.offer(state, Wish { journey: "ann", rides, begun }, at(clock)) {
     :whole(meetings) => changes.rebook_journey(edit state, "ann", meetings, at(clock))
     :gaps(gaps) => return gaps.map(gap => gap.problem)
   }
@@ -226,8 +227,8 @@ test "a report at a transfer carries over only while they come by the same train
     each<(Text, DelayMinutes, Bool)>(("red-1", 4, true), ("red-1", 5, false), ("red-0", 0, false))
   delay(edit state, "red-1", "b", minutes, "10:23")
   rides = [ride(first, "a", "b"), ride("blue-2", "b", "d")]
-  reached: Size = if first == "red-1" { 2 } else { 0 }
-  wish = Wish { journey: "ann", rides, reached, by_dispatcher: true }
+  begun: Size = if first == "red-1" { 2 } else { 0 }
+  wish = Wish { journey: "ann", rides, begun, by_dispatcher: true }
   is_cut_off = booking.offer(state, wish, at("10:24")) is :gaps(gaps)
     and gaps.any(gap => gap.ride == 1 and gap.problem is :no_step_free_route)
   expect is_cut_off != expected
@@ -251,6 +252,6 @@ test "the train that they're waiting for is suggested, though its platform is cu
   report(edit state, ("ann", 2), at("10:23"))
   close(edit state, "b", "west", "10:23")
   rides = [ride("red-1", "a", "b"), ride("blue-2", "b", "d")]
-  expect suggestion.suggest(state, Wish { journey: "ann", rides, reached: 2 }, at("10:24"))
+  expect suggestion.suggest(state, Wish { journey: "ann", rides, begun: 2 }, at("10:24"))
     == booking.rides_of(state.meetings_of("ann"))
 }

@@ -3,6 +3,7 @@ import error
 import json { Json }
 import server/http { Created, Reply, Request, Response, SignedIn }
 import server/verbs { Verbs }
+import /src/aboard
 import /src/access
 import /src/booking { Ride, Wish }
 import /src/changes
@@ -57,10 +58,10 @@ fn book(caller: SignedIn<Text>, request: Request, new: NewJourney) -> Response {
   }
 }
 
-fn wish_for(state: State, journey: Str, rides: [Ride], reached: Size) -> Wish {
+fn wish_for(state: State, journey: Str, rides: [Ride], begun: Size) -> Wish {
   if booking.fault_in(state, rides) is some(fault) { fail error.bad_request(code: "{fault}") }
-  wish = Wish { journey, rides, reached }
-  if not wish.keeps_reached(state.meetings_of(journey)) { fail already_begun() }
+  wish = Wish { journey, rides, begun }
+  if not wish.keeps_begun(state.meetings_of(journey)) { fail already_begun() }
   wish
 }
 
@@ -80,8 +81,14 @@ data Progress is http.Query { missed_ride: Int? = none }
 // A cancellation can split a ride, and so take a journey past the usual limit.
 fn most_rides(state: State, id: Str) -> Size { max(max_rides, state.meetings_of(id).size / 2) }
 
-fn reached(state: State, caller: SignedIn<Text>, id: Str, progress: Progress, now: Moment) -> Size {
-  by_the_clock = meeting.reached(state.meetings_of(id), now)
+fn meetings_begun(
+  state: State,
+  caller: SignedIn<Text>,
+  id: Str,
+  progress: Progress,
+  now: Moment,
+) -> Size {
+  by_the_clock = aboard.meetings_begun(state.meetings_of(id), now)
   number = progress.missed_ride else return by_the_clock
   missed = error.check_field(
     "missed_ride",
@@ -133,7 +140,7 @@ fn wish_to_rebook(
     if 1 <= rides.size <= most_rides(state, id) { some(rides) } else { none },
     "must have 1 to 8 items, or up to as many as the journey has",
   )
-  wish = wish_for(state, id, rides, reached(state, caller, id, progress, now))
+  wish = wish_for(state, id, rides, meetings_begun(state, caller, id, progress, now))
   Wish {
     ..wish,
     by_dispatcher: access.is_dispatcher(state, caller.id, caller.role),
@@ -144,7 +151,7 @@ fn wish_to_rebook(
 fn cancel(caller: SignedIn<Text>, request: Request, id: Id, progress: Progress) -> Response {
   database.write(request, caller, (state, tx) => {
     _ = access.journey(state, caller, id)
-    if reached(state, caller, id, progress, tx.now) > 0 { fail already_begun() }
+    if meetings_begun(state, caller, id, progress, tx.now) > 0 { fail already_begun() }
     changes.cancel_journey(edit state, id, tx.now)
     http.empty(204)
   })

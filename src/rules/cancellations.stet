@@ -1,6 +1,7 @@
 // Rule 8: nobody is confirmed on a train that won't reach their stop, or left aboard one that stops
 // short. This reads the train's stops for itself, so that a mistake in cancellation.stet isn't
 // repeated here.
+import /src/aboard
 import /src/meeting { Meeting }
 import /src/state { State }
 
@@ -46,8 +47,8 @@ fn is_left_aboard(before: State, after: State, meetings: [Meeting], now: Moment)
     last = run.canceled_from else continue
     is_new = before.trains.read(on.train, was => was.canceled_from == last) != true
     time = if is_new { now } else { run.canceled_at else continue }
-    has_begun = meeting.may_have_boarded(meetings[..index], on.restored(), time)
-    if has_begun and run.serves(on.station, last) { return true }
+    is_aboard = aboard.needs_help_off(meetings[..index] + [on.restored()], time)
+    if is_aboard and run.serves(on.station, last) { return true }
   }
 
   false
