@@ -38,6 +38,8 @@ fn is_seen_from(meetings: [Meeting], first: Size, now: Moment) -> Bool {
 // That's so if it has begun. It's also so for one who was reported, even if a ride before the
 // report is said to be canceled, which `meetings_begun` stops at.
 pub fn needs_help_off(meetings: [Meeting], now: Moment) -> Bool {
+  claim if have_all_begun(meetings, now) { result }
+
   if meetings_begun(meetings, now) == meetings.size { return true }
   for first, each in meetings {
     if each.is_waiting() and first + meetings_begun(meetings[first..], now) == meetings.size {
@@ -48,10 +50,14 @@ pub fn needs_help_off(meetings: [Meeting], now: Moment) -> Bool {
   false
 }
 
+pub spec fn have_all_begun(meetings: [Meeting], now: Moment) -> Bool {
+  every index in 0..meetings.size { may_have_met(meetings, index, now) }
+}
+
 // Its ride isn't canceled, its time has come, and getting there from the meeting before doesn't
 // mean going back in time. Or else the passenger was reported at this or a later one whose time has
 // come, with no canceled ride on the way.
-pub spec fn may_have_met(meetings: [Meeting], index: Int, now: Moment) -> Bool {
+spec fn may_have_met(meetings: [Meeting], index: Int, now: Moment) -> Bool {
   here = meetings.get(index) else return false
   is_in_time =
     here.at - 3m <= now and (meetings.get(index - 1) is not some(previous) or previous.at < here.at)

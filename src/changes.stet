@@ -22,8 +22,7 @@ pub fn update_train(edit state: State, id: Str, take run: Train, now: Moment) {
     for journey in Set.of(state.meetings_on(id).map(key => key.0)) {
       booked = state.meetings_of(journey)
       if not booked.any(each => each.is_canceled) { continue }
-      joined = cancellation.join_if_not_begun(state, booked, now)
-      state.save_meetings(journey, cancellation.split_if_begun(state, joined, now))
+      state.save_meetings(journey, cancellation.follow(state, booked, :delay, now))
     }
   }
 
@@ -47,11 +46,8 @@ pub fn set_cancellation(edit state: State, id: Str, from: Id?, now: Moment) {
   run = Train { ..state.train(id), canceled_from: from, canceled_at: from.map(_ => now) }
   state.trains.put(id, run)
   for journey in Set.of(state.meetings_on(id).map(key => key.0)) {
-    restored = cancellation.lifted(state.meetings_of(journey), id, now)
-    cut = cancellation.cut_short(restored, id, run, now)
-
-    // A ride that's restored may have taken them to another train that's canceled.
-    state.save_meetings(journey, cancellation.split_if_begun(state, cut, now))
+    booked = state.meetings_of(journey)
+    state.save_meetings(journey, cancellation.follow(state, booked, :cancellation(id), now))
   }
 
   altered = Set.of(state.meetings_changed_since(before).map(key => key.0))
