@@ -278,6 +278,17 @@ test "a split connection is canceled whole if it turns out to have been missed" 
   expect lines(state, "ann")[1] == "10:42 nobody uncovered"
 }
 
+test "a new platform doesn't decide again who's aboard, but the same one counts as a delay" {
+  var state = with_green_connection()
+  set_cancellation(edit state, "green", "c", at("10:36"))
+  set_cancellation(edit state, "red-1", "a", at("10:37"))
+  (platform, ride_count) = each<(station.Id, Size)>(("2", 3), ("3", 2))
+  var run = state.train("green")
+  run.stops[0].platform = platform
+  changes.update_train(edit state, "green", run, at("10:38"))
+  expect rides(state).size == ride_count
+}
+
 test "a cancellation that an earlier release saved is taken to be as late as it can have been" {
   var state = aboard_to_c()
   delay(edit state, "red-1", 0, 15, "10:05")

@@ -11,10 +11,10 @@ import ./station { Id, Station }
 import ./step_free { Closure }
 import ./train { Train }
 
-// Saves a delay or a platform change.
+// Saves a delay or a platform change. `run` is the saved train with one of those made to it.
 pub fn update_train(edit state: State, id: Str, take run: Train, now: Moment) {
   before = copy state
-  is_delay = run.has_platforms_of(state.train(id))
+  is_delay = is_delay_to(state.train(id), run)
   state.trains.put(id, run)
 
   // A delay can change who was aboard a canceled train, which may be a later one of theirs.
@@ -30,6 +30,12 @@ pub fn update_train(edit state: State, id: Str, take run: Train, now: Moment) {
   outings.remember(edit state, before, state.meetings_changed_since(before), now)
   replan(edit state, before, state.meetings_on(id) + unstaffed_since(before, state), now)
 }
+
+// No route changes a train's times and its platforms at once. So if a platform differs, the times
+// don't, and there's no news of who had boarded. Anything else counts as a delay, even a request
+// that repeats the saved platform or times. That's safe, since it only decides again who's aboard,
+// by the times that are expected already.
+fn is_delay_to(saved: Train, run: Train) -> Bool { run.has_platforms_of(saved) }
 
 // Returns the meetings that a change has left in need of an attendant, such as those that a split
 // adds.

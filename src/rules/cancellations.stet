@@ -4,6 +4,7 @@
 import /src/aboard
 import /src/meeting { Meeting }
 import /src/state { State }
+import /src/train { Train }
 
 // `journeys` are those whose meetings the change has altered.
 pub fn are_marked(before: State, after: State, journeys: Set<Text>) -> Bool {
@@ -30,14 +31,20 @@ fn stops_short(state: State, off: Meeting) -> Bool {
   }) == true
 }
 
-// A cancellation takes in no ride that had begun before the stop where the train now ends. News of
-// any of a journey's trains can show that one had, unless it's only of a platform.
+// A cancellation takes in no ride that had begun before the stop where the train now ends. A delay,
+// a cancellation or a lifting of any of a journey's trains can show that one had.
 pub fn leave_nobody_aboard(before: State, after: State, now: Moment) -> Bool {
   after.trains.all_changes(before.trains, (id, earlier, later) => {
-    (earlier is some(was) and later is some(run) and not run.has_platforms_of(was))
+    is_platform_change(earlier, later)
       or Set.of(after.meetings_on(id).map(key => key.0))
         .all(journey => not is_left_aboard(before, after, after.meetings_of(journey), now))
   })
+}
+
+// A platform change splits no ride, so it isn't checked. That lets nothing else through, since no
+// route changes a booked train's platform along with its times or its cancellation.
+fn is_platform_change(earlier: read Train?, later: read Train?) -> Bool {
+  earlier is some(was) and later is some(run) and not run.has_platforms_of(was)
 }
 
 fn is_left_aboard(before: State, after: State, meetings: [Meeting], now: Moment) -> Bool {
