@@ -2,7 +2,8 @@
 import json { Json }
 import ./meeting { Kind, Meeting, Problem, has_help }
 import ./planning
-import ./state { MeetingKey, State }
+import ./staffing { Staffing }
+import ./state { MeetingKey, State, follows_train }
 import ./station { Id }
 import ./train { Space, Train }
 import ./waiting
@@ -145,8 +146,7 @@ pub fn offer(state: State, wish: Wish, now: Moment) -> Offer {
     invariant planning.has_ways_in(state, meetings, now)
 
     if meetings[index].attendant is not none { continue }
-    meetings[index].attendant =
-      planning.staffing(state, wish.journey, meetings, index).first_free(now)
+    meetings[index].attendant = Staffing(state, wish.journey, meetings, index).first_free(now)
   }
 
   planning.plan_ways_out(state, edit meetings, booked, now)
@@ -215,7 +215,7 @@ spec fn are_at_trains(state: State, booked: [Meeting], meetings: [Meeting]) -> B
     if booked.get(index) is some(was) and (was.train, was.station) == (each.train, each.station) {
       (was.kind, was.platform, was.at) == (each.kind, each.platform, each.at)
     } else {
-      (each.kind is :boarding) == (index % 2 == 0) and planning.follows_train(state, each)
+      (each.kind is :boarding) == (index % 2 == 0) and follows_train(state, each)
     }
   }
 }

@@ -2,8 +2,7 @@
 // then sees to the times, the walks and the attendants.
 import ./aboard
 import ./meeting { Meeting }
-import ./planning
-import ./state { State }
+import ./state { State, follows_train }
 import ./station { Id }
 import ./train { Train }
 
@@ -103,7 +102,7 @@ fn canceled(each: Meeting) -> Meeting {
 fn as_expected(state: State, meetings: [Meeting], now: Moment) -> List<Meeting> {
   claim result.size == meetings.size and every index, each in result {
     was = meetings[index]
-    planning.follows_train(state, each)
+    follows_train(state, each)
       and each.is_at_door_of(was)
       and (each.kind, each.is_canceled, each.walk) == (was.kind, was.is_canceled, was.walk)
   }

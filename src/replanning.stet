@@ -3,7 +3,8 @@
 import ./meeting { Meeting }
 import ./outings
 import ./planning
-import ./state { MeetingKey, State }
+import ./staffing { Staffing, has_time_to_come, longest_walk }
+import ./state { MeetingKey, State, follows_train }
 
 // A meeting that has just lost its attendant, as it was before. `has_left` says whether they've
 // gone from its platform.
@@ -99,7 +100,7 @@ pub fn assign(edit state: State, key: MeetingKey, attendant: Str, now: Moment) {
   state.meetings.put(key, picked)
   clashing = near(state, picked, attendant).filter(other => other != key)
   replan(edit state, before, clashing, now, chosen: key)
-  if not planning.staffing_of(state, key).is_free(attendant) { fail Refusal.unavailable }
+  if not Staffing.of_saved(state, key).is_free(attendant) { fail Refusal.unavailable }
 }
 
 fn follow_trains(edit state: State, journey: Str, edit releases: List<Release>, now: Moment) {
@@ -145,7 +146,7 @@ spec fn are_moved(state: State, booked: [Meeting], meetings: [Meeting]) -> Bool 
     booked.get(index) is some(was)
       and each.kind == was.kind
       and each.is_at_door_of(was)
-      and planning.follows_train(state, each)
+      and follows_train(state, each)
       and each.attendant
         == if (each.platform, each.at) == (was.platform, was.at) { was.attendant } else { none }
   }
@@ -159,7 +160,7 @@ fn release_if_unable(
 ) {
   was = state.meeting(key)
   attendant = was.attendant else return
-  if was.period().ends <= now or planning.staffing_of(state, key).is_free(attendant) { return }
+  if was.period().ends <= now or Staffing.of_saved(state, key).is_free(attendant) { return }
   set_attendant(edit state, key, none)
   releases.push(Release { key, was, attendant })
 }
@@ -175,11 +176,11 @@ fn can_take_over(state: State, release: Release, attendant: Str, now: Moment) ->
   // **Anyone else has the time to get there,** from anywhere in the station.
   claim if result and attendant != release.attendant {
     state.meetings_of(release.key.0).get(release.key.1) is some(here)
-      and planning.has_time_to_come(state, here, now)
+      and has_time_to_come(state, here, now)
   }
 
   moved = state.meeting(release.key)
-  staffing = planning.staffing_of(state, release.key)
+  staffing = Staffing.of_saved(state, release.key)
   only_waits = attendant == release.attendant
     and moved.platform == release.was.platform
     and moved.at >= release.was.at
@@ -215,7 +216,7 @@ fn staff(
 fn offer_free_staff(edit state: State, keys: [MeetingKey], now: Moment) {
   for key in most_urgent_first(state, keys) {
     if not state.meeting(key).needs_attendant() { continue }
-    if planning.staffing_of(state, key).first_free(now) is some(attendant) {
+    if Staffing.of_saved(state, key).first_free(now) is some(attendant) {
       set_attendant(edit state, key, attendant)
     }
   }
@@ -250,7 +251,7 @@ fn borrow_for_alighting(
     is_able = if release is some(lost) {
       can_take_over(state, lost, attendant, now)
     } else {
-      staffing = planning.staffing_of(state, key)
+      staffing = Staffing.of_saved(state, key)
       staffing.has_notice(now) and staffing.is_free(attendant)
     }
 
@@ -268,7 +269,7 @@ fn borrow_for_alighting(
 // Returns the meetings that are too near to this one to have the same attendant.
 pub fn clashing_with(state: State, center: Meeting) -> List<(MeetingKey, Meeting)> {
   walks = state.layout(center.station).staff_walks_from(center.platform)
-  nearby = state.meetings_during(center.station, center.period().widened(planning.longest(walks)))
+  nearby = state.meetings_during(center.station, center.period().widened(longest_walk(walks)))
   nearby.filter(((_, other)) => {
     walk = walks.get(other.platform) else panic("staff can reach every platform")
     center.period().widened(walk).overlaps(other.period())

@@ -176,6 +176,16 @@ pub fn State.place_and_time(self, each: Meeting) -> (Id, Moment) {
     else panic("a train that's ridden is kept")
 }
 
+// The meeting is at its train's platform, when that's expected to leave or to arrive.
+pub spec fn follows_train(state: State, each: Meeting) -> Bool {
+  state.trains.row(each.train) is some(run) and any stop in run.stops {
+    stop.station == each.station
+      and stop.platform == each.platform
+      and each.at
+        == if each.kind is :boarding { stop.expected.departs } else { stop.expected.arrives }
+  }
+}
+
 pub fn State.journey(self, id: Str) -> Journey {
   @journeys.get(id) else panic("a meeting has a journey")
 }

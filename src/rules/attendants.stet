@@ -1,5 +1,5 @@
 // Rule 5: a saved meeting's attendant is on shift, and can get there from their other meetings.
-// This does its own looking up, so that a mistake in planning.stet isn't repeated here.
+// This does its own looking up, so that a mistake in staffing.stet isn't repeated here.
 import /src/meeting { Meeting }
 import /src/state { MeetingKey, State }
 import /src/station { Id }
