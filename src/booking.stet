@@ -1,5 +1,6 @@
 // Turns the rides that a passenger asks for into meetings, or says why they can't all be had.
 import json { Json }
+import ./detours
 import ./meeting { Kind, Meeting, Problem, has_help }
 import ./planning
 import ./staffing { Staffing }
@@ -260,7 +261,7 @@ fn keeps_walk(wish: Wish, booked: [Meeting], ride: Size, boarding: Meeting, now:
   is_overdue = is_to_begin and boarding.period().starts <= now
   if not boarding.is_waiting() {
     may_have_gone =
-      0 < 2 * ride < booked.size and planning.detour_at(booked, 2 * ride - 1, now) is :taken
+      0 < 2 * ride < booked.size and detours.detour_at(booked, 2 * ride - 1, now) is :taken
     return not is_overdue and not (is_to_begin and may_have_gone)
   }
 

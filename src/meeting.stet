@@ -151,10 +151,22 @@ pub fn status(meetings: [Meeting], index: Size) -> Status {
   if meetings.get(index + 1)?.is_covered() == true { :confirmed } else { :on_hold }
 }
 
+// Returns whether the boarding after this alighting is confirmed.
+pub fn goes_on(meetings: [Meeting], index: Size) -> Bool {
+  meetings[index + 1..] is [on, off, ..] and on.is_covered() and off.is_covered()
+}
+
 // The ride isn't canceled, someone will be there, and any walk that the passenger has there has a
 // route or is done.
 pub spec fn has_help(meeting: Meeting) -> Bool {
   not meeting.is_canceled
     and meeting.attendant is not none
     and (meeting.walk is not some(walk) or walk.way is :open(_) | :done)
+}
+
+pub spec fn has_help_for_ride(meetings: [Meeting], boarding: Int) -> Bool {
+  meetings.get(boarding) is some(on)
+    and has_help(on)
+    and meetings.get(boarding + 1) is some(off)
+    and has_help(off)
 }

@@ -1,5 +1,6 @@
 // Fits one journey's walks to the stored railway. Booking and replanning both use this.
-import ./meeting { Detour, Meeting }
+import ./detours
+import ./meeting { Meeting, goes_on, has_help_for_ride }
 import ./period { Period }
 import ./state { State }
 import ./station { Id, Station, gate }
@@ -102,7 +103,7 @@ pub fn plan_ways_out(state: State, edit meetings: List<Meeting>, booked: [Meetin
 
   // **Nobody who may have set out for the gate is confirmed on time that has gone by.**
   claim every index in 0..meetings.size {
-    is_called_back_in_time(old meetings, meetings, index, now)
+    detours.is_called_back_in_time(old meetings, meetings, index, now)
   }
 
   claim every index, each in meetings {
@@ -127,11 +128,11 @@ pub fn plan_ways_out(state: State, edit meetings: List<Meeting>, booked: [Meetin
     invariant differ_only_in_walks(meetings, old meetings)
     invariant every other in 0..index { meetings[other].walk == (old meetings)[other].walk }
     invariant every done in index..meetings.size {
-      is_called_back_in_time(old meetings, meetings, done, now)
+      detours.is_called_back_in_time(old meetings, meetings, done, now)
     }
 
     if meetings[index].kind is :boarding { continue }
-    follow_detour(state, edit meetings, booked, index, now)
+    detours.follow(state, edit meetings, booked, index, now)
     here = meetings[index]
     layout = state.layout(here.station)
     if not needs_way_out(meetings, index, now) {
@@ -155,86 +156,10 @@ pub fn plan_ways_out(state: State, edit meetings: List<Meeting>, booked: [Meetin
   }
 }
 
-// Returns whether the boarding after this alighting is confirmed.
-fn goes_on(meetings: [Meeting], index: Size) -> Bool {
-  meetings[index + 1..] is [on, off, ..] and on.is_covered() and off.is_covered()
-}
-
 fn needs_way_out(meetings: [Meeting], index: Size, now: Moment) -> Bool {
   here = meetings[index]
   has_left = here.walk is none and here.period().ends <= now
   not here.is_canceled and not goes_on(meetings, index) and not has_left
-}
-
-// A passenger who may have set out for the gate turns back only when their next boarding is
-// confirmed. So its walk then has to fit in the time that's left.
-fn follow_detour(
-  state: State,
-  edit meetings: List<Meeting>,
-  booked: [Meeting],
-  index: Size,
-  now: Moment,
-) {
-  claim differ_only_in_walks(meetings, old meetings)
-  claim if has_ways_in(state, old meetings, now) { has_ways_in(state, meetings, now) }
-  claim every other, each in meetings {
-    was = (old meetings)[other]
-    each.is_waiting() == was.is_waiting()
-      and (each.walk == was.walk or (other == index + 1 and each.kind is :boarding))
-  }
-
-  claim is_called_back_in_time(old meetings, meetings, index, now)
-
-  meetings[index].detour = detour_at(meetings, index, now)
-  if meetings[index].detour is not :taken or not goes_on(meetings, index) { return }
-
-  next = meetings[index + 1]
-  if next.kind is :alighting { panic("a boarding follows an alighting") }
-  if not next.is_waiting() {
-    layout = state.layout(next.station)
-    transfer = way_in(meetings, index + 1, layout)
-    errand = Errand { ..transfer, period: transfer.period.not_before(now), is_off: true }
-    elsewhere = whereabouts(booked, [index], next, now)
-    closures = state.closures_at(next.station)
-    back = walk.plan(errand, next.walk, layout.passages, closures, now, elsewhere)
-    meetings[index + 1].walk = back
-  }
-
-  if goes_on(meetings, index) { meetings[index].detour = :called_back }
-}
-
-// If the way out from this alighting had begun, and the next ride has help, the passenger is on its
-// platform or has a walk that starts no earlier than now.
-spec fn is_called_back_in_time(
-  before: [Meeting],
-  after: [Meeting],
-  index: Int,
-  now: Moment,
-) -> Bool {
-  off = before.get(index) else return true
-  on = after.get(index + 1) else return true
-  has_set_out =
-    off.at + 2m < now and off.walk is some(out) and out.way is :open(_) and out.period.starts < now
-  if off.kind is :alighting and has_set_out and has_help_for_ride(after, index + 1) {
-    on.walk is some(back) and (back.way is :done or now <= back.period.starts)
-  }
-}
-
-// Returns what's known of the passenger of this alighting, until their transfer is planned again.
-pub fn detour_at(meetings: [Meeting], index: Size, now: Moment) -> Detour {
-  here = meetings[index]
-  is_still_on_train = now <= here.period().ends and not here.is_off
-  if is_still_on_train or index + 1 == meetings.size { return :not_taken }
-  has_set_out = here.walk is some(out) and out.way is :open(_) and out.period.starts < now
-  if has_set_out or is_let_down(meetings, index, now) { :taken } else { here.detour }
-}
-
-// They were called back, and that boarding has stopped being confirmed before they could board.
-fn is_let_down(meetings: [Meeting], index: Size, now: Moment) -> Bool {
-  meetings[index].detour is :called_back
-    and not goes_on(meetings, index)
-    and meetings.get(index + 1) is some(next)
-    and now < next.period().starts
 }
 
 // Returns whether an alighting lacks a way out that it needs, or has one that it doesn't, or has a
@@ -242,8 +167,7 @@ fn is_let_down(meetings: [Meeting], index: Size, now: Moment) -> Bool {
 pub fn has_outdated_way_out(meetings: [Meeting], now: Moment) -> Bool {
   for index, each in meetings {
     if each.kind is :boarding { continue }
-    is_to_turn_back = each.detour is :taken and goes_on(meetings, index)
-    if is_to_turn_back or is_let_down(meetings, index, now) { return true }
+    if detours.is_outdated(meetings, index, now) { return true }
     if needs_way_out(meetings, index, now) == (each.walk is none) { return true }
   }
 
@@ -297,13 +221,6 @@ pub spec fn has_its_walk(state: State, meetings: [Meeting], index: Int, now: Mom
   }
 }
 
-spec fn has_help_for_ride(meetings: [Meeting], boarding: Int) -> Bool {
-  meetings.get(boarding) is some(on)
-    and meeting.has_help(on)
-    and meetings.get(boarding + 1) is some(off)
-    and meeting.has_help(off)
-}
-
 // The meeting's walk joins these places, and keeps within its trains' times. Unless it's over, it
 // takes in all that's left of the time, and any route that it has works.
 spec fn walks_between(
@@ -330,7 +247,7 @@ spec fn walks_between(
 
 // Returns the places in this meeting's station to which the walks at these positions may have taken
 // the passenger.
-fn whereabouts(booked: [Meeting], positions: [Int], here: Meeting, now: Moment) -> List<Id> {
+pub fn whereabouts(booked: [Meeting], positions: [Int], here: Meeting, now: Moment) -> List<Id> {
   var places = List<Id>()
   for position in positions {
     earlier = booked.get(position) else continue
@@ -342,7 +259,7 @@ fn whereabouts(booked: [Meeting], positions: [Int], here: Meeting, now: Moment) 
   places
 }
 
-fn way_in(meetings: [Meeting], index: Size, layout: Station) -> Errand {
+pub fn way_in(meetings: [Meeting], index: Size, layout: Station) -> Errand {
   here = meetings[index]
   starts = here.period().starts
   if index == 0 {
