@@ -1,8 +1,8 @@
 // Turns the rides that a passenger asks for into meetings, or says why they can't all be had.
 import json { Json }
 import ./detours
+import ./journey_walks
 import ./meeting { Kind, Meeting, Problem, has_help }
-import ./planning
 import ./staffing { Staffing }
 import ./state { MeetingKey, State, follows_train }
 import ./station { Id }
@@ -96,7 +96,9 @@ pub fn offer(state: State, wish: Wish, now: Moment) -> Offer {
   // **Each meeting is at its train,** unless it was saved as it is, **and has a walk to suit.**
   claim if result is :whole(meetings) {
     are_at_trains(state, state.meetings_of(wish.journey), meetings)
-      and every index in 0..meetings.size { planning.has_its_walk(state, meetings, index, now) }
+      and every index in 0..meetings.size {
+        journey_walks.has_its_walk(state, meetings, index, now)
+      }
   }
 
   // **A walk is waived only by a report for that train,** or by one that a dispatcher carries over
@@ -112,7 +114,7 @@ pub fn offer(state: State, wish: Wish, now: Moment) -> Offer {
     if last + 1 == wish.begun < booked.size
         and booked.get(last) is some(off)
         and off.at + 2m <= now {
-      planning.can_leave(state, booked, last, now)
+      journey_walks.can_leave(state, booked, last, now)
     }
   }
 
@@ -140,17 +142,17 @@ pub fn offer(state: State, wish: Wish, now: Moment) -> Offer {
     meetings.push(meeting_for(:alighting, ride, run, space, booked.get(2 * index + 1)))
   }
 
-  planning.plan_ways_in(state, edit meetings, booked, now)
+  journey_walks.plan_ways_in(state, edit meetings, booked, now)
   for index in 0..meetings.size {
     invariant stays_put(wish, booked, meetings) and has_own_spaces(state, wish, meetings)
     invariant are_at_trains(state, booked, meetings) and adds_no_report(wish, booked, meetings, now)
-    invariant planning.has_ways_in(state, meetings, now)
+    invariant journey_walks.has_ways_in(state, meetings, now)
 
     if meetings[index].attendant is not none { continue }
     meetings[index].attendant = Staffing(state, wish.journey, meetings, index).first_free(now)
   }
 
-  planning.plan_ways_out(state, edit meetings, booked, now)
+  journey_walks.plan_ways_out_and_back(state, edit meetings, booked, now)
   gaps = gaps_in(meetings, booked, wish.begun)
   if gaps.is_empty() { return :whole(meetings) }
   :gaps(gaps.filter(gap => not is_knock_on(gap, meetings)))
@@ -183,7 +185,7 @@ fn gap_in_leaving(state: State, wish: Wish, booked: [Meeting], now: Moment) -> G
   if wish.by_dispatcher or not last + 1 == wish.begun < booked.size { return none }
   off = try booked.get(last)
   if now < off.period().ends { return none }
-  obstacle = try planning.obstacle_to_leaving(state, booked, last, now)
+  obstacle = try journey_walks.obstacle_to_leaving(state, booked, last, now)
   Gap {
     ride: last / 2,
     kind: :alighting,

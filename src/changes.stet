@@ -1,9 +1,9 @@
 // The changes that can bear on meetings. Each replans those in the same step.
 import ./booking { Ride }
 import ./cancellation
+import ./journey_walks
 import ./meeting { Meeting }
 import ./outings
-import ./planning
 import ./replanning { replan }
 import ./roster { Shift }
 import ./state { Journey, MeetingKey, State }
@@ -144,7 +144,7 @@ pub fn add_missing_ways_out(edit state: State, now: Moment) {
   before = copy state
   keys = state.uncovered_from(now)
     .keys()
-    .filter(key => planning.has_outdated_way_out(state.meetings_of(key.0), now))
+    .filter(key => journey_walks.has_outdated_way_out_or_back(state.meetings_of(key.0), now))
   replan(edit state, before, keys, now)
 }
 

@@ -1,7 +1,7 @@
 // Coming back from the gate. A passenger whose next boarding isn't confirmed is shown a way out,
 // and may have set out on it by the time that the boarding is confirmed again.
+import ./journey_walks { differ_only_in_walks_and_detours, has_ways_in, way_in, whereabouts }
 import ./meeting { Detour, Meeting, goes_on, has_help_for_ride }
-import ./planning { differ_only_in_walks, has_ways_in, way_in, whereabouts }
 import ./state { State }
 import ./walk { Errand }
 
@@ -38,7 +38,7 @@ pub fn follow(
   index: Size,
   now: Moment,
 ) {
-  claim differ_only_in_walks(meetings, old meetings)
+  claim differ_only_in_walks_and_detours(meetings, old meetings)
   claim if has_ways_in(state, old meetings, now) { has_ways_in(state, meetings, now) }
   claim every other, each in meetings {
     was = (old meetings)[other]

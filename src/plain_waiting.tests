@@ -1,5 +1,5 @@
 // Says who's waiting on a platform, plainly, from the rules in NOTES.md. It shares no logic with
-// waiting.stet or planning.stet. A journey in the tests calls at a station once.
+// waiting.stet or journey_walks.stet. A journey in the tests calls at a station once.
 import ./audit { Whereabouts }
 import ./state { MeetingKey, State }
 

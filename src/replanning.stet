@@ -1,8 +1,8 @@
 // Keeps saved meetings true after the railway changes. Each meeting that's affected ends up with
 // an attendant who can make it, or with none, which puts it on the dispatchers' list.
+import ./journey_walks
 import ./meeting { Meeting }
 import ./outings
-import ./planning
 import ./staffing { Staffing, has_time_to_come, longest_walk }
 import ./state { MeetingKey, State, follows_train }
 
@@ -36,7 +36,7 @@ pub fn replan(
 
   staff(edit state, keys + near_freed(before, state), releases, chosen, now)
   var staffed = copy state
-  for journey in journeys { plan_ways_out(edit state, journey, now) }
+  for journey in journeys { save_ways_out_and_back(edit state, journey, now) }
 
   // Staffing can confirm a boarding in any journey, or put it on hold. Planning that journey's
   // walks again can then put a boarding out of reach, whose attendant an alighting may want.
@@ -54,19 +54,19 @@ pub fn replan(
   outings.remember(edit state, before, freed(before, state), now)
 }
 
-fn plan_ways_out(edit state: State, journey: Str, now: Moment) {
+fn save_ways_out_and_back(edit state: State, journey: Str, now: Moment) {
   booked = state.meetings_of(journey)
   var meetings = copy booked
-  planning.plan_ways_out(state, edit meetings, booked, now)
+  journey_walks.plan_ways_out_and_back(state, edit meetings, booked, now)
   state.save_meetings(journey, meetings)
 }
 
 // The transfers are planned again too, since the passenger may have set out for the gate.
 fn follow_staff(edit state: State, journey: Str, now: Moment) {
   booked = state.meetings_of(journey)
-  if not planning.has_outdated_way_out(booked, now) { return }
+  if not journey_walks.has_outdated_way_out_or_back(booked, now) { return }
   state.save_meetings(journey, moved_with_trains(state, booked, now))
-  plan_ways_out(edit state, journey, now)
+  save_ways_out_and_back(edit state, journey, now)
 }
 
 // Returns the meetings whose attendant is no longer needed at that place and time, or can now be
@@ -119,12 +119,12 @@ fn follow_trains(edit state: State, journey: Str, edit releases: List<Release>, 
 // Moves a journey's meetings to where its trains are now expected, and plans the walks to them.
 fn moved_with_trains(state: State, booked: [Meeting], now: Moment) -> List<Meeting> {
   claim result.size == booked.size and are_moved(state, booked, result)
-  claim planning.has_ways_in(state, result, now)
+  claim journey_walks.has_ways_in(state, result, now)
 
   // **A report outlasts any change of time, and no change of platform.**
   claim every index, each in result {
     each.kind is :alighting
-      or each.is_waiting() == planning.was_seen_on(booked[index], each.platform)
+      or each.is_waiting() == journey_walks.was_seen_on(booked[index], each.platform)
   }
 
   var meetings = List<Meeting>()
@@ -136,7 +136,7 @@ fn moved_with_trains(state: State, booked: [Meeting], now: Moment) -> List<Meeti
     meetings.push(was.moved_to(platform, at, now))
   }
 
-  planning.plan_ways_in(state, edit meetings, booked, now)
+  journey_walks.plan_ways_in(state, edit meetings, booked, now)
   meetings
 }
 

@@ -5,8 +5,8 @@ import server/saved_state { Tx }
 import ./aboard
 import ./access
 import ./booking
+import ./journey_walks
 import ./meeting { Meeting }
-import ./planning
 import ./replanning
 import ./retention
 import ./rules/attendants
@@ -103,7 +103,8 @@ fn guard_passengers(before: State, after: State, edit tx: Tx) {
 // a journey that an earlier release saved.
 fn may_alter_walks(before: State, after: State, journey: Str, tx: Tx) -> Bool {
   before.attendants_of(journey) != after.attendants_of(journey)
-    or (tx.user_id == "" and planning.has_outdated_way_out(before.meetings_of(journey), tx.now))
+    or (tx.user_id == ""
+      and journey_walks.has_outdated_way_out_or_back(before.meetings_of(journey), tx.now))
 }
 
 // Apart from its walk, it may only gain an attendant. It loses one only if it can't be reached, and

@@ -1,6 +1,6 @@
 // A dispatcher's report that a passenger is already on a boarding's platform.
+import ./journey_walks
 import ./meeting { Meeting }
-import ./planning
 import ./replanning { replan }
 import ./state { MeetingKey, State }
 
@@ -16,7 +16,7 @@ pub fn report(edit state: State, key: MeetingKey, now: Moment) {
   if meetings[index].is_waiting() { return }
 
   before = copy state
-  meetings[index].walk = planning.finished_walk(state, meetings, index, now)
+  meetings[index].walk = journey_walks.finished_walk(state, meetings, index, now)
   if index > 0 { meetings[index - 1].is_off = true }
   state.save_meetings(journey, meetings)
   replan(edit state, before, [key], now)
@@ -28,7 +28,7 @@ pub fn take_back(edit state: State, key: MeetingKey, now: Moment) {
   before = copy state
   var meetings = state.meetings_of(journey)
   if index > 0 { meetings[index - 1].is_off = false }
-  meetings[index].walk = planning.resumed_walk(state, meetings, index, now)
+  meetings[index].walk = journey_walks.resumed_walk(state, meetings, index, now)
   state.save_meetings(journey, meetings)
   replan(edit state, before, [key], now)
 }

@@ -156,7 +156,7 @@ test "where they were reported by mistake doesn't count against their way out" {
   report(edit state, ("ann", 2), at("10:25"))
   take_back(edit state, ("ann", 2), at("10:26"))
   expect state.meeting(("ann", 1)).is_covered()
-  expect planning.obstacle_to_leaving(state, state.meetings_of("ann"), 1, at("10:27")) is none
+  expect journey_walks.obstacle_to_leaving(state, state.meetings_of("ann"), 1, at("10:27")) is none
 }
 
 // Changes Ann's rides, or returns the problems that stop that.

@@ -1,5 +1,6 @@
 // Rule 3: each saved walk is the one that its trains call for, and any route that it has fits.
-// planning.stet is proved to plan them so, and this catches a change that doesn't plan them again.
+// journey_walks.stet is proved to plan them so, and this catches a change that doesn't plan them
+// again.
 import /src/meeting { Meeting }
 import /src/state { State }
 import /src/station { Passage, Station, gate }

@@ -9,7 +9,7 @@ import ./walk { Errand, Obstacle, Walk }
 // Gives each boarding the walk that it needs, from the meetings' times and platforms. `booked` is
 // the journey's meetings as they're saved.
 pub fn plan_ways_in(state: State, edit meetings: List<Meeting>, booked: [Meeting], now: Moment) {
-  claim differ_only_in_walks(meetings, old meetings)
+  claim differ_only_in_walks_and_detours(meetings, old meetings)
 
   // **Each walk is the one that its trains call for.**
   claim has_ways_in(state, meetings, now)
@@ -91,10 +91,16 @@ pub fn resumed_walk(state: State, booked: [Meeting], index: Size, now: Moment) -
 }
 
 // Gives each alighting the walk to the gate that it needs. That depends on whether the next
-// boarding is confirmed, so call this once the ways in are planned and the meetings are staffed. It
-// can put that boarding out of reach, if the passenger may have set out for the gate already.
-pub fn plan_ways_out(state: State, edit meetings: List<Meeting>, booked: [Meeting], now: Moment) {
-  claim differ_only_in_walks(meetings, old meetings)
+// boarding is confirmed, so call this once the ways in are planned and the meetings are staffed. If
+// the passenger may have set out for the gate already, it also plans their way back to that
+// boarding, which can put it out of reach.
+pub fn plan_ways_out_and_back(
+  state: State,
+  edit meetings: List<Meeting>,
+  booked: [Meeting],
+  now: Moment,
+) {
+  claim differ_only_in_walks_and_detours(meetings, old meetings)
 
   // **Nobody is put on a train to a platform that they can't leave.**
   claim every index, each in meetings {
@@ -125,7 +131,7 @@ pub fn plan_ways_out(state: State, edit meetings: List<Meeting>, booked: [Meetin
     }
 
     invariant if has_ways_in(state, old meetings, now) { has_ways_in(state, meetings, now) }
-    invariant differ_only_in_walks(meetings, old meetings)
+    invariant differ_only_in_walks_and_detours(meetings, old meetings)
     invariant every other in 0..index { meetings[other].walk == (old meetings)[other].walk }
     invariant every done in index..meetings.size {
       detours.is_called_back_in_time(old meetings, meetings, done, now)
@@ -164,7 +170,7 @@ fn needs_way_out(meetings: [Meeting], index: Size, now: Moment) -> Bool {
 
 // Returns whether an alighting lacks a way out that it needs, or has one that it doesn't, or has a
 // detour that doesn't suit the next boarding.
-pub fn has_outdated_way_out(meetings: [Meeting], now: Moment) -> Bool {
+pub fn has_outdated_way_out_or_back(meetings: [Meeting], now: Moment) -> Bool {
   for index, each in meetings {
     if each.kind is :boarding { continue }
     if detours.is_outdated(meetings, index, now) { return true }
@@ -185,7 +191,7 @@ pub spec fn was_seen_on(boarding: Meeting, platform: Id) -> Bool {
   boarding.walk is some(given) and given.way is :done and given.to == platform
 }
 
-pub spec fn differ_only_in_walks(these: [Meeting], those: [Meeting]) -> Bool {
+pub spec fn differ_only_in_walks_and_detours(these: [Meeting], those: [Meeting]) -> Bool {
   these.size == those.size and every index, each in these {
     each == Meeting { ..those[index], walk: each.walk, detour: each.detour }
   }
