@@ -1,6 +1,6 @@
 // Coming back from the gate. A passenger whose next boarding isn't confirmed is shown a way out,
 // and may have set out on it by the time that the boarding is confirmed again.
-import ./journey_walks { differ_only_in_walks_and_detours, has_ways_in, way_in, whereabouts }
+import ./journey_walks { differ_only_in_walks_and_detours, has_ways_in, places_toward_gate, way_in }
 import ./meeting { Detour, Meeting, goes_on, has_help_for_ride }
 import ./state { State }
 import ./walk { Errand }
@@ -57,7 +57,7 @@ pub fn follow(
     layout = state.layout(next.station)
     transfer = way_in(meetings, index + 1, layout)
     errand = Errand { ..transfer, period: transfer.period.not_before(now), is_off: true }
-    elsewhere = whereabouts(booked, [index], next, now)
+    elsewhere = places_toward_gate(booked, index + 1, next.station, now)
     closures = state.closures_at(next.station)
     back = walk.plan(errand, next.walk, layout.passages, closures, now, elsewhere)
     meetings[index + 1].walk = back

@@ -40,7 +40,7 @@ pub fn plan_ways_in(state: State, edit meetings: List<Meeting>, booked: [Meeting
     // A report says that they're on one platform, so it goes if the train moves to another.
     if edit meetings[index].walk is some(done) and done.way is :done and done.to == here.platform {
       // Its way out may be about to go, and the report may yet be taken back.
-      done.add_passed(whereabouts(booked, [index - 1], here, now))
+      done.add_passed(places_toward_gate(booked, index, here.station, now))
       continue
     }
 
@@ -48,7 +48,7 @@ pub fn plan_ways_in(state: State, edit meetings: List<Meeting>, booked: [Meeting
     errand = way_in(meetings, index, layout)
     follows_canceled = meetings.get(index - 1)?.is_canceled == true
     if here.is_canceled {
-      elsewhere = whereabouts(booked, [index - 1], here, now)
+      elsewhere = places_toward_gate(booked, index, here.station, now)
       meetings[index].walk = walk.withdraw(errand, here.walk, now, elsewhere)
       continue
     }
@@ -56,14 +56,15 @@ pub fn plan_ways_in(state: State, edit meetings: List<Meeting>, booked: [Meeting
     if edit meetings[index].walk is some(earlier) and earlier.is_history(errand, now) {
       // Its way out may be about to go, and the train may yet turn out to be late.
       if earlier.way is :open(_) or follows_canceled {
-        earlier.add_passed(whereabouts(booked, [index - 1], here, now))
+        earlier.add_passed(places_toward_gate(booked, index, here.station, now))
       }
 
       continue
     }
 
     // They may have set out for a train that they no longer take, or for the gate.
-    elsewhere = whereabouts(booked, [index, index - 1], here, now)
+    elsewhere = places_toward_train(booked, index, here.station, now)
+      + places_toward_gate(booked, index, here.station, now)
     closures = state.closures_at(here.station)
     meetings[index].walk = walk.plan(errand, here.walk, layout.passages, closures, now, elsewhere)
   }
@@ -75,7 +76,7 @@ pub fn finished_walk(state: State, booked: [Meeting], index: Size, now: Moment) 
 
   here = booked[index]
   errand = way_in(booked, index, state.layout(here.station))
-  walk.finish(errand, here.walk, now, whereabouts(booked, [index - 1], here, now))
+  walk.finish(errand, here.walk, now, places_toward_gate(booked, index, here.station, now))
 }
 
 // Returns the walk of a boarding whose report was a mistake. It starts now at the earliest, from
@@ -154,7 +155,7 @@ pub fn plan_ways_out_and_back(
     elsewhere = if meetings.get(index + 1)?.walk is some(done) and done.way is :done {
       copy done.passed
     } else {
-      whereabouts(booked, [index + 1], here, now)
+      places_toward_train(booked, index + 1, here.station, now)
     }
 
     closures = state.closures_at(here.station)
@@ -251,18 +252,22 @@ spec fn walks_between(
     and given.works(layout.passages, state.closures_at(here.station))
 }
 
-// Returns the places in this meeting's station to which the walks at these positions may have taken
-// the passenger.
-pub fn whereabouts(booked: [Meeting], positions: [Int], here: Meeting, now: Moment) -> List<Id> {
-  var places = List<Id>()
-  for position in positions {
-    earlier = booked.get(position) else continue
-    if earlier.station == here.station and earlier.walk is some(given) {
-      places.append(given.whereabouts(now))
-    }
-  }
+// Returns the places to which the walk to this boarding may have taken the passenger.
+fn places_toward_train(booked: [Meeting], boarding: Size, station: Id, now: Moment) -> List<Id> {
+  on = booked.get(boarding) else return []
+  places_on_walk(on, station, now)
+}
 
-  places
+// The same, for the way out from the alighting before it. A first boarding has none.
+pub fn places_toward_gate(booked: [Meeting], boarding: Size, station: Id, now: Moment) -> List<Id> {
+  if boarding == 0 { return [] }
+  off = booked.get(boarding - 1) else return []
+  places_on_walk(off, station, now)
+}
+
+// A journey that's being changed may have had this meeting in another station.
+fn places_on_walk(each: Meeting, station: Id, now: Moment) -> List<Id> {
+  if each.station == station and each.walk is some(given) { given.whereabouts(now) } else { [] }
 }
 
 pub fn way_in(meetings: [Meeting], index: Size, layout: Station) -> Errand {
@@ -303,7 +308,9 @@ pub fn obstacle_to_leaving(
   here = meetings[index]
   layout = state.layout(here.station)
   closures = state.closures_at(here.station)
-  places = [here.platform] + whereabouts(meetings, [index, index + 1], here, now)
+  places = [here.platform]
+    + places_toward_gate(meetings, index + 1, here.station, now)
+    + places_toward_train(meetings, index + 1, here.station, now)
   var found: Obstacle? = none
   for done, place in places {
     invariant found is not none
