@@ -133,9 +133,10 @@ pub fn offer(state: State, wish: Wish, now: Moment) -> Offer {
       Gap { ride: index, kind: :boarding, station: ride.from, problem: :no_space },
     ])
     var boarding = meeting_for(:boarding, ride, run, space, booked.get(2 * index))
-    if not keeps_walk(wish, booked, index, boarding, now) { boarding.walk = none }
-    if wish.by_dispatcher and waiting.carries_over(booked, meetings, boarding, now) {
-      boarding.walk = booked[2 * index].walk
+    boarding.walk = if keeps_old_walk(wish, booked, meetings, boarding, now) {
+      booked[2 * index].walk
+    } else {
+      none
     }
 
     meetings.push(boarding)
@@ -244,8 +245,8 @@ spec fn stays_put(wish: Wish, booked: [Meeting], meetings: [Meeting]) -> Bool {
   }
 }
 
-// A meeting that's booked already keeps its attendant and its route. It may be from a canceled ride
-// that went farther.
+// A meeting that's booked already is kept, with its attendant. It may be from a canceled ride that
+// went farther.
 fn meeting_for(kind: Kind, ride: Ride, run: Train, space: Space, booked: Meeting?) -> Meeting {
   station = ride.station_for(kind)
   if booked is some(same) and (same.train, same.station) == (ride.train, station) {
@@ -255,20 +256,37 @@ fn meeting_for(kind: Kind, ride: Ride, run: Train, space: Space, booked: Meeting
   Meeting(kind, ride.train, run, space, station)
 }
 
-// If a boarding's time has come without the passenger, the walk that they were given didn't get
-// them there. Nor is it under way if they may have set out for the gate. One who's been reported is
-// there, unless they're now to come by another train.
-fn keeps_walk(wish: Wish, booked: [Meeting], ride: Size, boarding: Meeting, now: Moment) -> Bool {
-  is_to_begin = 2 * ride >= wish.begun
+// Returns whether a wished boarding, which comes after the `earlier` meetings, keeps the walk of
+// the one that's `booked` in its place. If that walk is done, it's a report.
+fn keeps_old_walk(
+  wish: Wish,
+  booked: [Meeting],
+  earlier: [Meeting],
+  boarding: Meeting,
+  now: Moment,
+) -> Bool {
+  index = earlier.size
+  was = booked.get(index) else return false
+  if was.station != boarding.station { return false }
+  is_same_train = was.train == boarding.train
+  is_to_begin = index >= wish.begun
   is_overdue = is_to_begin and boarding.period().starts <= now
-  if not boarding.is_waiting() {
-    may_have_gone =
-      0 < 2 * ride < booked.size and detours.detour_at(booked, 2 * ride - 1, now) is :taken
-    return not is_overdue and not (is_to_begin and may_have_gone)
+
+  // If a boarding's time has come without the passenger, the walk that they were given didn't get
+  // them there. Nor is it under way if they may have set out for the gate.
+  if not was.is_waiting() {
+    may_have_gone = index > 0 and detours.detour_at(booked, index - 1, now) is :taken
+    return is_same_train and not is_overdue and not (is_to_begin and may_have_gone)
   }
 
-  comes_the_same_way = booked.get(2 * ride - 1)?.train == wish.rides.get(ride - 1)?.train
-  comes_the_same_way and not (is_overdue and wish.has_missed)
+  // One who's been reported is there, unless they're now to come by another train.
+  if index > 0 and booked[index - 1].train != earlier[index - 1].train { return false }
+  if is_same_train { return not (is_overdue and wish.has_missed) }
+
+  // A dispatcher carries the report over to another train from that platform.
+  wish.by_dispatcher
+    and was.platform == boarding.platform
+    and waiting.refusal_of(earlier + [boarding], index, now) is none
 }
 
 fn gaps_in(meetings: [Meeting], booked: [Meeting], begun: Size) -> List<Gap> {

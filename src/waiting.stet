@@ -33,19 +33,8 @@ pub fn take_back(edit state: State, key: MeetingKey, now: Moment) {
   replan(edit state, before, [key], now)
 }
 
-// Returns whether a report in the `booked` journey holds for a boarding of another train, which
-// comes after the `earlier` meetings, if a dispatcher changes it to that.
-pub fn carries_over(booked: [Meeting], earlier: [Meeting], boarding: Meeting, now: Moment) -> Bool {
-  index = earlier.size
-  was = booked.get(index) else return false
-  was.is_waiting()
-    and was.train != boarding.train
-    and (was.station, was.platform) == (boarding.station, boarding.platform)
-    and booked.get(index - 1)?.train == earlier.last()?.train
-    and refusal_of(earlier + [boarding], index, now) is none
-}
-
-fn refusal_of(meetings: [Meeting], index: Size, now: Moment) -> Refusal? {
+// Returns why a report for this meeting wouldn't be taken now, if it wouldn't.
+pub fn refusal_of(meetings: [Meeting], index: Size, now: Moment) -> Refusal? {
   require index < meetings.size
 
   // **A report is taken just when the passenger could be waiting for that train.**
