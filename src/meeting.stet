@@ -18,21 +18,42 @@ pub type Kind = boarding | alighting
 // next boarding has been confirmed since.
 pub type Detour = not_taken | taken | called_back
 
+// The fields after `attendant` remember what a later change needs. Of those, replies show only
+// `is_canceled`, as the problem `train_canceled`.
 pub data Meeting {
   kind: Kind,
   train: Id,
   space: Space,
   station: Id,
   platform: Id,
-  at: Moment,  // when the train is expected to leave, or an alighting's to arrive
-  walk: Walk?,  // to a boarding, or from an alighting to the gate
+  at: Moment,        // when the train is expected to leave, or an alighting's to arrive
+  walk: Walk?,       // to a boarding, or from an alighting to the gate
   attendant: Text?,  // a member's id
-  picked: Text? = none,  // the attendant whom a dispatcher chose, until the meeting moves
-  is_canceled: Bool = false,  // Its train won't finish this ride.
-  is_split_off: Bool = false,  // It's the boarding of the canceled rest of the ride before.
-  is_off: Bool = false,  // It's an alighting, and they've been reported at the next boarding.
-  detour: Detour = :not_taken,  // from an alighting
-  met_by: Moment? = none,  // It had ended with an attendant by then, when it was corrected.
+
+  // The attendant whom a dispatcher chose, which counts only while they still have the meeting.
+  // `replanning.assign` sets it, and it's cleared when the meeting moves or is canceled.
+  picked: Text? = none,
+
+  // Its train won't finish this ride. cancellation.stet sets it, and `restored` clears it, when the
+  // cancellation is lifted or the ride is shortened.
+  is_canceled: Bool = false,
+
+  // It's the boarding of the canceled rest of the ride before. A split sets it, and `restored`
+  // clears it. Joining the ride again drops the meeting.
+  is_split_off: Bool = false,
+
+  // It's an alighting, and the passenger is known to be off its train, whatever the clock says.
+  // `waiting.report` sets it, for a report at the next boarding. Only `waiting.take_back` clears
+  // it, so it outlasts a report that goes in any other way.
+  is_off: Bool = false,
+
+  // On an alighting, `detours.follow` sets this whenever the ways out are planned. It resets it if
+  // the passenger turns out to be still on the train, or the journey now ends here.
+  detour: Detour = :not_taken,
+
+  // It had ended with an attendant by then. `moved_to` sets it, since a correction takes the
+  // attendant away. Nothing clears it, but `was_met` ignores it if the meeting now ends later.
+  met_by: Moment? = none,
 }
 
 // It's at the train's platform and time, and has no walk or attendant yet.

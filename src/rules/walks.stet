@@ -47,13 +47,13 @@ fn has_way_in(boarding: Meeting, arrival: Meeting?, layout: Station, now: Moment
 
 fn has_way_out(alighting: Meeting, later: [Meeting], layout: Station, now: Moment) -> Bool {
   if alighting.is_canceled { return alighting.walk is none }
-  is_off = alighting.period().ends
+  off_by = alighting.period().ends
   goes_on = later is [on, off, ..] and on.is_covered() and off.is_covered()
-  given = alighting.walk else return is_off <= now or goes_on
+  given = alighting.walk else return off_by <= now or goes_on
   given.way is not :done
     and given.from == alighting.platform
     and given.to == gate
-    and given.period.starts >= is_off
+    and given.period.starts >= off_by
     and is_within_gate_time(given, layout, now)
     and has_room_for_route(given, layout, now)
 }
