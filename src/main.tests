@@ -1406,6 +1406,16 @@ test "a reply's changes list a boarding that goes on hold, or comes off it" {
   })
 }
 
+test "a reply's changes list a boarding that looks the same, if its passenger may have set out" {
+  with_journey([ride("red-1", "a", "c")], (admin, ann, journey) => {
+    wait_until("09:45")
+    before = ann.get(journey).body
+    expect lines(delay(admin, "red-1", "a", 0), "changed")
+      == ["10:00 red-1 platform 1 staff-a confirmed"]
+    expect ann.get(journey).body == before
+  })
+}
+
 test "a transfer that's too tight says so only while it has a route" {
   with_journey(with_transfer(), (admin, ann, journey) => {
     wait_until("09:30")

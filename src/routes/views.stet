@@ -116,8 +116,8 @@ pub fn work_item(state: State, key: MeetingKey) -> WorkItem {
   WorkItem { journey: id, name: journey.name, note: journey.note, meeting: format.Flat(shown) }
 }
 
-// Returns each meeting that a change has added, altered or renumbered. Picking the attendant that
-// one has already doesn't count, and nor does anything else that isn't shown.
+// Returns each meeting that a change has added, altered or renumbered. That's every one that looks
+// different, and can be some that don't.
 pub fn shown_as_changed(before: State, after: State) -> List<MeetingKey> {
   // A boarding's status depends on its alighting, so it can change though its own row doesn't.
   keys = after.meetings_changed_since(before)
@@ -126,11 +126,37 @@ pub fn shown_as_changed(before: State, after: State) -> List<MeetingKey> {
   Set.of(keys).keys().filter(key => {
     each = after.meetings.get(key) else return false
     was = before.meetings.get(key) else return true
-    if status_of(before, key) != status_of(after, key) { return true }
-    is_hidden = hides_walk(each) and each.is_waiting() == was.is_waiting()
-    walk = if is_hidden { was.walk } else { each.walk }
-    was != Meeting { ..each, picked: was.picked, is_off: was.is_off, detour: was.detour, walk }
+    status_of(before, key) != status_of(after, key) or is_altered(was, each)
   })
+}
+
+// This compares what's saved, and not what's shown. So it also counts a few things that aren't
+// shown: `is_split_off`, `met_by`, and the places that a shown walk may have taken the passenger
+// to.
+fn is_altered(was: Meeting, each: Meeting) -> Bool {
+  // A new field won't compile until it's listed here, to be compared or ignored.
+  Meeting {
+    kind,
+    train,
+    space,
+    station,
+    platform,
+    at,
+    walk,
+    attendant,
+    is_canceled,
+    is_split_off,
+    met_by,
+    picked: _,
+    is_off: _,
+    detour: _,
+  } = each
+
+  ignores_walk = hides_walk(each) and each.is_waiting() == was.is_waiting()
+  (kind, train, space, station) != (was.kind, was.train, was.space, was.station)
+    or (platform, at, attendant) != (was.platform, was.at, was.attendant)
+    or (is_canceled, is_split_off, met_by) != (was.is_canceled, was.is_split_off, was.met_by)
+    or (not ignores_walk and walk != was.walk)
 }
 
 fn status_of(state: State, key: MeetingKey) -> Status {
