@@ -11,7 +11,7 @@ import /src/rebooking
 import /src/replanning
 import /src/state { database, State }
 import /src/station { Id, Name }
-import /src/train { DelayMinutes, DelayStart, Train }
+import /src/train { DelayMinutes, DelayStart }
 import /src/waiting
 import ./views { JourneyView, WorkItem, journey_view, shown_as_changed, work_item }
 
@@ -50,7 +50,7 @@ fn enter_delay(
       )
     }
 
-    update_train(edit state, id, late, tx.now)
+    reply_with_changes(edit state, it => changes.update_train(edit it, id, late, tx.now))
   })
 }
 
@@ -72,14 +72,8 @@ fn change_platform(
     }
 
     run.stops[position].platform = new.platform
-    update_train(edit state, id, run, tx.now)
+    reply_with_changes(edit state, it => changes.update_train(edit it, id, run, tx.now))
   })
-}
-
-fn update_train(edit state: State, id: Str, take run: Train, now: Moment) -> Response {
-  before = copy state
-  changes.update_train(edit state, id, run, now)
-  report(before, state)
 }
 
 data Cancellation is Json { from: Id }
@@ -91,7 +85,7 @@ fn cancel_train(caller: SignedIn<Text>, request: Request, id: Id, new: Cancellat
       fail error.bad_request("the train doesn't leave that station", code: "train_does_not_leave")
     }
 
-    set_cancellation(edit state, id, new.from, tx.now)
+    reply_with_changes(edit state, it => changes.set_cancellation(edit it, id, new.from, tx.now))
   })
 }
 
@@ -99,14 +93,8 @@ fn lift_cancellation(caller: SignedIn<Text>, request: Request, id: Id) -> Respon
   database.write(request, caller, (state, tx) => {
     access.permit_changing_railway(state, tx)
     if error.found(state.trains.get(id)).canceled_from is none { fail error.not_found() }
-    set_cancellation(edit state, id, none, tx.now)
+    reply_with_changes(edit state, it => changes.set_cancellation(edit it, id, none, tx.now))
   })
-}
-
-fn set_cancellation(edit state: State, id: Str, from: Id?, now: Moment) -> Response {
-  before = copy state
-  changes.set_cancellation(edit state, id, from, now)
-  report(before, state)
 }
 
 data Assignment is Json { attendant: Name }
@@ -123,50 +111,52 @@ fn assign(
     if not state.meetings.has((id, number)) { fail error.not_found() }
     member = tx.members.by_name(wanted.attendant)
       else fail error.bad_request("nobody has that name", code: "unknown_attendant")
-    before = copy state
-    replanning.assign(edit state, (id, number), member.id, tx.now) catch refusal {
-      fail match refusal {
-        :unavailable => error.conflict(
-          "they aren't on shift there, or can't get there from a meeting that's over",
-          code: "unavailable",
-        )
-        :train_canceled => error.conflict("that ride is canceled", code: "train_canceled")
+    reply_with_changes(edit state, it => {
+      replanning.assign(edit it, (id, number), member.id, tx.now) catch refusal {
+        fail assignment_error(refusal)
       }
-    }
-
-    report(before, state)
+    })
   })
+}
+
+fn assignment_error(refusal: replanning.Refusal) -> error.Error {
+  match refusal {
+    :unavailable => error.conflict(
+      "they aren't on shift there, or can't get there from a meeting that's over",
+      code: "unavailable",
+    )
+    :train_canceled => error.conflict("that ride is canceled", code: "train_canceled")
+  }
 }
 
 fn report_waiting(caller: SignedIn<Text>, request: Request, id: Id, number: Int) -> Response {
   database.write(request, caller, (state, tx) => {
     access.permit_changing_railway(state, tx)
     if not state.meetings.has((id, number)) { fail error.not_found() }
-    before = copy state
-    waiting.report(edit state, (id, number), tx.now) catch refusal {
-      fail match refusal {
-        :not_a_boarding => error.bad_request("that's an alighting", code: "not_a_boarding")
-        :train_canceled => error.conflict("that ride is canceled", code: "train_canceled")
-        :too_early => error.conflict("the train leaves in over 60 minutes", code: "too_early")
-        :too_late => error.conflict("that meeting has ended", code: "too_late")
-        :earlier_train_not_in => error.conflict(
-          "the passenger's earlier train isn't in, by its expected time",
-          code: "earlier_train_not_in",
-        )
-      }
-    }
-
-    report(before, state)
+    reply_with_changes(edit state, it => {
+      waiting.report(edit it, (id, number), tx.now) catch refusal { fail report_error(refusal) }
+    })
   })
+}
+
+fn report_error(refusal: waiting.Refusal) -> error.Error {
+  match refusal {
+    :not_a_boarding => error.bad_request("that's an alighting", code: "not_a_boarding")
+    :train_canceled => error.conflict("that ride is canceled", code: "train_canceled")
+    :too_early => error.conflict("the train leaves in over 60 minutes", code: "too_early")
+    :too_late => error.conflict("that meeting has ended", code: "too_late")
+    :earlier_train_not_in => error.conflict(
+      "the passenger's earlier train isn't in, by its expected time",
+      code: "earlier_train_not_in",
+    )
+  }
 }
 
 fn take_back_report(caller: SignedIn<Text>, request: Request, id: Id, number: Int) -> Response {
   database.write(request, caller, (state, tx) => {
     access.permit_changing_railway(state, tx)
     if not error.found(state.meetings.get((id, number))).is_waiting() { fail error.not_found() }
-    before = copy state
-    waiting.take_back(edit state, (id, number), tx.now)
-    report(before, state)
+    reply_with_changes(edit state, it => waiting.take_back(edit it, (id, number), tx.now))
   })
 }
 
@@ -190,9 +180,12 @@ fn rebook_stranded(caller: SignedIn<Text>, request: Request, new: NewRebooking) 
   })
 }
 
-data Report is Json { changed: List<WorkItem> }
+data Changes is Json { changed: List<WorkItem> }
 
-fn report(before: State, after: State) -> Response {
-  changed = shown_as_changed(before, after).map(key => work_item(after, key))
-  http.json_of(200, Report { changed })
+// Makes a change, and replies with the meetings that it changed.
+fn reply_with_changes<E>(edit state: State, change: fn(edit State) fails E) -> Response {
+  before = copy state
+  change(edit state)
+  changed = shown_as_changed(before, state).map(key => work_item(state, key))
+  http.json_of(200, Changes { changed })
 }
