@@ -17,7 +17,7 @@ pub fn permit_dispatching(state: State, caller: SignedIn<Text>) {
 }
 
 // The same, inside a change. The rules' proofs know the user by `tx`, and not by the caller.
-pub fn permit_changing_railway(state: State, tx: Tx) {
+pub fn permit_dispatchers_change(state: State, tx: Tx) {
   if not is_dispatcher(state, tx.user_id, tx.role) { fail not_allowed() }
 }
 

@@ -31,7 +31,8 @@ pub fn fault_in(state: State, rides: [Ride]) -> RideFault? {
   none
 }
 
-// Anyone may sign up, so this keeps one account from taking all of a station's staff.
+// This bounds how much one account can book ahead. It's still enough to take a station's attendant
+// for a day.
 pub const max_unfinished_journeys = 50
 
 pub fn is_at_quota(state: State, passenger: Str, now: Moment) -> Bool {

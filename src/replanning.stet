@@ -45,9 +45,9 @@ pub fn replan(
       follow_staff(edit state, journey, now)
     }
 
-    waiting = near_freed(staffed, state)
-    if waiting.is_empty() { break }
-    staff(edit state, waiting, releases, chosen, now)
+    unstaffed = near_freed(staffed, state)
+    if unstaffed.is_empty() { break }
+    staff(edit state, unstaffed, releases, chosen, now)
     staffed = copy state
   }
 

@@ -34,7 +34,7 @@ fn list(_: SignedIn<Text>, request: Request, id: Id, wanted: Wanted) -> Page<Clo
 
 fn close(caller: SignedIn<Text>, request: Request, id: Id, new: NewClosure) -> Response {
   database.write(request, caller, (state, tx) => {
-    access.permit_changing_railway(state, tx)
+    access.permit_dispatchers_change(state, tx)
     layout = error.found(state.stations.get(id))
     if not layout.passages.any(passage => passage.elevator == new.elevator) {
       fail error.bad_request("the station has no such elevator", code: "unknown_elevator")
@@ -53,7 +53,7 @@ fn close(caller: SignedIn<Text>, request: Request, id: Id, new: NewClosure) -> R
 
 fn lift(caller: SignedIn<Text>, request: Request, id: Id, closure: Id) -> Response {
   database.write(request, caller, (state, tx) => {
-    access.permit_changing_railway(state, tx)
+    access.permit_dispatchers_change(state, tx)
     if not state.closures.has((id, closure)) { fail error.not_found() }
     changes.lift_closure(edit state, id, closure, tx.now)
     http.empty(204)

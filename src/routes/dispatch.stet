@@ -40,7 +40,7 @@ fn enter_delay(
   delay: Delay,
 ) -> Response {
   database.write(request, caller, (state, tx) => {
-    access.permit_changing_railway(state, tx)
+    access.permit_dispatchers_change(state, tx)
     run = error.found(state.trains.get(id))
     late = run.delayed(error.found(run.position_of(station)), delay.from, delay.minutes)
     if not late.runs_forward() {
@@ -64,7 +64,7 @@ fn change_platform(
   new: NewPlatform,
 ) -> Response {
   database.write(request, caller, (state, tx) => {
-    access.permit_changing_railway(state, tx)
+    access.permit_dispatchers_change(state, tx)
     var run = error.found(state.trains.get(id))
     position = error.found(run.position_of(station))
     if not state.layout(station).platforms.has(new.platform) {
@@ -80,7 +80,7 @@ data Cancellation is Json { from: Id }
 
 fn cancel_train(caller: SignedIn<Text>, request: Request, id: Id, new: Cancellation) -> Response {
   database.write(request, caller, (state, tx) => {
-    access.permit_changing_railway(state, tx)
+    access.permit_dispatchers_change(state, tx)
     if not error.found(state.trains.get(id)).leaves(new.from) {
       fail error.bad_request("the train doesn't leave that station", code: "train_does_not_leave")
     }
@@ -91,7 +91,7 @@ fn cancel_train(caller: SignedIn<Text>, request: Request, id: Id, new: Cancellat
 
 fn lift_cancellation(caller: SignedIn<Text>, request: Request, id: Id) -> Response {
   database.write(request, caller, (state, tx) => {
-    access.permit_changing_railway(state, tx)
+    access.permit_dispatchers_change(state, tx)
     if error.found(state.trains.get(id)).canceled_from is none { fail error.not_found() }
     reply_with_changes(edit state, it => changes.set_cancellation(edit it, id, none, tx.now))
   })
@@ -107,7 +107,7 @@ fn assign(
   wanted: Assignment,
 ) -> Response {
   database.write(request, caller, (state, tx) => {
-    access.permit_changing_railway(state, tx)
+    access.permit_dispatchers_change(state, tx)
     if not state.meetings.has((id, number)) { fail error.not_found() }
     member = tx.members.by_name(wanted.attendant)
       else fail error.bad_request("nobody has that name", code: "unknown_attendant")
@@ -131,7 +131,7 @@ fn assignment_error(refusal: replanning.Refusal) -> error.Error {
 
 fn report_waiting(caller: SignedIn<Text>, request: Request, id: Id, number: Int) -> Response {
   database.write(request, caller, (state, tx) => {
-    access.permit_changing_railway(state, tx)
+    access.permit_dispatchers_change(state, tx)
     if not state.meetings.has((id, number)) { fail error.not_found() }
     reply_with_changes(edit state, it => {
       waiting.report(edit it, (id, number), tx.now) catch refusal { fail report_error(refusal) }
@@ -154,7 +154,7 @@ fn report_error(refusal: waiting.Refusal) -> error.Error {
 
 fn take_back_report(caller: SignedIn<Text>, request: Request, id: Id, number: Int) -> Response {
   database.write(request, caller, (state, tx) => {
-    access.permit_changing_railway(state, tx)
+    access.permit_dispatchers_change(state, tx)
     if not error.found(state.meetings.get((id, number))).is_waiting() { fail error.not_found() }
     reply_with_changes(edit state, it => waiting.take_back(edit it, (id, number), tx.now))
   })
@@ -171,7 +171,7 @@ fn rebook_stranded(caller: SignedIn<Text>, request: Request, new: NewRebooking) 
   })
 
   database.write(request, caller, (state, tx) => {
-    access.permit_changing_railway(state, tx)
+    access.permit_dispatchers_change(state, tx)
     outcome = rebooking.rebook_stranded(edit state, new.until, tx.now, answers)
     http.json_of(200, Rebooking {
       rebooked: outcome.rebooked.map(id => journey_view(state, id, state.journey(id))),

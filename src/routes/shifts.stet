@@ -38,7 +38,7 @@ fn list(caller: SignedIn<Text>, request: Request, id: Id, wanted: Wanted) -> Pag
 
 fn add(caller: SignedIn<Text>, request: Request, id: Id, new: NewShift) -> Response {
   database.write(request, caller, (state, tx) => {
-    access.permit_changing_railway(state, tx)
+    access.permit_dispatchers_change(state, tx)
     if not state.stations.has(id) { fail error.not_found() }
     attendant = tx.members.by_name(new.attendant)?.id else ""
     if not state.is_attendant_at(attendant, id) {
@@ -61,7 +61,7 @@ fn add(caller: SignedIn<Text>, request: Request, id: Id, new: NewShift) -> Respo
 
 fn remove(caller: SignedIn<Text>, request: Request, id: Id, shift: Id) -> Response {
   database.write(request, caller, (state, tx) => {
-    access.permit_changing_railway(state, tx)
+    access.permit_dispatchers_change(state, tx)
     if not state.shifts.has((id, shift)) { fail error.not_found() }
     changes.remove_shifts(edit state, [(id, shift)], tx.now)
     http.empty(204)

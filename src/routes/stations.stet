@@ -30,7 +30,7 @@ fn show(_: SignedIn<Text>, id: Id) -> Station { error.found(database.state().sta
 
 fn save(caller: SignedIn<Text>, request: Request, id: Id, layout: Station) -> Response {
   database.write(request, caller, (state, tx) => {
-    access.permit_changing_railway(state, tx)
+    access.permit_dispatchers_change(state, tx)
     if layout.fault() is some(fault) { fail error.bad_request(code: "{fault}") }
     if state.stations.get(id) is some(earlier) and not layout.has_platforms_of(earlier) {
       fail error.conflict(

@@ -78,7 +78,7 @@ fn read_stop(state: State, new: NewStop) -> Stop {
 
 fn save(caller: SignedIn<Text>, request: Request, id: Id, new: NewTrain) -> Response {
   database.write(request, caller, (state, tx) => {
-    access.permit_changing_railway(state, tx)
+    access.permit_dispatchers_change(state, tx)
     refuse_if_booked(state, id)
     run = Train {
       name: new.name,
@@ -94,7 +94,7 @@ fn save(caller: SignedIn<Text>, request: Request, id: Id, new: NewTrain) -> Resp
 
 fn remove(caller: SignedIn<Text>, request: Request, id: Id) -> Response {
   database.write(request, caller, (state, tx) => {
-    access.permit_changing_railway(state, tx)
+    access.permit_dispatchers_change(state, tx)
     if not state.trains.has(id) { fail error.not_found() }
     refuse_if_booked(state, id)
     state.trains.remove(id)
