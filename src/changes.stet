@@ -6,7 +6,7 @@ import ./meeting { Meeting }
 import ./outings
 import ./replanning { replan }
 import ./roster { Shift }
-import ./state { Journey, MeetingKey, State }
+import ./state { Journey, MeetingKey, State, journey_ids }
 import ./station { Id, Station }
 import ./step_free { Closure }
 import ./train { Train }
@@ -19,7 +19,7 @@ pub fn update_train(edit state: State, id: Str, take run: Train, now: Moment) {
 
   // A delay can change who was aboard a canceled train, which may be a later one of theirs.
   if is_delay {
-    for journey in Set.of(state.meetings_on(id).map(key => key.0)) {
+    for journey in journey_ids(state.meetings_on(id)) {
       booked = state.meetings_of(journey)
       if not booked.any(each => each.is_canceled) { continue }
       state.save_meetings(journey, cancellation.follow(state, booked, :delay, now))
@@ -51,12 +51,12 @@ pub fn set_cancellation(edit state: State, id: Str, from: Id?, now: Moment) {
   before = copy state
   run = Train { ..state.train(id), canceled_from: from, canceled_at: from.map(_ => now) }
   state.trains.put(id, run)
-  for journey in Set.of(state.meetings_on(id).map(key => key.0)) {
+  for journey in journey_ids(state.meetings_on(id)) {
     booked = state.meetings_of(journey)
     state.save_meetings(journey, cancellation.follow(state, booked, :cancellation(id), now))
   }
 
-  altered = Set.of(state.meetings_changed_since(before).map(key => key.0))
+  altered = journey_ids(state.meetings_changed_since(before))
   keys = state.meetings_on(id).filter(key => altered.has(key.0))
   replan(edit state, before, keys + unstaffed_since(before, state), now)
 }
@@ -131,7 +131,7 @@ pub fn cancel_journey(edit state: State, id: Str, now: Moment) {
 // and lose them again. It then hasn't been restaffed, so it keeps its walks too.
 fn restaff_others(edit state: State, before: State, id: Str, now: Moment) {
   replan(edit state, before, [], now)
-  for other in Set.of(state.meetings_changed_since(before).map(key => key.0)) {
+  for other in journey_ids(state.meetings_changed_since(before)) {
     if other != id and state.attendants_of(other) == before.attendants_of(other) {
       state.save_meetings(other, before.meetings_of(other))
     }

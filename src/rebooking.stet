@@ -4,7 +4,7 @@ import ./booking { Ride, Wish }
 import ./changes
 import ./meeting { Meeting }
 import ./period { Period }
-import ./state { State }
+import ./state { State, journey_ids }
 import ./suggestion
 
 // A passenger who was stranded longer ago than this is taken to have found another way.
@@ -68,7 +68,7 @@ fn move_all(edit state: State, edit answers: Answers, until: Moment, now: Moment
 // A stranded boarding is always on the dispatchers' list.
 fn turns(state: State, window: Period, now: Moment) -> List<Turn> {
   uncovered = state.uncovered_from(window.starts).through(window.ends).keys()
-  Set.of(uncovered.map(key => key.0))
+  journey_ids(uncovered)
     .filter_map(journey => {
       booked = state.meetings_of(journey)
       ride = try stranded_ride(booked, window, now)

@@ -4,7 +4,7 @@ import ./journey_walks
 import ./meeting { Meeting }
 import ./outings
 import ./staffing { Staffing, has_time_to_come, longest_walk }
-import ./state { MeetingKey, State, follows_train }
+import ./state { MeetingKey, State, follows_train, journey_ids }
 
 // A meeting that has just lost its attendant, as it was before. `has_left` says whether they've
 // gone from its platform.
@@ -23,7 +23,7 @@ pub fn replan(
   // Every meeting moves before any is staffed, so that none is refused for a clash with where
   // another used to be.
   var releases = List<Release>()
-  journeys = Set.of(keys.map(key => key.0))
+  journeys = journey_ids(keys)
   for journey in journeys { follow_trains(edit state, journey, edit releases, now) }
 
   // The less urgent of two that clash is looked at first, so it's the one that gives way.
@@ -41,7 +41,7 @@ pub fn replan(
   // Staffing can confirm a boarding in any journey, or put it on hold. Planning that journey's
   // walks again can then put a boarding out of reach, whose attendant an alighting may want.
   loop {
-    for journey in Set.of(state.meetings_changed_since(before).map(key => key.0)) {
+    for journey in journey_ids(state.meetings_changed_since(before)) {
       follow_staff(edit state, journey, now)
     }
 

@@ -14,7 +14,7 @@ import ./rules/cancellations
 import ./rules/reports
 import ./rules/spaces
 import ./rules/walks
-import ./state { MeetingKey, State }
+import ./state { MeetingKey, State, journey_ids }
 import ./step_free { Closure }
 
 pub fn guard(before: State, after: State, edit tx: Tx) {
@@ -135,7 +135,7 @@ pub fn keeps_platforms(before: State, after: State) -> Bool {
 
 fn guard_meetings(before: State, after: State, edit tx: Tx) {
   changed = after.meetings_changed_since(before)
-  journeys = Set.of(changed.map(key => key.0))
+  journeys = journey_ids(changed)
   has_both_ends = journeys.all(id => is_whole(after, id))
     and after.journeys.all_changes(before.journeys, (id, _, _) => is_whole(after, id))
   tx.guard_rule("every boarding has its alighting", has_both_ends)

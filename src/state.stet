@@ -75,6 +75,9 @@ pub JourneyIndexes is store.Indexes<Text, Journey> {
 // A journey's id, and the meeting's position in that journey.
 pub type MeetingKey = (Text, Int)
 
+// Returns the ids of these meetings' journeys, in the order that they first appear.
+pub fn journey_ids(keys: [MeetingKey]) -> Set<Text> { Set.of(keys.map(key => key.0)) }
+
 pub data MeetingIndexes {
   station: store.Index<(Text, Moment)>,
   train: store.Index<Text>,

@@ -3,7 +3,7 @@
 // repeated here.
 import /src/aboard
 import /src/meeting { Meeting }
-import /src/state { State }
+import /src/state { State, journey_ids }
 import /src/train { Train }
 
 // `journeys` are those whose meetings the change has altered.
@@ -36,7 +36,7 @@ fn stops_short(state: State, off: Meeting) -> Bool {
 pub fn leave_nobody_aboard(before: State, after: State, now: Moment) -> Bool {
   after.trains.all_changes(before.trains, (id, earlier, later) => {
     is_platform_change(earlier, later)
-      or Set.of(after.meetings_on(id).map(key => key.0))
+      or journey_ids(after.meetings_on(id))
         .all(journey => not is_left_aboard(before, after, after.meetings_of(journey), now))
   })
 }

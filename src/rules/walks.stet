@@ -2,13 +2,13 @@
 // journey_walks.stet is proved to plan them so, and this catches a change that doesn't plan them
 // again.
 import /src/meeting { Meeting }
-import /src/state { State }
+import /src/state { State, journey_ids }
 import /src/station { Passage, Station, gate }
 import /src/step_free { Step }
 import /src/walk { Walk }
 
 pub fn are_kept(before: State, after: State, now: Moment) -> Bool {
-  var journeys = Set.of(after.meetings_changed_since(before).map(key => key.0))
+  var journeys = journey_ids(after.meetings_changed_since(before))
   _ = after.stations.all_changes(before.stations, (station, _, _) => {
     for ((id, _), _) in after.live_meetings_at(station, now) { journeys.add(id) }
     true
