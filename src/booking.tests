@@ -1,20 +1,15 @@
 import ./roster { Shift }
-import ./samples { at, book, during, ride, sample_railway, sample_station }
+import ./samples { at, book, during, gaps_of, ride, sample_railway, sample_station, transfer_rides }
 import ./station { Minutes, Station }
 import ./step_free { Closure }
 
 fn gaps(state: State, rides: [Ride], clock: Str = "09:00") -> List<Text> {
-  match offer(state, Wish { journey: "new", rides }, at(clock)) {
-    :whole(_) => []
-    :gaps(found) => found.map(gap => "{gap.kind} at {gap.station}: {gap.problem}")
-  }
+  gaps_of(state, Wish { journey: "new", rides }, clock)
 }
-
-fn with_transfer() -> List<Ride> { [ride("red-1", "a", "b"), ride("blue-1", "b", "d")] }
 
 test "rides have to be on the timetable, and to join up" {
   state = sample_railway()
-  expect fault_in(state, with_transfer()) is none
+  expect fault_in(state, transfer_rides()) is none
   expect fault_in(state, [ride("green", "a", "b")]) == :unknown_train
   expect fault_in(state, [ride("red-1", "b", "a")]) == :train_does_not_serve
   expect fault_in(state, [ride("red-1", "a", "c"), ride("blue-1", "b", "d")]) == :rides_do_not_join
@@ -23,7 +18,7 @@ test "rides have to be on the timetable, and to join up" {
 test "a journey has an attendant at the right door at each end of each ride" {
   :whole(meetings) = offer(
     sample_railway(),
-    Wish { journey: "new", rides: with_transfer() },
+    Wish { journey: "new", rides: transfer_rides() },
     at("09:00"),
   ) else panic("it's free")
   expect meetings.map(
@@ -42,13 +37,13 @@ test "a journey has an attendant at the right door at each end of each ride" {
 test "nothing is offered without help getting off" {
   var state = sample_railway()
   state.shifts.remove(("d", "d1"))
-  expect gaps(state, with_transfer()) == ["alighting at d: no_attendant"]
+  expect gaps(state, transfer_rides()) == ["alighting at d: no_attendant"]
 }
 
 test "a closed elevator stops the transfers and the exits that need it" {
   var state = sample_railway()
   state.closures.put(("b", "1"), Closure { elevator: "west", starts: at("10:00"), ends: none })
-  expect gaps(state, with_transfer()) == ["boarding at b: no_step_free_route"]
+  expect gaps(state, transfer_rides()) == ["boarding at b: no_step_free_route"]
   expect gaps(state, [ride("red-1", "a", "b")]) == []
 
   state.closures.put(("b", "1"), Closure { elevator: "east", starts: at("10:00"), ends: none })
@@ -82,19 +77,19 @@ test "an attendant isn't booked twice, and a space isn't either" {
 test "a canceled ride is the one gap, whatever else the journey lacks" {
   var state = sample_railway()
   expect state.trains.update("red-1", run => { run.canceled_from = "b" })
-  expect gaps(state, with_transfer()) == []
+  expect gaps(state, transfer_rides()) == []
   expect gaps(state, [ride("red-1", "a", "c")]) == ["boarding at a: train_canceled"]
 
   expect state.trains.update("blue-1", run => { run.canceled_from = "b" })
   expect state.trains.update("red-1", run => { run.spaces = [] })
-  expect gaps(state, with_transfer()) == ["boarding at b: train_canceled"]
+  expect gaps(state, transfer_rides()) == ["boarding at b: train_canceled"]
 }
 
 test "a train that's about to leave can't be booked" {
   state = sample_railway()
-  expect gaps(state, with_transfer(), "09:53") == []
-  expect gaps(state, with_transfer(), "09:54") == ["boarding at a: too_little_time"]
-  expect gaps(state, with_transfer(), "09:56")
+  expect gaps(state, transfer_rides(), "09:53") == []
+  expect gaps(state, transfer_rides(), "09:54") == ["boarding at a: too_little_time"]
+  expect gaps(state, transfer_rides(), "09:56")
     == ["boarding at a: too_little_time", "boarding at a: no_attendant"]
 }
 

@@ -1,27 +1,16 @@
 import ./aboard
-import ./booking { Ride, Wish }
+import ./booking { Ride }
 import ./changes { set_cancellation }
 import ./rebooking
 import ./roster { Shift }
-import ./samples { at, book, during, lines, ride, sample_railway }
+import ./samples {
+  at, book, change_platform, delay, during, gaps_on_changing, lines, railway_with, ride,
+  sample_railway, split_at_b, with_one_ride, with_transfer,
+}
 import ./state { State }
 import ./step_free { Closure }
 import ./train { DelayMinutes }
 import ./waiting
-
-fn with_transfer() -> State {
-  var state = sample_railway()
-  book(edit state, "ann", [ride("red-1", "a", "b"), ride("blue-1", "b", "d")])
-  state
-}
-
-// Returns the problems that would stop Ann from changing to these rides.
-fn problems_with(state: State, rides: [Ride], clock: Str) -> List<meeting.Problem> {
-  begun = aboard.meetings_begun(state.meetings_of("ann"), at(clock))
-  :gaps(gaps) =
-    booking.offer(state, Wish { journey: "ann", rides, begun }, at(clock)) else return []
-  gaps.map(gap => gap.problem)
-}
 
 test "a passenger whose connection is canceled needs a way out, until it's restored" {
   var state = with_transfer()
@@ -49,12 +38,7 @@ test "neither a canceled ride nor a later one counts as begun" {
 test "a canceled ride follows a delay, and takes no attendant who comes on shift" {
   var state = with_transfer()
   set_cancellation(edit state, "red-1", "a", at("09:30"))
-  changes.update_train(
-    edit state,
-    "red-1",
-    state.train("red-1").delayed(0, :arrival, 2),
-    at("09:30"),
-  )
+  delay(edit state, "red-1", "a", 2, "09:30")
   shift = Shift { attendant: "b2", period: during("09:00", "13:00") }
   changes.add_shift(edit state, "b", "b2", shift, at("09:30"))
   expect lines(state, "ann")[..2] == ["10:02 nobody uncovered", "10:22 nobody uncovered"]
@@ -64,12 +48,7 @@ test "a canceled ride's attendant goes to a meeting that had none" {
   var state = sample_railway()
   book(edit state, "red", [ride("red-1", "a", "b")])
   book(edit state, "blue", [ride("blue-1", "b", "d")])
-  changes.update_train(
-    edit state,
-    "red-1",
-    state.train("red-1").delayed(1, :arrival, 9),
-    at("09:30"),
-  )
+  delay(edit state, "red-1", "b", 9, "09:30")
   set_cancellation(edit state, "blue-1", "b", at("09:31"))
   expect lines(state, "red")[1] == "10:29 b1 confirmed"
 }
@@ -83,65 +62,41 @@ test "another station replaces the first" {
 }
 
 test "a canceled ride can be shortened to where its train still goes" {
-  var state = sample_railway()
-  book(edit state, "ann", [ride("red-1", "a", "c")])
+  var state = with_one_ride()
   set_cancellation(edit state, "red-1", "b", at("09:30"))
-  expect problems_with(state, [ride("red-1", "a", "b")], "09:31") == []
+  expect gaps_on_changing(state, [ride("red-1", "a", "b")], "09:31") == []
 }
 
 test "a passenger may be on the route to a canceled train only if they'd set out on it" {
   var state = with_transfer()
-  (canceled, is_late, expected) = each<(Str, Bool, List<meeting.Problem>)>(
+  (canceled, is_late, expected) = each<(Str, Bool, List<Text>)>(
     ("10:22", false, []),
-    ("10:23", false, [:no_step_free_route]),
+    ("10:23", false, ["boarding at b: no_step_free_route"]),
     ("10:23", true, []),
   )
   set_cancellation(edit state, "blue-1", "b", at(canceled))
-  if is_late {
-    late = state.train("red-1").delayed(1, :arrival, 5)
-    changes.update_train(edit state, "red-1", late, at("10:24"))
-  }
-
+  if is_late { delay(edit state, "red-1", "b", 5, "10:24") }
   closure = Closure { elevator: "west", starts: at("10:26"), ends: none }
   changes.add_closure(edit state, "b", "1", closure, at("10:26"))
-  expect problems_with(state, [ride("red-1", "a", "b"), ride("red-2", "b", "c")], "10:30")
+  expect gaps_on_changing(state, [ride("red-1", "a", "b"), ride("red-2", "b", "c")], "10:30")
     == expected
 }
 
 test "a way out that a passenger may have taken is remembered through a mistaken cancellation" {
-  var state = sample_railway()
-  book(edit state, "ann", [ride("red-1", "a", "b"), ride("red-2", "b", "c")])
-  changes.update_train(
-    edit state,
-    "red-1",
-    state.train("red-1").delayed(1, :arrival, 26),
-    at("09:30"),
-  )
+  var state = railway_with([ride("red-1", "a", "b"), ride("red-2", "b", "c")])
+  delay(edit state, "red-1", "b", 26, "09:30")
   set_cancellation(edit state, "red-1", "a", at("10:49"))
   set_cancellation(edit state, "red-1", none, at("10:49"))
 
   // It's the same platform, but the gate is 4 minutes from it.
-  changes.update_train(
-    edit state,
-    "red-2",
-    state.train("red-2").delayed(1, :arrival, 5),
-    at("10:49"),
-  )
+  delay(edit state, "red-2", "b", 5, "10:49")
   expect state.meeting(("ann", 2)).problems() == [:too_little_time]
-}
-
-fn aboard_to_c() -> State {
-  var state = sample_railway()
-  book(edit state, "ann", [ride("red-1", "a", "c")])
-  state
 }
 
 fn rides(state: State) -> List<Ride> { booking.rides_of(state.meetings_of("ann")) }
 
-fn split_at_b() -> List<Ride> { [ride("red-1", "a", "b"), ride("red-1", "b", "c")] }
-
 test "a ride is split once it has begun, however late the cancellation comes" {
-  var state = aboard_to_c()
+  var state = with_one_ride()
   (clock, expected) = each<(Str, Str)>(
     ("09:56", "10:40 nobody uncovered"),
     ("09:57", "10:20 b1 confirmed"),
@@ -157,7 +112,7 @@ test "a ride is split once it has begun, however late the cancellation comes" {
 }
 
 test "a split ride is joined again, unless its alighting has ended with an attendant" {
-  var state = aboard_to_c()
+  var state = with_one_ride()
   (canceled, lifted_at, is_joined) =
     each(("10:10", "10:21", true), ("10:10", "10:22", false), ("10:16", "10:22", true))
   set_cancellation(edit state, "red-1", "b", at(canceled))
@@ -194,7 +149,7 @@ test "another station moves the split, or cancels the whole ride if it never lef
 }
 
 test "the same station again doesn't split a ride that was canceled before it began" {
-  var state = aboard_to_c()
+  var state = with_one_ride()
   for clock in ["09:30", "10:10"] { set_cancellation(edit state, "red-1", "b", at(clock)) }
   expect rides(state) == [ride("red-1", "a", "c")]
 }
@@ -211,35 +166,31 @@ test "a walk to a restored ride has only the time that's left" {
   expect state.meeting(("ann", 2)).problems() == expected
 }
 
-fn delay(edit state: State, id: Str, stop: Size, minutes: DelayMinutes, clock: Str) {
-  changes.update_train(edit state, id, state.train(id).delayed(stop, :arrival, minutes), at(clock))
-}
-
 test "a delay splits a ride that was canceled whole just if it had begun by then" {
-  var state = aboard_to_c()
-  delay(edit state, "red-1", 0, 15, "10:05")
+  var state = with_one_ride()
+  delay(edit state, "red-1", "a", 15, "10:05")
   set_cancellation(edit state, "red-1", "b", at("10:08"))
   (minutes, is_split) = each<(DelayMinutes, Bool)>((11, true), (12, false))
-  delay(edit state, "red-1", 0, minutes, each("10:09", "10:20"))
+  delay(edit state, "red-1", "a", minutes, each("10:09", "10:20"))
   expect rides(state) == if is_split { split_at_b() } else { [ride("red-1", "a", "c")] }
 }
 
 test "a delay cancels a split ride whole just if it still hasn't begun" {
-  var state = aboard_to_c()
+  var state = with_one_ride()
   set_cancellation(edit state, "red-1", "b", at("09:58"))
   (minutes, is_split) = each<(DelayMinutes, Bool)>((6, true), (7, false))
-  delay(edit state, "red-1", 0, minutes, "10:03")
+  delay(edit state, "red-1", "a", minutes, "10:03")
   expect rides(state) == if is_split { split_at_b() } else { [ride("red-1", "a", "c")] }
 
-  delay(edit state, "red-1", 0, 0, "10:04")
+  delay(edit state, "red-1", "a", 0, "10:04")
   expect rides(state) == split_at_b() and lines(state, "ann")[1] == "10:20 b1 confirmed"
 }
 
 test "a delay leaves a split ride alone once its rest has been rebooked" {
-  var state = aboard_to_c()
+  var state = with_one_ride()
   set_cancellation(edit state, "red-1", "b", at("09:58"))
   expect rebooking.rebook_stranded(edit state, at("12:00"), at("09:58")).rebooked == ["ann"]
-  delay(edit state, "red-1", 0, 10, "09:58")
+  delay(edit state, "red-1", "a", 10, "09:58")
   expect rides(state) == [ride("red-1", "a", "b"), ride("red-2", "b", "c")]
   expect state.meetings_of("ann").all(it => it.is_covered())
 }
@@ -256,9 +207,9 @@ fn with_green_connection() -> State {
 test "a canceled connection is split once it turns out that the earlier train got there" {
   var state = with_green_connection()
   if each(true, false) {
-    delay(edit state, "red-1", 1, 20, "10:10")
+    delay(edit state, "red-1", "b", 20, "10:10")
     set_cancellation(edit state, "green", "c", at("10:45"))
-    delay(edit state, "red-1", 1, 0, "10:46")
+    delay(edit state, "red-1", "b", 0, "10:46")
   } else {
     set_cancellation(edit state, "red-1", "a", at("10:10"))
     set_cancellation(edit state, "green", "c", at("10:45"))
@@ -271,7 +222,7 @@ test "a canceled connection is split once it turns out that the earlier train go
 test "a split connection is canceled whole if it turns out to have been missed" {
   var state = with_green_connection()
   set_cancellation(edit state, "green", "c", at("10:36"))
-  delay(edit state, "red-1", 1, 22, "10:41")
+  delay(edit state, "red-1", "b", 22, "10:41")
   expect rides(state) == [ride("red-1", "a", "b"), ride("green", "b", "d")]
 
   // b1 still went to platform 3 for it, and needs notice to come back.
@@ -283,20 +234,18 @@ test "a new platform doesn't decide again who's aboard, but the same one counts 
   set_cancellation(edit state, "green", "c", at("10:36"))
   set_cancellation(edit state, "red-1", "a", at("10:37"))
   (platform, ride_count) = each<(station.Id, Size)>(("2", 3), ("3", 2))
-  var run = state.train("green")
-  run.stops[0].platform = platform
-  changes.update_train(edit state, "green", run, at("10:38"))
+  change_platform(edit state, "green", "b", platform, "10:38")
   expect rides(state).size == ride_count
 }
 
 test "a cancellation that an earlier release saved is taken to be as late as it can have been" {
-  var state = aboard_to_c()
-  delay(edit state, "red-1", 0, 15, "10:05")
+  var state = with_one_ride()
+  delay(edit state, "red-1", "a", 15, "10:05")
   set_cancellation(edit state, "red-1", "b", at("10:08"))
   expect state.trains.update("red-1", run => { run.canceled_at = none })
   (minutes, clock, is_split) =
     each<(DelayMinutes, Str, Bool)>((0, "10:09", true), (14, "10:09", false), (15, "10:20", false))
-  delay(edit state, "red-1", 0, minutes, clock)
+  delay(edit state, "red-1", "a", minutes, clock)
   expect rides(state) == if is_split { split_at_b() } else { [ride("red-1", "a", "c")] }
 }
 
@@ -304,7 +253,7 @@ test "a reported connection is split once its time has come, whatever is said of
   var state = with_green_connection()
   waiting.report(edit state, ("ann", 2), at("10:28"))
   if each(true, false) {
-    delay(edit state, "red-1", 1, 20, "10:30")
+    delay(edit state, "red-1", "b", 20, "10:30")
   } else {
     set_cancellation(edit state, "red-1", "a", at("10:30"))
   }
@@ -312,14 +261,14 @@ test "a reported connection is split once its time has come, whatever is said of
   (clock, expected) = each(("10:31", "11:15 nobody uncovered"), ("10:32", "10:55 c1 confirmed"))
   set_cancellation(edit state, "green", "c", at(clock))
   expect lines(state, "ann")[3] == expected
-  delay(edit state, "red-1", 1, 25, "10:40")
+  delay(edit state, "red-1", "b", 25, "10:40")
   expect lines(state, "ann")[3] == expected
 }
 
 // Ann is helped off at b at 10:25.
 fn helped_off_at_b() -> State {
-  var state = aboard_to_c()
-  delay(edit state, "red-1", 1, 5, "10:05")
+  var state = with_one_ride()
+  delay(edit state, "red-1", "b", 5, "10:05")
   set_cancellation(edit state, "red-1", "b", at("10:05"))
   state
 }
@@ -327,18 +276,14 @@ fn helped_off_at_b() -> State {
 test "an alighting that ended with an attendant counts through any corrections that leave it ended" {
   var state = helped_off_at_b()
   match each(0..3) {
-    0 => {
-      var run = state.train("red-1")
-      run.stops[1].platform = "3"
-      changes.update_train(edit state, "red-1", run, at("10:28"))
-    }
+    0 => change_platform(edit state, "red-1", "b", "3", "10:28")
     1 => {
-      delay(edit state, "red-1", 1, 4, "10:28")
-      delay(edit state, "red-1", 1, 12, "10:35")
+      delay(edit state, "red-1", "b", 4, "10:28")
+      delay(edit state, "red-1", "b", 12, "10:35")
     }
     else => {
-      delay(edit state, "red-1", 1, 15, "10:28")
-      delay(edit state, "red-1", 1, 4, "10:29")
+      delay(edit state, "red-1", "b", 15, "10:28")
+      delay(edit state, "red-1", "b", 4, "10:29")
     }
   }
 
@@ -349,7 +294,7 @@ test "an alighting that ended with an attendant counts through any corrections t
 test "it doesn't count if the train wasn't in after all, and nobody met it when it was" {
   var state = helped_off_at_b()
   changes.remove_shifts(edit state, [("b", "b1")], at("10:28"))
-  delay(edit state, "red-1", 1, 15, "10:28")
+  delay(edit state, "red-1", "b", 15, "10:28")
   set_cancellation(edit state, "red-1", none, at("10:38"))
   expect rides(state) == [ride("red-1", "a", "c")]
 }
@@ -357,8 +302,8 @@ test "it doesn't count if the train wasn't in after all, and nobody met it when 
 test "nor does late news of an earlier train join a ride that they've been helped off" {
   var state = with_green_connection()
   set_cancellation(edit state, "green", "c", at("10:36"))
-  delay(edit state, "green", 1, 2, "10:36")
-  delay(edit state, "green", 1, 1, "11:00")
-  delay(edit state, "red-1", 1, 20, "11:00")
+  delay(edit state, "green", "c", 2, "10:36")
+  delay(edit state, "green", "c", 1, "11:00")
+  delay(edit state, "red-1", "b", 20, "11:00")
   expect rides(state).size == 3
 }

@@ -14,19 +14,13 @@ import ./plain_waiting { Reports }
 import ./rebooking
 import ./routes/views
 import ./samples {
-  at, book, by_elevator, during, lines, ride, sample_railway, sample_station, sample_stations,
-  sample_train,
+  at, book, by_elevator, change_platform, delay, during, gaps_on_changing, lines, railway_with,
+  ride, sample_railway, sample_station, sample_stations, sample_train, with_transfer,
 }
 import ./station { Minutes }
 import ./suggestion
 import ./train { DelayStart, Times }
 import ./waiting
-
-fn with_transfer() -> State {
-  var state = sample_railway()
-  book(edit state, "both", [ride("red-1", "a", "b"), ride("blue-1", "b", "d")])
-  state
-}
 
 fn shift(attendant: Str) -> Shift { Shift { attendant, period: during("09:00", "13:00") } }
 
@@ -35,44 +29,42 @@ fn closed(elevator: station.Id) -> Closure { Closure { elevator, starts: at("09:
 test "a closure uncovers the transfer that needs it, until there's another way" {
   var state = with_transfer()
   add_closure(edit state, "b", "1", closed("west"), at("09:30"))
-  expect state.meeting(("both", 2)).problems() == [:no_step_free_route]
+  expect state.meeting(("ann", 2)).problems() == [:no_step_free_route]
   lift_closure(edit state, "b", "1", at("09:31"))
-  expect state.meeting(("both", 2)).is_covered()
+  expect state.meeting(("ann", 2)).is_covered()
 
   add_closure(edit state, "b", "2", closed("west"), at("09:32"))
   var layout = sample_station()
   layout.passages.push(by_elevator("1", "3", "freight", 10))
   save_layout(edit state, "b", layout, at("09:33"))
-  expect state.meeting(("both", 2)).is_covered()
+  expect state.meeting(("ann", 2)).is_covered()
 }
 
 test "a boarding is held if the passenger couldn't leave the platform at the other end" {
   var state = with_transfer()
   add_closure(edit state, "b", "1", closed("east"), at("09:30"))
-  expect lines(state, "both")
+  expect lines(state, "ann")
     == ["10:00 a1 on_hold", "10:20 b1 uncovered", "10:35 b1 uncovered", "10:55 d1 confirmed"]
 }
 
-// They change at b, without leaving platform 1.
+// Ann changes at b, without leaving platform 1.
 fn with_change_on_platform() -> State {
-  var state = sample_railway()
-  book(edit state, "both", [ride("red-1", "a", "b"), ride("red-2", "b", "c")])
-  state
+  railway_with([ride("red-1", "a", "b"), ride("red-2", "b", "c")])
 }
 
 test "a boarding is held if the next is too, and there's no way out in between" {
   var state = with_change_on_platform()
   add_closure(edit state, "b", "1", closed("east"), at("09:30"))
-  expect state.meetings_of("both").all(it => it.is_covered())
+  expect state.meetings_of("ann").all(it => it.is_covered())
 
   remove_shifts(edit state, [("c", "c1")], at("09:30"))
-  expect lines(state, "both")
+  expect lines(state, "ann")
     == ["10:00 a1 on_hold", "10:20 b1 uncovered", "10:50 b1 on_hold", "11:10 nobody uncovered"]
-  expect state.meeting(("both", 1)).problems() == [:no_step_free_route]
+  expect state.meeting(("ann", 1)).problems() == [:no_step_free_route]
 
   add_shift(edit state, "c", "c1", shift("c1"), at("09:30"))
-  expect state.meetings_of("both").all(it => it.is_covered())
-  expect state.meeting(("both", 1)).walk is none
+  expect state.meetings_of("ann").all(it => it.is_covered())
+  expect state.meeting(("ann", 1)).walk is none
 }
 
 test "a passenger gets a way out whenever their next boarding isn't confirmed" {
@@ -85,11 +77,11 @@ test "a passenger gets a way out whenever their next boarding isn't confirmed" {
     add_shift(edit state, "b", "b1", shorter, at("09:30"))
   }
 
-  expect lines(state, "both")[..2] == ["10:00 a1 confirmed", "10:20 b1 confirmed"]
-  expect state.meeting(("both", 1)).walk is some(out) and out.to == "gate" and out.way is :open(_)
+  expect lines(state, "ann")[..2] == ["10:00 a1 confirmed", "10:20 b1 confirmed"]
+  expect state.meeting(("ann", 1)).walk is some(out) and out.to == "gate" and out.way is :open(_)
 
   add_closure(edit state, "b", "1", closed("east"), at("09:31"))
-  expect lines(state, "both")[..2] == ["10:00 a1 on_hold", "10:20 b1 uncovered"]
+  expect lines(state, "ann")[..2] == ["10:00 a1 on_hold", "10:20 b1 uncovered"]
 }
 
 test "a hold reaches back through several rides" {
@@ -113,19 +105,19 @@ test "the need for a way out follows an attendant whom another journey takes or 
   add_closure(edit state, "b", "1", closed("east"), at("09:30"))
   state.trains.put("green", sample_train([("c", "1", "11:00"), ("d", "1", "11:20")]))
   book(edit state, "other", [ride("green", "c", "d")])
-  update_train(edit state, "green", state.train("green").delayed(0, :arrival, 10), at("09:30"))
+  delay(edit state, "green", "c", 10, "09:30")
   replanning.assign(edit state, ("other", 0), "c1", at("09:30"))
-  expect lines(state, "both")[..2] == ["10:00 a1 on_hold", "10:20 b1 uncovered"]
+  expect lines(state, "ann")[..2] == ["10:00 a1 on_hold", "10:20 b1 uncovered"]
 
   cancel_journey(edit state, "other", at("09:31"))
-  expect state.meetings_of("both").all(it => it.is_covered())
+  expect state.meetings_of("ann").all(it => it.is_covered())
 }
 
 test "a passenger who has got off without a way out isn't given one" {
   var state = with_change_on_platform()
   (clock, has_way_out) = each(("10:21", true), ("10:22", false))
   remove_shifts(edit state, [("c", "c1")], at(clock))
-  expect (state.meeting(("both", 1)).walk is not none) == has_way_out
+  expect (state.meeting(("ann", 1)).walk is not none) == has_way_out
 }
 
 test "a boarding that's confirmed again allows for a passenger who was sent to the gate" {
@@ -136,12 +128,12 @@ test "a boarding that's confirmed again allows for a passenger who was sent to t
   // late.
   (clock, is_confirmed) = each(("10:30", true), ("10:43", true), ("10:44", false), ("10:48", false))
   add_shift(edit state, "c", "c1", shift("c1"), at(clock))
-  expect (state.meeting(("both", 1)).walk is none) == is_confirmed
-  expect lines(state, "both")[2]
+  expect (state.meeting(("ann", 1)).walk is none) == is_confirmed
+  expect lines(state, "ann")[2]
     == if is_confirmed { "10:50 b1 confirmed" } else { "10:50 b1 uncovered" }
-  update_train(edit state, "red-2", state.train("red-2").delayed(1, :arrival, 20), at("10:48"))
+  delay(edit state, "red-2", "b", 20, "10:48")
   add_closure(edit state, "b", "1", closed("east"), at("10:49"))
-  expect state.meeting(("both", 2)).problems() == [:no_step_free_route]
+  expect state.meeting(("ann", 2)).problems() == [:no_step_free_route]
 }
 
 type Hold = no_shift | no_way_out | no_attendant | other_stop | mistaken_cancellation | second_hold
@@ -170,16 +162,16 @@ test "so it does however the hold ends" {
 
   match hold {
     :no_way_out => lift_closure(edit state, "c", "1", at(clock))
-    :no_attendant => replanning.assign(edit state, ("both", 2), "b1", at(clock))
+    :no_attendant => replanning.assign(edit state, ("ann", 2), "b1", at(clock))
     :other_stop => {
-      expect gaps_on_rebooking(state, [ride("red-1", "a", "b"), ride("red-2", "b", "d")], clock)
+      expect gaps_on_changing(state, [ride("red-1", "a", "b"), ride("red-2", "b", "d")], clock)
         == expected.map(problem => "boarding at b: {problem}")
       return
     }
     else => add_shift(edit state, "c", "c1", shift("c1"), at(clock))
   }
 
-  expect state.meeting(("both", 2)).problems() == expected
+  expect state.meeting(("ann", 2)).problems() == expected
 }
 
 test "a passenger who had no way to the gate is still on their way to the train" {
@@ -187,7 +179,7 @@ test "a passenger who had no way to the gate is still on their way to the train"
   add_closure(edit state, "b", "1", closed("east"), at("09:30"))
   remove_shifts(edit state, [("c", "c1")], at("09:30"))
   add_shift(edit state, "c", "c1", shift("c1"), at("10:48"))
-  expect lines(state, "both")[2] == "10:50 b1 confirmed"
+  expect lines(state, "ann")[2] == "10:50 b1 confirmed"
 }
 
 test "one who came back and boarded doesn't have to do so again" {
@@ -197,14 +189,14 @@ test "one who came back and boarded doesn't have to do so again" {
     add_shift(edit state, "c", "c1", shift("c1"), at(until))
   }
 
-  expect lines(state, "both")[2] == "10:50 b1 confirmed"
+  expect lines(state, "ann")[2] == "10:50 b1 confirmed"
 }
 
 test "the attendant of a boarding that they can't get back to goes to an alighting that has none" {
   var state = with_change_on_platform()
   state.trains.put("green", sample_train([("a", "1", "10:10"), ("b", "1", "10:40")]))
   book(edit state, "other", [ride("green", "a", "b")])
-  update_train(edit state, "green", state.train("green").delayed(1, :arrival, 12), at("09:30"))
+  delay(edit state, "green", "b", 12, "09:30")
   add_closure(edit state, "c", "1", closed("east"), at("09:30"))
   lift_closure(edit state, "c", "1", at("10:44"))
   expect lines(state, "other")[1] == "10:52 b1 confirmed"
@@ -214,18 +206,18 @@ test "a way out allows for a passenger who has set out for the boarding that's o
   var state = with_transfer()
   remove_shifts(edit state, [("d", "d1")], at("09:30"))
   add_closure(edit state, "b", "1", closed("west"), at("10:30"))
-  expect state.meeting(("both", 1)).problems() == [:no_step_free_route]
+  expect state.meeting(("ann", 1)).problems() == [:no_step_free_route]
 }
 
 test "a journey that an earlier release saved without a way out gets one" {
   var state = with_change_on_platform()
   add_closure(edit state, "b", "1", closed("east"), at("09:30"))
   state.shifts.remove(("c", "c1"))
-  expect state.meetings.update(("both", 3), it => { it.attendant = none })
+  expect state.meetings.update(("ann", 3), it => { it.attendant = none })
 
   before = copy state
   add_missing_ways_out(edit state, at("09:40"))
-  expect lines(state, "both")[..2] == ["10:00 a1 on_hold", "10:20 b1 uncovered"]
+  expect lines(state, "ann")[..2] == ["10:00 a1 on_hold", "10:20 b1 uncovered"]
   var tx = saved_state.fake_tx("", at("09:40"), 0)
   saved_state.run_rules(before, state, edit tx)
   expect tx.broken_rule is none
@@ -238,7 +230,7 @@ test "a journey that an earlier release saved without a way out gets one" {
 test "a closure reaches a passenger who has got off and is on the way out" {
   var state = with_transfer()
   add_closure(edit state, "d", "1", closed("east"), at("11:00"))
-  expect state.meeting(("both", 3)).problems() == [:no_step_free_route]
+  expect state.meeting(("ann", 3)).problems() == [:no_step_free_route]
 }
 
 test "a closure reaches a passenger until the end of the longest time to the gate" {
@@ -246,18 +238,18 @@ test "a closure reaches a passenger until the end of the longest time to the gat
   save_layout(edit state, "d", Station { ..sample_station(), gate_minutes: 120 }, at("09:30"))
   (clock, is_covered) = each<(Str, Bool)>(("12:56", false), ("12:57", true))
   add_closure(edit state, "d", "1", closed("east"), at(clock))
-  expect state.meeting(("both", 3)).is_covered() == is_covered
+  expect state.meeting(("ann", 3)).is_covered() == is_covered
 }
 
 test "when a shift is removed its meetings go to someone else, or wait for a new one" {
   var state = with_transfer()
   remove_shifts(edit state, [("d", "d1")], at("09:30"))
-  expect lines(state, "both")[2..] == ["10:35 b1 on_hold", "10:55 nobody uncovered"]
+  expect lines(state, "ann")[2..] == ["10:35 b1 on_hold", "10:55 nobody uncovered"]
   add_shift(edit state, "d", "d2", shift("d2"), at("09:31"))
   add_shift(edit state, "d", "d3", shift("d3"), at("09:31"))
-  expect lines(state, "both")[3] == "10:55 d2 confirmed"
+  expect lines(state, "ann")[3] == "10:55 d2 confirmed"
   remove_shifts(edit state, [("d", "d2")], at("09:32"))
-  expect lines(state, "both")[3] == "10:55 d3 confirmed"
+  expect lines(state, "ann")[3] == "10:55 d3 confirmed"
 }
 
 test "longer walks for staff can take a meeting from its attendant" {
@@ -265,24 +257,24 @@ test "longer walks for staff can take a meeting from its attendant" {
   layout.passages[3].staff_minutes = 10
   add_shift(edit state, "b", "b2", shift("b2"), at("09:30"))
   save_layout(edit state, "b", layout, at("09:30"))
-  expect lines(state, "both")[1..3] == ["10:20 b1 confirmed", "10:35 b2 confirmed"]
+  expect lines(state, "ann")[1..3] == ["10:20 b1 confirmed", "10:35 b2 confirmed"]
 }
 
 test "what's over stays as it was" {
   var state = with_transfer()
-  before = state.meetings_of("both")
+  before = state.meetings_of("ann")
   remove_shifts(edit state, [("a", "a1")], at("10:05"))
   add_closure(edit state, "a", "1", closed("east"), at("10:05"))
   save_layout(edit state, "a", Station { ..sample_station(), gate_minutes: 1 }, at("10:05"))
   update_train(edit state, "red-1", state.train("red-1"), at("10:05"))
-  expect state.meetings_of("both") == before
+  expect state.meetings_of("ann") == before
 }
 
 test "a canceled journey's attendant goes to a meeting that had none" {
   var state = sample_railway()
   book(edit state, "red", [ride("red-1", "a", "b")])
   book(edit state, "blue", [ride("blue-1", "b", "d")])
-  update_train(edit state, "red-1", state.train("red-1").delayed(1, :arrival, 9), at("09:30"))
+  delay(edit state, "red-1", "b", 9, "09:30")
   expect lines(state, "red")[1] == "10:29 nobody uncovered"
   cancel_journey(edit state, "blue", at("09:31"))
   expect lines(state, "red")[1] == "10:29 b1 confirmed" and state.meetings.size() == 2
@@ -319,31 +311,22 @@ test "a journey that gains an attendant and loses them in the same change keeps 
 }
 
 test "a closure reaches a passenger who may be on a route that they no longer have" {
-  var state = with_transfer(), moved = state.train("blue-1")
-  moved.stops[0].platform = "2"
-  update_train(edit state, "blue-1", moved, at("10:23"))
-  expect state.meeting(("both", 2)).is_covered()
+  var state = with_transfer()
+  change_platform(edit state, "blue-1", "b", "2", "10:23")
+  expect state.meeting(("ann", 2)).is_covered()
 
   // The new route has no elevator, but they may be on platform 3.
   add_closure(edit state, "b", "1", closed("west"), at("10:23"))
-  expect state.meeting(("both", 2)).problems() == [:no_step_free_route]
+  expect state.meeting(("ann", 2)).problems() == [:no_step_free_route]
 }
 
 test "a passenger whose train turns out to be late hadn't set out after all" {
-  var state = with_transfer(), moved = state.train("blue-1")
+  var state = with_transfer()
   add_closure(edit state, "b", "1", closed("west"), at("10:23"))
-  moved.stops[0].platform = "2"
-  update_train(edit state, "blue-1", moved, at("10:23"))
-  expect state.meeting(("both", 2)).problems() == [:no_step_free_route]
-  update_train(edit state, "red-1", state.train("red-1").delayed(1, :arrival, 5), at("10:23"))
-  expect state.meeting(("both", 2)).is_covered()
-}
-
-fn gaps_on_rebooking(state: State, rides: [Ride], clock: Str) -> List<Text> {
-  begun = aboard.meetings_begun(state.meetings_of("both"), at(clock))
-  offer = booking.offer(state, Wish { journey: "both", rides, begun }, at(clock))
-  :gaps(gaps) = offer else return []
-  gaps.map(gap => "{gap.kind} at {gap.station}: {gap.problem}")
+  change_platform(edit state, "blue-1", "b", "2", "10:23")
+  expect state.meeting(("ann", 2)).problems() == [:no_step_free_route]
+  delay(edit state, "red-1", "b", 5, "10:23")
+  expect state.meeting(("ann", 2)).is_covered()
 }
 
 test "an uncovered alighting doesn't stop a change to the later rides, once the passenger is aboard" {
@@ -357,26 +340,26 @@ test "an uncovered alighting doesn't stop a change to the later rides, once the 
     at("09:30"),
   )
   rides = [ride("red-1", "a", "b"), ride("blue-2", "b", "d")]
-  expect gaps_on_rebooking(state, rides, "09:56") == ["alighting at b: no_attendant"]
-  expect gaps_on_rebooking(state, rides, "09:57") == []
+  expect gaps_on_changing(state, rides, "09:56") == ["alighting at b: no_attendant"]
+  expect gaps_on_changing(state, rides, "09:57") == []
 }
 
 test "a journey ends with its latest meeting, even if that isn't its last" {
   var state = with_transfer()
-  expect state.journeys.get("both")?.ends == at("10:57")
-  update_train(edit state, "red-1", state.train("red-1").delayed(1, :arrival, 60), at("09:30"))
-  expect state.journeys.get("both")?.ends == at("11:22")
+  expect state.journeys.get("ann")?.ends == at("10:57")
+  delay(edit state, "red-1", "b", 60, "09:30")
+  expect state.journeys.get("ann")?.ends == at("11:22")
 }
 
 test "a new connection allows for a passenger who was sent to the gate" {
   var state = with_transfer()
   state.trains.put("blue-3", sample_train([("b", "1", "10:36"), ("d", "1", "10:56")]))
-  update_train(edit state, "red-1", state.train("red-1").delayed(1, :arrival, 4), at("10:10"))
+  delay(edit state, "red-1", "b", 4, "10:10")
 
   // It leaves from the platform where they got off, but the gate is 4 minutes from there.
   rides = [ride("red-1", "a", "b"), ride("blue-3", "b", "d")]
-  expect gaps_on_rebooking(state, rides, "10:29") == []
-  expect gaps_on_rebooking(state, rides, "10:30") == ["boarding at b: too_little_time"]
+  expect gaps_on_changing(state, rides, "10:29") == []
+  expect gaps_on_changing(state, rides, "10:30") == ["boarding at b: too_little_time"]
 }
 
 test "a new train allows for a passenger who has set out for the old one" {
@@ -384,23 +367,22 @@ test "a new train allows for a passenger who has set out for the old one" {
   add_closure(edit state, "b", "1", closed("west"), at("10:28"))
 
   // They may be on platform 3 by now, and only that elevator leads back.
-  expect gaps_on_rebooking(state, [ride("red-1", "a", "b"), ride("red-2", "b", "c")], "10:29")
+  expect gaps_on_changing(state, [ride("red-1", "a", "b"), ride("red-2", "b", "c")], "10:29")
     == ["boarding at b: no_step_free_route"]
 }
 
 test "a new first train allows for a passenger who has set out from the gate" {
-  var state = sample_railway()
-  book(edit state, "both", [ride("blue-1", "b", "d")])
+  var state = railway_with([ride("blue-1", "b", "d")])
   state.trains.put("blue-3", sample_train([("b", "1", "10:36"), ("d", "1", "10:56")]))
 
   // Platform 1 is 4 minutes from the gate, and 7 from platform 3.
-  expect gaps_on_rebooking(state, [ride("blue-3", "b", "d")], "10:26") == []
-  expect gaps_on_rebooking(state, [ride("blue-3", "b", "d")], "10:27")
+  expect gaps_on_changing(state, [ride("blue-3", "b", "d")], "10:26") == []
+  expect gaps_on_changing(state, [ride("blue-3", "b", "d")], "10:27")
     == ["boarding at b: too_little_time"]
 }
 
 fn gaps_on_ending(state: State, clock: Str) -> List<Text> {
-  gaps_on_rebooking(state, [ride("red-1", "a", "b")], clock)
+  gaps_on_changing(state, [ride("red-1", "a", "b")], clock)
 }
 
 test "ending a journey needs the elevators for the station's time to the gate, counted from now" {
@@ -426,14 +408,13 @@ test "the gate has to be near enough to every place that the passenger may have 
 
 test "a passenger who was never given a route still needs one from their platform" {
   var state = with_transfer()
-  update_train(edit state, "red-1", state.train("red-1").delayed(1, :arrival, 25), at("09:30"))
+  delay(edit state, "red-1", "b", 25, "09:30")
   add_closure(edit state, "b", "1", closed("east"), at("09:30"))
   expect gaps_on_ending(state, each("10:47", "12:00")) == ["alighting at b: no_step_free_route"]
 }
 
 test "sending the same rides again doesn't end a journey that's over already" {
-  var state = sample_railway()
-  book(edit state, "both", [ride("red-1", "a", "b")])
+  var state = railway_with([ride("red-1", "a", "b")])
   add_closure(edit state, "b", "1", closed("east"), at("11:00"))
   expect gaps_on_ending(state, "11:01") == []
 }

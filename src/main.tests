@@ -6,7 +6,9 @@ import server/request_search
 import server/scenarios { Reply, TestClient, anonymous, as_user, wait }
 import server/two_worlds
 import ./booking { Ride }
-import ./samples { at, ride, sample_station, sample_stations, sample_trains, train_json }
+import ./samples {
+  at, ride, sample_station, sample_stations, sample_trains, split_at_b, train_json, transfer_rides,
+}
 import ./station { Id }
 
 with scenarios
@@ -51,8 +53,6 @@ fn set_up_railway() -> TestClient {
 
   admin
 }
-
-fn with_transfer() -> List<Ride> { [ride("red-1", "a", "b"), ride("blue-1", "b", "d")] }
 
 fn book(passenger: TestClient, rides: List<Ride>, name: Str = "Ann") -> Reply {
   passenger.post("/journeys", json.object().put("name", name).put("rides", rides).finish())
@@ -195,7 +195,7 @@ test "a passenger books a journey with a transfer, and no other passenger sees i
     expect book(ann, [ride("red-1", "b", "a")]).text_at("error") == "train_does_not_serve"
     expect book(ann, []).status() == 400
 
-    booked = book(ann, with_transfer())
+    booked = book(ann, transfer_rides())
     expect booked.status() == 201 and booked.text_at("status") == "confirmed"
     expect booked.text_at("meetings.2.attendant") == "staff-b"
       and booked.text_at("meetings.2.platform") == "3"
@@ -227,7 +227,7 @@ test "a station's list has its trains, cars and doors in order, for its own staf
     admin = set_up_railway()
     (ann, staff) = (sign_up("ann"), log_in("staff-b"))
     expect book(ann, [ride("red-2", "b", "c")], "Ann's mother").status() == 201
-    expect book(ann, with_transfer()).status() == 201
+    expect book(ann, transfer_rides()).status() == 201
 
     list = staff.get("/stations/b/meetings")
     expect lines(list) == [
@@ -308,7 +308,7 @@ test "a shift can last 48 hours, and outlasts its attendant's being appointed ag
     expect admin.post("/stations/a/shifts", shift.put("ends", at("09:57") + 48h).finish()).status()
       == 201
     expect admin.put("/staff/aki", `{"job":"attendant","station":"a"}`).status() == 200
-    expect book(sign_up("ann"), with_transfer()).text_at("meetings.0.attendant") == "aki"
+    expect book(sign_up("ann"), transfer_rides()).text_at("meetings.0.attendant") == "aki"
   })
 }
 
@@ -317,7 +317,7 @@ test "a dispatcher who has lost the job can't read passengers' names by repeatin
     admin = set_up_railway()
     dai = sign_up("dai").with_header("idempotency-key", "delay")
     expect admin.put("/staff/dai", `{"job":"dispatcher"}`).status() == 200
-    expect book(sign_up("ann"), with_transfer(), "Ann's mother").status() == 201
+    expect book(sign_up("ann"), transfer_rides(), "Ann's mother").status() == 201
     for _ in 0..2 {
       expect dai.put("/trains/red-1/stops/b/delay", `{"minutes":1}`).contains("Ann's mother")
     }
@@ -336,7 +336,7 @@ test "a delay reaches the passenger, the station and the dispatcher" {
   with_server(() => {
     admin = set_up_railway()
     ann = sign_up("ann")
-    journey = "/journeys/{book(ann, with_transfer()).text_at("id")}"
+    journey = "/journeys/{book(ann, transfer_rides()).text_at("id")}"
     expect ann.put("/trains/red-1/stops/b/delay", `{"minutes":5}`).status() == 403
     expect admin.put("/trains/red-1/stops/d/delay", `{"minutes":5}`).status() == 404
     expect admin.put("/trains/red-1/stops/b/delay", `{"minutes":-1}`).status() == 400
@@ -385,7 +385,7 @@ test "a platform change moves the meeting, and the passenger's route with it" {
   with_server(() => {
     admin = set_up_railway()
     ann = sign_up("ann")
-    journey = "/journeys/{book(ann, with_transfer()).text_at("id")}"
+    journey = "/journeys/{book(ann, transfer_rides()).text_at("id")}"
     path = "/trains/blue-1/stops/b/platform"
     expect ann.put(path, `{"platform":"2"}`).status() == 403
     expect admin.put(path, `{"platform":"concourse"}`).text_at("error") == "unknown_platform"
@@ -406,7 +406,7 @@ test "a platform change moves the meeting, and the passenger's route with it" {
 test "closures, shifts, layouts and dismissals all reach the dispatcher's list" {
   with_server(() => {
     admin = set_up_railway()
-    expect book(sign_up("ann"), with_transfer()).status() == 201
+    expect book(sign_up("ann"), transfer_rides()).status() == 201
     closure = admin.post("/stations/b/closures", `{"elevator":"west"}`).text_at("id")
     expect lines(admin.get("/uncovered")) == ["10:35 blue-1 platform 3 staff-b uncovered"]
     expect admin.delete("/stations/b/closures/{closure}").status() == 204
@@ -430,16 +430,16 @@ test "a journey can be canceled, but not while its passenger may be aboard" {
   with_server(() => {
     admin = set_up_railway()
     ann = sign_up("ann")
-    first = "/journeys/{book(ann, with_transfer()).text_at("id")}"
+    first = "/journeys/{book(ann, transfer_rides()).text_at("id")}"
     expect sign_up("bo").delete(first).status() == 404
     expect ann.delete(first).status() == 204 and ann.get(first).status() == 404
     expect lines(admin.get("/stations/b/meetings")) == []
 
     // A missed ride doesn't make the earlier ones begin.
-    early = "/journeys/{book(ann, with_transfer()).text_at("id")}"
+    early = "/journeys/{book(ann, transfer_rides()).text_at("id")}"
     expect admin.delete("{early}?missed_ride=1").status() == 204
 
-    second = "/journeys/{book(ann, with_transfer()).text_at("id")}"
+    second = "/journeys/{book(ann, transfer_rides()).text_at("id")}"
     wait(58m)
     expect ann.delete(second).text_at("error") == "already_begun"
     expect admin.delete(second).text_at("error") == "already_begun"
@@ -453,7 +453,7 @@ test "a passenger who'll miss a connection changes to a later train while aboard
   with_server(() => {
     admin = set_up_railway()
     ann = sign_up("ann")
-    journey = "/journeys/{book(ann, with_transfer()).text_at("id")}"
+    journey = "/journeys/{book(ann, transfer_rides()).text_at("id")}"
     wait(70m)
     expect admin.put("/trains/red-1/stops/b/delay", `{"minutes":25}`).status() == 200
 
@@ -462,7 +462,7 @@ test "a passenger who'll miss a connection changes to a later train while aboard
     later = [ride("red-1", "a", "b"), ride("blue-2", "b", "d")]
     expect rebook(sign_up("bo"), journey, later).status() == 404
     expect rebook(ann, journey, [ride("red-2", "a", "b")]).text_at("error") == "already_begun"
-    refusal = rebook(ann, journey, with_transfer())
+    refusal = rebook(ann, journey, transfer_rides())
     expect refusal.text_at("gaps.0.problem") == "too_little_time"
     expect refusal.json_at("suggestion.rides") == json.encode(later)
     expect lines(rebook(ann, journey, later), "meetings") == [
@@ -479,13 +479,13 @@ test "a passenger whose connection left before they got in can still change it o
   with_server(() => {
     admin = set_up_railway()
     ann = sign_up("ann")
-    journey = "/journeys/{book(ann, with_transfer()).text_at("id")}"
+    journey = "/journeys/{book(ann, transfer_rides()).text_at("id")}"
     expect admin.put("/trains/red-1/stops/b/delay", `{"minutes":25}`).status() == 200
 
     // They got in at 10:45, and it left at 10:35.
     wait(107m)
     later = [ride("red-1", "a", "b"), ride("blue-2", "b", "d")]
-    refusal = rebook(ann, journey, with_transfer())
+    refusal = rebook(ann, journey, transfer_rides())
     expect refusal.status() == 409 and refusal.json_at("suggestion.rides") == json.encode(later)
     expect rebook(ann, journey, [ride("red-1", "a", "c")]).text_at("error") == "already_begun"
 
@@ -499,7 +499,7 @@ test "a passenger who's off the train can end their journey there only if they c
   with_server(() => {
     admin = set_up_railway()
     ann = sign_up("ann")
-    journey = "/journeys/{book(ann, with_transfer()).text_at("id")}"
+    journey = "/journeys/{book(ann, transfer_rides()).text_at("id")}"
     first = [ride("red-1", "a", "b")]
     wait(83m)
 
@@ -531,7 +531,7 @@ test "a passenger who's aboard can get off elsewhere, but only where there's hel
   with_server(() => {
     admin = set_up_railway()
     ann = sign_up("ann")
-    journey = "/journeys/{book(ann, with_transfer()).text_at("id")}"
+    journey = "/journeys/{book(ann, transfer_rides()).text_at("id")}"
     wait(65m)
     before = ann.get(journey).body
     for id in ["b", "c"] {
@@ -562,13 +562,13 @@ test "a passenger who's aboard can get off elsewhere, but only where there's hel
 test "a ride that was missed isn't confirmed again, and gets a suggestion" {
   with_server(() => {
     admin = set_up_railway()
-    journey = "/journeys/{book(sign_up("ann"), with_transfer()).text_at("id")}"
+    journey = "/journeys/{book(sign_up("ann"), transfer_rides()).text_at("id")}"
     wait(100m)
 
     // The ride before it still stands.
     expect rebook(admin, journey, [ride("red-1", "a", "c")], "?missed_ride=1").text_at("error")
       == "already_begun"
-    refusal = rebook(admin, journey, with_transfer(), "?missed_ride=1")
+    refusal = rebook(admin, journey, transfer_rides(), "?missed_ride=1")
     expect refusal.status() == 409 and refusal.text_at("gaps.0.problem") == "too_little_time"
     expect refusal.json_at("suggestion.rides")
       == json.encode([ride("red-1", "a", "b"), ride("blue-2", "b", "d")])
@@ -581,7 +581,7 @@ test "a refusal says what's missing, and suggests trains that can be booked" {
     (ann, bo) = (sign_up("ann"), sign_up("bo"))
     expect book(bo, [ride("red-1", "a", "c")]).status() == 201
 
-    refusal = book(ann, with_transfer())
+    refusal = book(ann, transfer_rides())
     expect refusal.status() == 409 and refusal.text_at("error") == "cannot_book"
     expect refusal.json_at("gaps")
       == `[{"ride":0,"kind":"boarding","station":"a","problem":"no_attendant"}]`
@@ -590,7 +590,7 @@ test "a refusal says what's missing, and suggests trains that can be booked" {
       and refusal.text_at("suggestion.arrives") == "{at("11:25")}"
     expect book(ann, json.decode<List<Ride>>(refusal.json_at("suggestion.rides"))).status() == 201
 
-    expect book(bo, with_transfer()).json_at("suggestion") == "null"
+    expect book(bo, transfer_rides()).json_at("suggestion") == "null"
   })
 }
 
@@ -798,7 +798,7 @@ test "a canceled ride keeps its space but not its attendants, and is restored by
 test "a delay doesn't list a canceled connection as changed" {
   with_server(() => {
     admin = set_up_railway()
-    expect book(sign_up("ann"), with_transfer()).status() == 201
+    expect book(sign_up("ann"), transfer_rides()).status() == 201
     expect cancel_train(admin, "blue-1", "b").int_at("changed.size") == 3
     expect lines(admin.put("/trains/red-1/stops/b/delay", `{"minutes":3}`), "changed")
       == ["10:23 red-1 platform 1 staff-b confirmed"]
@@ -843,7 +843,7 @@ test "a missed connection is rebooked in one step, and isn't moved back" {
   with_server(() => {
     admin = set_up_railway()
     ann = sign_up("ann")
-    journey = "/journeys/{book(ann, with_transfer()).text_at("id")}"
+    journey = "/journeys/{book(ann, transfer_rides()).text_at("id")}"
     wait(30m)
     expect admin.put("/trains/red-1/stops/b/delay", `{"minutes":8}`).status() == 200
     for client in [ann, log_in("staff-a")] { expect rebook_stranded(client).status() == 403 }
@@ -861,7 +861,7 @@ test "a missed connection is rebooked in one step, and isn't moved back" {
     scenarios.kill()
     scenarios.start([])
     expect ann.get(journey).json_at("rides") == json.encode(later)
-    expect ann.get(journey).json_at("rebooked_from") == json.encode(with_transfer())
+    expect ann.get(journey).json_at("rebooked_from") == json.encode(transfer_rides())
 
     expect cancel_train(admin, "red-1", "a").status() == 200
     expect rebook_stranded(admin).json_at("rebooked.0.rebooked_from") == json.encode(later)
@@ -1053,7 +1053,7 @@ test "their attendant still needs notice, unless a dispatcher picks them" {
 }
 
 test "a report at a transfer is taken once the earlier train is in" {
-  with_journey(with_transfer(), (admin, ann, journey) => {
+  with_journey(transfer_rides(), (admin, ann, journey) => {
     wait_until("10:10")
     expect delay(admin, "red-1", "b", 5).status() == 200
     expect summary(ann.get(journey), "meetings.2") == "uncovered staff-b walk too_little_time"
@@ -1133,7 +1133,7 @@ test "a report can be taken back while the ride is canceled" {
 }
 
 test "a passenger who's waiting isn't confirmed on another platform without a way to it" {
-  with_journey(with_transfer(), (admin, _, journey) => {
+  with_journey(transfer_rides(), (admin, _, journey) => {
     wait_until("10:21")
     reported = report_waiting(admin, journey, 2)
     expect reported.int_at("changed.size") == 1
@@ -1195,8 +1195,6 @@ test "a rebooking that races with a report never moves a passenger who was repor
 fn has_rides(journey: Reply, rides: List<Ride>) -> Bool {
   journey.json_at("rides") == json.encode(rides)
 }
-
-fn split_at_b() -> List<Ride> { [ride("red-1", "a", "b"), ride("red-1", "b", "c")] }
 
 test "a passenger who turns out to be aboard a canceled train is met where it stops" {
   with_journey([ride("red-1", "a", "c")], (admin, ann, journey) => {
@@ -1306,7 +1304,7 @@ fn hold_connection_until(admin: TestClient, clock: Str) {
 }
 
 test "a passenger who has the time to come back from the gate is confirmed, and stays so" {
-  with_journey(with_transfer(), (admin, ann, journey) => {
+  with_journey(transfer_rides(), (admin, ann, journey) => {
     hold_connection_until(admin, "10:44")
     expect ann.get(journey).text_at("status") == "confirmed"
     wait_until("10:50")
@@ -1317,7 +1315,7 @@ test "a passenger who has the time to come back from the gate is confirmed, and 
 
 test "one who hasn't is on the dispatchers' list" {
   clock = each("10:48", "10:51", "10:53")
-  with_journey(with_transfer(), (admin, ann, journey) => {
+  with_journey(transfer_rides(), (admin, ann, journey) => {
     hold_connection_until(admin, clock)
     expect summary(ann.get(journey), "meetings.2") == "uncovered staff-b walk too_little_time"
     expect lines(admin.get("/uncovered")) == ["10:55 blue-1 platform 3 staff-b uncovered"]
@@ -1325,7 +1323,7 @@ test "one who hasn't is on the dispatchers' list" {
 }
 
 test "until they're reported or rebooked" {
-  with_journey(with_transfer(), (admin, ann, journey) => {
+  with_journey(transfer_rides(), (admin, ann, journey) => {
     hold_connection_until(admin, "10:51")
     if each(true, false) {
       expect report_waiting(admin, journey, 2).status() == 200
@@ -1417,7 +1415,7 @@ test "a reply's changes list a boarding that looks the same, if its passenger ma
 }
 
 test "a transfer that's too tight says so only while it has a route" {
-  with_journey(with_transfer(), (admin, ann, journey) => {
+  with_journey(transfer_rides(), (admin, ann, journey) => {
     wait_until("09:30")
     expect delay(admin, "red-1", "b", 5).status() == 200
     expect summary(ann.get(journey), "meetings.2") == "uncovered staff-b walk too_little_time"
@@ -1429,7 +1427,7 @@ test "a transfer that's too tight says so only while it has a route" {
 }
 
 test "a report that's taken back no longer shows that the passenger is off the earlier train" {
-  with_journey(with_transfer(), (admin, ann, journey) => {
+  with_journey(transfer_rides(), (admin, ann, journey) => {
     wait_until("10:21")
     expect report_waiting(admin, journey, 2).status() == 200
     wait_until("10:23")
@@ -1446,7 +1444,7 @@ test "a report that's taken back no longer shows that the passenger is off the e
 }
 
 test "a report at a transfer carries over in a rebooking, and goes if that train changes platform" {
-  with_journey(with_transfer(), (admin, ann, journey) => {
+  with_journey(transfer_rides(), (admin, ann, journey) => {
     wait_until("10:21")
     expect report_waiting(admin, journey, 2).status() == 200
     wait_until("10:25")
@@ -1466,7 +1464,7 @@ test "a report at a transfer carries over in a rebooking, and goes if that train
 }
 
 test "a rebooking skips an uncovered boarding that counts as begun, and missed_ride moves it" {
-  with_journey(with_transfer(), (admin, ann, journey) => {
+  with_journey(transfer_rides(), (admin, ann, journey) => {
     hold_connection_until(admin, "10:53")
     later = [ride("red-1", "a", "b"), ride("blue-2", "b", "d")]
     expect rebook_stranded(admin).body == nobody_stranded
@@ -1477,7 +1475,7 @@ test "a rebooking skips an uncovered boarding that counts as begun, and missed_r
 }
 
 test "a rebooking moves a passenger who was reported at a connection, if the first ride is canceled" {
-  with_journey(with_transfer(), (admin, ann, journey) => {
+  with_journey(transfer_rides(), (admin, ann, journey) => {
     wait_until("10:21")
     expect report_waiting(admin, journey, 2).status() == 200
     wait_until("10:22")
@@ -1521,7 +1519,7 @@ test "bookings, a delay and a closure that race leave nothing confirmed that sho
     admin = set_up_railway()
     ann = sign_up("ann")
     statuses = simulate(only: [], () => tasks.map_index(3, i => match i {
-      0 => book(ann, with_transfer()).status()
+      0 => book(ann, transfer_rides()).status()
       1 => admin.put("/trains/red-1/stops/a/delay", `{"minutes":10}`).status()
       else => admin.post("/stations/b/closures", `{"elevator":"west"}`).status()
     }))
@@ -1542,14 +1540,14 @@ test "whatever fails, a journey and a delay are each saved whole, and a retry bo
     admin = set_up_railway()
     ann = sign_up("ann").with_header("idempotency-key", "trip")
     (booked, delayed) = simulate(() => {
-      (book(ann, with_transfer()), admin.put("/trains/blue-1/stops/b/delay", `{"minutes":7}`))
+      (book(ann, transfer_rides()), admin.put("/trains/blue-1/stops/b/delay", `{"minutes":7}`))
     })
 
     is_saved = ann.get("/journeys").int_at("items.size") == 1
     if booked.end is :status(201) { expect is_saved }
     expect lines(admin.get("/stations/b/meetings")).size == if is_saved { 2 } else { 0 }
 
-    expect book(ann, with_transfer()).status() == 201
+    expect book(ann, transfer_rides()).status() == 201
     journeys = ann.get("/journeys")
     arrives = admin.get("/trains/blue-1").text_at("stops.1.expected.arrives")
     expect journeys.int_at("items.size") == 1
@@ -1648,7 +1646,7 @@ test "no outsider can tell that a journey was booked, except by booking" {
       (ann, bo) = (sign_up("ann"), sign_up("bo"))
       expect book(bo, [ride("red-2", "a", "c")], "Bo").status() == 201
       outsiders = [bo, log_in("staff-c"), anonymous()]
-      _ = worlds.secretly(owner: ann, outsiders, () => book(ann, with_transfer()))
+      _ = worlds.secretly(owner: ann, outsiders, () => book(ann, transfer_rides()))
       worlds.also_get(["/journeys?limit=1"])
     },
     except: ["POST /journeys", "PUT /journeys/:id/rides"],
@@ -1660,7 +1658,7 @@ test "a passenger who's refused can't tell whose journey is in the way" {
   two_worlds.run(with_server, worlds => {
     _ = set_up_railway()
     (ann, bo) = (sign_up("ann"), sign_up("bo"))
-    journey = json.object().put("rides", with_transfer())
+    journey = json.object().put("rides", transfer_rides())
     _ = worlds.secretly_either(
       owner: ann,
       outsiders: [bo, log_in("staff-c"), anonymous()],
@@ -1668,9 +1666,9 @@ test "a passenger who's refused can't tell whose journey is in the way" {
       () => ann.post("/journeys", journey.put("name", "Ann's mother").finish()),
     )
 
-    expect book(bo, with_transfer(), "Bo").status() == 409
+    expect book(bo, transfer_rides(), "Bo").status() == 409
     own = "/journeys/{book(bo, [ride("red-2", "a", "b")], "Bo").text_at("id")}"
-    expect rebook(bo, own, with_transfer()).status() == 409
+    expect rebook(bo, own, transfer_rides()).status() == 409
   })
 }
 
@@ -1682,7 +1680,7 @@ test "no sequence of requests breaks a rule" (seed: request_search.Seed) {
 test "what has been over for 30 days is removed, but not a closure that still lasts" {
   with_server(() => {
     admin = set_up_railway()
-    journey = "/journeys/{book(sign_up("ann"), with_transfer()).text_at("id")}"
+    journey = "/journeys/{book(sign_up("ann"), transfer_rides()).text_at("id")}"
     _ = admin.post("/stations/c/closures", `{"elevator":"east","ends":"2027-03-01T12:00:00Z"}`)
     _ = admin.post("/stations/c/closures", `{"elevator":"west"}`)
     wait(30 * 24h)

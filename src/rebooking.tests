@@ -1,14 +1,11 @@
-import ./changes { add_closure, set_cancellation, update_train }
+import ./changes { add_closure, set_cancellation }
 import ./roster { Shift }
-import ./samples { at, book, during, lines, ride, sample_railway, sample_train }
+import ./samples {
+  at, book, delay, during, lines, railway_with, ride, sample_railway, sample_train, split_at_b,
+  with_one_ride, with_transfer,
+}
 import ./state { Journey }
 import ./step_free { Closure }
-
-fn with_transfer() -> State {
-  var state = sample_railway()
-  book(edit state, "ann", [ride("red-1", "a", "b"), ride("blue-1", "b", "d")])
-  state
-}
 
 fn trains(state: State, journey: Str) -> List<Text> {
   booking.rides_of(state.meetings_of(journey)).map(each => Text(each.train))
@@ -20,15 +17,14 @@ fn rebook_at(edit state: State, clock: Str, until: Str = "12:00") -> (List<Text>
 }
 
 test "a passenger who's split off their train goes on by the next, and stays there" {
-  var state = sample_railway()
-  book(edit state, "ann", [ride("red-1", "a", "c")])
+  var state = with_one_ride()
   set_cancellation(edit state, "red-1", "b", at("10:10"))
   expect rebook_at(edit state, "10:11") == (["ann"], [])
   expect booking.rides_of(state.meetings_of("ann"))
     == [ride("red-1", "a", "b"), ride("red-2", "b", "c")]
   expect lines(state, "ann")
     == ["10:00 a1 confirmed", "10:20 b1 confirmed", "10:50 b1 confirmed", "11:10 c1 confirmed"]
-  expect state.journey("ann").rebooked_from == [ride("red-1", "a", "b"), ride("red-1", "b", "c")]
+  expect state.journey("ann").rebooked_from == split_at_b()
   expect rebook_at(edit state, "10:11") == ([], [])
 
   before = copy state
@@ -67,8 +63,7 @@ test "a canceled first ride takes the connection with it" {
 }
 
 test "nobody is moved to a train that leaves before they're ready" {
-  var state = sample_railway()
-  book(edit state, "ann", [ride("red-2", "a", "c")])
+  var state = railway_with([ride("red-2", "a", "c")])
   set_cancellation(edit state, "red-2", "a", at("09:30"))
   expect rebook_at(edit state, "09:30") == ([], ["ann"])
 }
@@ -113,7 +108,7 @@ test "one who's left is tried again when a later move frees their attendant" {
   state.trains.put("blue-3", sample_train([("b", "3", "11:35"), ("d", "1", "11:55")]))
   book(edit state, "ann", [ride("red-1", "b", "c")])
   book(edit state, "bob", [ride("red-2", "a", "b"), ride("blue-2", "b", "d")])
-  update_train(edit state, "red-2", state.train("red-2").delayed(1, :arrival, 5), at("09:30"))
+  delay(edit state, "red-2", "b", 5, "09:30")
   set_cancellation(edit state, "red-1", "b", at("09:30"))
   expect rebook_at(edit state, "09:30") == (["ann", "bob"], [])
   expect trains(state, "ann") == ["green"] and trains(state, "bob") == ["red-2", "blue-3"]

@@ -1,15 +1,12 @@
 import ./booking { Wish }
 import ./changes
 import ./roster { Shift }
-import ./samples { at, book, during, lines, ride, sample_railway, sample_train }
+import ./samples {
+  at, book, change_rides, delay, during, lines, railway_with, ride, sample_railway, sample_train,
+  transfer_rides, with_transfer,
+}
 import ./step_free { Closure }
 import ./train { DelayMinutes }
-
-fn delay(edit state: State, id: Str, station: Str, minutes: DelayMinutes, clock: Str = "09:30") {
-  run = state.train(id)
-  first = run.position_of(station) else panic("it calls there")
-  changes.update_train(edit state, id, run.delayed(first, :arrival, minutes), at(clock))
-}
 
 fn add_shift(edit state: State, station: Str, attendant: Str) {
   state.shifts.put((station, attendant), Shift { attendant, period: during("09:00", "13:00") })
@@ -48,20 +45,19 @@ test "with nobody else it's uncovered, and its boarding is on hold until the cla
 }
 
 test "a missed connection is uncovered, and the passenger gets a way out of the station" {
-  var state = sample_railway()
-  book(edit state, "both", [ride("red-1", "a", "b"), ride("blue-1", "b", "d")])
+  var state = with_transfer()
   delay(edit state, "red-1", "b", 3)
-  expect state.meetings_of("both").all(each => each.is_covered())
+  expect state.meetings_of("ann").all(each => each.is_covered())
 
   delay(edit state, "red-1", "b", 4)
-  expect lines(state, "both")
+  expect lines(state, "ann")
     == ["10:00 a1 confirmed", "10:24 b1 confirmed", "10:35 b1 uncovered", "10:55 d1 confirmed"]
-  expect state.meeting(("both", 2)).problems() == [:too_little_time]
-  expect state.meeting(("both", 1)).walk?.to == "gate"
+  expect state.meeting(("ann", 2)).problems() == [:too_little_time]
+  expect state.meeting(("ann", 1)).walk?.to == "gate"
 
   // The connecting train is held for them.
   delay(edit state, "blue-1", "b", 1)
-  expect state.meetings_of("both").all(each => each.is_covered())
+  expect state.meetings_of("ann").all(each => each.is_covered())
 }
 
 test "a delay can run into an elevator's closure, or past the end of a shift" {
@@ -126,11 +122,8 @@ test "they've left whatever becomes of the meeting that they set out for" {
   (clock, expected) = each(("10:29", "10:37 b1 confirmed"), ("10:30", "10:37 nobody uncovered"))
   match each(Fate.all) {
     :canceled => changes.cancel_journey(edit state, "blue", at(clock))
-    :rebooked => {
-      wish = Wish { journey: "blue", rides: [ride("blue-2", "b", "d")] }
-      :whole(meetings) = booking.offer(state, wish, at(clock)) else panic("b1 is free then")
-      changes.rebook_journey(edit state, "blue", meetings, at(clock))
-    }
+    :rebooked =>
+      change_rides(edit state, Wish { journey: "blue", rides: [ride("blue-2", "b", "d")] }, clock)
     :other_platform => {
       var run = state.train("blue-1").delayed(0, :arrival, 30)
       run.stops[0].platform = "1"
@@ -166,11 +159,10 @@ test "a new layout doesn't bring back one whose other meeting is over" {
 }
 
 test "one who has set out for a connection needs notice to be taken back from it" {
-  var state = sample_railway()
-  book(edit state, "both", [ride("red-1", "a", "b"), ride("blue-1", "b", "d")])
+  var state = with_transfer()
   (clock, expected) = each(("10:29", "10:32 b1 confirmed"), ("10:30", "10:32 nobody uncovered"))
   delay(edit state, "red-1", "b", 12, clock)
-  expect lines(state, "both")[1] == expected
+  expect lines(state, "ann")[1] == expected
 }
 
 test "a meeting that turns out to have been over by the time that they left keeps its attendant" {
@@ -206,23 +198,21 @@ test "an attendant who has had no reason to leave the platform needs no notice" 
 }
 
 test "a connection that's held late allows for a passenger who was sent to the gate" {
-  var state = sample_railway()
-  book(edit state, "both", [ride("red-1", "a", "b"), ride("red-2", "b", "c")])
+  var state = railway_with([ride("red-1", "a", "b"), ride("red-2", "b", "c")])
   delay(edit state, "red-1", "b", 26)
-  expect state.meeting(("both", 1)).walk?.to == "gate"
+  expect state.meeting(("ann", 1)).walk?.to == "gate"
 
   // It's the same platform, but the gate is 4 minutes from it.
   delay(edit state, "red-2", "b", 5, "10:49")
-  expect state.meeting(("both", 2)).problems() == [:too_little_time]
+  expect state.meeting(("ann", 2)).problems() == [:too_little_time]
   delay(edit state, "red-2", "b", 6, "10:49")
-  expect state.meeting(("both", 2)).problems() == []
+  expect state.meeting(("ann", 2)).problems() == []
 }
 
 test "an attendant helps a passenger off, and doesn't wait at the connection that they'll miss" {
-  var state = sample_railway()
-  book(edit state, "both", [ride("red-1", "a", "b"), ride("blue-1", "b", "d")])
+  var state = with_transfer()
   delay(edit state, "red-1", "b", 10, each("09:30", "10:26"))
-  expect lines(state, "both")[..3]
+  expect lines(state, "ann")[..3]
     == ["10:00 a1 confirmed", "10:30 b1 confirmed", "10:35 nobody uncovered"]
 }
 
@@ -237,15 +227,14 @@ test "a meeting that comes forward needs notice, even on the same platform" {
 
 test "a train that comes forward has to leave the passenger the time for their walk" {
   // They're off at 10:22, and have been told that they have until 11:02 for a walk of 7 minutes.
-  var state = sample_railway()
-  book(edit state, "both", [ride("red-1", "a", "b"), ride("blue-1", "b", "d")])
+  var state = with_transfer()
   delay(edit state, "blue-1", "b", 30)
   (clock, expected) = each(("10:25", "10:35 b1 confirmed"), ("10:26", "10:35 b1 uncovered"))
   delay(edit state, "blue-1", "b", 0, clock)
-  expect lines(state, "both")[2] == expected
+  expect lines(state, "ann")[2] == expected
 
   delay(edit state, "blue-1", "b", 1, clock)
-  expect lines(state, "both")[2] == "10:36 b1 confirmed"
+  expect lines(state, "ann")[2] == "10:36 b1 confirmed"
 }
 
 test "so does a first train, for the walk from the gate" {
@@ -270,10 +259,10 @@ test "an attendant who's taken from a missed connection needs notice" {
   var state = sample_railway()
   state.shifts.put(("b", "b1"), Shift { attendant: "b1", period: during("09:00", "10:22") })
   add_shift(edit state, "b", "b2")
-  book(edit state, "both", [ride("red-1", "a", "b"), ride("blue-1", "b", "d")])
+  book(edit state, "ann", transfer_rides())
   (clock, expected) = each(("10:25", "10:30 b2 confirmed"), ("10:26", "10:30 nobody uncovered"))
   delay(edit state, "red-1", "b", 10, clock)
-  expect lines(state, "both")[1] == expected
+  expect lines(state, "ann")[1] == expected
 }
 
 test "they need it even if the alighting's own attendant would only have had to wait" {
@@ -281,10 +270,10 @@ test "they need it even if the alighting's own attendant would only have had to 
   state.shifts.put(("b", "b1"), Shift { attendant: "b1", period: during("09:00", "10:22") })
   add_shift(edit state, "b", "b2")
   state.trains.put("green", sample_train([("b", "3", "10:32"), ("d", "1", "10:55")]))
-  book(edit state, "both", [ride("red-1", "a", "b"), ride("green", "b", "d")])
+  book(edit state, "ann", [ride("red-1", "a", "b"), ride("green", "b", "d")])
   (clock, expected) = each(("10:21", "10:26 b2 confirmed"), ("10:22", "10:26 nobody uncovered"))
   delay(edit state, "red-1", "b", 6, clock)
-  expect lines(state, "both")[1] == expected
+  expect lines(state, "ann")[1] == expected
 }
 
 test "only an alighting takes an attendant from a blocked meeting, and only from a boarding" {
@@ -349,11 +338,10 @@ test "a boarding keeps the attendant whom a dispatcher picked, until it moves" {
 }
 
 test "but an alighting that has just lost its attendant can take them" {
-  var state = sample_railway()
-  book(edit state, "both", [ride("red-1", "a", "b"), ride("blue-1", "b", "d")])
-  assign(edit state, ("both", 2), "b1", at("09:30"))
+  var state = with_transfer()
+  assign(edit state, ("ann", 2), "b1", at("09:30"))
   delay(edit state, "red-1", "b", 10)
-  expect lines(state, "both")[1..3] == ["10:30 b1 confirmed", "10:35 nobody uncovered"]
+  expect lines(state, "ann")[1..3] == ["10:30 b1 confirmed", "10:35 nobody uncovered"]
 }
 
 fn close_west_elevator(edit state: State) {
@@ -432,9 +420,7 @@ test "an attendant who's freed by a rebooking or by a dispatcher goes to a meeti
   delay(edit state, "red-1", "b", 9)
   expect lines(state, "red")[1] == "10:29 nobody uncovered"
   if each(true, false) {
-    wish = Wish { journey: "blue", rides: [ride("blue-2", "b", "d")] }
-    :whole(meetings) = booking.offer(state, wish, at("09:31")) else panic("b1 is free then")
-    changes.rebook_journey(edit state, "blue", meetings, at("09:31"))
+    change_rides(edit state, Wish { journey: "blue", rides: [ride("blue-2", "b", "d")] }, "09:31")
   } else {
     state.shifts.put(("b", "b2"), Shift { attendant: "b2", period: during("10:30", "11:00") })
     assign(edit state, ("blue", 0), "b2", at("09:31"))

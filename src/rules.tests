@@ -2,7 +2,7 @@
 // would notice if a rule were weakened.
 import ./changes
 import ./roster { Shift }
-import ./samples { at, book, during, ride, sample_railway, sample_station }
+import ./samples { at, book, delay, during, ride, sample_railway, sample_station, transfer_rides }
 import ./state { Employee }
 import ./station { Station }
 import ./train { Space }
@@ -46,7 +46,7 @@ test "only a dispatcher changes the railway" {
 
 fn with_journey() -> State {
   var state = sample_railway()
-  book(edit state, "first", [ride("red-1", "a", "b"), ride("blue-1", "b", "d")])
+  book(edit state, "first", transfer_rides())
   state
 }
 
@@ -95,8 +95,7 @@ test "except from a boarding that can't be reached, for an alighting that it's i
   var before = sample_railway()
   book(edit before, "first", [ride("red-1", "a", "b")])
   book(edit before, "second", [ride("blue-1", "b", "d")])
-  late = before.train("red-1").delayed(1, :arrival, 12)
-  changes.update_train(edit before, "red-1", late, at("09:00"))
+  delay(edit before, "red-1", "b", 12, "09:00")
   expect before.meetings.update(("second", 0), it => {
     if is_blocked and edit it.walk is some(given) { given.way = :blocked(:too_little_time) }
   })
@@ -147,7 +146,7 @@ test "every boarding has its alighting" {
 
 test "a new journey is covered from end to end" {
   broken = broken_by(sample_railway(), "ann", state => {
-    book(edit state, "first", [ride("red-1", "a", "b"), ride("blue-1", "b", "d")])
+    book(edit state, "first", transfer_rides())
     set_attendant(edit state, none)
   })
 
@@ -198,18 +197,12 @@ test "a ride can't be canceled whole once it has begun, unless its train never l
 test "nor can it stay canceled whole once a delay shows that it had begun" {
   var before = sample_railway()
   book(edit before, "first", [ride("red-1", "a", "c")])
-  on_time = before.train("red-1")
-  changes.update_train(edit before, "red-1", on_time.delayed(0, :arrival, 15), at("10:05"))
+  delay(edit before, "red-1", "a", 15, "10:05")
   changes.set_cancellation(edit before, "red-1", "b", at("10:08"))
   expect broken_at("10:09", before, "admin", state => {
     canceled = state.train("red-1")
     expect state.trains.update("red-1", run => { run.canceled_at = at("09:00") })
-    changes.update_train(
-      edit state,
-      "red-1",
-      state.train("red-1").delayed(0, :arrival, 0),
-      at("10:09"),
-    )
+    delay(edit state, "red-1", "a", 0, "10:09")
     state.trains.put("red-1", canceled.delayed(0, :arrival, 0))
   }) == "a passenger who's aboard gets off where their train stops short"
 }
@@ -424,12 +417,7 @@ test "a meeting can't move out of its attendant's shift, and keep them" {
   var before = with_journey()
   before.shifts.put(("d", "d1"), Shift { attendant: "d1", period: during("09:00", "10:57") })
   broken = broken_by(before, "admin", state => {
-    changes.update_train(
-      edit state,
-      "blue-1",
-      state.train("blue-1").delayed(1, :arrival, 1),
-      at("09:00"),
-    )
+    delay(edit state, "blue-1", "d", 1, "09:00")
     set_attendant(edit state, "d1")
   })
 

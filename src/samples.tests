@@ -1,13 +1,15 @@
-// The small railway that the tests share.
+// The small railway that the tests share, its usual journeys, and the steps that change a State.
 import json
 import time
+import ./aboard
 import ./booking { Ride, Wish }
+import ./changes
 import ./meeting
 import ./period { Period }
 import ./roster { Shift }
 import ./state { Journey, State }
 import ./station { Id, Minutes, Passage, Station }
-import ./train { Space, Stop, Times, Train }
+import ./train { DelayMinutes, Space, Stop, Times, Train }
 
 // A time such as "10:05", on the day that scenes run. They begin at 09:00.
 pub fn at(clock: Str) -> Moment {
@@ -89,6 +91,12 @@ pub fn sample_railway() -> State {
 
 pub fn ride(train: Id, from: Id, to: Id) -> Ride { Ride { train, from, to } }
 
+// At b the passenger gets off on platform 1 at 10:20, and leaves from platform 3 at 10:35.
+pub fn transfer_rides() -> List<Ride> { [ride("red-1", "a", "b"), ride("blue-1", "b", "d")] }
+
+// A ride on red-1 from a to c, once it has been split.
+pub fn split_at_b() -> List<Ride> { [ride("red-1", "a", "b"), ride("red-1", "b", "c")] }
+
 pub fn book(edit state: State, journey: Str, rides: [Ride]) {
   :whole(meetings) =
     booking.offer(state, Wish { journey, rides }, at("09:00")) else panic("it can't be booked")
@@ -100,6 +108,56 @@ pub fn book(edit state: State, journey: Str, rides: [Ride]) {
   })
 
   state.save_meetings(journey, meetings)
+}
+
+// The sample railway, with these rides booked as the journey "ann".
+pub fn railway_with(rides: [Ride]) -> State {
+  var state = sample_railway()
+  book(edit state, "ann", rides)
+  state
+}
+
+pub fn with_one_ride() -> State { railway_with([ride("red-1", "a", "c")]) }
+
+pub fn with_transfer() -> State { railway_with(transfer_rides()) }
+
+// The train is late from its arrival at the station, and that's entered at `clock`.
+pub fn delay(
+  edit state: State,
+  id: Str,
+  station: Str,
+  minutes: DelayMinutes,
+  clock: Str = "09:30",
+) {
+  run = state.train(id)
+  first = run.position_of(station) else panic("it calls there")
+  changes.update_train(edit state, id, run.delayed(first, :arrival, minutes), at(clock))
+}
+
+pub fn change_platform(edit state: State, id: Str, station: Str, platform: Id, clock: Str) {
+  var run = state.train(id)
+  run.stops[run.position_of(station) else panic("it calls there")].platform = platform
+  changes.update_train(edit state, id, run, at(clock))
+}
+
+// Returns a line for each gap that stops the wish, as in "boarding at b: too_little_time".
+pub fn gaps_of(state: State, wish: Wish, clock: Str) -> List<Text> {
+  :gaps(gaps) = booking.offer(state, wish, at(clock)) else return []
+  gaps.map(gap => "{gap.kind} at {gap.station}: {gap.problem}")
+}
+
+// Ann's own request to change to these rides.
+pub fn wish_to_change(state: State, rides: [Ride], clock: Str) -> Wish {
+  Wish { journey: "ann", rides, begun: aboard.meetings_begun(state.meetings_of("ann"), at(clock)) }
+}
+
+pub fn gaps_on_changing(state: State, rides: [Ride], clock: Str) -> List<Text> {
+  gaps_of(state, wish_to_change(state, rides, clock), clock)
+}
+
+pub fn change_rides(edit state: State, wish: Wish, clock: Str) {
+  :whole(meetings) = booking.offer(state, wish, at(clock)) else panic("it can't be changed")
+  changes.rebook_journey(edit state, wish.journey, meetings, at(clock))
 }
 
 // Returns a line for each of a journey's meetings, as in "10:20 b1 confirmed".

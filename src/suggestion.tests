@@ -1,6 +1,6 @@
 import ./period { Period }
 import ./roster { Shift }
-import ./samples { at, book, during, ride, sample_railway, sample_station, sample_train }
+import ./samples { at, book, ride, sample_railway, sample_station, sample_train, transfer_rides }
 import ./step_free { Closure }
 import ./train { Times }
 
@@ -9,19 +9,17 @@ fn suggested(state: State, rides: List<Ride>, clock: Str = "09:00") -> List<Text
   found.map(each => Text(each.train))
 }
 
-fn with_transfer() -> List<Ride> { [ride("red-1", "a", "b"), ride("blue-1", "b", "d")] }
-
 test "only the connection changes if the first train will do" {
   var state = sample_railway()
   book(edit state, "other", [ride("blue-1", "b", "d")])
-  expect suggested(state, with_transfer()) == ["red-1", "blue-2"]
+  expect suggested(state, transfer_rides()) == ["red-1", "blue-2"]
 }
 
 test "a later first train gets a connection that it can make" {
   var state = sample_railway()
   book(edit state, "other", [ride("red-1", "a", "c")])
-  expect suggested(state, with_transfer()) == ["red-2", "blue-2"]
-  expect suggested(sample_railway(), with_transfer(), "10:05") == ["red-2", "blue-2"]
+  expect suggested(state, transfer_rides()) == ["red-2", "blue-2"]
+  expect suggested(sample_railway(), transfer_rides(), "10:05") == ["red-2", "blue-2"]
 }
 
 test "the nearest train is suggested, and the later of two that are as near" {
@@ -35,9 +33,9 @@ test "the nearest train is suggested, and the later of two that are as near" {
 test "a canceled ride isn't suggested" {
   var state = sample_railway()
   expect state.trains.update("blue-1", run => { run.canceled_from = "b" })
-  expect suggested(state, with_transfer()) == ["red-1", "blue-2"]
+  expect suggested(state, transfer_rides()) == ["red-1", "blue-2"]
   expect state.trains.update("blue-2", run => { run.canceled_from = "b" })
-  expect suggested(state, with_transfer()) is none
+  expect suggested(state, transfer_rides()) is none
 }
 
 test "a suggestion waits for an elevator to reopen, and there's none if it won't" {
@@ -48,16 +46,16 @@ test "a suggestion waits for an elevator to reopen, and there's none if it won't
     ends: at("10:45"),
   })
 
-  expect suggested(state, with_transfer()) == ["red-2", "blue-2"]
+  expect suggested(state, transfer_rides()) == ["red-2", "blue-2"]
   state.closures.put(("b", "1"), Closure { elevator: "west", starts: at("09:00"), ends: none })
-  expect suggested(state, with_transfer()) is none
+  expect suggested(state, transfer_rides()) is none
 }
 
 test "a transfer that needs no elevator is suggested even if there's no way out there" {
   var state = sample_railway()
   state.closures.put(("b", "1"), Closure { elevator: "east", starts: at("09:00"), ends: none })
   state.trains.put("blue-3", sample_train([("b", "2", "11:30"), ("d", "1", "11:50")]))
-  expect suggested(state, with_transfer()) == ["red-1", "blue-3"]
+  expect suggested(state, transfer_rides()) == ["red-1", "blue-3"]
 }
 
 test "an earlier train is suggested if it gives a lone attendant the time to cross" {
@@ -67,7 +65,7 @@ test "an earlier train is suggested if it gives a lone attendant the time to cro
   state.stations.put("b", layout)
   state.trains.remove("blue-2")
   state.trains.put("red-0", sample_train([("a", "1", "09:50"), ("b", "1", "10:10")]))
-  expect suggested(state, with_transfer()) == ["red-0", "blue-1"]
+  expect suggested(state, transfer_rides()) == ["red-0", "blue-1"]
 }
 
 // Adds a copy of a train that runs this much later, with a shift at each of its stops.
@@ -100,7 +98,7 @@ test "a new connection leaves within 3 hours of the arrival" {
   state.shifts.remove(("d", "d1"))
   state.trains.remove("red-2")
   add_copy(edit state, "other", "blue-1", later_by)
-  expect (suggested(state, with_transfer()) == ["red-1", "other"]) == is_suggested
+  expect (suggested(state, transfer_rides()) == ["red-1", "other"]) == is_suggested
 }
 
 test "the search stops after 1,000 tries" {
@@ -129,8 +127,8 @@ fn replaced(state: State, rides: List<Ride>, stranded: Size, clock: Str = "09:00
 test "a replacement leaves the earlier rides alone, even if others would do" {
   var state = sample_railway()
   book(edit state, "other", [ride("red-1", "a", "c")])
-  expect replaced(state, with_transfer(), 0) == ["red-2", "blue-2"]
-  expect replaced(state, with_transfer(), 1) is none
+  expect replaced(state, transfer_rides(), 0) == ["red-2", "blue-2"]
+  expect replaced(state, transfer_rides(), 1) is none
 }
 
 test "a later ride keeps its train, though an earlier one would do" {

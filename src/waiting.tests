@@ -1,32 +1,14 @@
-import ./aboard
-import ./booking { Ride, Wish }
+import ./booking { Wish }
 import ./changes
-import ./meeting
 import ./rebooking
 import ./roster { Shift }
-import ./samples { at, book, during, lines, ride, sample_railway, sample_train }
+import ./samples {
+  at, book, change_platform, change_rides, delay, during, gaps_on_changing, lines, ride,
+  sample_railway, sample_train, transfer_rides, wish_to_change, with_one_ride, with_transfer,
+}
 import ./step_free { Closure }
 import ./suggestion
 import ./train { DelayMinutes }
-
-fn with_one_ride() -> State {
-  var state = sample_railway()
-  book(edit state, "ann", [ride("red-1", "a", "c")])
-  state
-}
-
-// At b she gets off on platform 1 at 10:20, and leaves from platform 3 at 10:35.
-fn with_transfer() -> State {
-  var state = sample_railway()
-  book(edit state, "ann", [ride("red-1", "a", "b"), ride("blue-1", "b", "d")])
-  state
-}
-
-fn delay(edit state: State, id: Str, station: Str, minutes: DelayMinutes, clock: Str) {
-  run = state.train(id)
-  first = run.position_of(station) else panic("it calls there")
-  changes.update_train(edit state, id, run.delayed(first, :arrival, minutes), at(clock))
-}
 
 test "the time for a report goes by the train's expected time, even for a second one" {
   var state = with_one_ride()
@@ -108,18 +90,12 @@ test "a passenger who was reported by mistake may be on a way out that they were
   expect state.meeting(("ann", 2)).walk is some(given) and given.passed.has("gate")
 }
 
-fn change_platform(edit state: State, id: Str, stop: Size, platform: Text, clock: Str) {
-  var run = state.train(id)
-  run.stops[stop].platform = platform
-  changes.update_train(edit state, id, run, at(clock))
-}
-
 test "after a platform change, the walk has to work from where the passenger was reported" {
   // Platform 3 is 5 minutes from the gate, and 7 from platform 1.
   var state = with_one_ride()
   report(edit state, ("ann", 0), at("09:10"))
   (clock, is_covered) = each(("09:50", true), ("09:51", false))
-  change_platform(edit state, "red-1", 0, "3", clock)
+  change_platform(edit state, "red-1", "a", "3", clock)
   expect not state.meeting(("ann", 0)).is_waiting()
   expect state.meeting(("ann", 0)).is_covered() == is_covered
 }
@@ -127,22 +103,22 @@ test "after a platform change, the walk has to work from where the passenger was
 test "a report doesn't come back when the train returns to its platform" {
   var state = with_one_ride()
   report(edit state, ("ann", 0), at("09:40"))
-  change_platform(edit state, "red-1", 0, "3", "09:41")
-  change_platform(edit state, "red-1", 0, "1", "09:55")
+  change_platform(edit state, "red-1", "a", "3", "09:41")
+  change_platform(edit state, "red-1", "a", "1", "09:55")
   expect state.meeting(("ann", 0)).is_out_of_reach()
 }
 
 test "a report outlasts a change to the platform that the earlier train came in at" {
   var state = with_transfer()
   report(edit state, ("ann", 2), at("10:29"))
-  change_platform(edit state, "red-1", 1, "2", "10:30")
+  change_platform(edit state, "red-1", "b", "2", "10:30")
   expect state.meeting(("ann", 2)).is_waiting()
 }
 
 test "where they were reported counts even while the clock has them still getting off" {
   var state = with_transfer()
   report(edit state, ("ann", 2), at("10:20"))
-  change_platform(edit state, "blue-1", 0, "1", "10:20")
+  change_platform(edit state, "blue-1", "b", "1", "10:20")
   expect state.meeting(("ann", 2)).is_covered()
   close(edit state, "b", "west", "10:21")
   expect state.meeting(("ann", 2)).problems() == [:no_step_free_route]
@@ -159,26 +135,15 @@ test "where they were reported by mistake doesn't count against their way out" {
   expect journey_walks.obstacle_to_leaving(state, state.meetings_of("ann"), 1, at("10:27")) is none
 }
 
-// Changes Ann's rides, or returns the problems that stop that.
-fn change_rides(edit state: State, rides: [Ride], clock: Str) -> List<meeting.Problem> {
-  begun = aboard.meetings_begun(state.meetings_of("ann"), at(clock))
-  match booking.offer(state, Wish { journey: "ann", rides, begun }, at(clock)) {
-    :whole(meetings) => changes.rebook_journey(edit state, "ann", meetings, at(clock))
-    :gaps(gaps) => return gaps.map(gap => gap.problem)
-  }
-
-  []
-}
-
 test "they can change their stop though the clock says that they missed the connection" {
   var state = sample_railway()
   stops = sample_train([("b", "3", "10:35"), ("c", "1", "10:50"), ("d", "1", "10:55")])
   state.trains.put("blue-1", stops)
-  book(edit state, "ann", [ride("red-1", "a", "b"), ride("blue-1", "b", "d")])
+  book(edit state, "ann", transfer_rides())
   report(edit state, ("ann", 2), at("10:29"))
   delay(edit state, "red-1", "b", 30, "10:30")
-  expect change_rides(edit state, [ride("red-1", "a", "b"), ride("blue-1", "b", "c")], "10:40")
-    == []
+  shorter = [ride("red-1", "a", "b"), ride("blue-1", "b", "c")]
+  change_rides(edit state, wish_to_change(state, shorter, "10:40"), "10:40")
   expect state.meeting(("ann", 2)).is_waiting()
 }
 
@@ -186,8 +151,8 @@ test "a report doesn't confirm a transfer from another train, which gets in too 
   var state = with_transfer()
   report(edit state, ("ann", 2), at("10:21"))
   changes.set_cancellation(edit state, "red-1", "a", at("10:22"))
-  expect change_rides(edit state, [ride("red-2", "a", "b"), ride("blue-1", "b", "d")], "10:22")
-    == [:too_little_time]
+  expect gaps_on_changing(state, [ride("red-2", "a", "b"), ride("blue-1", "b", "d")], "10:22")
+    == ["boarding at b: too_little_time"]
 }
 
 test "a passenger who may be stuck where they were reported can't change trains or leave" {
@@ -195,8 +160,10 @@ test "a passenger who may be stuck where they were reported can't change trains 
   close(edit state, "b", "west", "09:30")
   report(edit state, ("ann", 2), at("10:20"))
   onward = [ride("red-1", "a", "b"), ride("red-2", "b", "c")]
-  expect change_rides(edit state, onward, each("10:21", "10:25")) == [:no_step_free_route]
-  expect change_rides(edit state, [ride("red-1", "a", "b")], "10:25") == [:no_step_free_route]
+  expect gaps_on_changing(state, onward, each("10:21", "10:25"))
+    == ["boarding at b: no_step_free_route"]
+  expect gaps_on_changing(state, [ride("red-1", "a", "b")], "10:25")
+    == ["alighting at b: no_step_free_route"]
 }
 
 test "a rebooking keeps a waiting passenger's train when a later one is canceled" {
@@ -240,8 +207,7 @@ test "a report that has carried over can be taken back, and stays if they missed
   close(edit state, "a", "east", "09:45")
   rides = [ride("red-2", "a", "c")]
   wish = Wish { journey: "ann", rides, by_dispatcher: true, has_missed: true }
-  :whole(meetings) = booking.offer(state, wish, at("10:05")) else panic("she's on its platform")
-  changes.rebook_journey(edit state, "ann", meetings, at("10:05"))
+  change_rides(edit state, wish, "10:05")
   take_back(edit state, ("ann", 0), at("10:06"))
   expect state.meeting(("ann", 0)).problems() == [:no_step_free_route]
 }
