@@ -76,12 +76,14 @@ pub fn sample_trains() -> List<(Id, List<(Id, Id, Str)>)> {
   ]
 }
 
+pub fn shift(attendant: Str) -> Shift { Shift { attendant, period: during("09:00", "13:00") } }
+
 // Each station has one attendant, such as a1, who's on shift from 09:00 to 13:00.
 pub fn sample_railway() -> State {
   var state = State {}
   for id in sample_stations {
     state.stations.put(id, sample_station())
-    state.shifts.put((id, "{id}1"), Shift { attendant: "{id}1", period: during("09:00", "13:00") })
+    state.shifts.put((id, "{id}1"), shift("{id}1"))
   }
 
   for (id, stops) in sample_trains() { state.trains.put(id, sample_train(stops)) }
