@@ -31,6 +31,138 @@ import ./suggestion
 import ./train { DelayStart, Times, Train }
 import ./waiting
 
+test "whatever happens in a morning, every rule holds after each change" (seed: u32) {
+  set_time_limit(120s)
+  plan = Plan { bookings: 0, starts: "09:00", steps: 100 }
+  run_morning(seed, plan, it => match it.rng.below(11) {
+    0..=2 => it.book()
+    3 | 4 => it.change_journey()
+    5..=7 => it.change_train()
+    8 => it.enter_late_delay()
+    else => it.change_station()
+  })
+}
+
+test "every rule holds in a morning when the trains are fully booked, and the news comes late" (
+  seed: u32,
+) {
+  set_time_limit(120s)
+  plan = Plan {
+    bookings: 15,
+    starts: "09:50",
+    steps: 60,
+    tries_overdue_trains: true,
+    tries_endings: true,
+  }
+
+  run_morning(seed, plan, it => match it.rng.below(9) {
+    0 | 1 => it.change_journey()
+    2 => it.change_train()
+    3..=5 => it.enter_last_minute_delay()
+    6 => it.end_journey()
+    else => it.change_station()
+  })
+}
+
+test "every rule holds in a morning when trains are canceled, and stranded passengers are rebooked" (
+  seed: u32,
+) {
+  set_time_limit(120s)
+  plan = Plan {
+    bookings: 10,
+    starts: "09:30",
+    steps: 80,
+    tries_overdue_trains: true,
+    tries_endings: true,
+  }
+
+  run_morning(seed, plan, it => match it.rng.below(14) {
+    0 => it.book()
+    1 | 2 => it.change_journey()
+    3 => it.change_train()
+    4 => it.enter_last_minute_delay()
+    5 => it.end_journey()
+    6..=9 => it.change_cancellation()
+    10 | 11 => it.rebook_stranded()
+    else => it.change_station()
+  })
+}
+
+test "every rule holds in a morning when passengers are reported on their platforms" (seed: u32) {
+  set_time_limit(120s)
+  plan = Plan { bookings: 15, starts: "09:30", steps: 80, tries_endings: true }
+  run_morning(seed, plan, it => match it.rng.below(18) {
+    0..=2 => it.change_journey()
+    3..=5 => it.change_train()
+    6 => it.enter_last_minute_delay()
+    7 => it.end_journey()
+    8 => it.change_cancellation()
+    9 => it.rebook_stranded()
+    10..=14 => it.report_waiting()
+    15 => it.take_back_report()
+    else => it.change_station()
+  })
+}
+
+test "every rule holds in a morning when the delays of canceled trains are put right" (seed: u32) {
+  set_time_limit(120s)
+  plan = Plan { bookings: 10, starts: "09:50", steps: 60 }
+  run_morning(seed, plan, it => match it.rng.below(12) {
+    0..=2 => it.change_cancellation()
+    3..=7 => it.correct_delay()
+    8 => it.enter_last_minute_delay()
+    9 | 10 => it.report_waiting()
+    else => it.rebook_stranded()
+  })
+}
+
+test "every rule holds in a morning when connections go on hold, and come off it" (seed: u32) {
+  set_time_limit(120s)
+  plan = Plan { bookings: 10, starts: "09:50", steps: 60 }
+  run_morning(seed, plan, it => match it.rng.below(12) {
+    0..=5 => it.change_hold()
+    6 => it.change_journey()
+    7 => it.enter_last_minute_delay()
+    8 => it.change_cancellation()
+    9 => it.report_waiting()
+    10 => it.rebook_stranded()
+    else => it.change_station()
+  })
+}
+
+test "every rule holds in a morning when trains stop short, and their arrivals are corrected" (
+  seed: u32,
+) {
+  set_time_limit(120s)
+  plan = Plan { bookings: 15, starts: "09:50", steps: 60 }
+  run_morning(seed, plan, it => match it.rng.below(8) {
+    0..=3 => it.stop_short()
+    4..=6 => it.correct_last_stop()
+    else => it.change_station()
+  })
+}
+
+// A morning tries this many bookings at 09:00, and takes its steps from `starts` on. After each, it
+// can also check what would happen if a train were overdue, or a journey were ended early.
+data Plan {
+  bookings: Size,
+  starts: Text,
+  steps: Size,
+  tries_overdue_trains: Bool = false,
+  tries_endings: Bool = false,
+}
+
+fn run_morning(seed: u32, plan: Plan, change: fn(edit Morning)) {
+  var morning = Morning(seed)
+  for _ in 0..plan.bookings { morning.book() }
+  morning.now = at(plan.starts)
+  for _ in 0..plan.steps {
+    morning.step(change)
+    if plan.tries_overdue_trains { morning.try_overdue_trains() }
+    if plan.tries_endings { _ = morning.try_ending_journeys() }
+  }
+}
+
 // A morning of random events on a railway that's short of staff. Each journey's passenger is named
 // after it, and `passenger` is the one who made the latest change, if a dispatcher didn't.
 // `chosen` is the meeting whose attendant it chose, if it did, `canceled` is the train whose
@@ -316,20 +448,6 @@ fn Morning.step(edit self, change: fn(edit Morning)) {
   expect tx.broken_rule is none
 }
 
-test "whatever happens in a morning, every rule holds after each change" (seed: u32) {
-  set_time_limit(120s)
-  var morning = Morning(seed)
-  for _ in 0..100 {
-    morning.step(it => match it.rng.below(11) {
-      0..=2 => it.book()
-      3 | 4 => it.change_journey()
-      5..=7 => it.change_train()
-      8 => it.enter_late_delay()
-      else => it.change_station()
-    })
-  }
-}
-
 fn delayed_until(state: State, due: Meeting, expected: Moment) -> Train {
   run = state.train(due.train)
   stop = run.position_of(due.station) else panic("it calls there")
@@ -384,25 +502,6 @@ fn Morning.end_journey(edit self) {
   rebook_journey(edit @state, wish.journey, meetings, @now)
 }
 
-test "so it does when the trains are fully booked, and the news comes late" (seed: u32) {
-  set_time_limit(120s)
-  var morning = Morning(seed)
-  for _ in 0..15 { morning.book() }
-  morning.now = at("09:50")
-  for _ in 0..60 {
-    morning.step(it => match it.rng.below(9) {
-      0 | 1 => it.change_journey()
-      2 => it.change_train()
-      3..=5 => it.enter_last_minute_delay()
-      6 => it.end_journey()
-      else => it.change_station()
-    })
-
-    morning.try_overdue_trains()
-    _ = morning.try_ending_journeys()
-  }
-}
-
 // Cancels a train, which is often one that a passenger is about to meet, or lifts a cancellation.
 fn Morning.change_cancellation(edit self) {
   var id: Text = "t{@rng.below(6)}"
@@ -426,28 +525,6 @@ fn Morning.rebook_stranded(edit self) {
   expect @state.journeys.all().to_list() == plain.journeys.all().to_list()
   plain_rebooking.audit_moves(before, @state, outcome.rebooked, @now)
   expect rebooking.rebook_stranded(edit plain, until, @now).rebooked == []
-}
-
-test "so it does when trains are canceled, and stranded passengers are rebooked" (seed: u32) {
-  set_time_limit(120s)
-  var morning = Morning(seed)
-  for _ in 0..10 { morning.book() }
-  morning.now = at("09:30")
-  for _ in 0..80 {
-    morning.step(it => match it.rng.below(14) {
-      0 => it.book()
-      1 | 2 => it.change_journey()
-      3 => it.change_train()
-      4 => it.enter_last_minute_delay()
-      5 => it.end_journey()
-      6..=9 => it.change_cancellation()
-      10 | 11 => it.rebook_stranded()
-      else => it.change_station()
-    })
-
-    morning.try_overdue_trains()
-    _ = morning.try_ending_journeys()
-  }
 }
 
 // A dispatcher tries a report for each meeting, and then makes one of those that are taken.
@@ -477,28 +554,6 @@ fn Morning.take_back_report(edit self) {
   expect here.is_canceled or (here.walk is some(given) and @now <= given.period.starts)
 }
 
-test "so it does when passengers are reported on their platforms" (seed: u32) {
-  set_time_limit(120s)
-  var morning = Morning(seed)
-  for _ in 0..15 { morning.book() }
-  morning.now = at("09:30")
-  for _ in 0..80 {
-    morning.step(it => match it.rng.below(18) {
-      0..=2 => it.change_journey()
-      3..=5 => it.change_train()
-      6 => it.enter_last_minute_delay()
-      7 => it.end_journey()
-      8 => it.change_cancellation()
-      9 => it.rebook_stranded()
-      10..=14 => it.report_waiting()
-      15 => it.take_back_report()
-      else => it.change_station()
-    })
-
-    _ = morning.try_ending_journeys()
-  }
-}
-
 // A train that's canceled, or that a passenger on one is to take, gets a delay, or has it put
 // right.
 fn Morning.correct_delay(edit self) {
@@ -508,22 +563,6 @@ fn Morning.correct_delay(edit self) {
   run = @state.train(due.train)
   stop = @pick([0, run.position_of(due.station) else panic("it calls there")])
   @update(due.train, run.delayed(stop, :arrival, @rng.below(@pick([1, 5, 40]))))
-}
-
-test "so it does when the delays of canceled trains are put right" (seed: u32) {
-  set_time_limit(120s)
-  var morning = Morning(seed)
-  for _ in 0..10 { morning.book() }
-  morning.now = at("09:50")
-  for _ in 0..60 {
-    morning.step(it => match it.rng.below(12) {
-      0..=2 => it.change_cancellation()
-      3..=7 => it.correct_delay()
-      8 => it.enter_last_minute_delay()
-      9 | 10 => it.report_waiting()
-      else => it.rebook_stranded()
-    })
-  }
 }
 
 // The next ride of a passenger who's about to change trains loses its staff, or gets some back.
@@ -539,24 +578,6 @@ fn Morning.change_hold(edit self) {
     remove_shifts(edit @state, keys, @now)
   } else {
     add_shift(edit @state, each.station, @new_id(), shift("{each.station}1"), @now)
-  }
-}
-
-test "so it does when connections go on hold, and come off it" (seed: u32) {
-  set_time_limit(120s)
-  var morning = Morning(seed)
-  for _ in 0..10 { morning.book() }
-  morning.now = at("09:50")
-  for _ in 0..60 {
-    morning.step(it => match it.rng.below(12) {
-      0..=5 => it.change_hold()
-      6 => it.change_journey()
-      7 => it.enter_last_minute_delay()
-      8 => it.change_cancellation()
-      9 => it.report_waiting()
-      10 => it.rebook_stranded()
-      else => it.change_station()
-    })
   }
 }
 
@@ -589,19 +610,5 @@ fn Morning.correct_last_stop(edit self) {
       @update(rest.train, run)
     }
     else => @update(rest.train, run.delayed(stop, :arrival, @rng.below(8)))
-  }
-}
-
-test "so it does when trains stop short, and their arrivals are corrected" (seed: u32) {
-  set_time_limit(120s)
-  var morning = Morning(seed)
-  for _ in 0..15 { morning.book() }
-  morning.now = at("09:50")
-  for _ in 0..60 {
-    morning.step(it => match it.rng.below(8) {
-      0..=3 => it.stop_short()
-      4..=6 => it.correct_last_stop()
-      else => it.change_station()
-    })
   }
 }
