@@ -203,6 +203,60 @@ fn Morning.new(seed: u32) -> Morning {
   morning
 }
 
+// Lets a little time pass, makes the change, and checks every rule.
+fn Morning.step(edit self, change: fn(edit Morning)) {
+  before = copy @state
+  @passenger = none
+  @chosen = none
+  @canceled = none
+  @delayed = none
+  @now += 30s * @rng.below(6)
+  @whereabouts.follow_routes(@state, @now)
+  @absences.follow_lists(@state, @now)
+  change(edit self)
+
+  audit(@state, @now)
+  for id in @state.journeys.all().keys() {
+    booked = @state.meetings_of(id)
+    expect aboard.meetings_begun(booked, @now).ceil_div(2)
+      == plain_cancellation.rides_begun(@state, id, booking.rides_of(booked), @now)
+  }
+
+  audit_reply(before, @state)
+  audit_notice(before, @state, @chosen, @now)
+  @reports.audit(@state, @passenger is none, @now, edit @whereabouts)
+  @whereabouts.audit(@state, @now)
+  @whereabouts.audit_returns(before, @state, @now)
+  @splits.audit(before, @state, @canceled, @delayed, @now)
+  renumbered = if @canceled is none and @delayed is none {
+    copy before
+  } else {
+    audit.renumber(before, @state, edit @absences, edit @picks)
+  }
+
+  @absences.audit(renumbered, @state, @chosen, @now)
+  @picks.audit(renumbered, @state, @chosen, @now)
+  role = if @passenger is none { access.admin_role } else { 0 }
+  var tx = saved_state.fake_tx(@passenger else "admin", @now, role)
+  saved_state.run_rules(before, @state, edit tx)
+  expect tx.broken_rule is none
+}
+
+// A dispatcher who's told of a change is told of each meeting that no longer looks as it did.
+fn audit_reply(before: State, after: State) {
+  listed = views.shown_as_changed(before, after)
+  for id in after.journeys.all().keys() {
+    if after.meetings_of(id) == before.meetings_of(id) { continue }
+    for key in after.meetings.all().under(id).keys() {
+      looks_the_same = before.meetings.has(key)
+        and json.encode(views.work_item(before, key)) == json.encode(views.work_item(after, key))
+      expect looks_the_same or listed.has(key)
+    }
+  }
+}
+
+// Random values
+
 fn Morning.pick<T: Copy + Owned>(edit self, choices: [T]) -> T { choices[@rng.below(choices.size)] }
 
 // The gate is 4 minutes from platform 1, and 5 from the others. In some, the stairs are slower than
@@ -240,26 +294,7 @@ fn Morning.rides(edit self, first: Size) -> List<Ride> {
   rides
 }
 
-// Takes the wish or else its suggestion. Both answers have to be the plain version's.
-fn Morning.accepted(self, wish: Wish) -> List<Meeting>? {
-  world = World { state: @state, whereabouts: @whereabouts, now: @now }
-  match booking.offer(@state, wish, @now) {
-    :whole(meetings) => {
-      expect world.gaps(wish) == []
-      return meetings
-    }
-    :gaps(gaps) => expect gaps == world.gaps(wish) and not gaps.is_empty()
-  }
-
-  suggested = suggestion.suggest(@state, wish, @now)
-  expect suggested == world.suggestion(wish)
-  rides = try suggested
-  expect rides.map(it => (it.from, it.to)) == wish.rides.map(it => (it.from, it.to))
-  other = Wish { ..wish, rides }
-  expect other.keeps_begun(@state.meetings_of(wish.journey))
-  :whole(meetings) = booking.offer(@state, other, @now) else panic("a suggestion can be booked")
-  meetings
-}
+// What passengers do
 
 fn Morning.book(edit self) {
   wish = Wish { journey: @new_id(), rides: @rides(@rng.below(3)) }
@@ -307,6 +342,158 @@ fn Morning.change_journey(edit self) {
   }
 }
 
+fn Morning.end_journey(edit self) {
+  (wish, meetings) = @rng.choice(@try_ending_journeys()) else return
+  if not wish.by_dispatcher { @passenger = wish.journey }
+  rebook_journey(edit @state, wish.journey, meetings, @now)
+}
+
+// Each passenger who's between trains asks to end their journey there, and so does a dispatcher.
+// Returns the wishes that would be accepted.
+fn Morning.try_ending_journeys(self) -> List<(Wish, List<Meeting>)> {
+  var accepted = List<(Wish, List<Meeting>)>()
+  for journey in @state.journeys.all().keys() {
+    booked = @state.meetings_of(journey)
+    begun = aboard.meetings_begun(booked, @now)
+    if begun % 2 == 1 or not 0 < begun < booked.size { continue }
+    for by_dispatcher in [false, true] {
+      wish = Wish { journey, rides: booking.rides_of(booked[..begun]), begun, by_dispatcher }
+
+      if @accepted(wish) is some(meetings) { accepted.push((wish, meetings)) }
+    }
+  }
+
+  accepted
+}
+
+// Takes the wish or else its suggestion. Both answers have to be the plain version's.
+fn Morning.accepted(self, wish: Wish) -> List<Meeting>? {
+  world = World { state: @state, whereabouts: @whereabouts, now: @now }
+  match booking.offer(@state, wish, @now) {
+    :whole(meetings) => {
+      expect world.gaps(wish) == []
+      return meetings
+    }
+    :gaps(gaps) => expect gaps == world.gaps(wish) and not gaps.is_empty()
+  }
+
+  suggested = suggestion.suggest(@state, wish, @now)
+  expect suggested == world.suggestion(wish)
+  rides = try suggested
+  expect rides.map(it => (it.from, it.to)) == wish.rides.map(it => (it.from, it.to))
+  other = Wish { ..wish, rides }
+  expect other.keeps_begun(@state.meetings_of(wish.journey))
+  :whole(meetings) = booking.offer(@state, other, @now) else panic("a suggestion can be booked")
+  meetings
+}
+
+// Delays and platform changes
+
+fn Morning.change_train(edit self) {
+  id = "t{@rng.below(6)}"
+  var run = @state.train(id)
+  stop = @rng.below(run.stops.size)
+  if @rng.below(3) == 0 {
+    run.stops[stop].platform = @pick(sample_station().platforms)
+  } else {
+    run = run.delayed(stop, @pick(DelayStart.all), @rng.below(30))
+  }
+
+  @update(id, run)
+}
+
+// A train that was due some time ago turns out to be only now coming in.
+fn Morning.enter_late_delay(edit self) {
+  overdue = @rng.choice(@state.meetings.all().values().filter(it => it.at < @now)) else return
+  run = @state.train(overdue.train)
+  stop = run.position_of(overdue.station) else panic("it calls there")
+  minutes = (@now - run.stops[stop].scheduled.arrives).seconds() / 60 + @rng.below(8)
+  @update(overdue.train, run.delayed(stop, :arrival, minutes))
+}
+
+// A train that's due about now, or is overdue, turns out to be somewhat later.
+fn Morning.enter_last_minute_delay(edit self) {
+  due = @rng.choice(@meetings_about_now()) else return
+  expected = max(due.at, @now) + 1m * @rng.below(@pick([8, 30]))
+  @update(due.train, delayed_until(@state, due, expected))
+}
+
+// Checks what would happen if each overdue train turned out to be only now coming in.
+fn Morning.try_overdue_trains(self) {
+  for due in @meetings_about_now().filter(it => it.at < @now and it.attendant is not none) {
+    late = delayed_until(@state, due, @now + 1m)
+    if not late.runs_forward() { continue }
+    var state = copy @state, absences = copy @absences, picks = Picks {}
+    absences.follow_lists(@state, @now)
+    update_train(edit state, due.train, late, @now)
+    renumbered = audit.renumber(@state, state, edit absences, edit picks)
+    absences.audit(renumbered, state, none, @now)
+  }
+}
+
+fn Morning.update(edit self, id: Str, run: Train) {
+  if not run.runs_forward() { return }
+  if run.stops.map(it => it.platform) == @state.train(id).stops.map(it => it.platform) {
+    @delayed = id
+  }
+
+  update_train(edit @state, id, run, @now)
+}
+
+fn delayed_until(state: State, due: Meeting, expected: Moment) -> Train {
+  run = state.train(due.train)
+  stop = run.position_of(due.station) else panic("it calls there")
+  run.delayed(stop, :arrival, (expected - run.stops[stop].scheduled.arrives).seconds() / 60)
+}
+
+fn Morning.meetings_about_now(self) -> List<Meeting> {
+  @state.meetings.all().values().filter(it => (it.at - @now).abs() < 30m)
+}
+
+// Stations and staff
+
+fn Morning.change_station(edit self) {
+  id = @pick(sample_stations)
+  period = @period()
+  match @rng.below(8) {
+    0 => {
+      ends = if @rng.below(3) == 0 { none } else { some(period.ends) }
+      closure = Closure { elevator: @pick(["east", "west"]), starts: period.starts, ends }
+      add_closure(edit @state, id, @new_id(), closure, @now)
+    }
+    1 | 2 => if @rng.choice(@state.closures.all().keys()) is some((station, key)) {
+      lift_closure(edit @state, station, key, @now)
+    }
+    3 => if @rng.choice(@state.shifts.all().keys()) is some(key) {
+      remove_shifts(edit @state, [key], @now)
+    }
+    4 => save_layout(edit @state, id, @layout(), @now)
+    else => add_shift(
+      edit @state,
+      id,
+      @new_id(),
+      Shift { attendant: "{id}{1 + @rng.below(3)}", period },
+      @now,
+    )
+  }
+}
+
+// The next ride of a passenger who's about to change trains loses its staff, or gets some back.
+fn Morning.change_hold(edit self) {
+  changing = @state.meetings.all().keys().filter(key => {
+    key.1 > 0 and key.1 % 2 == 0 and (@state.meeting(key).at - @now).abs() < 30m
+  })
+
+  (journey, index) = @rng.choice(changing) else return
+  each = @state.meeting((journey, index + @pick([0, 1, 1])))
+  if each.attendant is some(attendant) {
+    keys = @state.shifts.all_with_key(it => it.attendant, attendant).keys()
+    remove_shifts(edit @state, keys, @now)
+  } else {
+    add_shift(edit @state, each.station, @new_id(), shift("{each.station}1"), @now)
+  }
+}
+
 // A dispatcher tries each attendant for each uncovered meeting, and then assigns one to this one.
 fn Morning.assign(edit self, key: MeetingKey) {
   for (uncovered, each) in @state.uncovered_from(@now).to_list() {
@@ -339,168 +526,7 @@ fn Morning.with_attendant(self, key: MeetingKey, attendant: Str) -> State? {
   assigned
 }
 
-fn Morning.change_train(edit self) {
-  id = "t{@rng.below(6)}"
-  var run = @state.train(id)
-  stop = @rng.below(run.stops.size)
-  if @rng.below(3) == 0 {
-    run.stops[stop].platform = @pick(sample_station().platforms)
-  } else {
-    run = run.delayed(stop, @pick(DelayStart.all), @rng.below(30))
-  }
-
-  @update(id, run)
-}
-
-fn Morning.update(edit self, id: Str, run: Train) {
-  if not run.runs_forward() { return }
-  if run.stops.map(it => it.platform) == @state.train(id).stops.map(it => it.platform) {
-    @delayed = id
-  }
-
-  update_train(edit @state, id, run, @now)
-}
-
-// A train that was due some time ago turns out to be only now coming in.
-fn Morning.enter_late_delay(edit self) {
-  overdue = @rng.choice(@state.meetings.all().values().filter(it => it.at < @now)) else return
-  run = @state.train(overdue.train)
-  stop = run.position_of(overdue.station) else panic("it calls there")
-  minutes = (@now - run.stops[stop].scheduled.arrives).seconds() / 60 + @rng.below(8)
-  @update(overdue.train, run.delayed(stop, :arrival, minutes))
-}
-
-fn Morning.change_station(edit self) {
-  id = @pick(sample_stations)
-  period = @period()
-  match @rng.below(8) {
-    0 => {
-      ends = if @rng.below(3) == 0 { none } else { some(period.ends) }
-      closure = Closure { elevator: @pick(["east", "west"]), starts: period.starts, ends }
-      add_closure(edit @state, id, @new_id(), closure, @now)
-    }
-    1 | 2 => if @rng.choice(@state.closures.all().keys()) is some((station, key)) {
-      lift_closure(edit @state, station, key, @now)
-    }
-    3 => if @rng.choice(@state.shifts.all().keys()) is some(key) {
-      remove_shifts(edit @state, [key], @now)
-    }
-    4 => save_layout(edit @state, id, @layout(), @now)
-    else => add_shift(
-      edit @state,
-      id,
-      @new_id(),
-      Shift { attendant: "{id}{1 + @rng.below(3)}", period },
-      @now,
-    )
-  }
-}
-
-// A dispatcher who's told of a change is told of each meeting that no longer looks as it did.
-fn audit_reply(before: State, after: State) {
-  listed = views.shown_as_changed(before, after)
-  for id in after.journeys.all().keys() {
-    if after.meetings_of(id) == before.meetings_of(id) { continue }
-    for key in after.meetings.all().under(id).keys() {
-      looks_the_same = before.meetings.has(key)
-        and json.encode(views.work_item(before, key)) == json.encode(views.work_item(after, key))
-      expect looks_the_same or listed.has(key)
-    }
-  }
-}
-
-// Lets a little time pass, makes the change, and checks every rule.
-fn Morning.step(edit self, change: fn(edit Morning)) {
-  before = copy @state
-  @passenger = none
-  @chosen = none
-  @canceled = none
-  @delayed = none
-  @now += 30s * @rng.below(6)
-  @whereabouts.follow_routes(@state, @now)
-  @absences.follow_lists(@state, @now)
-  change(edit self)
-
-  audit(@state, @now)
-  for id in @state.journeys.all().keys() {
-    booked = @state.meetings_of(id)
-    expect aboard.meetings_begun(booked, @now).ceil_div(2)
-      == plain_cancellation.rides_begun(@state, id, booking.rides_of(booked), @now)
-  }
-
-  audit_reply(before, @state)
-  audit_notice(before, @state, @chosen, @now)
-  @reports.audit(@state, @passenger is none, @now, edit @whereabouts)
-  @whereabouts.audit(@state, @now)
-  @whereabouts.audit_returns(before, @state, @now)
-  @splits.audit(before, @state, @canceled, @delayed, @now)
-  renumbered = if @canceled is none and @delayed is none {
-    copy before
-  } else {
-    audit.renumber(before, @state, edit @absences, edit @picks)
-  }
-
-  @absences.audit(renumbered, @state, @chosen, @now)
-  @picks.audit(renumbered, @state, @chosen, @now)
-  role = if @passenger is none { access.admin_role } else { 0 }
-  var tx = saved_state.fake_tx(@passenger else "admin", @now, role)
-  saved_state.run_rules(before, @state, edit tx)
-  expect tx.broken_rule is none
-}
-
-fn delayed_until(state: State, due: Meeting, expected: Moment) -> Train {
-  run = state.train(due.train)
-  stop = run.position_of(due.station) else panic("it calls there")
-  run.delayed(stop, :arrival, (expected - run.stops[stop].scheduled.arrives).seconds() / 60)
-}
-
-fn Morning.meetings_about_now(self) -> List<Meeting> {
-  @state.meetings.all().values().filter(it => (it.at - @now).abs() < 30m)
-}
-
-// A train that's due about now, or is overdue, turns out to be somewhat later.
-fn Morning.enter_last_minute_delay(edit self) {
-  due = @rng.choice(@meetings_about_now()) else return
-  expected = max(due.at, @now) + 1m * @rng.below(@pick([8, 30]))
-  @update(due.train, delayed_until(@state, due, expected))
-}
-
-// Checks what would happen if each overdue train turned out to be only now coming in.
-fn Morning.try_overdue_trains(self) {
-  for due in @meetings_about_now().filter(it => it.at < @now and it.attendant is not none) {
-    late = delayed_until(@state, due, @now + 1m)
-    if not late.runs_forward() { continue }
-    var state = copy @state, absences = copy @absences, picks = Picks {}
-    absences.follow_lists(@state, @now)
-    update_train(edit state, due.train, late, @now)
-    renumbered = audit.renumber(@state, state, edit absences, edit picks)
-    absences.audit(renumbered, state, none, @now)
-  }
-}
-
-// Each passenger who's between trains asks to end their journey there, and so does a dispatcher.
-// Returns the wishes that would be accepted.
-fn Morning.try_ending_journeys(self) -> List<(Wish, List<Meeting>)> {
-  var accepted = List<(Wish, List<Meeting>)>()
-  for journey in @state.journeys.all().keys() {
-    booked = @state.meetings_of(journey)
-    begun = aboard.meetings_begun(booked, @now)
-    if begun % 2 == 1 or not 0 < begun < booked.size { continue }
-    for by_dispatcher in [false, true] {
-      wish = Wish { journey, rides: booking.rides_of(booked[..begun]), begun, by_dispatcher }
-
-      if @accepted(wish) is some(meetings) { accepted.push((wish, meetings)) }
-    }
-  }
-
-  accepted
-}
-
-fn Morning.end_journey(edit self) {
-  (wish, meetings) = @rng.choice(@try_ending_journeys()) else return
-  if not wish.by_dispatcher { @passenger = wish.journey }
-  rebook_journey(edit @state, wish.journey, meetings, @now)
-}
+// Cancellations and rebooking
 
 // Cancels a train, which is often one that a passenger is about to meet, or lifts a cancellation.
 fn Morning.change_cancellation(edit self) {
@@ -511,6 +537,49 @@ fn Morning.change_cancellation(edit self) {
   if run.canceled_from is not none and @rng.below(4) > 0 { from = none }
   set_cancellation(edit @state, id, from, @now)
   @canceled = id
+}
+
+// A train that a passenger is on is canceled from one of the stops on their way.
+fn Morning.stop_short(edit self) {
+  rides = @state.meetings.all().values().chunks(2).map(ends => (ends[0], ends[1]))
+  (on, off) = @rng.choice(
+    rides.filter(((on, off)) => not on.is_canceled and on.at <= @now < off.at)
+  ) else return
+  run = @state.train(on.train)
+  stop = @rng.choice(run.stops.filter(it => on.station < it.station < off.station)) else return
+  if run.canceled_from is not none { return }
+  set_cancellation(edit @state, on.train, stop.station, @now)
+  @canceled = on.train
+}
+
+// A train that's canceled, or that a passenger on one is to take, gets a delay, or has it put
+// right.
+fn Morning.correct_delay(edit self) {
+  canceled = @state.meetings.all().keys().filter(key => @state.meeting(key).is_canceled)
+  (journey, _) = @rng.choice(canceled) else return
+  due = @pick(@state.meetings_of(journey))
+  run = @state.train(due.train)
+  stop = @pick([0, run.position_of(due.station) else panic("it calls there")])
+  @update(due.train, run.delayed(stop, :arrival, @rng.below(@pick([1, 5, 40]))))
+}
+
+// A train that has stopped short gets another time or platform there, or goes on after all.
+fn Morning.correct_last_stop(edit self) {
+  stopped = @state.meetings.all().values().filter(it => it.is_split_off and it.at < @now)
+  rest = @rng.choice(stopped) else return
+  var run = @state.train(rest.train)
+  stop = run.position_of(rest.station) else panic("it calls there")
+  match @rng.below(4) {
+    0 => {
+      set_cancellation(edit @state, rest.train, none, @now)
+      @canceled = rest.train
+    }
+    1 => {
+      run.stops[stop].platform = @pick(sample_station().platforms)
+      @update(rest.train, run)
+    }
+    else => @update(rest.train, run.delayed(stop, :arrival, @rng.below(8)))
+  }
 }
 
 // The outcome has to be the plain version's, and a second call has to move nobody.
@@ -526,6 +595,8 @@ fn Morning.rebook_stranded(edit self) {
   plain_rebooking.audit_moves(before, @state, outcome.rebooked, @now)
   expect rebooking.rebook_stranded(edit plain, until, @now).rebooked == []
 }
+
+// Reports of waiting passengers
 
 // A dispatcher tries a report for each meeting, and then makes one of those that are taken.
 fn Morning.report_waiting(edit self) {
@@ -552,63 +623,4 @@ fn Morning.take_back_report(edit self) {
   // A canceled ride's walk is planned only when it's restored.
   here = @state.meeting(key)
   expect here.is_canceled or (here.walk is some(given) and @now <= given.period.starts)
-}
-
-// A train that's canceled, or that a passenger on one is to take, gets a delay, or has it put
-// right.
-fn Morning.correct_delay(edit self) {
-  canceled = @state.meetings.all().keys().filter(key => @state.meeting(key).is_canceled)
-  (journey, _) = @rng.choice(canceled) else return
-  due = @pick(@state.meetings_of(journey))
-  run = @state.train(due.train)
-  stop = @pick([0, run.position_of(due.station) else panic("it calls there")])
-  @update(due.train, run.delayed(stop, :arrival, @rng.below(@pick([1, 5, 40]))))
-}
-
-// The next ride of a passenger who's about to change trains loses its staff, or gets some back.
-fn Morning.change_hold(edit self) {
-  changing = @state.meetings.all().keys().filter(key => {
-    key.1 > 0 and key.1 % 2 == 0 and (@state.meeting(key).at - @now).abs() < 30m
-  })
-
-  (journey, index) = @rng.choice(changing) else return
-  each = @state.meeting((journey, index + @pick([0, 1, 1])))
-  if each.attendant is some(attendant) {
-    keys = @state.shifts.all_with_key(it => it.attendant, attendant).keys()
-    remove_shifts(edit @state, keys, @now)
-  } else {
-    add_shift(edit @state, each.station, @new_id(), shift("{each.station}1"), @now)
-  }
-}
-
-// A train that a passenger is on is canceled from one of the stops on their way.
-fn Morning.stop_short(edit self) {
-  rides = @state.meetings.all().values().chunks(2).map(ends => (ends[0], ends[1]))
-  (on, off) = @rng.choice(
-    rides.filter(((on, off)) => not on.is_canceled and on.at <= @now < off.at)
-  ) else return
-  run = @state.train(on.train)
-  stop = @rng.choice(run.stops.filter(it => on.station < it.station < off.station)) else return
-  if run.canceled_from is not none { return }
-  set_cancellation(edit @state, on.train, stop.station, @now)
-  @canceled = on.train
-}
-
-// A train that has stopped short gets another time or platform there, or goes on after all.
-fn Morning.correct_last_stop(edit self) {
-  stopped = @state.meetings.all().values().filter(it => it.is_split_off and it.at < @now)
-  rest = @rng.choice(stopped) else return
-  var run = @state.train(rest.train)
-  stop = run.position_of(rest.station) else panic("it calls there")
-  match @rng.below(4) {
-    0 => {
-      set_cancellation(edit @state, rest.train, none, @now)
-      @canceled = rest.train
-    }
-    1 => {
-      run.stops[stop].platform = @pick(sample_station().platforms)
-      @update(rest.train, run)
-    }
-    else => @update(rest.train, run.delayed(stop, :arrival, @rng.below(8)))
-  }
 }
