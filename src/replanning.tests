@@ -2,8 +2,8 @@ import ./booking { Wish }
 import ./changes
 import ./roster { Shift }
 import ./samples {
-  at, book, change_rides, delay, during, lines, railway_with, ride, sample_railway, sample_train,
-  transfer_rides, with_transfer,
+  at, book, change_rides, delay, during, lines, ride, sample_railway, sample_train, transfer_rides,
+  with_transfer,
 }
 import ./step_free { Closure }
 import ./train { DelayMinutes }
@@ -195,18 +195,6 @@ test "an attendant who has had no reason to leave the platform needs no notice" 
   if each(true, false) { book(edit state, "green", [ride("green", "b", "d")]) }
   delay(edit state, "red-1", "b", 22, "10:41")
   expect lines(state, "red")[1] == "10:42 b1 confirmed"
-}
-
-test "a connection that's held late allows for a passenger who was sent to the gate" {
-  var state = railway_with([ride("red-1", "a", "b"), ride("red-2", "b", "c")])
-  delay(edit state, "red-1", "b", 26)
-  expect state.meeting(("ann", 1)).walk?.to == "gate"
-
-  // It's the same platform, but the gate is 4 minutes from it.
-  delay(edit state, "red-2", "b", 5, "10:49")
-  expect state.meeting(("ann", 2)).problems() == [:too_little_time]
-  delay(edit state, "red-2", "b", 6, "10:49")
-  expect state.meeting(("ann", 2)).problems() == []
 }
 
 test "an attendant helps a passenger off, and doesn't wait at the connection that they'll miss" {

@@ -9,6 +9,7 @@ import ./period { Period }
 import ./roster { Shift }
 import ./state { Journey, State }
 import ./station { Id, Minutes, Passage, Station }
+import ./step_free { Closure }
 import ./train { DelayMinutes, Space, Stop, Times, Train }
 
 // A time such as "10:05", on the day that scenes run. They begin at 09:00.
@@ -78,6 +79,8 @@ pub fn sample_trains() -> List<(Id, List<(Id, Id, Str)>)> {
 
 pub fn shift(attendant: Str) -> Shift { Shift { attendant, period: during("09:00", "13:00") } }
 
+pub fn closed(elevator: Id) -> Closure { Closure { elevator, starts: at("09:30"), ends: none } }
+
 // Each station has one attendant, such as a1, who's on shift from 09:00 to 13:00.
 pub fn sample_railway() -> State {
   var state = State {}
@@ -122,6 +125,11 @@ pub fn railway_with(rides: [Ride]) -> State {
 pub fn with_one_ride() -> State { railway_with([ride("red-1", "a", "c")]) }
 
 pub fn with_transfer() -> State { railway_with(transfer_rides()) }
+
+// Ann changes at b, without leaving platform 1.
+pub fn with_change_on_platform() -> State {
+  railway_with([ride("red-1", "a", "b"), ride("red-2", "b", "c")])
+}
 
 // The train is late from its arrival at the station, and that's entered at `clock`.
 pub fn delay(
