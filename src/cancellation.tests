@@ -53,7 +53,7 @@ test "a canceled ride's attendant goes to a meeting that had none" {
   expect lines(state, "red")[1] == "10:29 b1 confirmed"
 }
 
-test "another station replaces the first" {
+test "canceling a train from another station replaces the first cancellation" {
   var state = with_transfer()
   before = state.meetings_of("ann")
   set_cancellation(edit state, "red-1", "a", at("09:30"))
@@ -130,7 +130,7 @@ test "two rides that were booked on one train aren't joined" {
   expect rides(state) == split_at_b()
 }
 
-test "another station moves the split, or cancels the whole ride if it never left" {
+test "canceling from another station moves a split, or cancels the whole ride if it never left" {
   var state = sample_railway()
   state.trains.put("long", samples.sample_train([
     ("a", "1", "10:00"),
@@ -148,7 +148,7 @@ test "another station moves the split, or cancels the whole ride if it never lef
   expect lines(state, "ann") == ["10:00 nobody uncovered", "11:00 nobody uncovered"]
 }
 
-test "the same station again doesn't split a ride that was canceled before it began" {
+test "canceling from the same station again doesn't split a ride that was canceled whole" {
   var state = with_one_ride()
   for clock in ["09:30", "10:10"] { set_cancellation(edit state, "red-1", "b", at(clock)) }
   expect rides(state) == [ride("red-1", "a", "c")]
@@ -291,7 +291,7 @@ test "an alighting that ended with an attendant counts through any corrections t
   expect rides(state) == split_at_b()
 }
 
-test "it doesn't count if the train wasn't in after all, and nobody met it when it was" {
+test "a split ride is joined if its train wasn't in after all, and nobody met it when it was" {
   var state = helped_off_at_b()
   changes.remove_shifts(edit state, [("b", "b1")], at("10:28"))
   delay(edit state, "red-1", "b", 15, "10:28")
@@ -299,7 +299,7 @@ test "it doesn't count if the train wasn't in after all, and nobody met it when 
   expect rides(state) == [ride("red-1", "a", "c")]
 }
 
-test "nor does late news of an earlier train join a ride that they've been helped off" {
+test "late news of an earlier train doesn't join a ride that the passenger was helped off" {
   var state = with_green_connection()
   set_cancellation(edit state, "green", "c", at("10:36"))
   delay(edit state, "green", "c", 2, "10:36")

@@ -24,7 +24,7 @@ test "a boarding that's confirmed again allows for a passenger who was sent to t
 
 type Hold = no_shift | no_way_out | no_attendant | other_stop | mistaken_cancellation | second_hold
 
-test "so it does however the hold ends" {
+test "a passenger who was sent to the gate needs the time to come back, however the hold ends" {
   var state = with_change_on_platform()
   stops = sample_train([("b", "1", "10:50"), ("c", "1", "11:10"), ("d", "1", "11:30")])
   state.trains.put("red-2", stops)
@@ -91,7 +91,7 @@ test "a passenger who had no way to the gate is still on their way to the train"
   expect lines(state, "ann")[2] == "10:50 b1 confirmed"
 }
 
-test "one who came back and boarded doesn't have to do so again" {
+test "a passenger who came back from the gate and boarded doesn't have to come back again" {
   var state = with_change_on_platform()
   for (from, until) in [("09:30", "10:30"), ("10:47", "10:55")] {
     remove_shifts(edit state, [("c", "c1")], at(from))
@@ -101,7 +101,7 @@ test "one who came back and boarded doesn't have to do so again" {
   expect lines(state, "ann")[2] == "10:50 b1 confirmed"
 }
 
-test "the attendant of a boarding that they can't get back to goes to an alighting that has none" {
+test "if a passenger can't get back from the gate, their attendant goes to an alighting with none" {
   var state = with_change_on_platform()
   state.trains.put("green", sample_train([("a", "1", "10:10"), ("b", "1", "10:40")]))
   book(edit state, "other", [ride("green", "a", "b")])

@@ -1039,7 +1039,7 @@ test "a passenger who's waiting stays confirmed when the train makes up time or 
   })
 }
 
-test "their attendant still needs notice, unless a dispatcher picks them" {
+test "a waiting passenger's attendant still needs notice, unless a dispatcher picks them" {
   with_journey([ride("red-1", "a", "c")], (admin, _, journey) => {
     report_during_delay(admin, journey)
     wait_until("09:56")
@@ -1107,7 +1107,7 @@ test "a report that's taken back too late for the walk leaves the boarding uncov
   })
 }
 
-test "one that's taken back in time leaves it confirmed, and only a dispatcher can do that" {
+test "only a dispatcher can take back a report, and one that's in time leaves the boarding confirmed" {
   with_journey([ride("red-1", "a", "c")], (admin, ann, journey) => {
     wait_until("09:45")
     expect report_waiting(admin, journey).status() == 200
@@ -1220,7 +1220,7 @@ test "a passenger who turns out to be aboard a canceled train is met where it st
   })
 }
 
-test "one who turns out not to have boarded has their whole ride canceled" {
+test "a passenger who turns out not to have boarded has their whole ride canceled" {
   with_journey([ride("red-1", "a", "c")], (admin, ann, journey) => {
     wait_until("09:58")
     expect cancel_train(admin, "red-1", "b").status() == 200
@@ -1313,7 +1313,7 @@ test "a passenger who has the time to come back from the gate is confirmed, and 
   })
 }
 
-test "one who hasn't is on the dispatchers' list" {
+test "a passenger who has no time to come back from the gate is on the dispatchers' list" {
   clock = each("10:48", "10:51", "10:53")
   with_journey(transfer_rides(), (admin, ann, journey) => {
     hold_connection_until(admin, clock)
@@ -1322,7 +1322,7 @@ test "one who hasn't is on the dispatchers' list" {
   })
 }
 
-test "until they're reported or rebooked" {
+test "a report or a rebooking confirms a passenger who had no time to come back from the gate" {
   with_journey(transfer_rides(), (admin, ann, journey) => {
     hold_connection_until(admin, "10:51")
     if each(true, false) {
@@ -1377,7 +1377,7 @@ test "a dispatcher or a rebooking gives a waiting passenger the next train from 
   })
 }
 
-test "but only once a report for that train would be taken" {
+test "a rebooking carries a report over to the next train only once one for it would be taken" {
   with_journey([ride("red-1", "a", "c")], (admin, _, journey) => {
     expect delay(admin, "red-2", "a", 20).status() == 200
     shut_in_on_platform(admin, journey)
@@ -1387,7 +1387,7 @@ test "but only once a report for that train would be taken" {
   })
 }
 
-test "and not from another platform" {
+test "a rebooking doesn't carry a report over to a train from another platform" {
   with_journey([ride("red-1", "a", "c")], (admin, _, journey) => {
     expect admin.put("/trains/red-2/stops/a/platform", `{"platform":"2"}`).status() == 200
     shut_in_on_platform(admin, journey)

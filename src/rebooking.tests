@@ -33,7 +33,7 @@ test "a passenger who's split off their train goes on by the next, and stays the
     and state.journey("ann") == before.journey("ann")
 }
 
-test "those who are on their way go first, and then those who board first" {
+test "a rebooking takes those who are on their way first, and then those who board first" {
   var state = with_transfer()
   state.trains.put("white", sample_train([("b", "3", "10:27"), ("d", "1", "10:47")]))
   book(edit state, "bob", [ride("white", "b", "d")])
@@ -101,7 +101,7 @@ test "a journey that only lacks an attendant isn't stranded, and one before its 
   expect rebook_at(edit state, "09:30") == ([], ["ann"])
 }
 
-test "one who's left is tried again when a later move frees their attendant" {
+test "a passenger who's left is tried again when a later move frees their attendant" {
   // Bob will miss blue-2, but b1 is held for it, and so can't put Ann on green.
   var state = sample_railway()
   state.trains.put("green", sample_train([("b", "3", "11:04"), ("c", "1", "11:30")]))

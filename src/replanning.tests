@@ -35,7 +35,7 @@ test "a delayed meeting that clashes goes to someone else" {
   expect lines(state, "blue") == ["10:35 b1 confirmed", "10:55 d1 confirmed"]
 }
 
-test "with nobody else it's uncovered, and its boarding is on hold until the clash is gone" {
+test "a delayed alighting that clashes and has nobody else puts its boarding on hold meanwhile" {
   var state = two_passengers()
   delay(edit state, "red-1", "a", 9)
   expect lines(state, "red") == ["10:09 a1 on_hold", "10:29 nobody uncovered"]
@@ -117,7 +117,7 @@ test "an attendant has left once they're due to set out, even if that meeting is
 
 type Fate = canceled | rebooked | other_platform | other_attendant
 
-test "they've left whatever becomes of the meeting that they set out for" {
+test "an attendant has left, whatever becomes of the meeting that they set out for" {
   var state = two_passengers()
   (clock, expected) = each(("10:29", "10:37 b1 confirmed"), ("10:30", "10:37 nobody uncovered"))
   match each(Fate.all) {
@@ -139,7 +139,7 @@ test "they've left whatever becomes of the meeting that they set out for" {
   expect lines(state, "red")[1] == expected
 }
 
-test "they've left even if a new layout then makes the walk shorter" {
+test "an attendant has left, even if a new layout then makes their walk shorter" {
   var state = two_passengers(), layout = state.layout("b")
   layout.passages[3].staff_minutes = 6
   changes.save_layout(edit state, "b", layout, at("09:30"))
@@ -149,7 +149,7 @@ test "they've left even if a new layout then makes the walk shorter" {
   expect lines(state, "red")[1] == expected
 }
 
-test "a new layout doesn't bring back one whose other meeting is over" {
+test "a new layout doesn't bring back an attendant whose other meeting is over" {
   var state = two_passengers(), layout = state.layout("b")
   layout.passages[3].staff_minutes = 6
   changes.save_layout(edit state, "b", layout, at("09:30"))
@@ -158,14 +158,14 @@ test "a new layout doesn't bring back one whose other meeting is over" {
   expect lines(state, "red")[1] == "10:42 nobody uncovered"
 }
 
-test "one who has set out for a connection needs notice to be taken back from it" {
+test "an attendant who has set out for a connection needs notice to be taken back from it" {
   var state = with_transfer()
   (clock, expected) = each(("10:29", "10:32 b1 confirmed"), ("10:30", "10:32 nobody uncovered"))
   delay(edit state, "red-1", "b", 12, clock)
   expect lines(state, "ann")[1] == expected
 }
 
-test "a meeting that turns out to have been over by the time that they left keeps its attendant" {
+test "a meeting that turns out to have been over by the time that its attendant left keeps them" {
   var state = two_passengers()
   delay(edit state, "blue-1", "b", 30, "10:33")
   (minutes, expected) =
@@ -178,7 +178,7 @@ test "a meeting that turns out to have been over by the time that they left keep
   expect lines(state, "red")[1] == "10:37 nobody uncovered"
 }
 
-test "an attendant who has been off shift since a train was due needs notice too" {
+test "an attendant who has been off shift since a train was due needs notice" {
   var state = sample_railway()
   state.shifts.put(("b", "b1"), Shift { attendant: "b1", period: during("09:00", "10:25") })
   state.shifts.put(("b", "late"), Shift { attendant: "b1", period: during("10:39", "13:00") })
@@ -225,7 +225,7 @@ test "a train that comes forward has to leave the passenger the time for their w
   expect lines(state, "ann")[2] == "10:36 b1 confirmed"
 }
 
-test "so does a first train, for the walk from the gate" {
+test "a first train that comes forward has to leave the time for the walk from the gate" {
   // They've been told that they have from 09:47 until 10:07 for a walk of 4 minutes.
   var state = sample_railway()
   book(edit state, "red", [ride("red-1", "a", "b")])
@@ -253,7 +253,7 @@ test "an attendant who's taken from a missed connection needs notice" {
   expect lines(state, "ann")[1] == expected
 }
 
-test "they need it even if the alighting's own attendant would only have had to wait" {
+test "a borrowed attendant needs notice, even if the alighting's own would only have had to wait" {
   var state = sample_railway()
   state.shifts.put(("b", "b1"), Shift { attendant: "b1", period: during("09:00", "10:22") })
   add_shift(edit state, "b", "b2")
@@ -325,7 +325,7 @@ test "a boarding keeps the attendant whom a dispatcher picked, until it moves" {
   expect lines(state, "ann")[1..3] == ["10:39 b1 confirmed", "10:41 nobody uncovered"]
 }
 
-test "but an alighting that has just lost its attendant can take them" {
+test "an alighting that has just lost its attendant can take one whom a dispatcher picked" {
   var state = with_transfer()
   assign(edit state, ("ann", 2), "b1", at("09:30"))
   delay(edit state, "red-1", "b", 10)

@@ -9,7 +9,7 @@ test "a shift is removed 30 days after it ends" {
   expect state.shifts.size() == 0
 }
 
-test "so is the record that an attendant left a platform" {
+test "the record that an attendant left a platform is removed after 30 days" {
   var state = sample_railway()
   book(edit state, "red", [ride("red-1", "a", "b")])
   book(edit state, "blue", [ride("blue-1", "b", "d")])

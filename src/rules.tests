@@ -88,7 +88,7 @@ test "a passenger can give another's meeting an attendant, and can't take one aw
     == "a passenger changes only their own journeys"
 }
 
-test "except from a boarding that can't be reached, for an alighting that it's in the way of" {
+test "a passenger's change takes another's attendant only from a blocked boarding, for an alighting" {
   rule = "a passenger changes only their own journeys"
   (is_blocked, is_needed, expected) =
     each<(Bool, Bool, Str)>((true, true, ""), (true, false, rule), (false, true, rule))
@@ -194,7 +194,7 @@ test "a ride can't be canceled whole once it has begun, unless its train never l
   }) == expected
 }
 
-test "nor can it stay canceled whole once a delay shows that it had begun" {
+test "a ride can't stay canceled whole once a delay shows that it had begun" {
   var before = sample_railway()
   book(edit before, "first", [ride("red-1", "a", "c")])
   delay(edit before, "red-1", "a", 15, "10:05")
@@ -360,7 +360,7 @@ test "a transfer can't fail or be dropped without a way out, until the passenger
   }) == expected
 }
 
-test "nor can the next ride lose an attendant" {
+test "the next ride can't lose an attendant without a way out, until the passenger has gone" {
   (clock, expected) = each<(Str, Str)>(("10:21", walk_rule), ("10:22", ""))
   index = each(2, 3)
   expect broken_at(clock, with_journey(), "admin", state => {

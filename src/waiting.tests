@@ -20,7 +20,7 @@ test "the time for a report goes by the train's expected time, even for a second
   expect report(edit state, ("ann", 0), at("10:42")) fails :too_late
 }
 
-test "an earlier train that's canceled never gets in" {
+test "no report is taken at a transfer from a canceled train" {
   var state = with_transfer()
   changes.set_cancellation(edit state, "red-1", "a", at("09:30"))
   expect report(edit state, ("ann", 2), at("10:25")) fails :earlier_train_not_in
@@ -64,7 +64,7 @@ test "once a report is taken back, the whole walk has to fit in the time that's 
   expect state.meeting(("ann", 0)).is_covered() == is_covered
 }
 
-test "and it can't take an elevator that has closed meanwhile" {
+test "once a report is taken back, the walk can't take an elevator that has closed meanwhile" {
   var state = with_one_ride()
   report(edit state, ("ann", 0), at("09:45"))
   close(edit state, "a", "east", "09:46")
@@ -115,7 +115,7 @@ test "a report outlasts a change to the platform that the earlier train came in 
   expect state.meeting(("ann", 2)).is_waiting()
 }
 
-test "where they were reported counts even while the clock has them still getting off" {
+test "where a passenger was reported counts even while the clock has them still getting off" {
   var state = with_transfer()
   report(edit state, ("ann", 2), at("10:20"))
   change_platform(edit state, "blue-1", "b", "1", "10:20")
@@ -125,7 +125,7 @@ test "where they were reported counts even while the clock has them still gettin
   expect state.meeting(("ann", 1)).problems() == [:no_step_free_route]
 }
 
-test "where they were reported by mistake doesn't count against their way out" {
+test "where a passenger was reported by mistake doesn't count against their way out" {
   var state = with_transfer()
   close(edit state, "b", "west", "09:30")
   changes.remove_shifts(edit state, [("d", "d1")], at("09:30"))
@@ -135,7 +135,7 @@ test "where they were reported by mistake doesn't count against their way out" {
   expect journey_walks.obstacle_to_leaving(state, state.meetings_of("ann"), 1, at("10:27")) is none
 }
 
-test "they can change their stop though the clock says that they missed the connection" {
+test "a waiting passenger can change their stop, though by the clock they missed the connection" {
   var state = sample_railway()
   stops = sample_train([("b", "3", "10:35"), ("c", "1", "10:50"), ("d", "1", "10:55")])
   state.trains.put("blue-1", stops)
@@ -212,7 +212,7 @@ test "a report that has carried over can be taken back, and stays if they missed
   expect state.meeting(("ann", 0)).problems() == [:no_step_free_route]
 }
 
-test "the train that they're waiting for is suggested, though its platform is cut off" {
+test "the train that a passenger is waiting for is suggested, though its platform is cut off" {
   var state = with_transfer()
   state.trains.put("blue-0", sample_train([("b", "3", "10:33"), ("d", "1", "10:53")]))
   report(edit state, ("ann", 2), at("10:23"))
