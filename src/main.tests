@@ -3,77 +3,23 @@ import json
 import tasks
 import server/access_test { Customer }
 import server/request_search
-import server/scenarios { Reply, TestClient, anonymous, as_user, wait }
+import server/scenarios { TestClient, anonymous, wait }
 import server/two_worlds
 import ./booking { Ride }
 import ./samples {
   at, ride, sample_station, sample_stations, sample_trains, split_at_b, train_json, transfer_rides,
 }
+import ./scenes/steps {
+  book, cancel_train, delay, green_train, has_rides, hire, is_canceled, lines, log_in,
+  nobody_stranded, nothing_changed, rebook, rebook_stranded, report_waiting, set_up_railway,
+  shift_json, sign_up, summary, take_back_report, wait_until, with_journey,
+}
 import ./station { Id }
 
 with scenarios
 
-fn with_server(scene: fn()) {
+pub fn with_server(scene: fn()) {
   scenarios.run(main, settings: ["ADMIN_NAME=admin", "ADMIN_PASSWORD=admin password"], scene)
-}
-
-fn sign_up(name: Str) -> TestClient {
-  as_user(name).with_login(anonymous().post("/join", "name={name}&password={name}+password", :form))
-}
-
-fn log_in(name: Str) -> TestClient {
-  as_user(name)
-    .with_login(anonymous().post("/login", "name={name}&password={name}+password", :form))
-}
-
-fn hire(admin: TestClient, name: Str, station: Str) -> TestClient {
-  attendant = sign_up(name)
-  job = json.object().put("job", "attendant").put("station", station).finish()
-  expect admin.put("/staff/{name}", job).status() == 200
-  attendant
-}
-
-fn shift_json(attendant: Str, starts: Str, ends: Str) -> Text {
-  json.object().put("attendant", attendant).put("starts", at(starts)).put("ends", at(ends)).finish()
-}
-
-// Enters the sample railway, and returns the admin.
-fn set_up_railway() -> TestClient {
-  admin = log_in("admin")
-  for id in sample_stations {
-    expect admin.put("/stations/{id}", json.encode(sample_station())).status() == 200
-    _ = hire(admin, "staff-{id}", id)
-    expect admin.post("/stations/{id}/shifts", shift_json("staff-{id}", "09:00", "13:00")).status()
-      == 201
-  }
-
-  for (id, stops) in sample_trains() {
-    expect admin.put("/trains/{id}", train_json(stops)).status() == 200
-  }
-
-  admin
-}
-
-fn book(passenger: TestClient, rides: List<Ride>, name: Str = "Ann") -> Reply {
-  passenger.post("/journeys", json.object().put("name", name).put("rides", rides).finish())
-}
-
-fn rebook(client: TestClient, journey: Str, rides: List<Ride>, query: Str = "") -> Reply {
-  client.put("{journey}/rides{query}", json.object().put("rides", rides).finish())
-}
-
-// Returns a line for each meeting in a list, as in "10:35 blue-1 platform 3 staff-b confirmed".
-fn lines(list: Reply, field: Str = "items") -> List<Text> {
-  doc = json.parse(list.body)
-  var found = List<Text>()
-  for item in doc.at(field).items() {
-    (clock, train) = (item.at("at").text()[11..16], item.at("train").text())
-    (platform, status) = (item.at("platform").text(), item.at("status").text())
-    attendant = item.at("attendant").opt_text() else "nobody"
-    found.push("{clock} {train} platform {platform} {attendant} {status}")
-  }
-
-  found
 }
 
 test "a station's layout is checked, and a new one has to keep its platforms" {
@@ -245,14 +191,6 @@ test "a station's list has its trains, cars and doors in order, for its own staf
     expect staff.get("/uncovered").status() == 403 and lines(admin.get("/uncovered")) == []
   })
 }
-
-// It waits at b from 10:20 until 10:25.
-const green_train = """
-  \{"name":"Green","spaces":[\{"car":7,"door":4}],"stops":[
-    \{"station":"a","platform":"2","departs":"2027-03-01T10:00:00Z"},
-    \{"station":"b","platform":"3","arrives":"2027-03-01T10:20:00Z","departs":"2027-03-01T10:25:00Z"},
-    \{"station":"c","platform":"1","arrives":"2027-03-01T10:40:00Z"}]}
-  """
 
 test "the staff are shown the car, door and times that were entered, and the passenger's note" {
   with_server(() => {
@@ -707,19 +645,6 @@ fn set_up_railway_with_cars() -> TestClient {
   admin
 }
 
-fn cancel_train(client: TestClient, train: Str, from: Str) -> Reply {
-  client.put("/trains/{train}/cancellation", json.object().put("from", from).finish())
-}
-
-// Returns whether the meeting at this path in the reply is shown as part of a canceled ride.
-fn is_canceled(reply: Reply, path: Str) -> Bool {
-  shown = reply.json_at(path)
-  reply.text_at("{path}.status") == "uncovered"
-    and reply.json_at("{path}.problems") == `["train_canceled"]`
-    and not shown.contains(`"attendant"`)
-    and not shown.contains(`"walk"`)
-}
-
 test "a canceled train's meetings stay on the lists as uncovered, and it can't be booked" {
   with_server(() => {
     admin = set_up_railway()
@@ -832,12 +757,6 @@ test "a passenger who's aboard is met where their train stops short, unless that
     expect ann.get(journey).int_at("rides.size") == ride_count
   })
 }
-
-fn rebook_stranded(client: TestClient, until: Str = "12:00") -> Reply {
-  client.post("/rebookings", json.object().put("until", at(until)).finish())
-}
-
-const nobody_stranded = `{"rebooked":[],"left":[]}`
 
 test "a missed connection is rebooked in one step, and isn't moved back" {
   with_server(() => {
@@ -953,44 +872,6 @@ test "a journey that a split has taken past 8 rides can still be rebooked, but c
     expect ann.get(journey).text_at("status") == "confirmed"
   })
 }
-
-// A long wait is made in jumps, and can end a millisecond short.
-fn wait_until(clock: Str) { wait(at(clock) + 10ms - Clock.now()) }
-
-fn delay(admin: TestClient, train: Str, station: Str, minutes: Int) -> Reply {
-  admin.put("/trains/{train}/stops/{station}/delay", json.object().put("minutes", minutes).finish())
-}
-
-fn report_waiting(client: TestClient, journey: Str, number: Int = 0) -> Reply {
-  client.put("{journey}/meetings/{number}/waiting", "")
-}
-
-fn take_back_report(client: TestClient, journey: Str, number: Int = 0) -> Reply {
-  client.delete("{journey}/meetings/{number}/waiting")
-}
-
-// Runs a scene with the admin, Ann and the path of her journey.
-fn with_journey(rides: List<Ride>, scene: fn(TestClient, TestClient, Str)) {
-  with_server(() => {
-    (admin, ann) = (set_up_railway(), sign_up("ann"))
-    scene(admin, ann, "/journeys/{book(ann, rides).text_at("id")}")
-  })
-}
-
-// Describes the meeting at this path in the reply, as in "uncovered staff-a walk too_little_time".
-fn summary(reply: Reply, path: Str) -> Text {
-  doc = json.parse(reply.json_at(path))
-  var words: List<Text> = [doc.at("status").text(), doc.at("attendant").opt_text() else "nobody"]
-  for field in ["walk", "waiting"] {
-    if reply.json_at(path).contains("\"{field}\":") { words.push(field) }
-  }
-
-  if words.has("waiting") { expect doc.at("waiting").bool() }
-  for problem in doc.at("problems").items() { words.push(problem.text()) }
-  words.join(" ")
-}
-
-const nothing_changed = `{"changed":[]}`
 
 // Red-1 is 10 minutes late at 09:40, and on time again at 09:54.
 fn make_up_delay(admin: TestClient) {
@@ -1190,10 +1071,6 @@ test "a rebooking that races with a report never moves a passenger who was repor
     expect ann.get(journey).text_at("rides.0.train") == train
     expect summary(ann.get(journey), "meetings.0") == "confirmed staff-a waiting"
   })
-}
-
-fn has_rides(journey: Reply, rides: List<Ride>) -> Bool {
-  journey.json_at("rides") == json.encode(rides)
 }
 
 test "a passenger who turns out to be aboard a canceled train is met where it stops" {
