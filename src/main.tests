@@ -10,9 +10,10 @@ import ./samples {
   at, ride, sample_station, sample_stations, sample_trains, split_at_b, train_json, transfer_rides,
 }
 import ./scenes/steps {
-  book, cancel_train, delay, green_train, has_rides, hire, is_canceled, lines, log_in,
-  nobody_stranded, nothing_changed, rebook, rebook_stranded, report_waiting, set_up_railway,
-  shift_json, sign_up, summary, take_back_report, wait_until, with_journey,
+  book, book_journey, cancel_train, change_platform, close_elevator, delay, green_train, has_rides,
+  hire, is_canceled, lines, log_in, nobody_stranded, nothing_changed, rebook, rebook_stranded,
+  report_waiting, restart, set_up_railway, shift_json, sign_up, summary, take_back_report,
+  wait_until, with_journey,
 }
 import ./station { Id }
 
@@ -220,9 +221,7 @@ test "the staff are shown the car, door and times that were entered, and the pas
 }
 
 test "a station's list reaches back an hour, and the dispatchers' a day" {
-  with_server(() => {
-    admin = set_up_railway()
-    expect book(sign_up("ann"), [ride("red-1", "a", "b")]).status() == 201
+  with_journey([ride("red-1", "a", "b")], (admin, _, _) => {
     expect admin.delete("/staff/staff-b").status() == 204
     wait(139m)
     expect lines(admin.get("/stations/b/meetings")) == ["10:20 red-1 platform 1 nobody uncovered"]
@@ -256,9 +255,7 @@ test "a dispatcher who has lost the job can't read passengers' names by repeatin
     dai = sign_up("dai").with_header("idempotency-key", "delay")
     expect admin.put("/staff/dai", `{"job":"dispatcher"}`).status() == 200
     expect book(sign_up("ann"), transfer_rides(), "Ann's mother").status() == 201
-    for _ in 0..2 {
-      expect dai.put("/trains/red-1/stops/b/delay", `{"minutes":1}`).contains("Ann's mother")
-    }
+    for _ in 0..2 { expect delay(dai, "red-1", "b", 1).contains("Ann's mother") }
 
     if each(true, false) {
       expect admin.delete("/staff/dai").status() == 204
@@ -266,75 +263,63 @@ test "a dispatcher who has lost the job can't read passengers' names by repeatin
       expect admin.put("/staff/dai", `{"job":"attendant","station":"c"}`).status() == 200
     }
 
-    expect not dai.put("/trains/red-1/stops/b/delay", `{"minutes":1}`).contains("Ann's mother")
+    expect not delay(dai, "red-1", "b", 1).contains("Ann's mother")
   })
 }
 
 test "a delay reaches the passenger, the station and the dispatcher" {
-  with_server(() => {
-    admin = set_up_railway()
-    ann = sign_up("ann")
-    journey = "/journeys/{book(ann, transfer_rides()).text_at("id")}"
-    expect ann.put("/trains/red-1/stops/b/delay", `{"minutes":5}`).status() == 403
-    expect admin.put("/trains/red-1/stops/d/delay", `{"minutes":5}`).status() == 404
-    expect admin.put("/trains/red-1/stops/b/delay", `{"minutes":-1}`).status() == 400
+  with_journey(transfer_rides(), (admin, ann, journey) => {
+    expect delay(ann, "red-1", "b", 5).status() == 403
+    expect delay(admin, "red-1", "d", 5).status() == 404
+    expect delay(admin, "red-1", "b", -1).status() == 400
 
     expected: List<Text> = [
       "10:25 red-1 platform 1 staff-b confirmed",
       "10:35 blue-1 platform 3 staff-b uncovered",
     ]
-    expect lines(admin.put("/trains/red-1/stops/b/delay", `{"minutes":5}`), "changed") == expected
+    expect lines(delay(admin, "red-1", "b", 5), "changed") == expected
     expect lines(admin.get("/stations/b/meetings")) == expected
     expect lines(admin.get("/uncovered")) == [expected[1]]
     expect ann.get(journey).text_at("status") == "disrupted"
 
     early = admin.put("/trains/red-1/stops/b/delay", `{"minutes":0,"from":"departure"}`)
     expect early.text_at("error") == "times_out_of_order"
-    expect admin.put("/trains/red-1/stops/b/delay", `{"minutes":0}`).status() == 200
+    expect delay(admin, "red-1", "b", 0).status() == 200
     expect lines(admin.get("/uncovered")) == []
       and ann.get(journey).text_at("status") == "confirmed"
   })
 }
 
 test "an attendant who was sent to another platform needs notice, even after a restart" {
-  with_server(() => {
-    admin = set_up_railway()
-    expect book(sign_up("ann"), [ride("red-1", "a", "b")]).status() == 201
-    bob = "/journeys/{book(sign_up("bob"), [ride("blue-1", "b", "d")]).text_at("id")}"
+  with_journey([ride("red-1", "a", "b")], (admin, _, _) => {
+    bob = book_journey(sign_up("bob"), [ride("blue-1", "b", "d")])
     wait(93m)
     if each(true, false) {
-      expect admin.put("/trains/blue-1/stops/b/delay", `{"minutes":30}`).status() == 200
+      expect delay(admin, "blue-1", "b", 30).status() == 200
     } else {
       expect admin.delete("{bob}?missed_ride=0").status() == 204
     }
 
-    if each(true, false) {
-      scenarios.kill()
-      scenarios.start([])
-    }
+    if each(true, false) { restart() }
 
-    expect admin.put("/trains/red-1/stops/b/delay", `{"minutes":17}`).status() == 200
+    expect delay(admin, "red-1", "b", 17).status() == 200
     expect lines(admin.get("/uncovered")) == ["10:37 red-1 platform 1 nobody uncovered"]
     expect admin.get("/uncovered").json_at("items.0.problems") == `["no_attendant"]`
   })
 }
 
 test "a platform change moves the meeting, and the passenger's route with it" {
-  with_server(() => {
-    admin = set_up_railway()
-    ann = sign_up("ann")
-    journey = "/journeys/{book(ann, transfer_rides()).text_at("id")}"
-    path = "/trains/blue-1/stops/b/platform"
-    expect ann.put(path, `{"platform":"2"}`).status() == 403
-    expect admin.put(path, `{"platform":"concourse"}`).text_at("error") == "unknown_platform"
-    expect lines(admin.put(path, `{"platform":"2"}`), "changed")
+  with_journey(transfer_rides(), (admin, ann, journey) => {
+    expect change_platform(ann, "blue-1", "b", "2").status() == 403
+    expect change_platform(admin, "blue-1", "b", "concourse").text_at("error") == "unknown_platform"
+    expect lines(change_platform(admin, "blue-1", "b", "2"), "changed")
       == ["10:35 blue-1 platform 2 staff-b confirmed"]
     expect ann.get(journey).json_at("meetings.2.walk.route")
       == `[{"from":"1","to":"2","minutes":1}]`
 
     // At 10:30 it's too late for either of them to cross the station.
     wait(90m)
-    late = admin.put(path, `{"platform":"3"}`)
+    late = change_platform(admin, "blue-1", "b", "3")
     expect lines(late, "changed").has("10:35 blue-1 platform 3 nobody uncovered")
     expect admin.get("/uncovered").json_at("items.0.problems")
       == `["too_little_time","no_attendant"]`
@@ -342,10 +327,8 @@ test "a platform change moves the meeting, and the passenger's route with it" {
 }
 
 test "closures, shifts, layouts and dismissals all reach the dispatcher's list" {
-  with_server(() => {
-    admin = set_up_railway()
-    expect book(sign_up("ann"), transfer_rides()).status() == 201
-    closure = admin.post("/stations/b/closures", `{"elevator":"west"}`).text_at("id")
+  with_journey(transfer_rides(), (admin, _, _) => {
+    closure = close_elevator(admin, "b", "west").text_at("id")
     expect lines(admin.get("/uncovered")) == ["10:35 blue-1 platform 3 staff-b uncovered"]
     expect admin.delete("/stations/b/closures/{closure}").status() == 204
 
@@ -365,19 +348,16 @@ test "closures, shifts, layouts and dismissals all reach the dispatcher's list" 
 }
 
 test "a journey can be canceled, but not while its passenger may be aboard" {
-  with_server(() => {
-    admin = set_up_railway()
-    ann = sign_up("ann")
-    first = "/journeys/{book(ann, transfer_rides()).text_at("id")}"
+  with_journey(transfer_rides(), (admin, ann, first) => {
     expect sign_up("bo").delete(first).status() == 404
     expect ann.delete(first).status() == 204 and ann.get(first).status() == 404
     expect lines(admin.get("/stations/b/meetings")) == []
 
     // A missed ride doesn't make the earlier ones begin.
-    early = "/journeys/{book(ann, transfer_rides()).text_at("id")}"
+    early = book_journey(ann, transfer_rides())
     expect admin.delete("{early}?missed_ride=1").status() == 204
 
-    second = "/journeys/{book(ann, transfer_rides()).text_at("id")}"
+    second = book_journey(ann, transfer_rides())
     wait(58m)
     expect ann.delete(second).text_at("error") == "already_begun"
     expect admin.delete(second).text_at("error") == "already_begun"
@@ -388,12 +368,9 @@ test "a journey can be canceled, but not while its passenger may be aboard" {
 }
 
 test "a passenger who'll miss a connection changes to a later train while aboard" {
-  with_server(() => {
-    admin = set_up_railway()
-    ann = sign_up("ann")
-    journey = "/journeys/{book(ann, transfer_rides()).text_at("id")}"
+  with_journey(transfer_rides(), (admin, ann, journey) => {
     wait(70m)
-    expect admin.put("/trains/red-1/stops/b/delay", `{"minutes":25}`).status() == 200
+    expect delay(admin, "red-1", "b", 25).status() == 200
 
     // The connection has left, and they're still on the first train.
     wait(26m)
@@ -414,11 +391,8 @@ test "a passenger who'll miss a connection changes to a later train while aboard
 }
 
 test "a passenger whose connection left before they got in can still change it on the platform" {
-  with_server(() => {
-    admin = set_up_railway()
-    ann = sign_up("ann")
-    journey = "/journeys/{book(ann, transfer_rides()).text_at("id")}"
-    expect admin.put("/trains/red-1/stops/b/delay", `{"minutes":25}`).status() == 200
+  with_journey(transfer_rides(), (admin, ann, journey) => {
+    expect delay(admin, "red-1", "b", 25).status() == 200
 
     // They got in at 10:45, and it left at 10:35.
     wait(107m)
@@ -434,10 +408,7 @@ test "a passenger whose connection left before they got in can still change it o
 }
 
 test "a passenger who's off the train can end their journey there only if they can get out" {
-  with_server(() => {
-    admin = set_up_railway()
-    ann = sign_up("ann")
-    journey = "/journeys/{book(ann, transfer_rides()).text_at("id")}"
+  with_journey(transfer_rides(), (admin, ann, journey) => {
     first = [ride("red-1", "a", "b")]
     wait(83m)
 
@@ -449,8 +420,7 @@ test "a passenger who's off the train can end their journey there only if they c
       return
     }
 
-    closure = json.object().put("elevator", elevator).finish()
-    expect admin.post("/stations/b/closures", closure).status() == 201
+    expect close_elevator(admin, "b", elevator).status() == 201
     wait(1m)
     before = ann.get(journey).body
     refusal = rebook(ann, journey, first)
@@ -466,10 +436,7 @@ test "a passenger who's off the train can end their journey there only if they c
 }
 
 test "a passenger who's aboard can get off elsewhere, but only where there's help" {
-  with_server(() => {
-    admin = set_up_railway()
-    ann = sign_up("ann")
-    journey = "/journeys/{book(ann, transfer_rides()).text_at("id")}"
+  with_journey(transfer_rides(), (admin, ann, journey) => {
     wait(65m)
     before = ann.get(journey).body
     for id in ["b", "c"] {
@@ -498,9 +465,7 @@ test "a passenger who's aboard can get off elsewhere, but only where there's hel
 }
 
 test "a ride that was missed isn't confirmed again, and gets a suggestion" {
-  with_server(() => {
-    admin = set_up_railway()
-    journey = "/journeys/{book(sign_up("ann"), transfer_rides()).text_at("id")}"
+  with_journey(transfer_rides(), (admin, _, journey) => {
     wait(100m)
 
     // The ride before it still stands.
@@ -533,16 +498,14 @@ test "a refusal says what's missing, and suggests trains that can be booked" {
 }
 
 test "a dispatcher takes an attendant from one passenger for another who's aboard" {
-  with_server(() => {
-    admin = set_up_railway()
-    (ann, bo) = (sign_up("ann"), sign_up("bo"))
-    aboard = book(ann, [ride("red-1", "a", "b")]).text_at("id")
+  with_journey([ride("red-1", "a", "b")], (admin, ann, aboard) => {
+    bo = sign_up("bo")
     expect book(bo, [ride("blue-1", "b", "d")]).status() == 201
     wait(70m)
-    expect lines(admin.put("/trains/red-1/stops/b/delay", `{"minutes":12}`), "changed")
+    expect lines(delay(admin, "red-1", "b", 12), "changed")
       == ["10:00 red-1 platform 1 staff-a on_hold", "10:32 red-1 platform 1 nobody uncovered"]
 
-    path = "/journeys/{aboard}/meetings/1/attendant"
+    path = "{aboard}/meetings/1/attendant"
     expect ann.put(path, `{"attendant":"staff-b"}`).status() == 403
     expect admin.put(path, `{"attendant":"staff-c"}`).text_at("error") == "unavailable"
     expect lines(admin.put(path, `{"attendant":"staff-b"}`), "changed") == [
@@ -554,16 +517,14 @@ test "a dispatcher takes an attendant from one passenger for another who's aboar
 }
 
 test "a dispatcher can put an attendant on a boarding that seems out of reach" {
-  with_server(() => {
-    admin = set_up_railway()
-    (ann, bo) = (sign_up("ann"), sign_up("bo"))
-    expect book(ann, [ride("red-1", "a", "b")]).status() == 201
-    stuck = book(bo, [ride("blue-1", "b", "d")]).text_at("id")
-    expect admin.post("/stations/b/closures", `{"elevator":"west"}`).status() == 201
-    expect lines(admin.put("/trains/red-1/stops/b/delay", `{"minutes":12}`), "changed")
+  with_journey([ride("red-1", "a", "b")], (admin, _, _) => {
+    bo = sign_up("bo")
+    stuck = book_journey(bo, [ride("blue-1", "b", "d")])
+    expect close_elevator(admin, "b", "west").status() == 201
+    expect lines(delay(admin, "red-1", "b", 12), "changed")
       == ["10:32 red-1 platform 1 staff-b confirmed", "10:35 blue-1 platform 3 nobody uncovered"]
 
-    reply = admin.put("/journeys/{stuck}/meetings/0/attendant", `{"attendant":"staff-b"}`)
+    reply = admin.put("{stuck}/meetings/0/attendant", `{"attendant":"staff-b"}`)
     expect reply.status() == 200
     expect lines(reply, "changed") == [
       "10:00 red-1 platform 1 staff-a on_hold",
@@ -583,11 +544,11 @@ test "a passenger who cancels can free the attendant at a missed connection to m
     }
 
     expect book(ann, [ride("red-1", "a", "b"), ride("green", "b", "d")]).status() == 201
-    in_the_way = book(bob, [ride("white", "b", "d")]).text_at("id")
-    expect admin.put("/trains/red-1/stops/b/delay", `{"minutes":15}`).status() == 200
+    in_the_way = book_journey(bob, [ride("white", "b", "d")])
+    expect delay(admin, "red-1", "b", 15).status() == 200
     expect lines(admin.get("/uncovered"))[0] == "10:35 red-1 platform 1 nobody uncovered"
 
-    expect bob.delete("/journeys/{in_the_way}").status() == 204
+    expect bob.delete(in_the_way).status() == 204
     expect lines(admin.get("/stations/b/meetings"))
       == ["10:35 red-1 platform 1 staff-b confirmed", "10:40 green platform 3 nobody uncovered"]
   })
@@ -597,14 +558,13 @@ test "a passenger who cancels can lift a hold that reached back to another's fir
   with_server(() => {
     admin = set_up_railway()
     (ann, bob) = (sign_up("ann"), sign_up("bob"))
-    expect admin.post("/stations/b/closures", `{"elevator":"east"}`).status() == 201
-    booked = book(ann, [ride("red-1", "a", "b"), ride("red-2", "b", "c")])
-    journey = "/journeys/{booked.text_at("id")}"
+    expect close_elevator(admin, "b", "east").status() == 201
+    journey = book_journey(ann, [ride("red-1", "a", "b"), ride("red-2", "b", "c")])
     expect admin.put("/trains/green", train_json([("c", "1", "11:20"), ("d", "1", "11:40")]))
         .status()
       == 200
-    in_the_way = book(bob, [ride("green", "c", "d")]).text_at("id")
-    expect admin.put("/trains/red-2/stops/c/delay", `{"minutes":10}`).status() == 200
+    in_the_way = book_journey(bob, [ride("green", "c", "d")])
+    expect delay(admin, "red-2", "c", 10).status() == 200
     expect lines(ann.get(journey), "meetings") == [
       "10:00 red-1 platform 1 staff-a on_hold",
       "10:20 red-1 platform 1 staff-b uncovered",
@@ -612,23 +572,20 @@ test "a passenger who cancels can lift a hold that reached back to another's fir
       "11:20 red-2 platform 1 nobody uncovered",
     ]
 
-    expect bob.delete("/journeys/{in_the_way}").status() == 204
+    expect bob.delete(in_the_way).status() == 204
     expect ann.get(journey).text_at("status") == "confirmed"
   })
 }
 
 test "a dispatcher's pick outlasts a restart, even of the attendant that a boarding had already" {
-  with_server(() => {
-    admin = set_up_railway()
-    expect book(sign_up("ann"), [ride("red-1", "a", "b")]).status() == 201
-    bob = book(sign_up("bob"), [ride("blue-1", "b", "d")]).text_at("id")
-    picked = admin.put("/journeys/{bob}/meetings/0/attendant", `{"attendant":"staff-b"}`)
+  with_journey([ride("red-1", "a", "b")], (admin, _, _) => {
+    bob = book_journey(sign_up("bob"), [ride("blue-1", "b", "d")])
+    picked = admin.put("{bob}/meetings/0/attendant", `{"attendant":"staff-b"}`)
     expect lines(picked, "changed") == []
-    expect admin.put("/trains/red-1/stops/b/delay", `{"minutes":12}`).status() == 200
+    expect delay(admin, "red-1", "b", 12).status() == 200
 
-    scenarios.kill()
-    scenarios.start([])
-    expect admin.post("/stations/b/closures", `{"elevator":"west"}`).status() == 201
+    restart()
+    expect close_elevator(admin, "b", "west").status() == 201
     expect lines(admin.get("/uncovered"))
       == ["10:32 red-1 platform 1 nobody uncovered", "10:35 blue-1 platform 3 staff-b uncovered"]
   })
@@ -646,10 +603,8 @@ fn set_up_railway_with_cars() -> TestClient {
 }
 
 test "a canceled train's meetings stay on the lists as uncovered, and it can't be booked" {
-  with_server(() => {
-    admin = set_up_railway()
-    (ann, bob) = (sign_up("ann"), sign_up("bob"))
-    journey = "/journeys/{book(ann, [ride("red-1", "a", "c")]).text_at("id")}"
+  with_journey([ride("red-1", "a", "c")], (admin, ann, journey) => {
+    bob = sign_up("bob")
     wait(30m)
     for client in [ann, log_in("staff-a")] {
       expect cancel_train(client, "red-1", "a").status() == 403
@@ -669,10 +624,7 @@ test "a canceled train's meetings stay on the lists as uncovered, and it can't b
     expect is_canceled(reply, "changed.0") and is_canceled(reply, "changed.1")
     expect lines(cancel_train(admin, "red-1", "a"), "changed") == []
 
-    if each(true, false) {
-      scenarios.kill()
-      scenarios.start([])
-    }
+    if each(true, false) { restart() }
 
     expect ann.get("/trains/red-1").text_at("canceled_from") == "a"
     expect lines(admin.get("/uncovered")) == expected
@@ -700,7 +652,7 @@ test "a canceled ride keeps its space but not its attendants, and is restored by
   with_server(() => {
     admin = set_up_railway_with_cars()
     ann = sign_up("ann")
-    journey = "/journeys/{book(ann, [ride("red-1", "a", "c")]).text_at("id")}"
+    journey = book_journey(ann, [ride("red-1", "a", "c")])
     wait(30m)
     expect cancel_train(admin, "red-1", "b").status() == 200
     shown = ann.get(journey)
@@ -721,11 +673,9 @@ test "a canceled ride keeps its space but not its attendants, and is restored by
 }
 
 test "a delay doesn't list a canceled connection as changed" {
-  with_server(() => {
-    admin = set_up_railway()
-    expect book(sign_up("ann"), transfer_rides()).status() == 201
+  with_journey(transfer_rides(), (admin, _, _) => {
     expect cancel_train(admin, "blue-1", "b").int_at("changed.size") == 3
-    expect lines(admin.put("/trains/red-1/stops/b/delay", `{"minutes":3}`), "changed")
+    expect lines(delay(admin, "red-1", "b", 3), "changed")
       == ["10:23 red-1 platform 1 staff-b confirmed"]
   })
 }
@@ -734,7 +684,7 @@ test "a passenger who's aboard is met where their train stops short, unless that
   with_server(() => {
     admin = set_up_railway_with_cars()
     ann = sign_up("ann")
-    journey = "/journeys/{book(ann, [ride("red-1", "a", "c")]).text_at("id")}"
+    journey = book_journey(ann, [ride("red-1", "a", "c")])
     wait(70m)
     expect lines(cancel_train(admin, "red-1", "b"), "changed") == [
       "10:20 red-1 platform 1 staff-b confirmed",
@@ -748,8 +698,7 @@ test "a passenger who's aboard is met where their train stops short, unless that
     expect shown.text_at("meetings.1.walk.route.1.to") == "gate"
     expect is_canceled(shown, "meetings.2") and is_canceled(shown, "meetings.3")
 
-    scenarios.kill()
-    scenarios.start([])
+    restart()
     (delay, ride_count) = each((2m, 1), (12m, 2))
     wait(delay)
     expect lines(admin.delete("/trains/red-1/cancellation"), "changed").last()
@@ -759,12 +708,9 @@ test "a passenger who's aboard is met where their train stops short, unless that
 }
 
 test "a missed connection is rebooked in one step, and isn't moved back" {
-  with_server(() => {
-    admin = set_up_railway()
-    ann = sign_up("ann")
-    journey = "/journeys/{book(ann, transfer_rides()).text_at("id")}"
+  with_journey(transfer_rides(), (admin, ann, journey) => {
     wait(30m)
-    expect admin.put("/trains/red-1/stops/b/delay", `{"minutes":8}`).status() == 200
+    expect delay(admin, "red-1", "b", 8).status() == 200
     for client in [ann, log_in("staff-a")] { expect rebook_stranded(client).status() == 403 }
     expect rebook_stranded(admin, "10:34").body == nobody_stranded
     expect not ann.get(journey).contains("rebooked_from")
@@ -776,9 +722,8 @@ test "a missed connection is rebooked in one step, and isn't moved back" {
     expect lines(admin.get("/stations/d/meetings")) == ["11:25 blue-2 platform 1 staff-d confirmed"]
     expect rebook_stranded(admin).body == nobody_stranded
 
-    expect admin.put("/trains/red-1/stops/b/delay", `{"minutes":0}`).status() == 200
-    scenarios.kill()
-    scenarios.start([])
+    expect delay(admin, "red-1", "b", 0).status() == 200
+    restart()
     expect ann.get(journey).json_at("rides") == json.encode(later)
     expect ann.get(journey).json_at("rebooked_from") == json.encode(transfer_rides())
 
@@ -791,10 +736,7 @@ test "a missed connection is rebooked in one step, and isn't moved back" {
 }
 
 test "a passenger who can't be rebooked is listed as left, just as they were" {
-  with_server(() => {
-    admin = set_up_railway()
-    ann = sign_up("ann")
-    journey = "/journeys/{book(ann, [ride("red-2", "a", "c")]).text_at("id")}"
+  with_journey([ride("red-2", "a", "c")], (admin, ann, journey) => {
     expect cancel_train(admin, "red-2", "a").status() == 200
     before = ann.get(journey).body
     reply = rebook_stranded(admin)
@@ -804,10 +746,8 @@ test "a passenger who can't be rebooked is listed as left, just as they were" {
 }
 
 test "rebookings that race with a booking move a passenger once, and share no attendant" {
-  with_server(() => {
-    admin = set_up_railway()
-    (ann, bob) = (sign_up("ann"), sign_up("bob"))
-    expect book(ann, [ride("red-1", "a", "c")]).status() == 201
+  with_journey([ride("red-1", "a", "c")], (admin, _, _) => {
+    bob = sign_up("bob")
     expect cancel_train(admin, "red-1", "a").status() == 200
     replies = simulate(only: [], () => tasks.map_index(3, i => {
       if i == 0 { book(bob, [ride("red-2", "a", "b")], "Bob") } else { rebook_stranded(admin) }
@@ -835,7 +775,7 @@ fn book_eight_rides(admin: TestClient, passenger: TestClient) -> Text {
     rides.push(ride("hop-{number}", from, to))
   }
 
-  "/journeys/{book(passenger, rides).text_at("id")}"
+  book_journey(passenger, rides)
 }
 
 test "a journey that a split has taken past 8 rides can still be rebooked, but can't grow" {
@@ -890,8 +830,7 @@ test "a report confirms a boarding that seemed out of reach, and no rebooking mo
     expect summary(reply, "changed.0") == "confirmed staff-a waiting"
     expect admin.get("/stations/a/meetings").json_at("items") == reply.json_at("changed")
 
-    scenarios.kill()
-    scenarios.start([])
+    restart()
     expect admin.get("/stations/a/meetings").json_at("items") == reply.json_at("changed")
     expect admin.get("/uncovered").json_at("items") == "[]"
     expect rebook_stranded(admin).body == nobody_stranded
@@ -915,7 +854,7 @@ test "a passenger who's waiting stays confirmed when the train makes up time or 
     wait_until("09:54")
     expect summary(delay(admin, "red-1", "a", 0), "changed.0") == "confirmed staff-a waiting"
     wait_until("09:55")
-    expect admin.post("/stations/a/closures", `{"elevator":"east"}`).status() == 201
+    expect close_elevator(admin, "a", "east").status() == 201
     expect summary(ann.get(journey), "meetings.0") == "confirmed staff-a waiting"
   })
 }
@@ -1019,8 +958,8 @@ test "a passenger who's waiting isn't confirmed on another platform without a wa
     reported = report_waiting(admin, journey, 2)
     expect reported.int_at("changed.size") == 1
     expect summary(reported, "changed.0") == "confirmed staff-b waiting"
-    expect admin.post("/stations/b/closures", `{"elevator":"west"}`).status() == 201
-    expect admin.put("/trains/blue-1/stops/b/platform", `{"platform":"2"}`).status() == 200
+    expect close_elevator(admin, "b", "west").status() == 201
+    expect change_platform(admin, "blue-1", "b", "2").status() == 200
     expect summary(admin.get(journey), "meetings.2") == "uncovered staff-b walk no_step_free_route"
     expect take_back_report(admin, journey, 2).status() == 404
     expect report_waiting(admin, journey, 2).status() == 200
@@ -1079,10 +1018,7 @@ test "a passenger who turns out to be aboard a canceled train is met where it st
     expect delay(admin, "red-1", "a", 15).status() == 200
     wait_until("10:08")
     expect cancel_train(admin, "red-1", "b").status() == 200
-    if each(true, false) {
-      scenarios.kill()
-      scenarios.start([])
-    }
+    if each(true, false) { restart() }
 
     wait_until("10:09")
     expect delay(admin, "red-1", "a", 0).status() == 200
@@ -1134,8 +1070,7 @@ fn with_green_connection(scene: fn(TestClient, TestClient, Str)) {
     expect admin.post("/stations/b/shifts", shift_json("spare-b", "09:00", "13:00")).status() == 201
     stops: List<(Id, Id, Str)> = [("b", "3", "10:35"), ("c", "1", "10:55"), ("d", "1", "11:15")]
     expect admin.put("/trains/green-1", train_json(stops)).status() == 200
-    booked = book(ann, [ride("red-1", "a", "b"), ride("green-1", "b", "d")])
-    scene(admin, ann, "/journeys/{booked.text_at("id")}")
+    scene(admin, ann, book_journey(ann, [ride("red-1", "a", "b"), ride("green-1", "b", "d")]))
   })
 }
 
@@ -1221,8 +1156,7 @@ test "a passenger who was helped off isn't put back on by a correction that leav
     expect cancel_train(admin, "red-1", "b").status() == 200
     wait_until("10:28")
     expect delay(admin, "red-1", "b", minutes).status() == 200
-    scenarios.kill()
-    scenarios.start([])
+    restart()
     expect admin.delete("/trains/red-1/cancellation").status() == 200
     expect has_rides(ann.get(journey), rides)
     listed = admin.get("/uncovered")
@@ -1238,7 +1172,7 @@ test "a passenger who was helped off isn't put back on by a correction that leav
 fn shut_in_on_platform(admin: TestClient, journey: Str) {
   wait_until("09:45")
   expect report_waiting(admin, journey).status() == 200
-  expect admin.post("/stations/a/closures", `{"elevator":"east"}`).status() == 201
+  expect close_elevator(admin, "a", "east").status() == 201
   expect cancel_train(admin, "red-1", "a").status() == 200
   wait_until("09:46")
 }
@@ -1266,7 +1200,7 @@ test "a rebooking carries a report over to the next train only once one for it w
 
 test "a rebooking doesn't carry a report over to a train from another platform" {
   with_journey([ride("red-1", "a", "c")], (admin, _, journey) => {
-    expect admin.put("/trains/red-2/stops/a/platform", `{"platform":"2"}`).status() == 200
+    expect change_platform(admin, "red-2", "a", "2").status() == 200
     shut_in_on_platform(admin, journey)
     expect rebook_stranded(admin).int_at("left.size") == 1
   })
@@ -1296,7 +1230,7 @@ test "a transfer that's too tight says so only while it has a route" {
     wait_until("09:30")
     expect delay(admin, "red-1", "b", 5).status() == 200
     expect summary(ann.get(journey), "meetings.2") == "uncovered staff-b walk too_little_time"
-    closure = admin.post("/stations/b/closures", `{"elevator":"west"}`).text_at("id")
+    closure = close_elevator(admin, "b", "west").text_at("id")
     expect summary(ann.get(journey), "meetings.2") == "uncovered staff-b walk no_step_free_route"
     expect admin.delete("/stations/b/closures/{closure}").status() == 204
     expect summary(ann.get(journey), "meetings.2") == "uncovered staff-b walk too_little_time"
@@ -1310,8 +1244,8 @@ test "a report that's taken back no longer shows that the passenger is off the e
     wait_until("10:23")
     expect take_back_report(admin, journey, 2).status() == 200
     wait_until("10:24")
-    expect admin.post("/stations/b/closures", `{"elevator":"west"}`).status() == 201
-    expect admin.put("/trains/blue-1/stops/b/platform", `{"platform":"2"}`).status() == 200
+    expect close_elevator(admin, "b", "west").status() == 201
+    expect change_platform(admin, "blue-1", "b", "2").status() == 200
     expect summary(ann.get(journey), "meetings.2") == "uncovered staff-b walk no_step_free_route"
 
     // She isn't in yet, so she can't have set out.
@@ -1325,7 +1259,7 @@ test "a report at a transfer carries over in a rebooking, and goes if that train
     wait_until("10:21")
     expect report_waiting(admin, journey, 2).status() == 200
     wait_until("10:25")
-    expect admin.post("/stations/b/closures", `{"elevator":"west"}`).status() == 201
+    expect close_elevator(admin, "b", "west").status() == 201
     expect cancel_train(admin, "blue-1", "b").status() == 200
     later = [ride("red-1", "a", "b"), ride("blue-2", "b", "d")]
     expect rebook(ann, journey, later).status() == 409
@@ -1335,7 +1269,7 @@ test "a report at a transfer carries over in a rebooking, and goes if that train
     expect summary(shown, "meetings.2") == "confirmed staff-b waiting"
 
     wait_until("10:30")
-    expect admin.put("/trains/blue-2/stops/b/platform", `{"platform":"2"}`).status() == 200
+    expect change_platform(admin, "blue-2", "b", "2").status() == 200
     expect summary(ann.get(journey), "meetings.2") == "uncovered staff-b walk no_step_free_route"
   })
 }
@@ -1397,8 +1331,8 @@ test "bookings, a delay and a closure that race leave nothing confirmed that sho
     ann = sign_up("ann")
     statuses = simulate(only: [], () => tasks.map_index(3, i => match i {
       0 => book(ann, transfer_rides()).status()
-      1 => admin.put("/trains/red-1/stops/a/delay", `{"minutes":10}`).status()
-      else => admin.post("/stations/b/closures", `{"elevator":"west"}`).status()
+      1 => delay(admin, "red-1", "a", 10).status()
+      else => close_elevator(admin, "b", "west").status()
     }))
 
     expect statuses[1..] == [200, 201] and statuses[0] is 201 | 409
@@ -1417,7 +1351,7 @@ test "whatever fails, a journey and a delay are each saved whole, and a retry bo
     admin = set_up_railway()
     ann = sign_up("ann").with_header("idempotency-key", "trip")
     (booked, delayed) = simulate(() => {
-      (book(ann, transfer_rides()), admin.put("/trains/blue-1/stops/b/delay", `{"minutes":7}`))
+      (book(ann, transfer_rides()), delay(admin, "blue-1", "b", 7))
     })
 
     is_saved = ann.get("/journeys").int_at("items.size") == 1
@@ -1460,9 +1394,9 @@ fn set_up_passenger(name: Str) -> Customer {
   (passenger, spare, admin) = (sign_up(name), log_in(name), log_in("admin"))
   turn = if name == access_test.names[0] { 1 } else { 2 }
   rides: List<Ride> = [ride("red-{turn}", "a", "b"), ride("blue-{turn}", "b", "d")]
-  dropped = book(passenger, rides, name).text_at("id")
-  expect passenger.delete("/journeys/{dropped}").status() == 204
-  journey = "/journeys/{book(passenger, rides, name).text_at("id")}"
+  dropped = book_journey(passenger, rides, name)
+  expect passenger.delete(dropped).status() == 204
+  journey = book_journey(passenger, rides, name)
   expect rebook(passenger, journey, rides).status() == 200
 
   // These give the searches a working request for each of the dispatchers' routes.
@@ -1470,9 +1404,9 @@ fn set_up_passenger(name: Str) -> Customer {
   expect report_waiting(admin, journey).status() == 200
   expect take_back_report(admin, journey).status() == 200
   expect report_waiting(admin, journey).status() == 200
-  expect admin.put("/trains/red-1/stops/b/delay", `{"minutes":2}`).status() == 200
-  expect admin.put("/trains/blue-1/stops/b/platform", `{"platform":"2"}`).status() == 200
-  expect admin.post("/stations/c/closures", `{"elevator":"west"}`).status() == 201
+  expect delay(admin, "red-1", "b", 2).status() == 200
+  expect change_platform(admin, "blue-1", "b", "2").status() == 200
+  expect close_elevator(admin, "c", "west").status() == 201
   expect admin.put("/trains/extra-{name}", train_json([("c", "1", "11:00"), ("d", "2", "11:09")]))
       .status()
     == 200
@@ -1544,7 +1478,7 @@ test "a passenger who's refused can't tell whose journey is in the way" {
     )
 
     expect book(bo, transfer_rides(), "Bo").status() == 409
-    own = "/journeys/{book(bo, [ride("red-2", "a", "b")], "Bo").text_at("id")}"
+    own = book_journey(bo, [ride("red-2", "a", "b")], "Bo")
     expect rebook(bo, own, transfer_rides()).status() == 409
   })
 }
@@ -1555,11 +1489,9 @@ test "no sequence of requests breaks a rule" (seed: request_search.Seed) {
 }
 
 test "what has been over for 30 days is removed, but not a closure that still lasts" {
-  with_server(() => {
-    admin = set_up_railway()
-    journey = "/journeys/{book(sign_up("ann"), transfer_rides()).text_at("id")}"
+  with_journey(transfer_rides(), (admin, _, journey) => {
     _ = admin.post("/stations/c/closures", `{"elevator":"east","ends":"2027-03-01T12:00:00Z"}`)
-    _ = admin.post("/stations/c/closures", `{"elevator":"west"}`)
+    _ = close_elevator(admin, "c", "west")
     wait(30 * 24h)
     later = log_in("admin")
     expect later.get(journey).status() == 200 and later.get("/trains/red-1").status() == 200

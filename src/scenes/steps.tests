@@ -44,7 +44,7 @@ pub fn set_up_railway() -> TestClient {
 pub fn with_journey(rides: List<Ride>, scene: fn(TestClient, TestClient, Str)) {
   with_server(() => {
     (admin, ann) = (set_up_railway(), sign_up("ann"))
-    scene(admin, ann, "/journeys/{book(ann, rides).text_at("id")}")
+    scene(admin, ann, book_journey(ann, rides))
   })
 }
 
@@ -63,18 +63,44 @@ pub const green_train = """
 // A long wait is made in jumps, and can end a millisecond short.
 pub fn wait_until(clock: Str) { wait(at(clock) + 10ms - Clock.now()) }
 
+// Kills the server, and starts it again on the same data.
+pub fn restart() {
+  scenarios.kill()
+  scenarios.start([])
+}
+
 // Requests
 
 pub fn book(passenger: TestClient, rides: List<Ride>, name: Str = "Ann") -> Reply {
   passenger.post("/journeys", json.object().put("name", name).put("rides", rides).finish())
 }
 
+// Books rides that have to be accepted, and returns the journey's path.
+pub fn book_journey(passenger: TestClient, rides: List<Ride>, name: Str = "Ann") -> Text {
+  booked = book(passenger, rides, name)
+  expect booked.status() == 201
+  "/journeys/{booked.text_at("id")}"
+}
+
 pub fn rebook(client: TestClient, journey: Str, rides: List<Ride>, query: Str = "") -> Reply {
   client.put("{journey}/rides{query}", json.object().put("rides", rides).finish())
 }
 
-pub fn delay(admin: TestClient, train: Str, station: Str, minutes: Int) -> Reply {
-  admin.put("/trains/{train}/stops/{station}/delay", json.object().put("minutes", minutes).finish())
+pub fn delay(client: TestClient, train: Str, station: Str, minutes: Int) -> Reply {
+  client.put(
+    "/trains/{train}/stops/{station}/delay",
+    json.object().put("minutes", minutes).finish(),
+  )
+}
+
+pub fn change_platform(client: TestClient, train: Str, station: Str, platform: Str) -> Reply {
+  body = json.object().put("platform", platform).finish()
+  client.put("/trains/{train}/stops/{station}/platform", body)
+}
+
+// Closes it from now on, with no end.
+pub fn close_elevator(client: TestClient, station: Str, elevator: Str) -> Reply {
+  client.post("/stations/{station}/closures", json.object().put("elevator", elevator).finish())
 }
 
 pub fn cancel_train(client: TestClient, train: Str, from: Str) -> Reply {
