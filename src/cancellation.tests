@@ -2,15 +2,16 @@ import ./aboard
 import ./booking { Ride }
 import ./changes { set_cancellation }
 import ./rebooking
-import ./roster { Shift }
 import ./samples {
-  at, book, change_platform, delay, during, gaps_on_changing, lines, railway_with, ride,
-  sample_railway, split_at_b, with_one_ride, with_transfer,
+  at, book, change_platform, delay, gaps_on_changing, lines, railway_with, ride, sample_railway,
+  shift, split_at_b, with_one_ride, with_transfer,
 }
 import ./state { State }
 import ./step_free { Closure }
 import ./train { DelayMinutes }
 import ./waiting
+
+// Rides that are canceled whole
 
 test "a passenger whose connection is canceled needs a way out, until it's restored" {
   var state = with_transfer()
@@ -39,8 +40,7 @@ test "a canceled ride follows a delay, and takes no attendant who comes on shift
   var state = with_transfer()
   set_cancellation(edit state, "red-1", "a", at("09:30"))
   delay(edit state, "red-1", "a", 2, "09:30")
-  shift = Shift { attendant: "b2", period: during("09:00", "13:00") }
-  changes.add_shift(edit state, "b", "b2", shift, at("09:30"))
+  changes.add_shift(edit state, "b", "b2", shift("b2"), at("09:30"))
   expect lines(state, "ann")[..2] == ["10:02 nobody uncovered", "10:22 nobody uncovered"]
 }
 
@@ -94,6 +94,20 @@ test "a way out that a passenger may have taken is remembered through a mistaken
 }
 
 fn rides(state: State) -> List<Ride> { booking.rides_of(state.meetings_of("ann")) }
+
+test "a walk to a restored ride has only the time that's left" {
+  var state = with_transfer()
+  set_cancellation(edit state, "blue-1", "b", at("10:23"))
+  (clock, expected) = each<(Str, List<meeting.Problem>)>(
+    ("10:25", []),
+    ("10:26", [:too_little_time]),
+    ("10:40", [:too_little_time, :no_attendant]),
+  )
+  set_cancellation(edit state, "blue-1", none, at(clock))
+  expect state.meeting(("ann", 2)).problems() == expected
+}
+
+// Splitting a ride, and joining it again
 
 test "a ride is split once it has begun, however late the cancellation comes" {
   var state = with_one_ride()
@@ -154,17 +168,7 @@ test "canceling from the same station again doesn't split a ride that was cancel
   expect rides(state) == [ride("red-1", "a", "c")]
 }
 
-test "a walk to a restored ride has only the time that's left" {
-  var state = with_transfer()
-  set_cancellation(edit state, "blue-1", "b", at("10:23"))
-  (clock, expected) = each<(Str, List<meeting.Problem>)>(
-    ("10:25", []),
-    ("10:26", [:too_little_time]),
-    ("10:40", [:too_little_time, :no_attendant]),
-  )
-  set_cancellation(edit state, "blue-1", none, at(clock))
-  expect state.meeting(("ann", 2)).problems() == expected
-}
+// Deciding again after a delay
 
 test "a delay splits a ride that was canceled whole just if it had begun by then" {
   var state = with_one_ride()
@@ -264,6 +268,8 @@ test "a reported connection is split once its time has come, whatever is said of
   delay(edit state, "red-1", "b", 25, "10:40")
   expect lines(state, "ann")[3] == expected
 }
+
+// A passenger who has been helped off
 
 // Ann is helped off at b at 10:25.
 fn helped_off_at_b() -> State {

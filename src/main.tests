@@ -1,4 +1,5 @@
-// These tests run the real server on a simulated network, disk and clock.
+// These tests run the real server on a simulated network, disk and clock. They're about the whole
+// of it: races, crashes, privacy and old data. Those about one feature are in scenes/.
 import json
 import tasks
 import server/access_test { Customer }

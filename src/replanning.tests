@@ -2,14 +2,14 @@ import ./booking { Wish }
 import ./changes
 import ./roster { Shift }
 import ./samples {
-  at, book, change_rides, delay, during, lines, ride, sample_railway, sample_train, transfer_rides,
-  with_transfer,
+  at, book, change_rides, delay, during, lines, ride, sample_railway, sample_train, shift,
+  transfer_rides, with_transfer,
 }
 import ./step_free { Closure }
 import ./train { DelayMinutes }
 
 fn add_shift(edit state: State, station: Str, attendant: Str) {
-  state.shifts.put((station, attendant), Shift { attendant, period: during("09:00", "13:00") })
+  state.shifts.put((station, attendant), shift(attendant))
 }
 
 // The attendant at b meets one passenger at 10:20, and another at 10:35.
@@ -19,6 +19,8 @@ fn two_passengers() -> State {
   book(edit state, "blue", [ride("blue-1", "b", "d")])
   state
 }
+
+// Following a delay
 
 test "a delayed meeting keeps its attendant if they're still free" {
   var state = two_passengers()
@@ -87,6 +89,8 @@ test "nobody is given a meeting that they haven't the time to reach" {
   delay(edit state, "red-1", "b", 9, "10:25")
   expect lines(state, "red") == ["10:00 a1 on_hold", "10:29 nobody uncovered"]
 }
+
+// An attendant who has left the platform
 
 test "an attendant who has been to another platform since a train was due needs notice to go back" {
   // b1 was on platform 3 until 10:37, and it's 2 minutes from platform 1.
@@ -197,12 +201,7 @@ test "an attendant who has had no reason to leave the platform needs no notice" 
   expect lines(state, "red")[1] == "10:42 b1 confirmed"
 }
 
-test "an attendant helps a passenger off, and doesn't wait at the connection that they'll miss" {
-  var state = with_transfer()
-  delay(edit state, "red-1", "b", 10, each("09:30", "10:26"))
-  expect lines(state, "ann")[..3]
-    == ["10:00 a1 confirmed", "10:30 b1 confirmed", "10:35 nobody uncovered"]
-}
+// A train that comes forward
 
 test "a meeting that comes forward needs notice, even on the same platform" {
   var state = sample_railway()
@@ -241,6 +240,15 @@ test "an arrival that's corrected afterward doesn't hurry the passenger out to t
   delay(edit state, "red-1", "b", 10)
   delay(edit state, "red-1", "b", 5, "10:45")
   expect not state.meeting(("red", 1)).is_blocked()
+}
+
+// Taking an attendant from a boarding that can't be reached
+
+test "an attendant helps a passenger off, and doesn't wait at the connection that they'll miss" {
+  var state = with_transfer()
+  delay(edit state, "red-1", "b", 10, each("09:30", "10:26"))
+  expect lines(state, "ann")[..3]
+    == ["10:00 a1 confirmed", "10:30 b1 confirmed", "10:35 nobody uncovered"]
 }
 
 test "an attendant who's taken from a missed connection needs notice" {
@@ -358,6 +366,8 @@ test "a boarding that's out of reach keeps its attendant if it's not in the alig
   expect lines(state, "ann")[1..3] == ["10:28 b1 confirmed", "10:40 b1 uncovered"]
 }
 
+// Who gets an attendant first
+
 test "an attendant who comes free goes to an alighting that can take them, before any boarding" {
   var state = with_uncovered_alighting()
   state.shifts.put(("b", "b2"), Shift { attendant: "b2", period: during("10:00", "11:00") })
@@ -393,13 +403,7 @@ test "an attendant who comes free goes to an alighting first, and then to the ea
   book(edit state, "red", [ride("red-1", "a", "b")])
   book(edit state, "green", [green])
   changes.remove_shifts(edit state, [("b", "b1"), ("b", "b2")], at("09:10"))
-  changes.add_shift(
-    edit state,
-    "b",
-    "b3",
-    Shift { attendant: "b3", period: during("09:00", "13:00") },
-    at("09:20"),
-  )
+  changes.add_shift(edit state, "b", "b3", shift("b3"), at("09:20"))
   expect state.meetings_with("b3", "b", during("10:00", "11:00")).map(key => key.0) == [winner]
 }
 

@@ -2,7 +2,9 @@
 // would notice if a rule were weakened.
 import ./changes
 import ./roster { Shift }
-import ./samples { at, book, delay, during, ride, sample_railway, sample_station, transfer_rides }
+import ./samples {
+  at, book, delay, during, ride, sample_railway, sample_station, shift, transfer_rides,
+}
 import ./state { Employee }
 import ./station { Station }
 import ./train { Space }
@@ -249,9 +251,7 @@ test "a meeting whose time has come stays at its door, unless a dispatcher moves
 
 // Each station has a second attendant, such as a2.
 fn with_spare_staff(take state: State) -> State {
-  for id in samples.sample_stations {
-    state.shifts.put((id, "{id}2"), Shift { attendant: "{id}2", period: during("09:00", "13:00") })
-  }
+  for id in samples.sample_stations { state.shifts.put((id, "{id}2"), shift("{id}2")) }
 
   state
 }

@@ -1,14 +1,20 @@
 import ./booking { Wish }
 import ./changes
 import ./rebooking
-import ./roster { Shift }
 import ./samples {
-  at, book, change_platform, change_rides, delay, during, gaps_on_changing, lines, ride,
-  sample_railway, sample_train, transfer_rides, wish_to_change, with_one_ride, with_transfer,
+  at, book, change_platform, change_rides, delay, gaps_on_changing, lines, ride, sample_railway,
+  sample_train, shift, transfer_rides, wish_to_change, with_one_ride, with_transfer,
 }
 import ./step_free { Closure }
 import ./suggestion
 import ./train { DelayMinutes }
+
+fn close(edit state: State, station: Str, elevator: Text, clock: Str) {
+  closure = Closure { elevator, starts: at(clock), ends: none }
+  changes.add_closure(edit state, station, elevator, closure, at(clock))
+}
+
+// When a report is taken, and what it outlasts
 
 test "the time for a report goes by the train's expected time, even for a second one" {
   var state = with_one_ride()
@@ -50,10 +56,7 @@ test "a report outlasts a delay that's entered afterward for the earlier train" 
   expect state.meeting(("ann", 2)).is_waiting() and lines(state, "ann")[2] == "10:35 b1 confirmed"
 }
 
-fn close(edit state: State, station: Str, elevator: Text, clock: Str) {
-  closure = Closure { elevator, starts: at(clock), ends: none }
-  changes.add_closure(edit state, station, elevator, closure, at(clock))
-}
+// Taking a report back
 
 test "once a report is taken back, the whole walk has to fit in the time that's left" {
   // It takes 4 minutes, and has to be over by 09:57.
@@ -84,11 +87,22 @@ test "a passenger who was reported by mistake may be on a way out that they were
   var state = with_transfer()
   changes.remove_shifts(edit state, [("d", "d1")], at("09:30"))
   report(edit state, ("ann", 2), at("10:21"))
-  shift = Shift { attendant: "d1", period: during("09:00", "13:00") }
-  changes.add_shift(edit state, "d", "d1", shift, at("10:23"))
+  changes.add_shift(edit state, "d", "d1", shift("d1"), at("10:23"))
   take_back(edit state, ("ann", 2), at("10:24"))
   expect state.meeting(("ann", 2)).walk is some(given) and given.passed.has("gate")
 }
+
+test "where a passenger was reported by mistake doesn't count against their way out" {
+  var state = with_transfer()
+  close(edit state, "b", "west", "09:30")
+  changes.remove_shifts(edit state, [("d", "d1")], at("09:30"))
+  report(edit state, ("ann", 2), at("10:25"))
+  take_back(edit state, ("ann", 2), at("10:26"))
+  expect state.meeting(("ann", 1)).is_covered()
+  expect journey_walks.obstacle_to_leaving(state, state.meetings_of("ann"), 1, at("10:27")) is none
+}
+
+// Platform changes
 
 test "after a platform change, the walk has to work from where the passenger was reported" {
   // Platform 3 is 5 minutes from the gate, and 7 from platform 1.
@@ -125,15 +139,7 @@ test "where a passenger was reported counts even while the clock has them still 
   expect state.meeting(("ann", 1)).problems() == [:no_step_free_route]
 }
 
-test "where a passenger was reported by mistake doesn't count against their way out" {
-  var state = with_transfer()
-  close(edit state, "b", "west", "09:30")
-  changes.remove_shifts(edit state, [("d", "d1")], at("09:30"))
-  report(edit state, ("ann", 2), at("10:25"))
-  take_back(edit state, ("ann", 2), at("10:26"))
-  expect state.meeting(("ann", 1)).is_covered()
-  expect journey_walks.obstacle_to_leaving(state, state.meetings_of("ann"), 1, at("10:27")) is none
-}
+// Changing the rides, by hand or by a rebooking
 
 test "a waiting passenger can change their stop, though by the clock they missed the connection" {
   var state = sample_railway()
