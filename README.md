@@ -1,6 +1,8 @@
 # A Ramp at Every Stop
 
-An HTTP service that books station staff to meet a wheelchair user with a ramp, at the right door at each end of every ride. It books the whole journey or suggests other trains. When a train is late or changes platform, each meeting moves with it, and either has an attendant or goes on the dispatchers' list as uncovered. A dispatcher can cancel a train, and move every stranded passenger to later trains in one step, or record that a passenger is already on the platform.
+A wheelchair user on a Japanese railway needs an employee with a ramp at the right door, at each end of every ride. This HTTP service books those meetings. It checks the timetable, the elevators and the staff at every station, and then books the whole journey or suggests other trains.
+
+Dispatchers enter delays, platform changes and cancellations. Each meeting then follows its train, and either has an attendant or goes on the dispatchers' list as uncovered. A dispatcher can also move all stranded passengers to later trains in one step, or report that a passenger is already on the platform.
 
 ## Running it
 
@@ -9,34 +11,52 @@ An HTTP service that books station staff to meet a wheelchair user with a ramp, 
 
 It listens on 127.0.0.1:8080 and keeps its data in data/. `HOST`, `PORT` and `DATA` change those, and `HOSTS` lists the names that it answers to.
 
-This sets up two stations and a train, books a journey, and delays it. It needs curl, jq and GNU date.
+Run the rest in a second terminal, with curl, jq and GNU date. First the admin enters two stations, an attendant at each who's on shift for two hours, and a train.
 
 ```sh
-api() { curl -s -X "$1" "127.0.0.1:8080$2" -H "Authorization: Bearer $token" --json "${3-}"; echo; }
+api() { curl -s -X "$1" "127.0.0.1:8080$2" -H "Authorization: Bearer $token" --json "${3-}"; }
 enter() { curl -s "127.0.0.1:8080/$1" -d "name=$2&password=a+long+password" | jq -r .token; }
 at() { date -u -d "+$1 minutes" +%FT%TZ; }
+show() { jq -c "$1[] | {kind, station, car, door, attendant, status, problems}"; }
 
 token=$(enter login admin)
 for station in ueno omiya; do
   api PUT /stations/$station '{"name": "'$station'", "platforms": ["1"], "passages": [
     {"from": "gate", "to": "1", "staff_minutes": 2, "step_free_minutes": 5, "elevator": "east"}]}'
-  enter join staff-$station > /dev/null
+  enter join staff-$station
   api PUT /staff/staff-$station '{"job": "attendant", "station": "'$station'"}'
   api POST /stations/$station/shifts \
     '{"attendant": "staff-'$station'", "starts": "'$(at 0)'", "ends": "'$(at 120)'"}'
-done
+done > /dev/null
 api PUT /trains/local-1 '{"name": "Local 1", "spaces": [{"car": 2, "door": 1}], "stops": [
   {"station": "ueno", "platform": "1", "departs": "'$(at 60)'"},
-  {"station": "omiya", "platform": "1", "arrives": "'$(at 90)'"}]}'
-
-token=$(enter join hana)
-api POST /journeys '{"name": "Hana", "rides": [{"train": "local-1", "from": "ueno", "to": "omiya"}]}'
-
-# The train now reaches Omiya after the shift there ends, so the boarding at Ueno is on hold.
-token=$(enter login admin)
-api PUT /trains/local-1/stops/ueno/delay '{"minutes": 40}'
-api GET /uncovered
+  {"station": "omiya", "platform": "1", "arrives": "'$(at 90)'"}]}' > /dev/null
 ```
+
+Hana signs up and books a ride. The reply has a meeting at each end, and `show` prints the main fields of each.
+
+```sh
+token=$(enter join hana)
+api POST /journeys '{"name": "Hana", "rides": [{"train": "local-1", "from": "ueno", "to": "omiya"}]}' |
+  show .meetings
+```
+```json
+{"kind":"boarding","station":"ueno","car":2,"door":1,"attendant":"staff-ueno","status":"confirmed","problems":[]}
+{"kind":"alighting","station":"omiya","car":2,"door":1,"attendant":"staff-omiya","status":"confirmed","problems":[]}
+```
+
+The train is then 40 minutes late, so it reaches Omiya after the shift there has ended. Nobody can help Hana off, so her boarding goes on hold.
+
+```sh
+token=$(enter login admin)
+api PUT /trains/local-1/stops/ueno/delay '{"minutes": 40}' | show .changed
+```
+```json
+{"kind":"boarding","station":"ueno","car":2,"door":1,"attendant":"staff-ueno","status":"on_hold","problems":[]}
+{"kind":"alighting","station":"omiya","car":2,"door":1,"attendant":null,"status":"uncovered","problems":["no_attendant"]}
+```
+
+The alighting is now on the dispatchers' list, which is `GET /uncovered`.
 
 ## Routes
 
@@ -111,55 +131,68 @@ NOTES.md has the finer rules.
 
 ## How it's checked
 
-The numbers are those of the rules in NOTES.md. The proofs take the store's word for how its tables and indexes work.
+    stet prove --thorough
+    stet test --thorough --scripts
 
-**Proved**
+Something that's **proved** holds for every input. Something that's **checked as it runs** is tested on each change, which isn't saved if it fails. The rest is **only tested**, on examples and random inputs. The numbers below are those of the rules in NOTES.md.
+
+### What's proved
 
 A meeting *has help* if it isn't canceled, has an attendant, and has no blocked walk.
 
-- (1, 6) A boarding is shown as confirmed only if its alighting has help. A meeting without help is always shown as uncovered, and is on the dispatchers' list, as far back as that's asked to reach.
-- (1) Each alighting is planned with a walk to the gate. The exceptions are a canceled ride, a next ride that has help at both ends, and a passenger who's already off by the clock and wasn't given one.
-- (2) A journey is accepted only with the rides that were asked for, and only if every meeting has help, apart from a ride that has begun.
-- (3, 4) Each walk is planned between the right platforms, in the time that its trains or the station's `gate_minutes` leave. Unless the walk is over, its route takes only step-free passages, fits that time, and uses no elevator that's closed in what's left of it. If the route to a train is new, or the train has come forward, only the time from then on counts. Only a passenger who's reported on the platform boards without a walk.
-- (3) If a passenger's way out has begun by the time that their next boarding is confirmed, the walk to it starts no earlier than then, unless they're reported there. That it works from everywhere that they may be is only tested, and so is remembering a way out that's no longer open.
-- From 2 minutes after their train arrives, a passenger can drop their later rides only if they can reach the gate step-free, within `gate_minutes` and by open elevators, from everywhere that they may be.
-- (5) An attendant is found free only if one of their shifts there lasts the meeting, and they have the time to walk to and from their other meetings at that station. That they get enough notice is proved only where an alighting that has just lost its attendant borrows another. Elsewhere it's only tested, and so are the staff's walking times, and whether an attendant has left a platform.
-- (6) A new or replanned meeting is at its train's expected platform and time. One that has moved is without its attendant until it's staffed again. Working out a train's expected times from a delay is only tested.
-- (7) A ride is given a space only if other journeys leave it vacant all the way. A passenger whose ride has begun keeps theirs.
-- (7) A passenger's list has only their own journeys. Asking for a journey gets the same reply or refusal whatever someone else's name or note is, and someone else's journey is refused just as one that doesn't exist. Privacy on the other routes is only tested.
-- (8) A request for a ride that its train won't finish is refused, with one gap, `train_canceled`. A cancellation marks each such ride as canceled at both ends, with no attendant. If a journey's first ride on that train had begun at an earlier stop, leaving aside reports at later boardings, the passenger gets an alighting at the same door where the train stops. Lifting a cancellation, splitting or joining a ride after a delay, and leaving canceled trains out of searches, are only tested.
-- (9) A rebooking moves a journey only to rides that have help at both ends, apart from those that have begun. An attempt that fails changes nothing. Which journeys and trains it chooses, that it keeps their stations, and that it takes nobody else's attendant, are only tested.
-- (10) A report is taken just at the times given above. When the train's time changes it stays, and when the platform changes it goes. Its boarding is shown with no walk, and no problem but a missing attendant or a cancellation. That boarding isn't stranded unless it's canceled, though a rebooking can still move it if an earlier ride is stranded. Booking or changing rides adds no report. Only a dispatcher's change or a rebooking moves one to another train, and only to one from the same platform, from 60 minutes before it leaves until 2 after. That it does then, the conditions at a transfer, saving a report, keeping it through the rest of a change, and taking it back are only tested.
-- No route or job lets anyone but the admin change who's employed, or anyone but a dispatcher change stations, trains, shifts or closures, apart from removing what's been over for 30 days. (A train's age is checked as it's removed.) None changes a booked train's timetable, or takes a platform from a station.
+**Nobody is put on a train without help getting off (1, 2, 6).**
+- A boarding is shown as confirmed only if its alighting has help.
+- A meeting without help is shown as uncovered, and is on the dispatchers' list, as far back as that's asked to reach.
+- A booking has just the rides that were asked for. It's accepted only if every meeting has help, apart from a ride that has begun.
+- Each alighting is planned with a walk to the gate, unless its ride is canceled, the next ride has help at both ends, or the passenger is off already.
+- A passenger who's off the train can drop their later rides only if they can reach the gate step-free and in time.
 
-These proofs share some limits:
-- Apart from the last, each is about one step, such as planning a journey or showing a meeting. That every change replans the journeys that it has to, and saves only sound plans, is checked as it runs. That the routes pass on the right caller and request, and send the right times, doors, walks and pages, is only tested.
-- A ride *has begun* by the clock, from 3 minutes before its train leaves, whether or not the passenger got on. A canceled ride never has. Nor has a connection that leaves by the time that the earlier train gets in, nor any ride after either of those. But a report outweighs the earlier trains' times, so from 3 minutes before its own train leaves, that ride and those before it have begun, unless one of them is canceled.
-- Working out where in a station a passenger may be is only tested.
-- A server that refused every journey would meet them, so tests check what's accepted.
+**Walks are step-free and fit their time (3, 4).**
+- Each walk joins the right platforms, in the time that the trains or `gate_minutes` leave. Only a passenger who's reported on the platform boards without one.
+- A route that isn't over has no stairs and no closed elevator, and fits that time.
+- Only the time that's left counts if the route to a train is new, if the train has come forward, or if the passenger is called back from a way out that has begun.
 
-**Checked as it runs.** No change is saved that:
-- (1, 2) leaves a boarding without its alighting, rides that don't join up, or a new journey that isn't covered from end to end
-- (1) leaves a passenger who's not yet off a train with neither a confirmed next boarding nor a walk to the gate, in a journey that it changes
-- (3) leaves a walk that doesn't suit its trains' platforms and times, or a current route that the station doesn't have
-- (4) leaves a current route through a closed elevator
-- (5) leaves a meeting that's still to end with an attendant who's off shift, or can't get there from their others
-- (6) leaves a meeting at another time or platform than its train
-- (7) books a space twice, lets a passenger cancel or rebook another's journey, or lets them drop a meeting whose time has come or move it to another door
-- (7) lets a passenger's change alter the walks of another's journey whose attendants it leaves as they were
-- (8) leaves a ride unmarked or staffed though its train won't finish it, or marked though it will, or cancels the whole of one that had begun before the train's last stop
-- (8) delays, cancels or restores one of a journey's trains, and leaves a ride canceled whole that had begun by the time that it was canceled, unless an earlier release saved that cancellation
-- (3) leaves a passenger reported on another platform than their boarding's
-- (11) lets anyone but a dispatcher make a report, or end one without dropping that boarding or changing the train to or from it
+**Attendants and spaces aren't booked twice (5, 6, 7).**
+- An attendant is found free only if they're on shift, and have the time to walk to and from their other meetings.
+- A new or replanned meeting is at its train's expected platform and time. One that moves has to be staffed again.
+- A ride gets a space only if it's vacant all the way, and a passenger whose ride has begun keeps theirs.
 
-Each route that's found is also checked to join its two ends.
+**Nobody is left on a train that stops short (8, 9).**
+- A request for a ride that its train won't finish is refused. A booked one is marked as canceled, with no attendant.
+- If a journey's first such ride had begun at an earlier stop when the train was canceled, the passenger gets an alighting at the same door where it stops. The proof leaves out reports at later boardings, and cancellations that an earlier release saved.
+- A rebooking moves a journey only to rides that have help at both ends, apart from those that have begun. An attempt that fails changes nothing.
 
-**Only tested**
-- Random mornings of bookings, delays and closures are compared with plain versions of the rules after every step. That covers which journeys are accepted, each refusal's gaps, each suggestion or its absence, where a passenger may be, whether one who was sent to the gate can get back, why a walk is blocked, that `changed` has every meeting that looks different, the notice that attendants get and whether they've left a platform, which of a dispatcher's choices stand, that every meeting is reassigned if someone is free, and that an alighting takes an attendant from boardings that can't be reached.
-- Random mornings with cancellations also compare how rides are split and joined, through later delays and corrections, and whom a rebooking moves, in what order and to which trains. They check that a second call moves nobody, and (9) that no other journey loses a covered meeting's attendant or space.
-- Random mornings with reports also compare which are taken, which still stand or carry over after each change, which rides have begun, and where the passenger may be once one has gone.
-- Who keeps an attendant when meetings clash, and the limits of the search for a suggestion or a rebooking.
-- That no reply to an outsider depends on a journey's name or note, or on its being there, except that a booking can find its space or its attendant taken.
-- That journeys which an earlier release saved without a way out get one when the server starts.
-- Who else can see what, requests that race, and crashes.
-- The largest station, train and journey, through the built server.
+**A waiting passenger keeps their train (10).**
+- A report is taken just at the times given above, though the conditions at a transfer are only tested. It stays when the train's time changes, and goes when its platform does.
+- A reported boarding is never shown as lacking the time or a route, and isn't stranded unless it's canceled.
+- Booking or changing rides adds no report. Only a dispatcher or a rebooking moves one, and only to a train from the same platform, from 60 minutes before it leaves until 2 after.
+
+**People see and change only what they should (7).**
+- A passenger's list has only their own journeys. Asking for someone else's is refused as if it didn't exist.
+- Only the admin changes who's employed. Only a dispatcher changes stations, trains, shifts or closures, apart from the removal of what has been over for 30 days.
+- Nothing changes a booked train's timetable, or takes a platform from a station.
+
+The last two points cover every route and job. Each of the others is about one step, such as planning a journey or showing a meeting, and doesn't prove that every change takes that step. They take the store's word for how its tables work. A ride *has begun* as NOTES.md says, whether or not the passenger got on. A server that refused every journey would meet these proofs, so tests check what's accepted.
+
+### What's checked as it runs
+
+- Every boarding has its alighting, the rides join up, and a new journey is covered from end to end (1, 2).
+- A passenger who's not yet off a train has a confirmed next boarding or a walk to the gate, in each journey that changes (1).
+- Each walk suits its trains and its station, no current route takes a closed elevator, and a report is for its boarding's platform (3, 4). Each route that's found joins its two ends.
+- Each meeting is at its train's platform and time. Until it ends, its attendant is on shift and can get there (5, 6).
+- No space is booked twice. A passenger can't change another's journey except by restaffing it, or drop or move a meeting whose time has come (7).
+- A ride is marked as canceled just if its train won't finish it. A cancellation, a lifting or a delay leaves no ride canceled whole that had begun at an earlier stop, unless an earlier release saved that cancellation (8).
+- Only a dispatcher makes a report or takes one back (11).
+- A train that's removed for its age has been over for 30 days.
+
+### What's only tested
+
+- The proofs don't cover working out where in a station a passenger may be, or that a walk works from all of those places.
+- For staff, tests alone check their walking times, whether one has left a platform, and who keeps one when meetings clash. Their notice is proved only where an alighting that has just lost its attendant borrows another.
+- For trains, tests alone check the times that a delay gives, lifting a cancellation, joining a split ride, and that searches leave out canceled trains.
+- For bookings, tests alone check a refusal's gaps, the trains that a suggestion or a rebooking picks, whom a rebooking moves first, and that it takes nobody else's attendant.
+- For reports, tests alone check saving one, carrying it over and taking it back.
+- For routes, tests alone check what each reads and sends, including `changed`, and the rest of who can see what.
+- Tests also cover requests that race, crashes, and the ways out that are added at startup to journeys from an earlier release.
+
+Most of the planning is tested by random mornings of bookings, delays, closures, cancellations and reports, which are compared with plain versions of the rules after every step. Other tests run the real server on a simulated network and disk, and a script sends the largest station, train and journey through the built one.
