@@ -28,7 +28,7 @@ Walks
 - A transfer needs 5 minutes and the step-free walk. Passengers make the walk by themselves.
 - A passenger is given a station's `gate_minutes`, 20 by default, between the gate and the platform. A longer route doesn't count.
 - An elevator counts as closed if it's closed at any time in the transfer, or in that time from or to the gate.
-- Once a passenger may have set out, they may be at any place on the routes that they were given in that station, even to a train that has since been canceled or changed for another. They may also be on any platform where they were reported, even if by the clock they're still getting off.
+- Once a passenger may have set out, they may be at any place on the routes that they were given in that station, even to a train that has since been canceled or changed for another. They may also be on any platform where they were reported, even if by the clock they're still getting off. Their way out allows for that only once the report has gone.
 - A route stays while it works. A walk starts from the gate or the arrival platform, and has to work in time from everywhere that the passenger may be. One who's shown both a way out and a transfer may have taken either, so when those are next planned, each has to work from every place on both.
 - A walk has `too_little_time` only while there's a route from everywhere that the passenger may be, and otherwise `no_step_free_route`. Once its time is over, a closure no longer changes that.
 - The whole walk to a train has to fit in the time that's left if the train comes forward, even by a minute, if its cancellation is lifted, or if a report is taken back.
