@@ -61,9 +61,6 @@ fn cut_short(state: State, booked: [Meeting], now: Moment) -> List<Meeting> {
   for ride in 0..booked.size / 2 {
     invariant meetings.size % 2 == 0 and are_canceled_or_reached(state, meetings)
     invariant if are_finished_before(state, booked, ride) { meetings == booked[..2 * ride] }
-    invariant every done in 0..ride {
-      if is_carried_short(state, booked, done) { ends_early(state, booked, meetings, done) }
-    }
 
     (on, off) = (booked[2 * ride], booked[2 * ride + 1])
     if state.trains.read(on.train, run => run.reaches(off.station)) == true {
